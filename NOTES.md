@@ -1,0 +1,46 @@
+# Notes
+
+## Open questions
+
+- **Who may join?** Anyone who confirms an email address can, and then sees the whole board. A station whose server is on the open internet should make it invitation-only, in share/joining.stet.
+- **What if a climber leaves without reporting?** The brief gives a climb's promises to its climber alone, so not even an admin can release one. It shows as "Awaiting report", and the researcher can ask for one more tree to make up for it.
+- **What does "nearest completion" mean?** Here it's the fewest trees still to find, where promised trees count as found. So a want at 0 of 1 comes before one at 8 of 10. In a tie, the want with more trees found comes first, and then the older one.
+- **Does a missed sample use up its minutes?** Here it gives them back, so the climber can take on something else.
+- **Does a sample still count if its tree turns out to be another species?** Here it does, with a warning beside it, and the researcher can ask for one more tree.
+
+## Rules that always hold
+
+Who may see and do what:
+
+- A visitor sees nothing of the board, and changes nothing.
+- Every member sees every climb, want, promise and tree. The same person can be a climber and a researcher.
+- Only staff and admins see email addresses.
+- Only its climber can post, change or call off a climb.
+- Only the climber can make, withdraw or report on that climb's promises. Staff and admins are no exception.
+- Only its researcher can post, change or close a want.
+- Only staff and admins can correct a tree's species.
+- Only an admin can set the station's time zone.
+
+What's always true of the board:
+
+- The same tree never counts twice toward one want, even when two climbers promise it at once.
+- Promised work never exceeds a climb's spare minutes.
+- A missed or withdrawn promise counts for nothing, so its need is open again.
+- A want never has more trees promised or collected than it asks for.
+- A promise is for the tree that its climb goes up, and a climb never moves to another tree.
+- A new promise is for an open want, from a tree of the right species, and takes the minutes that the want asks.
+- Nobody promises a sample on a climb whose day has passed, or that comes after the want's last day.
+- A promise keeps its climb, its want and its minutes. While any tree counts toward a want, its sample and its species can't change.
+
+## Other rules
+
+- A tag is read as its runs of letters and digits, without case or leading zeros. So "T-042", "t42" and "T 42" are one tree, while "1-23" and "12-3" are two.
+- Species are compared without case or extra spaces. A want with no species takes any tree.
+- A tag has one species. A climb that gives a known tree another species is refused.
+- A tree is on record from its first climb, and is forgotten if all of its climbs are called off.
+- "Today" is the day at the station, which is in UTC until an admin sets the time zone.
+- A climb is posted for, or moved to, a day from today to a year ahead.
+- Once a sample has been reported, its climb can't be moved or called off. Calling off any other climb withdraws its promises.
+- A sample is marked collected or missed on the day of its climb or later. Until then it can only be withdrawn.
+- A report can be undone. Undoing "missed" is refused if the tree, the place in the want or the minutes have been taken since.
+- Closing a want, or changing its minutes or its last day, leaves its promises standing. The climber sees a warning, and can withdraw.
