@@ -1,0 +1,46 @@
+// Posting a want.
+import editing { Draft }
+import router
+import ../../src/records { Terms }
+import ../../src/wants
+import ./layout { Field, FormLayout }
+
+view NewWant() at "/wants/new" in FormLayout {
+  var draft = Draft<Terms>.blank()
+
+  <title>"Post a want"</title>
+  <hgroup>
+    <h1>"Post a want"</h1>
+    <p>"Climbers see it whenever their tree would bring it closer to done."</p>
+  </hgroup>
+  <form
+    class="card"
+    edits={edit @draft}
+    key={1}
+    on.submit={
+      _ = await Server.wants.post(form)
+      form.reset()
+      router.push("/")
+    }
+  >
+    <TermsFields terms={edit @draft}/>
+    <footer><button class="primary">"Post want"</button></footer>
+  </form>
+}
+
+view TermsFields(edit terms: Draft<Terms>) {
+  <Field label="Sample" placeholder="Sun leaves" value={edit @terms.sample} required/>
+  <Field label="Species" placeholder="Leave blank for any species" value={edit @terms.species}/>
+  <div class="field-row">
+    <Field label="Different trees" type="number" value={edit @terms.trees} required/>
+    <Field label="Minutes per tree" type="number" value={edit @terms.minutes_each} required/>
+    <Field label="Last day (optional)" type="date" value={edit @terms.last_day}/>
+  </div>
+  <label>
+    "Instructions (optional)"
+    <textarea
+      placeholder="What to cut, how to bag it, and where to leave it"
+      value={edit @terms.instructions}
+    ></textarea>
+  </label>
+}

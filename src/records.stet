@@ -1,0 +1,32 @@
+// The rows that the server saves. A form shows the message that follows each `where`.
+import time { Date }
+import unicode
+
+pub type UserName = Text
+  where not it.is_blank() and it.char_count() <= 100, "Enter a name of up to 100 characters."
+
+pub type Species = Text
+  where not unicode.trim(it).is_empty() and it.char_count() <= 80,
+    "Enter a species of up to 80 characters."
+
+pub type SampleName = Text
+  where not unicode.trim(it).is_empty() and it.char_count() <= 80,
+    "Name the sample, in up to 80 characters."
+
+pub type Note = Text where it.char_count() <= 1_000, "Keep this to 1,000 characters."
+
+// Nobody spends more than a day's minutes on one day's climb.
+pub type Minutes = Int where 1 <= it <= 1_440, "Enter from 1 to 1,440 minutes."
+pub type TreeCount = Int where 1 <= it <= 500, "Ask for 1 to 500 trees."
+
+// What a researcher asks for: one sample from each of several different trees.
+pub data Terms {
+  sample: SampleName,
+  species: Species?,  // With none, any tree will do.
+  trees: TreeCount,
+  minutes_each: Minutes,
+  last_day: Date? = none,
+  instructions: Note = "",
+}
+
+pub data Want { researcher_id: Text, terms: Terms, is_closed: Bool = false }
