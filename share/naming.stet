@@ -1,0 +1,40 @@
+// How tags and species are compared. People write one tag in many ways, and a tree that went by two
+// spellings could count twice.
+import unicode
+
+type CharKind = letter | digit | separator
+
+fn kind_of(char: Char) -> CharKind {
+  if unicode.is_letter(char) {
+    :letter
+  } else if unicode.is_digit(char) {
+    :digit
+  } else {
+    :separator
+  }
+}
+
+// Returns the id of the tree that has this tag: its runs of letters and digits, in upper case and
+// without leading zeros, joined by hyphens. It's empty if the tag has neither.
+pub fn tree_id(tag: Str) -> Text {
+  var spaced = "", previous = CharKind.separator
+  for char in unicode.upper(unicode.nfkc(tag)).chars {
+    if unicode.is_default_ignorable(char) { continue }
+    kind = kind_of(char)
+    if kind != previous { spaced.push(' ') }
+    if kind != :separator { spaced.push_char(char) }
+    previous = kind
+  }
+
+  unicode.words(spaced).map(run => without_leading_zeros(run)).join("-")
+}
+
+fn without_leading_zeros(run: Str) -> Text {
+  (_, rest) = unicode.split_prefix_where(run, char => char == '0')
+  if rest.is_empty() { "0" } else { rest }
+}
+
+// Two names are of the same species if they have the same key.
+pub fn species_key(name: Str) -> Text { unicode.words(unicode.name_key(name)).join(" ") }
+
+pub fn is_same_species(one: Str, other: Str) -> Bool { species_key(one) == species_key(other) }
