@@ -1,9 +1,13 @@
 // The rows that the server saves. A form shows the message that follows each `where`.
 import time { Date }
 import unicode
+import ../share/naming
 
 pub type UserName = Text
   where not it.is_blank() and it.char_count() <= 100, "Enter a name of up to 100 characters."
+
+pub type Tag = Text
+  where it.char_count() <= 30 and not naming.tree_id(it).is_empty(), "Enter the letters and digits on the tag, up to 30."
 
 pub type Species = Text
   where not unicode.trim(it).is_empty() and it.char_count() <= 80,
@@ -30,3 +34,13 @@ pub data Terms {
 }
 
 pub data Want { researcher_id: Text, terms: Terms, is_closed: Bool = false }
+
+// `tag` is as its first climber wrote it.
+pub data Tree { tag: Tag, species: Species }
+
+// The part of a climb that its climber can change.
+pub data Plan { day: Date, spare_minutes: Minutes, note: Note = "" }
+
+pub data Climb { climber_id: Text, tree_id: Text, plan: Plan, promised_minutes: Size = 0 }
+
+pub fn Climb.free_minutes(self) -> Int { @plan.spare_minutes - @promised_minutes }
