@@ -33,6 +33,13 @@ pub data Terms {
   instructions: Note = "",
 }
 
+pub fn Terms.takes_species(self, species: Str) -> Bool {
+  wanted = @species else return true
+  naming.is_same_species(wanted, species)
+}
+
+pub fn Terms.has_ended_by(self, day: Date) -> Bool { @last_day is some(last) and last < day }
+
 pub data Want { researcher_id: Text, terms: Terms, is_closed: Bool = false }
 
 // `tag` is as its first climber wrote it.
@@ -44,3 +51,26 @@ pub data Plan { day: Date, spare_minutes: Minutes, note: Note = "" }
 pub data Climb { climber_id: Text, tree_id: Text, plan: Plan, promised_minutes: Size = 0 }
 
 pub fn Climb.free_minutes(self) -> Int { @plan.spare_minutes - @promised_minutes }
+
+pub type Status = promised | collected | missed
+
+// One sample, for one want, from the tree that one climb goes up. It repeats the climb's tree so
+// that an index can find it, and keeps the minutes that its climber agreed to.
+pub data Promise {
+  climb_id: Text,
+  want_id: Text,
+  tree_id: Text,
+  minutes: Minutes,
+  status: Status = :promised,
+  note: Note = "",  // Where the sample was left, or why it was missed.
+}
+
+// A promise that counts holds a place in its want, and minutes of its climb.
+pub fn Promise.counts(self) -> Bool {
+  // The indexes, the rules and the code all call this, so only this claim would notice a mistake.
+  claim result == (@status is :promised | :collected)
+
+  @status != :missed
+}
+
+pub fn Promise.minutes_held(self) -> Int { if @counts() { @minutes } else { 0 } }

@@ -1,4 +1,6 @@
 // What each rule in state.stet means. Each compares the State before a change with the one after.
+import time { Date }
+import ./records { Promise }
 import ./state { State }
 
 // ## Who may change what
@@ -11,6 +13,17 @@ pub fn changes_only_own_wants(before: State, after: State, user_id: Str) -> Bool
 pub fn changes_only_own_climbs(before: State, after: State, user_id: Str) -> Bool {
   after.climbs.all_old_rows(before.climbs, climb => climb.climber_id == user_id)
     and after.climbs.all_new_values(before.climbs, climb => climb.climber_id, id => id == user_id)
+}
+
+pub fn changes_only_own_promises(before: State, after: State, user_id: Str) -> Bool {
+  after.promises.all_changes(before.promises, (_, old_promise, new_promise) => {
+    is_own_or_absent(before, old_promise, user_id) and is_own_or_absent(after, new_promise, user_id)
+  })
+}
+
+fn is_own_or_absent(db: State, row: Promise?, user_id: Str) -> Bool {
+  promise = row else return true
+  db.climbs.get(promise.climb_id) is some(climb) and climb.climber_id == user_id
 }
 
 // Any climber may add a tree, or remove one that no longer has a climb.
@@ -27,4 +40,89 @@ pub fn climbs_keep_their_trees(before: State, after: State) -> Bool {
     (some(was), some(climb)) = (old_climb, new_climb) else return true
     climb.tree_id == was.tree_id
   })
+}
+
+pub fn promises_keep_their_terms(before: State, after: State) -> Bool {
+  after.promises.all_changes(before.promises, (_, old_promise, new_promise) => {
+    (some(was), some(promise)) = (old_promise, new_promise) else return true
+    promise == Promise { ..was, status: promise.status, note: promise.note }
+  })
+}
+
+pub fn wants_keep_their_samples(before: State, after: State) -> Bool {
+  after.wants.all_changes(before.wants, (id, old_want, new_want) => {
+    (some(was), some(want)) = (old_want, new_want) else return true
+    after.trees_found(id) == 0
+      or (want.terms.sample == was.terms.sample and want.terms.species == was.terms.species)
+  })
+}
+
+// ## What may be promised
+
+pub fn new_promises_are_suitable(before: State, after: State, today: Date) -> Bool {
+  after.promises.all_changes(before.promises, (_, old_promise, new_promise) => {
+    (none, some(promise)) = (old_promise, new_promise) else return true
+    after.wants.get(promise.want_id) is some(want)
+      and after.climbs.get(promise.climb_id) is some(climb)
+      and after.trees.get(promise.tree_id) is some(tree)
+      and promise.tree_id == climb.tree_id
+      and promise.minutes == want.terms.minutes_each
+      and want.terms.takes_species(tree.species)
+      and today <= climb.plan.day
+      and not want.terms.has_ended_by(climb.plan.day)
+      and not want.is_closed
+  })
+}
+
+pub fn counts_no_tree_twice(before: State, after: State) -> Bool {
+  after.promises.all_new_values(
+    before.promises,
+    promise => (promise.counts(), promise.want_id, promise.tree_id),
+    ((counts, want_id, tree_id)) => not counts or after.times_counted(want_id, tree_id) <= 1,
+  )
+}
+
+pub fn minutes_add_up(before: State, after: State) -> Bool {
+  after.promises.totals_match(
+    before.promises,
+    key: promise => promise.climb_id,
+    amount: promise => if promise.status == :missed { 0 } else { promise.minutes },
+    totals: after.climbs,
+    totals_before: before.climbs,
+    total: climb => climb.promised_minutes,
+  )
+}
+
+// No climb starts out overbooked, and none becomes so.
+pub fn overbooks_no_climb(before: State, after: State) -> Bool {
+  after.climbs.all_new_values(
+    before.climbs,
+    climb => climb.promised_minutes > climb.plan.spare_minutes,
+    is_overbooked => not is_overbooked,
+  )
+}
+
+// A want could be overfilled by one more promise, or by asking for fewer trees.
+pub fn overfills_no_want(before: State, after: State) -> Bool {
+  after.promises.all_new_values(
+    before.promises,
+    promise => (promise.counts(), promise.want_id),
+    ((counts, want_id)) => not counts or not is_overfilled(after, want_id),
+  )
+    and after.wants.all_changes(before.wants, (id, old_want, new_want) => {
+      old_want?.terms.trees == new_want?.terms.trees or not is_overfilled(after, id)
+    })
+}
+
+fn is_overfilled(db: State, want_id: Str) -> Bool {
+  db.wants.get(want_id) is some(want) and db.trees_found(want_id) > want.terms.trees
+}
+
+// `new_promises_are_suitable` covers what a new promise refers to. Wants are closed, but never removed.
+pub fn keeps_references(before: State, after: State) -> Bool {
+  State { wants, trees, climbs, promises, .. } = after
+  climbs.all_new_values(before.climbs, climb => climb.tree_id, id => trees.has(id))
+    and trees.all_changes(before.trees, (id, _, _) => trees.has(id) or climbs.count_by(it => it.tree, id) == 0)
+    and climbs.all_changes(before.climbs, (id, _, _) => climbs.has(id) or promises.count_by(it => it.climb, id) == 0)
+    and wants.all_changes(before.wants, (id, _, _) => wants.has(id))
 }

@@ -5,7 +5,7 @@ import tzdata
 import server/members
 import server/saved_state
 import server/store
-import ./records { Climb, Tree, UserName, Want }
+import ./records { Climb, Promise, Tree, UserName, Want }
 import ./roles { Role }
 import ./rules
 
@@ -13,9 +13,10 @@ import ./rules
 pub type State {
   // By user id. Show these to others, and not email addresses.
   pub names: store.Table<Text, UserName> = store.Table(),
-  pub wants: store.Table<Text, Want> = store.Table(),  // by id
+  pub wants: store.Table<Text, Want> = store.Table(),
   pub trees: store.Table<Text, Tree> = store.Table(),  // by `naming.tree_id` of the tag
-  pub climbs: store.Table<Text, Climb, store.InMemory, ClimbIndexes> = store.Table(),  // by id
+  pub climbs: store.Table<Text, Climb, store.InMemory, ClimbIndexes> = store.Table(),
+  pub promises: store.Table<Text, Promise, store.InMemory, PromiseIndexes> = store.Table(),
   pub time_zone: Text? = none,
 }
 
@@ -33,6 +34,34 @@ pub ClimbIndexes is store.Indexes<Text, Climb> {
     @tree.add(climb.tree_id)
     @day.add(climb.plan.day)
   }
+}
+
+pub data PromiseIndexes {
+  climb: store.Index<Text>,
+  want: store.Index<Text>,
+  // These two leave out the promises that were missed.
+  counted_want: store.Index<Text>,
+  counted_tree: store.Index<(Text, Text)>,
+}
+
+pub PromiseIndexes is store.Indexes<Text, Promise> {
+  fn add_keys(edit self, _id: Text, promise: Promise) {
+    @climb.add(promise.climb_id)
+    @want.add(promise.want_id)
+    if promise.counts() {
+      @counted_want.add(promise.want_id)
+      @counted_tree.add((promise.want_id, promise.tree_id))
+    }
+  }
+}
+
+// How many trees are promised or collected for a want.
+pub fn State.trees_found(self, want_id: Str) -> Int {
+  @promises.count_by(it => it.counted_want, want_id)
+}
+
+pub fn State.times_counted(self, want_id: Str, tree_id: Str) -> Int {
+  @promises.count_by(it => it.counted_tree, (want_id, tree_id))
 }
 
 // The day at the station, which goes by UTC until an admin sets its time zone.
@@ -63,7 +92,7 @@ pub State is saved_state.Stored {
   // nothing is saved. Each `proved require` has the prover show that no mutation breaks its rule.
   fn rules(before: State, after: State, edit tx: saved_state.Tx) {
     // A new table won't compile until it's listed here. Give it a rule below.
-    State { names, wants: _, trees: _, climbs: _, time_zone } = after
+    State { names, wants: _, trees: _, climbs: _, promises: _, time_zone } = after
 
     only_own_name = names.all_changes(before.names, (member_id, _, _) => member_id == tx.user_id)
     tx.guard_rule(
@@ -83,6 +112,25 @@ pub State is saved_state.Stored {
     )
     proved require kept_own_climbs
 
+    kept_own_promises = tx.keeps_rule(
+      "only the climber can make, withdraw or report on a climb's promises",
+      rules.changes_only_own_promises(before, after, tx.user_id),
+    )
+    proved require kept_own_promises
+
+    kept_suitable = tx.keeps_rule(
+      "a new promise suits its want and its climb",
+      rules.new_promises_are_suitable(before, after, before.today(tx.now)),
+    )
+    proved require kept_suitable
+
+    kept_agreements = tx.keeps_rule(
+      "what was promised doesn't change",
+      rules.promises_keep_their_terms(before, after)
+        and rules.wants_keep_their_samples(before, after),
+    )
+    proved require kept_agreements
+
     kept_climbs_in_place = tx.keeps_rule(
       "a climb never moves to another tree",
       rules.climbs_keep_their_trees(before, after),
@@ -99,5 +147,39 @@ pub State is saved_state.Stored {
       "only an admin can set the time zone",
       time_zone == before.time_zone or tx.role >= Role.admin.rank(),
     )
+  }
+
+  // These also run after every change, and a new release tests them on the rows that it starts
+  // with.
+  fn invariants(before: State, after: State, edit checks: saved_state.Checks) {
+    kept_once = checks.keeps_rule(
+      "the same tree never counts twice toward one want",
+      rules.counts_no_tree_twice(before, after),
+    )
+    proved require kept_once
+
+    kept_totals = checks.keeps_rule(
+      "a climb's promised minutes are the sum of its promises",
+      rules.minutes_add_up(before, after),
+    )
+    proved require kept_totals
+
+    kept_minutes = checks.keeps_rule(
+      "promised work never exceeds a climb's spare minutes",
+      rules.overbooks_no_climb(before, after),
+    )
+    proved require kept_minutes
+
+    kept_places = checks.keeps_rule(
+      "a want never has more trees than it asks for",
+      rules.overfills_no_want(before, after),
+    )
+    proved require kept_places
+
+    kept_references = checks.keeps_rule(
+      "no row refers to one that's missing",
+      rules.keeps_references(before, after),
+    )
+    proved require kept_references
   }
 }

@@ -2,12 +2,14 @@
 // a rule were weakened or removed.
 import ./records { Plan, Terms }
 
-// Rae wants leaves from two figs, at ten minutes each. Ann and Bo each have 15 minutes in tree 1.
+// Rae wants leaves from two figs, at ten minutes each. Ann and Bo each have 15 minutes in tree 1,
+// and Ann has promised its leaves.
 fn sample_state() -> State {
   var db = State {}
   db.wants.insert("leaves", leaves_for("rae"))
   for tag in ["1", "2"] { db.trees.insert(tag, Tree { tag, species: "Ficus" }) }
   for name in ["ann", "bo"] { db.climbs.insert("{name}'s", climb_by(name, "1")) }
+  force_promise(edit db, "first", leaves_from("ann's", "1"))
   db
 }
 
@@ -22,6 +24,25 @@ fn leaves_for(researcher_id: Str) -> Want {
     researcher_id,
     terms: Terms { sample: "Leaves", species: "Ficus", trees: 2, minutes_each: 10 },
   }
+}
+
+fn leaves_from(climb_id: Str, tree_id: Str) -> Promise {
+  Promise { climb_id, want_id: "leaves", tree_id, minutes: 10 }
+}
+
+// Saves a promise without any of the mutations' checks.
+fn force_promise(edit db: State, id: Str, promise: Promise) {
+  _ = db.climbs.update(promise.climb_id, climb => {
+    climb.promised_minutes += promise.minutes_held()
+  })
+
+  db.promises.insert(id, promise)
+}
+
+fn promise_on_new_climb(edit db: State, climb: Climb) {
+  id = "up {climb.tree_id}"
+  db.climbs.insert(id, climb)
+  force_promise(edit db, id, leaves_from(id, climb.tree_id))
 }
 
 // Returns the name of the rule that stops `user_id` from making this edit, if any does.
@@ -71,4 +92,88 @@ test "only an admin can set the time zone" {
   expect broken_rule("cy", :admin, db => { db.time_zone = "America/Lima" }) is none
   expect broken_rule("cy", :staff, db => { db.time_zone = "America/Lima" })
     == "only an admin can set the time zone"
+}
+
+test "only the climber can make, withdraw or report on a climb's promises" {
+  rule = "only the climber can make, withdraw or report on a climb's promises"
+  collected = Promise { ..leaves_from("ann's", "1"), status: :collected }
+  expect broken_rule("ann", db => db.promises.put("first", collected)) is none
+  expect broken_rule(each("bo", "rae"), :admin, db => db.promises.put("first", collected)) == rule
+
+  // This one takes no minutes, so it gets past the rule about climbs.
+  missed = Promise { ..collected, status: :missed }
+  expect broken_rule("bo", db => db.promises.put("second", missed)) == rule
+}
+
+test "the same tree never counts twice toward one want" {
+  again = Promise { ..leaves_from("bo's", "1"), status: each(:promised, :collected) }
+  expect broken_rule("bo", db => force_promise(edit db, "second", again))
+    == "the same tree never counts twice toward one want"
+  expect broken_rule("bo", db => force_promise(edit db, "second", Promise {
+    ..again,
+    status: :missed,
+  })) is none
+
+  expect broken_rule("bo", db => promise_on_new_climb(edit db, climb_by("bo", "2"))) is none
+}
+
+fn spare(edit db: State, minutes: Int) {
+  _ = db.climbs.update("ann's", climb => { climb.plan.spare_minutes = minutes })
+}
+
+test "promised work never exceeds a climb's spare minutes" {
+  expect broken_rule("ann", db => spare(edit db, 10)) is none
+  expect broken_rule("ann", db => spare(edit db, 9))
+    == "promised work never exceeds a climb's spare minutes"
+  expect broken_rule("ann", db => db.climbs.put("ann's", climb_by("ann", "1")))
+    == "a climb's promised minutes are the sum of its promises"
+}
+
+test "a want never has more trees than it asks for" {
+  broken = broken_rule("bo", db => {
+    db.trees.insert("3", Tree { tag: "3", species: "Ficus" })
+    for tree_id in ["2", "3"] { promise_on_new_climb(edit db, climb_by("bo", tree_id)) }
+  })
+
+  expect broken == "a want never has more trees than it asks for"
+}
+
+type Flaw = other_tree | other_species | fewer_minutes | past_climb | ended_want | closed_want
+
+test "a new promise suits its want and its climb" (flaw: Flaw) {
+  var want = leaves_for("rae"), climb = climb_by("rae", "3"), promise = leaves_from("rae's", "3")
+  var tree = Tree { tag: "3", species: "Ficus" }
+  yesterday = test_day.plus_days(-1) else never
+  match flaw {
+    :other_tree => promise.tree_id = "2"
+    :other_species => tree.species = "Ceiba"
+    :fewer_minutes => promise.minutes = 9
+    :past_climb => climb.plan.day = yesterday
+    :ended_want => want.terms.last_day = yesterday
+    :closed_want => want.is_closed = true
+  }
+
+  broken = broken_rule("rae", db => {
+    db.wants.put("leaves", want)
+    db.trees.insert("3", tree)
+    db.climbs.insert("rae's", climb)
+    force_promise(edit db, "second", promise)
+  })
+
+  expect broken == "a new promise suits its want and its climb"
+}
+
+test "what was promised doesn't change" {
+  rule = "what was promised doesn't change"
+  expect broken_rule("ann", db => db.promises.put("first", leaves_from("ann's", "2"))) == rule
+  var changed = leaves_for("rae")
+  if each(true, false) { changed.terms.sample = "Bark" } else { changed.terms.species = none }
+  expect broken_rule("rae", db => db.wants.put("leaves", changed)) == rule
+}
+
+test "no row refers to one that's missing" {
+  rule = "no row refers to one that's missing"
+  expect broken_rule("bo", db => db.climbs.put("more", climb_by("bo", "9"))) == rule
+  expect broken_rule("cy", :staff, db => db.trees.remove("1")) == rule
+  expect broken_rule("rae", db => db.wants.remove("leaves")) == rule
 }
