@@ -1,11 +1,38 @@
 // Who may see and do what. Queries and mutations get their rows from these functions, and don't
 // test the user themselves. Every member may read the whole board, so a read only asks for a User,
 // which a visitor can't have.
+import calls
 import server/backend { User }
-import ./records { Want }
+import ./records { Climb, Promise, Tree, Want }
 import ./state { State }
 
 // ## Wants
 
 // Gives each want with its id, oldest first.
 pub fn wants(db: State, _member: User) -> List<(Text, Want)> { db.wants.all().to_list() }
+
+pub fn is_researcher(user: User, want: Want) -> Bool { want.researcher_id == user.id }
+
+// ## Trees
+
+pub fn tree(db: State, _member: User, id: Str) -> Tree {
+  db.trees.get(id) else fail calls.not_found("No tree with that tag is on record.")
+}
+
+// ## Climbs
+
+pub fn is_climber(user: User, climb: Climb) -> Bool { climb.climber_id == user.id }
+
+pub fn own_climbs(db: State, user: User) -> List<(Text, Climb)> {
+  db.climbs.all_with_key(it => it.climber, user.id).to_list()
+}
+
+// ## Promises
+
+pub fn promises_for(db: State, _member: User, want_id: Str) -> List<(Text, Promise)> {
+  db.promises.all_with_key(it => it.want, want_id).to_list()
+}
+
+pub fn promises_on(db: State, _member: User, climb_id: Str) -> List<(Text, Promise)> {
+  db.promises.all_with_key(it => it.climb, climb_id).to_list()
+}

@@ -1,4 +1,5 @@
 // The rows that the server saves. A form shows the message that follows each `where`.
+import json { Json }
 import time { Date }
 import unicode
 import ../share/naming
@@ -44,6 +45,9 @@ pub data Want { researcher_id: Text, terms: Terms, is_closed: Bool = false }
 
 // `tag` is as its first climber wrote it.
 pub data Tree { tag: Tag, species: Species }
+
+// The page is sent the whole of a Tree, unlike the other rows.
+pub Tree is Json
 
 // The part of a climb that its climber can change.
 pub data Plan { day: Date, spare_minutes: Minutes, note: Note = "" }

@@ -1,0 +1,81 @@
+// How a want and a climb are described to the page, wherever they're listed.
+import server/backend { User }
+import ./access
+import ./account
+import ./records { Climb, Plan, Terms, Tree, Want }
+import ./state { State }
+
+pub type Stage =
+  | open  // It needs more trees.
+  | covered  // Every tree has been promised, but not all have been collected.
+  | complete
+  | closed
+
+pub data WantSummary {
+  key id: Text,
+  terms: Terms,
+  researcher: Text,
+  is_mine: Bool,
+  stage: Stage,
+  collected: Int,
+  promised: Int,
+  to_find: Int,
+}
+
+pub fn of_want(db: State, user: User, id: Str, want: Want) -> WantSummary {
+  promises = access.promises_for(db, user, id)
+  collected = promises.count(((_, promise)) => promise.status == :collected)
+  promised = promises.count(((_, promise)) => promise.status == :promised)
+  to_find = want.terms.trees - collected - promised
+  WantSummary {
+    id,
+    terms: want.terms,
+    researcher: account.name_of(db, want.researcher_id),
+    is_mine: access.is_researcher(user, want),
+    stage: stage_of(want.is_closed, needs_trees: to_find > 0, awaits_samples: promised > 0),
+    collected,
+    promised,
+    to_find,
+  }
+}
+
+table stage_of(is_closed: Bool, needs_trees: Bool, awaits_samples: Bool) -> Stage {
+  true  | _     | _     => :closed
+  false | true  | _     => :open
+  false | false | true  => :covered
+  false | false | false => :complete
+}
+
+pub data ClimbSummary {
+  key id: Text,
+  tree_id: Text,
+  tree: Tree,
+  plan: Plan,
+  climber: Text,
+  is_mine: Bool,
+  free_minutes: Int,
+  collected: Int,
+  promised: Int,
+  missed: Int,
+}
+
+pub fn of_climb(db: State, user: User, id: Str, climb: Climb) -> ClimbSummary {
+  promises = access.promises_on(db, user, id)
+  ClimbSummary {
+    id,
+    tree_id: climb.tree_id,
+    tree: access.tree(db, user, climb.tree_id),
+    plan: climb.plan,
+    climber: account.name_of(db, climb.climber_id),
+    is_mine: access.is_climber(user, climb),
+    free_minutes: climb.free_minutes(),
+    collected: promises.count(((_, promise)) => promise.status == :collected),
+    promised: promises.count(((_, promise)) => promise.status == :promised),
+    missed: promises.count(((_, promise)) => promise.status == :missed),
+  }
+}
+
+// Describes several climbs, in the order of their days.
+pub fn of_climbs(db: State, user: User, climbs: [(Text, Climb)]) -> List<ClimbSummary> {
+  climbs.map(((id, climb)) => of_climb(db, user, id, climb)).sorted_by(climb => climb.plan.day)
+}
