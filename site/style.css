@@ -17,6 +17,31 @@
 main { overflow-wrap: anywhere }
 .field-row { display: grid; gap: 1rem; grid-template-columns: repeat(auto-fit, minmax(9rem, 1fr)) }
 
+/* Climbs */
+
+/* A tag is drawn as the aluminum one that's nailed to the trunk. */
+.tag {
+  display: inline-block; padding: .05em .55em .05em 1.15em; border: 1px solid light-dark(#b4b9b4, #626862);
+  border-radius: 1em .3em .3em 1em; color: var(--foreground); vertical-align: .08em;
+  font: 600 .82em/1.5 ui-monospace, monospace; letter-spacing: 0;
+  background:
+    radial-gradient(circle at .62em 50%, #7d847d .14em, transparent .18em),
+    linear-gradient(light-dark(#f6f7f5, #414641), light-dark(#dfe2de, #303430));
+}
+.tile { color: inherit; text-decoration: none; padding: .85rem 1rem }
+.tile:hover { border-color: var(--primary) }
+.about { display: grid; gap: .2rem; flex: 1; min-width: 0 }
+.about strong { font-size: 1.05rem; font-weight: 600 }
+.about small, .free-minutes small { color: var(--muted-foreground) }
+.days { display: grid; gap: .5rem }
+.days h3 { font: 600 .8rem var(--font-sans); color: var(--muted-foreground) }
+.days h3:not(:first-child) { margin-top: .75rem }
+.climb { display: flex; align-items: center; gap: .85rem }
+.free-minutes { display: grid; gap: .3rem; width: 7.5rem; text-align: end }
+.free-minutes b { font-size: 1.05rem; color: var(--foreground) }
+.rope { display: flex; height: .4rem; border-radius: 1rem; overflow: hidden; background: var(--border) }
+.rope .taken { background: var(--sunlight) }
+
 /* Signing in */
 
 .welcome {

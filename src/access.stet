@@ -15,6 +15,8 @@ pub fn is_researcher(user: User, want: Want) -> Bool { want.researcher_id == use
 
 // ## Trees
 
+pub fn trees(db: State, _member: User) -> List<(Text, Tree)> { db.trees.all().to_list() }
+
 pub fn tree(db: State, _member: User, id: Str) -> Tree {
   db.trees.get(id) else fail calls.not_found("No tree with that tag is on record.")
 }

@@ -8,7 +8,8 @@ pub type UserName = Text
   where not it.is_blank() and it.char_count() <= 100, "Enter a name of up to 100 characters."
 
 pub type Tag = Text
-  where it.char_count() <= 30 and not naming.tree_id(it).is_empty(), "Enter the letters and digits on the tag, up to 30."
+  where it.char_count() <= 30 and not naming.tree_id(it).is_empty(),
+    "Enter the letters and digits on the tag, up to 30."
 
 pub type Species = Text
   where not unicode.trim(it).is_empty() and it.char_count() <= 80,
@@ -77,4 +78,6 @@ pub fn Promise.counts(self) -> Bool {
   @status != :missed
 }
 
-pub fn Promise.minutes_held(self) -> Int { if @counts() { @minutes } else { 0 } }
+pub fn Promise.minutes_held(self) -> Int {
+  if @counts() { @minutes } else { 0 }
+}

@@ -7,6 +7,8 @@ import ./climbs
 import ./people
 import ./reset
 import ./state { database }
+import ./station
+import ./trees
 import ./wants
 
 // To keep one user from filling the server, add `calls_per_tenant` (`stet doc OVERLOAD`).
@@ -22,6 +24,8 @@ pub fn add(edit router: backend.Router) {
   climbs.add_routes(edit router)
   people.add_routes(edit router)
   reset.add_routes(edit router)
+  station.add_routes(edit router)
+  trees.add_routes(edit router)
   wants.add_routes(edit router)
   backend.add_sign_out(edit router, database)
   router.background(() => account_mail.send_codes(database))

@@ -118,11 +118,18 @@ fn is_overfilled(db: State, want_id: Str) -> Bool {
   db.wants.get(want_id) is some(want) and db.trees_found(want_id) > want.terms.trees
 }
 
-// `new_promises_are_suitable` covers what a new promise refers to. Wants are closed, but never removed.
+// `new_promises_are_suitable` covers what a new promise refers to. Wants are closed, but never
+// removed.
 pub fn keeps_references(before: State, after: State) -> Bool {
   State { wants, trees, climbs, promises, .. } = after
   climbs.all_new_values(before.climbs, climb => climb.tree_id, id => trees.has(id))
-    and trees.all_changes(before.trees, (id, _, _) => trees.has(id) or climbs.count_by(it => it.tree, id) == 0)
-    and climbs.all_changes(before.climbs, (id, _, _) => climbs.has(id) or promises.count_by(it => it.climb, id) == 0)
+    and trees.all_changes(
+      before.trees,
+      (id, _, _) => trees.has(id) or climbs.count_by(it => it.tree, id) == 0,
+    )
+    and climbs.all_changes(
+      before.climbs,
+      (id, _, _) => climbs.has(id) or promises.count_by(it => it.climb, id) == 0,
+    )
     and wants.all_changes(before.wants, (id, _, _) => wants.has(id))
 }

@@ -19,7 +19,13 @@ pub fn post_want(researcher: TestClient, sample: Str, trees: Int = 3, minutes: I
   researcher.send(Server.wants.post(terms(sample, trees, minutes)))
 }
 
-pub fn post_climb(climber: TestClient, tag: Str, minutes: Int = 30, day: Int = 1, species: Str = fig) -> Text {
+pub fn post_climb(
+  climber: TestClient,
+  tag: Str,
+  minutes: Int = 30,
+  day: Int = 1,
+  species: Str = fig,
+) -> Text {
   plan = Plan { day: march(day), spare_minutes: minutes }
   climber.send(Server.climbs.post(NewClimb { tag, species, plan }))
 }

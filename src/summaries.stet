@@ -6,7 +6,7 @@ import ./records { Climb, Plan, Terms, Tree, Want }
 import ./state { State }
 
 pub type Stage =
-  | open  // It needs more trees.
+  | open     // It needs more trees.
   | covered  // Every tree has been promised, but not all have been collected.
   | complete
   | closed

@@ -1,8 +1,8 @@
 // A user's own account.
 import ../../src/account
-import ./layout { Field, FormLayout }
+import ./layout { Field, NarrowLayout }
 
-view AccountScreen() at "/account" in FormLayout {
+view AccountScreen() at "/account" in NarrowLayout {
   live is_staff = await Server.account.is_staff()
   var is_changed = false
 

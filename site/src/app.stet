@@ -2,8 +2,10 @@
 // import that file here.
 import calls { CallError }
 import site
-import ./layout { Layout }
 import ./account_screen
+import ./climb_form
+import ./layout { Layout }
+import ./my_climbs_screen
 import ./people_screen
 import ./reset_screens
 import ./sign_in { Welcome }

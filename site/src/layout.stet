@@ -37,6 +37,9 @@ view Shell(children: view()) in Layout {
         <a href="/" aria-current={if @section == "" { "page" }}>
           <Icon name={icons.leaf}/>"Wants"
         </a>
+        <a href="/climbs" aria-current={if @section == "climbs" { "page" }}>
+          <Icon name={icons.hard_hat}/>"My climbs"
+        </a>
       </nav>
       <div class="row">
         <a class="me" href="/account" aria-label="Your account">
@@ -60,7 +63,7 @@ view Shell(children: view()) in Layout {
 }
 
 pub view WideLayout(children: view()) in Shell { <main class="flow">children()</main> }
-pub view FormLayout(children: view()) in Shell { <main class="flow narrow">children()</main> }
+pub view NarrowLayout(children: view()) in Shell { <main class="flow narrow">children()</main> }
 
 // An input and its label. If what's typed is refused, Stet puts the reason after the label, inside
 // the div.

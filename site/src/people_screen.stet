@@ -2,9 +2,9 @@
 import ../../src/account
 import ../../src/people { Person }
 import ../../src/roles { Role }
-import ./layout { Field, FormLayout }
+import ./layout { Field, NarrowLayout }
 
-view PeopleScreen() at "/people" in FormLayout {
+view PeopleScreen() at "/people" in NarrowLayout {
   live everyone = await Server.people.list()
   live is_admin = await Server.account.is_admin()
 

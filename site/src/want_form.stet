@@ -3,9 +3,10 @@ import editing { Draft }
 import router
 import ../../src/records { Terms }
 import ../../src/wants
-import ./layout { Field, FormLayout }
+import ./layout { Field, NarrowLayout }
+import ./name_fields { SpeciesField }
 
-view NewWant() at "/wants/new" in FormLayout {
+view NewWant() at "/wants/new" in NarrowLayout {
   var draft = Draft<Terms>.blank()
 
   <title>"Post a want"</title>
@@ -30,7 +31,12 @@ view NewWant() at "/wants/new" in FormLayout {
 
 view TermsFields(edit terms: Draft<Terms>) {
   <Field label="Sample" placeholder="Sun leaves" value={edit @terms.sample} required/>
-  <Field label="Species" placeholder="Leave blank for any species" value={edit @terms.species}/>
+  <SpeciesField
+    typed={@terms.species.text()}
+    form-part={edit @terms.species}
+    on.enter={editing.enter(edit @terms.species, value)}
+    placeholder="Leave blank for any species"
+  />
   <div class="field-row">
     <Field label="Different trees" type="number" value={edit @terms.trees} required/>
     <Field label="Minutes per tree" type="number" value={edit @terms.minutes_each} required/>

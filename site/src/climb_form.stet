@@ -1,0 +1,56 @@
+// Posting a climb.
+import editing { Draft }
+import router
+import ../../src/climbs { NewClimb }
+import ../../src/records { Plan }
+import ../../src/station
+import ./layout { Field, NarrowLayout }
+import ./name_fields { SpeciesField, TagField }
+
+view PostClimb() at "/climbs/new" in NarrowLayout {
+  live today = await Server.station.today()
+  var draft = Draft<NewClimb>.blank().preset((edit new) => new.plan.day.set(@today))
+
+  <title>"Post a climb"</title>
+  <hgroup>
+    <h1>"Post a climb"</h1>
+    <p>"Next you'll see the wants that your tree would advance."</p>
+  </hgroup>
+  <form
+    class="card"
+    edits={edit @draft}
+    key={1}
+    on.submit={
+      _ = await Server.climbs.post(form)
+      form.reset()
+      router.push("/climbs")
+    }
+  >
+    <div class="field-row">
+      <TagField tag={edit @draft.tag} on.recognize={@draft.species.set(value.species)}/>
+      <SpeciesField
+        typed={@draft.species.text()}
+        form-part={edit @draft.species}
+        on.enter={editing.enter(edit @draft.species, value)}
+        placeholder="Ficus insipida"
+        required
+      />
+    </div>
+    <PlanFields plan={edit @draft.plan}/>
+    <footer><button class="primary">"Post climb"</button></footer>
+  </form>
+}
+
+view PlanFields(edit plan: Draft<Plan>) {
+  <div class="field-row">
+    <Field label="Day" type="date" value={edit @plan.day} required/>
+    <Field label="Spare minutes" type="number" value={edit @plan.spare_minutes} required/>
+  </div>
+  <label>
+    "Note (optional)"
+    <textarea
+      placeholder="How high you're going, or what gear you'll carry"
+      value={edit @plan.note}
+    ></textarea>
+  </label>
+}

@@ -1,0 +1,65 @@
+// Fields for a tag and a species, which suggest those that the station already knows.
+import editing { Draft }
+import text_search
+import widgets/combobox { Combobox }
+import ../../share/naming
+import ../../src/records { Tag, Tree }
+import ../../src/trees
+import ./climb_parts { TreeName }
+
+const max_suggestions = 8
+
+pub view SpeciesField(typed: Str, on.enter: Text, ...Combobox) {
+  live known = Server.trees.known()
+  live matches = (@known?.species else []).filter(name => text_search.contains(name, typed))
+
+  <div>
+    <label>
+      "Species"
+      <Combobox
+        text={typed}
+        options={@matches[..min(@matches.size, max_suggestions)]}
+        no_options=""
+        on.input={on.enter(value)}
+        on.pick={on.enter(value)}
+        ...
+      >
+        view row(name) { <i>{name}</i> }
+      </Combobox>
+    </label>
+  </div>
+}
+
+// `on.recognize` is sent when what's picked or typed is the tag of a tree on record.
+pub view TagField(edit tag: Draft<Tag>, on.recognize: Tree) {
+  live known = Server.trees.known()
+  live on_record: List<Tree> = @known?.trees else []
+  live typed_id = naming.tree_id(@tag.text())
+  live matches = @on_record.filter(tree => naming.tree_id(tree.tag).contains(@typed_id))
+
+  <div>
+    <label>
+      "Tree tag"
+      <Combobox
+        text={@tag.text()}
+        options={@matches[..min(@matches.size, max_suggestions)]}
+        no_options=""
+        placeholder="T-042"
+        required
+        form-part={edit @tag}
+        on.input={editing.enter(edit @tag, value)}
+        on.pick={
+          @tag.set(value.tag)
+          on.recognize(value)
+        }
+        on.focusout={
+          if @matches.first_where(tree => naming.tree_id(tree.tag) == @typed_id) is some(tree) {
+            on.recognize(tree)
+          }
+        }
+      >
+        view row(tree) { <TreeName tree={tree}/> }
+      </Combobox>
+    </label>
+  </div>
+}
