@@ -29,7 +29,22 @@ pub fn own_climbs(db: State, user: User) -> List<(Text, Climb)> {
   db.climbs.all_with_key(it => it.climber, user.id).to_list()
 }
 
+pub fn own_climb(db: State, user_id: Str, id: Str) -> Climb {
+  saved = db.climbs.get(id) else fail calls.not_found("That climb has been called off.")
+  if saved.climber_id != user_id {
+    fail calls.forbidden("Only its climber can change a climb or its promises.")
+  }
+
+  saved
+}
+
 // ## Promises
+
+pub fn own_promise(db: State, user_id: Str, id: Str) -> Promise {
+  saved = db.promises.get(id) else fail calls.not_found("That promise has been withdrawn.")
+  _ = own_climb(db, user_id, saved.climb_id)
+  saved
+}
 
 pub fn promises_for(db: State, _member: User, want_id: Str) -> List<(Text, Promise)> {
   db.promises.all_with_key(it => it.want, want_id).to_list()

@@ -5,6 +5,7 @@ import ./account
 import ./account_mail
 import ./climbs
 import ./people
+import ./promises
 import ./reset
 import ./state { database }
 import ./station
@@ -23,6 +24,7 @@ pub fn add(edit router: backend.Router) {
   account.add_routes(edit router)
   climbs.add_routes(edit router)
   people.add_routes(edit router)
+  promises.add_routes(edit router)
   reset.add_routes(edit router)
   station.add_routes(edit router)
   trees.add_routes(edit router)

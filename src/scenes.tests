@@ -1,8 +1,11 @@
 // What the scenes share. Each scene starts on Monday, March 1, 2027, just after 09:00 UTC.
+import calls { ExportCall, Seen }
 import time { Date }
 import server/scenarios { TestClient }
 import ./climbs { NewClimb }
+import ./promises
 import ./records { Plan, Terms }
+import ./summaries { WantSummary }
 import ./wants
 
 pub const fig = "Ficus insipida"
@@ -28,4 +31,26 @@ pub fn post_climb(
 ) -> Text {
   plan = Plan { day: march(day), spare_minutes: minutes }
   climber.send(Server.climbs.post(NewClimb { tag, species, plan }))
+}
+
+pub fn want_as_shown(member: TestClient, id: Str) -> WantSummary {
+  member.send(Server.wants.list()).first_where(want => want.id == id) else panic("not listed")
+}
+
+// The call that promises a want, as `reader` now sees it.
+pub fn promising(reader: TestClient, climb_id: Str, want_id: Str) -> ExportCall<Text> {
+  Server.promises.make(climb_id, want_id, Seen.of(want_as_shown(reader, want_id).terms))
+}
+
+pub fn promise(climber: TestClient, climb_id: Str, want_id: Str) -> Text {
+  climber.send(promising(climber, climb_id, want_id))
+}
+
+pub fn progress(member: TestClient, want_id: Str) -> Text {
+  want = want_as_shown(member, want_id)
+  "{want.collected} collected, {want.promised} promised, {want.to_find} to find"
+}
+
+pub fn free_minutes(climber: TestClient, climb_id: Str) -> Int? {
+  climber.send(Server.climbs.mine()).first_where(climb => climb.id == climb_id)?.free_minutes
 }

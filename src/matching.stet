@@ -1,0 +1,38 @@
+// Which wants a tree would advance, and which of them come first.
+import time { Date }
+import ./records { Want }
+import ./state { State }
+import ./summaries { WantSummary }
+
+// Why a sample from a tree wouldn't advance a want.
+pub table Obstacle | message: Str {
+  closed         | "The researcher has closed this want."
+  too_late       | "This climb comes after the want's last day."
+  other_species  | "This want is for another species."
+  already_counts | "This tree has already been promised for this want, and it only counts once."
+  no_place       | "This want now has all the trees that it needs."
+}
+
+pub fn obstacle(db: State, want_id: Str, want: Want, tree_id: Str, day: Date) -> Obstacle? {
+  if want.is_closed { return :closed }
+  if want.terms.has_ended_by(day) { return :too_late }
+  if place_obstacle(db, want_id, want, tree_id) is some(found) { return found }
+  is_right_species = db.trees.get(tree_id) is some(tree) and want.terms.takes_species(tree.species)
+  if is_right_species { none } else { :other_species }
+}
+
+// Returns none if the want has a place for this tree.
+pub fn place_obstacle(db: State, want_id: Str, want: Want, tree_id: Str) -> Obstacle? {
+  if db.times_counted(want_id, tree_id) > 0 { return :already_counts }
+  if db.trees_found(want_id) >= want.terms.trees { return :no_place }
+  none
+}
+
+// Those with the fewest trees to find come first, and then those that have found the most. Any
+// that still tie keep their order.
+pub fn nearest_completion_first(wants: [WantSummary]) -> List<WantSummary> {
+  claim is_permutation(result, wants)
+  claim every i in 1..result.size { result[i - 1].to_find <= result[i].to_find }
+
+  wants.sorted_by(want => (want.to_find, -want.terms.trees))
+}

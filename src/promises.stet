@@ -1,0 +1,79 @@
+// Making and withdrawing promises.
+import calls { Seen }
+import time { Date }
+import server/backend { Tx }
+import ./access
+import ./matching
+import ./records { Climb, Promise, Terms }
+import ./state { State }
+
+// `seen` is what the climber was shown, so they can't promise an edited want unread.
+export mutation make(
+  edit db: State,
+  edit tx: Tx,
+  climb_id: Text,
+  want_id: Text,
+  seen: Seen<Terms>,
+) -> Text {
+  promise = checked_promise(db, tx.user_id, climb_id, want_id, db.today(tx.now))
+  if db.wants.get(want_id) is some(want) { seen.check_unchanged(want.terms) }
+  id = tx.new_id()
+  hold_minutes(edit db, climb_id, promise.minutes)
+  db.promises.insert(id, promise)
+  id
+}
+
+export mutation withdraw(edit db: State, edit tx: Tx, id: Text) {
+  promise = access.own_promise(db, tx.user_id, id)
+  check_unreported(promise)
+  hold_minutes(edit db, promise.climb_id, -promise.minutes)
+  db.promises.remove(id)
+}
+
+// Returns the promise to save, or fails with the reason why it can't be made.
+fn checked_promise(db: State, user_id: Str, climb_id: Str, want_id: Str, today: Date) -> Promise {
+  // The rules would all hold if every promise were refused, so this says just when one is accepted.
+  claim succeeds
+    == (db.climbs.get(climb_id) is some(planned)
+      and db.wants.get(want_id) is some(wanted)
+      and db.trees.get(planned.tree_id) is some(tree)
+      and planned.climber_id == user_id
+      and today <= planned.plan.day
+      and not wanted.is_closed
+      and planned.plan.day <= (wanted.terms.last_day else planned.plan.day)
+      and wanted.terms.takes_species(tree.species)
+      and db.times_counted(want_id, planned.tree_id) == 0
+      and db.trees_found(want_id) < wanted.terms.trees
+      and planned.promised_minutes + wanted.terms.minutes_each <= planned.plan.spare_minutes)
+
+  climb = access.own_climb(db, user_id, climb_id)
+  want = db.wants.get(want_id) else fail calls.not_found("There's no such want.")
+  if climb.plan.day < today { fail calls.invalid("This climb's day has passed.") }
+  if matching.obstacle(db, want_id, want, climb.tree_id, climb.plan.day) is some(obstacle) {
+    fail calls.invalid(obstacle.message)
+  }
+
+  check_minutes(climb, want.terms.minutes_each)
+  Promise { climb_id, want_id, tree_id: climb.tree_id, minutes: want.terms.minutes_each }
+}
+
+fn check_minutes(climb: Climb, minutes: Int) {
+  if minutes > climb.free_minutes() {
+    fail calls.invalid(
+      "This sample takes {minutes} min, and the climb has {climb.free_minutes()} min free."
+    )
+  }
+}
+
+fn check_unreported(promise: Promise) {
+  if promise.status != :promised {
+    fail calls.invalid("This sample has already been marked {promise.status.name}.")
+  }
+}
+
+// A negative number gives minutes back.
+fn hold_minutes(edit db: State, climb_id: Str, minutes: Int) {
+  var climb = db.climbs.get(climb_id) else panic("a promise's climb is never missing")
+  climb.promised_minutes += minutes
+  db.climbs.put(climb_id, climb)
+}
