@@ -42,5 +42,5 @@ What's always true of the board:
 - A climb is posted for, or moved to, a day from today to a year ahead.
 - Once a sample has been reported, its climb can't be moved or called off. Calling off any other climb withdraws its promises.
 - A sample is marked collected or missed on the day of its climb or later. Until then it can only be withdrawn.
-- A report can be undone. Undoing "missed" is refused if the tree, the place in the want or the minutes have been taken since.
+- A report can be undone. Undoing "missed" is refused if the tree, the place in the want or the minutes have been taken since, or the want no longer takes that tree.
 - Closing a want, or changing its minutes or its last day, leaves its promises standing. The climber sees a warning, and can withdraw.

@@ -16,16 +16,10 @@ pub table Obstacle | message: Str {
 pub fn obstacle(db: State, want_id: Str, want: Want, tree_id: Str, day: Date) -> Obstacle? {
   if want.is_closed { return :closed }
   if want.terms.has_ended_by(day) { return :too_late }
-  if place_obstacle(db, want_id, want, tree_id) is some(found) { return found }
-  is_right_species = db.trees.get(tree_id) is some(tree) and want.terms.takes_species(tree.species)
-  if is_right_species { none } else { :other_species }
-}
-
-// Returns none if the want has a place for this tree.
-pub fn place_obstacle(db: State, want_id: Str, want: Want, tree_id: Str) -> Obstacle? {
   if db.times_counted(want_id, tree_id) > 0 { return :already_counts }
   if db.trees_found(want_id) >= want.terms.trees { return :no_place }
-  none
+  is_right_species = db.trees.get(tree_id) is some(tree) and want.terms.takes_species(tree.species)
+  if is_right_species { none } else { :other_species }
 }
 
 // Those with the fewest trees to find come first, and then those that have found the most. Any

@@ -1,10 +1,10 @@
-// Making and withdrawing promises.
+// Making promises, withdrawing them, and reporting what came of them.
 import calls { Seen }
 import time { Date }
 import server/backend { Tx }
 import ./access
 import ./matching
-import ./records { Climb, Promise, Terms }
+import ./records { Climb, Note, Promise, Status, Terms }
 import ./state { State }
 
 // `seen` is what the climber was shown, so they can't promise an edited want unread.
@@ -28,6 +28,50 @@ export mutation withdraw(edit db: State, edit tx: Tx, id: Text) {
   check_unreported(promise)
   hold_minutes(edit db, promise.climb_id, -promise.minutes)
   db.promises.remove(id)
+}
+
+pub type Outcome = collected | missed
+
+export mutation report(edit db: State, edit tx: Tx, id: Text, outcome: Outcome, note: Note) {
+  promise = access.own_promise(db, tx.user_id, id)
+  check_unreported(promise)
+  if db.today(tx.now) < access.own_climb(db, tx.user_id, promise.climb_id).plan.day {
+    fail calls.invalid(
+      "This climb's day hasn't come yet. If you went up early, change its day first."
+    )
+  }
+
+  match outcome {
+    :collected => db.promises.put(id, Promise { ..promise, status: :collected, note })
+    :missed => {
+      hold_minutes(edit db, promise.climb_id, -promise.minutes)
+      db.promises.put(id, Promise { ..promise, status: :missed, note })
+    }
+  }
+}
+
+// A promise as its climber saw it when they chose to undo its report.
+pub data Report { id: Text, status: Status, note: Text }
+
+export mutation undo_report(edit db: State, edit tx: Tx, seen: Seen<Report>) {
+  id = seen.value.id
+  promise = access.own_promise(db, tx.user_id, id)
+  seen.check_unchanged(Report { id, status: promise.status, note: promise.note })
+  if promise.status == :missed { reclaim(edit db, tx.user_id, promise) }
+  db.promises.put(id, Promise { ..promise, status: :promised, note: "" })
+}
+
+// A miss gave up its tree, its place and its minutes, and any of them may have been taken since.
+fn reclaim(edit db: State, user_id: Str, promise: Promise) {
+  want = db.wants.get(promise.want_id) else panic("a want is never removed")
+  climb = access.own_climb(db, user_id, promise.climb_id)
+  if matching.obstacle(db, promise.want_id, want, promise.tree_id, climb.plan.day)
+      is some(obstacle) {
+    fail calls.invalid(obstacle.message)
+  }
+
+  check_minutes(climb, promise.minutes)
+  hold_minutes(edit db, promise.climb_id, promise.minutes)
 }
 
 // Returns the promise to save, or fails with the reason why it can't be made.

@@ -1,10 +1,10 @@
 // These call the server directly, as anyone could, whatever their page offers.
 import tasks
-import server/scenarios { anonymous, kill, start, wait }
+import server/scenarios { TestClient, anonymous, kill, start, wait }
 import ./account { joined, signed_in }
 import ./main { play }
 import ./scenes {
-  free_minutes, kapok, march, post_climb, post_want, progress, promise, promising, terms,
+  free_minutes, kapok, march, mark, post_climb, post_want, progress, promise, promising, terms,
 }
 import ./wants
 
@@ -118,5 +118,65 @@ test "a promise is saved once, through crashes, a failing disk and a restart" {
     expect progress(rae, leaves) == "0 collected, 1 promised, 2 to find"
       and free_minutes(ann, climb) == 20
     expect ann.send(making) fails e and e.message.contains("it only counts once")
+  })
+}
+
+// ## Reports
+
+fn undo(climber: TestClient, id: Str, status: Status) {
+  climber.send(Server.promises.undo_report(Seen.of(Report { id, status, note: "" })))
+}
+
+test "a miss reopens the need, for the same tree too, and a collected tree stays counted" {
+  play(() => {
+    (rae, ann, bo) = (joined("rae"), joined("ann"), joined("bo"))
+    (leaves, anns, bos) = (post_want(rae, "Leaves"), post_climb(ann, "1"), post_climb(bo, "1"))
+    mark(ann, promise(ann, anns, leaves), :missed)
+    expect progress(rae, leaves) == "0 collected, 0 promised, 3 to find"
+      and free_minutes(ann, anns) == 30
+    mark(bo, promise(bo, bos, leaves), :collected)
+    expect progress(rae, leaves) == "1 collected, 0 promised, 2 to find"
+      and free_minutes(bo, bos) == 20
+    expect promise(ann, anns, leaves) fails e and e.message.contains("it only counts once")
+  })
+}
+
+test "a sample is reported by its climber, once, and not before the day" {
+  play(() => {
+    (rae, ann) = (joined("rae"), joined("ann"))
+    id = promise(ann, post_climb(ann, "1", day: 2), post_want(rae, "Leaves"))
+    expect mark(ann, id, :collected) fails e and e.message.contains("hasn't come yet")
+    wait(72h)
+    expect mark(rae, id, :missed) fails e and e.kind is :forbidden
+    mark(ann, id, :collected)
+    refusal = "This sample has already been marked collected."
+    expect mark(ann, id, :missed) fails e and e.message == refusal
+    expect ann.send(Server.promises.withdraw(id)) fails e and e.message == refusal
+    expect undo(signed_in("admin"), id, :collected) fails e and e.kind is :forbidden
+    expect undo(ann, id, :missed) fails e and e.code == "changed_elsewhere"
+    undo(ann, id, :collected)
+    mark(ann, id, :missed)
+  })
+}
+
+test "a miss can only be undone while its tree, its place and its minutes are free" {
+  play(() => {
+    (rae, ann, bo) = (joined("rae"), joined("ann"), joined("bo"))
+    (leaves, climb) = (post_want(rae, "Leaves", trees: 1), post_climb(ann, "1", minutes: 15))
+    id = promise(ann, climb, leaves)
+    mark(ann, id, :missed)
+    for (climber, climb_id, want_id, refusal) in [
+      (copy bo, post_climb(bo, "1"), copy leaves, "it only counts once"),
+      (copy bo, post_climb(bo, "2"), copy leaves, "all the trees that it needs"),
+      (copy ann, copy climb, post_want(rae, "Bark"), "has 5 min free"),
+    ] {
+      rival = promise(climber, climb_id, want_id)
+      expect undo(ann, id, :missed) fails e and e.message.contains(refusal)
+      climber.send(Server.promises.withdraw(rival))
+    }
+
+    undo(ann, id, :missed)
+    expect progress(rae, leaves) == "0 collected, 1 promised, 0 to find"
+      and free_minutes(ann, climb) == 5
   })
 }

@@ -3,7 +3,7 @@ import calls { ExportCall, Seen }
 import time { Date }
 import server/scenarios { TestClient }
 import ./climbs { NewClimb }
-import ./promises
+import ./promises { Outcome }
 import ./records { Plan, Terms }
 import ./summaries { WantSummary }
 import ./wants
@@ -44,6 +44,10 @@ pub fn promising(reader: TestClient, climb_id: Str, want_id: Str) -> ExportCall<
 
 pub fn promise(climber: TestClient, climb_id: Str, want_id: Str) -> Text {
   climber.send(promising(climber, climb_id, want_id))
+}
+
+pub fn mark(climber: TestClient, promise_id: Str, outcome: Outcome, note: Str = "") {
+  climber.send(Server.promises.report(promise_id, outcome, note))
 }
 
 pub fn progress(member: TestClient, want_id: Str) -> Text {
