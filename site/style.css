@@ -40,7 +40,31 @@ main { overflow-wrap: anywhere }
 .free-minutes { display: grid; gap: .3rem; width: 7.5rem; text-align: end }
 .free-minutes b { font-size: 1.05rem; color: var(--foreground) }
 .rope { display: flex; height: .4rem; border-radius: 1rem; overflow: hidden; background: var(--border) }
-.rope .taken { background: var(--sunlight) }
+.rope .promised { background: var(--sunlight) }
+.budget { display: grid; gap: .6rem }
+.budget p { display: flex; flex-wrap: wrap; align-items: baseline; gap: 0 .4rem }
+.budget b { font: 600 2rem/1 var(--font-heading) }
+.budget .rope { height: .9rem }
+.budget .rope span { border-inline-end: 2px solid var(--card) }
+.rope .collected { background: var(--primary) }
+
+/* Wants */
+
+.cards { display: grid; gap: .5rem; margin: 0; padding: 0; list-style: none }
+.want { display: grid; gap: .65rem; padding: 1rem }
+.top { display: flex; align-items: start; gap: .75rem }
+.top > :not(.about) { flex: none }
+.progress { display: flex; flex-wrap: wrap; align-items: center; gap: .3rem .7rem }
+.progress small { color: var(--muted-foreground) }
+.progress .rope { flex-basis: 100% }
+.leaves { display: flex; flex-wrap: wrap; gap: .2rem }
+.leaf { width: .95rem; height: .95rem; border: 1.5px solid var(--input); border-radius: 75% 0 }
+.leaf.collected { border-color: var(--primary); background: var(--primary) }
+.leaf.promised { border-color: #b5851a; background: linear-gradient(135deg, transparent 45%, var(--sunlight) 45%) }
+.instructions {
+  padding-inline-start: .7rem; border-inline-start: 2px solid var(--border);
+  color: var(--muted-foreground); white-space: pre-line;
+}
 
 /* Signing in */
 

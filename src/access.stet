@@ -11,6 +11,10 @@ import ./state { State }
 // Gives each want with its id, oldest first.
 pub fn wants(db: State, _member: User) -> List<(Text, Want)> { db.wants.all().to_list() }
 
+pub fn want(db: State, _member: User, id: Str) -> Want {
+  db.wants.get(id) else fail calls.not_found("There's no such want.")
+}
+
 pub fn is_researcher(user: User, want: Want) -> Bool { want.researcher_id == user.id }
 
 // ## Trees
@@ -23,6 +27,12 @@ pub fn tree(db: State, _member: User, id: Str) -> Tree {
 
 // ## Climbs
 
+const no_such_climb = "That climb has been called off."
+
+pub fn climb(db: State, _member: User, id: Str) -> Climb {
+  db.climbs.get(id) else fail calls.not_found(no_such_climb)
+}
+
 pub fn is_climber(user: User, climb: Climb) -> Bool { climb.climber_id == user.id }
 
 pub fn own_climbs(db: State, user: User) -> List<(Text, Climb)> {
@@ -30,7 +40,7 @@ pub fn own_climbs(db: State, user: User) -> List<(Text, Climb)> {
 }
 
 pub fn own_climb(db: State, user_id: Str, id: Str) -> Climb {
-  saved = db.climbs.get(id) else fail calls.not_found("That climb has been called off.")
+  saved = db.climbs.get(id) else fail calls.not_found(no_such_climb)
   if saved.climber_id != user_id {
     fail calls.forbidden("Only its climber can change a climb or its promises.")
   }

@@ -1,12 +1,13 @@
 // Planned climbs.
 import calls
 import time { Date }
-import server/backend { Tx, User }
+import server/backend { Now, Tx, User }
 import ../share/naming
 import ./access
-import ./records { Climb, Plan, Species, Tag, Tree }
+import ./matching
+import ./records { Climb, Plan, Species, Status, Tag, Tree }
 import ./state { State }
-import ./summaries { ClimbSummary }
+import ./summaries { ClimbSummary, WantSummary }
 
 pub data NewClimb { tag: Tag, species: Species, plan: Plan }
 
@@ -15,6 +16,43 @@ const max_days_ahead = 366
 
 export query mine(user: User, db: State) -> List<ClimbSummary> {
   summaries.of_climbs(db, user, access.own_climbs(db, user))
+}
+
+pub data PromiseOnClimb {
+  key id: Text,
+  want: WantSummary,
+  minutes: Int,
+  status: Status,
+  note: Text,
+  warning: Text?,
+}
+
+// `offers` are the wants that the tree would advance, even if they need more minutes than are free.
+pub data ClimbDetail {
+  climb: ClimbSummary,
+  promises: List<PromiseOnClimb>,
+  offers: List<WantSummary>,
+  today: Date,
+}
+
+export query get(user: User, db: State, now: Now, id: Text) -> ClimbDetail {
+  today = db.today(now)
+  climb = summaries.of_climb(db, user, id, access.climb(db, user, id))
+  promises = access.promises_on(db, user, id).map(((promise_id, promise)) => {
+    want = access.want(db, user, promise.want_id)
+    PromiseOnClimb {
+      id: promise_id,
+      want: summaries.of_want(db, user, promise.want_id, want, today),
+      minutes: promise.minutes,
+      status: promise.status,
+      note: promise.note,
+      warning: summaries.warning(promise, want, climb),
+    }
+  })
+
+  if climb.plan.day < today { return ClimbDetail { climb, promises, offers: [], today } }
+  advanced = matching.advanced_by(db, access.wants(db, user), climb.tree_id, climb.plan.day)
+  ClimbDetail { climb, promises, offers: summaries.of_wants(db, user, advanced, today), today }
 }
 
 export mutation post(edit db: State, edit tx: Tx, climb: NewClimb) -> Text {

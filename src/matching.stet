@@ -6,11 +6,11 @@ import ./summaries { WantSummary }
 
 // Why a sample from a tree wouldn't advance a want.
 pub table Obstacle | message: Str {
-  closed         | "The researcher has closed this want."
-  too_late       | "This climb comes after the want's last day."
-  other_species  | "This want is for another species."
-  already_counts | "This tree has already been promised for this want, and it only counts once."
-  no_place       | "This want now has all the trees that it needs."
+  closed           | "The researcher has closed this want."
+  too_late         | "This climb comes after the want's last day."
+  other_species    | "This want is for another species."
+  already_counts   | "This tree has already been promised for this want, and it only counts once."
+  no_place         | "This want now has all the trees that it needs."
 }
 
 pub fn obstacle(db: State, want_id: Str, want: Want, tree_id: Str, day: Date) -> Obstacle? {
@@ -20,6 +20,16 @@ pub fn obstacle(db: State, want_id: Str, want: Want, tree_id: Str, day: Date) ->
   if db.trees_found(want_id) >= want.terms.trees { return :no_place }
   is_right_species = db.trees.get(tree_id) is some(tree) and want.terms.takes_species(tree.species)
   if is_right_species { none } else { :other_species }
+}
+
+// Returns those of `wants` that a sample from this tree, on this day, would advance.
+pub fn advanced_by(
+  db: State,
+  wants: [(Text, Want)],
+  tree_id: Str,
+  day: Date,
+) -> List<(Text, Want)> {
+  wants.filter(((id, want)) => obstacle(db, id, want, tree_id, day) is none)
 }
 
 // Those with the fewest trees to find come first, and then those that have found the most. Any

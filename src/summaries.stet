@@ -1,14 +1,17 @@
 // How a want and a climb are described to the page, wherever they're listed.
+import time { Date }
 import server/backend { User }
 import ./access
 import ./account
-import ./records { Climb, Plan, Terms, Tree, Want }
+import ./matching { Obstacle }
+import ./records { Climb, Plan, Promise, Terms, Tree, Want }
 import ./state { State }
 
 pub type Stage =
   | open     // It needs more trees.
   | covered  // Every tree has been promised, but not all have been collected.
   | complete
+  | expired  // Its last day passed while it still needed trees.
   | closed
 
 pub data WantSummary {
@@ -22,7 +25,7 @@ pub data WantSummary {
   to_find: Int,
 }
 
-pub fn of_want(db: State, user: User, id: Str, want: Want) -> WantSummary {
+pub fn of_want(db: State, user: User, id: Str, want: Want, today: Date) -> WantSummary {
   promises = access.promises_for(db, user, id)
   collected = promises.count(((_, promise)) => promise.status == :collected)
   promised = promises.count(((_, promise)) => promise.status == :promised)
@@ -32,18 +35,29 @@ pub fn of_want(db: State, user: User, id: Str, want: Want) -> WantSummary {
     terms: want.terms,
     researcher: account.name_of(db, want.researcher_id),
     is_mine: access.is_researcher(user, want),
-    stage: stage_of(want.is_closed, needs_trees: to_find > 0, awaits_samples: promised > 0),
+    stage: stage_of(
+      is_closed: want.is_closed,
+      needs_trees: to_find > 0,
+      has_ended: want.terms.has_ended_by(today),
+      awaits_samples: promised > 0,
+    ),
     collected,
     promised,
     to_find,
   }
 }
 
-table stage_of(is_closed: Bool, needs_trees: Bool, awaits_samples: Bool) -> Stage {
-  true  | _     | _     => :closed
-  false | true  | _     => :open
-  false | false | true  => :covered
-  false | false | false => :complete
+table stage_of(is_closed: Bool, needs_trees: Bool, has_ended: Bool, awaits_samples: Bool) -> Stage {
+  true | _     | _     | _     => :closed
+  _    | true  | true  | _     => :expired
+  _    | true  | false | _     => :open
+  _    | false | _     | true  => :covered
+  _    | false | _     | false => :complete
+}
+
+// Describes several wants, with those nearest completion first.
+pub fn of_wants(db: State, user: User, wants: [(Text, Want)], today: Date) -> List<WantSummary> {
+  matching.nearest_completion_first(wants.map(((id, want)) => of_want(db, user, id, want, today)))
 }
 
 pub data ClimbSummary {
@@ -78,4 +92,17 @@ pub fn of_climb(db: State, user: User, id: Str, climb: Climb) -> ClimbSummary {
 // Describes several climbs, in the order of their days.
 pub fn of_climbs(db: State, user: User, climbs: [(Text, Climb)]) -> List<ClimbSummary> {
   climbs.map(((id, climb)) => of_climb(db, user, id, climb)).sorted_by(climb => climb.plan.day)
+}
+
+// Says what has changed since a promise was made, if its climber or its researcher should know.
+pub fn warning(promise: Promise, want: Want, climb: ClimbSummary) -> Text? {
+  if promise.counts() and not want.terms.takes_species(climb.tree.species) {
+    return "This tree is now on record as {climb.tree.species}."
+  }
+
+  if promise.status != :promised { return none }
+  if want.is_closed { return Text(Obstacle.closed.message) }
+  if want.terms.has_ended_by(climb.plan.day) { return Text(Obstacle.too_late.message) }
+  if want.terms.minutes_each == promise.minutes { return none }
+  "The researcher now says that this takes {want.terms.minutes_each} min."
 }

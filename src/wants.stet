@@ -1,12 +1,12 @@
 // What researchers ask for.
-import server/backend { Tx, User }
+import server/backend { Now, Tx, User }
 import ./access
 import ./records { Terms, Want }
 import ./state { State }
 import ./summaries { WantSummary }
 
-export query list(user: User, db: State) -> List<WantSummary> {
-  access.wants(db, user).map(((id, want)) => summaries.of_want(db, user, id, want))
+export query list(user: User, db: State, now: Now) -> List<WantSummary> {
+  summaries.of_wants(db, user, access.wants(db, user), db.today(now))
 }
 
 export mutation post(edit db: State, edit tx: Tx, terms: Terms) -> Text {

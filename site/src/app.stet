@@ -4,6 +4,7 @@ import calls { CallError }
 import site
 import ./account_screen
 import ./climb_form
+import ./climb_screen
 import ./layout { Layout }
 import ./my_climbs_screen
 import ./people_screen

@@ -21,9 +21,9 @@ view PostClimb() at "/climbs/new" in NarrowLayout {
     edits={edit @draft}
     key={1}
     on.submit={
-      _ = await Server.climbs.post(form)
+      id = await Server.climbs.post(form)
       form.reset()
-      router.push("/climbs")
+      router.replace("/climbs/{id}")
     }
   >
     <div class="field-row">

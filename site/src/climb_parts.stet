@@ -28,7 +28,7 @@ view ClimbCard(climb: ClimbSummary, is_past: Bool) {
     (climb.missed, "missed"),
   ])
 
-  <a class="card tile climb" href="/climbs">
+  <a class="card tile climb" href="/climbs/{climb.id}">
     <Avatar name={climb.climber}/>
     <div class="about">
       <strong><TreeName tree={climb.tree}/></strong>
@@ -47,7 +47,7 @@ view FreeMinutes(climb: ClimbSummary) {
   <div class="free-minutes">
     <small><b>"{climb.free_minutes}"</b> " of {@spare} min free"</small>
     <div class="rope" aria-hidden="true">
-      <span class="taken" style.width="{100 - climb.free_minutes * 100 / @spare}%"></span>
+      <span class="promised" style.width="{100 - climb.free_minutes * 100 / @spare}%"></span>
     </div>
   </div>
 }

@@ -1,0 +1,87 @@
+// One climb: its minutes, its promises, and the wants that its tree would advance.
+import calls
+import ../../src/climbs { ClimbDetail }
+import ../../src/promises
+import ../../src/summaries { ClimbSummary, WantSummary }
+import ./climb_parts { TreeName }
+import ./layout { WideLayout }
+import ./want_parts { Instructions, Progress, WantHeading }
+import ./wording
+
+view ClimbScreen(id: Text) at "/climbs/{id}" in WideLayout {
+  live detail = await Server.climbs.get(id)
+  live climb = @detail.climb
+
+  <title>"Climb of {@climb.tree.tag}"</title>
+  <header>
+    <hgroup>
+      <h1><TreeName tree={@climb.tree}/></h1>
+      <p>"{wording.day_name(@climb.plan.day, @detail.today)} · {@climb.climber}"</p>
+    </hgroup>
+  </header>
+  <Instructions text={@climb.plan.note}/>
+  <Budget detail={@detail}/>
+  <div class="columns">
+    if @climb.plan.day >= @detail.today { <Offers climb={@climb} offers={@detail.offers}/> }
+  </div>
+}
+
+// Draws the spare minutes as a rope, with a length of it for each promise.
+view Budget(detail: ClimbDetail) {
+  live spare = detail.climb.plan.spare_minutes
+
+  <div class="card budget">
+    <p><b>"{detail.climb.free_minutes}"</b> <span>" of {@spare} spare minutes free"</span></p>
+    <div class="rope" aria-hidden="true">
+      for promise in detail.promises if promise.status != :missed {
+        <span
+          class={promise.status.name}
+          title="{promise.want.terms.sample}, {promise.minutes} min"
+          style.width="{F64(promise.minutes) * 100.0 / F64(@spare)}%"
+        ></span>
+      }
+    </div>
+  </div>
+}
+
+view Offers(climb: ClimbSummary, offers: [WantSummary]) {
+  <section id="offers">
+    <hgroup>
+      <h2>
+        if climb.is_mine { "While you're up there" } else { "This tree could also advance" }
+      </h2>
+      <p>"Nearest completion first"</p>
+    </hgroup>
+    if offers.is_empty() {
+      <p class="empty">"No other want needs this tree right now."</p>
+    }
+    <ul class="cards" tabindex="-1">
+      for want in offers { <Offer climb={climb} want={want}/> }
+    </ul>
+  </section>
+}
+
+view Offer(climb: ClimbSummary, want: WantSummary) {
+  live decision = calls.deciding_on(want.terms)
+  live minutes_short = want.terms.minutes_each - climb.free_minutes
+
+  <li class="card want">
+    <WantHeading want={want} minutes={want.terms.minutes_each}>
+      if @minutes_short > 0 {
+        <span class="badge">"Needs {@minutes_short} more min"</span>
+      } else if climb.is_mine {
+        <button
+          aria-label="Promise {want.terms.sample}"
+          on.click={_ = await Server.promises.make(climb.id, want.id, @decision.seen)}
+        >
+          "Promise"
+        </button>
+      }
+    </WantHeading>
+    <div class="row">
+      <Progress want={want}/>
+      if want.to_find == 1 { <span class="badge success">"Last tree needed"</span> }
+    </div>
+    <Instructions text={want.terms.instructions}/>
+  </li>
+}
