@@ -66,6 +66,12 @@ main { overflow-wrap: anywhere }
   color: var(--muted-foreground); white-space: pre-line;
 }
 
+/* Promises */
+
+.promise-promised { border-inline-start: 4px solid var(--sunlight) }
+.promise-collected { border-inline-start: 4px solid var(--primary) }
+.promise-missed { border-inline-start-width: 4px }
+
 /* Signing in */
 
 .welcome {

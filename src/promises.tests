@@ -1,5 +1,6 @@
 // These call the server directly, as anyone could, whatever their page offers.
 import tasks
+import test_tabs { css }
 import server/scenarios { TestClient, anonymous, kill, start, wait }
 import ./account { joined, signed_in }
 import ./main { play }
@@ -178,5 +179,50 @@ test "a miss can only be undone while its tree, its place and its minutes are fr
     undo(ann, id, :missed)
     expect progress(rae, leaves) == "0 collected, 1 promised, 0 to find"
       and free_minutes(ann, climb) == 5
+  })
+}
+
+// ## Through the page
+
+test "a climber reports on two promises, withdraws a third, and undoes a report" with test_tabs {
+  play(() => {
+    (rae, ann) = (joined("rae"), joined("ann"))
+    climb = post_climb(ann, "1", minutes: 60)
+    for (sample, minutes) in [("Leaves", 5), ("Bark", 10), ("Cores", 20)] {
+      _ = promise(ann, climb, post_want(rae, sample, minutes: minutes))
+    }
+
+    tab = ann.open_tab("/climbs/{climb}")
+    tab.click("Collected Leaves")
+    tab.type("Where to find it (optional)", "Bag 14")
+    tab.click("Mark collected")
+    tab.click("Missed Bark")
+    tab.click("Mark missed")
+    tab.click("Withdraw Cores")
+    expect tab.texts(css("#promises .about")) == ["Leaves 5 min · for rae", "Bark 10 min · for rae"]
+    expect tab.texts(css("#promises .badge")) == ["Collected", "Missed"]
+      and tab.is_visible("Bag 14")
+    expect tab.texts(css("#offers strong")) == ["Bark", "Cores"]
+    expect tab.texts(css(".budget p")) == ["55 of 60 spare minutes free"]
+    expect tab.count(css(".budget .rope span")) == 1
+
+    tab.click("Undo Bark")
+    expect tab.texts(css("#promises .badge")) == ["Collected", "Promised"]
+    expect tab.texts(css(".budget p")) == ["45 of 60 spare minutes free"]
+  })
+}
+
+test "a promise can't be reported before its day, and awaits a report after it" with test_tabs {
+  play(() => {
+    (rae, ann) = (joined("rae"), joined("ann"))
+    climb = post_climb(ann, "1", day: 2)
+    _ = promise(ann, climb, post_want(rae, "Leaves"))
+    early = ann.open_tab("/climbs/{climb}")
+    expect early.texts(css("#promises button")) == ["Withdraw"]
+    early.close()
+    wait(48h)
+    late = rae.open_tab("/climbs/{climb}")
+    expect late.texts(css("#promises .badge")) == ["Awaiting report"]
+    expect late.count(css("#promises button")) == 0
   })
 }

@@ -5,6 +5,7 @@ import ../../src/promises
 import ../../src/summaries { ClimbSummary, WantSummary }
 import ./climb_parts { TreeName }
 import ./layout { WideLayout }
+import ./promise_parts { Promises }
 import ./want_parts { Instructions, Progress, WantHeading }
 import ./wording
 
@@ -22,6 +23,7 @@ view ClimbScreen(id: Text) at "/climbs/{id}" in WideLayout {
   <Instructions text={@climb.plan.note}/>
   <Budget detail={@detail}/>
   <div class="columns">
+    <Promises detail={@detail}/>
     if @climb.plan.day >= @detail.today { <Offers climb={@climb} offers={@detail.offers}/> }
   </div>
 }

@@ -1,0 +1,97 @@
+// A climb's promises, with the buttons that its climber uses on them.
+import calls
+import icons { Icon }
+import widgets/dialog
+import widgets/toasts
+import ../../src/climbs { ClimbDetail, PromiseOnClimb }
+import ../../src/promises { Outcome, Report }
+import ../../src/records { Status }
+import ./layout { Field }
+import ./want_parts { Instructions, WantHeading }
+
+pub view Promises(detail: ClimbDetail) {
+  <section id="promises">
+    <hgroup>
+      <h2>if detail.climb.is_mine { "Your promises" } else { "Promises" }</h2>
+      <p>"Each is marked collected or missed, from the day of the climb"</p>
+    </hgroup>
+    if detail.promises.is_empty() { <p class="empty">"Nothing is promised on this climb."</p> }
+    <ul class="cards" tabindex="-1">
+      for promise in detail.promises {
+        <li class="card want promise-{promise.status.name}" tabindex="-1">
+          <WantHeading want={promise.want} minutes={promise.minutes}>
+            <StatusBadge status={promise.status} is_past={detail.climb.plan.day < detail.today}/>
+          </WantHeading>
+          <Instructions text={if promise.status == :promised { promise.want.terms.instructions } else { promise.note }}/>
+          if promise.warning is some(warning) { <p class="alert warning">{warning}</p> }
+          if detail.climb.is_mine {
+            <Actions promise={promise} may_report={detail.climb.plan.day <= detail.today}/>
+          }
+        </li>
+      }
+    </ul>
+  </section>
+}
+
+pub view StatusBadge(status: Status, is_past: Bool) {
+  match status {
+    :promised if is_past => <span class="badge danger">"Awaiting report"</span>
+    :promised => <span class="badge warning">"Promised"</span>
+    :collected => <span class="badge success">"Collected"</span>
+    :missed => <span class="badge">"Missed"</span>
+  }
+}
+
+view Actions(promise: PromiseOnClimb, may_report: Bool) {
+  live sample = promise.want.terms.sample
+  live decision = calls.deciding_on(Report { id: promise.id, status: promise.status, note: promise.note })
+  var reporting: Outcome? = none
+
+  <div class="row actions">
+    if promise.status == :promised {
+      if may_report {
+        <button aria-label="Collected {@sample}" on.click={@reporting = :collected}>
+          <Icon name={icons.check}/>"Collected"
+        </button>
+        <button aria-label="Missed {@sample}" on.click={@reporting = :missed}>
+          <Icon name={icons.x}/>"Missed"
+        </button>
+      }
+      <button class="link end" aria-label="Withdraw {@sample}" on.click={await Server.promises.withdraw(promise.id)}>
+        "Withdraw"
+      </button>
+    } else {
+      <button class="link end" aria-label="Undo {@sample}" on.click={await Server.promises.undo_report(@decision.seen)}>
+        "Undo"
+      </button>
+    }
+  </div>
+  if @reporting is some(outcome) {
+    <ReportDialog promise={promise} outcome={outcome} on.close={@reporting = none}/>
+  }
+}
+
+view ReportDialog(promise: PromiseOnClimb, outcome: Outcome, on.close) {
+  <dialog.Dialog aria-label="Report on a sample" on.close={on.close()}>
+    <form
+      on.submit={
+        await Server.promises.report(promise.id, outcome, form)
+        toasts.show("Marked {outcome.name}.")
+        on.close()
+      }
+    >
+      <h2>{promise.want.terms.sample}</h2>
+      match outcome {
+        :collected => <Field label="Where to find it (optional)" name="note" placeholder="Bag 14, lab fridge"/>
+        :missed => {
+          <p>"This reopens the need, and gives your {promise.minutes} min back."</p>
+          <Field label="What happened (optional)" name="note" placeholder="Rain, or out of reach"/>
+        }
+      }
+      <footer>
+        <button type="button" on.click={on.close()}>"Cancel"</button>
+        <button class="primary">"Mark {outcome.name}"</button>
+      </footer>
+    </form>
+  </dialog.Dialog>
+}
