@@ -90,3 +90,10 @@ main { overflow-wrap: anywhere }
 .sign-in-again > .row { order: -1 }
 .sign-in-again::backdrop { background: var(--background) }
 fieldset[name=code] { display: contents }
+
+/* On paper, a climb is a list of promises to take up the tree. */
+
+@media print {
+  #offers, .actions { display: none }
+  .want { break-inside: avoid }
+}

@@ -1,10 +1,11 @@
 // Planned climbs.
-import calls
+import calls { Edit, Seen }
 import time { Date }
 import server/backend { Now, Tx, User }
 import ../share/naming
 import ./access
 import ./matching
+import ./promises { take_back }
 import ./records { Climb, Plan, Species, Status, Tag, Tree }
 import ./state { State }
 import ./summaries { ClimbSummary, WantSummary }
@@ -56,20 +57,84 @@ export query get(user: User, db: State, now: Now, id: Text) -> ClimbDetail {
 }
 
 export mutation post(edit db: State, edit tx: Tx, climb: NewClimb) -> Text {
-  check_day(climb.plan.day, db.today(tx.now))
+  check_day(climb.plan.day, db.today(tx.now), field: "plan.day")
   tree_id = record_tree(edit db, Tree { tag: climb.tag, species: climb.species })
   id = tx.new_id()
   db.climbs.insert(id, Climb { climber_id: tx.user_id, tree_id, plan: climb.plan })
   id
 }
 
-fn check_day(day: Date, today: Date) {
+export mutation change(
+  user: User,
+  edit db: State,
+  edit tx: Tx,
+  id: Text,
+  edited: Edit<Plan>,
+) -> Plan {
+  climb = access.own_climb(db, tx.user_id, id)
+  plan = edited.over(climb.plan)
+  if plan.spare_minutes < climb.promised_minutes {
+    fail calls.invalid(
+      "You've promised {climb.promised_minutes} min. Withdraw a promise to go lower.",
+      field: "spare_minutes",
+    )
+  }
+
+  if plan.day != climb.plan.day {
+    check_day(plan.day, db.today(tx.now), field: "day")
+    check_promises_can_move(db, user, id, plan.day)
+  }
+
+  db.climbs.put(id, Climb { ..climb, plan })
+  plan
+}
+
+// A climb as its climber saw it when they chose to call it off.
+pub data CallingOff { id: Text, day: Date, promised: Int }
+
+export mutation call_off(edit db: State, edit tx: Tx, seen: Seen<CallingOff>) {
+  id = seen.value.id
+  climb = access.own_climb(db, tx.user_id, id)
+  promise_ids = db.promises.all_with_key(it => it.climb, id).keys()
+  if has_reports(db, id) {
+    fail calls.invalid("You've reported on this climb, so it can't be called off.")
+  }
+
+  seen.check_unchanged(CallingOff { id, day: climb.plan.day, promised: promise_ids.size })
+  for promise_id in promise_ids { take_back(edit db, tx.user_id, promise_id) }
+  db.climbs.remove(id)
+
+  // This is how a mistyped tag or species leaves the record.
+  if db.climbs.count_by(it => it.tree, climb.tree_id) == 0 { db.trees.remove(climb.tree_id) }
+}
+
+fn has_reports(db: State, id: Str) -> Bool {
+  db.promises.all_with_key(it => it.climb, id).values().any(promise => promise.status != :promised)
+}
+
+fn check_promises_can_move(db: State, user: User, id: Str, day: Date) {
+  if has_reports(db, id) {
+    fail calls.invalid("You've reported on this climb, so its day can't change.", field: "day")
+  }
+
+  for (_, promise) in access.promises_on(db, user, id) {
+    terms = access.want(db, user, promise.want_id).terms
+    if terms.has_ended_by(day) {
+      fail calls.invalid(
+        "That's after the last day for “{terms.sample}”. Withdraw that promise first.",
+        field: "day",
+      )
+    }
+  }
+}
+
+fn check_day(day: Date, today: Date, field: Str) {
   if day < today {
-    fail calls.invalid("That day has already passed.", field: "plan.day")
+    fail calls.invalid("That day has already passed.", field: field)
   }
 
   if day.day_number() - today.day_number() > max_days_ahead {
-    fail calls.invalid("Choose a day within the next year.", field: "plan.day")
+    fail calls.invalid("Choose a day within the next year.", field: field)
   }
 }
 

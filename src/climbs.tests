@@ -1,8 +1,11 @@
 import test_tabs { css }
-import server/scenarios { wait }
-import ./account { joined }
+import server/scenarios { TestClient, wait }
+import ./account { joined, signed_in }
 import ./main { play }
-import ./scenes { fig, kapok, post_climb }
+import ./records { Terms }
+import ./scenes { fig, kapok, march, mark, post_climb, post_want, progress, promise, terms }
+import ./trees
+import ./wants
 
 with scenarios
 
@@ -29,6 +32,67 @@ test "a climb is posted for a day from today to a year ahead" {
       posting = Server.climbs.post(NewClimb { tag: "1", species: fig, plan })
       expect is_accepted != (ann.send(posting) fails _)
     }
+  })
+}
+
+fn replan(climber: TestClient, id: Str, day: Int = 1, minutes: Int = 30) {
+  was = climber.send(Server.climbs.get(id)).climb.plan
+  _ = climber.send(Server.climbs.change(id, Edit.of(was, Plan {
+    day: march(day),
+    spare_minutes: minutes,
+  })))
+}
+
+fn send_call_off(climber: TestClient, id: Str, promised: Int = 0) {
+  climber.send(Server.climbs.call_off(Seen.of(CallingOff { id, day: march(1), promised })))
+}
+
+test "only its climber can change a climb or call it off" {
+  play(() => {
+    climb = post_climb(joined("ann"), "1")
+    for other in [joined("bo"), signed_in("admin")] {
+      expect replan(other, climb, minutes: 5) fails e and e.kind is :forbidden
+      expect send_call_off(other, climb) fails e and e.kind is :forbidden
+    }
+  })
+}
+
+test "a climb isn't moved into the past, past a want's last day, or once it's reported on" {
+  play(() => {
+    (rae, ann) = (joined("rae"), joined("ann"))
+    climb = post_climb(ann, "1")
+    id = promise(ann, climb, rae.send(Server.wants.post(Terms {
+      ..terms("Leaves"),
+      last_day: march(3),
+    })))
+
+    wait(48h)
+    expect replan(ann, climb, day: 2) fails e and e.message == "That day has already passed."
+    expect replan(ann, climb, day: 4) fails e and e.message.contains("the last day for “Leaves”")
+    replan(ann, climb, day: 3)
+    mark(ann, id, each(:collected, :missed))
+    expect replan(ann, climb, day: 5) fails e and e.message.contains("its day can't change")
+    expect send_call_off(ann, climb) fails e and e.message.contains("it can't be called off")
+  })
+}
+
+test "a climb isn't called off from a screen that hasn't shown its latest promise" {
+  play(() => {
+    ann = joined("ann")
+    climb = post_climb(ann, "1")
+    _ = promise(ann, climb, post_want(ann, "Leaves"))
+    expect send_call_off(ann, climb, promised: 0) fails e and e.code == "changed_elsewhere"
+  })
+}
+
+test "a tree is forgotten when its last climb is called off" {
+  play(() => {
+    ann = joined("ann")
+    (first, second) = (post_climb(ann, "1"), post_climb(ann, "1"))
+    send_call_off(ann, first)
+    expect ann.send(Server.trees.known()).trees.size == 1
+    send_call_off(ann, second)
+    expect ann.send(Server.trees.known()).trees.is_empty()
   })
 }
 
@@ -65,5 +129,37 @@ test "my climbs are the planned ones, soonest first, and then the past, latest f
       == ["30 of 30 min free", "40 of 40 min free", "60 of 60 min free"]
     expect tab.texts(css("#past h3")) == ["Yesterday, Mar 2", "Monday, Mar 1"]
     expect tab.texts(css("#past .tag")) == ["T-2", "T-1"]
+  })
+}
+
+test "spare minutes can be cut to what's promised, and no lower" with test_tabs {
+  play(() => {
+    ann = joined("ann")
+    climb = post_climb(ann, "1")
+    _ = promise(ann, climb, post_want(ann, "Leaves"))
+    tab = ann.open_tab("/climbs/{climb}")
+    tab.click("Edit")
+    tab.type("Spare minutes", "9")
+    tab.click("Save")
+    expect tab.texts(css(".field-error"))
+      == ["You've promised 10 min. Withdraw a promise to go lower."]
+    tab.type("Spare minutes", "10")
+    tab.click("Save")
+    expect tab.texts(css(".budget p")) == ["0 of 10 spare minutes free"]
+  })
+}
+
+test "calling off a climb reopens what it had promised" with test_tabs {
+  play(() => {
+    (rae, ann) = (joined("rae"), joined("ann"))
+    (climb, leaves) = (post_climb(ann, "1"), post_want(rae, "Leaves"))
+    for want in [copy leaves, post_want(rae, "Bark")] { _ = promise(ann, climb, want) }
+    expect rae.open_tab("/climbs/{climb}").count(css("main button")) == 0
+    tab = ann.open_tab("/climbs/{climb}")
+    tab.click("Call off")
+    expect tab.is_visible("Your 2 promises will be withdrawn.")
+    tab.click("Call it off")
+    expect tab.address() == "/climbs" and tab.count(css(".climb")) == 0
+    expect progress(rae, leaves) == "0 collected, 0 promised, 3 to find"
   })
 }

@@ -23,8 +23,10 @@ export mutation make(
   id
 }
 
-export mutation withdraw(edit db: State, edit tx: Tx, id: Text) {
-  promise = access.own_promise(db, tx.user_id, id)
+export mutation withdraw(edit db: State, edit tx: Tx, id: Text) { take_back(edit db, tx.user_id, id) }
+
+pub fn take_back(edit db: State, user_id: Str, id: Str) {
+  promise = access.own_promise(db, user_id, id)
   check_unreported(promise)
   hold_minutes(edit db, promise.climb_id, -promise.minutes)
   db.promises.remove(id)

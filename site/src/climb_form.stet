@@ -1,9 +1,11 @@
-// Posting a climb.
+// Posting a climb, and changing one.
 import editing { Draft }
 import router
+import widgets/dialog
 import ../../src/climbs { NewClimb }
 import ../../src/records { Plan }
 import ../../src/station
+import ../../src/summaries { ClimbSummary }
 import ./layout { Field, NarrowLayout }
 import ./name_fields { SpeciesField, TagField }
 
@@ -39,6 +41,31 @@ view PostClimb() at "/climbs/new" in NarrowLayout {
     <PlanFields plan={edit @draft.plan}/>
     <footer><button class="primary">"Post climb"</button></footer>
   </form>
+}
+
+pub view ClimbEditor(climb: ClimbSummary, on.close) {
+  var draft = Draft.of(climb.plan)
+
+  <dialog.Dialog aria-label="Edit this climb" on.close={on.close()}>
+    <form
+      edits={edit @draft}
+      key={climb.id}
+      on.submit={
+        await Server.climbs.change(climb.id, form)
+        on.close()
+      }
+    >
+      <hgroup>
+        <h2>"Edit this climb"</h2>
+        <p>"For another tree, call this climb off and post a new one."</p>
+      </hgroup>
+      <PlanFields plan={edit @draft}/>
+      <footer>
+        <button type="button" on.click={on.close()}>"Cancel"</button>
+        <button class="primary">"Save"</button>
+      </footer>
+    </form>
+  </dialog.Dialog>
 }
 
 view PlanFields(edit plan: Draft<Plan>) {

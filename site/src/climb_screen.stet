@@ -1,8 +1,12 @@
 // One climb: its minutes, its promises, and the wants that its tree would advance.
 import calls
-import ../../src/climbs { ClimbDetail }
+import icons { Icon }
+import router
+import widgets/dialog
+import ../../src/climbs { CallingOff, ClimbDetail }
 import ../../src/promises
 import ../../src/summaries { ClimbSummary, WantSummary }
+import ./climb_form { ClimbEditor }
 import ./climb_parts { TreeName }
 import ./layout { WideLayout }
 import ./promise_parts { Promises }
@@ -19,6 +23,7 @@ view ClimbScreen(id: Text) at "/climbs/{id}" in WideLayout {
       <h1><TreeName tree={@climb.tree}/></h1>
       <p>"{wording.day_name(@climb.plan.day, @detail.today)} · {@climb.climber}"</p>
     </hgroup>
+    if @climb.is_mine { <ClimberButtons climb={@climb}/> }
   </header>
   <Instructions text={@climb.plan.note}/>
   <Budget detail={@detail}/>
@@ -26,6 +31,32 @@ view ClimbScreen(id: Text) at "/climbs/{id}" in WideLayout {
     <Promises detail={@detail}/>
     if @climb.plan.day >= @detail.today { <Offers climb={@climb} offers={@detail.offers}/> }
   </div>
+}
+
+view ClimberButtons(climb: ClimbSummary) {
+  live decision = calls.deciding_on(CallingOff { id: climb.id, day: climb.plan.day, promised: climb.promised })
+  var is_editing = false
+
+  action call_off() {
+    skip if running
+
+    detail: Text = if climb.promised == 0 { "" } else { "Your {climb.promised.with_noun("promise", "promises")} will be withdrawn." }
+    if await dialog.confirm("Call off this climb?", detail: detail, accept: "Call it off", decline: "Keep it", is_destructive: true) {
+      await Server.climbs.call_off(@decision.seen)
+      router.replace("/climbs")
+    }
+  }
+
+  <div class="row actions">
+    if climb.promised > 0 {
+      <button class="ghost" on.click={Window.print()}><Icon name={icons.printer}/>"Print list"</button>
+    }
+    if climb.collected + climb.missed == 0 {
+      <button class="ghost" on.click={call_off()}><Icon name={icons.calendar_x}/>"Call off"</button>
+    }
+    <button on.click={@is_editing = true}><Icon name={icons.pencil}/>"Edit"</button>
+  </div>
+  if @is_editing { <ClimbEditor climb={climb} on.close={@is_editing = false}/> }
 }
 
 // Draws the spare minutes as a rope, with a length of it for each promise.
