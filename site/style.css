@@ -15,6 +15,7 @@
 .me { display: flex; align-items: center; gap: .5rem; color: inherit; text-decoration: none }
 .me .wide-only { max-width: 10rem; overflow: hidden; text-overflow: ellipsis; white-space: nowrap }
 main { overflow-wrap: anywhere }
+h1 .badge { font-family: var(--font-sans); letter-spacing: 0; vertical-align: middle }
 .field-row { display: grid; gap: 1rem; grid-template-columns: repeat(auto-fit, minmax(9rem, 1fr)) }
 
 /* Climbs */
@@ -32,6 +33,8 @@ main { overflow-wrap: anywhere }
 .tile:hover { border-color: var(--primary) }
 .about { display: grid; gap: .2rem; flex: 1; min-width: 0 }
 .about strong { font-size: 1.05rem; font-weight: 600 }
+.about a { color: inherit; text-decoration: none }
+.about a:hover { text-decoration: underline }
 .about small, .free-minutes small { color: var(--muted-foreground) }
 .days { display: grid; gap: .5rem }
 .days h3 { font: 600 .8rem var(--font-sans); color: var(--muted-foreground) }
@@ -41,11 +44,11 @@ main { overflow-wrap: anywhere }
 .free-minutes b { font-size: 1.05rem; color: var(--foreground) }
 .rope { display: flex; height: .4rem; border-radius: 1rem; overflow: hidden; background: var(--border) }
 .rope .promised { background: var(--sunlight) }
-.budget { display: grid; gap: .6rem }
-.budget p { display: flex; flex-wrap: wrap; align-items: baseline; gap: 0 .4rem }
-.budget b { font: 600 2rem/1 var(--font-heading) }
-.budget .rope { height: .9rem }
-.budget .rope span { border-inline-end: 2px solid var(--card) }
+.gauge { display: grid; gap: .6rem }
+.gauge p { display: flex; flex-wrap: wrap; align-items: baseline; gap: 0 .4rem }
+.gauge b { font: 600 2rem/1 var(--font-heading) }
+.gauge .rope { height: .9rem }
+.gauge .rope span { border-inline-end: 2px solid var(--card) }
 .rope .collected { background: var(--primary) }
 
 /* Wants */
@@ -59,6 +62,7 @@ main { overflow-wrap: anywhere }
 .progress .rope { flex-basis: 100% }
 .leaves { display: flex; flex-wrap: wrap; gap: .2rem }
 .leaf { width: .95rem; height: .95rem; border: 1.5px solid var(--input); border-radius: 75% 0 }
+.gauge .leaf { width: 1.6rem; height: 1.6rem }
 .leaf.collected { border-color: var(--primary); background: var(--primary) }
 .leaf.promised { border-color: #b5851a; background: linear-gradient(135deg, transparent 45%, var(--sunlight) 45%) }
 .instructions {

@@ -2,6 +2,7 @@
 // test the user themselves. Every member may read the whole board, so a read only asks for a User,
 // which a visitor can't have.
 import calls
+import time { Date }
 import server/backend { User }
 import ./records { Climb, Promise, Tree, Want }
 import ./state { State }
@@ -31,6 +32,10 @@ const no_such_climb = "That climb has been called off."
 
 pub fn climb(db: State, _member: User, id: Str) -> Climb {
   db.climbs.get(id) else fail calls.not_found(no_such_climb)
+}
+
+pub fn planned_climbs(db: State, _member: User, today: Date) -> List<(Text, Climb)> {
+  db.climbs.all_by(it => it.day).from(today).to_list()
 }
 
 pub fn is_climber(user: User, climb: Climb) -> Bool { climb.climber_id == user.id }

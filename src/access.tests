@@ -14,6 +14,7 @@ test "each route keeps users apart" with scenarios {
     :shared("/_calls/reset/*"),
     :shared("/_calls/climbs/get"),
     :shared("/_calls/trees/known"),
+    :shared("/_calls/wants/get"),
     :shared("/_calls/wants/list"),
     // Anyone may climb a tree that's on record, and is told its species if they give another.
     :shared_reply("/_calls/climbs/post"),

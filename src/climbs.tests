@@ -145,7 +145,7 @@ test "spare minutes can be cut to what's promised, and no lower" with test_tabs 
       == ["You've promised 10 min. Withdraw a promise to go lower."]
     tab.type("Spare minutes", "10")
     tab.click("Save")
-    expect tab.texts(css(".budget p")) == ["0 of 10 spare minutes free"]
+    expect tab.texts(css(".gauge p")) == ["0 of 10 spare minutes free"]
   })
 }
 

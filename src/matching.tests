@@ -56,8 +56,8 @@ test "promising uses up minutes, and a want that no longer fits says what it nee
 
     tab = ann.open_tab("/climbs/{post_climb(ann, "1", minutes: 40)}")
     tab.click("Promise Leaves")
-    expect tab.texts(css(".budget p")) == ["30 of 40 spare minutes free"]
-    expect tab.attribute(css(".budget .promised"), "style")?.contains("25%") == true
+    expect tab.texts(css(".gauge p")) == ["30 of 40 spare minutes free"]
+    expect tab.attribute(css(".gauge .promised"), "style")?.contains("25%") == true
     expect tab.is_visible("Promise Bark") and not tab.is_visible("Promise Cores")
     expect tab.texts(css("#offers .badge")) == ["Needs 5 more min"]
   })
@@ -87,7 +87,7 @@ test "of two climbers who both see a tree as needed, the slower is told that it'
     quick.click("Promise Leaves")
     expect becomes_true(15s, () => slow.has_text(css("body"), "it only counts once"))
     expect not slow.is_visible("Promise Leaves")
-    expect slow.texts(css(".budget p")) == ["30 of 30 spare minutes free"]
+    expect slow.texts(css(".gauge p")) == ["30 of 30 spare minutes free"]
     expect progress(rae, leaves) == "0 collected, 1 promised, 2 to find"
   })
 }
@@ -100,7 +100,7 @@ test "a promise is made once, with no error, whatever the network does" with tes
     tab.set_network(each(:lost_request(1), :lost_reply(1), :repeat(5s)))
     tab.click("Promise Leaves")
     wait(45s)
-    expect tab.texts(css(".budget p")) == ["20 of 30 spare minutes free"]
+    expect tab.texts(css(".gauge p")) == ["20 of 30 spare minutes free"]
     expect not tab.has_text(css("body"), "already")
   })
 }

@@ -203,12 +203,12 @@ test "a climber reports on two promises, withdraws a third, and undoes a report"
     expect tab.texts(css("#promises .badge")) == ["Collected", "Missed"]
       and tab.is_visible("Bag 14")
     expect tab.texts(css("#offers strong")) == ["Bark", "Cores"]
-    expect tab.texts(css(".budget p")) == ["55 of 60 spare minutes free"]
-    expect tab.count(css(".budget .rope span")) == 1
+    expect tab.texts(css(".gauge p")) == ["55 of 60 spare minutes free"]
+    expect tab.count(css(".gauge .rope span")) == 1
 
     tab.click("Undo Bark")
     expect tab.texts(css("#promises .badge")) == ["Collected", "Promised"]
-    expect tab.texts(css(".budget p")) == ["45 of 60 spare minutes free"]
+    expect tab.texts(css(".gauge p")) == ["45 of 60 spare minutes free"]
   })
 }
 

@@ -11,6 +11,7 @@ import ./people_screen
 import ./reset_screens
 import ./sign_in { Welcome }
 import ./want_form
+import ./want_screen
 import ./wants_screen
 
 // The page's settings, which an ordinary app leaves as they are.

@@ -63,7 +63,7 @@ view ClimberButtons(climb: ClimbSummary) {
 view Budget(detail: ClimbDetail) {
   live spare = detail.climb.plan.spare_minutes
 
-  <div class="card budget">
+  <div class="card gauge">
     <p><b>"{detail.climb.free_minutes}"</b> <span>" of {@spare} spare minutes free"</span></p>
     <div class="rope" aria-hidden="true">
       for promise in detail.promises if promise.status != :missed {

@@ -19,9 +19,9 @@ view NewWant() at "/wants/new" in NarrowLayout {
     edits={edit @draft}
     key={1}
     on.submit={
-      _ = await Server.wants.post(form)
+      id = await Server.wants.post(form)
       form.reset()
-      router.push("/")
+      router.replace("/wants/{id}")
     }
   >
     <TermsFields terms={edit @draft}/>

@@ -1,5 +1,6 @@
 // How a want is drawn, wherever it's listed.
-import ../../src/summaries { WantSummary }
+import ../../src/records { Terms }
+import ../../src/summaries { Stage, WantSummary }
 import ./wording
 
 // A want with more trees than this is drawn as a bar.
@@ -30,6 +31,21 @@ pub view Progress(want: WantSummary) {
   </div>
 }
 
+pub view SpeciesWanted(terms: Terms) {
+  if terms.species is some(species) { <i>{species}</i> } else { "Any species" }
+}
+
+// An open want has no badge.
+pub view StageBadge(stage: Stage) {
+  match stage {
+    :open => {}
+    :covered => <span class="badge warning">"All promised"</span>
+    :complete => <span class="badge success">"Complete"</span>
+    :expired => <span class="badge">"Last day passed"</span>
+    :closed => <span class="badge">"Closed"</span>
+  }
+}
+
 pub view Instructions(text: Str) {
   if not text.is_blank() { <p class="instructions">{text}</p> }
 }
@@ -38,8 +54,8 @@ pub view Instructions(text: Str) {
 pub view WantHeading(want: WantSummary, minutes: Int, children: view()) {
   <div class="top">
     <div class="about">
-      <strong>{want.terms.sample}</strong>
-      <small>"{minutes} min · for {want.researcher}"</small>
+      <strong><a href="/wants/{want.id}">{want.terms.sample}</a></strong>
+      <small>{wording.conditions(want, minutes)}</small>
     </div>
     children()
   </div>

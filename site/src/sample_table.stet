@@ -1,0 +1,35 @@
+// The samples that have been promised for a want.
+import locale
+import extra/data_table { column }
+import ../../src/wants { WantDetail }
+import ./promise_parts { StatusBadge }
+
+pub view Samples(detail: WantDetail) {
+  live columns = [
+    column("tag", "Tree"),
+    column("status", "Status", cell_class: "card-top"),
+    column("day", "Day"),
+    column("climber", "Climber"),
+    column("note", "Note", sortable: false, cell_class: "wrap"),
+  ]
+  live table = data_table.table(detail.samples, sample => sample.id, @columns, default_sort: "day")
+
+  <section id="samples">
+    <h2>"Samples"</h2>
+    <data_table.Table table={@table} label="Samples" empty="Nobody has promised a sample yet.">
+      view cell(sample, field) {
+        match field {
+          "tag" => <a class="row-link" href="/climbs/{sample.climb_id}"><span class="tag">{sample.tag}</span></a>
+          "status" => <StatusBadge status={sample.status} is_past={sample.day < detail.today}/>
+          "day" => "{locale.date(sample.day)}"
+          "note" => {
+            {sample.note}
+            if sample.warning is some(warning) { <div class="warning">{warning}</div> }
+          }
+          else => "{@table.cell_text(sample, field)}"
+        }
+      }
+    </data_table.Table>
+    if detail.samples.size > 10 { <data_table.Footer table={@table}/> }
+  </section>
+}
