@@ -1,6 +1,6 @@
 // Who may see and do what. Queries and mutations get their rows from these functions, and don't
 // test the user themselves. Every member may read the whole board, so a read only asks for a User,
-// which a visitor can't have.
+// which a visitor can't have. A change passes `tx.user_id`, which is whom the rules are about.
 import calls
 import time { Date }
 import server/backend { User }
@@ -12,11 +12,19 @@ import ./state { State }
 // Gives each want with its id, oldest first.
 pub fn wants(db: State, _member: User) -> List<(Text, Want)> { db.wants.all().to_list() }
 
+pub const no_such_want = "There's no such want."
+
 pub fn want(db: State, _member: User, id: Str) -> Want {
-  db.wants.get(id) else fail calls.not_found("There's no such want.")
+  db.wants.get(id) else fail calls.not_found(no_such_want)
 }
 
 pub fn is_researcher(user: User, want: Want) -> Bool { want.researcher_id == user.id }
+
+pub fn own_want(db: State, user_id: Str, id: Str) -> Want {
+  saved = db.wants.get(id) else fail calls.not_found(no_such_want)
+  if saved.researcher_id != user_id { fail calls.forbidden("Only its researcher can change a want.") }
+  saved
+}
 
 // ## Trees
 

@@ -93,7 +93,7 @@ fn checked_promise(db: State, user_id: Str, climb_id: Str, want_id: Str, today: 
       and planned.promised_minutes + wanted.terms.minutes_each <= planned.plan.spare_minutes)
 
   climb = access.own_climb(db, user_id, climb_id)
-  want = db.wants.get(want_id) else fail calls.not_found("There's no such want.")
+  want = db.wants.get(want_id) else fail calls.not_found(access.no_such_want)
   if climb.plan.day < today { fail calls.invalid("This climb's day has passed.") }
   if matching.obstacle(db, want_id, want, climb.tree_id, climb.plan.day) is some(obstacle) {
     fail calls.invalid(obstacle.message)

@@ -1,4 +1,5 @@
 // What researchers ask for.
+import calls { Edit }
 import fields
 import time { Date }
 import server/backend { Now, Tx, User }
@@ -66,7 +67,37 @@ fn describe_sample(db: State, user: User, want: Want, id: Str, promise: Promise)
 }
 
 export mutation post(edit db: State, edit tx: Tx, terms: Terms) -> Text {
+  check_last_day(terms, db.today(tx.now))
   id = tx.new_id()
   db.wants.insert(id, Want { researcher_id: tx.user_id, terms })
   id
+}
+
+export mutation change(edit db: State, edit tx: Tx, id: Text, edited: Edit<Terms>) -> Terms {
+  want = access.own_want(db, tx.user_id, id)
+  terms = edited.over(want.terms)
+  if terms.last_day != want.terms.last_day { check_last_day(terms, db.today(tx.now)) }
+  check_suits_found_trees(want.terms, terms, db.trees_found(id))
+  db.wants.put(id, Want { ..want, terms })
+  terms
+}
+
+export mutation set_closed(edit db: State, edit tx: Tx, id: Text, is_closed: Bool) {
+  db.wants.put(id, Want { ..access.own_want(db, tx.user_id, id), is_closed })
+}
+
+fn check_last_day(terms: Terms, today: Date) {
+  if terms.has_ended_by(today) {
+    fail calls.invalid("That day has already passed.", field: "last_day")
+  }
+}
+
+fn check_suits_found_trees(was: Terms, terms: Terms, found: Int) {
+  if found == 0 { return }
+  refusal = "Climbers have already promised this. Post a new want for something else."
+  if terms.sample != was.sample { fail calls.invalid(refusal, field: "sample") }
+  if terms.species != was.species { fail calls.invalid(refusal, field: "species") }
+  if terms.trees < found {
+    fail calls.invalid("{found} trees are already promised or collected.", field: "trees")
+  }
 }

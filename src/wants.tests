@@ -1,10 +1,68 @@
 import test_tabs { css }
-import server/scenarios { becomes_true, wait }
-import ./account { joined }
+import server/scenarios { TestClient, becomes_true, wait }
+import ./account { joined, signed_in }
 import ./main { play }
-import ./scenes { kapok, mark, post_climb, post_want, promise }
+import ./scenes {
+  kapok, march, mark, post_climb, post_want, promise, promising, terms, want_as_shown,
+}
 
 with scenarios
+
+fn amend(researcher: TestClient, id: Str, new_terms: Terms) {
+  _ = researcher.send(
+    Server.wants.change(id, Edit.of(want_as_shown(researcher, id).terms, new_terms))
+  )
+}
+
+test "only its researcher can change or close a want" {
+  play(() => {
+    leaves = post_want(joined("rae"), "Leaves")
+    for other in [joined("ann"), signed_in("admin")] {
+      expect amend(other, leaves, terms("Bark")) fails e and e.kind is :forbidden
+      expect other.send(Server.wants.set_closed(leaves, true)) fails e and e.kind is :forbidden
+    }
+  })
+}
+
+test "a want can't be changed so that its promises no longer suit it" {
+  play(() => {
+    (rae, ann) = (joined("rae"), joined("ann"))
+    leaves = post_want(rae, "Leaves")
+    for tag in ["1", "2"] { _ = promise(ann, post_climb(ann, tag), leaves) }
+    expect amend(rae, leaves, terms("Bark")) fails e and e.field == "sample"
+    expect amend(rae, leaves, Terms { ..terms("Leaves"), species: kapok }) fails e
+      and e.field == "species"
+    expect amend(rae, leaves, terms("Leaves", trees: 1)) fails e
+      and e.message == "2 trees are already promised or collected."
+    amend(rae, leaves, terms("Leaves", trees: 2))
+  })
+}
+
+test "an edited want isn't promised from a screen that's behind" {
+  play(() => {
+    (rae, ann) = (joined("rae"), joined("ann"))
+    leaves = post_want(rae, "Leaves")
+    stale = promising(ann, post_climb(ann, "1"), leaves)
+    amend(rae, leaves, terms("Leaves", minutes: 25))
+    expect ann.send(stale) fails e and e.code == "changed_elsewhere"
+  })
+}
+
+test "a want expires after its last day, until it's given a later one" {
+  play(() => {
+    (rae, by_monday) = (joined("rae"), Terms { ..terms("Leaves"), last_day: march(1) })
+    leaves = rae.send(Server.wants.post(by_monday))
+    expect want_as_shown(rae, leaves).stage == :open
+    wait(24h)
+    expect want_as_shown(rae, leaves).stage == :expired
+    expect rae.send(Server.wants.post(by_monday)) fails e and e.field == "last_day"
+    amend(rae, leaves, Terms { ..by_monday, last_day: march(2) })
+    expect want_as_shown(rae, leaves).stage == :open
+    expect amend(rae, leaves, by_monday) fails e and e.field == "last_day"
+  })
+}
+
+// ## Through the page
 
 test "a researcher posts a want, after being told of a mistake in it" with test_tabs {
   play(() => {
@@ -56,5 +114,31 @@ test "a researcher watches their want become promised, and then complete" with t
     expect becomes_true(15s, () => tab.texts(css("h1")) == ["Leaves All promised"])
     mark(ann, id, :collected)
     expect becomes_true(15s, () => tab.texts(css("h1")) == ["Leaves Complete"])
+  })
+}
+
+test "a climber is warned when a want that they've promised is changed or closed" with test_tabs {
+  play(() => {
+    (rae, ann) = (joined("rae"), joined("ann"))
+    (leaves, climb) = (post_want(rae, "Leaves"), post_climb(ann, "1", day: 2))
+    _ = promise(ann, climb, leaves)
+    (lab, forest) = (rae.open_tab("/wants/{leaves}"), ann.open_tab("/climbs/{climb}"))
+    lab.click("Edit")
+    lab.type("Minutes per tree", "25")
+    lab.click("Save")
+    expect becomes_true(
+      15s,
+      () => forest.is_visible("The researcher now says that this takes 25 min."),
+    )
+    expect forest.texts(css(".gauge p")) == ["20 of 30 spare minutes free"]
+
+    amend(rae, leaves, Terms { ..terms("Leaves"), last_day: march(1) })
+    expect becomes_true(15s, () => forest.is_visible("This climb comes after the want's last day."))
+
+    lab.click("Close want")
+    expect becomes_true(15s, () => forest.is_visible("The researcher has closed this want."))
+    expect promise(ann, post_climb(ann, "2"), leaves) fails e and e.message.contains("closed")
+    lab.click("Reopen")
+    _ = promise(ann, post_climb(ann, "2"), leaves)
   })
 }

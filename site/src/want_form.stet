@@ -1,7 +1,9 @@
-// Posting a want.
+// Posting a want, and changing one.
 import editing { Draft }
 import router
+import widgets/dialog
 import ../../src/records { Terms }
+import ../../src/summaries { WantSummary }
 import ../../src/wants
 import ./layout { Field, NarrowLayout }
 import ./name_fields { SpeciesField }
@@ -27,6 +29,28 @@ view NewWant() at "/wants/new" in NarrowLayout {
     <TermsFields terms={edit @draft}/>
     <footer><button class="primary">"Post want"</button></footer>
   </form>
+}
+
+pub view WantEditor(want: WantSummary, on.close) {
+  var draft = Draft.of(want.terms)
+
+  <dialog.Dialog aria-label="Edit this want" on.close={on.close()}>
+    <form
+      edits={edit @draft}
+      key={want.id}
+      on.submit={
+        await Server.wants.change(want.id, form)
+        on.close()
+      }
+    >
+      <h2>"Edit this want"</h2>
+      <TermsFields terms={edit @draft}/>
+      <footer>
+        <button type="button" on.click={on.close()}>"Cancel"</button>
+        <button class="primary">"Save"</button>
+      </footer>
+    </form>
+  </dialog.Dialog>
 }
 
 view TermsFields(edit terms: Draft<Terms>) {

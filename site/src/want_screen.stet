@@ -1,9 +1,11 @@
 // One want: how far along it is, its samples, and the planned climbs that could advance it.
+import icons { Icon }
 import ../../src/summaries { WantSummary }
 import ../../src/wants
 import ./climb_parts { ClimbsByDay }
 import ./layout { WideLayout }
 import ./sample_table { Samples }
+import ./want_form { WantEditor }
 import ./want_parts { Instructions, Progress, SpeciesWanted, StageBadge }
 import ./wording
 
@@ -17,6 +19,7 @@ view WantScreen(id: Text) at "/wants/{id}" in WideLayout {
       <h1>{@want.terms.sample} " " <StageBadge stage={@want.stage}/></h1>
       <p><SpeciesWanted terms={@want.terms}/> " · {wording.conditions(@want, @want.terms.minutes_each)}"</p>
     </hgroup>
+    if @want.is_mine { <ResearcherButtons want={@want}/> }
   </header>
   <Instructions text={@want.terms.instructions}/>
   <Standing want={@want}/>
@@ -30,6 +33,24 @@ view WantScreen(id: Text) at "/wants/{id}" in WideLayout {
       <ClimbsByDay climbs={@detail.candidates} today={@detail.today}/>
     </section>
   }
+}
+
+view ResearcherButtons(want: WantSummary) {
+  var is_editing = false
+
+  <div class="row actions">
+    if want.stage == :closed {
+      <button class="ghost" on.click={await Server.wants.set_closed(want.id, false)}>
+        <Icon name={icons.archive_restore}/>"Reopen"
+      </button>
+    } else {
+      <button class="ghost" on.click={await Server.wants.set_closed(want.id, true)}>
+        <Icon name={icons.archive}/>"Close want"
+      </button>
+    }
+    <button on.click={@is_editing = true}><Icon name={icons.pencil}/>"Edit"</button>
+  </div>
+  if @is_editing { <WantEditor want={want} on.close={@is_editing = false}/> }
 }
 
 view Standing(want: WantSummary) {
