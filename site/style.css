@@ -54,6 +54,9 @@ h1 .badge { font-family: var(--font-sans); letter-spacing: 0; vertical-align: mi
 /* Wants */
 
 .cards { display: grid; gap: .5rem; margin: 0; padding: 0; list-style: none }
+.want-cards { display: grid; gap: .5rem; grid-template-columns: repeat(auto-fill, minmax(min(20rem, 100%), 1fr)) }
+.want-cards .want { align-content: space-between }
+.search { flex: 0 1 18rem }
 .want { display: grid; gap: .65rem; padding: 1rem }
 .top { display: flex; align-items: start; gap: .75rem }
 .top > :not(.about) { flex: none }

@@ -142,3 +142,26 @@ test "a climber is warned when a want that they've promised is changed or closed
     _ = promise(ann, post_climb(ann, "2"), leaves)
   })
 }
+
+test "wants are sorted onto shelves, and can be searched" with test_tabs {
+  play(() => {
+    (rae, ann) = (joined("rae"), joined("ann"))
+    (_, _, climb) =
+      (post_want(rae, "Leaves", trees: 5), post_want(ann, "Bark"), post_climb(ann, "1"))
+    _ = promise(ann, climb, post_want(ann, "Latex", trees: 1))
+    mark(ann, promise(ann, climb, post_want(rae, "Figs", trees: 1)), :collected)
+    ann.send(Server.wants.set_closed(post_want(ann, "Moss"), true))
+
+    tab = rae.open_tab("/")
+    expect tab.texts(css(".want strong")) == ["Latex", "Bark", "Leaves"]
+    tab.click("Mine")
+    expect tab.texts(css(".want strong")) == ["Figs", "Leaves"]
+    tab.click("Finished")
+    expect tab.texts(css(".want strong")) == ["Figs", "Moss"]
+    expect tab.texts(css(".want .badge")) == ["Complete", "Closed"]
+    tab.type("Search", "ANN ficus")
+    expect tab.texts(css(".want strong")) == ["Moss"]
+    tab.type("Search", "kapok")
+    expect tab.is_visible("No want here matches that.")
+  })
+}

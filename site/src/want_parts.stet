@@ -6,6 +6,24 @@ import ./wording
 // A want with more trees than this is drawn as a bar.
 const max_leaves = 20
 
+pub view WantCards(wants: [WantSummary]) {
+  <div class="want-cards">
+    for want in wants {
+      <a class="card tile want" href="/wants/{want.id}">
+        <div class="top">
+          <div class="about">
+            <strong>{want.terms.sample}</strong>
+            <span><SpeciesWanted terms={want.terms}/></span>
+            <small>{wording.conditions(want, want.terms.minutes_each)}</small>
+          </div>
+          <StageBadge stage={want.stage}/>
+        </div>
+        <Progress want={want}/>
+      </a>
+    }
+  </div>
+}
+
 // Draws a leaf for each tree: full once it's collected, and half full while it's promised.
 pub view Progress(want: WantSummary) {
   <div class="progress">

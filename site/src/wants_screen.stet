@@ -1,19 +1,50 @@
 // Every want at the station.
 import icons { Icon }
+import text_search
+import widgets/tabs
+import ../../src/summaries { WantSummary }
 import ../../src/wants
 import ./layout { WideLayout }
+import ./want_parts { WantCards }
 
-view WantsScreen() at "/" in WideLayout {
+table Shelf | label: Str | when_empty: Str {
+  active | "Active" | "Nobody is waiting for a sample."
+  mine | "Mine" | "Need something from the canopy? Post a want, and climbers will see it."
+  finished | "Finished" | "Wants come here once they're complete, closed or past their last day."
+}
+
+fn Shelf.holds(self, want: WantSummary) -> Bool {
+  match self {
+    :active => want.stage is :open | :covered
+    :mine => want.is_mine
+    :finished => want.stage is :complete | :expired | :closed
+  }
+}
+
+fn mentions(want: WantSummary, search: Str) -> Bool {
+  words = "{want.terms.sample} {want.terms.species else ""} {want.researcher}"
+  search.words().list().all(word => text_search.contains(words, word))
+}
+
+view WantsScreen(edit shelf: Shelf = :active, edit search: Text = "") at "/" in WideLayout {
   live all_wants = await Server.wants.list()
+  live shown = @all_wants.filter(want => @shelf.holds(want) and mentions(want, @search))
 
   <title>"Wants"</title>
   <header>
-    <h1>"Wants"</h1>
+    <hgroup><h1>"Wants"</h1><p>"Nearest completion first"</p></hgroup>
     <a class="button primary" href="/wants/new"><Icon name={icons.plus}/>"Post a want"</a>
   </header>
-  <ul class="list">
-    for want in @all_wants {
-      <li><div>{want.terms.sample}<small>"For {want.researcher}"</small></div></li>
+  <div class="row">
+    <tabs.Tabs id="shelves" aria-label="Which wants" items={Shelf.all} selected={@shelf} on.select={@shelf = value}>
+      view label(tab) { {tab.label} }
+    </tabs.Tabs>
+    <input class="end search" type="search" aria-label="Search" placeholder="Sample, species or researcher" value={edit @search}/>
+  </div>
+  <tabs.Panel id="shelves">
+    if @shown.is_empty() {
+      <p class="empty">if @search.is_blank() { {@shelf.when_empty} } else { "No want here matches that." }</p>
     }
-  </ul>
+    <WantCards wants={@shown}/>
+  </tabs.Panel>
 }
