@@ -18,6 +18,16 @@ main { overflow-wrap: anywhere }
 h1 .badge { font-family: var(--font-sans); letter-spacing: 0; vertical-align: middle }
 .field-row { display: grid; gap: 1rem; grid-template-columns: repeat(auto-fit, minmax(9rem, 1fr)) }
 
+/* The board */
+
+.totals {
+  display: grid; grid-template-columns: repeat(auto-fit, minmax(7.5rem, 11rem)); gap: 1rem;
+  padding: 1.5rem; border-radius: calc(var(--radius) * 1.5); color: var(--on-canopy);
+  background: url(./canopy.svg) right bottom / auto 7rem no-repeat, linear-gradient(100deg, var(--canopy) 30%, #2c5a30);
+}
+.totals dt { font-size: .85rem }
+.totals dd { margin: 0; font: 600 2.4rem/1.15 var(--font-heading); color: var(--sunlight) }
+
 /* Climbs */
 
 /* A tag is drawn as the aluminum one that's nailed to the trunk. */
@@ -36,6 +46,7 @@ h1 .badge { font-family: var(--font-sans); letter-spacing: 0; vertical-align: mi
 .about a { color: inherit; text-decoration: none }
 .about a:hover { text-decoration: underline }
 .about small, .free-minutes small { color: var(--muted-foreground) }
+.fit { color: var(--primary-text); font-weight: 600 }
 .days { display: grid; gap: .5rem }
 .days h3 { font: 600 .8rem var(--font-sans); color: var(--muted-foreground) }
 .days h3:not(:first-child) { margin-top: .75rem }

@@ -12,6 +12,15 @@ import ./state { State }
 // Gives each want with its id, oldest first.
 pub fn wants(db: State, _member: User) -> List<(Text, Want)> { db.wants.all().to_list() }
 
+// Gives those that still need trees.
+pub fn open_wants(db: State, member: User, today: Date) -> List<(Text, Want)> {
+  wants(db, member).filter(((id, saved)) => {
+    not saved.is_closed
+      and not saved.terms.has_ended_by(today)
+      and db.trees_found(id) < saved.terms.trees
+  })
+}
+
 pub const no_such_want = "There's no such want."
 
 pub fn want(db: State, _member: User, id: Str) -> Want {
@@ -22,7 +31,10 @@ pub fn is_researcher(user: User, want: Want) -> Bool { want.researcher_id == use
 
 pub fn own_want(db: State, user_id: Str, id: Str) -> Want {
   saved = db.wants.get(id) else fail calls.not_found(no_such_want)
-  if saved.researcher_id != user_id { fail calls.forbidden("Only its researcher can change a want.") }
+  if saved.researcher_id != user_id {
+    fail calls.forbidden("Only its researcher can change a want.")
+  }
+
   saved
 }
 

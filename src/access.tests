@@ -12,12 +12,15 @@ test "each route keeps users apart" with scenarios {
   access_test.run(play, set_up_users, [
     :shared("/_calls/account/join"),
     :shared("/_calls/reset/*"),
+    :shared("/_calls/board/get"),
     :shared("/_calls/climbs/get"),
     :shared("/_calls/trees/known"),
     :shared("/_calls/wants/get"),
     :shared("/_calls/wants/list"),
     // Anyone may climb a tree that's on record, and is told its species if they give another.
     :shared_reply("/_calls/climbs/post"),
+    // A climber's own list counts everyone's wants that fit.
+    :shared_reply("/_calls/climbs/mine"),
     // A climber may promise anyone's want.
     :shared_input("/_calls/promises/make", "want_id"),
   ])

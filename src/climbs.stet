@@ -8,15 +8,15 @@ import ./matching
 import ./promises { take_back }
 import ./records { Climb, Plan, Species, Status, Tag, Tree }
 import ./state { State }
-import ./summaries { ClimbSummary, WantSummary }
+import ./summaries { ClimbSummary, ListedClimb, WantSummary }
 
 pub data NewClimb { tag: Tag, species: Species, plan: Plan }
 
 // A later day is taken for a mistyped year. Its promises would hold their trees until then.
 const max_days_ahead = 366
 
-export query mine(user: User, db: State) -> List<ClimbSummary> {
-  summaries.of_climbs(db, user, access.own_climbs(db, user))
+export query mine(user: User, db: State, now: Now) -> List<ListedClimb> {
+  summaries.of_climbs(db, user, access.own_climbs(db, user), db.today(now))
 }
 
 pub data PromiseOnClimb {
@@ -37,8 +37,8 @@ pub data ClimbDetail {
 }
 
 export query get(user: User, db: State, now: Now, id: Text) -> ClimbDetail {
-  today = db.today(now)
-  climb = summaries.of_climb(db, user, id, access.climb(db, user, id))
+  (saved, today) = (access.climb(db, user, id), db.today(now))
+  climb = summaries.of_climb(db, user, id, saved)
   promises = access.promises_on(db, user, id).map(((promise_id, promise)) => {
     want = access.want(db, user, promise.want_id)
     PromiseOnClimb {
@@ -51,9 +51,8 @@ export query get(user: User, db: State, now: Now, id: Text) -> ClimbDetail {
     }
   })
 
-  if climb.plan.day < today { return ClimbDetail { climb, promises, offers: [], today } }
-  advanced = matching.advanced_by(db, access.wants(db, user), climb.tree_id, climb.plan.day)
-  ClimbDetail { climb, promises, offers: summaries.of_wants(db, user, advanced, today), today }
+  offered = matching.offered_to(db, access.wants(db, user), saved, today)
+  ClimbDetail { climb, promises, offers: summaries.of_wants(db, user, offered, today), today }
 }
 
 export mutation post(edit db: State, edit tx: Tx, climb: NewClimb) -> Text {

@@ -16,7 +16,7 @@ test "a tag has one species, however either is spelled" {
     expect post_climb(bo, "t42", species: kapok) fails e
       and e.message.starts_with("Tree T-042 is on record as Ficus insipida.")
     _ = post_climb(bo, "t42", species: "ficus  INSIPIDA")
-    expect bo.send(Server.climbs.mine()).map(climb => climb.tree)
+    expect bo.send(Server.climbs.mine()).map(listed => listed.climb.tree)
       == [Tree { tag: "T-042", species: fig }]
   })
 }

@@ -1,6 +1,6 @@
 // Which wants a tree would advance, and which of them come first.
 import time { Date }
-import ./records { Want }
+import ./records { Climb, Want }
 import ./state { State }
 import ./summaries { WantSummary }
 
@@ -22,14 +22,15 @@ pub fn obstacle(db: State, want_id: Str, want: Want, tree_id: Str, day: Date) ->
   if is_right_species { none } else { :other_species }
 }
 
-// Returns those of `wants` that a sample from this tree, on this day, would advance.
-pub fn advanced_by(
+// Returns those of `wants` that this climb's tree would advance, whatever minutes they take.
+pub fn offered_to(
   db: State,
   wants: [(Text, Want)],
-  tree_id: Str,
-  day: Date,
+  climb: Climb,
+  today: Date,
 ) -> List<(Text, Want)> {
-  wants.filter(((id, want)) => obstacle(db, id, want, tree_id, day) is none)
+  if climb.plan.day < today { return [] }
+  wants.filter(((id, want)) => obstacle(db, id, want, climb.tree_id, climb.plan.day) is none)
 }
 
 // Those with the fewest trees to find come first, and then those that have found the most. Any

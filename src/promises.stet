@@ -23,7 +23,9 @@ export mutation make(
   id
 }
 
-export mutation withdraw(edit db: State, edit tx: Tx, id: Text) { take_back(edit db, tx.user_id, id) }
+export mutation withdraw(edit db: State, edit tx: Tx, id: Text) {
+  take_back(edit db, tx.user_id, id)
+}
 
 pub fn take_back(edit db: State, user_id: Str, id: Str) {
   promise = access.own_promise(db, user_id, id)

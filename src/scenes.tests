@@ -55,6 +55,6 @@ pub fn progress(member: TestClient, want_id: Str) -> Text {
   "{want.collected} collected, {want.promised} promised, {want.to_find} to find"
 }
 
-pub fn free_minutes(climber: TestClient, climb_id: Str) -> Int? {
-  climber.send(Server.climbs.mine()).first_where(climb => climb.id == climb_id)?.free_minutes
+pub fn free_minutes(climber: TestClient, climb_id: Str) -> Int {
+  climber.send(Server.climbs.get(climb_id)).climb.free_minutes
 }

@@ -89,9 +89,19 @@ pub fn of_climb(db: State, user: User, id: Str, climb: Climb) -> ClimbSummary {
   }
 }
 
+// `wants_that_fit` counts those that the tree would advance, and that the climb has minutes for.
+pub data ListedClimb { climb: ClimbSummary, wants_that_fit: Int }
+
 // Describes several climbs, in the order of their days.
-pub fn of_climbs(db: State, user: User, climbs: [(Text, Climb)]) -> List<ClimbSummary> {
-  climbs.map(((id, climb)) => of_climb(db, user, id, climb)).sorted_by(climb => climb.plan.day)
+pub fn of_climbs(db: State, user: User, climbs: [(Text, Climb)], today: Date) -> List<ListedClimb> {
+  wants = access.open_wants(db, user, today)
+  listed = climbs.map(((id, climb)) => ListedClimb {
+    climb: of_climb(db, user, id, climb),
+    wants_that_fit: matching.offered_to(db, wants, climb, today)
+      .count(((_, want)) => want.terms.minutes_each <= climb.free_minutes()),
+  })
+
+  listed.sorted_by(it => it.climb.plan.day)
 }
 
 // Says what has changed since a promise was made, if its climber or its researcher should know.

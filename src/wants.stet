@@ -7,7 +7,7 @@ import ./access
 import ./matching
 import ./records { Promise, Status, Terms, Want }
 import ./state { State }
-import ./summaries { ClimbSummary, WantSummary }
+import ./summaries { ListedClimb, WantSummary }
 
 export query list(user: User, db: State, now: Now) -> List<WantSummary> {
   summaries.of_wants(db, user, access.wants(db, user), db.today(now))
@@ -32,7 +32,7 @@ pub Sample is fields.Fields
 pub data WantDetail {
   want: WantSummary,
   samples: List<Sample>,
-  candidates: List<ClimbSummary>,
+  candidates: List<ListedClimb>,
   today: Date,
 }
 
@@ -46,7 +46,7 @@ export query get(user: User, db: State, now: Now, id: Text) -> WantDetail {
     want: summaries.of_want(db, user, id, want, today),
     samples: access.promises_for(db, user, id)
       .map(((promise_id, promise)) => describe_sample(db, user, want, promise_id, promise)),
-    candidates: summaries.of_climbs(db, user, candidates),
+    candidates: summaries.of_climbs(db, user, candidates, today),
     today,
   }
 }

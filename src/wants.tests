@@ -152,7 +152,7 @@ test "wants are sorted onto shelves, and can be searched" with test_tabs {
     mark(ann, promise(ann, climb, post_want(rae, "Figs", trees: 1)), :collected)
     ann.send(Server.wants.set_closed(post_want(ann, "Moss"), true))
 
-    tab = rae.open_tab("/")
+    tab = rae.open_tab("/wants")
     expect tab.texts(css(".want strong")) == ["Latex", "Bark", "Leaves"]
     tab.click("Mine")
     expect tab.texts(css(".want strong")) == ["Figs", "Leaves"]

@@ -3,6 +3,7 @@
 import calls { CallError }
 import site
 import ./account_screen
+import ./board_screen
 import ./climb_form
 import ./climb_screen
 import ./layout { Layout }

@@ -2,7 +2,7 @@
 import avatar { Avatar }
 import time { Date }
 import ../../src/records { Tree }
-import ../../src/summaries { ClimbSummary }
+import ../../src/summaries { ClimbSummary, ListedClimb }
 import ./wording
 
 pub view TreeName(tree: Tree) {
@@ -10,18 +10,23 @@ pub view TreeName(tree: Tree) {
 }
 
 // The climbs have to be in the order of their days, forward or backward.
-pub view ClimbsByDay(climbs: [ClimbSummary], today: Date) {
+pub view ClimbsByDay(climbs: [ListedClimb], today: Date) {
   <div class="days">
-    for i, climb in climbs {
-      if i == 0 or climbs[i - 1].plan.day != climb.plan.day {
+    for i, listed in climbs key listed.climb.id {
+      climb = listed.climb
+      if i == 0 or climbs[i - 1].climb.plan.day != climb.plan.day {
         <h3>{wording.day_name(climb.plan.day, today)}</h3>
       }
-      <ClimbCard climb={climb} is_past={climb.plan.day < today}/>
+      <ClimbCard
+        climb={climb}
+        wants_that_fit={listed.wants_that_fit}
+        is_past={climb.plan.day < today}
+      />
     }
   </div>
 }
 
-view ClimbCard(climb: ClimbSummary, is_past: Bool) {
+view ClimbCard(climb: ClimbSummary, wants_that_fit: Int, is_past: Bool) {
   live samples = wording.tally([
     (climb.collected, "collected"),
     (climb.promised, "promised"),
@@ -35,9 +40,16 @@ view ClimbCard(climb: ClimbSummary, is_past: Bool) {
       <small>
         if climb.is_mine { "You" } else { {climb.climber} }
         if not @samples.is_empty() { " · {@samples}" }
+        if wants_that_fit > 0 {
+          " · " <b class="fit">{wants_that_fit.with_noun("want fits", "wants fit")}</b>
+        }
       </small>
     </div>
-    if not is_past { <FreeMinutes climb={climb}/> }
+    if not is_past {
+      <FreeMinutes climb={climb}/>
+    } else if climb.promised > 0 {
+      <span class="badge danger">"Awaiting report"</span>
+    }
   </a>
 }
 

@@ -34,14 +34,26 @@ view ClimbScreen(id: Text) at "/climbs/{id}" in WideLayout {
 }
 
 view ClimberButtons(climb: ClimbSummary) {
-  live decision = calls.deciding_on(CallingOff { id: climb.id, day: climb.plan.day, promised: climb.promised })
+  live decision =
+    calls.deciding_on(CallingOff { id: climb.id, day: climb.plan.day, promised: climb.promised })
   var is_editing = false
 
   action call_off() {
     skip if running
 
-    detail: Text = if climb.promised == 0 { "" } else { "Your {climb.promised.with_noun("promise", "promises")} will be withdrawn." }
-    if await dialog.confirm("Call off this climb?", detail: detail, accept: "Call it off", decline: "Keep it", is_destructive: true) {
+    detail: Text = if climb.promised == 0 {
+      ""
+    } else {
+      "Your {climb.promised.with_noun("promise", "promises")} will be withdrawn."
+    }
+
+    if await dialog.confirm(
+      "Call off this climb?",
+      detail: detail,
+      accept: "Call it off",
+      decline: "Keep it",
+      is_destructive: true,
+    ) {
       await Server.climbs.call_off(@decision.seen)
       router.replace("/climbs")
     }
@@ -49,14 +61,18 @@ view ClimberButtons(climb: ClimbSummary) {
 
   <div class="row actions">
     if climb.promised > 0 {
-      <button class="ghost" on.click={Window.print()}><Icon name={icons.printer}/>"Print list"</button>
+      <button class="ghost" on.click={Window.print()}>
+        <Icon name={icons.printer}/>"Print list"
+      </button>
     }
     if climb.collected + climb.missed == 0 {
       <button class="ghost" on.click={call_off()}><Icon name={icons.calendar_x}/>"Call off"</button>
     }
     <button on.click={@is_editing = true}><Icon name={icons.pencil}/>"Edit"</button>
   </div>
-  if @is_editing { <ClimbEditor climb={climb} on.close={@is_editing = false}/> }
+  if @is_editing {
+    <ClimbEditor climb={climb} on.close={@is_editing = false}/>
+  }
 }
 
 // Draws the spare minutes as a rope, with a length of it for each promise.

@@ -25,7 +25,6 @@ pub view VisitorLayout(children: view()) in Layout {
 
 view Shell(children: view()) in Layout {
   live name = await Server.account.my_name()
-  live section = Text(router.segments().first() else "")
 
   // Shows what colleagues do while the screen is open.
   task live { await Server.follow_changes() }
@@ -34,12 +33,9 @@ view Shell(children: view()) in Layout {
     <header>
       <a class="brand" href="/"><Icon name={icons.trees}/>"While You're Up That Tree"</a>
       <nav>
-        <a href="/" aria-current={if @section == "" { "page" }}>
-          <Icon name={icons.leaf}/>"Wants"
-        </a>
-        <a href="/climbs" aria-current={if @section == "climbs" { "page" }}>
-          <Icon name={icons.hard_hat}/>"My climbs"
-        </a>
+        <NavLink section="" href="/"><Icon name={icons.clipboard_list}/>"Board"</NavLink>
+        <NavLink section="climbs" href="/climbs"><Icon name={icons.hard_hat}/>"My climbs"</NavLink>
+        <NavLink section="wants" href="/wants"><Icon name={icons.leaf}/>"Wants"</NavLink>
       </nav>
       <div class="row">
         <a class="me" href="/account" aria-label="Your account">
@@ -60,6 +56,12 @@ view Shell(children: view()) in Layout {
   </div>
   <dialog.ConfirmDialog/>
   <toasts.ToastList/>
+}
+
+view NavLink(section: Str, children: view(), ...a) {
+  <a aria-current={if (router.segments().first() else "") == section { "page" }} ...>
+    children()
+  </a>
 }
 
 pub view WideLayout(children: view()) in Shell { <main class="flow">children()</main> }

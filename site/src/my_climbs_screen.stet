@@ -8,8 +8,8 @@ import ./layout { NarrowLayout }
 view MyClimbs() at "/climbs" in NarrowLayout {
   live mine = await Server.climbs.mine()
   live today = await Server.station.today()
-  live planned = @mine.filter(climb => climb.plan.day >= @today)
-  live past = @mine.filter(climb => climb.plan.day < @today).reversed()
+  live planned = @mine.filter(listed => listed.climb.plan.day >= @today)
+  live past = @mine.filter(listed => listed.climb.plan.day < @today).reversed()
 
   <title>"My climbs"</title>
   <header>

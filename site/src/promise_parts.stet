@@ -12,7 +12,9 @@ import ./want_parts { Instructions, WantHeading }
 pub view Promises(detail: ClimbDetail) {
   <section id="promises">
     <hgroup>
-      <h2>if detail.climb.is_mine { "Your promises" } else { "Promises" }</h2>
+      <h2>
+        if detail.climb.is_mine { "Your promises" } else { "Promises" }
+      </h2>
       <p>"Each is marked collected or missed, from the day of the climb"</p>
     </hgroup>
     if detail.promises.is_empty() { <p class="empty">"Nothing is promised on this climb."</p> }
@@ -22,7 +24,15 @@ pub view Promises(detail: ClimbDetail) {
           <WantHeading want={promise.want} minutes={promise.minutes}>
             <StatusBadge status={promise.status} is_past={detail.climb.plan.day < detail.today}/>
           </WantHeading>
-          <Instructions text={if promise.status == :promised { promise.want.terms.instructions } else { promise.note }}/>
+          <Instructions
+            text={
+              if promise.status == :promised {
+                promise.want.terms.instructions
+              } else {
+                promise.note
+              }
+            }
+          />
           if promise.warning is some(warning) { <p class="alert warning">{warning}</p> }
           if detail.climb.is_mine {
             <Actions promise={promise} may_report={detail.climb.plan.day <= detail.today}/>
@@ -44,7 +54,8 @@ pub view StatusBadge(status: Status, is_past: Bool) {
 
 view Actions(promise: PromiseOnClimb, may_report: Bool) {
   live sample = promise.want.terms.sample
-  live decision = calls.deciding_on(Report { id: promise.id, status: promise.status, note: promise.note })
+  live decision =
+    calls.deciding_on(Report { id: promise.id, status: promise.status, note: promise.note })
   var reporting: Outcome? = none
 
   <div class="row actions">
@@ -57,11 +68,19 @@ view Actions(promise: PromiseOnClimb, may_report: Bool) {
           <Icon name={icons.x}/>"Missed"
         </button>
       }
-      <button class="link end" aria-label="Withdraw {@sample}" on.click={await Server.promises.withdraw(promise.id)}>
+      <button
+        class="link end"
+        aria-label="Withdraw {@sample}"
+        on.click={await Server.promises.withdraw(promise.id)}
+      >
         "Withdraw"
       </button>
     } else {
-      <button class="link end" aria-label="Undo {@sample}" on.click={await Server.promises.undo_report(@decision.seen)}>
+      <button
+        class="link end"
+        aria-label="Undo {@sample}"
+        on.click={await Server.promises.undo_report(@decision.seen)}
+      >
         "Undo"
       </button>
     }
@@ -82,7 +101,11 @@ view ReportDialog(promise: PromiseOnClimb, outcome: Outcome, on.close) {
     >
       <h2>{promise.want.terms.sample}</h2>
       match outcome {
-        :collected => <Field label="Where to find it (optional)" name="note" placeholder="Bag 14, lab fridge"/>
+        :collected => <Field
+          label="Where to find it (optional)"
+          name="note"
+          placeholder="Bag 14, lab fridge"
+        />
         :missed => {
           <p>"This reopens the need, and gives your {promise.minutes} min back."</p>
           <Field label="What happened (optional)" name="note" placeholder="Rain, or out of reach"/>

@@ -19,7 +19,9 @@ pub view Samples(detail: WantDetail) {
     <data_table.Table table={@table} label="Samples" empty="Nobody has promised a sample yet.">
       view cell(sample, field) {
         match field {
-          "tag" => <a class="row-link" href="/climbs/{sample.climb_id}"><span class="tag">{sample.tag}</span></a>
+          "tag" => <a class="row-link" href="/climbs/{sample.climb_id}">
+            <span class="tag">{sample.tag}</span>
+          </a>
           "status" => <StatusBadge status={sample.status} is_past={sample.day < detail.today}/>
           "day" => "{locale.date(sample.day)}"
           "note" => {

@@ -17,7 +17,10 @@ view WantScreen(id: Text) at "/wants/{id}" in WideLayout {
   <header>
     <hgroup>
       <h1>{@want.terms.sample} " " <StageBadge stage={@want.stage}/></h1>
-      <p><SpeciesWanted terms={@want.terms}/> " · {wording.conditions(@want, @want.terms.minutes_each)}"</p>
+      <p>
+        <SpeciesWanted terms={@want.terms}/>
+        " · {wording.conditions(@want, @want.terms.minutes_each)}"
+      </p>
     </hgroup>
     if @want.is_mine { <ResearcherButtons want={@want}/> }
   </header>
@@ -55,7 +58,11 @@ view ResearcherButtons(want: WantSummary) {
 
 view Standing(want: WantSummary) {
   <div class="card gauge">
-    <p><b>"{want.collected}"</b> <span>" of {want.terms.trees.with_noun("tree", "trees")} collected"</span></p>
+    <p>
+      <b>"{want.collected}"</b> <span>
+        " of {want.terms.trees.with_noun("tree", "trees")} collected"
+      </span>
+    </p>
     <Progress want={want}/>
   </div>
 }

@@ -8,9 +8,9 @@ import ./layout { WideLayout }
 import ./want_parts { WantCards }
 
 table Shelf | label: Str | when_empty: Str {
-  active | "Active" | "Nobody is waiting for a sample."
-  mine | "Mine" | "Need something from the canopy? Post a want, and climbers will see it."
-  finished | "Finished" | "Wants come here once they're complete, closed or past their last day."
+  active    | "Active"   | "Nobody is waiting for a sample."
+  mine      | "Mine"     | "Need something from the canopy? Post a want, and climbers will see it."
+  finished  | "Finished" | "Wants come here once they're complete, closed or past their last day."
 }
 
 fn Shelf.holds(self, want: WantSummary) -> Bool {
@@ -26,7 +26,7 @@ fn mentions(want: WantSummary, search: Str) -> Bool {
   search.words().list().all(word => text_search.contains(words, word))
 }
 
-view WantsScreen(edit shelf: Shelf = :active, edit search: Text = "") at "/" in WideLayout {
+view WantsScreen(edit shelf: Shelf = :active, edit search: Text = "") at "/wants" in WideLayout {
   live all_wants = await Server.wants.list()
   live shown = @all_wants.filter(want => @shelf.holds(want) and mentions(want, @search))
 
@@ -36,14 +36,28 @@ view WantsScreen(edit shelf: Shelf = :active, edit search: Text = "") at "/" in 
     <a class="button primary" href="/wants/new"><Icon name={icons.plus}/>"Post a want"</a>
   </header>
   <div class="row">
-    <tabs.Tabs id="shelves" aria-label="Which wants" items={Shelf.all} selected={@shelf} on.select={@shelf = value}>
+    <tabs.Tabs
+      id="shelves"
+      aria-label="Which wants"
+      items={Shelf.all}
+      selected={@shelf}
+      on.select={@shelf = value}
+    >
       view label(tab) { {tab.label} }
     </tabs.Tabs>
-    <input class="end search" type="search" aria-label="Search" placeholder="Sample, species or researcher" value={edit @search}/>
+    <input
+      class="end search"
+      type="search"
+      aria-label="Search"
+      placeholder="Sample, species or researcher"
+      value={edit @search}
+    />
   </div>
   <tabs.Panel id="shelves">
     if @shown.is_empty() {
-      <p class="empty">if @search.is_blank() { {@shelf.when_empty} } else { "No want here matches that." }</p>
+      <p class="empty">
+        if @search.is_blank() { {@shelf.when_empty} } else { "No want here matches that." }
+      </p>
     }
     <WantCards wants={@shown}/>
   </tabs.Panel>

@@ -1,0 +1,49 @@
+import test_tabs { css, open_tab }
+import server/scenarios { wait }
+import ./account { join_by_form, joined }
+import ./main { play }
+import ./scenes { kapok, mark, post_climb, post_want, promise }
+import ./wants
+
+with scenarios
+
+test "a newcomer finds an empty board, and a sign-out clears every tab" with test_tabs {
+  play(() => {
+    tab = open_tab("/")
+    join_by_form(tab, "ann")
+    expect tab.texts(css(".totals dd")) == ["0", "0", "0", "0"] and tab.count(css(".empty")) == 2
+    open_tab("/").click("Sign out")
+    expect tab.is_visible("Sign in") and tab.count(css(".totals")) == 0
+  })
+}
+
+test "the board adds up planned climbs and open wants, and reminds a climber to report"
+    with test_tabs {
+  play(() => {
+    (rae, ann, bo) = (joined("rae"), joined("ann"), joined("bo"))
+    (leaves, bark) =
+      (post_want(rae, "Leaves", trees: 7), post_want(rae, "Bark", trees: 2, minutes: 25))
+    rae.send(Server.wants.set_closed(post_want(rae, "Moss"), true))
+    _ = promise(ann, post_climb(ann, "1"), leaves)
+    mark(ann, promise(ann, post_climb(ann, "2"), post_want(rae, "Figs", trees: 1)), :collected)
+    _ = promise(bo, post_climb(bo, "3", day: 3), leaves)
+    _ = post_climb(ann, "4", minutes: 25, day: 2)
+    _ = post_climb(bo, "5", minutes: 60, day: 3, species: kapok)
+    mark(bo, promise(bo, post_climb(bo, "6"), bark), :missed)
+    wait(24h)
+
+    tab = ann.open_tab("/")
+    expect tab.texts(css(".totals dd")) == ["3", "105", "2", "7"]
+    expect tab.texts(css(".days h3")) == ["Today, Mar 2", "Tomorrow, Mar 3"]
+    expect tab.texts(css(".climb .about")) == [
+      "4 Ficus insipida You · 2 wants fit",
+      "3 Ficus insipida bo · 1 promised",
+      "5 Ceiba pentandra bo",
+    ]
+    expect tab.texts(css(".free-minutes"))
+      == ["25 of 25 min free", "20 of 30 min free", "60 of 60 min free"]
+    expect tab.texts(css(".want strong")) == ["Bark", "Leaves"]
+    expect tab.texts(css(".alert")) == ["How did it go up 1 on Mar 1? Report on 1 promise"]
+    expect bo.send(Server.board.get()).to_report.is_empty()
+  })
+}
