@@ -5,6 +5,7 @@ import calls
 import time { Date }
 import server/backend { User }
 import ./records { Climb, Promise, Tree, Want }
+import ./roles { Role }
 import ./state { State }
 
 // ## Wants
@@ -46,6 +47,8 @@ pub fn tree(db: State, _member: User, id: Str) -> Tree {
   db.trees.get(id) else fail calls.not_found("No tree with that tag is on record.")
 }
 
+pub fn may_correct_trees(user: User) -> Bool { user.role >= Role.staff.rank() }
+
 // ## Climbs
 
 const no_such_climb = "That climb has been called off."
@@ -56,6 +59,10 @@ pub fn climb(db: State, _member: User, id: Str) -> Climb {
 
 pub fn planned_climbs(db: State, _member: User, today: Date) -> List<(Text, Climb)> {
   db.climbs.all_by(it => it.day).from(today).to_list()
+}
+
+pub fn climbs_of(db: State, _member: User, tree_id: Str) -> List<(Text, Climb)> {
+  db.climbs.all_with_key(it => it.tree, tree_id).to_list()
 }
 
 pub fn is_climber(user: User, climb: Climb) -> Bool { climb.climber_id == user.id }

@@ -14,7 +14,7 @@ test "each route keeps users apart" with scenarios {
     :shared("/_calls/reset/*"),
     :shared("/_calls/board/get"),
     :shared("/_calls/climbs/get"),
-    :shared("/_calls/trees/known"),
+    :shared("/_calls/trees/* except /_calls/trees/correct"),
     :shared("/_calls/wants/get"),
     :shared("/_calls/wants/list"),
     // Anyone may climb a tree that's on record, and is told its species if they give another.
@@ -58,7 +58,7 @@ fn set_up_users(name: Str) -> Customer {
   Customer {
     people: [user],
     staff: [copy admin, copy clerk],  // They may see every user's data.
-    staff_only: ["/_calls/people/*"],
+    staff_only: ["/_calls/people/*", "/_calls/trees/correct"],
     refused: [(signed_out, "/_calls/account/my_name"), (clerk, only_for_admins)],
     leavers: [(leaver, admin.new_call(Server.people.set_disabled(leaver_id, true)))],
   }

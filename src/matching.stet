@@ -22,15 +22,24 @@ pub fn obstacle(db: State, want_id: Str, want: Want, tree_id: Str, day: Date) ->
   if is_right_species { none } else { :other_species }
 }
 
-// Returns those of `wants` that this climb's tree would advance, whatever minutes they take.
+// Returns those of `wants` that a sample from this tree, on this day, would advance.
+pub fn advanced_by(
+  db: State,
+  wants: [(Text, Want)],
+  tree_id: Str,
+  day: Date,
+) -> List<(Text, Want)> {
+  wants.filter(((id, want)) => obstacle(db, id, want, tree_id, day) is none)
+}
+
+// A climb is offered the wants that its tree would advance, whatever minutes they take.
 pub fn offered_to(
   db: State,
   wants: [(Text, Want)],
   climb: Climb,
   today: Date,
 ) -> List<(Text, Want)> {
-  if climb.plan.day < today { return [] }
-  wants.filter(((id, want)) => obstacle(db, id, want, climb.tree_id, climb.plan.day) is none)
+  if climb.plan.day < today { [] } else { advanced_by(db, wants, climb.tree_id, climb.plan.day) }
 }
 
 // Those with the fewest trees to find come first, and then those that have found the most. Any

@@ -1,9 +1,14 @@
 // The trees that are on record.
-import server/backend { User }
+import calls { Edit }
+import fields
+import time { Date }
+import server/backend { Now, Staff, User }
 import ../share/naming
 import ./access
-import ./records { Tree }
+import ./matching
+import ./records { Species, Tree }
 import ./state { State }
+import ./summaries { ListedClimb, WantSummary }
 
 // What the forms suggest, so that people spell tags and species as their colleagues have.
 pub data Known { trees: List<Tree>, species: List<Text> }
@@ -17,4 +22,59 @@ export query known(user: User, db: State) -> Known {
 
   for tree in trees { species[naming.species_key(tree.species)] = tree.species }
   Known { trees, species: species.values().sorted() }
+}
+
+// `wants` counts those that the tree would advance if it were climbed today.
+pub data ListedTree {
+  id: Text,
+  tag: Text,
+  species: Text,
+  wants: Int,
+  climbs: Int,
+  latest_day: Date?,
+}
+
+pub ListedTree is fields.Fields
+
+export query list(user: User, db: State, now: Now) -> List<ListedTree> {
+  today = db.today(now)
+  wants = access.open_wants(db, user, today)
+  access.trees(db, user).map(((id, tree)) => {
+    days = access.climbs_of(db, user, id).map(((_, climb)) => climb.plan.day)
+    ListedTree {
+      id,
+      tag: tree.tag,
+      species: tree.species,
+      wants: matching.advanced_by(db, wants, id, today).size,
+      climbs: days.size,
+      latest_day: days.max(),
+    }
+  })
+}
+
+pub data TreeDetail {
+  tree: Tree,
+  climbs: List<ListedClimb>,
+  wants: List<WantSummary>,
+  may_correct: Bool,
+  today: Date,
+}
+
+export query get(user: User, db: State, now: Now, id: Text) -> TreeDetail {
+  today = db.today(now)
+  advanced = matching.advanced_by(db, access.wants(db, user), id, today)
+  TreeDetail {
+    tree: access.tree(db, user, id),
+    climbs: summaries.of_climbs(db, user, access.climbs_of(db, user, id), today),
+    wants: summaries.of_wants(db, user, advanced, today),
+    may_correct: access.may_correct_trees(user),
+    today,
+  }
+}
+
+export mutation correct(staff: Staff, edit db: State, id: Text, edited: Edit<Species>) -> Species {
+  tree = access.tree(db, User.of_staff(staff), id)
+  species = edited.over(tree.species)
+  db.trees.put(id, Tree { ..tree, species })
+  species
 }

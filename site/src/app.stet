@@ -11,6 +11,8 @@ import ./my_climbs_screen
 import ./people_screen
 import ./reset_screens
 import ./sign_in { Welcome }
+import ./tree_screen
+import ./trees_screen
 import ./want_form
 import ./want_screen
 import ./wants_screen

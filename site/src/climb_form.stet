@@ -9,9 +9,14 @@ import ../../src/summaries { ClimbSummary }
 import ./layout { Field, NarrowLayout }
 import ./name_fields { SpeciesField, TagField }
 
-view PostClimb() at "/climbs/new" in NarrowLayout {
+// A tree's screen links here with its tag and species.
+view PostClimb(tag: Text = "", species: Text = "") at "/climbs/new" in NarrowLayout {
   live today = await Server.station.today()
-  var draft = Draft<NewClimb>.blank().preset((edit new) => new.plan.day.set(@today))
+  var draft = Draft<NewClimb>.blank().preset((edit new) => {
+    editing.enter(edit new.tag, tag)
+    editing.enter(edit new.species, species)
+    new.plan.day.set(@today)
+  })
 
   <title>"Post a climb"</title>
   <hgroup>

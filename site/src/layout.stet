@@ -36,6 +36,7 @@ view Shell(children: view()) in Layout {
         <NavLink section="" href="/"><Icon name={icons.clipboard_list}/>"Board"</NavLink>
         <NavLink section="climbs" href="/climbs"><Icon name={icons.hard_hat}/>"My climbs"</NavLink>
         <NavLink section="wants" href="/wants"><Icon name={icons.leaf}/>"Wants"</NavLink>
+        <NavLink section="trees" href="/trees"><Icon name={icons.tree_deciduous}/>"Trees"</NavLink>
       </nav>
       <div class="row">
         <a class="me" href="/account" aria-label="Your account">

@@ -1,0 +1,46 @@
+import test_tabs { css }
+import server/scenarios
+import ./account { joined }
+import ./main { play }
+import ./people { invited }
+import ./scenes { fig, kapok, mark, post_climb, post_want, promise }
+
+with scenarios
+
+test "the most wanted trees come first, and one leads to a form that's filled in" with test_tabs {
+  play(() => {
+    (rae, ann) = (joined("rae"), joined("ann"))
+    (leaves, _) = (post_want(rae, "Leaves"), post_want(rae, "Bark"))
+    _ = post_climb(ann, "A1", species: kapok)
+    _ = promise(ann, post_climb(ann, "B #2", day: 9), leaves)
+    for tag in ["b2", "C3"] { _ = post_climb(ann, tag, day: 4) }
+
+    tab = ann.open_tab("/trees")
+    expect tab.texts(css("tbody tr")) == [
+      "C3 Ficus insipida 2 1 Mar 4, 2027",
+      "B #2 Ficus insipida 1 2 Mar 9, 2027",
+      "A1 Ceiba pentandra 0 1 Mar 1, 2027",
+    ]
+    tab.click("B #2")
+    expect tab.texts(css(".days h3")) == ["Tuesday, Mar 9", "Thursday, Mar 4"]
+    expect tab.texts(css(".want strong")) == ["Bark"] and not tab.is_visible("Correct species")
+    tab.click("Climb this tree")
+    expect tab.value("Tree tag") == "B #2" and tab.value("Species") == fig
+  })
+}
+
+test "only staff correct a tree's species, and its samples then carry a warning" with test_tabs {
+  play(() => {
+    (ann, (curator, _)) = (joined("ann"), invited("cy", :staff))
+    leaves = post_want(ann, "Leaves")
+    mark(ann, promise(ann, post_climb(ann, "1"), leaves), :collected)
+    expect ann.send(Server.trees.correct("1", Edit.of(fig, kapok))) fails e and e.kind is :forbidden
+
+    tab = curator.open_tab("/trees/1")
+    tab.click("Correct species")
+    tab.type("Species", kapok)
+    tab.click("Save")
+    tab.visit("/wants/{leaves}")
+    expect tab.is_visible("This tree is now on record as Ceiba pentandra.")
+  })
+}
