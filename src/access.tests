@@ -58,8 +58,8 @@ fn set_up_users(name: Str) -> Customer {
   Customer {
     people: [user],
     staff: [copy admin, copy clerk],  // They may see every user's data.
-    staff_only: ["/_calls/people/*", "/_calls/trees/correct"],
-    refused: [(signed_out, "/_calls/account/my_name"), (clerk, only_for_admins)],
+    staff_only: ["/_calls/people/*", "/_calls/station/set_time_zone", "/_calls/trees/correct"],
+    refused: [(signed_out, "/_calls/account/my_name"), (copy clerk, only_for_admins), (clerk, "/_calls/station/set_time_zone")],
     leavers: [(leaver, admin.new_call(Server.people.set_disabled(leaver_id, true)))],
   }
 }

@@ -1,9 +1,13 @@
-// A user's own account.
+// A user's own account, and the station's settings for an admin.
 import ../../src/account
+import ../../src/station
 import ./layout { Field, NarrowLayout }
+import ./time_zone_form { TimeZoneForm }
 
 view AccountScreen() at "/account" in NarrowLayout {
   live is_staff = await Server.account.is_staff()
+  live is_admin = await Server.account.is_admin()
+  live time_zone = await Server.station.time_zone()
   var is_changed = false
 
   <title>"Your account"</title>
@@ -39,4 +43,5 @@ view AccountScreen() at "/account" in NarrowLayout {
       if @is_changed { "Your password has been changed." }
     </p>
   </form>
+  if @is_admin { <TimeZoneForm saved={@time_zone}/> }
 }

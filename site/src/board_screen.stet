@@ -1,7 +1,9 @@
 // The front page: who is going up which tree, and which wants are nearly done.
 import icons { Icon }
 import locale
+import ../../src/account
 import ../../src/board { Board }
+import ../../src/station
 import ./climb_parts { ClimbsByDay }
 import ./layout { WideLayout }
 import ./want_parts { WantCards }
@@ -10,6 +12,8 @@ const wants_shown = 5
 
 view BoardScreen() at "/" in WideLayout {
   live overview = await Server.board.get()
+  live is_admin = await Server.account.is_admin()
+  live time_zone = await Server.station.time_zone()
   live open_wants = @overview.open_wants
 
   <title>"The board"</title>
@@ -18,6 +22,9 @@ view BoardScreen() at "/" in WideLayout {
     <a class="button" href="/wants/new"><Icon name={icons.leaf}/>"Post a want"</a>
     <a class="button primary" href="/climbs/new"><Icon name={icons.plus}/>"Post a climb"</a>
   </header>
+  if @is_admin and @time_zone is none {
+    <p class="alert"><span>"Days here follow UTC for now. " <a href="/account">"Set the station's time zone"</a></span></p>
+  }
   for listed in @overview.to_report key listed.climb.id {
     climb = listed.climb
     <p class="alert warning">
