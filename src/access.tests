@@ -14,6 +14,7 @@ test "each route keeps users apart" with scenarios {
     :shared("/_calls/reset/*"),
     :shared("/_calls/board/get"),
     :shared("/_calls/climbs/get"),
+    :shared("/_calls/sample_sheet/of_want"),
     :shared("/_calls/trees/* except /_calls/trees/correct"),
     :shared("/_calls/wants/get"),
     :shared("/_calls/wants/list"),
@@ -59,7 +60,11 @@ fn set_up_users(name: Str) -> Customer {
     people: [user],
     staff: [copy admin, copy clerk],  // They may see every user's data.
     staff_only: ["/_calls/people/*", "/_calls/station/set_time_zone", "/_calls/trees/correct"],
-    refused: [(signed_out, "/_calls/account/my_name"), (copy clerk, only_for_admins), (clerk, "/_calls/station/set_time_zone")],
+    refused: [
+      (signed_out, "/_calls/account/my_name"),
+      (copy clerk, only_for_admins),
+      (clerk, "/_calls/station/set_time_zone"),
+    ],
     leavers: [(leaver, admin.new_call(Server.people.set_disabled(leaver_id, true)))],
   }
 }

@@ -8,6 +8,7 @@ import ./climbs
 import ./people
 import ./promises
 import ./reset
+import ./sample_sheet
 import ./state { database }
 import ./station
 import ./trees
@@ -28,6 +29,7 @@ pub fn add(edit router: backend.Router) {
   people.add_routes(edit router)
   promises.add_routes(edit router)
   reset.add_routes(edit router)
+  sample_sheet.add_routes(edit router)
   station.add_routes(edit router)
   trees.add_routes(edit router)
   wants.add_routes(edit router)

@@ -165,3 +165,21 @@ test "wants are sorted onto shelves, and can be searched" with test_tabs {
     expect tab.is_visible("No want here matches that.")
   })
 }
+
+test "a want's samples download as a sheet, in which no note can run as a formula" with test_tabs {
+  play(() => {
+    (rae, ann) = (joined("rae"), joined("ann"))
+    leaves = post_want(rae, "Leaves")
+    _ = promise(ann, post_climb(ann, "T-9", day: 4), leaves)
+    mark(ann, promise(ann, post_climb(ann, "T-1"), leaves), :collected, note: "=1+1")
+    tab = rae.open_tab("/wants/{leaves}")
+    tab.click("Download CSV")
+    [file] = tab.downloads() else panic("expected one file")
+    expect file.name == "Leaves.csv" and file.body.starts_with("\u{feff}")
+    expect file.text().lines() == [
+      "Tree,Species,Day,Climber,Status,Note",
+      `"T-1","Ficus insipida","2027-03-01","ann","collected","'=1+1"`,
+      "T-9,Ficus insipida,2027-03-04,ann,promised,",
+    ]
+  })
+}

@@ -23,7 +23,11 @@ view BoardScreen() at "/" in WideLayout {
     <a class="button primary" href="/climbs/new"><Icon name={icons.plus}/>"Post a climb"</a>
   </header>
   if @is_admin and @time_zone is none {
-    <p class="alert"><span>"Days here follow UTC for now. " <a href="/account">"Set the station's time zone"</a></span></p>
+    <p class="alert">
+      <span>
+        "Days here follow UTC for now. " <a href="/account">"Set the station's time zone"</a>
+      </span>
+    </p>
   }
   for listed in @overview.to_report key listed.climb.id {
     climb = listed.climb

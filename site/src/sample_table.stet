@@ -1,6 +1,9 @@
 // The samples that have been promised for a want.
+import browser
+import icons { Icon }
 import locale
 import extra/data_table { column }
+import ../../src/sample_sheet
 import ../../src/wants { WantDetail }
 import ./promise_parts { StatusBadge }
 
@@ -14,8 +17,22 @@ pub view Samples(detail: WantDetail) {
   ]
   live table = data_table.table(detail.samples, sample => sample.id, @columns, default_sort: "day")
 
+  action download() {
+    skip if running
+
+    sheet = await Server.sample_sheet.of_want(detail.want.id)
+    Files.download(File([sheet], "{detail.want.terms.sample}.csv"))
+  }
+
   <section id="samples">
-    <h2>"Samples"</h2>
+    <header>
+      <h2>"Samples"</h2>
+      if not detail.samples.is_empty() {
+        <button class="ghost actions" on.click={download()}>
+          <Icon name={icons.download}/>"Download CSV"
+        </button>
+      }
+    </header>
     <data_table.Table table={@table} label="Samples" empty="Nobody has promised a sample yet.">
       view cell(sample, field) {
         match field {
