@@ -4,6 +4,7 @@
 
 :root {
   --font-heading: "Iowan Old Style", "Palatino Linotype", Palatino, Georgia, serif;
+  --font-size: 15px;
   --canopy: #16341f;
   --on-canopy: #eef5e4;
   --sunlight: #e9b949;
@@ -15,17 +16,23 @@
 .me { display: flex; align-items: center; gap: .5rem; color: inherit; text-decoration: none }
 .me .wide-only { max-width: 10rem; overflow: hidden; text-overflow: ellipsis; white-space: nowrap }
 main { overflow-wrap: anywhere }
+main > .alert, main > form { max-width: none }
+main section { border-top: 1px solid var(--border) }
+main section h2 { font-family: var(--font-heading); font-size: 1.25rem }
+.columns { --column-width: 21rem }
+.columns > .wide { flex: 2 1 28rem }
+input[readonly] { background: var(--muted) }
 h1 .badge { font-family: var(--font-sans); letter-spacing: 0; vertical-align: middle }
 .field-row { display: grid; gap: 1rem; grid-template-columns: repeat(auto-fit, minmax(9rem, 1fr)) }
 
 /* The board */
 
 .totals {
-  display: grid; grid-template-columns: repeat(auto-fit, minmax(7.5rem, 11rem)); gap: 1rem;
+  display: grid; grid-template-columns: repeat(4, minmax(0, 10rem)); gap: 1rem;
   padding: 1.5rem; border-radius: calc(var(--radius) * 1.5); color: var(--on-canopy);
   background: url(./canopy.svg) right bottom / auto 7rem no-repeat, linear-gradient(100deg, var(--canopy) 30%, #2c5a30);
 }
-.totals dt { font-size: .85rem }
+.totals dt { font-size: .85rem; color: inherit }
 .totals dd { margin: 0; font: 600 2.4rem/1.15 var(--font-heading); color: var(--sunlight) }
 
 /* Climbs */
@@ -51,7 +58,7 @@ h1 .badge { font-family: var(--font-sans); letter-spacing: 0; vertical-align: mi
 .days h3 { font: 600 .8rem var(--font-sans); color: var(--muted-foreground) }
 .days h3:not(:first-child) { margin-top: .75rem }
 .climb { display: flex; align-items: center; gap: .85rem }
-.free-minutes { display: grid; gap: .3rem; width: 7.5rem; text-align: end }
+.free-minutes { display: grid; gap: .3rem; width: 8.5rem; text-align: end }
 .free-minutes b { font-size: 1.05rem; color: var(--foreground) }
 .rope { display: flex; height: .4rem; border-radius: 1rem; overflow: hidden; background: var(--border) }
 .rope .promised { background: var(--sunlight) }
@@ -89,15 +96,20 @@ h1 .badge { font-family: var(--font-sans); letter-spacing: 0; vertical-align: mi
 .promise-promised { border-inline-start: 4px solid var(--sunlight) }
 .promise-collected { border-inline-start: 4px solid var(--primary) }
 .promise-missed { border-inline-start-width: 4px }
+.promise-button { background: color-mix(in srgb, var(--primary) 16%, var(--card)); font-weight: 600 }
+.promise-button:hover { background: color-mix(in srgb, var(--primary) 26%, var(--card)) }
 
 /* Signing in */
 
 .welcome {
   display: flex; flex-wrap: wrap; place-content: center; align-items: center; gap: 2rem 5rem;
   min-height: 100dvh; padding: 1.5rem;
-  background: radial-gradient(70rem 40rem at 15% 0, #4b7f3a, transparent), var(--canopy);
+  background:
+    url(./canopy.svg) center bottom / auto 9rem repeat-x,
+    radial-gradient(70rem 40rem at 15% 0, #4b7f3a, transparent), var(--canopy);
 }
 .pitch { display: grid; gap: 1rem; max-width: 26rem; color: var(--on-canopy) }
+.pitch > * { margin: 0 }
 .pitch svg { width: 4rem; height: 4rem; color: var(--sunlight); stroke-width: 1.25 }
 .pitch h1 { font-size: clamp(2rem, 6vw, 3.25rem); line-height: 1.1 }
 .pitch p { font-size: 1.1rem }
@@ -108,6 +120,13 @@ h1 .badge { font-family: var(--font-sans); letter-spacing: 0; vertical-align: mi
 .sign-in-again > .row { order: -1 }
 .sign-in-again::backdrop { background: var(--background) }
 fieldset[name=code] { display: contents }
+
+@media (width < 36rem) {
+  .totals { grid-template-columns: 1fr 1fr; gap: .6rem; padding: 1rem; background-size: auto 4rem, auto }
+  .totals dd { font-size: 1.75rem }
+  .climb { flex-wrap: wrap; row-gap: .5rem }
+  .free-minutes { width: 100%; grid-template-columns: auto 1fr; align-items: center; gap: .75rem }
+}
 
 /* On paper, a climb is a list of promises to take up the tree. */
 

@@ -43,7 +43,7 @@ test "the board adds up planned climbs and open wants, and reminds a climber to 
     expect tab.texts(css(".free-minutes"))
       == ["25 of 25 min free", "20 of 30 min free", "60 of 60 min free"]
     expect tab.texts(css(".want strong")) == ["Bark", "Leaves"]
-    expect tab.texts(css(".alert")) == ["How did it go up 1 on Mar 1? Report on 1 promise"]
+    expect tab.texts(css(".alert")) == ["How was your climb of 1 on Mar 1? Report on 1 promise"]
     expect bo.send(Server.board.get()).to_report.is_empty()
   })
 }

@@ -21,7 +21,7 @@ export query known(user: User, db: State) -> Known {
   }
 
   for tree in trees { species[naming.species_key(tree.species)] = tree.species }
-  Known { trees, species: species.values().sorted() }
+  Known { trees: trees.sorted_by(tree => tree.tag[..]), species: species.values().sorted() }
 }
 
 // `wants` counts those that the tree would advance if it were climbed today.

@@ -155,7 +155,7 @@ test "wants are sorted onto shelves, and can be searched" with test_tabs {
     tab = rae.open_tab("/wants")
     expect tab.texts(css(".want strong")) == ["Latex", "Bark", "Leaves"]
     tab.click("Mine")
-    expect tab.texts(css(".want strong")) == ["Figs", "Leaves"]
+    expect tab.texts(css(".want strong")) == ["Leaves", "Figs"]
     tab.click("Finished")
     expect tab.texts(css(".want strong")) == ["Figs", "Moss"]
     expect tab.texts(css(".want .badge")) == ["Complete", "Closed"]

@@ -8,7 +8,7 @@ import ./climb_parts { ClimbsByDay }
 import ./layout { WideLayout }
 import ./want_parts { WantCards }
 
-const wants_shown = 5
+const wants_shown = 4
 
 view BoardScreen() at "/" in WideLayout {
   live overview = await Server.board.get()
@@ -33,7 +33,7 @@ view BoardScreen() at "/" in WideLayout {
     climb = listed.climb
     <p class="alert warning">
       <span>
-        "How did it go up {climb.tree.tag} on {locale.date(climb.plan.day, :month_and_day)}? "
+        "How was your climb of {climb.tree.tag} on {locale.date(climb.plan.day, :month_and_day)}? "
         <a href="/climbs/{climb.id}">
           "Report on {climb.promised.with_noun("promise", "promises")}"
         </a>

@@ -21,7 +21,7 @@ view ClimbScreen(id: Text) at "/climbs/{id}" in WideLayout {
   <header>
     <hgroup>
       <h1><TreeName tree={@climb.tree}/></h1>
-      <p>"{wording.day_name(@climb.plan.day, @detail.today)} · {@climb.climber}"</p>
+      <p>"{wording.day_name(@climb.plan.day, @detail.today)} · {@climb.climber} · " <a href="/trees/{@climb.tree_id}">"About this tree"</a></p>
     </hgroup>
     if @climb.is_mine { <ClimberButtons climb={@climb}/> }
   </header>
@@ -120,10 +120,11 @@ view Offer(climb: ClimbSummary, want: WantSummary) {
         <span class="badge">"Needs {@minutes_short} more min"</span>
       } else if climb.is_mine {
         <button
+          class="promise-button"
           aria-label="Promise {want.terms.sample}"
           on.click={_ = await Server.promises.make(climb.id, want.id, @decision.seen)}
         >
-          "Promise"
+          <Icon name={icons.hand}/>"Promise"
         </button>
       }
     </WantHeading>

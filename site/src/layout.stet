@@ -31,7 +31,7 @@ view Shell(children: view()) in Layout {
 
   <div class="shell">
     <header>
-      <a class="brand" href="/"><Icon name={icons.trees}/>"While You're Up That Tree"</a>
+      <a class="brand" href="/"><Icon name={icons.tree_palm}/>"While You're Up That Tree"</a>
       <nav>
         <NavLink section="" href="/"><Icon name={icons.clipboard_list}/>"Board"</NavLink>
         <NavLink section="climbs" href="/climbs"><Icon name={icons.hard_hat}/>"My climbs"</NavLink>
@@ -60,7 +60,7 @@ view Shell(children: view()) in Layout {
 }
 
 view NavLink(section: Str, children: view(), ...a) {
-  <a aria-current={if (router.segments().first() else "") == section { "page" }} ...>
+  <a aria-current={if router.segments().join("/") == section { "page" }} ...>
     children()
   </a>
 }

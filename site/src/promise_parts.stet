@@ -15,7 +15,7 @@ pub view Promises(detail: ClimbDetail) {
       <h2>
         if detail.climb.is_mine { "Your promises" } else { "Promises" }
       </h2>
-      <p>"Each is marked collected or missed, from the day of the climb"</p>
+      <p>"Marked collected or missed after the climb"</p>
     </hgroup>
     if detail.promises.is_empty() { <p class="empty">"Nothing is promised on this climb."</p> }
     <ul class="cards" tabindex="-1">

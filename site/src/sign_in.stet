@@ -9,7 +9,7 @@ import ./layout { Field }
 pub view Welcome() {
   <main class="welcome">
     <div class="pitch">
-      <Icon name={icons.trees}/>
+      <Icon name={icons.tree_palm}/>
       <h1>"While you're up that tree…"</h1>
       <p>
         "The canopy station's favor board. Climbers offer their spare minutes aloft, and colleagues ask for samples from the trees being climbed."

@@ -34,6 +34,9 @@ view NewWant() at "/wants/new" in NarrowLayout {
 pub view WantEditor(want: WantSummary, on.close) {
   var draft = Draft.of(want.terms)
 
+  // This isn't live, since a field that locked midway would keep typing that can't be saved.
+  var is_promised = want.promised + want.collected > 0
+
   <dialog.Dialog aria-label="Edit this want" on.close={on.close()}>
     <form
       edits={edit @draft}
@@ -44,7 +47,8 @@ pub view WantEditor(want: WantSummary, on.close) {
       }
     >
       <h2>"Edit this want"</h2>
-      <TermsFields terms={edit @draft}/>
+      if @is_promised { <p class="muted">"Climbers have promised this, so its sample and species stay as they are."</p> }
+      <TermsFields terms={edit @draft} is_promised={@is_promised}/>
       <footer>
         <button type="button" on.click={on.close()}>"Cancel"</button>
         <button class="primary">"Save"</button>
@@ -53,13 +57,13 @@ pub view WantEditor(want: WantSummary, on.close) {
   </dialog.Dialog>
 }
 
-view TermsFields(edit terms: Draft<Terms>) {
-  <Field label="Sample" placeholder="Sun leaves" value={edit @terms.sample} required/>
+view TermsFields(edit terms: Draft<Terms>, is_promised: Bool = false) {
+  <Field label="Sample" placeholder="Sun leaves" value={edit @terms.sample} required readonly={is_promised}/>
   <SpeciesField
     typed={@terms.species.text()}
     form-part={edit @terms.species}
     on.enter={editing.enter(edit @terms.species, value)}
-    placeholder="Leave blank for any species"
+    placeholder="Leave blank for any species" readonly={is_promised}
   />
   <div class="field-row">
     <Field label="Different trees" type="number" value={edit @terms.trees} required/>

@@ -13,11 +13,13 @@ table Shelf | label: Str | when_empty: Str {
   finished  | "Finished" | "Wants come here once they're complete, closed or past their last day."
 }
 
+fn is_finished(want: WantSummary) -> Bool { want.stage is :complete | :expired | :closed }
+
 fn Shelf.holds(self, want: WantSummary) -> Bool {
   match self {
-    :active => want.stage is :open | :covered
+    :active => not is_finished(want)
     :mine => want.is_mine
-    :finished => want.stage is :complete | :expired | :closed
+    :finished => is_finished(want)
   }
 }
 
@@ -28,7 +30,7 @@ fn mentions(want: WantSummary, search: Str) -> Bool {
 
 view WantsScreen(edit shelf: Shelf = :active, edit search: Text = "") at "/wants" in WideLayout {
   live all_wants = await Server.wants.list()
-  live shown = @all_wants.filter(want => @shelf.holds(want) and mentions(want, @search))
+  live shown = @all_wants.filter(want => @shelf.holds(want) and mentions(want, @search)).sorted_by(is_finished)
 
   <title>"Wants"</title>
   <header>
