@@ -1,9 +1,13 @@
+import calls { Seen }
 import server/access_test { Customer }
-import server/scenarios { anonymous }
+import server/scenarios { TestClient, anonymous }
 import server/two_worlds
 import ./account { joined, signed_in }
+import ./climbs { CallingOff }
 import ./main { play }
 import ./people { invited }
+import ./promises { Report }
+import ./scenes { march, mark, post_climb, post_want, promise, promising }
 
 // This fails if a user can see or change what's another's, or use what's only for staff. It finds
 // each export by itself. Every member reads the whole board, so its queries are listed as shared.
@@ -28,8 +32,7 @@ test "each route keeps users apart" with scenarios {
 }
 
 // The test above lets a `:shared` route send anything. This one plays a scene twice, changing only
-// a secret, and fails if any route then sends an outsider something different. Copy it for each
-// thing that your app hides, such as a private title or a bid.
+// a secret, and fails if any route then sends an outsider something different.
 test "only staff can tell what a member's email address is" with scenarios {
   set_time_limit(5m)
   two_worlds.run(play, worlds => {
@@ -40,6 +43,16 @@ test "only staff can tell what a member's email address is" with scenarios {
       () => admin.post_call(Server.people.invite("Ann", "ann@example.com", :member)),
       () => admin.post_call(Server.people.invite("Ann", "amy@example.com", :member)),
     )
+  })
+}
+
+test "a visitor can't tell what's on the board" with scenarios {
+  set_time_limit(5m)
+  two_worlds.run(play, worlds => {
+    ann = joined("ann")
+    _ = worlds.secretly(owner: ann, outsiders: [anonymous()], () => {
+      ann.post_call(promising(ann, post_climb(ann, "T-42"), post_want(ann, "Leaves")))
+    })
   })
 }
 
@@ -56,6 +69,7 @@ fn set_up_users(name: Str) -> Customer {
   expect signed_out.post("/_calls/sign_out", "").status() == 204
   ((clerk, _), (leaver, leaver_id)) =
     (invited("clerk-{name}", :staff), invited("left-{name}", :staff))
+  use_the_board(user, name)
   Customer {
     people: [user],
     staff: [copy admin, copy clerk],  // They may see every user's data.
@@ -67,4 +81,15 @@ fn set_up_users(name: Str) -> Customer {
     ],
     leavers: [(leaver, admin.new_call(Server.people.set_disabled(leaver_id, true)))],
   }
+}
+
+// Sends the calls whose arguments have to agree, which the test can't make up by itself.
+fn use_the_board(user: TestClient, name: Str) {
+  (climb, want) = (post_climb(user, "{name} 1"), post_want(user, "{name} leaves"))
+  id = promise(user, climb, want)
+  mark(user, id, :missed)
+  user.send(Server.promises.undo_report(Seen.of(Report { id, status: :missed, note: "" })))
+  user.send(Server.promises.withdraw(promise(user, post_climb(user, "{name} 2"), want)))
+  calling_off = CallingOff { id: post_climb(user, "{name} 3"), day: march(1), promised: 0 }
+  user.send(Server.climbs.call_off(Seen.of(calling_off)))
 }
