@@ -6,7 +6,7 @@ import server/backend { Now, Staff, User }
 import ../share/naming
 import ./access
 import ./matching
-import ./records { Species, Tree }
+import ./records { Species, Tree, Want }
 import ./state { State }
 import ./summaries { ListedClimb, WantSummary }
 
@@ -39,17 +39,27 @@ pub ListedTree is fields.Fields
 export query list(user: User, db: State, now: Now) -> List<ListedTree> {
   today = db.today(now)
   wants = access.open_wants(db, user, today)
-  access.trees(db, user).map(((id, tree)) => {
+
+  // Comparing species is the slow part, so each species' wants are picked out just once.
+  var wants_by_species = Map<Text, List<(Text, Want)>>(), listed = List<ListedTree>()
+  for (id, tree) in access.trees(db, user) {
+    if not wants_by_species.has(tree.species) {
+      wants_by_species[tree.species] =
+        wants.filter(((_, want)) => want.terms.takes_species(tree.species))
+    }
+
     days = access.climbs_of(db, user, id).map(((_, climb)) => climb.plan.day)
-    ListedTree {
+    listed.push(ListedTree {
       id,
       tag: tree.tag,
       species: tree.species,
-      wants: matching.advanced_by(db, wants, id, today).size,
+      wants: matching.advanced_by(db, wants_by_species[tree.species], id, today).size,
       climbs: days.size,
       latest_day: days.max(),
-    }
-  })
+    })
+  }
+
+  listed
 }
 
 pub data TreeDetail {
