@@ -100,7 +100,29 @@ export mutation call_off(edit db: State, edit tx: Tx, seen: Seen<CallingOff>) {
   }
 
   seen.check_unchanged(CallingOff { id, day: climb.plan.day, promised: promise_ids.size })
-  for promise_id in promise_ids { take_back(edit db, tx.user_id, promise_id) }
+  for promise_id in promise_ids {
+    // No promise is added or edited, and no other climb changes.
+    invariant every other: Text {
+      db.promises.row(other) is none
+        or identical(db.promises.row(other), (old db).promises.row(other))
+    }
+
+    invariant every other: Text {
+      other == id or identical(db.climbs.row(other), (old db).climbs.row(other))
+    }
+
+    take_back(edit db, tx.user_id, promise_id)
+  }
+
+  remove_climb(edit db, tx.user_id, id)
+}
+
+fn remove_climb(edit db: State, user_id: Str, id: Str) {
+  climb = access.own_climb(db, user_id, id)
+  if climb.promised_minutes > 0 or db.promises.count_by(it => it.climb, id) > 0 {
+    panic("a climb's promises are withdrawn before it's removed")
+  }
+
   db.climbs.remove(id)
 
   // This is how a mistyped tag or species leaves the record.

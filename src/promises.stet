@@ -94,6 +94,15 @@ fn checked_promise(db: State, user_id: Str, climb_id: Str, want_id: Str, today: 
       and db.trees_found(want_id) < wanted.terms.trees
       and planned.promised_minutes + wanted.terms.minutes_each <= planned.plan.spare_minutes)
 
+  // No researcher gets two samples from one tree. This reads the rows, and trusts no index.
+  claim if succeeds {
+    every id: Text {
+      if db.promises.row(id) is some(other) and other.status != :missed {
+        other.want_id != result.want_id or other.tree_id != result.tree_id
+      }
+    }
+  }
+
   climb = access.own_climb(db, user_id, climb_id)
   want = db.wants.get(want_id) else fail calls.not_found(access.no_such_want)
   if climb.plan.day < today { fail calls.invalid("This climb's day has passed.") }

@@ -110,7 +110,8 @@ pub fn overfills_no_want(before: State, after: State) -> Bool {
     ((counts, want_id)) => not counts or not is_overfilled(after, want_id),
   )
     and after.wants.all_changes(before.wants, (id, old_want, new_want) => {
-      old_want?.terms.trees == new_want?.terms.trees or not is_overfilled(after, id)
+      (some(was), some(want)) = (old_want, new_want) else return true
+      want.terms.trees >= was.terms.trees or not is_overfilled(after, id)
     })
 }
 

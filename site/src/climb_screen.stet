@@ -21,7 +21,10 @@ view ClimbScreen(id: Text) at "/climbs/{id}" in WideLayout {
   <header>
     <hgroup>
       <h1><TreeName tree={@climb.tree}/></h1>
-      <p>"{wording.day_name(@climb.plan.day, @detail.today)} · {@climb.climber} · " <a href="/trees/{@climb.tree_id}">"About this tree"</a></p>
+      <p>
+        "{wording.day_name(@climb.plan.day, @detail.today)} · {@climb.climber} · "
+        <a href="/trees/{@climb.tree_id}">"About this tree"</a>
+      </p>
     </hgroup>
     if @climb.is_mine { <ClimberButtons climb={@climb}/> }
   </header>

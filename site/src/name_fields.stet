@@ -35,7 +35,9 @@ pub view TagField(edit tag: Draft<Tag>, on.recognize: Tree) {
   live known = Server.trees.known()
   live on_record: List<Tree> = @known?.trees else []
   live typed_id = naming.tree_id(@tag.text())
-  live matches = @on_record.filter(tree => { text_search.contains(tree.tag, @tag.text()) or naming.tree_id(tree.tag).contains(@typed_id) })
+  live matches = @on_record.filter(tree => {
+    text_search.contains(tree.tag, @tag.text()) or naming.tree_id(tree.tag).contains(@typed_id)
+  })
 
   <div>
     <label>

@@ -47,7 +47,11 @@ pub view WantEditor(want: WantSummary, on.close) {
       }
     >
       <h2>"Edit this want"</h2>
-      if @is_promised { <p class="muted">"Climbers have promised this, so its sample and species stay as they are."</p> }
+      if @is_promised {
+        <p class="muted">
+          "Climbers have promised this, so its sample and species stay as they are."
+        </p>
+      }
       <TermsFields terms={edit @draft} is_promised={@is_promised}/>
       <footer>
         <button type="button" on.click={on.close()}>"Cancel"</button>
@@ -58,12 +62,19 @@ pub view WantEditor(want: WantSummary, on.close) {
 }
 
 view TermsFields(edit terms: Draft<Terms>, is_promised: Bool = false) {
-  <Field label="Sample" placeholder="Sun leaves" value={edit @terms.sample} required readonly={is_promised}/>
+  <Field
+    label="Sample"
+    placeholder="Sun leaves"
+    value={edit @terms.sample}
+    required
+    readonly={is_promised}
+  />
   <SpeciesField
     typed={@terms.species.text()}
     form-part={edit @terms.species}
     on.enter={editing.enter(edit @terms.species, value)}
-    placeholder="Leave blank for any species" readonly={is_promised}
+    placeholder="Leave blank for any species"
+    readonly={is_promised}
   />
   <div class="field-row">
     <Field label="Different trees" type="number" value={edit @terms.trees} required/>

@@ -53,7 +53,9 @@ view ResearcherButtons(want: WantSummary) {
     }
     <button on.click={@is_editing = true}><Icon name={icons.pencil}/>"Edit"</button>
   </div>
-  if @is_editing { <WantEditor key={want.id} want={want} on.close={@is_editing = false}/> }
+  if @is_editing {
+    <WantEditor key={want.id} want={want} on.close={@is_editing = false}/>
+  }
 }
 
 view Standing(want: WantSummary) {

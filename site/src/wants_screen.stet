@@ -30,7 +30,8 @@ fn mentions(want: WantSummary, search: Str) -> Bool {
 
 view WantsScreen(edit shelf: Shelf = :active, edit search: Text = "") at "/wants" in WideLayout {
   live all_wants = await Server.wants.list()
-  live shown = @all_wants.filter(want => @shelf.holds(want) and mentions(want, @search)).sorted_by(is_finished)
+  live shown =
+    @all_wants.filter(want => @shelf.holds(want) and mentions(want, @search)).sorted_by(is_finished)
 
   <title>"Wants"</title>
   <header>
