@@ -1,4 +1,4 @@
-import calls { Seen }
+import calls { Edit, Seen }
 import server/access_test { Customer }
 import server/scenarios { TestClient, anonymous }
 import server/two_worlds
@@ -7,7 +7,8 @@ import ./climbs { CallingOff }
 import ./main { play }
 import ./people { invited }
 import ./promises { Report }
-import ./scenes { march, mark, post_climb, post_want, promise, promising }
+import ./scenes { march, mark, post_climb, post_want, promise, promising, terms }
+import ./wants
 
 // This fails if a user can see or change what's another's, or use what's only for staff. It finds
 // each export by itself. Every member reads the whole board, so its queries are listed as shared.
@@ -86,6 +87,8 @@ fn set_up_users(name: Str) -> Customer {
 // Sends the calls whose arguments have to agree, which the test can't make up by itself.
 fn use_the_board(user: TestClient, name: Str) {
   (climb, want) = (post_climb(user, "{name} 1"), post_want(user, "{name} leaves"))
+  edited = Edit.of(terms("{name} leaves"), terms("{name} leaves", trees: 9))
+  _ = user.send(Server.wants.change(want, edited))
   id = promise(user, climb, want)
   mark(user, id, :missed)
   user.send(Server.promises.undo_report(Seen.of(Report { id, status: :missed, note: "" })))

@@ -42,8 +42,29 @@ test "the board adds up planned climbs and open wants, and reminds a climber to 
     ]
     expect tab.texts(css(".free-minutes"))
       == ["25 of 25 min free", "20 of 30 min free", "60 of 60 min free"]
+    expect tab.attribute(css(".climb:nth-of-type(2) .rope span"), "style")?.contains("34%") == true
     expect tab.texts(css(".want strong")) == ["Bark", "Leaves"]
     expect tab.texts(css(".alert")) == ["How was your climb of 1 on Mar 1? Report on 1 promise"]
     expect bo.send(Server.board.get()).to_report.is_empty()
+    tab.click("My climbs")
+    expect tab.texts(css(".climb:has(.badge) .tag")) == ["1"]
+  })
+}
+
+test "the board has the four wants nearest completion, and draws a large one as a bar"
+    with test_tabs {
+  play(() => {
+    ann = joined("ann")
+    for trees in [90, 80, 70, 60] { _ = post_want(ann, "{trees} trees", trees: trees) }
+    ants = post_want(ann, "Ants", trees: 25)
+    mark(ann, promise(ann, post_climb(ann, "1"), ants), :collected)
+    for tag in ["2", "3"] { _ = promise(ann, post_climb(ann, tag), ants) }
+
+    tab = ann.open_tab("/")
+    expect tab.texts(css(".want strong")) == ["Ants", "60 trees", "70 trees", "80 trees"]
+    expect tab.attribute(css(".want:first-child .collected"), "style")?.contains("4%") == true
+    expect tab.attribute(css(".want:first-child .promised"), "style")?.contains("8%") == true
+    tab.click("See all the wants")
+    expect tab.count(css(".want")) == 5
   })
 }

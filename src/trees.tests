@@ -44,3 +44,17 @@ test "only staff correct a tree's species, and its samples then carry a warning"
     expect tab.is_visible("This tree is now on record as Ceiba pentandra.")
   })
 }
+
+test "the forms suggest known tags, and each known species once" with test_tabs {
+  play(() => {
+    ann = joined("ann")
+    for sample in ["Leaves", "Bark"] { _ = post_want(ann, sample) }
+    for tag in ["C-004", "K-1"] { _ = post_climb(ann, tag, species: kapok) }
+    tab = ann.open_tab("/climbs/new")
+    tab.type("Species", "i")
+    expect tab.texts(css("[role=option]")) == [kapok, fig]
+    tab.type("Tree tag", each("c4", "c-00"))
+    tab.click(css("[role=option]"))
+    expect tab.value("Tree tag") == "C-004" and tab.value("Species") == kapok
+  })
+}
