@@ -2,7 +2,8 @@ import test_tabs { css, open_tab }
 import server/scenarios { wait }
 import ./account { join_by_form, joined }
 import ./main { play }
-import ./scenes { kapok, mark, post_climb, post_want, promise }
+import ./records { Terms }
+import ./scenes { kapok, march, mark, post_climb, post_want, promise, terms }
 import ./wants
 
 with scenarios
@@ -30,6 +31,8 @@ test "the board adds up planned climbs and open wants, and reminds a climber to 
     _ = post_climb(ann, "4", minutes: 25, day: 2)
     _ = post_climb(bo, "5", minutes: 60, day: 3, species: kapok)
     mark(bo, promise(bo, post_climb(bo, "6"), bark), :missed)
+    _ = rae.send(Server.wants.post(Terms { ..terms("Flowers"), last_day: march(1) }))
+    expect ann.send(Server.board.get()).to_report.is_empty()
     wait(24h)
 
     tab = ann.open_tab("/")

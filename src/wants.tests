@@ -112,6 +112,8 @@ test "a researcher watches their want become promised, and then complete" with t
     tab = rae.open_tab("/wants/{leaves}")
     id = promise(ann, post_climb(ann, "1"), leaves)
     expect becomes_true(15s, () => tab.texts(css("h1")) == ["Leaves All promised"])
+    expect tab.texts(css("tbody .badge")) == ["Promised"]
+    expect ann.open_tab("/wants/{leaves}").count(css("main > header button")) == 0
     mark(ann, id, :collected)
     expect becomes_true(15s, () => tab.texts(css("h1")) == ["Leaves Complete"])
   })
