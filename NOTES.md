@@ -40,6 +40,7 @@ What's always true of the board:
 - A tree is on record from its first climb, and is forgotten if all of its climbs are called off.
 - "Today" is the day at the station, which is in UTC until an admin sets the time zone.
 - A climb is posted for, or moved to, a day from today to a year ahead. It can't be moved past the last day of a want that it has promised.
+- A want can't be given a last day that has passed. If its last day passes while it needs trees, it's listed as finished until it's given a later one.
 - Once a sample has been reported, its climb can't be moved or called off. Calling off any other climb withdraws its promises.
 - A sample is marked collected or missed on the day of its climb or later. Until then it can only be withdrawn.
 - A report can be undone. Undoing "missed" is refused if the tree, the place in the want or the minutes have been taken since, or the want no longer takes that tree.
