@@ -6,6 +6,7 @@
 - **What if a climber leaves without reporting?** The brief gives a climb's promises to its climber alone, so not even an admin can release one. It shows as "Awaiting report", and the researcher can ask for one more tree to make up for it.
 - **What does "nearest completion" mean?** Here it's the fewest trees still to find, where promised trees count as found. So a want at 0 of 1 comes before one at 8 of 10. In a tie, the want with more trees found comes first, and then the older one.
 - **Does a missed sample use up its minutes?** Here it gives them back, so the climber can take on something else.
+- **May a miss be undone after the researcher has changed only the minutes?** Here it may not, since the promise would hold the wrong number of them. The climber can promise it afresh until the climb's day has passed. After that, the researcher has to put the minutes back first.
 - **Does a sample still count if its tree turns out to be another species?** Here it does, with a warning beside it, and the researcher can ask for one more tree.
 
 ## Rules that always hold
@@ -29,6 +30,7 @@ What's always true of the board:
 - A want never has more trees promised or collected than it asks for.
 - A promise is for the tree that its climb goes up, and a climb never moves to another tree.
 - A new promise is for an open want, from a tree of the right species, and takes the minutes that the want asks.
+- A missed promise only counts again on those same terms, and only for the sample that its climber promised.
 - Nobody promises a sample on a climb whose day has passed, or that comes after the want's last day.
 - A promise keeps its climb, its want and its minutes. While any tree counts toward a want, its sample and its species can't change.
 
@@ -43,5 +45,5 @@ What's always true of the board:
 - A want can't be given a last day that has passed. If its last day passes while it needs trees, it's listed as finished until it's given a later one.
 - Once a sample has been reported, its climb can't be moved or called off. Calling off any other climb withdraws its promises.
 - A sample is marked collected or missed on the day of its climb or later. Until then it can only be withdrawn.
-- A report can be undone. Undoing "missed" is refused if the tree, the place in the want or the minutes have been taken since, or the want no longer takes that tree.
+- A report can be undone. Undoing "missed" is refused if the tree, the place in the want or the minutes have been taken since, or if the want is closed, no longer takes that tree, or asks for other minutes. It's refused for good once the want's sample has been renamed, even if it's renamed back, and the missed promise then carries a warning.
 - Closing a want, or changing its minutes or its last day, leaves its promises standing. The climber sees a warning, and can withdraw.

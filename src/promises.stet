@@ -6,6 +6,7 @@ import ./access
 import ./matching
 import ./records { Climb, Note, Promise, Status, Terms }
 import ./state { State }
+import ./summaries
 
 // `seen` is what the climber was shown, so they can't promise an edited want unread.
 export mutation make(
@@ -66,12 +67,20 @@ export mutation undo_report(edit db: State, edit tx: Tx, seen: Seen<Report>) {
 }
 
 // A miss gave up its tree, its place and its minutes, and any of them may have been taken since.
+// It may also have left the researcher free to ask for something else.
 fn reclaim(edit db: State, user_id: Str, promise: Promise) {
   want = db.wants.get(promise.want_id) else panic("a want is never removed")
   climb = access.own_climb(db, user_id, promise.climb_id)
   if matching.obstacle(db, promise.want_id, want, promise.tree_id, climb.plan.day)
       is some(obstacle) {
     fail calls.invalid(obstacle.message)
+  }
+
+  if promise.sample_version != want.sample_version { fail calls.invalid(summaries.sample_changed) }
+  if promise.minutes != want.terms.minutes_each {
+    fail calls.invalid(
+      "You promised {promise.minutes} min, and the researcher now says that this takes {want.terms.minutes_each} min."
+    )
   }
 
   check_minutes(climb, promise.minutes)
@@ -111,7 +120,13 @@ fn checked_promise(db: State, user_id: Str, climb_id: Str, want_id: Str, today: 
   }
 
   check_minutes(climb, want.terms.minutes_each)
-  Promise { climb_id, want_id, tree_id: climb.tree_id, minutes: want.terms.minutes_each }
+  Promise {
+    climb_id,
+    want_id,
+    tree_id: climb.tree_id,
+    minutes: want.terms.minutes_each,
+    sample_version: want.sample_version,
+  }
 }
 
 fn check_minutes(climb: Climb, minutes: Int) {

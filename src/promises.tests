@@ -5,7 +5,8 @@ import server/scenarios { TestClient, anonymous, kill, start, wait }
 import ./account { joined, signed_in }
 import ./main { play }
 import ./scenes {
-  free_minutes, kapok, march, mark, post_climb, post_want, progress, promise, promising, terms,
+  amend, free_minutes, kapok, march, mark, post_climb, post_want, progress, promise, promising,
+  terms,
 }
 import ./wants
 
@@ -182,6 +183,42 @@ test "a miss can only be undone while its tree, its place and its minutes are fr
   })
 }
 
+test "a miss isn't undone once its want asks for something that wasn't promised" {
+  play(() => {
+    (rae, ann) = (joined("rae"), joined("ann"))
+    climb = post_climb(ann, "1", minutes: 120)
+    for (changed, refusal) in [
+      (terms("Branch cores", minutes: 90), "a different sample"),
+      (terms("Branch cores"), "a different sample"),
+      (terms("Leaves", minutes: 90), "now says that this takes 90 min"),
+      (terms("Leaves", minutes: 5), "now says that this takes 5 min"),
+      (Terms { ..terms("Leaves"), species: kapok }, "another species"),
+    ] {
+      leaves = post_want(rae, "Leaves")
+      id = promise(ann, climb, leaves)
+      mark(ann, id, :missed)
+      amend(rae, leaves, changed)
+      expect undo(ann, id, :missed) fails e and e.kind is :invalid and e.message.contains(refusal)
+      expect progress(rae, leaves) == "0 collected, 0 promised, 3 to find"
+        and free_minutes(ann, climb) == 120
+    }
+  })
+}
+
+test "a miss can be undone if its want has only changed in other ways since the promise" {
+  play(() => {
+    (rae, ann) = (joined("rae"), joined("ann"))
+    bark = post_want(rae, "Leaves")
+    amend(rae, bark, terms("Bark"))
+    id = promise(ann, post_climb(ann, "1"), bark)
+    mark(ann, id, :missed)
+    amend(rae, bark, Terms { ..terms("Bark", trees: 5), species: none, instructions: "Keep dry" })
+    wait(48h)
+    undo(ann, id, :missed)
+    expect progress(rae, bark) == "0 collected, 1 promised, 4 to find"
+  })
+}
+
 // ## Through the page
 
 test "a climber reports on two promises, withdraws a third, and undoes a report" with test_tabs {
@@ -224,5 +261,21 @@ test "a promise can't be reported before its day, and awaits a report after it" 
     late = rae.open_tab("/climbs/{climb}")
     expect late.texts(css("#promises .badge")) == ["Awaiting report"]
     expect late.count(css("#promises button")) == 0
+  })
+}
+
+test "a missed promise says so if its want is now for another sample" with test_tabs {
+  play(() => {
+    (rae, ann) = (joined("rae"), joined("ann"))
+    (leaves, climb) = (post_want(rae, "Leaves"), post_climb(ann, "1"))
+    mark(ann, promise(ann, climb, leaves), :missed)
+    amend(rae, leaves, terms("Bark", minutes: 25))
+    tab = ann.open_tab("/climbs/{climb}")
+    tab.click("Promise Bark")
+    expect tab.texts(css("#promises .badge")) == ["Missed", "Promised"]
+    expect tab.texts(css(".promise-missed .alert"))
+      == ["This want was for a different sample when the promise was made."]
+    expect tab.count(css(".promise-promised .alert")) == 0
+    expect tab.texts(css(".gauge p")) == ["5 of 30 spare minutes free"]
   })
 }

@@ -42,7 +42,12 @@ pub fn Terms.takes_species(self, species: Str) -> Bool {
 
 pub fn Terms.has_ended_by(self, day: Date) -> Bool { @last_day is some(last) and last < day }
 
-pub data Want { researcher_id: Text, terms: Terms, is_closed: Bool = false }
+pub data Want {
+  researcher_id: Text,
+  terms: Terms,
+  is_closed: Bool = false,
+  sample_version: Int = 0,  // This goes up whenever `terms.sample` changes.
+}
 
 // `tag` is as its first climber wrote it.
 pub data Tree { tag: Tag, species: Species }
@@ -60,7 +65,7 @@ pub fn Climb.free_minutes(self) -> Int { @plan.spare_minutes - @promised_minutes
 pub type Status = promised | collected | missed
 
 // One sample, for one want, from the tree that one climb goes up. It repeats the climb's tree so
-// that an index can find it, and keeps the minutes that its climber agreed to.
+// that an index can find it, and keeps the minutes and the version that its climber agreed to.
 pub data Promise {
   climb_id: Text,
   want_id: Text,
@@ -68,6 +73,7 @@ pub data Promise {
   minutes: Minutes,
   status: Status = :promised,
   note: Note = "",  // Where the sample was left, or why it was missed.
+  sample_version: Int = 0,
 }
 
 // A promise that counts holds a place in its want, and minutes of its climb.

@@ -57,18 +57,37 @@ pub fn wants_keep_their_samples(before: State, after: State) -> Bool {
   })
 }
 
+// So a want that still has a promise's version still asks for the sample that was promised.
+pub fn new_samples_get_new_versions(before: State, after: State) -> Bool {
+  after.wants.all_changes(before.wants, (_, old_want, new_want) => {
+    (some(was), some(want)) = (old_want, new_want) else return true
+    want.sample_version > was.sample_version
+      or (want.sample_version == was.sample_version and want.terms.sample == was.terms.sample)
+  })
+}
+
 // ## What may be promised
 
-pub fn new_promises_are_suitable(before: State, after: State, today: Date) -> Bool {
+pub fn new_promises_suit_their_climbs(before: State, after: State, today: Date) -> Bool {
   after.promises.all_changes(before.promises, (_, old_promise, new_promise) => {
     (none, some(promise)) = (old_promise, new_promise) else return true
+    after.climbs.get(promise.climb_id) is some(climb)
+      and promise.tree_id == climb.tree_id
+      and today <= climb.plan.day
+  })
+}
+
+// A promise is taken on when it's made, and again when its miss is undone.
+pub fn promises_taken_on_suit_their_wants(before: State, after: State) -> Bool {
+  after.promises.all_changes(before.promises, (_, old_promise, new_promise) => {
+    promise = new_promise else return true
+    if old_promise is some(was) and (was.counts() or not promise.counts()) { return true }
     after.wants.get(promise.want_id) is some(want)
       and after.climbs.get(promise.climb_id) is some(climb)
       and after.trees.get(promise.tree_id) is some(tree)
-      and promise.tree_id == climb.tree_id
+      and promise.sample_version == want.sample_version
       and promise.minutes == want.terms.minutes_each
       and want.terms.takes_species(tree.species)
-      and today <= climb.plan.day
       and not want.terms.has_ended_by(climb.plan.day)
       and not want.is_closed
   })
@@ -119,8 +138,7 @@ fn is_overfilled(db: State, want_id: Str) -> Bool {
   db.wants.get(want_id) is some(want) and db.trees_found(want_id) > want.terms.trees
 }
 
-// `new_promises_are_suitable` covers what a new promise refers to. Wants are closed, but never
-// removed.
+// The rules above cover what a new promise refers to. Wants are closed, but never removed.
 pub fn keeps_references(before: State, after: State) -> Bool {
   State { wants, trees, climbs, promises, .. } = after
   climbs.all_new_values(before.climbs, climb => climb.tree_id, id => trees.has(id))

@@ -1,5 +1,5 @@
 // What the scenes share. Each scene starts on Monday, March 1, 2027, just after 09:00 UTC.
-import calls { ExportCall, Seen }
+import calls { Edit, ExportCall, Seen }
 import time { Date }
 import server/scenarios { TestClient }
 import ./climbs { NewClimb }
@@ -35,6 +35,12 @@ pub fn post_climb(
 
 pub fn want_as_shown(member: TestClient, id: Str) -> WantSummary {
   member.send(Server.wants.list()).first_where(want => want.id == id) else panic("not listed")
+}
+
+pub fn amend(researcher: TestClient, id: Str, new_terms: Terms) {
+  _ = researcher.send(
+    Server.wants.change(id, Edit.of(want_as_shown(researcher, id).terms, new_terms))
+  )
 }
 
 // The call that promises a want, as `reader` now sees it.

@@ -119,15 +119,17 @@ pub State is saved_state.Stored {
     proved require kept_own_promises
 
     kept_suitable = tx.keeps_rule(
-      "a new promise suits its want and its climb",
-      rules.new_promises_are_suitable(before, after, before.today(tx.now)),
+      "a promise that's new, or counts again, suits its want and its climb",
+      rules.new_promises_suit_their_climbs(before, after, before.today(tx.now))
+        and rules.promises_taken_on_suit_their_wants(before, after),
     )
     proved require kept_suitable
 
     kept_agreements = tx.keeps_rule(
       "what was promised doesn't change",
       rules.promises_keep_their_terms(before, after)
-        and rules.wants_keep_their_samples(before, after),
+        and rules.wants_keep_their_samples(before, after)
+        and rules.new_samples_get_new_versions(before, after),
     )
     proved require kept_agreements
 

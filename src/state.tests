@@ -1,6 +1,6 @@
 // These tests break each rule on purpose. The mutations never do, so nothing else would notice if
 // a rule were weakened or removed.
-import ./records { Plan, Terms }
+import ./records { Plan, Status, Terms }
 
 // Rae wants leaves from two figs, at ten minutes each. Ann and Bo each have 15 minutes in tree 1,
 // and Ann has promised its leaves.
@@ -47,7 +47,15 @@ fn promise_on_new_climb(edit db: State, climb: Climb) {
 
 // Returns the name of the rule that stops `user_id` from making this edit, if any does.
 fn broken_rule(user_id: Str, role: Role = :member, make_edit: fn(edit State)) -> Text? {
-  before = sample_state()
+  broken_rule_from(sample_state(), user_id, role, make_edit)
+}
+
+fn broken_rule_from(
+  before: State,
+  user_id: Str,
+  role: Role = :member,
+  make_edit: fn(edit State),
+) -> Text? {
   var after = copy before, tx = saved_state.fake_tx(user_id, Moment.epoch(), role.rank())
   make_edit(edit after)
   saved_state.run_rules(before, after, edit tx)
@@ -138,7 +146,16 @@ test "a want never has more trees than it asks for" {
   expect broken == "a want never has more trees than it asks for"
 }
 
-type Flaw = other_tree | other_species | fewer_minutes | past_climb | ended_want | closed_want
+const suitable_rule = "a promise that's new, or counts again, suits its want and its climb"
+
+type Flaw =
+  | other_tree
+  | other_species
+  | other_sample
+  | fewer_minutes
+  | past_climb
+  | ended_want
+  | closed_want
 
 test "a new promise suits its want and its climb" (flaw: Flaw) {
   var want = leaves_for("rae"), climb = climb_by("rae", "3"), promise = leaves_from("rae's", "3")
@@ -147,6 +164,7 @@ test "a new promise suits its want and its climb" (flaw: Flaw) {
   match flaw {
     :other_tree => promise.tree_id = "2"
     :other_species => tree.species = "Ceiba"
+    :other_sample => want.sample_version = 1
     :fewer_minutes => promise.minutes = 9
     :past_climb => climb.plan.day = yesterday
     :ended_want => want.terms.last_day = yesterday
@@ -160,7 +178,46 @@ test "a new promise suits its want and its climb" (flaw: Flaw) {
     force_promise(edit db, "second", promise)
   })
 
-  expect broken == "a new promise suits its want and its climb"
+  expect broken == suitable_rule
+}
+
+// Sets the status of Ann's promise, and has her climb's minutes follow.
+fn force_status(edit db: State, status: Status) {
+  promise = Promise { ..leaves_from("ann's", "1"), status }
+  _ = db.climbs.update("ann's", climb => { climb.promised_minutes = promise.minutes_held() })
+  db.promises.put("first", promise)
+}
+
+fn state_with(status: Status) -> State {
+  var db = sample_state()
+  force_status(edit db, status)
+  db
+}
+
+test "a missed promise only counts again if it still suits its want" {
+  (want, status) = (leaves_for("rae"), each(Status.promised, :collected))
+  var before = state_with(:missed)
+  expect broken_rule_from(before, "ann", db => force_status(edit db, status)) is none
+  for changed in [
+    Want { ..want, terms: Terms { ..want.terms, sample: "Branch cores" }, sample_version: 1 },
+    Want { ..want, terms: Terms { ..want.terms, minutes_each: 90 } },
+    Want { ..want, terms: Terms { ..want.terms, species: "Ceiba" } },
+    Want { ..want, terms: Terms { ..want.terms, last_day: test_day.plus_days(-1) } },
+    Want { ..want, is_closed: true },
+  ] {
+    before.wants.put("leaves", changed)
+    expect broken_rule_from(before, "ann", db => force_status(edit db, status)) == suitable_rule
+  }
+}
+
+test "a want's sample only changes along with its version, which never goes back" {
+  (rule, before) = ("what was promised doesn't change", state_with(:missed))
+  bark = Terms { ..leaves_for("rae").terms, sample: "Bark" }
+  for sample_version in [-1, 0, 1] {
+    changed = Want { researcher_id: "rae", terms: bark, sample_version }
+    broken = broken_rule_from(before, "rae", db => db.wants.put("leaves", changed))
+    expect if sample_version == 1 { broken is none } else { broken == rule }
+  }
 }
 
 test "what was promised doesn't change" {

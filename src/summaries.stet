@@ -104,8 +104,11 @@ pub fn of_climbs(db: State, user: User, climbs: [(Text, Climb)], today: Date) ->
   listed.sorted_by(it => it.climb.plan.day)
 }
 
+pub const sample_changed = "This want was for a different sample when the promise was made."
+
 // Says what has changed since a promise was made, if its climber or its researcher should know.
 pub fn warning(promise: Promise, want: Want, climb: ClimbSummary) -> Text? {
+  if promise.sample_version != want.sample_version { return Text(sample_changed) }
   if promise.counts() and not want.terms.takes_species(climb.tree.species) {
     return "This tree is now on record as {climb.tree.species}."
   }

@@ -3,16 +3,10 @@ import server/scenarios { TestClient, becomes_true, wait }
 import ./account { joined, signed_in }
 import ./main { play }
 import ./scenes {
-  kapok, march, mark, post_climb, post_want, promise, promising, terms, want_as_shown,
+  amend, kapok, march, mark, post_climb, post_want, promise, promising, terms, want_as_shown,
 }
 
 with scenarios
-
-fn amend(researcher: TestClient, id: Str, new_terms: Terms) {
-  _ = researcher.send(
-    Server.wants.change(id, Edit.of(want_as_shown(researcher, id).terms, new_terms))
-  )
-}
 
 test "only its researcher can change or close a want" {
   play(() => {
