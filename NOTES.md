@@ -33,6 +33,9 @@ What's always true of the board:
 - A missed promise only counts again on those same terms, and only for the sample that its climber promised.
 - Nobody promises a sample on a climb whose day has passed, or that comes after the want's last day.
 - A promise keeps its climb, its want and its minutes. While any tree counts toward a want, its sample and its species can't change.
+- A collected or missed sample stays on record as that, until its climber undoes the report.
+- While it has a reported sample, a climb can't be moved or called off.
+- A sample is marked collected or missed on the day of its climb or later. Until then it can only be withdrawn.
 
 ## Other rules
 
@@ -43,7 +46,6 @@ What's always true of the board:
 - "Today" is the day at the station, which is in UTC until an admin sets the time zone.
 - A climb is posted for, or moved to, a day from today to a year ahead. It can't be moved past the last day of a want that it has promised.
 - A want can't be given a last day that has passed. If its last day passes while it needs trees, it's listed as finished until it's given a later one.
-- Once a sample has been reported, its climb can't be moved or called off. Calling off any other climb withdraws its promises.
-- A sample is marked collected or missed on the day of its climb or later. Until then it can only be withdrawn.
+- Calling off a climb withdraws its promises.
 - A report can be undone. Undoing "missed" is refused if the tree, the place in the want or the minutes have been taken since, or if the want is closed, no longer takes that tree, or asks for other minutes. It's refused for good once the want's sample has been renamed, even if it's renamed back, and the missed promise then carries a warning.
 - Closing a want, or changing its minutes or its last day, leaves its promises standing. The climber sees a warning, and can withdraw.

@@ -66,6 +66,35 @@ pub fn new_samples_get_new_versions(before: State, after: State) -> Bool {
   })
 }
 
+// ## Reports
+
+pub fn reports_stand_until_undone(before: State, after: State) -> Bool {
+  after.promises.all_changes(before.promises, (_, old_promise, new_promise) => {
+    match (old_promise?.status, new_promise?.status) {
+      (none | some(:promised), _) | (_, some(:promised)) => true
+      (reported, status) => status == reported
+    }
+  })
+}
+
+pub fn reported_climbs_keep_their_days(before: State, after: State) -> Bool {
+  after.climbs.all_changes(before.climbs, (id, old_climb, new_climb) => {
+    (some(was), some(climb)) = (old_climb, new_climb) else return true
+    climb.plan.day == was.plan.day
+      or after.promises.all_with_key(it => it.climb, id).values().all(it => it.status == :promised)
+  })
+}
+
+pub fn reports_nothing_early(before: State, after: State, today: Date) -> Bool {
+  after.promises.all_new_values(
+    before.promises,
+    promise => (promise.status, promise.climb_id),
+    ((status, climb_id)) => {
+      status == :promised or (after.climbs.get(climb_id) is some(climb) and climb.plan.day <= today)
+    },
+  )
+}
+
 // ## What may be promised
 
 pub fn new_promises_suit_their_climbs(before: State, after: State, today: Date) -> Bool {

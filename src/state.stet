@@ -139,6 +139,24 @@ pub State is saved_state.Stored {
     )
     proved require kept_climbs_in_place
 
+    kept_reports = tx.keeps_rule(
+      "a collected or missed sample stays on record until its report is undone",
+      rules.reports_stand_until_undone(before, after),
+    )
+    proved require kept_reports
+
+    kept_days = tx.keeps_rule(
+      "a climb that's been reported on keeps its day",
+      rules.reported_climbs_keep_their_days(before, after),
+    )
+    proved require kept_days
+
+    kept_until_the_day = tx.keeps_rule(
+      "nothing is reported before its climb's day",
+      rules.reports_nothing_early(before, after, before.today(tx.now)),
+    )
+    proved require kept_until_the_day
+
     kept_trees = tx.keeps_rule(
       "only staff can correct a tree",
       tx.role >= Role.staff.rank() or rules.edits_no_tree(before, after),

@@ -195,9 +195,9 @@ fn state_with(status: Status) -> State {
 }
 
 test "a missed promise only counts again if it still suits its want" {
-  (want, status) = (leaves_for("rae"), each(Status.promised, :collected))
+  want = leaves_for("rae")
   var before = state_with(:missed)
-  expect broken_rule_from(before, "ann", db => force_status(edit db, status)) is none
+  expect broken_rule_from(before, "ann", db => force_status(edit db, :promised)) is none
   for changed in [
     Want { ..want, terms: Terms { ..want.terms, sample: "Branch cores" }, sample_version: 1 },
     Want { ..want, terms: Terms { ..want.terms, minutes_each: 90 } },
@@ -206,7 +206,7 @@ test "a missed promise only counts again if it still suits its want" {
     Want { ..want, is_closed: true },
   ] {
     before.wants.put("leaves", changed)
-    expect broken_rule_from(before, "ann", db => force_status(edit db, status)) == suitable_rule
+    expect broken_rule_from(before, "ann", db => force_status(edit db, :promised)) == suitable_rule
   }
 }
 
@@ -233,4 +233,47 @@ test "no row refers to one that's missing" {
   expect broken_rule("bo", db => db.climbs.put("more", climb_by("bo", "9"))) == rule
   expect broken_rule("cy", :staff, db => db.trees.remove("1")) == rule
   expect broken_rule("rae", db => db.wants.remove("leaves")) == rule
+}
+
+// ## Reports
+
+fn force_removal(edit db: State) {
+  db.promises.remove("first")
+  db.climbs.put("ann's", climb_by("ann", "1"))
+}
+
+test "a collected or missed sample stays on record until its report is undone" {
+  rule = "a collected or missed sample stays on record until its report is undone"
+  expect broken_rule("ann", force_removal) is none
+  for (status, opposite) in [(Status.collected, Status.missed), (:missed, :collected)] {
+    before = state_with(status)
+    expect broken_rule_from(before, "ann", :admin, force_removal) == rule
+    expect broken_rule_from(before, "ann", db => force_status(edit db, opposite)) == rule
+    expect broken_rule_from(before, "ann", db => force_status(edit db, :promised)) is none
+  }
+}
+
+fn move_climb(edit db: State, days: Int) {
+  day = test_day.plus_days(days) else panic("that's outside the calendar")
+  _ = db.climbs.update("ann's", climb => { climb.plan.day = day })
+}
+
+test "a climb that's been reported on keeps its day" {
+  (before, days) = (state_with(each(:collected, :missed)), each(-1, 1))
+  expect broken_rule("ann", db => move_climb(edit db, days)) is none
+  expect broken_rule_from(before, "ann", db => spare(edit db, 60)) is none
+  expect broken_rule_from(before, "ann", db => move_climb(edit db, days))
+    == "a climb that's been reported on keeps its day"
+}
+
+test "nothing is reported before its climb's day" {
+  (status, days) = (each(Status.collected, :missed), each(-1, 0, 1))
+  var before = sample_state()
+  move_climb(edit before, days)
+  broken = broken_rule_from(before, "ann", db => force_status(edit db, status))
+  expect if days > 0 {
+    broken == "nothing is reported before its climb's day"
+  } else {
+    broken is none
+  }
 }
