@@ -13,6 +13,16 @@ pub table Obstacle | message: Str {
   no_place         | "This want now has all the trees that it needs."
 }
 
+// What it means for a sample from this tree, on this day, to advance a want.
+pub spec fn would_advance(db: State, want_id: Str, want: Want, tree_id: Str, day: Date) -> Bool {
+  db.trees.row(tree_id) is some(tree)
+    and want.terms.takes_species(tree.species)
+    and not want.is_closed
+    and day <= (want.terms.last_day else day)
+    and db.times_counted(want_id, tree_id) == 0
+    and db.trees_found(want_id) < want.terms.trees
+}
+
 pub fn obstacle(db: State, want_id: Str, want: Want, tree_id: Str, day: Date) -> Obstacle? {
   if want.is_closed { return :closed }
   if want.terms.has_ended_by(day) { return :too_late }

@@ -1,4 +1,5 @@
-// Making promises, withdrawing them, and reporting what came of them.
+// Making promises, withdrawing them, and reporting what came of them. The rules would all hold if
+// everything were refused, so each mutation also claims just when it's accepted, and what it does.
 import calls { Seen }
 import time { Date }
 import server/backend { Tx }
@@ -16,6 +17,15 @@ export mutation make(
   want_id: Text,
   seen: Seen<Terms>,
 ) -> Text {
+  claim succeeds
+    == ((checked_promise(old db, tx.user_id, climb_id, want_id, (old db).today(tx.now)) succeeds)
+      and (old db).wants.row(want_id)?.terms == seen.value)
+
+  claim if succeeds {
+    db.promises.row(result) is some(saved)
+      and (saved.climb_id, saved.want_id, saved.status) == (climb_id, want_id, Status.promised)
+  }
+
   promise = checked_promise(db, tx.user_id, climb_id, want_id, db.today(tx.now))
   if db.wants.get(want_id) is some(want) { seen.check_unchanged(want.terms) }
   id = tx.new_id()
@@ -25,6 +35,12 @@ export mutation make(
 }
 
 export mutation withdraw(edit db: State, edit tx: Tx, id: Text) {
+  claim succeeds
+    == ((old db).promises.row(id) is some(was)
+      and (old db).climbs.row(was.climb_id)?.climber_id == tx.user_id
+      and was.status == :promised)
+  claim if succeeds { db.promises.row(id) is none and reopens_need(old db, db, id) }
+
   take_back(edit db, tx.user_id, id)
 }
 
@@ -35,9 +51,41 @@ pub fn take_back(edit db: State, user_id: Str, id: Str) {
   db.promises.remove(id)
 }
 
+// The promise's place, its tree and its minutes are free again, and no other promise has changed.
+spec fn reopens_need(before: State, after: State, id: Str) -> Bool {
+  before.promises.row(id) is some(was)
+    and before.climbs.row(was.climb_id) is some(climb)
+    and is_one_fewer(after.trees_found(was.want_id), before.trees_found(was.want_id))
+    and is_one_fewer(
+      after.times_counted(was.want_id, was.tree_id),
+      before.times_counted(was.want_id, was.tree_id),
+    )
+    and after.climbs.row(was.climb_id)?.promised_minutes == climb.promised_minutes - was.minutes
+    and identical(after.wants, before.wants)
+    and after.promises.differs_only_at(before.promises, id)
+}
+
+spec fn is_one_fewer(count: Int, earlier: Int) -> Bool {
+  count == earlier - 1 or earlier == state.max_count
+}
+
 pub type Outcome = collected | missed
 
 export mutation report(edit db: State, edit tx: Tx, id: Text, outcome: Outcome, note: Note) {
+  claim succeeds
+    == ((old db).promises.row(id) is some(was)
+      and (old db).climbs.row(was.climb_id) is some(climb)
+      and climb.climber_id == tx.user_id
+      and climb.plan.day <= (old db).today(tx.now)
+      and was.status == :promised)
+
+  claim if succeeds {
+    db.promises.row(id) is some(saved) and saved.note == note and match outcome {
+      :collected => saved.status == :collected and identical(db.climbs, (old db).climbs)
+      :missed => saved.status == :missed and reopens_need(old db, db, id)
+    }
+  }
+
   promise = access.own_promise(db, tx.user_id, id)
   check_unreported(promise)
   if db.today(tx.now) < access.own_climb(db, tx.user_id, promise.climb_id).plan.day {
@@ -59,11 +107,27 @@ export mutation report(edit db: State, edit tx: Tx, id: Text, outcome: Outcome, 
 pub data Report { id: Text, status: Status, note: Text }
 
 export mutation undo_report(edit db: State, edit tx: Tx, seen: Seen<Report>) {
+  claim succeeds
+    == ((old db).promises.row(seen.value.id) is some(was)
+      and (old db).climbs.row(was.climb_id) is some(climb)
+      and climb.climber_id == tx.user_id
+      and (was.status, was.note) == (seen.value.status, seen.value.note)
+      and (was.status != :missed or can_count_again(old db, was, climb)))
+  claim if succeeds { db.promises.row(seen.value.id)?.status == :promised }
+
   id = seen.value.id
   promise = access.own_promise(db, tx.user_id, id)
   seen.check_unchanged(Report { id, status: promise.status, note: promise.note })
   if promise.status == :missed { reclaim(edit db, tx.user_id, promise) }
   db.promises.put(id, Promise { ..promise, status: :promised, note: "" })
+}
+
+spec fn can_count_again(db: State, promise: Promise, climb: Climb) -> Bool {
+  db.wants.row(promise.want_id) is some(want)
+    and matching.would_advance(db, promise.want_id, want, promise.tree_id, climb.plan.day)
+    and promise.sample_version == want.sample_version
+    and promise.minutes == want.terms.minutes_each
+    and climb.promised_minutes + promise.minutes <= climb.plan.spare_minutes
 }
 
 // A miss gave up its tree, its place and its minutes, and any of them may have been taken since.
@@ -89,7 +153,6 @@ fn reclaim(edit db: State, user_id: Str, promise: Promise) {
 
 // Returns the promise to save, or fails with the reason why it can't be made.
 fn checked_promise(db: State, user_id: Str, climb_id: Str, want_id: Str, today: Date) -> Promise {
-  // The rules would all hold if every promise were refused, so this says just when one is accepted.
   claim succeeds
     == (db.climbs.get(climb_id) is some(planned)
       and db.wants.get(want_id) is some(wanted)

@@ -55,12 +55,32 @@ pub PromiseIndexes is store.Indexes<Text, Promise> {
   }
 }
 
+// The promises that count toward a want, by id.
+pub spec fn State.counting_toward(self, want_id: Str) -> SpecMap<Text, Promise> {
+  @promises.rows_with(it => it.counted_want, want_id)
+}
+
+// The store's counts stop here, which is far more rows than memory holds.
+pub const max_count = 1 << 50
+
 // How many trees are promised or collected for a want.
 pub fn State.trees_found(self, want_id: Str) -> Int {
+  claim result == min(@counting_toward(want_id).size(), max_count)
+
+  // The code and the rules all rely on the index, so this compares it with the rows.
+  claim every id: Text {
+    @counting_toward(want_id).has(id)
+      == (@promises.row(id) is some(promise)
+        and promise.want_id == want_id
+        and promise.status != :missed)
+  }
+
   @promises.count_by(it => it.counted_want, want_id)
 }
 
 pub fn State.times_counted(self, want_id: Str, tree_id: Str) -> Int {
+  claim (result == 0) == every id: Text { @counting_toward(want_id).get(id)?.tree_id != tree_id }
+
   @promises.count_by(it => it.counted_tree, (want_id, tree_id))
 }
 
