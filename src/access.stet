@@ -11,7 +11,18 @@ import ./state { State }
 // ## Wants
 
 // Gives each want with its id, oldest first.
-pub fn wants(db: State, _member: User) -> List<(Text, Want)> { db.wants.all().to_list() }
+pub fn wants(db: State, _member: User) -> List<(Text, Want)> {
+  claim are_oldest_first(result)
+
+  db.wants.all().to_list()
+}
+
+// An older want has a smaller id.
+pub spec fn are_oldest_first(listed: [(Text, Want)]) -> Bool {
+  every j in 0..listed.size {
+    every i in 0..j { listed[i].0 < listed[j].0 }
+  }
+}
 
 // Gives those that still need trees.
 pub fn open_wants(db: State, member: User, today: Date) -> List<(Text, Want)> {

@@ -37,6 +37,10 @@ pub data ClimbDetail {
 }
 
 export query get(user: User, db: State, now: Now, id: Text) -> ClimbDetail {
+  claim if succeeds {
+    db.climbs.row(id) is some(planned) and are_its_offers(db, planned, db.today(now), result.offers)
+  }
+
   (saved, today) = (access.climb(db, user, id), db.today(now))
   climb = summaries.of_climb(db, user, id, saved)
   promises = access.promises_on(db, user, id).map(((promise_id, promise)) => {
@@ -51,8 +55,34 @@ export query get(user: User, db: State, now: Now, id: Text) -> ClimbDetail {
     }
   })
 
-  offered = matching.offered_to(db, access.wants(db, user), saved, today)
-  ClimbDetail { climb, promises, offers: summaries.of_wants(db, user, offered, today), today }
+  ClimbDetail { climb, promises, offers: offers_for(db, user, saved, today), today }
+}
+
+// The offers are just the wants that the tree would advance, each with its true count of trees to
+// find, and nearest completion first. A past climb has none.
+spec fn are_its_offers(db: State, climb: Climb, today: Date, offers: [WantSummary]) -> Bool {
+  if climb.plan.day < today { return offers.is_empty() }
+  are_all_advanced = every offer in offers {
+    db.wants.row(offer.id) is some(want)
+      and matching.would_advance(db, offer.id, want, climb.tree_id, climb.plan.day)
+      and offer.terms == want.terms
+      and offer.to_find == want.terms.trees - db.trees_found(offer.id)
+  }
+
+  none_is_left_out = every (id, want) in db.wants.entries() {
+    if matching.would_advance(db, id, want, climb.tree_id, climb.plan.day) {
+      any offer in offers { offer.id == id }
+    }
+  }
+
+  are_all_advanced and none_is_left_out and matching.is_ranked(offers)
+}
+
+fn offers_for(db: State, user: User, climb: Climb, today: Date) -> List<WantSummary> {
+  claim are_its_offers(db, climb, today, result)
+
+  offered = matching.offered_to(db, access.wants(db, user), climb, today)
+  summaries.of_wants(db, user, offered, today)
 }
 
 export mutation post(edit db: State, edit tx: Tx, climb: NewClimb) -> Text {

@@ -1,5 +1,6 @@
 // Which wants a tree would advance, and which of them come first.
 import time { Date }
+import ./access
 import ./records { Climb, Want }
 import ./state { State }
 import ./summaries { WantSummary }
@@ -24,6 +25,8 @@ pub spec fn would_advance(db: State, want_id: Str, want: Want, tree_id: Str, day
 }
 
 pub fn obstacle(db: State, want_id: Str, want: Want, tree_id: Str, day: Date) -> Obstacle? {
+  claim (result is none) == would_advance(db, want_id, want, tree_id, day)
+
   if want.is_closed { return :closed }
   if want.terms.has_ended_by(day) { return :too_late }
   if db.times_counted(want_id, tree_id) > 0 { return :already_counts }
@@ -39,6 +42,11 @@ pub fn advanced_by(
   tree_id: Str,
   day: Date,
 ) -> List<(Text, Want)> {
+  claim if access.are_oldest_first(wants) { access.are_oldest_first(result) }
+  claim every (id, want) in wants {
+    if would_advance(db, id, want, tree_id, day) { result.has((id, want)) }
+  }
+
   wants.filter(((id, want)) => obstacle(db, id, want, tree_id, day) is none)
 }
 
@@ -52,11 +60,27 @@ pub fn offered_to(
   if climb.plan.day < today { [] } else { advanced_by(db, wants, climb.tree_id, climb.plan.day) }
 }
 
+// No want comes before itself, so none is listed twice.
+pub spec fn is_ranked(wants: [WantSummary]) -> Bool {
+  every i in 1..wants.size { comes_before(wants[i - 1], wants[i]) }
+}
+
+spec fn comes_before(one: WantSummary, other: WantSummary) -> Bool {
+  if one.to_find != other.to_find { return one.to_find < other.to_find }
+  (found, other_found) = (one.terms.trees - one.to_find, other.terms.trees - other.to_find)
+  if found != other_found { found > other_found } else { one.id < other.id }
+}
+
 // Those with the fewest trees to find come first, and then those that have found the most. Any
 // that still tie keep their order.
 pub fn nearest_completion_first(wants: [WantSummary]) -> List<WantSummary> {
   claim is_permutation(result, wants)
   claim every i in 1..result.size { result[i - 1].to_find <= result[i].to_find }
+  claim if every j in 0..wants.size {
+    every i in 0..j { wants[i].id < wants[j].id }
+  } {
+    is_ranked(result)
+  }
 
   wants.sorted_by(want => (want.to_find, -want.terms.trees))
 }

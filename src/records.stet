@@ -36,6 +36,13 @@ pub data Terms {
 }
 
 pub fn Terms.takes_species(self, species: Str) -> Bool {
+  // The rules and the claims about offers call this too, so they wouldn't notice a mistake in it.
+  claim if @species is some(name) {
+    result == naming.is_same_species(name, species)
+  } else {
+    result
+  }
+
   wanted = @species else return true
   naming.is_same_species(wanted, species)
 }

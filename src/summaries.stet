@@ -26,10 +26,13 @@ pub data WantSummary {
 }
 
 pub fn of_want(db: State, user: User, id: Str, want: Want, today: Date) -> WantSummary {
+  claim result.id == id and result.terms == want.terms
+  claim result.to_find == want.terms.trees - db.trees_found(id)
+
   promises = access.promises_for(db, user, id)
   collected = promises.count(((_, promise)) => promise.status == :collected)
   promised = promises.count(((_, promise)) => promise.status == :promised)
-  to_find = want.terms.trees - collected - promised
+  to_find = want.terms.trees - db.trees_found(id)
   WantSummary {
     id,
     terms: want.terms,
@@ -57,6 +60,11 @@ table stage_of(is_closed: Bool, needs_trees: Bool, has_ended: Bool, awaits_sampl
 
 // Describes several wants, with those nearest completion first.
 pub fn of_wants(db: State, user: User, wants: [(Text, Want)], today: Date) -> List<WantSummary> {
+  claim if access.are_oldest_first(wants) { matching.is_ranked(result) }
+  claim every (id, _) in wants {
+    any summary in result { summary.id == id }
+  }
+
   matching.nearest_completion_first(wants.map(((id, want)) => of_want(db, user, id, want, today)))
 }
 
