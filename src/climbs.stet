@@ -87,7 +87,7 @@ fn offers_for(db: State, user: User, climb: Climb, today: Date) -> List<WantSumm
 
 export mutation post(edit db: State, edit tx: Tx, climb: NewClimb) -> Text {
   check_day(climb.plan.day, db.today(tx.now), field: "plan.day")
-  tree_id = record_tree(edit db, Tree { tag: climb.tag, species: climb.species })
+  tree_id = record_tree(edit db, edit tx, Tree { tag: climb.tag, species: climb.species })
   id = tx.new_id()
   db.climbs.insert(id, Climb { climber_id: tx.user_id, tree_id, plan: climb.plan })
   id
@@ -190,17 +190,21 @@ fn check_day(day: Date, today: Date, field: Str) {
 }
 
 // Adds the tree unless it's on record, and returns its id.
-fn record_tree(edit db: State, tree: Tree) -> Text {
-  id = naming.tree_id(tree.tag)
-  match db.trees.get(id) {
-    none => db.trees.insert(id, tree)
-    some(known) => if not naming.is_same_species(known.species, tree.species) {
+fn record_tree(edit db: State, edit tx: Tx, tree: Tree) -> Text {
+  reading = naming.tree_id(tree.tag)
+  if db.trees.all_with_key(it => it.tag, reading).to_list().first() is some((id, known)) {
+    if not naming.is_same_species(known.species, tree.species) {
       fail calls.invalid(
         "Tree {known.tag} is on record as {known.species}. Check the tag, or ask staff to correct the record.",
         field: "species",
       )
     }
+
+    return id
   }
 
+  // A release that read tags differently may have saved another tree under this reading.
+  id = if db.trees.has(reading) { tx.new_id() } else { reading }
+  db.trees.insert(id, tree)
   id
 }

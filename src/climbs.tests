@@ -1,4 +1,5 @@
 import test_tabs { css }
+import server/saved_state
 import server/scenarios { TestClient, wait }
 import ./account { joined, signed_in }
 import ./main { play }
@@ -19,6 +20,15 @@ test "a tag has one species, however either is spelled" {
     expect bo.send(Server.climbs.mine()).map(listed => listed.climb.tree)
       == [Tree { tag: "T-042", species: fig }]
   })
+}
+
+test "a tree is found by its tag, whatever id an earlier release gave it" {
+  var db = State {}, tx = saved_state.fake_tx("ann", Moment.epoch())
+  db.trees.insert("T-1", Tree { tag: "T-2", species: fig })
+  expect record_tree(edit db, edit tx, Tree { tag: "t02", species: fig }) == "T-1"
+  other = record_tree(edit db, edit tx, Tree { tag: "T-1", species: kapok })
+  expect record_tree(edit db, edit tx, Tree { tag: "t1", species: kapok }) == other
+  expect other != "T-1" and db.trees.size() == 2
 }
 
 test "a climb is posted for a day from today to a year ahead" {

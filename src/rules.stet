@@ -2,6 +2,7 @@
 import time { Date }
 import ./records { Promise }
 import ./state { State }
+import ../share/naming
 
 // ## Who may change what
 
@@ -127,6 +128,15 @@ pub fn counts_no_tree_twice(before: State, after: State) -> Bool {
     before.promises,
     promise => (promise.counts(), promise.want_id, promise.tree_id),
     ((counts, want_id, tree_id)) => not counts or after.times_counted(want_id, tree_id) <= 1,
+  )
+}
+
+// The rule above goes by a tree's id, so a tree that was on record twice would get past it.
+pub fn records_no_tag_twice(before: State, after: State) -> Bool {
+  after.trees.all_new_values(
+    before.trees,
+    tree => tree.tag,
+    tag => after.trees.count_by(it => it.tag, naming.tree_id(tag)) <= 1,
   )
 }
 

@@ -5,6 +5,7 @@ import tzdata
 import server/members
 import server/saved_state
 import server/store
+import ../share/naming
 import ./records { Climb, Promise, Tree, UserName, Want }
 import ./roles { Role }
 import ./rules
@@ -14,13 +15,21 @@ pub type State {
   // By user id. Show these to others, and not email addresses.
   pub names: store.Table<Text, UserName> = store.Table(),
   pub wants: store.Table<Text, Want> = store.Table(),
-  pub trees: store.Table<Text, Tree> = store.Table(),  // by `naming.tree_id` of the tag
+  pub trees: store.Table<Text, Tree, store.InMemory, TreeIndexes> = store.Table(),
   pub climbs: store.Table<Text, Climb, store.InMemory, ClimbIndexes> = store.Table(),
   pub promises: store.Table<Text, Promise, store.InMemory, PromiseIndexes> = store.Table(),
   pub time_zone: Text? = none,
 }
 
 pub State is store.Tables
+
+// An index is rebuilt at each start, so this one also finds a tree that was saved by a release
+// which read its tag differently.
+pub data TreeIndexes { tag: store.Index<Text> }
+
+pub TreeIndexes is store.Indexes<Text, Tree> {
+  fn add_keys(edit self, _id: Text, tree: Tree) { @tag.add(naming.tree_id(tree.tag)) }
+}
 
 pub data ClimbIndexes {
   climber: store.Index<Text>,
@@ -182,6 +191,12 @@ pub State is saved_state.Stored {
       tx.role >= Role.staff.rank() or rules.edits_no_tree(before, after),
     )
     proved require kept_trees
+
+    kept_tags = tx.keeps_rule(
+      "a tag that's on record isn't given to a second tree",
+      rules.records_no_tag_twice(before, after),
+    )
+    proved require kept_tags
 
     tx.guard_rule(
       "only an admin can set the time zone",

@@ -96,6 +96,14 @@ test "only staff can correct a tree" {
   expect broken_rule("bo", db => db.trees.remove("2")) is none
 }
 
+test "a tag that's on record isn't given to a second tree" {
+  (rule, tree) =
+    ("a tag that's on record isn't given to a second tree", Tree { tag: "#01", species: "Ficus" })
+  expect broken_rule("bo", db => db.trees.put("new", tree)) == rule
+  expect broken_rule("cy", :staff, db => db.trees.put("2", tree)) == rule
+  expect broken_rule("bo", db => db.trees.put("new", Tree { ..tree, tag: "#10" })) is none
+}
+
 test "only an admin can set the time zone" {
   expect broken_rule("cy", :admin, db => { db.time_zone = "America/Lima" }) is none
   expect broken_rule("cy", :staff, db => { db.time_zone = "America/Lima" })
