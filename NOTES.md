@@ -25,6 +25,7 @@ Who may see and do what:
 What's always true of the board:
 
 - The same tree never counts twice toward one want, even when two climbers promise it at once.
+- A tag that's on record, however it's written, is never given to a second tree.
 - Promised work never exceeds a climb's spare minutes.
 - A missed or withdrawn promise counts for nothing, so its need is open again.
 - A want never has more trees promised or collected than it asks for.
@@ -39,7 +40,7 @@ What's always true of the board:
 
 ## Other rules
 
-- A tag is read as its runs of letters and digits, without case or leading zeros. So "T-042", "t42" and "T 42" are one tree, while "1-23" and "12-3" are two.
+- A tag is read as its runs of letters and digits, without case or leading zeros. So "T-042", "t42" and "T 42" are one tree, while "1-23" and "12-3" are two. Digits are read by their value in any script, while accents and vowel signs tell tags apart.
 - Species are compared without case or extra spaces. A want with no species takes any tree.
 - A tag has one species. A climb that gives a known tree another species is refused.
 - A tree is on record from its first climb, and is forgotten if all of its climbs are called off.

@@ -4,8 +4,9 @@ import unicode
 
 type CharKind = letter | digit | separator
 
-fn kind_of(char: Char) -> CharKind {
-  if unicode.is_letter(char) {
+// An accent or a vowel sign is part of the letter that it follows.
+fn kind_of(char: Char, previous: CharKind) -> CharKind {
+  if unicode.is_letter(char) or (previous == :letter and unicode.mark_category(char) is not none) {
     :letter
   } else if unicode.is_digit(char) {
     :digit
@@ -18,15 +19,30 @@ fn kind_of(char: Char) -> CharKind {
 // without leading zeros, joined by hyphens. It's empty if the tag has neither.
 pub fn tree_id(tag: Str) -> Text {
   var spaced = "", previous = CharKind.separator
-  for char in unicode.upper(unicode.nfkc(tag)).chars {
-    if unicode.is_default_ignorable(char) { continue }
-    kind = kind_of(char)
+  for char in in_plain_capitals(tag).chars {
+    kind = kind_of(char, previous)
     if kind != previous { spaced.push(' ') }
     if kind != :separator { spaced.push_char(char) }
     previous = kind
   }
 
   unicode.words(spaced).map(run => without_leading_zeros(run)).join("-")
+}
+
+// Leaves out what's invisible, and writes any script's digits as 0 to 9.
+fn in_plain_capitals(tag: Str) -> Text {
+  var plain = ""
+  for char in tag.chars {
+    if unicode.is_default_ignorable(char) { continue }
+    if unicode.digit_value(char) is some(digit) {
+      plain.add("{digit}")
+    } else {
+      plain.push_char(char)
+    }
+  }
+
+  // Folding comes first, since a few letters have two capitals, such as ẞ and SS.
+  unicode.nfkc(unicode.upper(unicode.fold_full(unicode.nfkd(plain))))
 }
 
 fn without_leading_zeros(run: Str) -> Text {

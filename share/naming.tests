@@ -9,12 +9,102 @@ test "different tags stay different" {
   expect tree_id("T-000") == "T-0"
 }
 
+test "tags in other scripts are read by the same rules" {
+  expect tree_id(each("T-๐๔๒", "T-๔๒", "T-٤٢")) == "T-42"
+  expect tree_id("๐") == "0"
+  expect tree_id("ẞ1") == tree_id("ß1")
+  expect tree_id("E\u{200b}\u{301}1") == tree_id("é1")
+  expect tree_id("กิ1") != tree_id("กี1")
+  expect tree_id("कि 1") != tree_id("का 1")
+}
+
+test "each digit, and each letter that has case, is the same tag in either case" {
+  set_time_limit(120s)
+  for code in 0..0x20000 {
+    char = Char.of(u32(code)) else continue
+    has_case = unicode.is_letter(char) and (unicode.is_upper(char) or unicode.is_lower(char))
+    if not (has_case or unicode.is_digit(char)) { continue }
+    (tag, id) = ("{char}", tree_id("{char}"))
+    expect not id.is_empty()
+    expect tree_id(unicode.lower(tag)) == id and tree_id(unicode.upper(tag)) == id
+  }
+}
+
 expect tree_id(" #- ") == ""
 
-// Addresses hold a tree's id, and forms read it back as a tag.
+// Addresses hold a tree's id, and someone may type that as its tag.
 test "a tree's id is one of its tags" (tag: Text) { expect tree_id(tree_id(tag)) == tree_id(tag) }
 
 test "a species is the same whatever its case and spacing" {
   expect is_same_species("Ficus insipida", each(" ficus  INSIPIDA ", "Ficus\u{a0}insipida"))
   expect not is_same_species("Ficus insipida", each("Ficus", "Ficus maxima"))
+}
+
+// ## Generated tags
+
+// A tag is a list of parts. Two tags are of the same tree just when they have the same parts.
+type Word = t | tt | ta | e | e_acute | double_s | ko | ki | kii
+type Part = word(Word) | number(u8)
+
+// Each word's usual spelling comes first.
+table spellings(word: Word) -> [Str; 3] {
+  :t        => ["T", "t", "Ｔ"]
+  :tt       => ["TT", "tT", "T\u{ad}t"]
+  :ta       => ["TA", "Ta", "tａ"]
+  :e        => ["E", "e", "ｅ"]
+  :e_acute  => ["É", "e\u{301}", "E\u{200b}\u{301}"]
+  :double_s => ["SS", "ß", "ẞ"]
+  // These are three syllables in Thai, which writes some vowels as marks.
+  :ko       => ["ก", "\u{200b}ก", "ก\u{200b}"]
+  :ki       => ["กิ", "\u{200b}กิ", "กิ\u{200b}"]
+  :kii      => ["กี", "\u{200b}กี", "กี\u{200b}"]
+}
+
+const numerals: [Str] = ["0123456789", "０１２３４５６７８９", "๐๑๒๓๔๕๖๗๘๙", "٠١٢٣٤٥٦٧٨٩"]
+const gaps: [Str] = ["-", " ", ".", "/", "#", "_", " – ", "\u{a0}"]
+
+type Choice = Int where 0 <= it < 3
+data WrittenPart { part: Part, style: u8, zeros: Choice, gap: u8? }
+type WrittenTag = List<WrittenPart> where it.size <= 5
+
+fn write_part(written: WrittenPart) -> Text {
+  match written.part {
+    :word(word) => spellings(word)[written.style % 3]
+    :number(number) => {
+      digits = numerals[written.style % 4].chars.list()
+      "{"0".repeat(written.zeros)}{number}".bytes.map(digit => "{digits[digit - '0']}").join("")
+    }
+  }
+}
+
+// Two words, or two numbers, need a gap between them. Anywhere else it's optional.
+fn write_tag(tag: WrittenTag) -> Text {
+  var text = ""
+  for i, written in tag {
+    needs_gap = i > 0 and (tag[i - 1].part is :word(_)) == (written.part is :word(_))
+    if needs_gap or written.gap is not none { text.add(gaps[(written.gap else 0) % 8]) }
+    text.add(write_part(written))
+  }
+
+  text
+}
+
+// Different parts have different usual spellings, so this also keeps different tags apart.
+test "however a tag is written, its id is the usual spelling of its parts" (tag: WrittenTag) {
+  usual = tag.map(written => match written.part {
+    :word(word) => Text(spellings(word)[0])
+    :number(number) => "{number}"
+  })
+
+  expect tree_id(write_tag(tag)) == usual.join("-")
+}
+
+test "no two short tags of letters and numbers are taken for one tree" {
+  var ids = Set<Text>()
+  for letters in ["", "A", "B", "AA", "AB", "BA", "A-B", "I", "O"] {
+    for first in 0..25 {
+      expect ids.add(tree_id("{letters}{first}")) and ids.add(tree_id("{letters}{first}a"))
+      for second in 0..25 { expect ids.add(tree_id("{letters}{first}.{second}")) }
+    }
+  }
 }
