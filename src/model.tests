@@ -1,126 +1,328 @@
 // Plays generated steps against the server and against a plain model, and compares the two.
-import calls { Edit, Seen }
-import server/scenarios { TestClient }
-import ./account { joined }
-import ./climbs
+import calls { CallError, Edit, Seen }
+import random { Rng }
+import time { Date }
+import server/scenarios { TestClient, wait }
+import ./account { joined, signed_in }
+import ./climbs { CallingOff, NewClimb }
 import ./main { play }
-import ./promises { Outcome, Report }
-import ./records { Plan, Status }
-import ./scenes { free_minutes, march, mark, post_climb, post_want, progress, promise }
+import ./plain_board { Entry, Model, PlainClimb, PlainWant, is_harmless, positions }
+import ./promises { Report }
+import ./records { Plan, Species, Status, Terms }
+import ./scenes { fig, kapok, march, mark }
+import ./trees
+import ./wants
 
-// Three climbs go up two trees, and the first and last are by one climber.
-const tags: [Str] = ["T-1", "t01", "T-2"]
-const tree_of = [1, 1, 2]
-const trees_wanted = [1, 2, 2]
-const minutes_wanted = [10, 15, 5]
+// Three trees and two species, each spelled in two ways.
+const tags: [[Str; 2]] = [["T-1", "t01"], ["T-2", "t 2"], ["T-12", "#T.012"]]
+const species_names: [[Str; 2]] = [[fig, "ficus  INSIPIDA"], [kapok, "ceiba pentandra"]]
 
-type Choice = Int where 0 <= it < 3
+// Two members come before the admin, who climbs and posts wants too.
+const people_count = 3
+const admin = 2
 
-type Step =
-  | make(climb: Choice, want: Choice)
-  | withdraw(promise: u8)
-  | report(promise: u8, outcome: Outcome)
-  | undo(promise: u8)
-  | spare(climb: Choice, tens: Choice)
-
-data Entry { id: Text, climb: Int, want: Int, status: Status }
-data Model { spare: List<Int> = [20, 20, 20], entries: List<Entry> = [] }
-
-fn Model.counted(self) -> List<Entry> { @entries.filter(entry => entry.status != :missed) }
-
-fn Model.free(self, climb: Int) -> Int {
-  @spare[climb] - @counted().filter(it => it.climb == climb).sum(it => minutes_wanted[it.want])
+// Promises and reports come most often, so that the other steps have something to disturb.
+table Step        | weight: F64 {
+  make            | 4.0
+  take_offer      | 5.0
+  withdraw        | 2.0
+  collect         | 2.0
+  miss            | 4.0
+  undo            | 5.0
+  post_climb      | 2.0
+  move_climb      | 2.0
+  change_spare    | 2.0
+  call_off        | 1.0
+  change_want     | 5.0
+  set_closed      | 1.0
+  correct_species | 1.0
+  let_a_day_pass  | 0.5
 }
 
-// The model doesn't say when a step is allowed. It takes the step, and then looks for harm.
-fn Model.is_harmless(self) -> Bool {
-  for want in 0..3 {
-    trees = @counted().filter(it => it.want == want).map(it => tree_of[it.climb])
-    if trees.size > trees_wanted[want] or Set.of(trees).size < trees.size { return false }
+fn date_of(day: Int) -> Date {
+  march(1).plus_days(day) else panic("that's outside the calendar")
+}
+
+fn plan_of(climb: PlainClimb) -> Plan {
+  Plan { day: date_of(climb.day), spare_minutes: climb.spare }
+}
+
+fn terms_of(want: PlainWant) -> Terms {
+  Terms {
+    sample: "Sample {want.renames}",
+    species: want.species.map(species => Text(species_names[species][0])),
+    trees: want.trees,
+    minutes_each: want.minutes,
+    last_day: want.last_day.map(date_of),
+  }
+}
+
+// `is_by_stranger` is true if the latest step was sent by someone who has no right to take it.
+type Season {
+  people: List<TestClient>,
+  rng: Rng,
+  model: Model = Model {},
+  is_by_stranger: Bool = false,
+}
+
+fn Season.new(seed: Int) -> Season {
+  var season = Season {
+    people: [joined("ann"), joined("bo"), signed_in("admin")],
+    rng: random.new(seed),
   }
 
-  [0, 1, 2].all(climb => @free(climb) >= 0)
+  for want in [
+    PlainWant { owner: 0, species: 0, trees: 1, minutes: 10 },
+    PlainWant { owner: 1, species: 0, trees: 2, minutes: 15 },
+    PlainWant { owner: 1, species: 1, trees: 2, minutes: 10 },
+    PlainWant { owner: admin, species: none, trees: 2, minutes: 5 },
+  ] {
+    id = season.people[want.owner].send(Server.wants.post(terms_of(want)))
+    season.model.wants.push(PlainWant { ..want, id })
+  }
+
+  season
 }
 
-data Station { climbers: List<TestClient>, climb_ids: List<Text>, want_ids: List<Text> }
+// Who sends a step that's only for `owner`. Now and then it's someone else.
+fn Season.sender(edit self, owner: Int) -> TestClient {
+  person = if @rng.chance(0.2) { @rng.below(people_count) } else { owner }
+  @is_by_stranger = person != owner
+  @people[person]
+}
 
-// Takes the step in the model, and then sends it to the server, which may refuse it.
-fn take_step(station: Station, edit model: Model, step: Step) {
+fn Season.pick<T: Copy>(edit self, choices: [T]) -> T {
+  @rng.choice(choices) else panic("a step is only taken if it has a target")
+}
+
+// Most steps go to the latest few rows, so that they compete for trees and minutes.
+fn Season.pick_recent(edit self, rows: [Int]) -> Int { @pick(rows[max(0, rows.size - 3)..]) }
+
+fn Season.recent_climb(edit self) -> Int {
+  @pick_recent(positions(@model.climbs, climb => not climb.is_called_off))
+}
+
+// Each climb, paired with each want that it's offered.
+fn all_offers(model: Model) -> List<(Int, Int)> {
+  positions(model.climbs, _ => true)
+    .flat_map(climb => model.offers(model.climbs[climb]).map(want => (climb, want)))
+}
+
+fn has_a_target(model: Model, step: Step) -> Bool {
   match step {
-    :make(climb, want) => {
-      model.entries.push(Entry { id: "", climb, want, status: :promised })
-      id = promise(station.climbers[climb], station.climb_ids[climb], station.want_ids[want])
-      model.entries[model.entries.size - 1].id = id
+    :post_climb => true
+    :take_offer => not all_offers(model).is_empty()
+    :withdraw => not model.entries.is_empty()
+    :collect => model.entries.any(entry => entry.status != :collected)
+    :miss => model.entries.any(entry => entry.status != :missed)
+    :undo => model.entries.any(entry => entry.status != :promised)
+    else => model.climbs.any(climb => not climb.is_called_off)
+  }
+}
+
+// ## Steps
+// Each is taken in the model, and then sent to the server, which may refuse it.
+
+fn Season.take_step(edit self, step: Step) {
+  want = @rng.below(@model.wants.size)
+  match step {
+    :make => @make(@recent_climb(), want)
+    :take_offer => {
+      (climb, offered) = @pick(all_offers(@model))
+      @make(climb, offered)
     }
-    :spare(climb, tens) => {
-      was = Plan { day: march(1), spare_minutes: model.spare[climb] }
-      model.spare[climb] = 10 * (tens + 1)
-      edited = Edit.of(was, Plan { ..was, spare_minutes: model.spare[climb] })
-      _ = station.climbers[climb].send(Server.climbs.change(station.climb_ids[climb], edited))
-    }
-    :withdraw(number) => {
-      entry = model.entries.remove(model.pick(number, is_reported: false) else return)
-      station.climbers[entry.climb].send(Server.promises.withdraw(entry.id))
-    }
-    :report(number, outcome) => {
-      edit entry = model.entries[model.pick(number, is_reported: false) else return]
-      entry.status = if outcome == :collected { :collected } else { :missed }
-      mark(station.climbers[entry.climb], entry.id, outcome)
-    }
-    :undo(number) => {
-      edit entry = model.entries[model.pick(number, is_reported: true) else return]
-      seen = Seen.of(Report { id: entry.id, status: entry.status, note: "" })
-      entry.status = :promised
-      station.climbers[entry.climb].send(Server.promises.undo_report(seen))
+    :withdraw => @withdraw()
+    :collect => @set_status(:collected)
+    :miss => @set_status(:missed)
+    :undo => @set_status(:promised)
+    :post_climb => @post_climb()
+    :move_climb => @replan(day: @model.today + @rng.between(-1, 2))
+    :change_spare => @replan(spare: @pick([4, 9, 10, 15, 20, 30]))
+    :call_off => @call_off(@recent_climb())
+    :change_want => @change_want(want)
+    :set_closed => @set_closed(want)
+    :correct_species => @correct_species(@recent_climb())
+    :let_a_day_pass => {
+      @model.today += 1
+      wait(24h)
     }
   }
 }
 
-// Returns the position of one of the entries that have been reported, or of those that haven't.
-fn Model.pick(self, number: u8, is_reported: Bool) -> Int? {
-  positions = List
-    .filled_by(@entries.size, i => i)
-    .filter(i => (@entries[i].status != :promised) == is_reported)
-  if positions.is_empty() { none } else { positions[Int(number) % positions.size] }
+fn Season.make(edit self, climb: Int, want: Int) {
+  (planned, agreed) = (copy @model.climbs[climb], copy @model.wants[want])
+  @model.entries.push(Entry { climb, want, agreed })
+  id = @sender(planned.owner)
+    .send(Server.promises.make(planned.id, agreed.id, Seen.of(terms_of(agreed))))
+  @model.entries[@model.entries.size - 1].id = id
 }
 
-fn expect_agreement(station: Station, model: Model) {
-  member = station.climbers[0]
-  for climb, id in station.climb_ids { expect free_minutes(member, id) == model.free(climb) }
-  for want, id in station.want_ids {
-    collected = model.entries.count(it => it.want == want and it.status == :collected)
-    promised = model.entries.count(it => it.want == want and it.status == :promised)
-    to_find = trees_wanted[want] - collected - promised
-    expect progress(member, id) == "{collected} collected, {promised} promised, {to_find} to find"
+fn Season.withdraw(edit self) {
+  at = @pick_recent(positions(@model.entries, _ => true))
+  entry = @model.entries.remove(at)
+  @sender(@model.climbs[entry.climb].owner).send(Server.promises.withdraw(entry.id))
+}
+
+fn Season.set_status(edit self, status: Status) {
+  at = @pick_recent(positions(@model.entries, entry => entry.status != status))
+  was = copy @model.entries[at]
+  @model.entries[at].status = status
+  sender = @sender(@model.climbs[was.climb].owner)
+  match status {
+    :collected => mark(sender, was.id, :collected)
+    :missed => mark(sender, was.id, :missed)
+    :promised => {
+      seen = Seen.of(Report { id: was.id, status: was.status, note: "" })
+      sender.send(Server.promises.undo_report(seen))
+    }
   }
 }
 
-test "the server refuses just the steps that would do harm" (steps: [Step; 25]) with scenarios {
+fn Season.post_climb(edit self) {
+  climb = PlainClimb {
+    owner: @rng.below(people_count),
+    tree: @rng.below(tags.size),
+    species: if @rng.chance(0.3) { 1 } else { 0 },
+    day: @model.today + @pick([-1, 0, 0, 0, 1, 2]),
+    spare: 20,
+  }
+
+  @model.climbs.push(climb)
+  (tag, species) = (tags[climb.tree][@rng.below(2)], species_names[climb.species][@rng.below(2)])
+  posting = Server.climbs.post(NewClimb { tag, species, plan: plan_of(climb) })
+  @model.climbs[@model.climbs.size - 1].id = @people[climb.owner].send(posting)
+}
+
+fn Season.replan(edit self, day: Int? = none, spare: Int? = none) {
+  at = @recent_climb()
+  was = copy @model.climbs[at]
+  climb = PlainClimb { ..was, day: day else was.day, spare: spare else was.spare }
+  @model.climbs[at] = climb
+  _ = @sender(was.owner).send(Server.climbs.change(was.id, Edit.of(plan_of(was), plan_of(climb))))
+}
+
+fn Season.call_off(edit self, at: Int) {
+  (climb, promised) = (copy @model.climbs[at], @model.entries.count(entry => entry.climb == at))
+  @model.climbs[at].is_called_off = true
+  @model.entries.retain(entry => entry.climb != at)
+  seen = Seen.of(CallingOff { id: climb.id, day: date_of(climb.day), promised })
+  @sender(climb.owner).send(Server.climbs.call_off(seen))
+}
+
+fn Season.change_want(edit self, at: Int) {
+  var want = @model.wants[at]
+  match @rng.below(5) {
+    0 => want.renames += 1
+    1 => want.species = if @rng.chance(0.4) { none } else { @rng.below(2) }
+    2 => want.trees = @rng.between(1, 3)
+    3 => want.minutes = 5 * @rng.between(1, 3)
+    else => want.last_day = if @rng.chance(0.3) { none } else { @model.today + @rng.between(-1, 1) }
+  }
+
+  was = replace(edit @model.wants[at], want)
+  _ = @sender(was.owner).send(Server.wants.change(was.id, Edit.of(terms_of(was), terms_of(want))))
+}
+
+fn Season.set_closed(edit self, at: Int) {
+  @model.wants[at].is_closed = @rng.chance(0.3)
+  want = copy @model.wants[at]
+  @sender(want.owner).send(Server.wants.set_closed(want.id, want.is_closed))
+}
+
+fn Season.correct_species(edit self, at: Int) {
+  (tree, species) = (@model.climbs[at].tree, @rng.below(2))
+  for edit climb in @model.climbs {
+    if climb.tree == tree { climb.species = species }
+  }
+
+  shown = @people[0].send(Server.climbs.get(@model.climbs[at].id)).climb
+  edited: Edit<Species> = Edit.of(shown.tree.species, species_names[species][0])
+  _ = @sender(admin).send(Server.trees.correct(shown.tree_id, edited))
+}
+
+// ## Comparing
+
+type Answer = accepted | invalid | forbidden
+
+fn Season.play_step(edit self) -> (Step, Answer) {
+  steps = Step.all.filter(it => has_a_target(@model, it))
+  step = steps[@rng.weighted(steps.map(it => it.weight)) else panic("a climb can always be posted")]
+  before = copy @model
+  var answer = Answer.accepted
+  @is_by_stranger = false
+  @take_step(step) catch refusal {
+    expect refusal.kind is :invalid | :forbidden
+    answer = if refusal.kind is :invalid { :invalid } else { :forbidden }
+  }
+
+  expected: Answer = if @is_by_stranger {
+    :forbidden
+  } else if is_harmless(before, @model) {
+    :accepted
+  } else {
+    :invalid
+  }
+
+  expect (step, answer) == (step, expected)
+  if answer != :accepted { @model = before }
+  (step, answer)
+}
+
+fn expect_agreement(member: TestClient, model: Model) {
+  for at, climb in model.climbs {
+    if climb.is_called_off {
+      expect member.send(Server.climbs.get(climb.id)) fails e and e.kind is :not_found
+      continue
+    }
+
+    shown = member.send(Server.climbs.get(climb.id))
+    expect shown.climb.plan == plan_of(climb) and shown.climb.free_minutes == model.free(at)
+    expect shown.offers.map(it => it.id) == model.offers(climb).map(want => model.wants[want].id)
+    expect shown.promises.map(it => (it.id, it.status, it.minutes))
+      == model.entries.filter(it => it.climb == at).map(it => (it.id, it.status, it.agreed.minutes))
+  }
+
+  for at, want in model.wants {
+    shown = member.send(Server.wants.get(want.id))
+    expect shown.want.terms == terms_of(want) and shown.want.to_find == model.to_find(at)
+    expect shown.want.collected
+      == model.entries.count(it => it.want == at and it.status == :collected)
+    expect shown.want.promised
+      == model.entries.count(it => it.want == at and it.status == :promised)
+    candidates = positions(model.climbs, climb => model.offers(climb).has(at))
+      .sorted_by(climb => model.climbs[climb].day)
+    expect shown.candidates.map(it => (it.climb.id, it.wants_that_fit))
+      == candidates.map(climb => (model.climbs[climb].id, model.wants_that_fit(climb)))
+  }
+}
+
+// Returns the answers that each kind of step got.
+fn play_season(seed: Int, steps: Int) -> Set<(Step, Answer)> {
+  var season = Season(seed), answers = Set<(Step, Answer)>()
+  for number in 1..=steps {
+    _ = answers.add(season.play_step())
+    if number % 20 == 0 { expect_agreement(season.people[0], season.model) }
+  }
+
+  answers
+}
+
+test "the server refuses just the steps that would do harm" (seed: Int) with scenarios {
+  set_time_limit(5m)
+  play(() => { _ = play_season(seed, steps: 100) })
+}
+
+// Otherwise a change to the weights could leave the test above passing, but trying little.
+test "a long season has every kind of step accepted, and refused in each way that it can be"
+    with scenarios {
   set_time_limit(5m)
   play(() => {
-    (ann, bo) = (joined("ann"), joined("bo"))
-    climbers: List<TestClient> = [copy ann, bo, copy ann]
-    station = Station {
-      climb_ids: List.filled_by(3, i => post_climb(climbers[i], tags[i], minutes: 20)),
-      want_ids: List.filled_by(
-        3,
-        i => post_want(ann, "Sample", trees_wanted[i], minutes_wanted[i]),
-      ),
-      climbers,
+    answers = play_season(1, steps: 1_000)
+    for step in Step.all {
+      expect answers.has((step, :accepted))
+      expect answers.has((step, :forbidden)) or step is :post_climb | :let_a_day_pass
+      expect answers.has((step, :invalid))
+        or step is :set_closed | :correct_species | :let_a_day_pass
     }
-
-    var model = Model {}
-    for step in steps {
-      var next = copy model, is_accepted = true
-      take_step(station, edit next, step) catch refusal {
-        expect refusal.kind is :invalid
-        is_accepted = false
-      }
-
-      expect is_accepted == next.is_harmless()
-      if is_accepted { model = next }
-    }
-
-    expect_agreement(station, model)
   })
 }

@@ -1,0 +1,128 @@
+// A plain model of the board, written from NOTES.md, which shares no logic with the server. People,
+// trees, species and days are numbers, and one row refers to another by its position.
+import ./records { Status }
+
+pub data PlainWant {
+  id: Text = "",
+  owner: Int,
+  species: Int?,
+  trees: Int,
+  minutes: Int,
+  renames: Int = 0,
+  last_day: Int? = none,
+  is_closed: Bool = false,
+}
+
+pub data PlainClimb {
+  id: Text = "",
+  owner: Int,
+  tree: Int,
+  species: Int,
+  day: Int,
+  spare: Int,
+  is_called_off: Bool = false,
+}
+
+// `agreed` is the want as it was when it was promised.
+pub data Entry {
+  id: Text = "",
+  climb: Int,
+  want: Int,
+  agreed: PlainWant,
+  status: Status = :promised,
+}
+
+pub data Model {
+  today: Int = 0,
+  wants: List<PlainWant> = [],
+  climbs: List<PlainClimb> = [],
+  entries: List<Entry> = [],
+}
+
+pub fn positions<T>(rows: [T], is_chosen: fn(T) -> Bool) -> List<Int> {
+  List.filled_by(rows.size, i => i).filter(i => is_chosen(rows[i]))
+}
+
+fn Model.counted(self) -> List<Entry> { @entries.filter(entry => entry.status != :missed) }
+
+pub fn Model.free(self, climb: Int) -> Int {
+  @climbs[climb].spare - @counted().filter(it => it.climb == climb).sum(it => it.agreed.minutes)
+}
+
+fn Model.trees_of(self, want: Int) -> List<Int> {
+  @counted().filter(it => it.want == want).map(it => @climbs[it.climb].tree)
+}
+
+pub fn Model.to_find(self, want: Int) -> Int { @wants[want].trees - @trees_of(want).size }
+
+fn is_in_time(want: PlainWant, day: Int) -> Bool { day <= (want.last_day else day) }
+
+fn suits(want: PlainWant, climb: PlainClimb) -> Bool {
+  not want.is_closed
+    and is_in_time(want, climb.day)
+    and (want.species else climb.species) == climb.species
+}
+
+// The wants that a climb's tree would advance, nearest completion first.
+pub fn Model.offers(self, climb: PlainClimb) -> List<Int> {
+  if climb.day < @today or climb.is_called_off { return [] }
+  positions(@wants, want => suits(want, climb))
+    .filter(want => @to_find(want) > 0 and not @trees_of(want).has(climb.tree))
+    .sorted_by(want => (@to_find(want), -@trees_of(want).size, want))
+}
+
+pub fn Model.wants_that_fit(self, climb: Int) -> Int {
+  @offers(@climbs[climb]).count(want => @wants[want].minutes <= @free(climb))
+}
+
+// ## Harm
+// The model doesn't say when a step is allowed. A test takes the step, and then looks for harm.
+
+pub fn is_harmless(before: Model, after: Model) -> Bool {
+  for want in 0..after.wants.size {
+    if not want_is_sound(before, after, want) { return false }
+  }
+
+  for climb in 0..after.climbs.size {
+    if not climb_is_sound(before, after, climb) { return false }
+  }
+
+  after.entries.all(entry => entry_is_sound(before, after, entry))
+    and before.entries.all(
+      was => was.status == :promised or after.entries.any(it => it.id == was.id)
+    )
+}
+
+fn want_is_sound(before: Model, after: Model, at: Int) -> Bool {
+  (was, want, trees) = (before.wants[at], after.wants[at], after.trees_of(at))
+  trees.size <= want.trees
+    and Set.of(trees).size == trees.size
+    and (trees.is_empty() or (want.renames == was.renames and want.species == was.species))
+    and (want.last_day == was.last_day or is_in_time(want, after.today))
+}
+
+fn climb_is_sound(before: Model, after: Model, at: Int) -> Bool {
+  climb = after.climbs[at]
+  if climb.is_called_off { return true }
+  has_one_species =
+    after.climbs.all(it => it.is_called_off or it.tree != climb.tree or it.species == climb.species)
+  may_take_its_day = after.today <= climb.day
+    and after.entries
+      .filter(it => it.climb == at)
+      .all(it => it.status == :promised and is_in_time(after.wants[it.want], climb.day))
+  has_one_species
+    and after.free(at) >= 0
+    and (before.climbs.get(at)?.day == climb.day or may_take_its_day)
+}
+
+fn entry_is_sound(before: Model, after: Model, entry: Entry) -> Bool {
+  (climb, want) = (after.climbs[entry.climb], after.wants[entry.want])
+  is_as_agreed = want.renames == entry.agreed.renames and want.minutes == entry.agreed.minutes
+  match (before.entries.first_where(it => it.id == entry.id)?.status, entry.status) {
+    (none, _) => suits(want, climb) and after.today <= climb.day
+    (some(:missed), :promised) => suits(want, climb) and is_as_agreed
+    (some(:promised), :collected | :missed) => climb.day <= after.today
+    (some(:collected), :missed) | (some(:missed), :collected) => false
+    else => true
+  }
+}
