@@ -1,4 +1,5 @@
 // These call the server directly, as anyone could, whatever their page offers.
+import calls { Edit }
 import tasks
 import test_tabs { css }
 import server/scenarios { TestClient, anonymous, kill, start, wait }
@@ -6,7 +7,7 @@ import ./account { joined, signed_in }
 import ./main { play }
 import ./scenes {
   amend, free_minutes, kapok, march, mark, post_climb, post_want, progress, promise, promising,
-  terms,
+  terms, want_as_shown,
 }
 import ./wants
 
@@ -216,6 +217,30 @@ test "a miss can be undone if its want has only changed in other ways since the 
     wait(48h)
     undo(ann, id, :missed)
     expect progress(rae, bark) == "0 collected, 1 promised, 4 to find"
+  })
+}
+
+test "of an undo, a rival's promise and a change of sample sent at once, just one succeeds" {
+  set_time_limit(120s)
+  play(() => {
+    (rae, ann, bo) = (joined("rae"), joined("ann"), joined("bo"))
+    leaves = post_want(rae, "Leaves")
+    id = promise(ann, post_climb(ann, "T-1"), leaves)
+    mark(ann, id, :missed)
+    undoing = Server.promises.undo_report(Seen.of(Report { id, status: :missed, note: "" }))
+    rival = promising(bo, post_climb(bo, "t01"), leaves)
+    renaming = Server.wants.change(leaves, Edit.of(terms("Leaves"), terms("Bark")))
+    first = each(0..3)
+    replies = simulate(only: [], () => tasks.map_index(3, i => match (first + i) % 3 {
+      0 => ann.post_call(undoing)
+      1 => bo.post_call(rival)
+      else => rae.post_call(renaming)
+    }))
+
+    expect replies.count(reply => reply.status() == 200) == 1
+    expect replies.all(reply => reply.status() < 500)
+    want = want_as_shown(rae, leaves)
+    expect want.promised == if want.terms.sample == "Leaves" { 1 } else { 0 }
   })
 }
 
