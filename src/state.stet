@@ -198,10 +198,11 @@ pub State is saved_state.Stored {
     )
     proved require kept_tags
 
-    tx.guard_rule(
+    kept_time_zone = tx.keeps_rule(
       "only an admin can set the time zone",
       time_zone == before.time_zone or tx.role >= Role.admin.rank(),
     )
+    proved require kept_time_zone
   }
 
   // These also run after every change, and a new release tests them on the rows that it starts
