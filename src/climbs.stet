@@ -86,6 +86,14 @@ fn offers_for(db: State, user: User, climb: Climb, today: Date) -> List<WantSumm
 }
 
 export mutation post(edit db: State, edit tx: Tx, climb: NewClimb) -> Text {
+  // The climb goes up the tree that has its tag.
+  claim if succeeds {
+    db.climbs.row(result) is some(saved)
+      and saved.plan == climb.plan
+      and db.trees.row(saved.tree_id) is some(tree)
+      and naming.tree_id(tree.tag) == naming.tree_id(climb.tag)
+  }
+
   check_day(climb.plan.day, db.today(tx.now), field: "plan.day")
   tree_id = record_tree(edit db, edit tx, Tree { tag: climb.tag, species: climb.species })
   id = tx.new_id()
@@ -191,6 +199,10 @@ fn check_day(day: Date, today: Date, field: Str) {
 
 // Adds the tree unless it's on record, and returns its id.
 fn record_tree(edit db: State, edit tx: Tx, tree: Tree) -> Text {
+  claim if succeeds {
+    db.trees.row(result) is some(saved) and naming.tree_id(saved.tag) == naming.tree_id(tree.tag)
+  }
+
   reading = naming.tree_id(tree.tag)
   if db.trees.all_with_key(it => it.tag, reading).to_list().first() is some((id, known)) {
     if not naming.is_same_species(known.species, tree.species) {

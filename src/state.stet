@@ -28,7 +28,14 @@ pub State is store.Tables
 pub data TreeIndexes { tag: store.Index<Text> }
 
 pub TreeIndexes is store.Indexes<Text, Tree> {
-  fn add_keys(edit self, _id: Text, tree: Tree) { @tag.add(naming.tree_id(tree.tag)) }
+  fn add_keys(edit self, _id: Text, tree: Tree) {
+    // `tree_id` has a loop, so a proof needs this to know which rows have a key.
+    claim every key: Text {
+      @tag.has(key) == ((old @tag).has(key) or key == naming.tree_id(tree.tag))
+    }
+
+    @tag.add(naming.tree_id(tree.tag))
+  }
 }
 
 pub data ClimbIndexes {
