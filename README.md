@@ -18,26 +18,44 @@ For an admin, set ADMIN_EMAIL and ADMIN_PASSWORD. On their account screen, an ad
 
 These hold for every mutation, and are also checked before each change is saved:
 
-- The same tree never counts twice toward one want. That two spellings of a tag are read as the same tree is only tested, and a tree that has two different tags is taken for two trees.
+- The same tree never counts twice toward one want, and a tag that's on record is never given to a second tree. Which spellings are one tag is only tested, and a tree that has two different tags is taken for two trees.
 - Promised work never exceeds a climb's spare minutes.
-- Only the climber can make, withdraw or report on a climb's promises. Only its owner can post or change a climb or a want, and only staff can change a tree that has a climb.
-- A want never has more trees promised or collected than it asks for, and while it has any, its sample and species don't change. Counting a want's trees is only tested.
-- A new promise is for its climb's tree and an open want, takes the want's minutes, and is neither for another species nor too late. Comparing species and working out the station's day are only tested.
+- Only the climber can make, withdraw or report on a climb's promises. Only its owner can post or change a climb or a want, only staff can change a tree that has a climb, and only an admin can set the time zone.
+- A want never has more trees promised or collected than it asks for, and while it has any, its sample and species don't change.
+- A promise that's new, or whose miss is undone, is for an open want that still asks for that sample and those minutes. Its tree is of the right species, and its climb isn't after the want's last day. A new one is also for its climb's tree, on a day that hasn't passed.
+- A collected or missed sample stays on record as that until its climber undoes the report, and meanwhile its climb isn't moved or called off. After an undo it's a promise again, and can be withdrawn.
+- Nothing is reported before its climb's day.
 
-Two functions have proofs of their own:
+These are proved of the calls that the page makes:
 
-- The check on a new promise accepts it exactly when those rules allow it. That it's then saved is only tested.
-- Ranking wants puts those with the fewest trees to find first, and loses none. Choosing which wants to rank, and breaking ties, are only tested.
+- A climb is offered exactly the wants that its tree would advance, each once, and a past climb is offered none. Each offer has the number of trees that are neither promised nor collected. Those with the fewest come first, then those that have found the most, and then the oldest.
+- A promise, a withdrawal, a report or an undo is refused only for a reason in NOTES.md, or because the screen that sent it was out of date. One that's accepted is put on the board.
+- A miss or a withdrawal frees the promise's place in its want, its tree and its minutes, and changes no other promise.
+- A climb that's accepted is saved with its plan, on the tree that has its tag.
 
-That calling off a climb leaves no promise or minutes behind is checked on every call. The proofs trust Stet's store.
+Where the proofs stop:
+
+- They take the reading of tags, the comparing of species and the station's day as given. Those three are only tested.
+- They trust Stet's store, and that it gives a later want a larger id. They end at what a query or a mutation returns, and don't cover the page.
+- They say nothing of a call that panics, as one would if a promise's climb were missing. Such a call saves nothing.
+- They're about this release's changes. Of the rows that an earlier one saved, a start checks just the counts, the minutes and the references. So if an earlier release took two spellings of a tag for two trees, they stay two.
+
+## What's only checked as it runs
+
+- That calling off a climb leaves no promise or minutes behind.
+- That only staff set someone else's name.
 
 ## What's only tested
 
-- Everything on the page, including its totals, lists and drawings, and the spreadsheet.
+- Everything on the page, including its totals, lists and drawings, and the spreadsheet. The printed list is read back under its print styles, but no test sees the browser's print dialog, or where the sheets break.
 - That a visitor sees nothing, and that only staff see email addresses. No table is private, since members share the whole board.
-- That only an admin sets the time zone, which is also checked before each change is saved.
+- That spellings of one tag agree and different tags stay apart, on generated tags in several scripts.
+- That valid changes to climbs, wants and trees are accepted.
+- The server's other lists and counts, such as the board, a tree's wants, a want's candidate climbs, and how many of its trees are collected rather than promised.
 - The other rules in NOTES.md, and the words of each refusal.
-- Climbers who act at once, screens that are out of date, lost replies, crashes and restarts. src/model.tests also compares the server with a plain model, on generated steps.
+- Climbers who act at once, screens that are out of date, lost replies, crashes and restarts.
+
+src/model.tests also compares the server with a plain model, on generated steps. Those change wants, climbs, promises and species over several days, and some come from the wrong person.
 
 ## Reading the code
 
