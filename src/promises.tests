@@ -5,8 +5,9 @@ import test_tabs { css }
 import server/scenarios { TestClient, anonymous, kill, start, wait }
 import ./account { joined, signed_in }
 import ./main { play }
+import ./records { Plan, Tree, Want }
 import ./scenes {
-  amend, free_minutes, kapok, march, mark, post_climb, post_want, progress, promise, promising,
+  amend, fig, free_minutes, kapok, march, mark, post_climb, post_want, progress, promise, promising,
   terms, want_as_shown,
 }
 import ./wants
@@ -242,6 +243,32 @@ test "of an undo, a rival's promise and a change of sample sent at once, just on
     want = want_as_shown(rae, leaves)
     expect want.promised == if want.terms.sample == "Leaves" { 1 } else { 0 }
   })
+}
+
+// ## Trees that are on record twice
+
+// An earlier release took these two spellings for two trees. Ann has a climb up each, with its id.
+fn twice_recorded() -> State {
+  var db = State {}
+  db.wants.insert("leaves", Want { researcher_id: "rae", terms: terms("Leaves") })
+  for tag in ["T-42", "T-๔๒"] {
+    db.trees.insert(tag, Tree { tag, species: fig })
+    plan = Plan { day: march(1), spare_minutes: 30 }
+    db.climbs.insert(tag, Climb { climber_id: "ann", tree_id: tag, plan })
+  }
+
+  db
+}
+
+test "a tree that's on record twice still counts once, by a new promise or by an undo" {
+  (first, second) = each(("T-42", "T-๔๒"), ("T-๔๒", "T-42"))
+  var db = twice_recorded()
+  missed = Promise { ..checked_promise(db, "ann", second, "leaves", march(1)), status: :missed }
+  db.promises.insert("missed", missed)
+  db.promises.insert("counted", checked_promise(db, "ann", first, "leaves", march(1)))
+  expect checked_promise(db, "ann", second, "leaves", march(1)) fails e
+    and e.message.contains("it only counts once")
+  expect reclaim(edit db, "ann", missed) fails e and e.message.contains("it only counts once")
 }
 
 // ## Through the page
