@@ -140,6 +140,18 @@ pub fn records_no_tag_twice(before: State, after: State) -> Bool {
   )
 }
 
+// This is for the trees that an earlier release recorded twice. It isn't an invariant, since that
+// release may have counted both.
+pub fn counts_no_twin(before: State, after: State) -> Bool {
+  after.promises.all_new_values(
+    before.promises,
+    promise => (promise.counts(), promise.want_id, promise.tree_id),
+    ((counts, want_id, tree_id)) => {
+      not counts or after.twins_of(tree_id).all(twin => after.times_counted(want_id, twin) == 0)
+    },
+  )
+}
+
 pub fn minutes_add_up(before: State, after: State) -> Bool {
   after.promises.totals_match(
     before.promises,

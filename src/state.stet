@@ -100,6 +100,21 @@ pub fn State.times_counted(self, want_id: Str, tree_id: Str) -> Int {
   @promises.count_by(it => it.counted_tree, (want_id, tree_id))
 }
 
+// The ids of any other trees that have this tree's tag. A release that read tags differently may
+// have put one tree on record several times.
+pub fn State.twins_of(self, tree_id: Str) -> List<Text> {
+  claim every id: Text {
+    result.has(id)
+      == (id != tree_id
+        and @trees.row(tree_id) is some(tree)
+        and @trees.row(id) is some(twin)
+        and naming.tree_id(twin.tag) == naming.tree_id(tree.tag))
+  }
+
+  tree = @trees.get(tree_id) else return []
+  @trees.all_with_key(it => it.tag, naming.tree_id(tree.tag)).keys().filter(id => id != tree_id)
+}
+
 // The day at the station, which goes by UTC until an admin sets its time zone.
 pub fn State.today(self, now: Moment) -> Date {
   name = @time_zone else return time.date(now)
@@ -204,6 +219,12 @@ pub State is saved_state.Stored {
       rules.records_no_tag_twice(before, after),
     )
     proved require kept_tags
+
+    kept_twins = tx.keeps_rule(
+      "a tree that's on record twice isn't counted again by its other id",
+      rules.counts_no_twin(before, after),
+    )
+    proved require kept_twins
 
     kept_time_zone = tx.keeps_rule(
       "only an admin can set the time zone",

@@ -133,6 +133,17 @@ test "the same tree never counts twice toward one want" {
   expect broken_rule("bo", db => promise_on_new_climb(edit db, climb_by("bo", "2"))) is none
 }
 
+test "a tree that's on record twice isn't counted again by its other id" {
+  var before = sample_state()
+  before.trees.insert("twin", Tree { tag: "๑", species: "Ficus" })
+  expect broken_rule_from(before, "bo", db => promise_on_new_climb(edit db, climb_by("bo", "twin")))
+    == "a tree that's on record twice isn't counted again by its other id"
+
+  // If an earlier release counted both, they can still be reported on.
+  promise_on_new_climb(edit before, climb_by("bo", "twin"))
+  expect broken_rule_from(before, "ann", db => force_status(edit db, :collected)) is none
+}
+
 fn spare(edit db: State, minutes: Int) {
   _ = db.climbs.update("ann's", climb => { climb.plan.spare_minutes = minutes })
 }
