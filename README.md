@@ -38,7 +38,7 @@ Where the proofs stop:
 - They take the reading of tags, the comparing of species and the station's day as given. Those three are only tested.
 - They trust Stet's store, and that it gives a later want a larger id. They end at what a query or a mutation returns, and don't cover the page.
 - They say nothing of a call that panics, as one would if a promise's climb were missing. Such a call saves nothing.
-- They're about this release's changes. Of the rows that an earlier one saved, a start checks just the counts, the minutes and the references. So if an earlier release took two spellings of a tag for two trees, they stay two.
+- They're about this release's changes. Of the rows that an earlier one saved, a start checks just the counts, the minutes and the references. If an earlier release took two spellings of a tag for two trees, they stay two on the Trees screen, and any samples that it counted from both still count. From now on, a want that has one of them refuses the other.
 
 ## What's only checked as it runs
 

@@ -20,7 +20,7 @@ pub spec fn would_advance(db: State, want_id: Str, want: Want, tree_id: Str, day
     and want.terms.takes_species(tree.species)
     and not want.is_closed
     and day <= (want.terms.last_day else day)
-    and db.times_counted(want_id, tree_id) == 0
+    and not db.has_tree(want_id, tree_id)
     and db.trees_found(want_id) < want.terms.trees
 }
 
@@ -29,7 +29,7 @@ pub fn obstacle(db: State, want_id: Str, want: Want, tree_id: Str, day: Date) ->
 
   if want.is_closed { return :closed }
   if want.terms.has_ended_by(day) { return :too_late }
-  if db.times_counted(want_id, tree_id) > 0 { return :already_counts }
+  if db.has_tree(want_id, tree_id) { return :already_counts }
   if db.trees_found(want_id) >= want.terms.trees { return :no_place }
   is_right_species = db.trees.get(tree_id) is some(tree) and want.terms.takes_species(tree.species)
   if is_right_species { none } else { :other_species }

@@ -162,7 +162,7 @@ fn checked_promise(db: State, user_id: Str, climb_id: Str, want_id: Str, today: 
       and not wanted.is_closed
       and planned.plan.day <= (wanted.terms.last_day else planned.plan.day)
       and wanted.terms.takes_species(tree.species)
-      and db.times_counted(want_id, planned.tree_id) == 0
+      and not db.has_tree(want_id, planned.tree_id)
       and db.trees_found(want_id) < wanted.terms.trees
       and planned.promised_minutes + wanted.terms.minutes_each <= planned.plan.spare_minutes)
 

@@ -146,9 +146,7 @@ pub fn counts_no_twin(before: State, after: State) -> Bool {
   after.promises.all_new_values(
     before.promises,
     promise => (promise.counts(), promise.want_id, promise.tree_id),
-    ((counts, want_id, tree_id)) => {
-      not counts or after.twins_of(tree_id).all(twin => after.times_counted(want_id, twin) == 0)
-    },
+    ((counts, want_id, tree_id)) => not counts or not after.has_twin(want_id, tree_id),
   )
 }
 

@@ -96,23 +96,46 @@ pub fn State.trees_found(self, want_id: Str) -> Int {
 
 pub fn State.times_counted(self, want_id: Str, tree_id: Str) -> Int {
   claim (result == 0) == every id: Text { @counting_toward(want_id).get(id)?.tree_id != tree_id }
+  claim (result > 0) == any id: Text {
+    @promises.row(id) is some(promise)
+      and promise.status != :missed
+      and promise.want_id == want_id
+      and promise.tree_id == tree_id
+  }
 
   @promises.count_by(it => it.counted_tree, (want_id, tree_id))
 }
 
-// The ids of any other trees that have this tree's tag. A release that read tags differently may
-// have put one tree on record several times.
-pub fn State.twins_of(self, tree_id: Str) -> List<Text> {
-  claim every id: Text {
-    result.has(id)
-      == (id != tree_id
-        and @trees.row(tree_id) is some(tree)
-        and @trees.row(id) is some(twin)
-        and naming.tree_id(twin.tag) == naming.tree_id(tree.tag))
-  }
+// A release that read tags differently may have put one tree on record under several ids.
+spec fn State.are_twins(self, one_id: Str, other_id: Str) -> Bool {
+  one_id != other_id
+    and @trees.row(one_id) is some(one)
+    and @trees.row(other_id) is some(other)
+    and naming.tree_id(one.tag) == naming.tree_id(other.tag)
+}
+
+fn State.twins_of(self, tree_id: Str) -> List<Text> {
+  claim every id: Text { result.has(id) == @are_twins(tree_id, id) }
 
   tree = @trees.get(tree_id) else return []
   @trees.all_with_key(it => it.tag, naming.tree_id(tree.tag)).keys().filter(id => id != tree_id)
+}
+
+// Whether a twin of this tree is promised or collected for a want.
+pub fn State.has_twin(self, want_id: Str, tree_id: Str) -> Bool {
+  claim result == any id: Text {
+    @promises.row(id) is some(promise)
+      and promise.want_id == want_id
+      and promise.status != :missed
+      and @are_twins(tree_id, promise.tree_id)
+  }
+
+  @twins_of(tree_id).any(twin => @times_counted(want_id, twin) > 0)
+}
+
+// Whether this tree is promised or collected for a want, by any of its ids.
+pub fn State.has_tree(self, want_id: Str, tree_id: Str) -> Bool {
+  @times_counted(want_id, tree_id) > 0 or @has_twin(want_id, tree_id)
 }
 
 // The day at the station, which goes by UTC until an admin sets its time zone.
