@@ -95,6 +95,16 @@ test "a want takes only its own species, or any if it names none" {
   })
 }
 
+test "a species that's pasted with a hidden character is the one that it looks like" {
+  play(() => {
+    (rae, ann) = (joined("rae"), joined("ann"))
+    pasted =
+      rae.send(Server.wants.post(Terms { ..terms("Leaves"), species: "Ficus insi\u{ad}pida" }))
+    _ = promise(ann, post_climb(ann, "1"), pasted)
+    _ = post_climb(ann, "1", species: "\u{200e}{fig}")
+  })
+}
+
 test "nothing is promised after a want's last day, or once the climb's day has passed" {
   play(() => {
     (rae, ann) = (joined("rae"), joined("ann"))
