@@ -108,3 +108,47 @@ test "no two short tags of letters and numbers are taken for one tree" {
     }
   }
 }
+
+// ## Generated species
+
+// Each name's usual spelling comes first.
+type Name = ficus | flava | inga | inga_acute
+
+table name_spellings(name: Name) -> [Str; 3] {
+  :ficus      => ["ficus", "FICUS", "ﬁcus"]
+  :flava      => ["flava", "Flava", "ｆｌａｖａ"]
+  :inga       => ["inga", "INGA", "Ｉnga"]
+  :inga_acute => ["ingá", "INGÁ", "inga\u{301}"]
+}
+
+const spaces: [Str] = [" ", "  ", "\t", "\u{a0}", "\u{2009}", "\u{3000}", " \u{200b} "]
+const hidden: [Str] = ["", "\u{ad}", "\u{200b}", "\u{200e}", "\u{2060}", "\u{feff}", "\u{202c}"]
+
+data WrittenName { name: Name, style: u8, space: u8, hidden: u8, hidden_at: u8 }
+type WrittenSpecies = List<WrittenName> where it.size <= 3
+
+fn write_name(written: WrittenName) -> Text {
+  var text = Text(spaces[written.space % 7])
+  chars = name_spellings(written.name)[written.style % 3].chars.list()
+  for i, char in chars {
+    if i == Int(written.hidden_at) % chars.size { text.add(hidden[written.hidden % 7]) }
+    text.push_char(char)
+  }
+
+  text
+}
+
+// Different names have different usual spellings, so this also keeps different species apart.
+test "however a species is written, its key is the usual spelling" (species: WrittenSpecies) {
+  expect species_key(species.map(write_name).join(""))
+    == species.map(written => Text(name_spellings(written.name)[0])).join(" ")
+}
+
+test "no character that's invisible makes another tree or another species" {
+  set_time_limit(120s)
+  for code in 0..0xe1000 {
+    char = Char.of(u32(code)) else continue
+    if not unicode.is_default_ignorable(char) { continue }
+    expect tree_id("T{char}A-4{char}2") == "TA-42" and is_same_species("In{char}ga", "Inga")
+  }
+}
