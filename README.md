@@ -49,7 +49,7 @@ Where the proofs stop:
 
 - Everything on the page, including its totals, lists and drawings, and the spreadsheet. The printed list is read back under its print styles, but no test sees the browser's print dialog, or where the sheets break.
 - That a visitor sees nothing, and that only staff see email addresses. No table is private, since members share the whole board.
-- That spellings of one tag agree and different tags stay apart, on generated tags in several scripts.
+- That spellings of one tag or species agree, and different ones stay apart, on generated species and on tags in several scripts.
 - That valid changes to climbs, wants and trees are accepted.
 - The server's other lists and counts, such as the board, a tree's wants, a want's candidate climbs, and how many of its trees are collected rather than promised.
 - The other rules in NOTES.md, and the words of each refusal.

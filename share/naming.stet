@@ -51,6 +51,10 @@ fn without_leading_zeros(run: Str) -> Text {
 }
 
 // Two names are of the same species if they have the same key.
-pub fn species_key(name: Str) -> Text { unicode.words(unicode.name_key(name)).join(" ") }
+pub fn species_key(name: Str) -> Text {
+  // A pasted name may hold characters that nobody can see, such as a soft hyphen.
+  visible = unicode.split_where(name, unicode.is_default_ignorable).join("")
+  unicode.words(unicode.name_key(unicode.nfkc(visible))).join(" ")
+}
 
 pub fn is_same_species(one: Str, other: Str) -> Bool { species_key(one) == species_key(other) }
