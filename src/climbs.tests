@@ -126,6 +126,29 @@ test "the form fills in a known tree's species, and explains a day that has pass
   })
 }
 
+test "a mistyped tag is caught by the species that its climber typed first" with test_tabs {
+  play(() => {
+    _ = post_climb(joined("bo"), "T-42")
+    tab = joined("ann").open_tab("/climbs/new")
+    tab.type("Species", kapok)
+    tab.type("Tree tag", "T-42")
+    tab.type("Spare minutes", "45")
+    tab.click("Post climb")
+    expect tab.has_text(css("main"), "Tree T-42 is on record as Ficus insipida. Check the tag")
+  })
+}
+
+test "a new tree isn't given the species of a tag that was typed by mistake" with test_tabs {
+  play(() => {
+    _ = post_climb(joined("bo"), "T-42")
+    tab = joined("ann").open_tab("/climbs/new")
+    tab.type("Tree tag", "T-42")
+    tab.type("Spare minutes", "45")
+    tab.type("Tree tag", "T-43")
+    expect tab.value("Species") == ""
+  })
+}
+
 test "my climbs are the planned ones, soonest first, and then the past, latest first"
     with test_tabs {
   play(() => {
