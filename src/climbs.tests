@@ -1,3 +1,4 @@
+import random
 import test_tabs { css }
 import server/saved_state
 import server/scenarios { TestClient, wait }
@@ -146,6 +147,54 @@ test "a new tree isn't given the species of a tag that was typed by mistake" wit
     tab.type("Spare minutes", "45")
     tab.type("Tree tag", "T-43")
     expect tab.value("Species") == ""
+  })
+}
+
+// A climber enters a tag, which has this species on record, or enters a species.
+type Entry = typed_tag(Text, Text) | picked_tag(Text, Text) | species(Text)
+
+const entries: List<Entry> = [
+  :typed_tag("f01", fig),
+  :typed_tag("K-1", kapok),
+  :typed_tag("N-1", ""),
+  :picked_tag("K-1", kapok),
+  :species("Inga"),
+  :species(fig),
+  :species(""),
+]
+
+test "the form's species is the one that was typed, or else that of the tree with its tag" (
+  seed: Int,
+) with test_tabs {
+  set_time_limit(120s)
+  play(() => {
+    ann = joined("ann")
+    _ = (post_climb(ann, "F-1"), post_climb(ann, "K-1", species: kapok))
+    tab = ann.open_tab("/trees/F-1")
+    tab.click("Climb this tree")
+    var rng = random.new(seed), typed = ""
+    for _ in 0..30 {
+      entry = entries[rng.below(entries.size)]
+      match entry {
+        :typed_tag(tag, _) => {
+          tab.type("Tree tag", tag)
+          tab.press("tab")
+        }
+        :picked_tag(tag, _) => {
+          tab.type("Tree tag", tag[..1])
+          tab.click(css("[role=option]", text: "{tag} {kapok}"))
+        }
+        :species(name) => {
+          tab.type("Species", name)
+          typed = name
+        }
+      }
+
+      expect tab.value("Species") == match entry {
+        :typed_tag(_, on_record) | :picked_tag(_, on_record) if typed.is_empty() => on_record
+        else => typed
+      }
+    }
   })
 }
 
