@@ -42,7 +42,7 @@ What's always true of the board:
 
 - A tag is read as its runs of letters and digits, without case or leading zeros. So "T-042", "t42" and "T 42" are one tree, while "1-23" and "12-3" are two. Digits are read by their value in any script, while accents and vowel signs tell tags apart.
 - Species are compared without case, extra spaces or invisible characters, and full-width letters are read as plain ones. A want with no species takes any tree.
-- A tag has one species. A climb that gives a known tree another species is refused.
+- A tag has one species. A climb that gives a known tree another species is refused. The form fills in a known tree's species, but only replaces one that the climber has typed if they pick that tree from its suggestions.
 - A tree is on record from its first climb, and is forgotten if all of its climbs are called off.
 - "Today" is the day at the station, which is in UTC until an admin sets the time zone.
 - A climb is posted for, or moved to, a day from today to a year ahead. It can't be moved past the last day of a want that it has promised.

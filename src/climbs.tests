@@ -183,6 +183,7 @@ test "the form's species is the one that was typed, or else that of the tree wit
         :picked_tag(tag, _) => {
           tab.type("Tree tag", tag[..1])
           tab.click(css("[role=option]", text: "{tag} {kapok}"))
+          typed = ""  // The suggestion showed its species, so that's their choice now.
         }
         :species(name) => {
           tab.type("Species", name)

@@ -18,6 +18,10 @@ view PostClimb(tag: Text = "", species: Text = "") at "/climbs/new" in NarrowLay
     new.plan.day.set(@today)
   })
 
+  // A species follows the tag unless it was typed. The server then tells the climber if the two
+  // disagree, which is how a mistyped tag is noticed.
+  var is_species_typed = false
+
   <title>"Post a climb"</title>
   <hgroup>
     <h1>"Post a climb"</h1>
@@ -34,11 +38,23 @@ view PostClimb(tag: Text = "", species: Text = "") at "/climbs/new" in NarrowLay
     }
   >
     <div class="field-row">
-      <TagField tag={edit @draft.tag} on.recognize={@draft.species.set(value.species)}/>
+      <TagField
+        tag={edit @draft.tag}
+        on.recognize={
+          if not @is_species_typed { editing.enter(edit @draft.species, value?.species else "") }
+        }
+        on.pick={
+          @draft.species.set(value.species)
+          @is_species_typed = false
+        }
+      />
       <SpeciesField
         typed={@draft.species.text()}
         form-part={edit @draft.species}
-        on.enter={editing.enter(edit @draft.species, value)}
+        on.enter={
+          editing.enter(edit @draft.species, value)
+          @is_species_typed = not value.is_blank()
+        }
         placeholder="Ficus insipida"
         required
       />

@@ -30,14 +30,17 @@ pub view SpeciesField(typed: Str, on.enter: Text, ...Combobox) {
   </div>
 }
 
-// `on.recognize` is sent when what's picked or typed is the tag of a tree on record.
-pub view TagField(edit tag: Draft<Tag>, on.recognize: Tree) {
+// As a tag is typed, `on.recognize` is sent the tree on record that has it, or none. `on.pick` is
+// sent a suggestion that's chosen, which showed its species too.
+pub view TagField(edit tag: Draft<Tag>, on.recognize: Tree?, on.pick: Tree) {
   live known = Server.trees.known()
   live on_record: List<Tree> = @known?.trees else []
   live typed_id = naming.tree_id(@tag.text())
   live matches = @on_record.filter(tree => {
     text_search.contains(tree.tag, @tag.text()) or naming.tree_id(tree.tag).contains(@typed_id)
   })
+
+  live recognized = @matches.first_where(tree => naming.tree_id(tree.tag) == @typed_id)
 
   <div>
     <label>
@@ -49,16 +52,16 @@ pub view TagField(edit tag: Draft<Tag>, on.recognize: Tree) {
         placeholder="T-042"
         required
         form-part={edit @tag}
-        on.input={editing.enter(edit @tag, value)}
+        on.input={
+          editing.enter(edit @tag, value)
+          on.recognize(@recognized)
+        }
         on.pick={
           @tag.set(value.tag)
-          on.recognize(value)
+          on.pick(value)
         }
-        on.focusout={
-          if @matches.first_where(tree => naming.tree_id(tree.tag) == @typed_id) is some(tree) {
-            on.recognize(tree)
-          }
-        }
+        // The trees may have come since the last key.
+        on.focusout={if @recognized is not none { on.recognize(@recognized) }}
       >
         view row(tree) { <TreeName tree={tree}/> }
       </Combobox>
