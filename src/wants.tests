@@ -3,8 +3,10 @@ import server/scenarios { TestClient, becomes_true, wait }
 import ./account { joined, signed_in }
 import ./main { play }
 import ./scenes {
-  amend, kapok, march, mark, post_climb, post_want, promise, promising, terms, want_as_shown,
+  amend, fig, kapok, march, mark, post_climb, post_want, promise, promising, terms, want_as_shown,
 }
+import ./sample_sheet
+import ./trees
 
 with scenarios
 
@@ -139,6 +141,21 @@ test "a climber is warned when a want that they've promised is changed or closed
   })
 }
 
+test "a warning about a tree's species doesn't hide that its sample now takes longer"
+    with test_tabs {
+  play(() => {
+    (rae, ann) = (joined("rae"), joined("ann"))
+    (leaves, climb) = (post_want(rae, "Leaves"), post_climb(ann, "1"))
+    _ = promise(ann, climb, leaves)
+    _ = signed_in("admin").send(Server.trees.correct("1", Edit.of(fig, kapok)))
+    amend(rae, leaves, terms("Leaves", minutes: 90))
+    expect ann.open_tab("/climbs/{climb}").texts(css("#promises .alert")) == [
+      "This tree is now on record as Ceiba pentandra.",
+      "The researcher now says that this takes 90 min.",
+    ]
+  })
+}
+
 test "wants are sorted onto shelves, and can be searched" with test_tabs {
   play(() => {
     (rae, ann) = (joined("rae"), joined("ann"))
@@ -177,5 +194,16 @@ test "a want's samples download as a sheet, in which no note can run as a formul
       `"T-1","Ficus insipida","2027-03-01","ann","collected","'=1+1"`,
       "T-9,Ficus insipida,2027-03-04,ann,promised,",
     ]
+  })
+}
+
+test "the sheet warns of a sample whose tree has turned out to be another species" {
+  play(() => {
+    (rae, ann) = (joined("rae"), joined("ann"))
+    leaves = post_want(rae, "Leaves")
+    mark(ann, promise(ann, post_climb(ann, "1"), leaves), :collected)
+    _ = signed_in("admin").send(Server.trees.correct("1", Edit.of(fig, kapok)))
+    expect rae.send(Server.sample_sheet.of_want(leaves)).lines()[1]
+      == "1,Ceiba pentandra,2027-03-01,ann,collected,,This tree is now on record as Ceiba pentandra."
   })
 }
