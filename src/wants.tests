@@ -1,6 +1,7 @@
 import test_tabs { css }
 import server/scenarios { TestClient, becomes_true, wait }
 import ./account { joined, signed_in }
+import ./climbs
 import ./main { play }
 import ./scenes {
   amend, fig, kapok, march, mark, post_climb, post_want, promise, promising, terms, want_as_shown,
@@ -205,5 +206,36 @@ test "the sheet warns of a sample whose tree has turned out to be another specie
     _ = signed_in("admin").send(Server.trees.correct("1", Edit.of(fig, kapok)))
     expect rae.send(Server.sample_sheet.of_want(leaves)).lines()[1]
       == "1,Ceiba pentandra,2027-03-01,ann,collected,,This tree is now on record as Ceiba pentandra."
+  })
+}
+
+test "each change since a promise gets its warning, for the climb, the want and the sheet" {
+  set_time_limit(120s)
+  (is_corrected, is_closed) = (each(false, true), each(false, true))
+  (is_late, is_longer) = (each(false, true), each(false, true))
+  play(() => {
+    (rae, ann) = (joined("rae"), joined("ann"))
+    (leaves, climb) = (post_want(rae, "Leaves"), post_climb(ann, "1", day: 2))
+    _ = promise(ann, climb, leaves)
+    if is_corrected {
+      _ = signed_in("admin").send(Server.trees.correct("1", Edit.of(fig, kapok)))
+    }
+
+    rae.send(Server.wants.set_closed(leaves, is_closed))
+    amend(rae, leaves, Terms {
+      ..terms("Leaves", minutes: if is_longer { 90 } else { 10 }),
+      last_day: march(if is_late { 1 } else { 2 }),
+    })
+
+    for reply in [
+      ann.post_call(Server.climbs.get(climb)),
+      rae.post_call(Server.wants.get(leaves)),
+      rae.post_call(Server.sample_sheet.of_want(leaves)),
+    ] {
+      expect reply.contains("now on record as Ceiba pentandra") == is_corrected
+      expect reply.contains("has closed this want") == is_closed
+      expect reply.contains("after the want's last day") == is_late
+      expect reply.contains("takes 90 min") == is_longer
+    }
   })
 }
