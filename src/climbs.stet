@@ -25,7 +25,7 @@ pub data PromiseOnClimb {
   minutes: Int,
   status: Status,
   note: Text,
-  warning: Text?,
+  warnings: List<Text>,
 }
 
 // `offers` are the wants that the tree would advance, even if they need more minutes than are free.
@@ -51,7 +51,7 @@ export query get(user: User, db: State, now: Now, id: Text) -> ClimbDetail {
       minutes: promise.minutes,
       status: promise.status,
       note: promise.note,
-      warning: summaries.warning(promise, want, climb),
+      warnings: summaries.warnings(promise, want, climb),
     }
   })
 

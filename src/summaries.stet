@@ -115,15 +115,19 @@ pub fn of_climbs(db: State, user: User, climbs: [(Text, Climb)], today: Date) ->
 pub const sample_changed = "This want was for a different sample when the promise was made."
 
 // Says what has changed since a promise was made, if its climber or its researcher should know.
-pub fn warning(promise: Promise, want: Want, climb: ClimbSummary) -> Text? {
-  if promise.sample_version != want.sample_version { return Text(sample_changed) }
+pub fn warnings(promise: Promise, want: Want, climb: ClimbSummary) -> List<Text> {
+  var found = List<Text>()
+  if promise.sample_version != want.sample_version { found.push(sample_changed) }
   if promise.counts() and not want.terms.takes_species(climb.tree.species) {
-    return "This tree is now on record as {climb.tree.species}."
+    found.push("This tree is now on record as {climb.tree.species}.")
   }
 
-  if promise.status != :promised { return none }
-  if want.is_closed { return Text(Obstacle.closed.message) }
-  if want.terms.has_ended_by(climb.plan.day) { return Text(Obstacle.too_late.message) }
-  if want.terms.minutes_each == promise.minutes { return none }
-  "The researcher now says that this takes {want.terms.minutes_each} min."
+  if promise.status != :promised { return found }
+  if want.is_closed { found.push(Obstacle.closed.message) }
+  if want.terms.has_ended_by(climb.plan.day) { found.push(Obstacle.too_late.message) }
+  if want.terms.minutes_each != promise.minutes {
+    found.push("The researcher now says that this takes {want.terms.minutes_each} min.")
+  }
+
+  found
 }

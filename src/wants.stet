@@ -23,7 +23,7 @@ pub data Sample {
   climber: Text,
   status: Status,
   note: Text,
-  warning: Text?,
+  warnings: List<Text>,
 }
 
 pub Sample is fields.Fields
@@ -62,7 +62,7 @@ fn describe_sample(db: State, user: User, want: Want, id: Str, promise: Promise)
     climber: climb.climber,
     status: promise.status,
     note: promise.note,
-    warning: summaries.warning(promise, want, climb),
+    warnings: summaries.warnings(promise, want, climb),
   }
 }
 

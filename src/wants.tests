@@ -191,9 +191,9 @@ test "a want's samples download as a sheet, in which no note can run as a formul
     [file] = tab.downloads() else panic("expected one file")
     expect file.name == "Leaves.csv" and file.body.starts_with("\u{feff}")
     expect file.text().lines() == [
-      "Tree,Species,Day,Climber,Status,Note",
-      `"T-1","Ficus insipida","2027-03-01","ann","collected","'=1+1"`,
-      "T-9,Ficus insipida,2027-03-04,ann,promised,",
+      "Tree,Species,Day,Climber,Status,Note,Warnings",
+      `"T-1","Ficus insipida","2027-03-01","ann","collected","'=1+1",""`,
+      "T-9,Ficus insipida,2027-03-04,ann,promised,,",
     ]
   })
 }

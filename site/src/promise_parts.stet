@@ -33,7 +33,7 @@ pub view Promises(detail: ClimbDetail) {
               }
             }
           />
-          if promise.warning is some(warning) { <p class="alert warning">{warning}</p> }
+          for warning in promise.warnings { <p class="alert warning">{warning}</p> }
           if detail.climb.is_mine {
             <Actions promise={promise} may_report={detail.climb.plan.day <= detail.today}/>
           }

@@ -43,7 +43,7 @@ pub view Samples(detail: WantDetail) {
           "day" => "{locale.date(sample.day)}"
           "note" => {
             {sample.note}
-            if sample.warning is some(warning) { <div class="warning">{warning}</div> }
+            for warning in sample.warnings { <div class="warning">{warning}</div> }
           }
           else => "{@table.cell_text(sample, field)}"
         }
