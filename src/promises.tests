@@ -341,3 +341,30 @@ test "a missed promise says so if its want is now for another sample" with test_
     expect tab.texts(css(".gauge p")) == ["5 of 30 spare minutes free"]
   })
 }
+
+test "a climber is asked before an undo erases their note" with test_tabs {
+  play(() => {
+    ann = joined("ann")
+    climb = post_climb(ann, "1")
+    mark(ann, promise(ann, climb, post_want(ann, "Leaves")), :collected, note: "Bag 14")
+    tab = ann.open_tab("/climbs/{climb}")
+    tab.click("Undo Leaves")
+    expect tab.is_visible("Your note will be erased: “Bag 14”")
+    tab.click("Undo it")
+    expect tab.texts(css("#promises .badge")) == ["Promised"]
+  })
+}
+
+test "a climber is asked before they withdraw a promise whose day has passed" with test_tabs {
+  play(() => {
+    ann = joined("ann")
+    climb = post_climb(ann, "1")
+    _ = promise(ann, climb, post_want(ann, "Leaves"))
+    wait(24h)
+    tab = ann.open_tab("/climbs/{climb}")
+    tab.click("Withdraw Leaves")
+    expect tab.is_visible("This climb's day has passed, so you can't promise it again.")
+    tab.click("Withdraw it")
+    expect tab.is_visible("Nothing is promised on this climb.")
+  })
+}
