@@ -11,6 +11,7 @@ import ./scenes {
   terms, want_as_shown,
 }
 import ./wants
+import ./climbs
 
 with scenarios
 
@@ -366,5 +367,28 @@ test "a climber is asked before they withdraw a promise whose day has passed" wi
     expect tab.is_visible("This climb's day has passed, so you can't promise it again.")
     tab.click("Withdraw it")
     expect tab.is_visible("Nothing is promised on this climb.")
+  })
+}
+
+test "no single press on a past climb's promises loses a promise or a note" with test_tabs {
+  set_time_limit(120s)
+  play(() => {
+    ann = joined("ann")
+    climb = post_climb(ann, "1")
+    ids = ["Leaves", "Bark", "Moss"].map(sample => promise(ann, climb, post_want(ann, sample)))
+    mark(ann, ids[1], :collected, note: "Bag 14")
+    mark(ann, ids[2], :missed, note: "Wasps")
+    wait(24h)
+    tab = ann.open_tab("/climbs/{climb}")
+    for row in 1..=3 {
+      buttons: Text = "#promises li:nth-child({row}) button"
+      expect tab.count(css(buttons)) > 0
+      for button in 1..=tab.count(css(buttons)) {
+        tab.click(css("{buttons}:nth-of-type({button})"))
+        tab.press("escape")
+        expect ann.send(Server.climbs.get(climb)).promises.map(it => it.note)
+          == ["", "Bag 14", "Wasps"]
+      }
+    }
   })
 }
