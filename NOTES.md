@@ -49,4 +49,5 @@ What's always true of the board:
 - A want can't be given a last day that has passed. If its last day passes while it needs trees, it's listed as finished until it's given a later one.
 - Calling off a climb withdraws its promises.
 - A reported sample can't be withdrawn, or reported again, but its report can be undone. Undoing "missed" is refused if the tree, the place in the want or the minutes have been taken since, or if the want is closed, no longer takes that tree, or asks for other minutes. It's refused for good once the want's sample has been renamed, even if it's renamed back, and the missed promise then carries a warning.
+- An undo erases its report's note. The page asks before it erases one, and before it withdraws a promise whose climb's day has passed.
 - Closing a want, or changing its minutes or its last day, leaves its promises standing. The climber sees a warning for each, and can withdraw. The want's screen and its spreadsheet have the same warnings.

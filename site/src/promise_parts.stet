@@ -1,6 +1,7 @@
 // A climb's promises, with the buttons that its climber uses on them.
 import calls
 import icons { Icon }
+import time { Date }
 import widgets/dialog
 import widgets/toasts
 import ../../src/climbs { ClimbDetail, PromiseOnClimb }
@@ -35,7 +36,7 @@ pub view Promises(detail: ClimbDetail) {
           />
           for warning in promise.warnings { <p class="alert warning">{warning}</p> }
           if detail.climb.is_mine {
-            <Actions promise={promise} may_report={detail.climb.plan.day <= detail.today}/>
+            <Actions promise={promise} day={detail.climb.plan.day} today={detail.today}/>
           }
         </li>
       }
@@ -52,15 +53,42 @@ pub view StatusBadge(status: Status, is_past: Bool) {
   }
 }
 
-view Actions(promise: PromiseOnClimb, may_report: Bool) {
+view Actions(promise: PromiseOnClimb, day: Date, today: Date) {
   live sample = promise.want.terms.sample
   live decision =
     calls.deciding_on(Report { id: promise.id, status: promise.status, note: promise.note })
   var reporting: Outcome? = none
 
+  // These two only ask first if the climber would lose something that they can't put back.
+  fn withdraw() {
+    is_sure = today <= day
+      or await dialog.confirm(
+        "Withdraw this promise?",
+        detail: "This climb's day has passed, so you can't promise it again.",
+        accept: "Withdraw it",
+        decline: "Keep it",
+        is_destructive: true,
+      )
+
+    if is_sure { await Server.promises.withdraw(promise.id) }
+  }
+
+  fn undo() {
+    is_sure = promise.note.is_blank()
+      or await dialog.confirm(
+        "Undo this report?",
+        detail: "Your note will be erased: “{promise.note}”",
+        accept: "Undo it",
+        decline: "Keep it",
+        is_destructive: true,
+      )
+
+    if is_sure { await Server.promises.undo_report(@decision.seen) }
+  }
+
   <div class="row actions">
     if promise.status == :promised {
-      if may_report {
+      if day <= today {
         <button aria-label="Collected {@sample}" on.click={@reporting = :collected}>
           <Icon name={icons.check}/>"Collected"
         </button>
@@ -68,21 +96,11 @@ view Actions(promise: PromiseOnClimb, may_report: Bool) {
           <Icon name={icons.x}/>"Missed"
         </button>
       }
-      <button
-        class="link end"
-        aria-label="Withdraw {@sample}"
-        on.click={await Server.promises.withdraw(promise.id)}
-      >
+      <button class="link end" aria-label="Withdraw {@sample}" on.click={await withdraw()}>
         "Withdraw"
       </button>
     } else {
-      <button
-        class="link end"
-        aria-label="Undo {@sample}"
-        on.click={await Server.promises.undo_report(@decision.seen)}
-      >
-        "Undo"
-      </button>
+      <button class="link end" aria-label="Undo {@sample}" on.click={await undo()}>"Undo"</button>
     }
   </div>
   if @reporting is some(outcome) {
