@@ -60,7 +60,7 @@ src/model.tests also compares the server with a plain model, on generated steps.
 ## Reading the code
 
 - src/records.stet has the saved rows, and src/state.stet lists their rules, which src/rules.stet spells out. src/access.stet says who may see and do what.
-- src/matching.stet decides what a tree would advance, and src/promises.stet makes promises.
+- src/matching.stet decides what a tree would advance, src/demand.stet counts that for long lists, and src/promises.stet makes promises.
 - site/src/ has a file for each screen. It uses Stet's look, data tables, dialogs, comboboxes, tabs, toasts, avatars and icons. Climbs and wants are cards in place of data tables, since their order is fixed and each has a drawing. There are no menus, since no screen has more than three actions together.
 - src/busy_station.tests fills a station with realistic data, for taking screenshots.
 

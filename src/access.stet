@@ -4,7 +4,7 @@
 import calls
 import time { Date }
 import server/backend { User }
-import ./records { Climb, Promise, Tree, Want }
+import ./records { Climb, Promise, Status, Tree, Want }
 import ./roles { Role }
 import ./state { State }
 
@@ -105,4 +105,12 @@ pub fn promises_for(db: State, _member: User, want_id: Str) -> List<(Text, Promi
 
 pub fn promises_on(db: State, _member: User, climb_id: Str) -> List<(Text, Promise)> {
   db.promises.all_with_key(it => it.climb, climb_id).to_list()
+}
+
+pub fn count_for(db: State, _member: User, want_id: Str, status: Status) -> Int {
+  db.promises.count_by(it => it.want_status, (want_id, Int(status)))
+}
+
+pub fn count_on(db: State, _member: User, climb_id: Str, status: Status) -> Int {
+  db.promises.count_by(it => it.climb_status, (climb_id, Int(status)))
 }

@@ -55,6 +55,9 @@ pub ClimbIndexes is store.Indexes<Text, Climb> {
 pub data PromiseIndexes {
   climb: store.Index<Text>,
   want: store.Index<Text>,
+  // These two are for counting, and have the status as a number.
+  climb_status: store.Index<(Text, Int)>,
+  want_status: store.Index<(Text, Int)>,
   // These two leave out the promises that were missed.
   counted_want: store.Index<Text>,
   counted_tree: store.Index<(Text, Text)>,
@@ -64,6 +67,8 @@ pub PromiseIndexes is store.Indexes<Text, Promise> {
   fn add_keys(edit self, _id: Text, promise: Promise) {
     @climb.add(promise.climb_id)
     @want.add(promise.want_id)
+    @climb_status.add((promise.climb_id, Int(promise.status)))
+    @want_status.add((promise.want_id, Int(promise.status)))
     if promise.counts() {
       @counted_want.add(promise.want_id)
       @counted_tree.add((promise.want_id, promise.tree_id))
@@ -106,6 +111,14 @@ pub fn State.times_counted(self, want_id: Str, tree_id: Str) -> Int {
   @promises.count_by(it => it.counted_tree, (want_id, tree_id))
 }
 
+pub fn State.counted_trees(self, want_id: Str) -> Set<Text> {
+  claim every tree_id: Text {
+    result.has(tree_id) == (@times_counted(want_id, tree_id) > 0)
+  }
+
+  Set.of(@promises.all_with_key(it => it.counted_want, want_id).values().map(it => it.tree_id))
+}
+
 // A release that read tags differently may have put one tree on record under several ids.
 spec fn State.are_twins(self, one_id: Str, other_id: Str) -> Bool {
   one_id != other_id
@@ -114,7 +127,7 @@ spec fn State.are_twins(self, one_id: Str, other_id: Str) -> Bool {
     and naming.tree_id(one.tag) == naming.tree_id(other.tag)
 }
 
-fn State.twins_of(self, tree_id: Str) -> List<Text> {
+pub fn State.twins_of(self, tree_id: Str) -> List<Text> {
   claim every id: Text { result.has(id) == @are_twins(tree_id, id) }
 
   tree = @trees.get(tree_id) else return []

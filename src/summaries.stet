@@ -3,6 +3,7 @@ import time { Date }
 import server/backend { User }
 import ./access
 import ./account
+import ./demand { Need, Supply }
 import ./matching { Obstacle }
 import ./records { Climb, Plan, Promise, Terms, Tree, Want }
 import ./state { State }
@@ -29,9 +30,8 @@ pub fn of_want(db: State, user: User, id: Str, want: Want, today: Date) -> WantS
   claim result.id == id and result.terms == want.terms
   claim result.to_find == want.terms.trees - db.trees_found(id)
 
-  promises = access.promises_for(db, user, id)
-  collected = promises.count(((_, promise)) => promise.status == :collected)
-  promised = promises.count(((_, promise)) => promise.status == :promised)
+  collected = access.count_for(db, user, id, :collected)
+  promised = access.count_for(db, user, id, :promised)
   to_find = want.terms.trees - db.trees_found(id)
   WantSummary {
     id,
@@ -82,7 +82,6 @@ pub data ClimbSummary {
 }
 
 pub fn of_climb(db: State, user: User, id: Str, climb: Climb) -> ClimbSummary {
-  promises = access.promises_on(db, user, id)
   ClimbSummary {
     id,
     tree_id: climb.tree_id,
@@ -91,9 +90,9 @@ pub fn of_climb(db: State, user: User, id: Str, climb: Climb) -> ClimbSummary {
     climber: account.name_of(db, climb.climber_id),
     is_mine: access.is_climber(user, climb),
     free_minutes: climb.free_minutes(),
-    collected: promises.count(((_, promise)) => promise.status == :collected),
-    promised: promises.count(((_, promise)) => promise.status == :promised),
-    missed: promises.count(((_, promise)) => promise.status == :missed),
+    collected: access.count_on(db, user, id, :collected),
+    promised: access.count_on(db, user, id, :promised),
+    missed: access.count_on(db, user, id, :missed),
   }
 }
 
@@ -102,14 +101,19 @@ pub data ListedClimb { climb: ClimbSummary, wants_that_fit: Int }
 
 // Describes several climbs, in the order of their days.
 pub fn of_climbs(db: State, user: User, climbs: [(Text, Climb)], today: Date) -> List<ListedClimb> {
-  wants = access.open_wants(db, user, today)
-  listed = climbs.map(((id, climb)) => ListedClimb {
-    climb: of_climb(db, user, id, climb),
-    wants_that_fit: matching.offered_to(db, wants, climb, today)
-      .count(((_, want)) => want.terms.minutes_each <= climb.free_minutes()),
+  needs = access.open_wants(db, user, today).map(((id, want)) => Need(db, id, want))
+  listed = climbs.map(((id, saved)) => {
+    climb = of_climb(db, user, id, saved)
+    ListedClimb { wants_that_fit: count_that_fit(db, needs, climb, today), climb }
   })
 
   listed.sorted_by(it => it.climb.plan.day)
+}
+
+fn count_that_fit(db: State, needs: [Need], climb: ClimbSummary, today: Date) -> Int {
+  if climb.plan.day < today { return 0 }
+  supply = Supply(db, climb.tree_id, climb.tree, climb.plan.day)
+  needs.count(need => need.takes_at_most(climb.free_minutes) and supply.meets(need))
 }
 
 pub const sample_changed = "This want was for a different sample when the promise was made."

@@ -5,8 +5,9 @@ import time { Date }
 import server/backend { Now, Staff, User }
 import ../share/naming
 import ./access
+import ./demand { Need, Supply }
 import ./matching
-import ./records { Species, Tree, Want }
+import ./records { Species, Tree }
 import ./state { State }
 import ./summaries { ListedClimb, WantSummary }
 
@@ -38,28 +39,19 @@ pub ListedTree is fields.Fields
 
 export query list(user: User, db: State, now: Now) -> List<ListedTree> {
   today = db.today(now)
-  wants = access.open_wants(db, user, today)
-
-  // Comparing species is the slow part, so each species' wants are picked out just once.
-  var wants_by_species = Map<Text, List<(Text, Want)>>(), listed = List<ListedTree>()
-  for (id, tree) in access.trees(db, user) {
-    if not wants_by_species.has(tree.species) {
-      wants_by_species[tree.species] =
-        wants.filter(((_, want)) => want.terms.takes_species(tree.species))
-    }
-
+  needs = access.open_wants(db, user, today).map(((id, want)) => Need(db, id, want))
+  access.trees(db, user).map(((id, tree)) => {
+    supply = Supply(db, id, tree, today)
     days = access.climbs_of(db, user, id).map(((_, climb)) => climb.plan.day)
-    listed.push(ListedTree {
+    ListedTree {
       id,
       tag: tree.tag,
       species: tree.species,
-      wants: matching.advanced_by(db, wants_by_species[tree.species], id, today).size,
+      wants: needs.count(need => supply.meets(need)),
       climbs: days.size,
       latest_day: days.max(),
-    })
-  }
-
-  listed
+    }
+  })
 }
 
 pub data TreeDetail {
