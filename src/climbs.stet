@@ -41,6 +41,14 @@ export query get(user: User, db: State, now: Now, id: Text) -> ClimbDetail {
     db.climbs.row(id) is some(planned) and are_its_offers(db, planned, db.today(now), result.offers)
   }
 
+  // No member is refused a climb whose tree and wants are on record, and `State.invariants` keeps
+  // them there.
+  claim if db.climbs.row(id) is some(planned)
+      and db.trees.has(planned.tree_id)
+      and every (_, promise) in db.promises.entries() { db.wants.has(promise.want_id) } {
+    succeeds
+  }
+
   (saved, today) = (access.climb(db, user, id), db.today(now))
   climb = summaries.of_climb(db, user, id, saved)
   promises = access.promises_on(db, user, id).map(((promise_id, promise)) => {
@@ -86,12 +94,13 @@ fn offers_for(db: State, user: User, climb: Climb, today: Date) -> List<WantSumm
 }
 
 export mutation post(edit db: State, edit tx: Tx, climb: NewClimb) -> Text {
-  // The climb goes up the tree that has its tag.
+  // The climb goes up the tree that has its tag, which is of the species that its climber gave.
   claim if succeeds {
     db.climbs.row(result) is some(saved)
       and saved.plan == climb.plan
       and db.trees.row(saved.tree_id) is some(tree)
       and naming.tree_id(tree.tag) == naming.tree_id(climb.tag)
+      and (tree.species == climb.species or naming.is_same_species(tree.species, climb.species))
   }
 
   check_day(climb.plan.day, db.today(tx.now), field: "plan.day")
@@ -108,6 +117,8 @@ export mutation change(
   id: Text,
   edited: Edit<Plan>,
 ) -> Plan {
+  claim identical(db.promises, (old db).promises)
+
   climb = access.own_climb(db, tx.user_id, id)
   plan = edited.over(climb.plan)
   if plan.spare_minutes < climb.promised_minutes {
@@ -200,7 +211,9 @@ fn check_day(day: Date, today: Date, field: Str) {
 // Adds the tree unless it's on record, and returns its id.
 fn record_tree(edit db: State, edit tx: Tx, tree: Tree) -> Text {
   claim if succeeds {
-    db.trees.row(result) is some(saved) and naming.tree_id(saved.tag) == naming.tree_id(tree.tag)
+    db.trees.row(result) is some(saved)
+      and naming.tree_id(saved.tag) == naming.tree_id(tree.tag)
+      and (saved.species == tree.species or naming.is_same_species(saved.species, tree.species))
   }
 
   reading = naming.tree_id(tree.tag)

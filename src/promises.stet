@@ -24,6 +24,7 @@ export mutation make(
   claim if succeeds {
     db.promises.row(result) is some(saved)
       and (saved.climb_id, saved.want_id, saved.status) == (climb_id, want_id, Status.promised)
+      and db.promises.differs_only_at((old db).promises, result)
   }
 
   promise = checked_promise(db, tx.user_id, climb_id, want_id, db.today(tx.now))
@@ -86,6 +87,8 @@ export mutation report(edit db: State, edit tx: Tx, id: Text, outcome: Outcome, 
     }
   }
 
+  claim if succeeds { db.promises.differs_only_at((old db).promises, id) }
+
   promise = access.own_promise(db, tx.user_id, id)
   check_unreported(promise)
   if db.today(tx.now) < access.own_climb(db, tx.user_id, promise.climb_id).plan.day {
@@ -114,6 +117,9 @@ export mutation undo_report(edit db: State, edit tx: Tx, seen: Seen<Report>) {
       and (was.status, was.note) == (seen.value.status, seen.value.note)
       and (was.status != :missed or can_count_again(old db, was, climb)))
   claim if succeeds { db.promises.row(seen.value.id)?.status == :promised }
+  claim if succeeds {
+    db.promises.differs_only_at((old db).promises, seen.value.id)
+  }
 
   id = seen.value.id
   promise = access.own_promise(db, tx.user_id, id)

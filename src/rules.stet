@@ -73,7 +73,7 @@ pub fn reports_stand_until_undone(before: State, after: State) -> Bool {
   after.promises.all_changes(before.promises, (_, old_promise, new_promise) => {
     match (old_promise?.status, new_promise?.status) {
       (none | some(:promised), _) | (_, some(:promised)) => true
-      (reported, status) => status == reported
+      else => new_promise == old_promise
     }
   })
 }
@@ -187,10 +187,12 @@ fn is_overfilled(db: State, want_id: Str) -> Bool {
   db.wants.get(want_id) is some(want) and db.trees_found(want_id) > want.terms.trees
 }
 
-// The rules above cover what a new promise refers to. Wants are closed, but never removed.
+// Wants are closed, but never removed.
 pub fn keeps_references(before: State, after: State) -> Bool {
   State { wants, trees, climbs, promises, .. } = after
   climbs.all_new_values(before.climbs, climb => climb.tree_id, id => trees.has(id))
+    and promises.all_new_values(before.promises, promise => promise.want_id, id => wants.has(id))
+    and promises.all_new_values(before.promises, promise => promise.climb_id, id => climbs.has(id))
     and trees.all_changes(
       before.trees,
       (id, _, _) => trees.has(id) or climbs.count_by(it => it.tree, id) == 0,

@@ -254,6 +254,14 @@ test "no row refers to one that's missing" {
   expect broken_rule("rae", db => db.wants.remove("leaves")) == rule
 }
 
+// A start compares the saved rows with an empty State, and only runs the invariants.
+test "a start finds a promise whose want or climb is missing" {
+  var db = sample_state()
+  expect rules.keeps_references(State {}, db)
+  if each(true, false) { db.wants.remove("leaves") } else { db.climbs.remove("ann's") }
+  expect not rules.keeps_references(State {}, db)
+}
+
 // ## Reports
 
 fn force_removal(edit db: State) {
@@ -268,6 +276,8 @@ test "a collected or missed sample stays on record until its report is undone" {
     before = state_with(status)
     expect broken_rule_from(before, "ann", :admin, force_removal) == rule
     expect broken_rule_from(before, "ann", db => force_status(edit db, opposite)) == rule
+    reworded = Promise { ..leaves_from("ann's", "1"), status, note: "Bag 15" }
+    expect broken_rule_from(before, "ann", db => db.promises.put("first", reworded)) == rule
     expect broken_rule_from(before, "ann", db => force_status(edit db, :promised)) is none
   }
 }
