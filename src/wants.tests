@@ -77,6 +77,21 @@ test "a researcher posts a want, after being told of a mistake in it" with test_
   })
 }
 
+test "a want that's half written keeps its species through a reload" with test_tabs {
+  play(() => {
+    tab = joined("rae").open_tab("/wants/new")
+    tab.type("Sample", "Sun leaves")
+    tab.type("Species", fig)
+    tab.type("Different trees", "5")
+    tab.reload()
+    tab.type("Minutes per tree", "10")
+    tab.click("Post want")
+    expect tab.texts(css("hgroup")) == ["Sun leaves Ficus insipida · 10 min · for rae"]
+    tab.visit("/wants/new")
+    expect tab.value("Sample") == "" and tab.value("Species") == ""
+  })
+}
+
 test "a want's screen lists its samples, and the planned climbs that could add one" with test_tabs {
   play(() => {
     (rae, ann, bo) = (joined("rae"), joined("ann"), joined("bo"))
