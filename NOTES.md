@@ -46,6 +46,7 @@ What's always true of the board:
 - A tree is on record from its first climb, and is forgotten if all of its climbs are called off.
 - "Today" is the day at the station, which is in UTC until an admin sets the time zone.
 - A climb is posted for, or moved to, a day from today to a year ahead. It can't be moved past the last day of a want that it has promised.
+- A want that's half written is kept on its researcher's device, for their account, until they post it or discard it.
 - A want can't be given a last day that has passed. If its last day passes while it needs trees, it's listed as finished until it's given a later one.
 - Calling off a climb withdraws its promises.
 - A reported sample can't be withdrawn, or reported again, but its report can be undone. Undoing "missed" is refused if the tree, the place in the want or the minutes have been taken since, or if the want is closed, no longer takes that tree, or asks for other minutes. It's refused for good once the want's sample has been renamed, even if it's renamed back, and the missed promise then carries a warning.

@@ -1,4 +1,5 @@
 // Posting a want, and changing one.
+import drafts
 import editing { Draft }
 import router
 import widgets/dialog
@@ -27,6 +28,8 @@ view NewWant() at "/wants/new" in NarrowLayout {
     }
   >
     <TermsFields terms={edit @draft}/>
+    // Without this, a reload would put back every field but the species, and blank means any.
+    <drafts.Autosave name="new want"/>
     <footer><button class="primary">"Post want"</button></footer>
   </form>
 }
