@@ -148,6 +148,14 @@ pub fn State.has_twin(self, want_id: Str, tree_id: Str) -> Bool {
 
 // Whether this tree is promised or collected for a want, by any of its ids.
 pub fn State.has_tree(self, want_id: Str, tree_id: Str) -> Bool {
+  // The claims about offers and promises call this too, so they wouldn't notice a mistake in it.
+  claim result == any id: Text {
+    @promises.row(id) is some(promise)
+      and promise.want_id == want_id
+      and promise.status != :missed
+      and (promise.tree_id == tree_id or @are_twins(tree_id, promise.tree_id))
+  }
+
   @times_counted(want_id, tree_id) > 0 or @has_twin(want_id, tree_id)
 }
 
