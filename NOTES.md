@@ -2,12 +2,17 @@
 
 ## Open questions
 
-- **Who may join?** Anyone who confirms an email address can, and then sees the whole board. A station whose server is on the open internet should make it invitation-only, in share/joining.stet.
-- **What if a climber leaves without reporting?** The brief gives a climb's promises to its climber alone, so not even an admin can release one. It shows as "Awaiting report", and the researcher can ask for one more tree to make up for it.
+- **Who may join?** Anyone who confirms an email address can, and then sees the whole board. They can also promise every place in every want from made-up trees, and nobody else can undo that. A station whose server is on the open internet should make it invitation-only, in share/joining.stet.
+- **Should one account's posts be limited?** Here they aren't, and lists aren't paged. With 10,000 long wants and as many climbs, which a script posts in 20 seconds, the board is 45 MB and takes 1.6 s for each page that shows it. The alternative is a cap on each account's open wants and planned climbs.
+- **What if a climber leaves without reporting?** The brief gives a climb's promises to its climber alone, so not even an admin can release one. It shows as "Awaiting report", and the researcher can ask for one more tree to make up for it, but that tree stays taken for good. The alternative is to let an admin release a disabled account's promises.
+- **What becomes of a disabled account's wants and climbs?** Here they stay, and nobody can close them or call them off. So climbers are still asked to collect for someone who has left. The alternative is to hide them while the account is disabled.
+- **May a researcher ask more of a promise that's already made?** Here they may raise the minutes, or rewrite the instructions. The promise keeps the minutes that were agreed, so a climb can be full on paper and take longer in fact. New minutes get a warning, and new instructions get none. The alternative is to lock both while any promise awaits its report.
 - **What does "nearest completion" mean?** Here it's the fewest trees still to find, where promised trees count as found. So a want at 0 of 1 comes before one at 8 of 10. In a tie, the want with more trees found comes first, and then the older one.
 - **Does a missed sample use up its minutes?** Here it gives them back, so the climber can take on something else.
 - **May a miss be undone after the researcher has changed only the minutes?** Here it may not, since the promise would hold the wrong number of them. The climber can promise it afresh until the climb's day has passed. After that, the researcher has to put the minutes back first.
-- **Does a sample still count if its tree turns out to be another species?** Here it does, with a warning beside it, and the researcher can ask for one more tree.
+- **Does a sample still count if its tree turns out to be another species?** Here it does, with a warning beside it, and the researcher can ask for one more tree. Until they do, the want may be listed as complete, and isn't offered. The alternative is to reopen its place.
+- **Should staff be able to correct a tag, or merge two trees?** Here they can't. So a tree that's retagged, or whose tag is mistyped or written in other parts, as 1,234 is for 1234, is taken for another tree, and can be sampled again.
+- **Do any of the station's tags look like dates?** The spreadsheet has MAR-12 as it is, and Excel reads that as a day. Marking the column as codes would stop it, but would put a ' before every tag.
 
 ## Rules that always hold
 
@@ -25,7 +30,7 @@ Who may see and do what:
 What's always true of the board:
 
 - The same tree never counts twice toward one want, even when two climbers promise it at once.
-- A tag that's on record, however it's written, is never given to a second tree.
+- A tag that's on record, however it's written, is never given to a second tree. If an earlier release did so, a want that has either of the two refuses the other.
 - Promised work never exceeds a climb's spare minutes.
 - A missed or withdrawn promise counts for nothing, so its need is open again.
 - A want never has more trees promised or collected than it asks for.
@@ -34,7 +39,7 @@ What's always true of the board:
 - A missed promise only counts again on those same terms, and only for the sample that its climber promised.
 - Nobody promises a sample on a climb whose day has passed, or that comes after the want's last day.
 - A promise keeps its climb, its want and its minutes. While any tree counts toward a want, its sample and its species can't change.
-- A collected or missed sample stays on record as that, until its climber undoes the report.
+- A collected or missed sample stays on record as that, with its note, until its climber undoes the report.
 - While it has a reported sample, a climb can't be moved or called off.
 - A sample is marked collected or missed on the day of its climb or later. Until then it can only be withdrawn.
 

@@ -7,7 +7,7 @@ NOTES.md has the rules, and the open questions about them.
 ## Starting it
 
     stet run --watch    # serves it at http://127.0.0.1:8081, and needs Node 22.15 or later
-    stet test           # runs the tests
+    stet test           # runs the tests, and with --scripts those in test/, which need Python 3.9
     stet prove          # proves the rules
 
 It needs no settings. Create an account, and the server prints the code that it would have mailed you. Anyone can join, unless share/joining.stet says otherwise.
@@ -18,27 +18,28 @@ For an admin, set ADMIN_EMAIL and ADMIN_PASSWORD. On their account screen, an ad
 
 These hold for every mutation, and are also checked before each change is saved:
 
-- The same tree never counts twice toward one want, and a tag that's on record is never given to a second tree. Which spellings are one tag is only tested, and a tree that has two different tags is taken for two trees.
+- The same tree never counts twice toward one want, and a tag that's on record is never given to a second tree. If an earlier release recorded a tag twice, a want that has one of those trees isn't promised the other. Which spellings are one tag is only tested, and a tree that has two different tags is taken for two trees.
 - Promised work never exceeds a climb's spare minutes.
 - Only the climber can make, withdraw or report on a climb's promises. Only its owner can post or change a climb or a want, only staff can change a tree that has a climb, and only an admin can set the time zone.
 - A want never has more trees promised or collected than it asks for, and while it has any, its sample and species don't change.
 - A promise that's new, or whose miss is undone, is for an open want that still asks for that sample and those minutes. Its tree is of the right species, and its climb isn't after the want's last day. A new one is also for its climb's tree, on a day that hasn't passed.
-- A collected or missed sample stays on record as that until its climber undoes the report, and meanwhile its climb isn't moved or called off. After an undo it's a promise again, and can be withdrawn.
+- A collected or missed sample stays on record as that, with its note, unless its own climber turns it back into a promise, as an undo does. Meanwhile its climb isn't moved or called off. Once it's a promise again, it can be withdrawn.
 - Nothing is reported before its climb's day.
 
 These are proved of the calls that the page makes:
 
-- A climb is offered exactly the wants that its tree would advance, each once, and a past climb is offered none. Each offer has the number of trees that are neither promised nor collected. Those with the fewest come first, then those that have found the most, and then the oldest.
-- A promise, a withdrawal, a report or an undo is refused only for a reason in NOTES.md, or because the screen that sent it was out of date. One that's accepted is put on the board.
-- A miss or a withdrawal frees the promise's place in its want, its tree and its minutes, and changes no other promise.
-- A climb that's accepted is saved with its plan, on the tree that has its tag.
+- No member is refused a climb's screen. A climb is offered exactly the wants that its tree would advance, each once, and a past climb is offered none. Each offer has the number of trees that are neither promised nor collected. Those with the fewest come first, then those that have found the most, and then the oldest.
+- A promise, a withdrawal, a report or an undo is refused only for a reason in NOTES.md, or because the screen that sent it was out of date. One that's accepted is put on the board, and changes no other promise. Editing a climb changes none.
+- A miss or a withdrawal frees the promise's place in its want, its tree and its minutes.
+- A climb that's accepted is saved with its plan, on the tree that has its tag, which is of the species that its climber gave.
+- The lists of climbs and trees have a faster test of whether a tree would advance an open want, and it gives the same answer as the one behind a climb's offers. Picking the open wants, comparing their minutes and adding them up are only tested.
 
 Where the proofs stop:
 
 - They take the reading of tags, the comparing of species and the station's day as given. Those three are only tested.
 - They trust Stet's store, and that it gives a later want a larger id. They end at what a query or a mutation returns, and don't cover the page.
 - They say nothing of a call that panics, as one would if a promise's climb were missing. Such a call saves nothing.
-- They're about this release's changes. Of the rows that an earlier one saved, a start checks just the counts, the minutes and the references. If an earlier release took two spellings of a tag for two trees, they stay two on the Trees screen, and any samples that it counted from both still count. From now on, a want that has one of them refuses the other.
+- They're about this release's changes. Of the rows that an earlier one saved, a start checks just the counts, the minutes and the references. So if an earlier release counted one tree by two spellings of its tag, or revived a promise that it shouldn't have, those promises still count.
 
 ## What's only checked as it runs
 
@@ -53,6 +54,7 @@ Where the proofs stop:
 - That valid changes to climbs, wants and trees are accepted.
 - The server's other lists and counts, such as the board, a tree's wants, a want's candidate climbs, and how many of its trees are collected rather than promised.
 - The other rules in NOTES.md, and the words of each refusal.
+- That every screen's query answers within two seconds on a crowded board, of 600 climbs, 1,200 wants and 2,000 misses, and that none allocates for each pair of rows. A list still makes a quick comparison for each pair of a tree and an open want.
 - Climbers who act at once, screens that are out of date, lost replies, crashes and restarts.
 
 src/model.tests also compares the server with a plain model, on generated steps. Those change wants, climbs, promises and species over several days, and some come from the wrong person.
