@@ -163,10 +163,10 @@ const entries: List<Entry> = [
   :species(""),
 ]
 
-test "the form's species is the one that was typed, or else that of the tree with its tag" (
-  seed: Int,
-) with test_tabs {
+test "the form's species is the one that was typed, or else that of the tree with its tag"
+    with test_tabs {
   set_time_limit(120s)
+  seed = each(0..4)  // Each run takes seconds, since it needs a real browser.
   play(() => {
     ann = joined("ann")
     _ = (post_climb(ann, "F-1"), post_climb(ann, "K-1", species: kapok))
