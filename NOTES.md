@@ -3,16 +3,9 @@
 ## Open questions
 
 - **Who may join?** Anyone who confirms an email address can, and then sees the whole board. They can also promise every place in every want from made-up trees, and nobody else can undo that. A station whose server is on the open internet should make it invitation-only, in share/joining.stet.
-- **Should one account's posts be limited?** Here they aren't, and lists aren't paged. With 10,000 long wants and as many climbs, which a script posts in 20 seconds, the board is 45 MB and takes 1.6 s for each page that shows it. The alternative is a cap on each account's open wants and planned climbs.
 - **What if a climber leaves without reporting?** The brief gives a climb's promises to its climber alone, so not even an admin can release one. It shows as "Awaiting report", and the researcher can ask for one more tree to make up for it, but that tree stays taken for good. The alternative is to let an admin release a disabled account's promises.
 - **What becomes of a disabled account's wants and climbs?** Here they stay, and nobody can close them or call them off. So climbers are still asked to collect for someone who has left. The alternative is to hide them while the account is disabled.
 - **May a researcher ask more of a promise that's already made?** Here they may raise the minutes, or rewrite the instructions. The promise keeps the minutes that were agreed, so a climb can be full on paper and take longer in fact. New minutes get a warning, and new instructions get none. The alternative is to lock both while any promise awaits its report.
-- **What does "nearest completion" mean?** Here it's the fewest trees still to find, where promised trees count as found. So a want at 0 of 1 comes before one at 8 of 10. In a tie, the want with more trees found comes first, and then the older one.
-- **Does a missed sample use up its minutes?** Here it gives them back, so the climber can take on something else.
-- **May a miss be undone after the researcher has changed only the minutes?** Here it may not, since the promise would hold the wrong number of them. The climber can promise it afresh until the climb's day has passed. After that, the researcher has to put the minutes back first.
-- **Does a sample still count if its tree turns out to be another species?** Here it does, with a warning beside it, and the researcher can ask for one more tree. Until they do, the want may be listed as complete, and isn't offered. The alternative is to reopen its place.
-- **Should staff be able to correct a tag, or merge two trees?** Here they can't. So a tree that's retagged, or whose tag is mistyped or written in other parts, as 1,234 is for 1234, is taken for another tree, and can be sampled again.
-- **Do any of the station's tags look like dates?** The spreadsheet has MAR-12 as it is, and Excel reads that as a day. Marking the column as codes would stop it, but would put a ' before every tag.
 
 ## Rules that always hold
 
@@ -48,12 +41,18 @@ What's always true of the board:
 - A tag is read as its runs of letters and digits, without case or leading zeros. So "T-042", "t42" and "T 42" are one tree, while "1-23" and "12-3" are two. Digits are read by their value in any script, while accents and vowel signs tell tags apart.
 - Species are compared without case, extra spaces or invisible characters, and full-width letters are read as plain ones. A want with no species takes any tree.
 - A tag has one species. A climb that gives a known tree another species is refused. The form fills in a known tree's species, but only replaces one that the climber has typed if they pick that tree from its suggestions.
+- A sample still counts, with a warning, if its tree turns out to be another species. Its want may then be listed as complete, until the researcher asks for one more tree.
 - A tree is on record from its first climb, and is forgotten if all of its climbs are called off.
 - "Today" is the day at the station, which is in UTC until an admin sets the time zone.
 - A climb is posted for, or moved to, a day from today to a year ahead. It can't be moved past the last day of a want that it has promised.
 - A want that's half written is kept on its researcher's device, for their account, until they post it or discard it.
 - A want can't be given a last day that has passed. If its last day passes while it needs trees, it's listed as finished until it's given a later one.
+- "Nearest completion" means the fewest trees still to find, where promised trees count as found. So a want at 0 of 1 comes before one at 8 of 10. In a tie, the want with more trees found comes first, and then the older one.
 - Calling off a climb withdraws its promises.
+- A miss gives its minutes back, so the climber can take on something else.
 - A reported sample can't be withdrawn, or reported again, but its report can be undone. Undoing "missed" is refused if the tree, the place in the want or the minutes have been taken since, or if the want is closed, no longer takes that tree, or asks for other minutes. It's refused for good once the want's sample has been renamed, even if it's renamed back, and the missed promise then carries a warning.
 - An undo erases its report's note. The page asks before it erases one, and before it withdraws a promise whose climb's day has passed.
 - Closing a want, or changing its minutes or its last day, leaves its promises standing. The climber sees a warning for each, and can withdraw. The want's screen and its spreadsheet have the same warnings.
+- A researcher may change a want's minutes, and a promise keeps those that were agreed. So a climb can be full on paper, and take longer in fact.
+- Posts have no cap, and lists aren't paged. With 10,000 long wants and as many climbs, the board is 45 MB and takes 1.6 s.
+- Tags can't be corrected, nor trees merged, for now. So a tree that's retagged, or whose tag is mistyped or written in other parts, as 1,234 is for 1234, is taken for another tree, and can be sampled again.

@@ -1,6 +1,6 @@
 # While You're Up That Tree
 
-A canopy station's favor board. Climbers post the trees that they're going up, with the minutes that they can spare. Researchers post wants, such as leaves from five different trees of one species. Each climb shows the wants that its tree would advance, nearest completion first. Its climber promises samples, can print the list to take up, and later marks each one collected or missed. Researchers watch their wants fill, and download their samples as a spreadsheet.
+A canopy station's favor board. Climbers post the trees that they're going up, with the minutes that they can spare. Researchers post wants, such as leaves from five different trees of one species. Each climb shows the wants that its tree would advance, nearest completion first. Its climber promises samples, can print the list to take up, and later marks each one collected or missed. Researchers watch their wants fill, and download their samples as a spreadsheet. That leaves each tag as it is, so Excel may read one such as MAR-12 as a date. To keep it, import the file with its Tree column as text.
 
 NOTES.md has the rules, and the open questions about them.
 
