@@ -2,7 +2,6 @@
 
 ## Open questions
 
-- **Who may join?** Anyone who confirms an email address can, and then sees the whole board. They can also promise every place in every want from made-up trees, and nobody else can undo that. A station whose server is on the open internet should make it invitation-only, in share/joining.stet.
 - **What if a climber leaves without reporting?** The brief gives a climb's promises to its climber alone, so not even an admin can release one. It shows as "Awaiting report", and the researcher can ask for one more tree to make up for it, but that tree stays taken for good. The alternative is to let an admin release a disabled account's promises.
 - **What becomes of a disabled account's wants and climbs?** Here they stay, and nobody can close them or call them off. So climbers are still asked to collect for someone who has left. The alternative is to hide them while the account is disabled.
 - **May a researcher ask more of a promise that's already made?** Here they may raise the minutes, or rewrite the instructions. The promise keeps the minutes that were agreed, so a climb can be full on paper and take longer in fact. New minutes get a warning, and new instructions get none. The alternative is to lock both while any promise awaits its report.
@@ -11,6 +10,7 @@
 
 Who may see and do what:
 
+- Nobody gets an account without an invitation from staff or an admin, apart from an admin named in the server's settings. Those who joined by themselves under an earlier release keep their accounts.
 - A visitor sees nothing of the board, and changes nothing.
 - Every member sees every climb, want, promise and tree. The same person can be a climber and a researcher.
 - Only staff and admins see email addresses.

@@ -10,9 +10,19 @@ NOTES.md has the rules, and the open questions about them.
     stet test           # runs the tests, and with --scripts those in test/, which need Python 3.9
     stet prove          # proves the rules
 
-It needs no settings. Create an account, and the server prints the code that it would have mailed you. Anyone can join, unless share/joining.stet says otherwise.
+People join only when staff invite them, so a new station begins with its first admin:
 
-For an admin, set ADMIN_EMAIL and ADMIN_PASSWORD. On their account screen, an admin sets the station's time zone and gives out roles. Admins can demote or disable each other. Staff can invite and disable members, and correct a tree's species.
+1. Start the server with the admin's address and a password of their own:
+
+       ADMIN_EMAIL=you@example.com ADMIN_PASSWORD='a long password' stet run --watch
+
+2. Open http://127.0.0.1:8081, and sign in with those.
+3. Press your name at the top, and then People. Under "Invite someone", enter a name and an email address, choose a role, and press Invite.
+4. They're mailed a link, which works for a week. They open it, choose a password, and sign in. With no mail settings, the server prints the mail instead, so copy the link from there. "Putting it online" has those settings.
+
+Accounts from before invitations keep working. If none of them is staff or an admin, add an admin in the same way, with an address that has no account yet.
+
+On their account screen, an admin sets the station's time zone and gives out roles. Admins can demote or disable each other. Staff can invite and disable members, and correct a tree's species.
 
 ## What's proved
 
@@ -33,6 +43,10 @@ These are proved of the calls that the page makes:
 - A miss or a withdrawal frees the promise's place in its want, its tree and its minutes.
 - A climb that's accepted is saved with its plan, on the tree that has its tag, which is of the species that its climber gave.
 - The lists of climbs and trees have a faster test of whether a tree would advance an open want, and it gives the same answer as the one behind a climb's offers. Picking the open wants, comparing their minutes and adding them up are only tested.
+
+This is proved of the whole server:
+
+- Nobody gets an account without an invitation, apart from the admin in the settings. The claims list Stet's calls that add an account, so a new kind of call would have to be added to them.
 
 Where the proofs stop:
 
@@ -73,5 +87,5 @@ For a hosting service, run `stet release --verify --target x86_64-linux-gnu` and
 - HOST=0.0.0.0 serves other machines, and PORT is 8080 by default. HOSTS lists the names that people call it by, separated by commas, such as notes.example.com or a router's nas.lan or nas.fritz.box. The server refuses any other, apart from an address or a local name such as localhost.
 - STET_BEHIND_PROXY=https says that a proxy in front of it handles TLS. With no proxy, as on a local network, set it to `none`. Passwords and cookies then travel unencrypted.
 - DATA is the folder that it saves in, which has to be on a disk that lasts. After the first start, set DATA_THERE=1, so that it won't start empty if that disk is missing. Back it up with `out/backup --from FOLDER --to NEW_FOLDER`, and never with cp.
-- ADMIN_EMAIL and ADMIN_PASSWORD add an admin. Use an address that's yours, since its mail can reset the password. If no admin can sign in, a new address adds another.
+- ADMIN_EMAIL and ADMIN_PASSWORD add an admin, without whom nobody can be invited to a new station. Use an address that's yours, since its mail can reset the password. If no admin can sign in, a new address adds another.
 - SMTP is the mail relay's HOST:PORT, and SMTP_LOGIN is user:password@HOST if it needs a login. MAIL_FROM is the sender's address, and SITE_URL is where a mail's links lead.

@@ -45,6 +45,8 @@ view SignInForm() {
       <button on.click={@is_joining = not @is_joining}>
         if @is_joining { "Back" } else { "Create an account" }
       </button>
+    } else {
+      <p class="muted">"To join, ask the station's staff for an invitation."</p>
     }
   </div>
 }
