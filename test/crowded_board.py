@@ -1,9 +1,9 @@
 #!/usr/bin/env python3
 # One member crowds the built server with the costliest rows that it accepts. Each screen's query
 # still has to answer within the two seconds after which an open page runs it again.
-import datetime, http.client, json, os, subprocess, sys, time, uuid
+import datetime, sys, time
+from built_server import running, signed_in
 
-ADMIN = {"ADMIN_EMAIL": "admin@example.com", "ADMIN_PASSWORD": "a-password"}
 SLOW_TO_COMPARE = "\u1f82" * 75
 LONGEST_NOTE = "\U0001f333" * 1000
 
@@ -12,31 +12,6 @@ LONGEST_NOTE = "\U0001f333" * 1000
 while time.time() % 86400 > 86400 - 120:
     time.sleep(5)
 TODAY = str(datetime.datetime.now(datetime.timezone.utc).date())
-
-connection = http.client.HTTPConnection("127.0.0.1", int(os.environ["PORT"]), timeout=60)
-headers = {"content-type": "application/json", "origin": os.environ["URL"]}
-
-
-def call(name, **arguments):
-    key = {"idempotency-key": uuid.uuid4().hex}
-    connection.request("POST", f"/_calls/{name}", json.dumps(arguments), headers | key)
-    reply = connection.getresponse()
-    body = reply.read()
-    if reply.status >= 300:
-        sys.exit(f"{name} got {reply.status}: {body[:200]}")
-    if cookie := reply.getheader("set-cookie"):
-        headers["cookie"] = cookie.split(";")[0]
-    return json.loads(body) if body else None
-
-
-def sign_in():
-    for _ in range(300):
-        try:
-            return call("account/sign_in", email=ADMIN["ADMIN_EMAIL"], password=ADMIN["ADMIN_PASSWORD"])
-        except ConnectionRefusedError:
-            connection.close()
-            time.sleep(0.1)
-    sys.exit("the server didn't start")
 
 
 def crowd_the_board():
@@ -65,10 +40,6 @@ def check_each_screen(climb, want):
             sys.exit(f"{name} took {seconds:.1f} s")
 
 
-server = subprocess.Popen([os.environ["PROGRAM"]], env=os.environ | ADMIN, stderr=subprocess.DEVNULL)
-try:
-    sign_in()
+with running():
+    call = signed_in("admin")
     check_each_screen(*crowd_the_board())
-finally:
-    server.terminate()
-    server.wait()
