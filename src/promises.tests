@@ -2,13 +2,13 @@
 import calls { Edit }
 import tasks
 import test_tabs { css }
-import server/scenarios { TestClient, anonymous, kill, start, wait }
+import server/scenarios { anonymous, kill, start, wait }
 import ./account { joined, signed_in }
 import ./main { play }
 import ./records { Plan, Tree, Want }
 import ./scenes {
   amend, fig, free_minutes, kapok, march, mark, post_climb, post_want, progress, promise, promising,
-  terms, want_as_shown,
+  terms, undo, want_as_shown,
 }
 import ./wants
 import ./climbs
@@ -137,10 +137,6 @@ test "a promise is saved once, through crashes, a failing disk and a restart" {
 }
 
 // ## Reports
-
-fn undo(climber: TestClient, id: Str, status: Status) {
-  climber.send(Server.promises.undo_report(Seen.of(Report { id, status, note: "" })))
-}
 
 test "a miss reopens the need, for the same tree too, and a collected tree stays counted" {
   play(() => {

@@ -1,10 +1,12 @@
 // What the scenes share. Each scene starts on Monday, March 1, 2027, just after 09:00 UTC.
 import calls { Edit, ExportCall, Seen }
+import test_tabs { css }
 import time { Date }
 import server/scenarios { TestClient }
 import ./climbs { NewClimb }
-import ./promises { Outcome }
-import ./records { Plan, Terms }
+import ./promises { Outcome, Report }
+import ./records { Plan, Status, Terms }
+import ./sample_sheet
 import ./summaries { WantSummary }
 import ./wants
 
@@ -63,4 +65,33 @@ pub fn progress(member: TestClient, want_id: Str) -> Text {
 
 pub fn free_minutes(climber: TestClient, climb_id: Str) -> Int {
   climber.send(Server.climbs.get(climb_id)).climb.free_minutes
+}
+
+// Gives each offer's sample, with the number of trees that it has to find.
+pub fn offers(member: TestClient, climb_id: Str) -> List<Text> {
+  member.send(Server.climbs.get(climb_id)).offers.map(it => "{it.terms.sample}: {it.to_find}")
+}
+
+pub fn undo(climber: TestClient, id: Str, status: Status) {
+  climber.send(Server.promises.undo_report(Seen.of(Report { id, status, note: "" })))
+}
+
+// Returns the warnings about a climb's only promise. Its screen, its printed list, its want's screen
+// and the spreadsheet all have to have the same ones.
+pub fn warnings_shown(member: TestClient, climb_id: Str) -> List<Text> {
+  detail = member.send(Server.climbs.get(climb_id))
+  [promised] = detail.promises else panic("expected one promise")
+  tab = member.open_tab("/climbs/{climb_id}")
+  warnings = tab.texts(css("#promises .warning.alert"))
+  tab.set_printing(true)
+  expect tab.texts(css("#promises .warning.alert")) == warnings
+  tab.set_printing(false)
+  tab.visit("/wants/{promised.want.id}")
+  expect tab.texts(css(`tr:has([href="/climbs/` + climb_id + `"]) div.warning`)) == warnings
+  tab.close()
+
+  sheet = member.send(Server.sample_sheet.of_want(promised.want.id))
+  row = sheet.lines().first_where(it => it.starts_with(detail.climb.tree.tag)) else panic("no row")
+  expect row.cut_last(',').1 == warnings.join(" ")
+  warnings
 }
