@@ -4,8 +4,10 @@ import random { Rng }
 import time { Date }
 import server/scenarios { TestClient, wait }
 import ./account { joined, signed_in }
+import ./board
 import ./climbs { CallingOff, NewClimb }
 import ./main { play }
+import ./people { id_of }
 import ./plain_board { Entry, Model, PlainClimb, PlainWant, is_harmless, positions }
 import ./promises { Report }
 import ./records { Plan, Species, Status, Terms }
@@ -18,6 +20,7 @@ const tags: [[Str; 2]] = [["T-1", "t01"], ["T-2", "t 2"], ["T-12", "#T.012"]]
 const species_names: [[Str; 2]] = [[fig, "ficus  INSIPIDA"], [kapok, "ceiba pentandra"]]
 
 // Two members come before the admin, who climbs and posts wants too.
+const names: [Str] = ["ann", "bo", "admin"]
 const people_count = 3
 const admin = 2
 
@@ -36,6 +39,7 @@ table Step        | weight: F64 {
   change_want     | 5.0
   set_closed      | 1.0
   correct_species | 1.0
+  set_disabled    | 1.5
   let_a_day_pass  | 0.5
 }
 
@@ -57,12 +61,14 @@ fn terms_of(want: PlainWant) -> Terms {
   }
 }
 
-// `is_by_stranger` is true if the latest step was sent by someone who has no right to take it.
+type Answer = accepted | invalid | forbidden | signed_out
+
+// `turned_away` is the answer that's due if the latest step's sender had no right to take it.
 type Season {
   people: List<TestClient>,
   rng: Rng,
   model: Model = Model {},
-  is_by_stranger: Bool = false,
+  turned_away: Answer? = none,
 }
 
 fn Season.new(seed: Int) -> Season {
@@ -87,7 +93,12 @@ fn Season.new(seed: Int) -> Season {
 // Who sends a step that's only for `owner`. Now and then it's someone else.
 fn Season.sender(edit self, owner: Int) -> TestClient {
   person = if @rng.chance(0.2) { @rng.below(people_count) } else { owner }
-  @is_by_stranger = person != owner
+  if person != owner { @turned_away = :forbidden }
+  @client_of(person)
+}
+
+fn Season.client_of(edit self, person: Int) -> TestClient {
+  if @model.disabled.has(person) { @turned_away = :signed_out }
   @people[person]
 }
 
@@ -110,7 +121,7 @@ fn all_offers(model: Model) -> List<(Int, Int)> {
 
 fn has_a_target(model: Model, step: Step) -> Bool {
   match step {
-    :post_climb => true
+    :post_climb | :set_disabled => true
     :take_offer => not all_offers(model).is_empty()
     :withdraw => not model.entries.is_empty()
     :collect => model.entries.any(entry => entry.status != :collected)
@@ -142,6 +153,7 @@ fn Season.take_step(edit self, step: Step) {
     :change_want => @change_want(want)
     :set_closed => @set_closed(want)
     :correct_species => @correct_species(@recent_climb())
+    :set_disabled => @set_disabled(@rng.below(admin), @rng.chance(0.25))
     :let_a_day_pass => {
       @model.today += 1
       wait(24h)
@@ -190,7 +202,8 @@ fn Season.post_climb(edit self) {
   @model.climbs.push(climb)
   (tag, species) = (tags[climb.tree][@rng.below(2)], species_names[climb.species][@rng.below(2)])
   posting = Server.climbs.post(NewClimb { tag, species, plan: plan_of(climb) })
-  @model.climbs[@model.climbs.size - 1].id = @people[climb.owner].send(posting)
+  id = @client_of(climb.owner).send(posting)
+  @model.climbs[@model.climbs.size - 1].id = id
 }
 
 fn Season.replan(edit self, day: Int? = none, spare: Int? = none) {
@@ -235,40 +248,55 @@ fn Season.correct_species(edit self, at: Int) {
     if climb.tree == tree { climb.species = species }
   }
 
-  shown = @people[0].send(Server.climbs.get(@model.climbs[at].id)).climb
+  shown = @people[admin].send(Server.climbs.get(@model.climbs[at].id)).climb
   edited: Edit<Species> = Edit.of(shown.tree.species, species_names[species][0])
   _ = @sender(admin).send(Server.trees.correct(shown.tree_id, edited))
 }
 
-// ## Comparing
+fn Season.set_disabled(edit self, person: Int, is_disabled: Bool) {
+  @sender(admin).send(Server.people.set_disabled(id_of(@people[admin], names[person]), is_disabled))
+  if not is_disabled and @model.disabled.has(person) { @people[person] = signed_in(names[person]) }
+  @model.disabled.retain(it => it != person)
+  if is_disabled { @model.disabled.push(person) }
+}
 
-type Answer = accepted | invalid | forbidden
+// ## Comparing
 
 fn Season.play_step(edit self) -> (Step, Answer) {
   steps = Step.all.filter(it => has_a_target(@model, it))
   step = steps[@rng.weighted(steps.map(it => it.weight)) else panic("a climb can always be posted")]
   before = copy @model
   var answer = Answer.accepted
-  @is_by_stranger = false
+  @turned_away = none
   @take_step(step) catch refusal {
-    expect refusal.kind is :invalid | :forbidden
-    answer = if refusal.kind is :invalid { :invalid } else { :forbidden }
+    answer = match refusal.kind {
+      :invalid => :invalid
+      :forbidden => :forbidden
+      :signed_out => :signed_out
+      else => fail refusal
+    }
   }
 
-  expected: Answer = if @is_by_stranger {
-    :forbidden
-  } else if is_harmless(before, @model) {
-    :accepted
-  } else {
-    :invalid
-  }
-
+  expected: Answer = @turned_away
+    else if is_harmless(before, @model) { :accepted } else { :invalid }
   expect (step, answer) == (step, expected)
   if answer != :accepted { @model = before }
   (step, answer)
 }
 
+fn leavers_in(warnings: [Text]) -> List<Text> {
+  warnings.filter_map(it => it.strip_suffix(" has left the station.")?.replace("The ", ""))
+}
+
 fn expect_agreement(member: TestClient, model: Model) {
+  overview = member.send(Server.board.get())
+  expect overview.planned.map(it => it.climb.id)
+    == model.climbs.filter(it => model.is_planned(it)).sorted_by(it => it.day).map(it => it.id)
+  expect overview.open_wants.map(it => it.id).sorted()
+    == positions(model.wants, want => model.is_open(want, model.today))
+      .filter(want => model.to_find(want) > 0)
+      .map(want => model.wants[want].id)
+
   for at, climb in model.climbs {
     if climb.is_called_off {
       expect member.send(Server.climbs.get(climb.id)) fails e and e.kind is :not_found
@@ -280,6 +308,11 @@ fn expect_agreement(member: TestClient, model: Model) {
     expect shown.offers.map(it => it.id) == model.offers(climb).map(want => model.wants[want].id)
     expect shown.promises.map(it => (it.id, it.status, it.minutes))
       == model.entries.filter(it => it.climb == at).map(it => (it.id, it.status, it.agreed.minutes))
+    expect shown.promises.map(it => leavers_in(it.warnings))
+      == model.entries.filter(it => it.climb == at).map(it => model.leavers(it))
+    of_its_tree = member.send(Server.trees.get(shown.climb.tree_id)).climbs
+    expect of_its_tree.any(it => it.climb.id == climb.id)
+      == (model.is_planned(climb) or climb.day < model.today)
   }
 
   for at, want in model.wants {
@@ -289,6 +322,8 @@ fn expect_agreement(member: TestClient, model: Model) {
       == model.entries.count(it => it.want == at and it.status == :collected)
     expect shown.want.promised
       == model.entries.count(it => it.want == at and it.status == :promised)
+    expect shown.samples.map(it => leavers_in(it.warnings))
+      == model.entries.filter(it => it.want == at).map(it => model.leavers(it))
     candidates = positions(model.climbs, climb => model.offers(climb).has(at))
       .sorted_by(climb => model.climbs[climb].day)
     expect shown.candidates.map(it => (it.climb.id, it.wants_that_fit))
@@ -301,7 +336,7 @@ fn play_season(seed: Int, steps: Int) -> Set<(Step, Answer)> {
   var season = Season(seed), answers = Set<(Step, Answer)>()
   for number in 1..=steps {
     _ = answers.add(season.play_step())
-    if number % 20 == 0 { expect_agreement(season.people[0], season.model) }
+    if number % 20 == 0 { expect_agreement(season.people[admin], season.model) }
   }
 
   answers
@@ -322,7 +357,9 @@ test "a long season has every kind of step accepted, and refused in each way tha
       expect answers.has((step, :accepted))
       expect answers.has((step, :forbidden)) or step is :post_climb | :let_a_day_pass
       expect answers.has((step, :invalid))
-        or step is :set_closed | :correct_species | :let_a_day_pass
+        or step is :set_closed | :correct_species | :set_disabled | :let_a_day_pass
     }
+
+    expect answers.has((:make, :signed_out))
   })
 }

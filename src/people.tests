@@ -22,7 +22,7 @@ fn set_disabled_by_admin(name: Str, is_disabled: Bool) {
   admin.send(Server.people.set_disabled(id_of(admin, name), is_disabled))
 }
 
-fn id_of(staff: TestClient, name: Str) -> Text {
+pub fn id_of(staff: TestClient, name: Str) -> Text {
   everyone = staff.send(Server.people.list())
   copy (everyone.first_where(it => it.email == "{name}@example.com") else panic("not listed")).id
 }

@@ -37,6 +37,7 @@ pub data Model {
   wants: List<PlainWant> = [],
   climbs: List<PlainClimb> = [],
   entries: List<Entry> = [],
+  disabled: List<Int> = [],
 }
 
 pub fn positions<T>(rows: [T], is_chosen: fn(T) -> Bool) -> List<Int> {
@@ -57,16 +58,31 @@ pub fn Model.to_find(self, want: Int) -> Int { @wants[want].trees - @trees_of(wa
 
 fn is_in_time(want: PlainWant, day: Int) -> Bool { day <= (want.last_day else day) }
 
-fn suits(want: PlainWant, climb: PlainClimb) -> Bool {
-  not want.is_closed
-    and is_in_time(want, climb.day)
-    and (want.species else climb.species) == climb.species
+fn Model.suits(self, want: PlainWant, climb: PlainClimb) -> Bool {
+  @is_open(want, climb.day) and (want.species else climb.species) == climb.species
+}
+
+pub fn Model.is_open(self, want: PlainWant, day: Int) -> Bool {
+  not want.is_closed and not @disabled.has(want.owner) and is_in_time(want, day)
+}
+
+pub fn Model.is_planned(self, climb: PlainClimb) -> Bool {
+  @today <= climb.day and not climb.is_called_off and not @disabled.has(climb.owner)
+}
+
+// Who an entry has a warning about, because they've left.
+pub fn Model.leavers(self, entry: Entry) -> List<Text> {
+  var found = List<Text>()
+  if entry.status != :promised { return found }
+  if @disabled.has(@climbs[entry.climb].owner) { found.push("climber") }
+  if @disabled.has(@wants[entry.want].owner) { found.push("researcher") }
+  found
 }
 
 // The wants that a climb's tree would advance, nearest completion first.
 pub fn Model.offers(self, climb: PlainClimb) -> List<Int> {
-  if climb.day < @today or climb.is_called_off { return [] }
-  positions(@wants, want => suits(want, climb))
+  if not @is_planned(climb) { return [] }
+  positions(@wants, want => @suits(want, climb))
     .filter(want => @to_find(want) > 0 and not @trees_of(want).has(climb.tree))
     .sorted_by(want => (@to_find(want), -@trees_of(want).size, want))
 }
@@ -119,8 +135,8 @@ fn entry_is_sound(before: Model, after: Model, entry: Entry) -> Bool {
   (climb, want) = (after.climbs[entry.climb], after.wants[entry.want])
   is_as_agreed = want.renames == entry.agreed.renames and want.minutes == entry.agreed.minutes
   match (before.entries.first_where(it => it.id == entry.id)?.status, entry.status) {
-    (none, _) => suits(want, climb) and after.today <= climb.day
-    (some(:missed), :promised) => suits(want, climb) and is_as_agreed
+    (none, _) => after.suits(want, climb) and after.today <= climb.day
+    (some(:missed), :promised) => after.suits(want, climb) and is_as_agreed
     (some(:promised), :collected | :missed) => climb.day <= after.today
     (some(:collected), :missed) | (some(:missed), :collected) => false
     else => true
