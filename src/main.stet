@@ -31,6 +31,10 @@ claim never uses members.add_admin_from_env_with except [people.add_first_admin]
 claim never uses password_reset.invite_by_hand
 claim never uses password_reset.invite except [people.Invitation.save]
 
+// Otherwise `State.leavers` could fall behind the accounts.
+claim never uses members.disable except [people.set_disabled]
+claim never uses members.enable except [people.set_disabled]
+
 fn main() {
   system.private_file_modes()  // so that this machine's other users can't read what it saves
   host = settings.host("HOST") else "127.0.0.1"
@@ -41,6 +45,7 @@ fn main() {
     // After a deploy, a returning visitor then downloads only what has changed in the scripts.
     earlier_pages.remember(edit page, database.upload_folder().path)
     people.add_first_admin()
+    people.record_leavers()
 
     // Up to four cores serve requests. They share what's provided above, and each has its own
     // copy of anything that's created inside this call (stet doc SERVICE.cores).

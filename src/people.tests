@@ -1,5 +1,7 @@
 import test_tabs { css, open_tab }
-import server/scenarios { TestClient, anonymous, checkpoint }
+import server/scenarios {
+  TestClient, anonymous, checkpoint, kill, set_disk_fault, start, stored_rows,
+}
 import ./account { mailed_code, sign_in_by_form, signed_in }
 import ./main { play }
 import ./people
@@ -87,5 +89,29 @@ test "an admin can disable another, even the first, but not themselves" with sce
     ann.send(Server.people.set_disabled(id_of(ann, "admin"), true))
     expect first.send(Server.people.list()) fails e and e.kind is :signed_out
     expect ann.send(Server.people.set_disabled(ann_id, true)) fails e and e.kind is :forbidden
+  })
+}
+
+test "the board's record of who has left follows the accounts, through a restart" with scenarios {
+  play(() => {
+    (admin, _) = (signed_in("admin"), invited("ann"))
+    admin.send(Server.people.invite("bo", "bo@example.com", :member))
+    for name in ["ann", "ann", "bo"] { disable(name) }
+    kill()
+    start([])
+    expect stored_rows("leavers").size == 2
+    enable("ann")
+    admin.send(Server.people.withdraw(id_of(admin, "bo")))
+    expect stored_rows("leavers").is_empty()
+  })
+}
+
+test "the server still starts on a full disk" with scenarios {
+  play(() => {
+    (admin, _) = (signed_in("admin"), invited("ann"))
+    disable("ann")
+    set_disk_fault(:full, optional: true)
+    start([])
+    expect admin.send(Server.people.list()).size == 2
   })
 }

@@ -19,6 +19,9 @@ pub type State {
   pub climbs: store.Table<Text, Climb, store.InMemory, ClimbIndexes> = store.Table(),
   pub promises: store.Table<Text, Promise, store.InMemory, PromiseIndexes> = store.Table(),
   pub time_zone: Text? = none,
+  // The ids of the accounts that are disabled. A query's `db` doesn't include the accounts, so
+  // src/people.stet keeps this copy.
+  pub leavers: store.Table<Text, ()> = store.Table(),
 }
 
 pub State is store.Tables
@@ -75,6 +78,8 @@ pub PromiseIndexes is store.Indexes<Text, Promise> {
     }
   }
 }
+
+pub fn State.has_left(self, user_id: Str) -> Bool { @leavers.has(user_id) }
 
 // The promises that count toward a want, by id.
 pub spec fn State.counting_toward(self, want_id: Str) -> SpecMap<Text, Promise> {
@@ -187,13 +192,19 @@ pub State is saved_state.Stored {
   // nothing is saved. Each `proved require` has the prover show that no mutation breaks its rule.
   fn rules(before: State, after: State, edit tx: saved_state.Tx) {
     // A new table won't compile until it's listed here. Give it a rule below.
-    State { names, wants: _, trees: _, climbs: _, promises: _, time_zone } = after
+    State { names, wants: _, trees: _, climbs: _, promises: _, time_zone, leavers } = after
 
     only_own_name = names.all_changes(before.names, (member_id, _, _) => member_id == tx.user_id)
     tx.guard_rule(
       "only staff can set someone else's name",
       only_own_name or tx.role >= Role.staff.rank(),
     )
+
+    matches_accounts = leavers.all_changes(before.leavers, (id, _, _) => {
+      leavers.has(id) == (tx.members.get(id)?.disabled == true)
+    })
+
+    tx.guard_rule("someone has left just while their account is disabled", matches_accounts)
 
     kept_own_wants = tx.keeps_rule(
       "only its researcher can post, change or close a want",

@@ -69,6 +69,11 @@ test "only staff can set someone else's name" {
   expect broken_rule("bo", :staff, db => db.names.put("ann", "Ann")) is none
 }
 
+test "someone has left just while their account is disabled" {
+  expect broken_rule("cy", :admin, db => db.leavers.put("rae", ()))
+    == "someone has left just while their account is disabled"
+}
+
 test "only its researcher can post, change or close a want" {
   rule = "only its researcher can post, change or close a want"
   expect broken_rule("bo", db => db.wants.put("more", leaves_for("bo"))) is none
