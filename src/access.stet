@@ -26,6 +26,8 @@ pub spec fn are_oldest_first(listed: [(Text, Want)]) -> Bool {
 
 // Gives those that still need trees.
 pub fn open_wants(db: State, member: User, today: Date) -> List<(Text, Want)> {
+  claim every (_, listed) in result { not db.has_left(listed.researcher_id) }
+
   wants(db, member).filter(((id, saved)) => {
     not saved.is_closed
       and not saved.terms.has_ended_by(today)
@@ -69,6 +71,8 @@ pub fn climb(db: State, _member: User, id: Str) -> Climb {
 }
 
 pub fn planned_climbs(db: State, _member: User, today: Date) -> List<(Text, Climb)> {
+  claim every (_, listed) in result { not db.has_left(listed.climber_id) }
+
   db.climbs.all_by(it => it.day).from(today).to_list()
 }
 

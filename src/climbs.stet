@@ -67,9 +67,10 @@ export query get(user: User, db: State, now: Now, id: Text) -> ClimbDetail {
 }
 
 // The offers are just the wants that the tree would advance, each with its true count of trees to
-// find, and nearest completion first. A past climb has none.
+// find, and nearest completion first. A past climb has none, and nor does one whose climber has
+// left.
 spec fn are_its_offers(db: State, climb: Climb, today: Date, offers: [WantSummary]) -> Bool {
-  if climb.plan.day < today { return offers.is_empty() }
+  if climb.plan.day < today or db.has_left(climb.climber_id) { return offers.is_empty() }
   are_all_advanced = every offer in offers {
     db.wants.row(offer.id) is some(want)
       and matching.would_advance(db, offer.id, want, climb.tree_id, climb.plan.day)

@@ -49,6 +49,7 @@ pub proof fn agrees_with_matching(
 ) {
   require db.trees.row(tree_id) == tree
   require not want.is_closed and db.trees_found(want_id) < want.terms.trees
+  require not db.has_left(want.researcher_id)
   claim Supply(db, tree_id, tree, day).meets(Need(db, want_id, want))
     == matching.would_advance(db, want_id, want, tree_id, day)
 }

@@ -19,6 +19,7 @@ pub spec fn would_advance(db: State, want_id: Str, want: Want, tree_id: Str, day
   db.trees.row(tree_id) is some(tree)
     and want.terms.takes_species(tree.species)
     and not want.is_closed
+    and not db.has_left(want.researcher_id)
     and day <= (want.terms.last_day else day)
     and not db.has_tree(want_id, tree_id)
     and db.trees_found(want_id) < want.terms.trees
@@ -43,6 +44,7 @@ pub fn advanced_by(
   day: Date,
 ) -> List<(Text, Want)> {
   claim if access.are_oldest_first(wants) { access.are_oldest_first(result) }
+  claim every (_, want) in result { not db.has_left(want.researcher_id) }
   claim every (id, want) in wants {
     if would_advance(db, id, want, tree_id, day) { result.has((id, want)) }
   }

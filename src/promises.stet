@@ -166,6 +166,7 @@ fn checked_promise(db: State, user_id: Str, climb_id: Str, want_id: Str, today: 
       and planned.climber_id == user_id
       and today <= planned.plan.day
       and not wanted.is_closed
+      and not db.has_left(wanted.researcher_id)
       and planned.plan.day <= (wanted.terms.last_day else planned.plan.day)
       and wanted.terms.takes_species(tree.species)
       and not db.has_tree(want_id, planned.tree_id)

@@ -120,6 +120,7 @@ pub fn promises_taken_on_suit_their_wants(before: State, after: State) -> Bool {
       and want.terms.takes_species(tree.species)
       and not want.terms.has_ended_by(climb.plan.day)
       and not want.is_closed
+      and not after.has_left(want.researcher_id)
   })
 }
 

@@ -76,8 +76,8 @@ pub fn undo(climber: TestClient, id: Str, status: Status) {
   climber.send(Server.promises.undo_report(Seen.of(Report { id, status, note: "" })))
 }
 
-// Returns the warnings about a climb's only promise. Its screen, its printed list, its want's screen
-// and the spreadsheet all have to have the same ones.
+// Returns the warnings about a climb's only promise. Its screen, its printed list, its want's
+// screen and the spreadsheet all have to have the same ones.
 pub fn warnings_shown(member: TestClient, climb_id: Str) -> List<Text> {
   detail = member.send(Server.climbs.get(climb_id))
   [promised] = detail.promises else panic("expected one promise")

@@ -79,7 +79,12 @@ pub PromiseIndexes is store.Indexes<Text, Promise> {
   }
 }
 
-pub fn State.has_left(self, user_id: Str) -> Bool { @leavers.has(user_id) }
+pub fn State.has_left(self, user_id: Str) -> Bool {
+  // The rules and the claims call this too, so they wouldn't notice a mistake in it.
+  claim result == (@leavers.row(user_id) is not none)
+
+  @leavers.has(user_id)
+}
 
 // The promises that count toward a want, by id.
 pub spec fn State.counting_toward(self, want_id: Str) -> SpecMap<Text, Promise> {

@@ -234,6 +234,14 @@ test "a missed promise only counts again if it still suits its want" {
   }
 }
 
+test "no promise is made, or counts again, for a researcher who has left" {
+  var before = state_with(:missed)
+  before.leavers.put("rae", ())
+  expect broken_rule_from(before, "ann", db => force_status(edit db, :promised)) == suitable_rule
+  expect broken_rule_from(before, "bo", db => promise_on_new_climb(edit db, climb_by("bo", "2")))
+    == suitable_rule
+}
+
 test "a want's sample only changes along with its version, which never goes back" {
   (rule, before) = ("what was promised doesn't change", state_with(:missed))
   bark = Terms { ..leaves_for("rae").terms, sample: "Bark" }

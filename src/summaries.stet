@@ -29,6 +29,7 @@ pub data WantSummary {
 pub fn of_want(db: State, user: User, id: Str, want: Want, today: Date) -> WantSummary {
   claim result.id == id and result.terms == want.terms
   claim result.to_find == want.terms.trees - db.trees_found(id)
+  claim if db.has_left(want.researcher_id) { result.stage != :open }
 
   collected = access.count_for(db, user, id, :collected)
   promised = access.count_for(db, user, id, :promised)
