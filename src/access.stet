@@ -30,6 +30,7 @@ pub fn open_wants(db: State, member: User, today: Date) -> List<(Text, Want)> {
 
   wants(db, member).filter(((id, saved)) => {
     not saved.is_closed
+      and not db.has_left(saved.researcher_id)
       and not saved.terms.has_ended_by(today)
       and db.trees_found(id) < saved.terms.trees
   })

@@ -7,6 +7,7 @@ import ./summaries { WantSummary }
 
 // Why a sample from a tree wouldn't advance a want.
 pub table Obstacle | message: Str {
+  researcher_left  | "The researcher has left the station."
   closed           | "The researcher has closed this want."
   too_late         | "This climb comes after the want's last day."
   other_species    | "This want is for another species."
@@ -28,6 +29,7 @@ pub spec fn would_advance(db: State, want_id: Str, want: Want, tree_id: Str, day
 pub fn obstacle(db: State, want_id: Str, want: Want, tree_id: Str, day: Date) -> Obstacle? {
   claim (result is none) == would_advance(db, want_id, want, tree_id, day)
 
+  if db.has_left(want.researcher_id) { return :researcher_left }
   if want.is_closed { return :closed }
   if want.terms.has_ended_by(day) { return :too_late }
   if db.has_tree(want_id, tree_id) { return :already_counts }

@@ -14,6 +14,7 @@ pub type Stage =
   | complete
   | expired  // Its last day passed while it still needed trees.
   | closed
+  | researcher_left
 
 pub data WantSummary {
   key id: Text,
@@ -40,6 +41,7 @@ pub fn of_want(db: State, user: User, id: Str, want: Want, today: Date) -> WantS
     researcher: account.name_of(db, want.researcher_id),
     is_mine: access.is_researcher(user, want),
     stage: stage_of(
+      has_left: db.has_left(want.researcher_id),
       is_closed: want.is_closed,
       needs_trees: to_find > 0,
       has_ended: want.terms.has_ended_by(today),
@@ -51,12 +53,13 @@ pub fn of_want(db: State, user: User, id: Str, want: Want, today: Date) -> WantS
   }
 }
 
-table stage_of(is_closed: Bool, needs_trees: Bool, has_ended: Bool, awaits_samples: Bool) -> Stage {
-  true | _     | _     | _     => :closed
-  _    | true  | true  | _     => :expired
-  _    | true  | false | _     => :open
-  _    | false | _     | true  => :covered
-  _    | false | _     | false => :complete
+table stage_of(has_left: Bool, is_closed: Bool, needs_trees: Bool, has_ended: Bool, awaits_samples: Bool) -> Stage {
+  true | _ | _ | _ | _ => :researcher_left
+  _ | true | _     | _     | _     => :closed
+  _ | _    | true  | true  | _     => :expired
+  _ | _    | true  | false | _     => :open
+  _ | _    | false | _     | true  => :covered
+  _ | _    | false | _     | false => :complete
 }
 
 // Describes several wants, with those nearest completion first.

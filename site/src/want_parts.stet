@@ -61,6 +61,7 @@ pub view StageBadge(stage: Stage) {
     :complete => <span class="badge success">"Complete"</span>
     :expired => <span class="badge">"Last day passed"</span>
     :closed => <span class="badge">"Closed"</span>
+    :researcher_left => <span class="badge">"Researcher has left"</span>
   }
 }
 

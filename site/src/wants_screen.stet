@@ -10,10 +10,10 @@ import ./want_parts { WantCards }
 table Shelf | label: Str | when_empty: Str {
   active    | "Active"   | "Nobody is waiting for a sample."
   mine      | "Mine"     | "Need something from the canopy? Post a want, and climbers will see it."
-  finished  | "Finished" | "Wants come here once they're complete, closed or past their last day."
+  finished  | "Finished" | "Wants come here once they're complete, closed or past their last day, or their researcher has left."
 }
 
-fn is_finished(want: WantSummary) -> Bool { want.stage is :complete | :expired | :closed }
+fn is_finished(want: WantSummary) -> Bool { want.stage is :complete | :expired | :closed | :researcher_left }
 
 fn Shelf.holds(self, want: WantSummary) -> Bool {
   match self {
