@@ -61,7 +61,8 @@ pub fn offered_to(
   climb: Climb,
   today: Date,
 ) -> List<(Text, Want)> {
-  if climb.plan.day < today { [] } else { advanced_by(db, wants, climb.tree_id, climb.plan.day) }
+  if climb.plan.day < today or db.has_left(climb.climber_id) { return [] }
+  advanced_by(db, wants, climb.tree_id, climb.plan.day)
 }
 
 // No want comes before itself, so none is listed twice.

@@ -78,6 +78,7 @@ pub data ClimbSummary {
   tree: Tree,
   plan: Plan,
   climber: Text,
+  climber_has_left: Bool,
   is_mine: Bool,
   free_minutes: Int,
   collected: Int,
@@ -92,6 +93,7 @@ pub fn of_climb(db: State, user: User, id: Str, climb: Climb) -> ClimbSummary {
     tree: access.tree(db, user, climb.tree_id),
     plan: climb.plan,
     climber: account.name_of(db, climb.climber_id),
+    climber_has_left: db.has_left(climb.climber_id),
     is_mine: access.is_climber(user, climb),
     free_minutes: climb.free_minutes(),
     collected: access.count_on(db, user, id, :collected),

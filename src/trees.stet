@@ -42,7 +42,7 @@ export query list(user: User, db: State, now: Now) -> List<ListedTree> {
   needs = access.open_wants(db, user, today).map(((id, want)) => Need(db, id, want))
   access.trees(db, user).map(((id, tree)) => {
     supply = Supply(db, id, tree, today)
-    days = access.climbs_of(db, user, id).map(((_, climb)) => climb.plan.day)
+    days = access.climbs_of(db, user, id, today).map(((_, climb)) => climb.plan.day)
     ListedTree {
       id,
       tag: tree.tag,
@@ -67,7 +67,7 @@ export query get(user: User, db: State, now: Now, id: Text) -> TreeDetail {
   advanced = matching.advanced_by(db, access.wants(db, user), id, today)
   TreeDetail {
     tree: access.tree(db, user, id),
-    climbs: summaries.of_climbs(db, user, access.climbs_of(db, user, id), today),
+    climbs: summaries.of_climbs(db, user, access.climbs_of(db, user, id, today), today),
     wants: summaries.of_wants(db, user, advanced, today),
     may_correct: access.may_correct_trees(user),
     today,

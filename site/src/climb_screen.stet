@@ -20,7 +20,10 @@ view ClimbScreen(id: Text) at "/climbs/{id}" in WideLayout {
   <title>"Climb of {@climb.tree.tag}"</title>
   <header>
     <hgroup>
-      <h1><TreeName tree={@climb.tree}/></h1>
+      <h1>
+        <TreeName tree={@climb.tree}/>
+        if @climb.climber_has_left { " " <span class="badge">"Climber has left"</span> }
+      </h1>
       <p>
         "{wording.day_name(@climb.plan.day, @detail.today)} · {@climb.climber} · "
         <a href="/trees/{@climb.tree_id}">"About this tree"</a>
@@ -32,7 +35,7 @@ view ClimbScreen(id: Text) at "/climbs/{id}" in WideLayout {
   <Budget detail={@detail}/>
   <div class="columns">
     <Promises detail={@detail}/>
-    if @climb.plan.day >= @detail.today { <Offers climb={@climb} offers={@detail.offers}/> }
+    if @climb.plan.day >= @detail.today and not @climb.climber_has_left { <Offers climb={@climb} offers={@detail.offers}/> }
   </div>
 }
 
