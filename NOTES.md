@@ -2,8 +2,6 @@
 
 ## Open questions
 
-- **What if a climber leaves without reporting?** The brief gives a climb's promises to its climber alone, so not even an admin can release one. It shows as "Awaiting report", and the researcher can ask for one more tree to make up for it, but that tree stays taken for good. The alternative is to let an admin release a disabled account's promises.
-- **What becomes of a disabled account's wants and climbs?** Here they stay, and nobody can close them or call them off. So climbers are still asked to collect for someone who has left. The alternative is to hide them while the account is disabled.
 - **May a researcher ask more of a promise that's already made?** Here they may raise the minutes, or rewrite the instructions. The promise keeps the minutes that were agreed, so a climb can be full on paper and take longer in fact. New minutes get a warning, and new instructions get none. The alternative is to lock both while any promise awaits its report.
 
 ## Rules that always hold
@@ -29,6 +27,8 @@ What's always true of the board:
 - A want never has more trees promised or collected than it asks for.
 - A promise is for the tree that its climb goes up, and a climb never moves to another tree.
 - A new promise is for an open want, from a tree of the right species, and takes the minutes that the want asks.
+- Nobody is offered, or can newly promise, a want whose researcher is disabled.
+- Disabling or enabling an account makes, withdraws and changes no promise.
 - A missed promise only counts again on those same terms, and only for the sample that its climber promised.
 - Nobody promises a sample on a climb whose day has passed, or that comes after the want's last day.
 - A promise keeps its climb, its want and its minutes. While any tree counts toward a want, its sample and its species can't change.
@@ -50,9 +50,14 @@ What's always true of the board:
 - "Nearest completion" means the fewest trees still to find, where promised trees count as found. So a want at 0 of 1 comes before one at 8 of 10. In a tie, the want with more trees found comes first, and then the older one.
 - Calling off a climb withdraws its promises.
 - A miss gives its minutes back, so the climber can take on something else.
-- A reported sample can't be withdrawn, or reported again, but its report can be undone. Undoing "missed" is refused if the tree, the place in the want or the minutes have been taken since, or if the want is closed, no longer takes that tree, or asks for other minutes. It's refused for good once the want's sample has been renamed, even if it's renamed back, and the missed promise then carries a warning.
+- A reported sample can't be withdrawn, or reported again, but its report can be undone. Undoing "missed" is refused if the tree, the place in the want or the minutes have been taken since, or if the want is closed, has lost its researcher, no longer takes that tree, or asks for other minutes. It's refused for good once the want's sample has been renamed, even if it's renamed back, and the missed promise then carries a warning.
 - An undo erases its report's note. The page asks before it erases one, and before it withdraws a promise whose climb's day has passed.
-- Closing a want, or changing its minutes or its last day, leaves its promises standing. The climber sees a warning for each, and can withdraw. The want's screen and its spreadsheet have the same warnings.
+- Closing a want, or changing its minutes or its last day, leaves its promises standing. The climber sees a warning for each, and can withdraw. Every warning is on the climb's screen, its printed list, the want's screen and its spreadsheet.
+- Someone has left while their account is disabled, even if an earlier release disabled it. Enabling it puts everything back, and a want that they had closed stays closed.
+- Their wants behave as closed ones do, and are listed as finished. Each says that its researcher has left, even if it was closed or complete. Promises to them stand, and can be reported or withdrawn, and the spreadsheet can still be downloaded.
+- Their climbs from today on aren't on the board, among a want's candidates, or listed or counted under their trees. Their past climbs stay listed, and their trees stay on record. Each climb's screen still opens, says that its climber has left, and offers nothing.
+- Their promises stand and count, so a tree that they promised stays taken. The researcher can ask for one more tree to make up for it.
+- A promise that awaits its report has a warning if its climber has left, and one if its researcher has.
 - A researcher may change a want's minutes, and a promise keeps those that were agreed. So a climb can be full on paper, and take longer in fact.
 - Posts have no cap, and lists aren't paged. With 10,000 long wants and as many climbs, the board is 45 MB and takes 1.6 s.
 - Tags can't be corrected, nor trees merged, for now. So a tree that's retagged, or whose tag is mistyped or written in other parts, as 1,234 is for 1234, is taken for another tree, and can be sampled again.

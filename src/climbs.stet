@@ -59,7 +59,7 @@ export query get(user: User, db: State, now: Now, id: Text) -> ClimbDetail {
       minutes: promise.minutes,
       status: promise.status,
       note: promise.note,
-      warnings: summaries.warnings(promise, want, climb),
+      warnings: summaries.warnings(db, promise, want, climb),
     }
   })
 

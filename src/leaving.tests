@@ -1,9 +1,11 @@
 // What the board does while an account is disabled, and once it's enabled again.
+import tasks
 import test_tabs { css }
 import server/scenarios { wait }
 import ./account { joined, signed_in }
+import ./climbs
 import ./main { play }
-import ./people { disable, enable }
+import ./people { disable, enable, invited }
 import ./promises
 import ./sample_sheet
 import ./scenes {
@@ -87,6 +89,30 @@ test "a miss of their want can only be undone once they're enabled" {
     enable("cy")
     undo(ann, id, :missed)
     expect progress(ann, leaves) == "0 collected, 1 promised, 2 to find"
+  })
+}
+
+test "a promise that races with their leaving is refused, or else stands with its warning" {
+  set_time_limit(120s)
+  play(() => {
+    ((cy, cy_id), ann, admin) = (invited("cy"), joined("ann"), signed_in("admin"))
+    climb = post_climb(ann, "T-1")
+    making = promising(ann, climb, post_want(cy, "Leaves"))
+    promiser = each(0, 1)
+    replies = simulate(only: [], () => tasks.map_index(2, i => {
+      if i == promiser {
+        ann.post_call(making)
+      } else {
+        admin.post_call(Server.people.set_disabled(cy_id, true))
+      }
+    }))
+
+    saved = ann.send(Server.climbs.get(climb)).promises
+    expect if replies[promiser].status() == 200 {
+      saved.map(it => it.warnings) == [[researcher_left]]
+    } else {
+      replies[promiser].contains(researcher_left) and saved.is_empty()
+    }
   })
 }
 

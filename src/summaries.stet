@@ -125,7 +125,7 @@ fn count_that_fit(db: State, needs: [Need], climb: ClimbSummary, today: Date) ->
 pub const sample_changed = "This want was for a different sample when the promise was made."
 
 // Says what has changed since a promise was made, if its climber or its researcher should know.
-pub fn warnings(promise: Promise, want: Want, climb: ClimbSummary) -> List<Text> {
+pub fn warnings(db: State, promise: Promise, want: Want, climb: ClimbSummary) -> List<Text> {
   var found = List<Text>()
   if promise.sample_version != want.sample_version { found.push(sample_changed) }
   if promise.counts() and not want.terms.takes_species(climb.tree.species) {
@@ -133,6 +133,8 @@ pub fn warnings(promise: Promise, want: Want, climb: ClimbSummary) -> List<Text>
   }
 
   if promise.status != :promised { return found }
+  if climb.climber_has_left { found.push("The climber has left the station.") }
+  if db.has_left(want.researcher_id) { found.push(Obstacle.researcher_left.message) }
   if want.is_closed { found.push(Obstacle.closed.message) }
   if want.terms.has_ended_by(climb.plan.day) { found.push(Obstacle.too_late.message) }
   if want.terms.minutes_each != promise.minutes {

@@ -62,7 +62,7 @@ fn describe_sample(db: State, user: User, want: Want, id: Str, promise: Promise)
     climber: climb.climber,
     status: promise.status,
     note: promise.note,
-    warnings: summaries.warnings(promise, want, climb),
+    warnings: summaries.warnings(db, promise, want, climb),
   }
 }
 

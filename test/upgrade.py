@@ -18,8 +18,41 @@ def check_accounts_still_work():
     expect([it["climb"]["tree"]["tag"] for it in signed_in("bo")("climbs/mine")], ["T-2"])
 
 
+# Gives the warnings of each promise, by its sample and its tree.
+def warnings(call):
+    details = [call("wants/get", id=want["id"]) for want in call("wants/list")]
+    return {
+        (detail["want"]["terms"]["sample"], sample["tag"]): sample["warnings"]
+        for detail in details
+        for sample in detail["samples"]
+    }
+
+
+def open_wants(call):
+    return [want["terms"]["sample"] for want in call("board/get")["open_wants"]]
+
+
+NO_WARNINGS = {("Leaves", "T-1"): [], ("Leaves", "T-3"): [], ("Bark", "T-1"): []}
+
+
+def check_who_had_left():
+    admin = signed_in("admin")
+    expect(open_wants(admin), ["Leaves"])
+    expect(warnings(admin), NO_WARNINGS | {
+        ("Leaves", "T-3"): ["The climber has left the station."],
+        ("Bark", "T-1"): ["The researcher has left the station."],
+    })
+
+    for person in admin("people/list"):
+        if person["is_disabled"]:
+            admin("people/set_disabled", id=person["id"], is_disabled=False)
+    expect(open_wants(admin), ["Leaves", "Bark"])
+    expect(warnings(admin), NO_WARNINGS)
+
+
 pathlib.Path("data").mkdir()
 saved = pathlib.Path(__file__).with_name("before_invitations.tar.gz")
 subprocess.run(["tar", "-xzf", saved, "-C", "data", "--no-same-owner"], check=True)
 with running():
     check_accounts_still_work()
+    check_who_had_left()
