@@ -33,6 +33,7 @@ def open_wants(call):
 
 
 NO_WARNINGS = {("Leaves", "T-1"): [], ("Leaves", "T-3"): [], ("Bark", "T-1"): []}
+REWRITTEN = ["The researcher has changed the instructions since this was promised."]
 
 
 def check_who_had_left():
@@ -50,9 +51,24 @@ def check_who_had_left():
     expect(warnings(admin), NO_WARNINGS)
 
 
+def check_instructions():
+    rae = signed_in("rae")
+    [leaves] = [want["id"] for want in rae("wants/list") if want["is_mine"]]
+    for text in ["Thirty sun leaves", "Two leaves", "Three leaves", ""]:
+        terms = rae("wants/get", id=leaves)["want"]["terms"]
+        rae("wants/change", id=leaves, edited={"was": terms, "now": terms | {"instructions": text}})
+        due = [] if text == "Three leaves" else REWRITTEN
+        expect(warnings(rae), NO_WARNINGS | {("Leaves", "T-1"): due, ("Leaves", "T-3"): due})
+
+
 pathlib.Path("data").mkdir()
 saved = pathlib.Path(__file__).with_name("before_invitations.tar.gz")
 subprocess.run(["tar", "-xzf", saved, "-C", "data", "--no-same-owner"], check=True)
 with running():
     check_accounts_still_work()
     check_who_had_left()
+    check_instructions()
+
+# A restart isn't another upgrade, so the last rewrite still differs from what was promised.
+with running():
+    expect(warnings(signed_in("rae"))["Leaves", "T-1"], REWRITTEN)
