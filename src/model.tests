@@ -8,7 +8,7 @@ import ./board
 import ./climbs { CallingOff, NewClimb }
 import ./main { play }
 import ./people { id_of }
-import ./plain_board { Entry, Model, PlainClimb, PlainWant, is_harmless, positions }
+import ./plain_board { Entry, Model, PlainClimb, PlainWant, Warning, is_harmless, positions }
 import ./promises { Report }
 import ./records { Plan, Species, Status, Terms }
 import ./scenes { fig, kapok, march, mark }
@@ -18,6 +18,8 @@ import ./wants
 // Three trees and two species, each spelled in two ways.
 const tags: [[Str; 2]] = [["T-1", "t01"], ["T-2", "t 2"], ["T-12", "#T.012"]]
 const species_names: [[Str; 2]] = [[fig, "ficus  INSIPIDA"], [kapok, "ceiba pentandra"]]
+
+const instructions: [Str] = ["", "Three leaves", "three leaves", "Thirty sun leaves"]
 
 // Two members come before the admin, who climbs and posts wants too.
 const names: [Str] = ["ann", "bo", "admin"]
@@ -36,7 +38,7 @@ table Step        | weight: F64 {
   move_climb      | 2.0
   change_spare    | 2.0
   call_off        | 1.0
-  change_want     | 5.0
+  change_want     | 7.0
   set_closed      | 1.0
   correct_species | 1.0
   set_disabled    | 1.5
@@ -58,6 +60,7 @@ fn terms_of(want: PlainWant) -> Terms {
     trees: want.trees,
     minutes_each: want.minutes,
     last_day: want.last_day.map(date_of),
+    instructions: want.instructions,
   }
 }
 
@@ -224,11 +227,12 @@ fn Season.call_off(edit self, at: Int) {
 
 fn Season.change_want(edit self, at: Int) {
   var want = @model.wants[at]
-  match @rng.below(5) {
+  match @rng.below(7) {
     0 => want.renames += 1
     1 => want.species = if @rng.chance(0.4) { none } else { @rng.below(2) }
     2 => want.trees = @rng.between(1, 3)
     3 => want.minutes = 5 * @rng.between(1, 3)
+    4 | 5 => want.instructions = instructions[@rng.below(instructions.size)]
     else => want.last_day = if @rng.chance(0.3) { none } else { @model.today + @rng.between(-1, 1) }
   }
 
@@ -284,8 +288,11 @@ fn Season.play_step(edit self) -> (Step, Answer) {
   (step, answer)
 }
 
-fn leavers_in(warnings: [Text]) -> List<Text> {
-  warnings.filter_map(it => it.strip_suffix(" has left the station.")?.replace("The ", ""))
+fn kinds_of(warnings: [Text]) -> List<Warning> {
+  warnings.map(
+    text => Warning.all.first_where(it => text.contains(it.words))
+      else panic("the model has no such warning")
+  )
 }
 
 fn expect_agreement(member: TestClient, model: Model) {
@@ -308,8 +315,8 @@ fn expect_agreement(member: TestClient, model: Model) {
     expect shown.offers.map(it => it.id) == model.offers(climb).map(want => model.wants[want].id)
     expect shown.promises.map(it => (it.id, it.status, it.minutes))
       == model.entries.filter(it => it.climb == at).map(it => (it.id, it.status, it.agreed.minutes))
-    expect shown.promises.map(it => leavers_in(it.warnings))
-      == model.entries.filter(it => it.climb == at).map(it => model.leavers(it))
+    expect shown.promises.map(it => kinds_of(it.warnings))
+      == model.entries.filter(it => it.climb == at).map(it => model.warnings(it))
     of_its_tree = member.send(Server.trees.get(shown.climb.tree_id)).climbs
     expect of_its_tree.any(it => it.climb.id == climb.id)
       == (model.is_planned(climb) or climb.day < model.today)
@@ -322,8 +329,8 @@ fn expect_agreement(member: TestClient, model: Model) {
       == model.entries.count(it => it.want == at and it.status == :collected)
     expect shown.want.promised
       == model.entries.count(it => it.want == at and it.status == :promised)
-    expect shown.samples.map(it => leavers_in(it.warnings))
-      == model.entries.filter(it => it.want == at).map(it => model.leavers(it))
+    expect shown.samples.map(it => kinds_of(it.warnings))
+      == model.entries.filter(it => it.want == at).map(it => model.warnings(it))
     candidates = positions(model.climbs, climb => model.offers(climb).has(at))
       .sorted_by(climb => model.climbs[climb].day)
     expect shown.candidates.map(it => (it.climb.id, it.wants_that_fit))

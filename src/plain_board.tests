@@ -9,6 +9,7 @@ pub data PlainWant {
   trees: Int,
   minutes: Int,
   renames: Int = 0,
+  instructions: Text = "",
   last_day: Int? = none,
   is_closed: Bool = false,
 }
@@ -70,13 +71,31 @@ pub fn Model.is_planned(self, climb: PlainClimb) -> Bool {
   @today <= climb.day and not climb.is_called_off and not @disabled.has(climb.owner)
 }
 
-// Who an entry has a warning about, because they've left.
-pub fn Model.leavers(self, entry: Entry) -> List<Text> {
-  var found = List<Text>()
-  if entry.status != :promised { return found }
-  if @disabled.has(@climbs[entry.climb].owner) { found.push("climber") }
-  if @disabled.has(@wants[entry.want].owner) { found.push("researcher") }
-  found
+// `words` are in that warning, and in no other.
+pub table Warning | words: Str {
+  other_sample | "a different sample"
+  other_species | "now on record as"
+  climber_left | "climber has left"
+  researcher_left | "researcher has left"
+  closed | "has closed"
+  too_late | "last day"
+  other_minutes | "this takes"
+  other_instructions | "the instructions"
+}
+
+pub fn Model.warnings(self, entry: Entry) -> List<Warning> {
+  (climb, want) = (@climbs[entry.climb], @wants[entry.want])
+  is_awaited = entry.status == :promised
+  Warning.all.filter(warning => match warning {
+    :other_sample => want.renames != entry.agreed.renames
+    :other_species => entry.status != :missed and (want.species else climb.species) != climb.species
+    :climber_left => is_awaited and @disabled.has(climb.owner)
+    :researcher_left => is_awaited and @disabled.has(want.owner)
+    :closed => is_awaited and want.is_closed
+    :too_late => is_awaited and not is_in_time(want, climb.day)
+    :other_minutes => is_awaited and want.minutes != entry.agreed.minutes
+    :other_instructions => is_awaited and want.instructions != entry.agreed.instructions
+  })
 }
 
 // The wants that a climb's tree would advance, nearest completion first.
