@@ -2,7 +2,7 @@
 
 ## Open questions
 
-- **May a researcher ask more of a promise that's already made?** Here they may raise the minutes, or rewrite the instructions. The promise keeps the minutes that were agreed, so a climb can be full on paper and take longer in fact. New minutes get a warning, and new instructions get none. The alternative is to lock both while any promise awaits its report.
+None.
 
 ## Rules that always hold
 
@@ -31,7 +31,7 @@ What's always true of the board:
 - Disabling or enabling an account makes, withdraws and changes no promise.
 - A missed promise only counts again on those same terms, and only for the sample that its climber promised.
 - Nobody promises a sample on a climb whose day has passed, or that comes after the want's last day.
-- A promise keeps its climb, its want and its minutes. While any tree counts toward a want, its sample and its species can't change.
+- A promise keeps its climb, its want, its minutes and the instructions that it was made under. While any tree counts toward a want, its sample and its species can't change.
 - A collected or missed sample stays on record as that, with its note, until its climber undoes the report.
 - While it has a reported sample, a climb can't be moved or called off.
 - A sample is marked collected or missed on the day of its climb or later. Until then it can only be withdrawn.
@@ -59,5 +59,7 @@ What's always true of the board:
 - Their promises stand and count, so a tree that they promised stays taken. The researcher can ask for one more tree to make up for it.
 - A promise that awaits its report has a warning if its climber has left, and one if its researcher has.
 - A researcher may change a want's minutes, and a promise keeps those that were agreed. So a climb can be full on paper, and take longer in fact.
+- A researcher may rewrite a want's instructions. A promise that awaits its report has a warning whenever they differ from those that it was made under, even by a space, and its climb's screen then shows both texts. New instructions don't stop the undoing of a miss.
+- A promise from a release that didn't keep instructions counts as made under those that its want had at the upgrade.
 - Posts have no cap, and lists aren't paged. With 10,000 long wants and as many climbs, the board is 45 MB and takes 1.6 s.
 - Tags can't be corrected, nor trees merged, for now. So a tree that's retagged, or whose tag is mistyped or written in other parts, as 1,234 is for 1234, is taken for another tree, and can be sampled again.

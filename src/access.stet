@@ -74,7 +74,11 @@ pub fn climb(db: State, _member: User, id: Str) -> Climb {
 pub fn planned_climbs(db: State, _member: User, today: Date) -> List<(Text, Climb)> {
   claim every (_, listed) in result { not db.has_left(listed.climber_id) }
 
-  db.climbs.all_by(it => it.day).from(today).to_list().filter(((_, saved)) => not db.has_left(saved.climber_id))
+  db.climbs
+    .all_by(it => it.day)
+    .from(today)
+    .to_list()
+    .filter(((_, saved)) => not db.has_left(saved.climber_id))
 }
 
 // Gives a tree's past climbs, and those that are still planned.
@@ -83,7 +87,10 @@ pub fn climbs_of(db: State, _member: User, tree_id: Str, today: Date) -> List<(T
     if db.has_left(listed.climber_id) { listed.plan.day < today }
   }
 
-  db.climbs.all_with_key(it => it.tree, tree_id).to_list().filter(((_, saved)) => saved.plan.day < today or not db.has_left(saved.climber_id))
+  db.climbs
+    .all_with_key(it => it.tree, tree_id)
+    .to_list()
+    .filter(((_, saved)) => saved.plan.day < today or not db.has_left(saved.climber_id))
 }
 
 pub fn is_climber(user: User, climb: Climb) -> Bool { climb.climber_id == user.id }

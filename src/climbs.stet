@@ -26,6 +26,7 @@ pub data PromiseOnClimb {
   status: Status,
   note: Text,
   warnings: List<Text>,
+  earlier_instructions: Text?,
 }
 
 // `offers` are the wants that the tree would advance, even if they need more minutes than are free.
@@ -60,6 +61,7 @@ export query get(user: User, db: State, now: Now, id: Text) -> ClimbDetail {
       status: promise.status,
       note: promise.note,
       warnings: summaries.warnings(db, promise, want, climb),
+      earlier_instructions: summaries.earlier_instructions(promise, want),
     }
   })
 

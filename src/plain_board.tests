@@ -72,14 +72,14 @@ pub fn Model.is_planned(self, climb: PlainClimb) -> Bool {
 }
 
 // `words` are in that warning, and in no other.
-pub table Warning | words: Str {
-  other_sample | "a different sample"
-  other_species | "now on record as"
-  climber_left | "climber has left"
-  researcher_left | "researcher has left"
-  closed | "has closed"
-  too_late | "last day"
-  other_minutes | "this takes"
+pub table Warning    | words: Str {
+  other_sample       | "a different sample"
+  other_species      | "now on record as"
+  climber_left       | "climber has left"
+  researcher_left    | "researcher has left"
+  closed             | "has closed"
+  too_late           | "last day"
+  other_minutes      | "this takes"
   other_instructions | "the instructions"
 }
 

@@ -196,6 +196,7 @@ fn checked_promise(db: State, user_id: Str, climb_id: Str, want_id: Str, today: 
     tree_id: climb.tree_id,
     minutes: want.terms.minutes_each,
     sample_version: want.sample_version,
+    instructions: want.terms.instructions,
   }
 }
 

@@ -53,8 +53,12 @@ pub data Want {
   researcher_id: Text,
   terms: Terms,
   is_closed: Bool = false,
-  sample_version: Int = 0,  // This goes up whenever `terms.sample` changes.
+  sample_version: Int = 0,              // This goes up whenever `terms.sample` changes.
+  unedited_instructions: Note? = none,  // The first edit sets this.
 }
+
+// The instructions as they were posted, or for an older want, as they were at the upgrade.
+pub fn Want.first_instructions(self) -> Note { @unedited_instructions else @terms.instructions }
 
 // `tag` is as its first climber wrote it.
 pub data Tree { tag: Tag, species: Species }
@@ -72,7 +76,7 @@ pub fn Climb.free_minutes(self) -> Int { @plan.spare_minutes - @promised_minutes
 pub type Status = promised | collected | missed
 
 // One sample, for one want, from the tree that one climb goes up. It repeats the climb's tree so
-// that an index can find it, and keeps the minutes and the version that its climber agreed to.
+// that an index can find it, and keeps the terms that its climber agreed to.
 pub data Promise {
   climb_id: Text,
   want_id: Text,
@@ -81,6 +85,12 @@ pub data Promise {
   status: Status = :promised,
   note: Note = "",  // Where the sample was left, or why it was missed.
   sample_version: Int = 0,
+  instructions: Note? = none,  // Earlier releases didn't save these.
+}
+
+// An older promise counts as made under the instructions that its want had at the upgrade.
+pub fn Promise.agreed_instructions(self, want: Want) -> Note {
+  @instructions else want.first_instructions()
 }
 
 // A promise that counts holds a place in its want, and minutes of its climb.

@@ -67,6 +67,19 @@ pub fn new_samples_get_new_versions(before: State, after: State) -> Bool {
   })
 }
 
+// A promise is made under its want's instructions, and no edit changes which those were.
+pub fn promises_keep_their_instructions(before: State, after: State) -> Bool {
+  after.promises.all_changes(before.promises, (_, old_promise, new_promise) => {
+    (none, some(promise)) = (old_promise, new_promise) else return true
+    after.wants.get(promise.want_id) is some(want)
+      and promise.instructions == want.terms.instructions
+  })
+    and after.wants.all_changes(before.wants, (_, old_want, new_want) => {
+      (some(was), some(want)) = (old_want, new_want) else return true
+      want.first_instructions() == was.first_instructions()
+    })
+}
+
 // ## Reports
 
 pub fn reports_stand_until_undone(before: State, after: State) -> Bool {

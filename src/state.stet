@@ -244,6 +244,12 @@ pub State is saved_state.Stored {
     )
     proved require kept_agreements
 
+    kept_instructions = tx.keeps_rule(
+      "a promise keeps the instructions that it was made under",
+      rules.promises_keep_their_instructions(before, after),
+    )
+    proved require kept_instructions
+
     kept_climbs_in_place = tx.keeps_rule(
       "a climb never moves to another tree",
       rules.climbs_keep_their_trees(before, after),

@@ -27,7 +27,7 @@ fn leaves_for(researcher_id: Str) -> Want {
 }
 
 fn leaves_from(climb_id: Str, tree_id: Str) -> Promise {
-  Promise { climb_id, want_id: "leaves", tree_id, minutes: 10 }
+  Promise { climb_id, want_id: "leaves", tree_id, minutes: 10, instructions: "" }
 }
 
 // Saves a promise without any of the mutations' checks.
@@ -258,6 +258,23 @@ test "what was promised doesn't change" {
   var changed = leaves_for("rae")
   if each(true, false) { changed.terms.sample = "Bark" } else { changed.terms.species = none }
   expect broken_rule("rae", db => db.wants.put("leaves", changed)) == rule
+}
+
+test "a promise keeps the instructions that it was made under" {
+  rule = "a promise keeps the instructions that it was made under"
+  var rewritten = leaves_for("rae")
+  rewritten.terms.instructions = "Thirty leaves"
+  expect broken_rule("rae", db => db.wants.put("leaves", rewritten)) == rule
+  rewritten.unedited_instructions = ""
+  expect broken_rule("rae", db => db.wants.put("leaves", rewritten)) is none
+
+  var before = state_with(:missed)
+  before.wants.put("leaves", rewritten)
+  for instructions in [none, some(""), some("Thirty leaves")] {
+    promise = Promise { ..leaves_from("bo's", "1"), instructions }
+    broken = broken_rule_from(before, "bo", db => force_promise(edit db, "second", promise))
+    expect if instructions == "Thirty leaves" { broken is none } else { broken == rule }
+  }
 }
 
 test "no row refers to one that's missing" {

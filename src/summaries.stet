@@ -53,13 +53,19 @@ pub fn of_want(db: State, user: User, id: Str, want: Want, today: Date) -> WantS
   }
 }
 
-table stage_of(has_left: Bool, is_closed: Bool, needs_trees: Bool, has_ended: Bool, awaits_samples: Bool) -> Stage {
-  true | _ | _ | _ | _ => :researcher_left
-  _ | true | _     | _     | _     => :closed
-  _ | _    | true  | true  | _     => :expired
-  _ | _    | true  | false | _     => :open
-  _ | _    | false | _     | true  => :covered
-  _ | _    | false | _     | false => :complete
+table stage_of(
+  has_left: Bool,
+  is_closed: Bool,
+  needs_trees: Bool,
+  has_ended: Bool,
+  awaits_samples: Bool,
+) -> Stage {
+  true | _    | _     | _     | _     => :researcher_left
+  _    | true | _     | _     | _     => :closed
+  _    | _    | true  | true  | _     => :expired
+  _    | _    | true  | false | _     => :open
+  _    | _    | false | _     | true  => :covered
+  _    | _    | false | _     | false => :complete
 }
 
 // Describes several wants, with those nearest completion first.
@@ -87,6 +93,8 @@ pub data ClimbSummary {
 }
 
 pub fn of_climb(db: State, user: User, id: Str, climb: Climb) -> ClimbSummary {
+  claim if succeeds { result.climber_has_left == db.has_left(climb.climber_id) }
+
   ClimbSummary {
     id,
     tree_id: climb.tree_id,
@@ -124,8 +132,26 @@ fn count_that_fit(db: State, needs: [Need], climb: ClimbSummary, today: Date) ->
 
 pub const sample_changed = "This want was for a different sample when the promise was made."
 
+const climber_left = "The climber has left the station."
+const instructions_changed = "The researcher has changed the instructions since this was promised."
+
+// Gives the instructions that a promise was made under, if it awaits its report and they differ
+// from its want's.
+pub fn earlier_instructions(promise: Promise, want: Want) -> Text? {
+  agreed = promise.agreed_instructions(want)
+  if promise.status == :promised and agreed != want.terms.instructions { agreed } else { none }
+}
+
 // Says what has changed since a promise was made, if its climber or its researcher should know.
 pub fn warnings(db: State, promise: Promise, want: Want, climb: ClimbSummary) -> List<Text> {
+  spec is_awaited = promise.status == :promised
+  spec made_under =
+    promise.instructions else (want.unedited_instructions else want.terms.instructions)
+  claim result.has(climber_left) == (is_awaited and climb.climber_has_left)
+  claim result.has(Obstacle.researcher_left.message)
+    == (is_awaited and db.has_left(want.researcher_id))
+  claim result.has(instructions_changed) == (is_awaited and made_under != want.terms.instructions)
+
   var found = List<Text>()
   if promise.sample_version != want.sample_version { found.push(sample_changed) }
   if promise.counts() and not want.terms.takes_species(climb.tree.species) {
@@ -133,7 +159,7 @@ pub fn warnings(db: State, promise: Promise, want: Want, climb: ClimbSummary) ->
   }
 
   if promise.status != :promised { return found }
-  if climb.climber_has_left { found.push("The climber has left the station.") }
+  if climb.climber_has_left { found.push(climber_left) }
   if db.has_left(want.researcher_id) { found.push(Obstacle.researcher_left.message) }
   if want.is_closed { found.push(Obstacle.closed.message) }
   if want.terms.has_ended_by(climb.plan.day) { found.push(Obstacle.too_late.message) }
@@ -141,5 +167,6 @@ pub fn warnings(db: State, promise: Promise, want: Want, climb: ClimbSummary) ->
     found.push("The researcher now says that this takes {want.terms.minutes_each} min.")
   }
 
+  if earlier_instructions(promise, want) is not none { found.push(instructions_changed) }
   found
 }

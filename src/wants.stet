@@ -79,7 +79,13 @@ export mutation change(edit db: State, edit tx: Tx, id: Text, edited: Edit<Terms
   if terms.last_day != want.terms.last_day { check_last_day(terms, db.today(tx.now)) }
   check_suits_found_trees(want.terms, terms, db.trees_found(id))
   sample_version = want.sample_version + if terms.sample == want.terms.sample { 0 } else { 1 }
-  db.wants.put(id, Want { ..want, terms, sample_version })
+  db.wants.put(id, Want {
+    ..want,
+    terms,
+    sample_version,
+    unedited_instructions: want.first_instructions(),
+  })
+
   terms
 }
 

@@ -35,7 +35,9 @@ view ClimbScreen(id: Text) at "/climbs/{id}" in WideLayout {
   <Budget detail={@detail}/>
   <div class="columns">
     <Promises detail={@detail}/>
-    if @climb.plan.day >= @detail.today and not @climb.climber_has_left { <Offers climb={@climb} offers={@detail.offers}/> }
+    if @climb.plan.day >= @detail.today and not @climb.climber_has_left {
+      <Offers climb={@climb} offers={@detail.offers}/>
+    }
   </div>
 }
 

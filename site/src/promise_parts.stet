@@ -25,15 +25,14 @@ pub view Promises(detail: ClimbDetail) {
           <WantHeading want={promise.want} minutes={promise.minutes}>
             <StatusBadge status={promise.status} is_past={detail.climb.plan.day < detail.today}/>
           </WantHeading>
-          <Instructions
-            text={
-              if promise.status == :promised {
-                promise.want.terms.instructions
-              } else {
-                promise.note
-              }
-            }
-          />
+          if promise.earlier_instructions is some(earlier) {
+            <LabeledInstructions label="When promised" text={earlier}/>
+            <LabeledInstructions label="Now" text={promise.want.terms.instructions}/>
+          } else if promise.status == :promised {
+            <Instructions text={promise.want.terms.instructions}/>
+          } else {
+            <Instructions text={promise.note}/>
+          }
           for warning in promise.warnings { <p class="alert warning">{warning}</p> }
           if detail.climb.is_mine {
             <Actions promise={promise} day={detail.climb.plan.day} today={detail.today}/>
@@ -42,6 +41,13 @@ pub view Promises(detail: ClimbDetail) {
       }
     </ul>
   </section>
+}
+
+view LabeledInstructions(label: Str, text: Str) {
+  <p class="instructions">
+    <b>"{label}: "</b>
+    if text.is_blank() { <i>"No instructions"</i> } else { {text} }
+  </p>
 }
 
 pub view StatusBadge(status: Status, is_past: Bool) {

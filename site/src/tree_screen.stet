@@ -28,7 +28,9 @@ view TreeScreen(id: Text) at "/trees/{id}" in WideLayout {
   <div class="columns">
     <section class="wide">
       <h2>"Climbs"</h2>
-      if @detail.climbs.is_empty() { <p class="empty">"Nobody is planning to climb this tree."</p> }
+      if @detail.climbs.is_empty() {
+        <p class="empty">"Nobody is planning to climb this tree."</p>
+      }
       <ClimbsByDay climbs={@detail.climbs.reversed()} today={@detail.today}/>
     </section>
     <section>

@@ -13,7 +13,9 @@ table Shelf | label: Str | when_empty: Str {
   finished  | "Finished" | "Wants come here once they're complete, closed or past their last day, or their researcher has left."
 }
 
-fn is_finished(want: WantSummary) -> Bool { want.stage is :complete | :expired | :closed | :researcher_left }
+fn is_finished(want: WantSummary) -> Bool {
+  want.stage is :complete | :expired | :closed | :researcher_left
+}
 
 fn Shelf.holds(self, want: WantSummary) -> Bool {
   match self {
