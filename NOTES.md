@@ -15,6 +15,7 @@ Who may see and do what:
 - Only its climber can post, change or call off a climb.
 - Only the climber can make, withdraw or report on that climb's promises. Staff and admins are no exception.
 - Only its researcher can post, change or close a want.
+- Only a want's researcher gives or undoes its verdicts. Doing so never makes or withdraws a promise, or changes a climber's report or minutes.
 - Only staff and admins can correct a tree's species.
 - Only an admin can set the station's time zone.
 
@@ -24,7 +25,9 @@ What's always true of the board:
 - A tag that's on record, however it's written, is never given to a second tree. If an earlier release did so, a want that has either of the two refuses the other.
 - Promised work never exceeds a climb's spare minutes.
 - A missed or withdrawn promise counts for nothing, so its need is open again.
-- A want never has more trees promised or collected than it asks for.
+- A received sample stays on record, and counts, until its researcher undoes the verdict, whatever anyone else does.
+- A rejected sample never counts, and no undo makes a tree count twice or overfills a want.
+- A want never has more trees that count than it asks for.
 - A promise is for the tree that its climb goes up, and a climb never moves to another tree.
 - A new promise is for an open want, from a tree of the right species, and takes the minutes that the want asks.
 - Nobody is offered, or can newly promise, a want whose researcher is disabled.
@@ -33,7 +36,8 @@ What's always true of the board:
 - Nobody promises a sample on a climb whose day has passed, or that comes after the want's last day.
 - A promise keeps its climb, its want, its minutes and the instructions that it was made under. While any tree counts toward a want, its sample and its species can't change.
 - A collected or missed sample stays on record as that, with its note, until its climber undoes the report.
-- While it has a reported sample, a climb can't be moved or called off.
+- While a sample has a verdict, its climber can't report it, undo its report or withdraw it.
+- While it has a sample with a report or a verdict, a climb can't be moved or called off.
 - A sample is marked collected or missed on the day of its climb or later. Until then it can only be withdrawn.
 
 ## Other rules
@@ -41,7 +45,7 @@ What's always true of the board:
 - A tag is read as its runs of letters and digits, without case or leading zeros. So "T-042", "t42" and "T 42" are one tree, while "1-23" and "12-3" are two. Digits are read by their value in any script, while accents and vowel signs tell tags apart.
 - Species are compared without case, extra spaces or invisible characters, and full-width letters are read as plain ones. A want with no species takes any tree.
 - A tag has one species. A climb that gives a known tree another species is refused. The form fills in a known tree's species, but only replaces one that the climber has typed if they pick that tree from its suggestions.
-- A sample still counts, with a warning, if its tree turns out to be another species. Its want may then be listed as complete, until the researcher asks for one more tree.
+- A sample still counts, with a warning, if its tree turns out to be another species. Once it's waiting, the researcher can reject it.
 - A tree is on record from its first climb, and is forgotten if all of its climbs are called off.
 - "Today" is the day at the station, which is in UTC until an admin sets the time zone.
 - A climb is posted for, or moved to, a day from today to a year ahead. It can't be moved past the last day of a want that it has promised.
@@ -52,11 +56,20 @@ What's always true of the board:
 - A miss gives its minutes back, so the climber can take on something else.
 - A reported sample can't be withdrawn, or reported again, but its report can be undone. Undoing "missed" is refused if the tree, the place in the want or the minutes have been taken since, or if the want is closed, has lost its researcher, no longer takes that tree, or asks for other minutes. It's refused for good once the want's sample has been renamed, even if it's renamed back, and the missed promise then carries a warning.
 - An undo erases its report's note. The page asks before it erases one, and before it withdraws a promise whose climb's day has passed.
+- A sample is waiting if it has no verdict, and either it's marked collected, or it's unreported and its climb's day has passed. Only a waiting sample can be given a verdict, Received or Rejected, even on a closed or expired want, or from the researcher's own climb. To change a verdict or its note, undo it first.
+- A bench note has up to 1,000 characters, and a rejection needs one that isn't blank. Every member sees verdicts and bench notes, beside the climber's report and note: on the want's screen, the climb's screen, its printed list, and in the spreadsheet's last two columns.
+- A verdict or its undo is refused if the sample has changed since the screen showed it. That's any change to its report, its verdict or their notes, even one that was changed back, or a difference in its day, its species or its warnings.
+- "Receive all" receives, with no note, the waiting samples that are marked collected and have no warning, on every page of the table. It takes just those that qualified when the screen was shown, or none if any of them has changed.
+- A received sample counts even if it was never reported. A rejected one opens its place and its tree again, even to the same climb. Either way its minutes stay spent, and it no longer awaits a report. A received sample has the warnings of a collected one, and a rejected one those of a missed one.
+- Undoing a verdict erases its note, and the page always asks first. Undoing a rejection is refused if its tree or its place has been taken, if the want's sample has ever been renamed since the promise, or if the want doesn't take the tree's species. Nothing else about the want or the climber stops it.
+- A want that needs no more trees is "All promised" while a promise awaits its report, then "To check in", which is still active, and "Complete" only when all its trees are received. Samples from before verdicts have none, so a want that was complete then is "To check in".
+- A want's progress and a climb's card count each sample once: by its verdict if it has one, and otherwise by its report. A want's large figure adds up its collected and received trees.
+- The board tells a researcher how many samples are waiting in each of their wants, including those that are closed or expired.
 - Closing a want, or changing its minutes or its last day, leaves its promises standing. The climber sees a warning for each, and can withdraw. Every warning is on the climb's screen, its printed list, the want's screen and its spreadsheet.
 - Someone has left while their account is disabled, even if an earlier release disabled it. Enabling it puts everything back, and a want that they had closed stays closed.
 - Their wants behave as closed ones do, and are listed as finished. Each says that its researcher has left, even if it was closed or complete. Promises to them stand, and can be reported or withdrawn, and the spreadsheet can still be downloaded.
 - Their climbs from today on aren't on the board, among a want's candidates, or listed or counted under their trees. Their past climbs stay listed, and their trees stay on record. Each climb's screen still opens, says that its climber has left, and offers nothing.
-- Their promises stand and count, so a tree that they promised stays taken. The researcher can ask for one more tree to make up for it.
+- Their promises stand and count, so a tree that they promised stays taken. The researcher can reject the sample once it's waiting, or ask for one more tree.
 - A promise that awaits its report has a warning if its climber has left, and one if its researcher has.
 - A researcher may change a want's minutes, and a promise keeps those that were agreed. So a climb can be full on paper, and take longer in fact.
 - A researcher may rewrite a want's instructions. A promise that awaits its report has a warning whenever they differ from those that it was made under, even by a space, and its climb's screen then shows both texts. New instructions don't stop the undoing of a miss.
