@@ -4,7 +4,7 @@
 import calls
 import time { Date }
 import server/backend { User }
-import ./records { Climb, Promise, Status, Tree, Want }
+import ./records { Climb, Promise, Standing, Tree, Want }
 import ./roles { Role }
 import ./state { State }
 
@@ -110,10 +110,23 @@ pub fn own_climb(db: State, user_id: Str, id: Str) -> Climb {
 
 // ## Promises
 
+const no_such_promise = "That promise has been withdrawn."
+
 pub fn own_promise(db: State, user_id: Str, id: Str) -> Promise {
-  saved = db.promises.get(id) else fail calls.not_found("That promise has been withdrawn.")
+  saved = db.promises.get(id) else fail calls.not_found(no_such_promise)
   _ = own_climb(db, user_id, saved.climb_id)
   saved
+}
+
+// Gives a promise that was made to this researcher, with its want.
+pub fn own_sample(db: State, user_id: Str, id: Str) -> (Promise, Want) {
+  saved = db.promises.get(id) else fail calls.not_found(no_such_promise)
+  wanted = db.wants.get(saved.want_id) else fail calls.not_found(no_such_want)
+  if wanted.researcher_id != user_id {
+    fail calls.forbidden("Only a want's researcher can give or undo its verdicts.")
+  }
+
+  (saved, wanted)
 }
 
 pub fn promises_for(db: State, _member: User, want_id: Str) -> List<(Text, Promise)> {
@@ -124,10 +137,10 @@ pub fn promises_on(db: State, _member: User, climb_id: Str) -> List<(Text, Promi
   db.promises.all_with_key(it => it.climb, climb_id).to_list()
 }
 
-pub fn count_for(db: State, _member: User, want_id: Str, status: Status) -> Int {
-  db.promises.count_by(it => it.want_status, (want_id, Int(status)))
+pub fn count_for(db: State, _member: User, want_id: Str, standing: Standing) -> Int {
+  db.promises.count_by(it => it.want_standing, (want_id, Int(standing)))
 }
 
-pub fn count_on(db: State, _member: User, climb_id: Str, status: Status) -> Int {
-  db.promises.count_by(it => it.climb_status, (climb_id, Int(status)))
+pub fn count_on(db: State, _member: User, climb_id: Str, standing: Standing) -> Int {
+  db.promises.count_by(it => it.climb_standing, (climb_id, Int(standing)))
 }

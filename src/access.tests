@@ -7,7 +7,8 @@ import ./climbs { CallingOff }
 import ./main { play }
 import ./people { invited }
 import ./promises { Report }
-import ./scenes { march, mark, post_climb, post_want, promise, promising, terms }
+import ./scenes { march, mark, post_climb, post_want, promise, promising, snapshot, terms }
+import ./verdicts
 import ./wants
 
 // This fails if a user can see or change what's another's, or use what's only for staff. It finds
@@ -93,6 +94,17 @@ fn use_the_board(user: TestClient, name: Str) {
   mark(user, id, :missed)
   user.send(Server.promises.undo_report(Seen.of(Report { id, status: :missed, note: "" })))
   user.send(Server.promises.withdraw(promise(user, post_climb(user, "{name} 2"), want)))
+  check_in(user, name)
   calling_off = CallingOff { id: post_climb(user, "{name} 3"), day: march(1), promised: 0 }
   user.send(Server.climbs.call_off(Seen.of(calling_off)))
+}
+
+fn check_in(user: TestClient, name: Str) {
+  want = post_want(user, "{name} bark")
+  mark(user, promise(user, post_climb(user, "{name} 4"), want), :collected)
+  user.send(Server.verdicts.give(Seen.of(only_sample(user, want)), :received, "{name}'s freezer"))
+}
+
+fn only_sample(user: TestClient, want_id: Str) -> verdicts.Snapshot {
+  snapshot(user.send(Server.wants.get(want_id)).samples[0])
 }

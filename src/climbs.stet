@@ -147,8 +147,8 @@ export mutation call_off(edit db: State, edit tx: Tx, seen: Seen<CallingOff>) {
   id = seen.value.id
   climb = access.own_climb(db, tx.user_id, id)
   promise_ids = db.promises.all_with_key(it => it.climb, id).keys()
-  if has_reports(db, id) {
-    fail calls.invalid("You've reported on this climb, so it can't be called off.")
+  if why_settled(db, id) is some(reason) {
+    fail calls.invalid("{reason}, so it can't be called off.")
   }
 
   seen.check_unchanged(CallingOff { id, day: climb.plan.day, promised: promise_ids.size })
@@ -181,13 +181,17 @@ fn remove_climb(edit db: State, user_id: Str, id: Str) {
   if db.climbs.count_by(it => it.tree, climb.tree_id) == 0 { db.trees.remove(climb.tree_id) }
 }
 
-fn has_reports(db: State, id: Str) -> Bool {
-  db.promises.all_with_key(it => it.climb, id).values().any(promise => promise.status != :promised)
+// Says why a climb can't be moved or called off, unless all of its promises await their reports.
+fn why_settled(db: State, id: Str) -> Text? {
+  promises = db.promises.all_with_key(it => it.climb, id).values()
+  if promises.any(it => it.verdict is not none) { return "A sample from this climb has a verdict" }
+  if promises.any(it => it.status != :promised) { return "You've reported on this climb" }
+  none
 }
 
 fn check_promises_can_move(db: State, user: User, id: Str, day: Date) {
-  if has_reports(db, id) {
-    fail calls.invalid("You've reported on this climb, so its day can't change.", field: "day")
+  if why_settled(db, id) is some(reason) {
+    fail calls.invalid("{reason}, so its day can't change.", field: "day")
   }
 
   for (_, promise) in access.promises_on(db, user, id) {

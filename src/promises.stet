@@ -39,7 +39,8 @@ export mutation withdraw(edit db: State, edit tx: Tx, id: Text) {
   claim succeeds
     == ((old db).promises.row(id) is some(was)
       and (old db).climbs.row(was.climb_id)?.climber_id == tx.user_id
-      and was.status == :promised)
+      and was.status == :promised
+      and was.verdict is none)
   claim if succeeds { db.promises.row(id) is none and reopens_need(old db, db, id) }
 
   take_back(edit db, tx.user_id, id)
@@ -78,7 +79,8 @@ export mutation report(edit db: State, edit tx: Tx, id: Text, outcome: Outcome, 
       and (old db).climbs.row(was.climb_id) is some(climb)
       and climb.climber_id == tx.user_id
       and climb.plan.day <= (old db).today(tx.now)
-      and was.status == :promised)
+      and was.status == :promised
+      and was.verdict is none)
 
   claim if succeeds {
     db.promises.row(id) is some(saved) and saved.note == note and match outcome {
@@ -98,10 +100,10 @@ export mutation report(edit db: State, edit tx: Tx, id: Text, outcome: Outcome, 
   }
 
   match outcome {
-    :collected => db.promises.put(id, Promise { ..promise, status: :collected, note })
+    :collected => db.promises.put(id, promise.with_report(:collected, note))
     :missed => {
       hold_minutes(edit db, promise.climb_id, -promise.minutes)
-      db.promises.put(id, Promise { ..promise, status: :missed, note })
+      db.promises.put(id, promise.with_report(:missed, note))
     }
   }
 }
@@ -114,6 +116,7 @@ export mutation undo_report(edit db: State, edit tx: Tx, seen: Seen<Report>) {
     == ((old db).promises.row(seen.value.id) is some(was)
       and (old db).climbs.row(was.climb_id) is some(climb)
       and climb.climber_id == tx.user_id
+      and was.verdict is none
       and (was.status, was.note) == (seen.value.status, seen.value.note)
       and (was.status != :missed or can_count_again(old db, was, climb)))
   claim if succeeds { db.promises.row(seen.value.id)?.status == :promised }
@@ -123,9 +126,10 @@ export mutation undo_report(edit db: State, edit tx: Tx, seen: Seen<Report>) {
 
   id = seen.value.id
   promise = access.own_promise(db, tx.user_id, id)
+  check_no_verdict(promise)
   seen.check_unchanged(Report { id, status: promise.status, note: promise.note })
   if promise.status == :missed { reclaim(edit db, tx.user_id, promise) }
-  db.promises.put(id, Promise { ..promise, status: :promised, note: "" })
+  db.promises.put(id, promise.with_report(:promised, ""))
 }
 
 spec fn can_count_again(db: State, promise: Promise, climb: Climb) -> Bool {
@@ -176,7 +180,7 @@ fn checked_promise(db: State, user_id: Str, climb_id: Str, want_id: Str, today: 
   // No researcher gets two samples from one tree. This reads the rows, and trusts no index.
   claim if succeeds {
     every id: Text {
-      if db.promises.row(id) is some(other) and other.status != :missed {
+      if db.promises.row(id) is some(other) and other.counts() {
         other.want_id != result.want_id or other.tree_id != result.tree_id
       }
     }
@@ -208,7 +212,14 @@ fn check_minutes(climb: Climb, minutes: Int) {
   }
 }
 
+fn check_no_verdict(promise: Promise) {
+  if promise.verdict is some(verdict) {
+    fail calls.invalid("The researcher has {verdict.name} this sample, so you can't change it.")
+  }
+}
+
 fn check_unreported(promise: Promise) {
+  check_no_verdict(promise)
   if promise.status != :promised {
     fail calls.invalid("This sample has already been marked {promise.status.name}.")
   }

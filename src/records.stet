@@ -73,7 +73,12 @@ pub data Climb { climber_id: Text, tree_id: Text, plan: Plan, promised_minutes: 
 
 pub fn Climb.free_minutes(self) -> Int { @plan.spare_minutes - @promised_minutes }
 
+// What the climber reports, and what the researcher finds at the bench.
 pub type Status = promised | collected | missed
+pub type Verdict = received | rejected
+
+// Where a sample stands: at its verdict if it has one, and otherwise at its report.
+pub type Standing = promised | collected | missed | received | rejected
 
 // One sample, for one want, from the tree that one climb goes up. It repeats the climb's tree so
 // that an index can find it, and keeps the terms that its climber agreed to.
@@ -86,6 +91,34 @@ pub data Promise {
   note: Note = "",  // Where the sample was left, or why it was missed.
   sample_version: Int = 0,
   instructions: Note? = none,  // Earlier releases didn't save these.
+  verdict: Verdict? = none,
+  bench_note: Note = "",
+  revision: Int = 0,  // This goes up with each change.
+}
+
+pub fn Promise.with_report(self, status: Status, note: Note) -> Promise {
+  Promise { ..self, status, note, revision: @revision + 1 }
+}
+
+pub fn Promise.with_verdict(self, verdict: Verdict?, bench_note: Note) -> Promise {
+  Promise { ..self, verdict, bench_note, revision: @revision + 1 }
+}
+
+pub fn Promise.standing(self) -> Standing { standing_of(@verdict, @status) }
+
+table standing_of(verdict: Verdict?, status: Status) -> Standing {
+  some(:received) | _          => :received
+  some(:rejected) | _          => :rejected
+  none            | :promised  => :promised
+  none            | :collected => :collected
+  none            | :missed    => :missed
+}
+
+pub fn Promise.awaits_report(self) -> Bool { @status == :promised and @verdict is none }
+
+// Whether it's waiting to be checked in. `day` is its climb's.
+pub fn Promise.is_waiting(self, day: Date, today: Date) -> Bool {
+  @standing() == :collected or (@awaits_report() and day < today)
 }
 
 // An older promise counts as made under the instructions that its want had at the upgrade.
@@ -93,14 +126,19 @@ pub fn Promise.agreed_instructions(self, want: Want) -> Note {
   @instructions else want.first_instructions()
 }
 
-// A promise that counts holds a place in its want, and minutes of its climb.
+// A promise that counts holds a place in its want, and its tree.
 pub fn Promise.counts(self) -> Bool {
   // The indexes, the rules and the code all call this, so only this claim would notice a mistake.
-  claim result == (@status is :promised | :collected)
+  claim if @verdict is some(verdict) {
+    result == (verdict == :received)
+  } else {
+    result == (@status is :promised | :collected)
+  }
 
-  @status != :missed
+  @standing() is :promised | :collected | :received
 }
 
+// A rejected sample doesn't count, but its minutes stay spent.
 pub fn Promise.minutes_held(self) -> Int {
-  if @counts() { @minutes } else { 0 }
+  if @status == :missed { 0 } else { @minutes }
 }

@@ -12,6 +12,7 @@ import ./sample_sheet
 import ./state { database }
 import ./station
 import ./trees
+import ./verdicts
 import ./wants
 
 // To keep one user from filling the server, add `calls_per_tenant` (`stet doc OVERLOAD`).
@@ -32,6 +33,7 @@ pub fn add(edit router: backend.Router) {
   sample_sheet.add_routes(edit router)
   station.add_routes(edit router)
   trees.add_routes(edit router)
+  verdicts.add_routes(edit router)
   wants.add_routes(edit router)
   backend.add_sign_out(edit router, database)
   router.background(() => account_mail.send_codes(database))

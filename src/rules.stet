@@ -1,5 +1,6 @@
 // What each rule in state.stet means. Each compares the State before a change with the one after.
 import time { Date }
+import unicode
 import ./records { Promise }
 import ./state { State }
 import ../share/naming
@@ -18,6 +19,7 @@ pub fn changes_only_own_climbs(before: State, after: State, user_id: Str) -> Boo
 
 pub fn changes_only_own_promises(before: State, after: State, user_id: Str) -> Bool {
   after.promises.all_changes(before.promises, (_, old_promise, new_promise) => {
+    if changes_just_the_verdict(old_promise, new_promise) { return true }
     is_own_or_absent(before, old_promise, user_id) and is_own_or_absent(after, new_promise, user_id)
   })
 }
@@ -25,6 +27,23 @@ pub fn changes_only_own_promises(before: State, after: State, user_id: Str) -> B
 fn is_own_or_absent(db: State, row: Promise?, user_id: Str) -> Bool {
   promise = row else return true
   db.climbs.get(promise.climb_id) is some(climb) and climb.climber_id == user_id
+}
+
+// A change to a verdict or a bench note is the researcher's, and changes nothing of the climber's.
+pub fn changes_only_own_verdicts(before: State, after: State, user_id: Str) -> Bool {
+  after.promises.all_changes(before.promises, (_, old_promise, new_promise) => {
+    promise = new_promise else return true
+    was = old_promise else return promise.verdict is none and promise.bench_note.is_empty()
+    if (promise.verdict, promise.bench_note) == (was.verdict, was.bench_note) { return true }
+    changes_just_the_verdict(old_promise, new_promise)
+      and before.wants.get(was.want_id)?.researcher_id == user_id
+  })
+}
+
+fn changes_just_the_verdict(old_promise: Promise?, new_promise: Promise?) -> Bool {
+  (some(was), some(promise)) = (old_promise, new_promise) else return false
+  Promise { verdict, bench_note, revision, .. } = promise
+  verdict != was.verdict and promise == Promise { ..was, verdict, bench_note, revision }
 }
 
 // Any climber may add a tree, or remove one that no longer has a climb.
@@ -46,7 +65,16 @@ pub fn climbs_keep_their_trees(before: State, after: State) -> Bool {
 pub fn promises_keep_their_terms(before: State, after: State) -> Bool {
   after.promises.all_changes(before.promises, (_, old_promise, new_promise) => {
     (some(was), some(promise)) = (old_promise, new_promise) else return true
-    promise == Promise { ..was, status: promise.status, note: promise.note }
+    Promise { status, note, verdict, bench_note, revision, .. } = promise
+    promise == Promise { ..was, status, note, verdict, bench_note, revision }
+  })
+}
+
+// So a promise that still has the revision that a screen showed hasn't changed since.
+pub fn changed_promises_get_new_revisions(before: State, after: State) -> Bool {
+  after.promises.all_changes(before.promises, (_, old_promise, new_promise) => {
+    (some(was), some(promise)) = (old_promise, new_promise) else return true
+    promise == was or promise.revision > was.revision
   })
 }
 
@@ -86,7 +114,7 @@ pub fn reports_stand_until_undone(before: State, after: State) -> Bool {
   after.promises.all_changes(before.promises, (_, old_promise, new_promise) => {
     match (old_promise?.status, new_promise?.status) {
       (none | some(:promised), _) | (_, some(:promised)) => true
-      else => new_promise == old_promise
+      else => new_promise == old_promise or changes_just_the_verdict(old_promise, new_promise)
     }
   })
 }
@@ -95,7 +123,7 @@ pub fn reported_climbs_keep_their_days(before: State, after: State) -> Bool {
   after.climbs.all_changes(before.climbs, (id, old_climb, new_climb) => {
     (some(was), some(climb)) = (old_climb, new_climb) else return true
     climb.plan.day == was.plan.day
-      or after.promises.all_with_key(it => it.climb, id).values().all(it => it.status == :promised)
+      or after.promises.all_with_key(it => it.climb, id).values().all(it => it.awaits_report())
   })
 }
 
@@ -107,6 +135,28 @@ pub fn reports_nothing_early(before: State, after: State, today: Date) -> Bool {
       status == :promised or (after.climbs.get(climb_id) is some(climb) and climb.plan.day <= today)
     },
   )
+}
+
+// ## Verdicts
+
+pub fn verdicts_stand_until_undone(before: State, after: State) -> Bool {
+  after.promises.all_changes(before.promises, (_, old_promise, new_promise) => {
+    old_promise?.verdict is none
+      or new_promise == old_promise
+      or (new_promise is some(promise)
+        and promise.verdict is none
+        and promise.bench_note.is_empty())
+  })
+}
+
+pub fn new_verdicts_suit_their_samples(before: State, after: State, today: Date) -> Bool {
+  after.promises.all_changes(before.promises, (_, old_promise, new_promise) => {
+    (some(was), some(promise)) = (old_promise, new_promise) else return true
+    if promise.verdict is none or promise.verdict == was.verdict { return true }
+    after.climbs.get(was.climb_id) is some(climb)
+      and (was.status == :collected or (was.status == :promised and climb.plan.day < today))
+      and (promise.verdict == :received or not unicode.trim(promise.bench_note).is_empty())
+  })
 }
 
 // ## What may be promised

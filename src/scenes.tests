@@ -5,10 +5,11 @@ import time { Date }
 import server/scenarios { TestClient }
 import ./climbs { NewClimb }
 import ./promises { Outcome, Report }
-import ./records { Plan, Status, Terms }
+import ./records { Plan, Status, Terms, Verdict }
 import ./sample_sheet
 import ./summaries { WantSummary }
-import ./wants
+import ./verdicts { Snapshot }
+import ./wants { Sample }
 
 pub const fig = "Ficus insipida"
 pub const kapok = "Ceiba pentandra"
@@ -58,9 +59,11 @@ pub fn mark(climber: TestClient, promise_id: Str, outcome: Outcome, note: Str = 
   climber.send(Server.promises.report(promise_id, outcome, note))
 }
 
+// This leaves out the received trees while there are none.
 pub fn progress(member: TestClient, want_id: Str) -> Text {
   want = want_as_shown(member, want_id)
-  "{want.collected} collected, {want.promised} promised, {want.to_find} to find"
+  received: Text = if want.received > 0 { "{want.received} received, " } else { "" }
+  "{received}{want.collected} collected, {want.promised} promised, {want.to_find} to find"
 }
 
 pub fn free_minutes(climber: TestClient, climb_id: Str) -> Int {
@@ -74,6 +77,31 @@ pub fn offers(member: TestClient, climb_id: Str) -> List<Text> {
 
 pub fn undo(climber: TestClient, id: Str, status: Status) {
   climber.send(Server.promises.undo_report(Seen.of(Report { id, status, note: "" })))
+}
+
+pub fn sample_as_shown(member: TestClient, promise_id: Str) -> Sample {
+  member.send(Server.wants.list())
+      .flat_map(want => member.send(Server.wants.get(want.id)).samples)
+      .first_where(sample => sample.id == promise_id)
+    else panic("not listed")
+}
+
+pub fn snapshot(sample: Sample) -> Snapshot {
+  Sample { id, revision, day, species, warnings, .. } = sample
+  Snapshot { id, revision, day, species, warnings }
+}
+
+// The call that gives a verdict on a sample, as `reader` now sees it.
+pub fn giving(reader: TestClient, id: Str, verdict: Verdict, note: Str = "") -> ExportCall<()> {
+  Server.verdicts.give(Seen.of(snapshot(sample_as_shown(reader, id))), verdict, note)
+}
+
+pub fn receive(researcher: TestClient, id: Str, note: Str = "") {
+  researcher.send(giving(researcher, id, :received, note))
+}
+
+pub fn reject(researcher: TestClient, id: Str, note: Str) {
+  researcher.send(giving(researcher, id, :rejected, note))
 }
 
 // Returns the warnings about a climb's only promise. Its screen, its printed list, its want's

@@ -58,10 +58,10 @@ pub ClimbIndexes is store.Indexes<Text, Climb> {
 pub data PromiseIndexes {
   climb: store.Index<Text>,
   want: store.Index<Text>,
-  // These two are for counting, and have the status as a number.
-  climb_status: store.Index<(Text, Int)>,
-  want_status: store.Index<(Text, Int)>,
-  // These two leave out the promises that were missed.
+  // These two are for counting, and have the standing as a number.
+  climb_standing: store.Index<(Text, Int)>,
+  want_standing: store.Index<(Text, Int)>,
+  // These two leave out the promises that were missed or rejected.
   counted_want: store.Index<Text>,
   counted_tree: store.Index<(Text, Text)>,
 }
@@ -70,8 +70,8 @@ pub PromiseIndexes is store.Indexes<Text, Promise> {
   fn add_keys(edit self, _id: Text, promise: Promise) {
     @climb.add(promise.climb_id)
     @want.add(promise.want_id)
-    @climb_status.add((promise.climb_id, Int(promise.status)))
-    @want_status.add((promise.want_id, Int(promise.status)))
+    @climb_standing.add((promise.climb_id, Int(promise.standing())))
+    @want_standing.add((promise.want_id, Int(promise.standing())))
     if promise.counts() {
       @counted_want.add(promise.want_id)
       @counted_tree.add((promise.want_id, promise.tree_id))
@@ -94,16 +94,14 @@ pub spec fn State.counting_toward(self, want_id: Str) -> SpecMap<Text, Promise> 
 // The store's counts stop here, which is far more rows than memory holds.
 pub const max_count = 1 << 50
 
-// How many trees are promised or collected for a want.
+// How many trees count toward a want.
 pub fn State.trees_found(self, want_id: Str) -> Int {
   claim result == min(@counting_toward(want_id).size(), max_count)
 
   // The code and the rules all rely on the index, so this compares it with the rows.
   claim every id: Text {
     @counting_toward(want_id).has(id)
-      == (@promises.row(id) is some(promise)
-        and promise.want_id == want_id
-        and promise.status != :missed)
+      == (@promises.row(id) is some(promise) and promise.want_id == want_id and promise.counts())
   }
 
   @promises.count_by(it => it.counted_want, want_id)
@@ -113,7 +111,7 @@ pub fn State.times_counted(self, want_id: Str, tree_id: Str) -> Int {
   claim (result == 0) == every id: Text { @counting_toward(want_id).get(id)?.tree_id != tree_id }
   claim (result > 0) == any id: Text {
     @promises.row(id) is some(promise)
-      and promise.status != :missed
+      and promise.counts()
       and promise.want_id == want_id
       and promise.tree_id == tree_id
   }
@@ -144,25 +142,25 @@ pub fn State.twins_of(self, tree_id: Str) -> List<Text> {
   @trees.all_with_key(it => it.tag, naming.tree_id(tree.tag)).keys().filter(id => id != tree_id)
 }
 
-// Whether a twin of this tree is promised or collected for a want.
+// Whether a twin of this tree counts toward a want.
 pub fn State.has_twin(self, want_id: Str, tree_id: Str) -> Bool {
   claim result == any id: Text {
     @promises.row(id) is some(promise)
       and promise.want_id == want_id
-      and promise.status != :missed
+      and promise.counts()
       and @are_twins(tree_id, promise.tree_id)
   }
 
   @twins_of(tree_id).any(twin => @times_counted(want_id, twin) > 0)
 }
 
-// Whether this tree is promised or collected for a want, by any of its ids.
+// Whether this tree counts toward a want, by any of its ids.
 pub fn State.has_tree(self, want_id: Str, tree_id: Str) -> Bool {
   // The claims about offers and promises call this too, so they wouldn't notice a mistake in it.
   claim result == any id: Text {
     @promises.row(id) is some(promise)
       and promise.want_id == want_id
-      and promise.status != :missed
+      and promise.counts()
       and (promise.tree_id == tree_id or @are_twins(tree_id, promise.tree_id))
   }
 
@@ -229,6 +227,24 @@ pub State is saved_state.Stored {
     )
     proved require kept_own_promises
 
+    kept_own_verdicts = tx.keeps_rule(
+      "only a want's researcher gives or undoes its verdicts",
+      rules.changes_only_own_verdicts(before, after, tx.user_id),
+    )
+    proved require kept_own_verdicts
+
+    kept_verdicts = tx.keeps_rule(
+      "a sample with a verdict stays as it is until that's undone",
+      rules.verdicts_stand_until_undone(before, after),
+    )
+    proved require kept_verdicts
+
+    kept_to_waiting = tx.keeps_rule(
+      "only a waiting sample gets a verdict, and a rejection says why",
+      rules.new_verdicts_suit_their_samples(before, after, before.today(tx.now)),
+    )
+    proved require kept_to_waiting
+
     kept_suitable = tx.keeps_rule(
       "a promise that's new, or counts again, suits its want and its climb",
       rules.new_promises_suit_their_climbs(before, after, before.today(tx.now))
@@ -263,7 +279,7 @@ pub State is saved_state.Stored {
     proved require kept_reports
 
     kept_days = tx.keeps_rule(
-      "a climb that's been reported on keeps its day",
+      "a climb with a report or a verdict keeps its day",
       rules.reported_climbs_keep_their_days(before, after),
     )
     proved require kept_days
@@ -273,6 +289,12 @@ pub State is saved_state.Stored {
       rules.reports_nothing_early(before, after, before.today(tx.now)),
     )
     proved require kept_until_the_day
+
+    kept_revisions = tx.keeps_rule(
+      "each change to a promise raises its revision",
+      rules.changed_promises_get_new_revisions(before, after),
+    )
+    proved require kept_revisions
 
     kept_trees = tx.keeps_rule(
       "only staff can correct a tree",

@@ -1,6 +1,6 @@
 // These tests break each rule on purpose. The mutations never do, so nothing else would notice if
 // a rule were weakened or removed.
-import ./records { Plan, Status, Terms }
+import ./records { Plan, Status, Terms, Verdict }
 
 // Rae wants leaves from two figs, at ten minutes each. Ann and Bo each have 15 minutes in tree 1,
 // and Ann has promised its leaves.
@@ -117,7 +117,7 @@ test "only an admin can set the time zone" {
 
 test "only the climber can make, withdraw or report on a climb's promises" {
   rule = "only the climber can make, withdraw or report on a climb's promises"
-  collected = Promise { ..leaves_from("ann's", "1"), status: :collected }
+  collected = Promise { ..leaves_from("ann's", "1"), status: :collected, revision: 1 }
   expect broken_rule("ann", db => db.promises.put("first", collected)) is none
   expect broken_rule(each("bo", "rae"), :admin, db => db.promises.put("first", collected)) == rule
 
@@ -205,9 +205,11 @@ test "a new promise suits its want and its climb" (flaw: Flaw) {
   expect broken == suitable_rule
 }
 
+fn anns_promise(db: State) -> Promise { db.promises.get("first") else panic("it was withdrawn") }
+
 // Sets the status of Ann's promise, and has her climb's minutes follow.
 fn force_status(edit db: State, status: Status) {
-  promise = Promise { ..leaves_from("ann's", "1"), status }
+  promise = anns_promise(db).with_report(status, "")
   _ = db.climbs.update("ann's", climb => { climb.promised_minutes = promise.minutes_held() })
   db.promises.put("first", promise)
 }
@@ -322,7 +324,7 @@ test "a climb that's been reported on keeps its day" {
   expect broken_rule("ann", db => move_climb(edit db, days)) is none
   expect broken_rule_from(before, "ann", db => spare(edit db, 60)) is none
   expect broken_rule_from(before, "ann", db => move_climb(edit db, days))
-    == "a climb that's been reported on keeps its day"
+    == "a climb with a report or a verdict keeps its day"
 }
 
 test "nothing is reported before its climb's day" {
@@ -335,4 +337,70 @@ test "nothing is reported before its climb's day" {
   } else {
     broken is none
   }
+}
+
+test "each change to a promise raises its revision" {
+  collected = Promise { ..leaves_from("ann's", "1"), status: :collected, revision: each(-1, 0) }
+  expect broken_rule("ann", db => db.promises.put("first", collected))
+    == "each change to a promise raises its revision"
+}
+
+// ## Verdicts
+
+fn force_verdict(edit db: State, verdict: Verdict?, note: Str = "Noted") {
+  db.promises.put("first", anns_promise(db).with_verdict(verdict, note))
+}
+
+// Ann's climb was yesterday, and she hasn't reported on it.
+fn checked_in(verdict: Verdict) -> State {
+  var db = sample_state()
+  move_climb(edit db, -1)
+  force_verdict(edit db, verdict)
+  db
+}
+
+test "only a want's researcher gives or undoes its verdicts, and changes nothing else by it" {
+  rule = "only a want's researcher gives or undoes its verdicts"
+  (verdict, other) = (each(Verdict.received, :rejected), each("ann", "bo"))
+  collected = state_with(:collected)
+  expect broken_rule_from(collected, "rae", db => force_verdict(edit db, verdict)) is none
+  expect broken_rule_from(collected, other, :admin, db => force_verdict(edit db, verdict)) == rule
+  expect broken_rule_from(
+    checked_in(verdict),
+    other,
+    :admin,
+    db => force_verdict(edit db, none, ""),
+  ) == rule
+  expect broken_rule_from(collected, "ann", db => force_verdict(edit db, none)) == rule
+  born_with_one = Promise { ..leaves_from("bo's", "1"), verdict }
+  expect broken_rule("bo", db => force_promise(edit db, "second", born_with_one)) == rule
+
+  reworded =
+    anns_promise(collected).with_report(:collected, "Bag 15").with_verdict(verdict, "Noted")
+  expect broken_rule_from(collected, "ann", db => db.promises.put("first", reworded)) == rule
+  expect broken_rule_from(collected, "rae", db => db.promises.put("first", reworded))
+    == "only the climber can make, withdraw or report on a climb's promises"
+}
+
+test "a sample with a verdict stays as it is until that's undone, and its climb keeps its day" {
+  rule = "a sample with a verdict stays as it is until that's undone"
+  (verdict, opposite) = each((Verdict.received, Verdict.rejected), (:rejected, :received))
+  before = checked_in(verdict)
+  expect broken_rule_from(before, "ann", force_removal) == rule
+  expect broken_rule_from(before, "ann", db => force_status(edit db, :collected)) == rule
+  expect broken_rule_from(before, "rae", db => force_verdict(edit db, opposite)) == rule
+  expect broken_rule_from(before, "rae", db => force_verdict(edit db, none, "Noted")) == rule
+  expect broken_rule_from(before, "ann", db => move_climb(edit db, 1))
+    == "a climb with a report or a verdict keeps its day"
+}
+
+test "only a waiting sample gets a verdict, and a rejection says why" {
+  rule = "only a waiting sample gets a verdict, and a rejection says why"
+  var overdue = sample_state()
+  move_climb(edit overdue, -1)
+  expect broken_rule_from(overdue, "rae", db => force_verdict(edit db, :received, "")) is none
+  expect broken_rule_from(overdue, "rae", db => force_verdict(edit db, :rejected, " ")) == rule
+  expect broken_rule("rae", db => force_verdict(edit db, :received)) == rule
+  force_status(edit overdue, :missed)
+  expect broken_rule_from(overdue, "rae", db => force_verdict(edit db, :rejected)) == rule
 }

@@ -22,6 +22,7 @@ pub data WantSummary {
   researcher: Text,
   is_mine: Bool,
   stage: Stage,
+  received: Int,
   collected: Int,
   promised: Int,
   to_find: Int,
@@ -47,6 +48,7 @@ pub fn of_want(db: State, user: User, id: Str, want: Want, today: Date) -> WantS
       has_ended: want.terms.has_ended_by(today),
       awaits_samples: promised > 0,
     ),
+    received: access.count_for(db, user, id, :received),
     collected,
     promised,
     to_find,
@@ -139,12 +141,12 @@ const instructions_changed = "The researcher has changed the instructions since 
 // from its want's.
 pub fn earlier_instructions(promise: Promise, want: Want) -> Text? {
   agreed = promise.agreed_instructions(want)
-  if promise.status == :promised and agreed != want.terms.instructions { agreed } else { none }
+  if promise.awaits_report() and agreed != want.terms.instructions { agreed } else { none }
 }
 
 // Says what has changed since a promise was made, if its climber or its researcher should know.
 pub fn warnings(db: State, promise: Promise, want: Want, climb: ClimbSummary) -> List<Text> {
-  spec is_awaited = promise.status == :promised
+  spec is_awaited = promise.status == :promised and promise.verdict is none
   spec made_under =
     promise.instructions else (want.unedited_instructions else want.terms.instructions)
   claim result.has(climber_left) == (is_awaited and climb.climber_has_left)
@@ -158,7 +160,7 @@ pub fn warnings(db: State, promise: Promise, want: Want, climb: ClimbSummary) ->
     found.push("This tree is now on record as {climb.tree.species}.")
   }
 
-  if promise.status != :promised { return found }
+  if not promise.awaits_report() { return found }
   if climb.climber_has_left { found.push(climber_left) }
   if db.has_left(want.researcher_id) { found.push(Obstacle.researcher_left.message) }
   if want.is_closed { found.push(Obstacle.closed.message) }

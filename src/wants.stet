@@ -5,7 +5,7 @@ import time { Date }
 import server/backend { Now, Tx, User }
 import ./access
 import ./matching
-import ./records { Promise, Status, Terms, Want }
+import ./records { Promise, Status, Terms, Verdict, Want }
 import ./state { State }
 import ./summaries { ListedClimb, WantSummary }
 
@@ -24,6 +24,9 @@ pub data Sample {
   status: Status,
   note: Text,
   warnings: List<Text>,
+  verdict: Verdict?,
+  bench_note: Text,
+  revision: Int,
 }
 
 pub Sample is fields.Fields
@@ -63,6 +66,9 @@ fn describe_sample(db: State, user: User, want: Want, id: Str, promise: Promise)
     status: promise.status,
     note: promise.note,
     warnings: summaries.warnings(db, promise, want, climb),
+    verdict: promise.verdict,
+    bench_note: promise.bench_note,
+    revision: promise.revision,
   }
 }
 

@@ -1,0 +1,53 @@
+// Checking samples in: a researcher records what really arrived at the bench.
+import calls { Seen }
+import time { Date }
+import unicode
+import server/backend { Tx, User }
+import ./access
+import ./records { Note, Promise, Verdict, Want }
+import ./state { State }
+import ./summaries
+
+// A sample as its researcher saw it. The revision stands for its report, its verdict and their
+// notes, so it also shows a change that was changed back.
+pub data Snapshot { id: Text, revision: Int, day: Date, species: Text, warnings: List<Text> }
+
+export mutation give(
+  user: User,
+  edit db: State,
+  edit tx: Tx,
+  seen: Seen<Snapshot>,
+  verdict: Verdict,
+  bench_note: Note,
+) {
+  id = seen.value.id
+  (promise, want) = access.own_sample(db, tx.user_id, id)
+  current = snapshot_of(db, user, id, promise, want)
+  seen.check_unchanged(current)
+  check_waiting(promise, current.day, db.today(tx.now))
+  if verdict == :rejected and unicode.trim(bench_note).is_empty() {
+    fail calls.invalid("Say why this sample is rejected.", field: "bench_note")
+  }
+
+  db.promises.put(id, promise.with_verdict(verdict, bench_note))
+}
+
+fn snapshot_of(db: State, user: User, id: Str, promise: Promise, want: Want) -> Snapshot {
+  climb = summaries.of_climb(db, user, promise.climb_id, access.climb(db, user, promise.climb_id))
+  Snapshot {
+    id,
+    revision: promise.revision,
+    day: climb.plan.day,
+    species: climb.tree.species,
+    warnings: summaries.warnings(db, promise, want, climb),
+  }
+}
+
+fn check_waiting(promise: Promise, day: Date, today: Date) {
+  if promise.is_waiting(day, today) { return }
+  fail calls.invalid(match promise.standing() {
+    :received | :rejected => "This sample already has a verdict. Undo that first."
+    :missed => "This sample was missed, so there's nothing to check in."
+    else => "This sample hasn't been reported, and its climb's day hasn't passed."
+  })
+}

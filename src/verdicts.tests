@@ -1,0 +1,188 @@
+// Giving and undoing verdicts. These call the server directly, whatever the page offers.
+import calls { Edit }
+import tasks
+import test_tabs
+import server/scenarios { anonymous, wait }
+import ./account { joined, signed_in }
+import ./board
+import ./climbs { CallingOff }
+import ./main { play }
+import ./people { disable, invited }
+import ./promises { Report }
+import ./records { Plan, Terms }
+import ./scenes {
+  amend, fig, free_minutes, giving, kapok, march, mark, offers, post_climb, post_want, progress,
+  promise, receive, reject, sample_as_shown, terms, undo, warnings_shown,
+}
+import ./trees
+import ./wants
+
+with scenarios
+
+test "only a want's researcher gives a verdict, and the climber can't then undo the report" {
+  play(() => {
+    (cy, ann, bo) = (joined("cy"), joined("ann"), joined("bo"))
+    leaves = post_want(cy, "Leaves", trees: 2)
+    first = promise(ann, post_climb(ann, "T-1"), leaves)
+    mark(ann, first, :collected)
+    mark(bo, promise(bo, post_climb(bo, "T-2"), leaves), :collected)
+    receiving = giving(cy, first, :received, "Freezer B2")
+    for other in [copy ann, invited("di", :staff).0, signed_in("admin")] {
+      expect other.send(receiving) fails e and e.kind is :forbidden
+      expect reject(other, first, "Mouldy") fails e and e.kind is :forbidden
+    }
+
+    expect anonymous().send(receiving) fails e and e.kind is :signed_out
+    cy.send(receiving)
+    expect progress(cy, leaves) == "1 received, 1 collected, 0 promised, 0 to find"
+    expect undo(ann, first, :collected) fails e
+      and e.message == "The researcher has received this sample, so you can't change it."
+    expect sample_as_shown(bo, first).bench_note == "Freezer B2"
+  })
+}
+
+test "a rejection needs a note, and opens the place and the tree but not the minutes" {
+  play(() => {
+    (cy, ann) = (joined("cy"), joined("ann"))
+    (leaves, climb) = (post_want(cy, "Leaves", trees: 2), post_climb(ann, "T-1"))
+    id = promise(ann, climb, leaves)
+    mark(ann, id, :collected, note: "Bag 14")
+    for blank in ["", "   ", "\u{a0}\n\u{3000}"] {
+      expect reject(cy, id, blank) fails e and e.field == "bench_note"
+    }
+
+    reject(cy, id, "Mouldy")
+    sample = sample_as_shown(ann, id)
+    expect (sample.status, sample.note) == (:collected, "Bag 14")
+    expect sample.verdict == :rejected and sample.bench_note == "Mouldy"
+    expect offers(ann, climb) == ["Leaves: 2"] and free_minutes(ann, climb) == 20
+    _ = promise(ann, climb, leaves)
+    expect progress(cy, leaves) == "0 collected, 1 promised, 1 to find"
+      and free_minutes(ann, climb) == 10
+  })
+}
+
+test "an unreported sample waits from the day after its climb, and a verdict ends its climber's say" {
+  verdict = each(Verdict.received, :rejected)
+  play(() => {
+    (cy, ann, bo) = (joined("cy"), joined("ann"), joined("bo"))
+    (leaves, climb) = (post_want(cy, "Leaves", trees: 1), post_climb(ann, "T-1"))
+    id = promise(ann, climb, leaves)
+    expect cy.send(giving(cy, id, verdict, "Too soon")) fails e
+      and e.message.contains("day hasn't passed")
+    wait(24h)
+    expect ann.send(Server.board.get()).to_report.size == 1
+    cy.send(giving(cy, id, verdict, "Never arrived"))
+    expect offers(bo, post_climb(bo, "T-1", day: 2)).size
+      == if verdict == :rejected { 1 } else { 0 }
+    expect ann.send(Server.board.get()).to_report.is_empty() and free_minutes(ann, climb) == 20
+
+    refusal = "The researcher has {verdict.name} this sample, so you can't change it."
+    expect mark(ann, id, :collected) fails e and e.message == refusal
+    expect mark(ann, id, :missed) fails e and e.message == refusal
+    expect undo(ann, id, :promised) fails e and e.message == refusal
+    expect ann.send(Server.promises.withdraw(id)) fails e and e.message == refusal
+
+    plan = Plan { day: march(1), spare_minutes: 30 }
+    expect ann.send(Server.climbs.change(climb, Edit.of(plan, Plan {
+      ..plan,
+      day: march(3),
+    }))) fails e and e.message == "A sample from this climb has a verdict, so its day can't change."
+
+    calling_off = Seen.of(CallingOff { id: climb, day: march(1), promised: 1 })
+    expect ann.send(Server.climbs.call_off(calling_off)) fails e
+      and e.message == "A sample from this climb has a verdict, so it can't be called off."
+    _ = ann.send(Server.climbs.change(climb, Edit.of(plan, Plan { ..plan, spare_minutes: 10 })))
+  })
+}
+
+test "a missed sample gets no verdict, and nor does one that has a verdict" {
+  play(() => {
+    (cy, ann) = (joined("cy"), joined("ann"))
+    leaves = post_want(cy, "Leaves")
+    ids = ["T-1", "T-2", "T-3"].map(tag => promise(ann, post_climb(ann, tag), leaves))
+    mark(ann, ids[0], :missed)
+    wait(24h)
+    receive(cy, ids[1])
+    reject(cy, ids[2], "Never arrived")
+    for (id, refusal) in [(ids[0], "was missed"), (ids[1], "Undo that"), (ids[2], "Undo that")] {
+      expect receive(cy, id) fails e and e.message.contains(refusal)
+      expect reject(cy, id, "Mouldy") fails e and e.message.contains(refusal)
+    }
+  })
+}
+
+test "a verdict is refused if the sample has changed since it was shown, even if it changed back" {
+  play(() => {
+    (cy, ann) = (joined("cy"), joined("ann"))
+    any_tree = cy.send(Server.wants.post(Terms { ..terms("Leaves"), species: none }))
+    climb = post_climb(ann, "T-1")
+    id = promise(ann, climb, any_tree)
+    wait(24h)
+    var stale = giving(cy, id, :rejected, "Never arrived")
+    plan = Plan { day: march(1), spare_minutes: 30 }
+    _ = ann.send(Server.climbs.change(climb, Edit.of(plan, Plan { ..plan, day: march(2) })))
+    wait(24h)
+    expect cy.send(stale) fails e and e.code == "changed_elsewhere"
+
+    stale = giving(cy, id, :rejected, "Never arrived")
+    mark(ann, id, :collected)
+    expect cy.send(stale) fails e and e.code == "changed_elsewhere"
+
+    stale = giving(cy, id, :received)
+    undo(ann, id, :collected)
+    mark(ann, id, :collected)
+    expect cy.send(stale) fails e and e.code == "changed_elsewhere"
+
+    stale = giving(cy, id, :received)
+    _ = signed_in("admin").send(Server.trees.correct("T-1", Edit.of(fig, kapok)))
+    expect cy.send(stale) fails e and e.code == "changed_elsewhere"
+    receive(cy, id)
+  })
+}
+
+test "on a closed or expired want, a verdict leaves the warnings of a collected or a missed sample"
+    with test_tabs {
+  set_time_limit(120s)
+  verdict = each(Verdict.received, :rejected)
+  play(() => {
+    (cy, ann) = (joined("cy"), joined("ann"))
+    by_monday = Terms { ..terms("Leaves"), last_day: march(1) }
+    (leaves, climb) = (cy.send(Server.wants.post(by_monday)), post_climb(ann, "T-1"))
+    id = promise(ann, climb, leaves)
+    wait(24h)
+    amend(cy, leaves, Terms { ..by_monday, minutes_each: 15, instructions: "Keep dry" })
+    cy.send(Server.wants.set_closed(leaves, true))
+    _ = signed_in("admin").send(Server.trees.correct("T-1", Edit.of(fig, kapok)))
+    disable("ann")
+    expect warnings_shown(cy, climb).size == 5
+    cy.send(giving(cy, id, verdict, "Noted"))
+    expect warnings_shown(cy, climb).join(" ")
+      == if verdict == :received { "This tree is now on record as Ceiba pentandra." } else { "" }
+  })
+}
+
+test "of a verdict and the undoing of its report, sent at once, just one succeeds" {
+  set_time_limit(120s)
+  play(() => {
+    (cy, ann) = (joined("cy"), joined("ann"))
+    leaves = post_want(cy, "Leaves")
+    id = promise(ann, post_climb(ann, "T-1"), leaves)
+    mark(ann, id, :collected)
+    receiving = giving(cy, id, :received)
+    undoing = Server.promises.undo_report(Seen.of(Report { id, status: :collected, note: "" }))
+    receiver = each(0, 1)
+    replies = simulate(only: [], () => tasks.map_index(2, i => {
+      if i == receiver { cy.post_call(receiving) } else { ann.post_call(undoing) }
+    }))
+
+    expect replies.count(reply => reply.status() < 300) == 1
+    expect replies.all(reply => reply.status() < 500)
+    expect progress(cy, leaves)
+      == if replies[receiver].status() < 300 {
+        "1 received, 0 collected, 0 promised, 2 to find"
+      } else {
+        "0 collected, 1 promised, 2 to find"
+      }
+  })
+}
