@@ -103,6 +103,7 @@ fn check_in(user: TestClient, name: Str) {
   want = post_want(user, "{name} bark")
   mark(user, promise(user, post_climb(user, "{name} 4"), want), :collected)
   user.send(Server.verdicts.give(Seen.of(only_sample(user, want)), :received, "{name}'s freezer"))
+  user.send(Server.verdicts.undo(Seen.of(only_sample(user, want))))
 }
 
 fn only_sample(user: TestClient, want_id: Str) -> verdicts.Snapshot {

@@ -170,7 +170,8 @@ pub fn new_promises_suit_their_climbs(before: State, after: State, today: Date) 
   })
 }
 
-// A promise is taken on when it's made, and again when its miss is undone.
+// A promise is taken on when it's made, and again when its miss is undone. One whose rejection is
+// undone only has to be the right sample from the right species.
 pub fn promises_taken_on_suit_their_wants(before: State, after: State) -> Bool {
   after.promises.all_changes(before.promises, (_, old_promise, new_promise) => {
     promise = new_promise else return true
@@ -179,11 +180,12 @@ pub fn promises_taken_on_suit_their_wants(before: State, after: State) -> Bool {
       and after.climbs.get(promise.climb_id) is some(climb)
       and after.trees.get(promise.tree_id) is some(tree)
       and promise.sample_version == want.sample_version
-      and promise.minutes == want.terms.minutes_each
       and want.terms.takes_species(tree.species)
-      and not want.terms.has_ended_by(climb.plan.day)
-      and not want.is_closed
-      and not after.has_left(want.researcher_id)
+      and (old_promise?.verdict == :rejected
+        or (promise.minutes == want.terms.minutes_each
+          and not want.terms.has_ended_by(climb.plan.day)
+          and not want.is_closed
+          and not after.has_left(want.researcher_id)))
   })
 }
 

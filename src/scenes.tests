@@ -104,6 +104,14 @@ pub fn reject(researcher: TestClient, id: Str, note: Str) {
   researcher.send(giving(researcher, id, :rejected, note))
 }
 
+pub fn undoing_verdict(reader: TestClient, id: Str) -> ExportCall<()> {
+  Server.verdicts.undo(Seen.of(snapshot(sample_as_shown(reader, id))))
+}
+
+pub fn undo_verdict(researcher: TestClient, id: Str) {
+  researcher.send(undoing_verdict(researcher, id))
+}
+
 // Returns the warnings about a climb's only promise. Its screen, its printed list, its want's
 // screen and the spreadsheet all have to have the same ones.
 pub fn warnings_shown(member: TestClient, climb_id: Str) -> List<Text> {

@@ -404,3 +404,36 @@ test "only a waiting sample gets a verdict, and a rejection says why" {
   force_status(edit overdue, :missed)
   expect broken_rule_from(overdue, "rae", db => force_verdict(edit db, :rejected)) == rule
 }
+
+test "a rejection is only undone for the right sample and species, with its tree and place free" {
+  (want, rejected) = (leaves_for("rae"), checked_in(:rejected))
+  var before = copy rejected
+  before.wants.put("leaves", Want {
+    ..want,
+    terms: Terms { ..want.terms, minutes_each: 90, last_day: test_day.plus_days(-2) },
+    is_closed: true,
+  })
+
+  expect broken_rule_from(before, "rae", force_no_verdict) is none
+  for changed in [
+    Want { ..want, sample_version: 2 },
+    Want { ..want, terms: Terms { ..want.terms, species: "Ceiba" } },
+  ] {
+    before.wants.put("leaves", changed)
+    expect broken_rule_from(before, "rae", force_no_verdict) == suitable_rule
+  }
+
+  for (tree_id, rule) in [
+    ("1", "the same tree never counts twice toward one want"),
+    ("twin", "a tree that's on record twice isn't counted again by its other id"),
+    ("2", "a want never has more trees than it asks for"),
+  ] {
+    before = copy rejected
+    before.wants.put("leaves", Want { ..want, terms: Terms { ..want.terms, trees: 1 } })
+    before.trees.insert("twin", Tree { tag: "๑", species: "Ficus" })
+    promise_on_new_climb(edit before, climb_by("bo", tree_id))
+    expect broken_rule_from(before, "rae", force_no_verdict) == rule
+  }
+}
+
+fn force_no_verdict(edit db: State) { force_verdict(edit db, none, "") }

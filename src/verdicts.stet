@@ -4,6 +4,7 @@ import time { Date }
 import unicode
 import server/backend { Tx, User }
 import ./access
+import ./matching { Obstacle }
 import ./records { Note, Promise, Verdict, Want }
 import ./state { State }
 import ./summaries
@@ -32,6 +33,16 @@ export mutation give(
   db.promises.put(id, promise.with_verdict(verdict, bench_note))
 }
 
+export mutation undo(user: User, edit db: State, edit tx: Tx, seen: Seen<Snapshot>) {
+  id = seen.value.id
+  (promise, want) = access.own_sample(db, tx.user_id, id)
+  current = snapshot_of(db, user, id, promise, want)
+  seen.check_unchanged(current)
+  verdict = promise.verdict else fail calls.invalid("This sample has no verdict.")
+  if verdict == :rejected { check_can_count_again(db, promise, want, current.species) }
+  db.promises.put(id, promise.with_verdict(none, ""))
+}
+
 fn snapshot_of(db: State, user: User, id: Str, promise: Promise, want: Want) -> Snapshot {
   climb = summaries.of_climb(db, user, promise.climb_id, access.climb(db, user, promise.climb_id))
   Snapshot {
@@ -50,4 +61,18 @@ fn check_waiting(promise: Promise, day: Date, today: Date) {
     :missed => "This sample was missed, so there's nothing to check in."
     else => "This sample hasn't been reported, and its climb's day hasn't passed."
   })
+}
+
+// A rejection gave up its tree and its place, and may have left the researcher free to ask for
+// something else. Unlike a miss it kept its minutes, and undoing it takes on no new work.
+fn check_can_count_again(db: State, promise: Promise, want: Want, species: Str) {
+  if promise.sample_version != want.sample_version { fail calls.invalid(summaries.sample_changed) }
+  if not want.terms.takes_species(species) { fail calls.invalid(Obstacle.other_species.message) }
+  if db.has_tree(promise.want_id, promise.tree_id) {
+    fail calls.invalid(Obstacle.already_counts.message)
+  }
+
+  if db.trees_found(promise.want_id) >= want.terms.trees {
+    fail calls.invalid(Obstacle.no_place.message)
+  }
 }

@@ -12,7 +12,8 @@ import ./promises { Report }
 import ./records { Plan, Terms }
 import ./scenes {
   amend, fig, free_minutes, giving, kapok, march, mark, offers, post_climb, post_want, progress,
-  promise, receive, reject, sample_as_shown, terms, undo, warnings_shown,
+  promise, promising, receive, reject, sample_as_shown, terms, undo, undo_verdict, undoing_verdict,
+  warnings_shown,
 }
 import ./trees
 import ./wants
@@ -181,6 +182,116 @@ test "of a verdict and the undoing of its report, sent at once, just one succeed
     expect progress(cy, leaves)
       == if replies[receiver].status() < 300 {
         "1 received, 0 collected, 0 promised, 2 to find"
+      } else {
+        "0 collected, 1 promised, 2 to find"
+      }
+  })
+}
+
+// ## Undoing
+
+test "a rejection is undone once its tree is free, and the sample is as it was" {
+  play(() => {
+    (cy, ann) = (joined("cy"), joined("ann"))
+    (leaves, climb) = (post_want(cy, "Leaves", trees: 2), post_climb(ann, "T-1"))
+    id = promise(ann, climb, leaves)
+    mark(ann, id, :collected, note: "Bag 14")
+    reject(cy, id, "Mouldy")
+    again = promise(ann, climb, leaves)
+    expect undo_verdict(cy, id) fails e and e.message.contains("it only counts once")
+    ann.send(Server.promises.withdraw(again))
+    for other in [copy ann, invited("di", :staff).0, signed_in("admin")] {
+      expect undo_verdict(other, id) fails e and e.kind is :forbidden
+    }
+
+    undo_verdict(cy, id)
+    sample = sample_as_shown(cy, id)
+    expect (sample.status, sample.note) == (:collected, "Bag 14")
+    expect sample.verdict is none and sample.bench_note == ""
+    expect progress(cy, leaves) == "1 collected, 0 promised, 1 to find"
+      and free_minutes(ann, climb) == 20
+    expect undo_verdict(cy, id) fails e and e.message == "This sample has no verdict."
+  })
+}
+
+test "undoing a rejection is stopped by a taken place or a renaming, but not by other changes" {
+  play(() => {
+    (cy, ann, bo) = (joined("cy"), joined("ann"), joined("bo"))
+    (leaves, climb) = (post_want(cy, "Leaves", trees: 1), post_climb(ann, "T-1", day: 2))
+    id = promise(ann, climb, leaves)
+    wait(24h)
+    mark(ann, id, :collected)
+    reject(cy, id, "Mouldy")
+    rival = promise(bo, post_climb(bo, "T-2", day: 2), leaves)
+    expect undo_verdict(cy, id) fails e and e.message.contains("all the trees that it needs")
+    bo.send(Server.promises.withdraw(rival))
+    amend(cy, leaves, Terms {
+      ..terms("Leaves", trees: 1, minutes: 15),
+      last_day: march(2),
+      instructions: "Keep dry",
+    })
+
+    cy.send(Server.wants.set_closed(leaves, true))
+    disable("ann")
+    wait(24h)
+    undo_verdict(cy, id)
+    expect progress(cy, leaves) == "1 collected, 0 promised, 0 to find"
+    expect cy.send(Server.climbs.get(climb)).promises.map(it => it.minutes) == [10]
+      and free_minutes(cy, climb) == 20
+
+    reject(cy, id, "Mouldy")
+    for sample in ["Bark", "Leaves"] { amend(cy, leaves, terms(sample, trees: 1)) }
+    expect undo_verdict(cy, id) fails e and e.message.contains("a different sample")
+  })
+}
+
+test "if a tree turns out to be another species, its receipt can be undone but not its rejection" {
+  play(() => {
+    (cy, ann) = (joined("cy"), joined("ann"))
+    id = promise(ann, post_climb(ann, "T-1"), post_want(cy, "Leaves"))
+    mark(ann, id, :collected)
+    receive(cy, id)
+    _ = signed_in("admin").send(Server.trees.correct("T-1", Edit.of(fig, kapok)))
+    undo_verdict(cy, id)
+    reject(cy, id, "Not a fig")
+    expect undo_verdict(cy, id) fails e and e.message == "This want is for another species."
+  })
+}
+
+test "a late undo doesn't erase a newer verdict, and a late verdict doesn't follow an undo" {
+  play(() => {
+    (cy, ann) = (joined("cy"), joined("ann"))
+    id = promise(ann, post_climb(ann, "T-1"), post_want(cy, "Leaves"))
+    mark(ann, id, :collected)
+    late_verdict = giving(cy, id, :received)
+    receive(cy, id)
+    late_undo = undoing_verdict(cy, id)
+    undo_verdict(cy, id)
+    expect cy.send(late_verdict) fails e and e.code == "changed_elsewhere"
+    receive(cy, id)
+    expect cy.send(late_undo) fails e and e.code == "changed_elsewhere"
+  })
+}
+
+test "of an undone rejection and a promise of its tree, sent at once, just one succeeds" {
+  set_time_limit(120s)
+  play(() => {
+    (cy, ann, bo) = (joined("cy"), joined("ann"), joined("bo"))
+    leaves = post_want(cy, "Leaves")
+    id = promise(bo, post_climb(bo, "T-2"), leaves)
+    mark(bo, id, :collected)
+    reject(cy, id, "Mouldy")
+    (undoing, rival) = (undoing_verdict(cy, id), promising(ann, post_climb(ann, "T-2"), leaves))
+    undoer = each(0, 1)
+    replies = simulate(only: [], () => tasks.map_index(2, i => {
+      if i == undoer { cy.post_call(undoing) } else { ann.post_call(rival) }
+    }))
+
+    expect replies.count(reply => reply.status() < 300) == 1
+    expect replies.count(reply => reply.contains("it only counts once")) == 1
+    expect progress(cy, leaves)
+      == if replies[undoer].status() < 300 {
+        "1 collected, 0 promised, 2 to find"
       } else {
         "0 collected, 1 promised, 2 to find"
       }
