@@ -8,6 +8,7 @@
   --canopy: #16341f;
   --on-canopy: #eef5e4;
   --sunlight: #e9b949;
+  --pale-leaf: color-mix(in srgb, var(--primary) 40%, var(--card));
 }
 
 /* The frame */
@@ -67,7 +68,8 @@ h1 .badge { font-family: var(--font-sans); letter-spacing: 0; vertical-align: mi
 .gauge b { font: 600 2rem/1 var(--font-heading) }
 .gauge .rope { height: .9rem }
 .gauge .rope span { border-inline-end: 2px solid var(--card) }
-.rope .collected { background: var(--primary) }
+.rope .collected { background: var(--pale-leaf) }
+.rope .received { background: var(--primary) }
 
 /* Wants */
 
@@ -84,7 +86,8 @@ h1 .badge { font-family: var(--font-sans); letter-spacing: 0; vertical-align: mi
 .leaves { display: flex; flex-wrap: wrap; gap: .2rem }
 .leaf { width: .95rem; height: .95rem; border: 1.5px solid var(--input); border-radius: 75% 0 }
 .gauge .leaf { width: 1.6rem; height: 1.6rem }
-.leaf.collected { border-color: var(--primary); background: var(--primary) }
+.leaf.received { border-color: var(--primary); background: var(--primary) }
+.leaf.collected { border-color: var(--primary); background: var(--pale-leaf) }
 .leaf.promised { border-color: #b5851a; background: linear-gradient(135deg, transparent 45%, var(--sunlight) 45%) }
 .instructions {
   padding-inline-start: .7rem; border-inline-start: 2px solid var(--border);

@@ -10,8 +10,9 @@ import ./state { State }
 
 pub type Stage =
   | open     // It needs more trees.
-  | covered  // Every tree has been promised, but not all have been collected.
-  | complete
+  | covered  // It needs no more trees, and a promise awaits its report.
+  | to_check_in
+  | complete  // All of its trees have been received.
   | expired  // Its last day passed while it still needed trees.
   | closed
   | researcher_left
@@ -46,7 +47,8 @@ pub fn of_want(db: State, user: User, id: Str, want: Want, today: Date) -> WantS
       is_closed: want.is_closed,
       needs_trees: to_find > 0,
       has_ended: want.terms.has_ended_by(today),
-      awaits_samples: promised > 0,
+      awaits_reports: promised > 0,
+      awaits_verdicts: collected > 0,
     ),
     received: access.count_for(db, user, id, :received),
     collected,
@@ -60,14 +62,16 @@ table stage_of(
   is_closed: Bool,
   needs_trees: Bool,
   has_ended: Bool,
-  awaits_samples: Bool,
+  awaits_reports: Bool,
+  awaits_verdicts: Bool,
 ) -> Stage {
-  true | _    | _     | _     | _     => :researcher_left
-  _    | true | _     | _     | _     => :closed
-  _    | _    | true  | true  | _     => :expired
-  _    | _    | true  | false | _     => :open
-  _    | _    | false | _     | true  => :covered
-  _    | _    | false | _     | false => :complete
+  true | _    | _     | _     | _     | _ => :researcher_left
+  _    | true | _     | _     | _     | _ => :closed
+  _    | _    | true  | true  | _     | _ => :expired
+  _    | _    | true  | false | _     | _ => :open
+  _    | _    | false | _     | true  | _ => :covered
+  _    | _    | false | _     | false | true => :to_check_in
+  _    | _    | false | _     | false | false => :complete
 }
 
 // Describes several wants, with those nearest completion first.

@@ -1,10 +1,12 @@
 import test_tabs { css }
 import server/scenarios { TestClient, becomes_true, wait }
 import ./account { joined, signed_in }
+import ./board
 import ./climbs
 import ./main { play }
 import ./scenes {
-  amend, fig, kapok, march, mark, post_climb, post_want, promise, promising, terms, want_as_shown,
+  amend, fig, kapok, march, mark, post_climb, post_want, promise, promising, receive, reject, terms,
+  undo_verdict, want_as_shown,
 }
 import ./sample_sheet
 import ./trees
@@ -117,7 +119,8 @@ test "a want's screen lists its samples, and the planned climbs that could add o
   })
 }
 
-test "a researcher watches their want become promised, and then complete" with test_tabs {
+test "a researcher watches their want become promised, ready to check in, and complete"
+    with test_tabs {
   play(() => {
     (rae, ann) = (joined("rae"), joined("ann"))
     leaves = post_want(rae, "Leaves", trees: 1)
@@ -127,7 +130,54 @@ test "a researcher watches their want become promised, and then complete" with t
     expect tab.texts(css("tbody .badge")) == ["Promised"]
     expect ann.open_tab("/wants/{leaves}").count(css("main > header button")) == 0
     mark(ann, id, :collected)
+    expect becomes_true(15s, () => tab.texts(css("h1")) == ["Leaves To check in"])
+    receive(rae, id)
     expect becomes_true(15s, () => tab.texts(css("h1")) == ["Leaves Complete"])
+  })
+}
+
+test "a want's progress counts each tree once, as received, collected or promised" with test_tabs {
+  trees = each(10, 25)
+  play(() => {
+    (rae, ann) = (joined("rae"), joined("ann"))
+    leaves = post_want(rae, "Leaves", trees: trees)
+    ids = List.filled_by(8, i => promise(ann, post_climb(ann, "{i}"), leaves))
+    for id in ids[..5] { mark(ann, id, :collected) }
+    wait(24h)
+    for at in [0, 1, 5] { receive(rae, ids[at]) }
+    for at in [2, 6] { reject(rae, ids[at], "Mouldy") }
+
+    tab = rae.open_tab("/wants/{leaves}")
+    expect tab.texts(css(".gauge p")) == ["5 of {trees} trees collected or received"]
+    expect tab.texts(css(".gauge small"))
+      == ["3 received · 2 collected · 1 promised · {trees - 6} to find"]
+    if trees == 10 {
+      expect [".received", ".collected", ".promised", ""].map(it => tab.count(css(".leaf{it}")))
+        == [3, 2, 1, 10]
+    } else {
+      expect tab.attribute(css(".gauge .received"), "style")?.contains("12%") == true
+    }
+  })
+}
+
+test "a want is complete just while its unreported sample is received" with test_tabs {
+  play(() => {
+    (cy, ann) = (joined("cy"), joined("ann"))
+    leaves = post_want(cy, "Leaves", trees: 1)
+    id = promise(ann, post_climb(ann, "T-1"), leaves)
+    wait(24h)
+    receive(cy, id)
+    tab = cy.open_tab("/wants/{leaves}")
+    expect tab.texts(css("h1, .gauge p")) == ["Leaves Complete", "1 of 1 tree received"]
+    tab.click("Edit")
+    expect tab.has_text(css("dialog"), "its sample and species stay as they are")
+    undo_verdict(cy, id)
+    expect want_as_shown(cy, leaves).stage == :covered
+    expect ann.send(Server.board.get()).to_report.size == 1
+    mark(ann, id, :collected)
+    expect want_as_shown(cy, leaves).stage == :to_check_in
+    cy.send(Server.wants.set_closed(leaves, true))
+    expect want_as_shown(cy, leaves).stage == :closed
   })
 }
 
@@ -178,11 +228,15 @@ test "wants are sorted onto shelves, and can be searched" with test_tabs {
     (_, _, climb) =
       (post_want(rae, "Leaves", trees: 5), post_want(ann, "Bark"), post_climb(ann, "1"))
     _ = promise(ann, climb, post_want(ann, "Latex", trees: 1))
-    mark(ann, promise(ann, climb, post_want(rae, "Figs", trees: 1)), :collected)
+    (figs, seeds) = (post_want(rae, "Figs", trees: 1), post_want(ann, "Seeds", trees: 1))
+    ids = [figs, seeds].map(want => promise(ann, climb, want))
+    for id in ids { mark(ann, id, :collected) }
+    receive(rae, ids[0])
     ann.send(Server.wants.set_closed(post_want(ann, "Moss"), true))
 
     tab = rae.open_tab("/wants")
-    expect tab.texts(css(".want strong")) == ["Latex", "Bark", "Leaves"]
+    expect tab.texts(css(".want strong")) == ["Latex", "Seeds", "Bark", "Leaves"]
+    expect tab.texts(css(".want .badge")) == ["All promised", "To check in"]
     tab.click("Mine")
     expect tab.texts(css(".want strong")) == ["Leaves", "Figs"]
     tab.click("Finished")

@@ -38,7 +38,7 @@ pub view WantEditor(want: WantSummary, on.close) {
   var draft = Draft.of(want.terms)
 
   // This isn't live, since a field that locked midway would keep typing that can't be saved.
-  var is_promised = want.promised + want.collected > 0
+  var is_promised = want.to_find < want.terms.trees
 
   <dialog.Dialog aria-label="Edit this want" on.close={on.close()}>
     <form

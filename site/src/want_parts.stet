@@ -24,23 +24,27 @@ pub view WantCards(wants: [WantSummary]) {
   </div>
 }
 
-// Draws a leaf for each tree: full once it's collected, and half full while it's promised.
+// Draws a leaf for each tree: half full while it's promised, pale once it's collected, and dark
+// once it's received.
 pub view Progress(want: WantSummary) {
   <div class="progress">
     if want.terms.trees <= max_leaves {
       <div class="leaves" aria-hidden="true">
+        for _ in 0..want.received { <span class="leaf received"></span> }
         for _ in 0..want.collected { <span class="leaf collected"></span> }
         for _ in 0..want.promised { <span class="leaf promised"></span> }
         for _ in 0..want.to_find { <span class="leaf"></span> }
       </div>
     } else {
       <div class="rope" aria-hidden="true">
+        <span class="received" style.width="{want.received * 100 / want.terms.trees}%"></span>
         <span class="collected" style.width="{want.collected * 100 / want.terms.trees}%"></span>
         <span class="promised" style.width="{want.promised * 100 / want.terms.trees}%"></span>
       </div>
     }
     <small>
       {wording.tally([
+        (want.received, "received"),
         (want.collected, "collected"),
         (want.promised, "promised"),
         (want.to_find, "to find"),
@@ -58,6 +62,7 @@ pub view StageBadge(stage: Stage) {
   match stage {
     :open => {}
     :covered => <span class="badge warning">"All promised"</span>
+    :to_check_in => <span class="badge primary">"To check in"</span>
     :complete => <span class="badge success">"Complete"</span>
     :expired => <span class="badge">"Last day passed"</span>
     :closed => <span class="badge">"Closed"</span>

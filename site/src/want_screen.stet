@@ -59,10 +59,16 @@ view ResearcherButtons(want: WantSummary) {
 }
 
 view Standing(want: WantSummary) {
+  live state: Text = match (want.collected, want.received) {
+    (_, 0) => "collected"
+    (0, _) => "received"
+    else => "collected or received"
+  }
+
   <div class="card gauge">
     <p>
-      <b>"{want.collected}"</b> <span>
-        " of {want.terms.trees.with_noun("tree", "trees")} collected"
+      <b>"{want.collected + want.received}"</b> <span>
+        " of {want.terms.trees.with_noun("tree", "trees")} {@state}"
       </span>
     </p>
     <Progress want={want}/>
