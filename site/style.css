@@ -70,6 +70,7 @@ h1 .badge { font-family: var(--font-sans); letter-spacing: 0; vertical-align: mi
 .gauge .rope span { border-inline-end: 2px solid var(--card) }
 .rope .collected { background: var(--pale-leaf) }
 .rope .received { background: var(--primary) }
+.rope .rejected { background: var(--muted-foreground) }
 
 /* Wants */
 
@@ -97,10 +98,12 @@ h1 .badge { font-family: var(--font-sans); letter-spacing: 0; vertical-align: mi
 /* Promises */
 
 .promise-promised { border-inline-start: 4px solid var(--sunlight) }
-.promise-collected { border-inline-start: 4px solid var(--primary) }
-.promise-missed { border-inline-start-width: 4px }
+.promise-collected { border-inline-start: 4px solid var(--pale-leaf) }
+.promise-received { border-inline-start: 4px solid var(--primary) }
+.promise-missed, .promise-rejected { border-inline-start-width: 4px }
 .promise-button { background: color-mix(in srgb, var(--primary) 16%, var(--card)); font-weight: 600 }
 .promise-button:hover { background: color-mix(in srgb, var(--primary) 26%, var(--card)) }
+.verdict { margin: 0; white-space: pre-line }
 
 /* Signing in */
 

@@ -6,7 +6,7 @@ import ../share/naming
 import ./access
 import ./matching
 import ./promises { take_back }
-import ./records { Climb, Plan, Species, Status, Tag, Tree }
+import ./records { Climb, Plan, Species, Standing, Status, Tag, Tree, Verdict }
 import ./state { State }
 import ./summaries { ClimbSummary, ListedClimb, WantSummary }
 
@@ -25,6 +25,9 @@ pub data PromiseOnClimb {
   minutes: Int,
   status: Status,
   note: Text,
+  verdict: Verdict?,
+  bench_note: Text,
+  standing: Standing,
   warnings: List<Text>,
   earlier_instructions: Text?,
 }
@@ -60,6 +63,9 @@ export query get(user: User, db: State, now: Now, id: Text) -> ClimbDetail {
       minutes: promise.minutes,
       status: promise.status,
       note: promise.note,
+      verdict: promise.verdict,
+      bench_note: promise.bench_note,
+      standing: promise.standing(),
       warnings: summaries.warnings(db, promise, want, climb),
       earlier_instructions: summaries.earlier_instructions(promise, want),
     }

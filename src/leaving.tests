@@ -58,7 +58,7 @@ test "a promise to them has a warning until it's reported, and can be withdrawn"
     ann.send(Server.promises.withdraw(dropped))
     expect warnings_shown(ann, climb) == []
     expect ann.send(Server.sample_sheet.of_want(leaves)).lines()[1..]
-      == ["T-1,Ficus insipida,2027-03-01,ann,collected,,"]
+      == ["T-1,Ficus insipida,2027-03-01,ann,collected,,,,"]
   })
 }
 

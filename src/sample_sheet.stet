@@ -8,8 +8,12 @@ import ./wants
 const byte_order_mark = "\u{feff}"
 
 export query of_want(user: User, db: State, now: Now, id: Text) -> Text {
-  var sheet = csv.Writer.for_people(',', [:words, :words, :general, :words, :words, :words, :words])
-  sheet.write_row(["Tree", "Species", "Day", "Climber", "Status", "Note", "Warnings"])
+  var sheet = csv.Writer.for_people(',', [
+    :words, :words, :general, :words, :words, :words, :words, :words, :words,
+  ])
+  sheet.write_row([
+    "Tree", "Species", "Day", "Climber", "Status", "Note", "Warnings", "Verdict", "Bench note",
+  ])
   for sample in wants.get(user, db, now, id).samples.sorted_by(it => it.day) {
     sheet.write_row([
       sample.tag,
@@ -19,6 +23,8 @@ export query of_want(user: User, db: State, now: Now, id: Text) -> Text {
       sample.status.name,
       sample.note,
       sample.warnings.join(" "),
+      sample.verdict?.name else "",
+      sample.bench_note,
     ])
   }
 

@@ -128,6 +128,6 @@ pub fn warnings_shown(member: TestClient, climb_id: Str) -> List<Text> {
 
   sheet = member.send(Server.sample_sheet.of_want(promised.want.id))
   row = sheet.lines().first_where(it => it.starts_with(detail.climb.tree.tag)) else panic("no row")
-  expect row.cut_last(',').1 == warnings.join(" ")
+  expect row.split(',').list()[6] == warnings.join(" ")
   warnings
 }

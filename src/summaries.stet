@@ -13,7 +13,7 @@ pub type Stage =
   | covered  // It needs no more trees, and a promise awaits its report.
   | to_check_in
   | complete  // All of its trees have been received.
-  | expired  // Its last day passed while it still needed trees.
+  | expired   // Its last day passed while it still needed trees.
   | closed
   | researcher_left
 
@@ -65,12 +65,12 @@ table stage_of(
   awaits_reports: Bool,
   awaits_verdicts: Bool,
 ) -> Stage {
-  true | _    | _     | _     | _     | _ => :researcher_left
-  _    | true | _     | _     | _     | _ => :closed
-  _    | _    | true  | true  | _     | _ => :expired
-  _    | _    | true  | false | _     | _ => :open
-  _    | _    | false | _     | true  | _ => :covered
-  _    | _    | false | _     | false | true => :to_check_in
+  true | _    | _     | _     | _     | _     => :researcher_left
+  _    | true | _     | _     | _     | _     => :closed
+  _    | _    | true  | true  | _     | _     => :expired
+  _    | _    | true  | false | _     | _     => :open
+  _    | _    | false | _     | true  | _     => :covered
+  _    | _    | false | _     | false | true  => :to_check_in
   _    | _    | false | _     | false | false => :complete
 }
 
@@ -93,9 +93,11 @@ pub data ClimbSummary {
   climber_has_left: Bool,
   is_mine: Bool,
   free_minutes: Int,
+  received: Int,
   collected: Int,
   promised: Int,
   missed: Int,
+  rejected: Int,
 }
 
 pub fn of_climb(db: State, user: User, id: Str, climb: Climb) -> ClimbSummary {
@@ -110,9 +112,11 @@ pub fn of_climb(db: State, user: User, id: Str, climb: Climb) -> ClimbSummary {
     climber_has_left: db.has_left(climb.climber_id),
     is_mine: access.is_climber(user, climb),
     free_minutes: climb.free_minutes(),
+    received: access.count_on(db, user, id, :received),
     collected: access.count_on(db, user, id, :collected),
     promised: access.count_on(db, user, id, :promised),
     missed: access.count_on(db, user, id, :missed),
+    rejected: access.count_on(db, user, id, :rejected),
   }
 }
 

@@ -28,9 +28,11 @@ pub view ClimbsByDay(climbs: [ListedClimb], today: Date) {
 
 view ClimbCard(climb: ClimbSummary, wants_that_fit: Int, is_past: Bool) {
   live samples = wording.tally([
+    (climb.received, "received"),
     (climb.collected, "collected"),
     (climb.promised, "promised"),
     (climb.missed, "missed"),
+    (climb.rejected, "rejected"),
   ])
 
   <a class="card tile climb" href="/climbs/{climb.id}">

@@ -73,7 +73,7 @@ view ClimberButtons(climb: ClimbSummary) {
         <Icon name={icons.printer}/>"Print list"
       </button>
     }
-    if climb.collected + climb.missed == 0 {
+    if climb.collected + climb.missed + climb.received + climb.rejected == 0 {
       <button class="ghost" on.click={call_off()}><Icon name={icons.calendar_x}/>"Call off"</button>
     }
     <button on.click={@is_editing = true}><Icon name={icons.pencil}/>"Edit"</button>
@@ -92,7 +92,7 @@ view Budget(detail: ClimbDetail) {
     <div class="rope" aria-hidden="true">
       for promise in detail.promises if promise.status != :missed {
         <span
-          class={promise.status.name}
+          class={promise.standing.name}
           title="{promise.want.terms.sample}, {promise.minutes} min"
           style.width="{F64(promise.minutes) * 100.0 / F64(@spare)}%"
         ></span>

@@ -6,7 +6,7 @@ import widgets/dialog
 import widgets/toasts
 import ../../src/climbs { ClimbDetail, PromiseOnClimb }
 import ../../src/promises { Outcome, Report }
-import ../../src/records { Status }
+import ../../src/records { Status, Verdict }
 import ./layout { Field }
 import ./want_parts { Instructions, WantHeading }
 
@@ -21,20 +21,27 @@ pub view Promises(detail: ClimbDetail) {
     if detail.promises.is_empty() { <p class="empty">"Nothing is promised on this climb."</p> }
     <ul class="cards" tabindex="-1">
       for promise in detail.promises {
-        <li class="card want promise-{promise.status.name}" tabindex="-1">
+        <li class="card want promise-{promise.standing.name}" tabindex="-1">
           <WantHeading want={promise.want} minutes={promise.minutes}>
-            <StatusBadge status={promise.status} is_past={detail.climb.plan.day < detail.today}/>
+            <StatusBadge
+              status={promise.status}
+              has_verdict={promise.verdict is not none}
+              is_past={detail.climb.plan.day < detail.today}
+            />
           </WantHeading>
           if promise.earlier_instructions is some(earlier) {
             <LabeledInstructions label="When promised" text={earlier}/>
             <LabeledInstructions label="Now" text={promise.want.terms.instructions}/>
-          } else if promise.status == :promised {
+          } else if promise.standing == :promised {
             <Instructions text={promise.want.terms.instructions}/>
           } else {
             <Instructions text={promise.note}/>
           }
+          if promise.verdict is some(verdict) {
+            <VerdictGiven verdict={verdict} bench_note={promise.bench_note}/>
+          }
           for warning in promise.warnings { <p class="alert warning">{warning}</p> }
-          if detail.climb.is_mine {
+          if detail.climb.is_mine and promise.verdict is none {
             <Actions promise={promise} day={detail.climb.plan.day} today={detail.today}/>
           }
         </li>
@@ -50,13 +57,24 @@ view LabeledInstructions(label: Str, text: Str) {
   </p>
 }
 
-pub view StatusBadge(status: Status, is_past: Bool) {
+pub view StatusBadge(status: Status, has_verdict: Bool, is_past: Bool) {
   match status {
+    :promised if has_verdict => <span class="badge">"Not reported"</span>
     :promised if is_past => <span class="badge danger">"Awaiting report"</span>
     :promised => <span class="badge warning">"Promised"</span>
     :collected => <span class="badge success">"Collected"</span>
     :missed => <span class="badge">"Missed"</span>
   }
+}
+
+pub view VerdictGiven(verdict: Verdict, bench_note: Str) {
+  <p class="verdict">
+    match verdict {
+      :received => <span class="badge success"><Icon name={icons.check}/>"Received"</span>
+      :rejected => <span class="badge danger"><Icon name={icons.x}/>"Rejected"</span>
+    }
+    " {bench_note}"
+  </p>
 }
 
 view Actions(promise: PromiseOnClimb, day: Date, today: Date) {

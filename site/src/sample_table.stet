@@ -5,7 +5,7 @@ import locale
 import extra/data_table { column }
 import ../../src/sample_sheet
 import ../../src/wants { WantDetail }
-import ./promise_parts { StatusBadge }
+import ./promise_parts { StatusBadge, VerdictGiven }
 
 pub view Samples(detail: WantDetail) {
   live columns = [
@@ -14,6 +14,7 @@ pub view Samples(detail: WantDetail) {
     column("day", "Day"),
     column("climber", "Climber"),
     column("note", "Note", sortable: false, cell_class: "wrap"),
+    column("verdict", "Verdict", cell_class: "wrap"),
   ]
   live table = data_table.table(detail.samples, sample => sample.id, @columns, default_sort: "day")
 
@@ -39,11 +40,18 @@ pub view Samples(detail: WantDetail) {
           "tag" => <a class="row-link" href="/climbs/{sample.climb_id}">
             <span class="tag">{sample.tag}</span>
           </a>
-          "status" => <StatusBadge status={sample.status} is_past={sample.day < detail.today}/>
+          "status" => <StatusBadge
+            status={sample.status}
+            has_verdict={sample.verdict is not none}
+            is_past={sample.day < detail.today}
+          />
           "day" => "{locale.date(sample.day)}"
           "note" => {
             {sample.note}
             for warning in sample.warnings { <div class="warning">{warning}</div> }
+          }
+          "verdict" => if sample.verdict is some(verdict) {
+            <VerdictGiven verdict={verdict} bench_note={sample.bench_note}/>
           }
           else => "{@table.cell_text(sample, field)}"
         }
