@@ -104,6 +104,7 @@ h1 .badge { font-family: var(--font-sans); letter-spacing: 0; vertical-align: mi
 .promise-button { background: color-mix(in srgb, var(--primary) 16%, var(--card)); font-weight: 600 }
 .promise-button:hover { background: color-mix(in srgb, var(--primary) 26%, var(--card)) }
 .verdict { margin: 0; white-space: pre-line }
+form.check-in p { margin: 0 }
 
 /* Signing in */
 
@@ -132,6 +133,7 @@ fieldset[name=code] { display: contents }
   .totals dd { font-size: 1.75rem }
   .climb { flex-wrap: wrap; row-gap: .5rem }
   .free-minutes { width: 100%; grid-template-columns: auto 1fr; align-items: center; gap: .75rem }
+  .check-in button { flex: 1; min-height: 44px }
 }
 
 /* On paper, a climb is a list of promises to take up the tree. */

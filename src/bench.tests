@@ -1,11 +1,11 @@
 // Checking samples in through the page, and what everyone then sees.
 import test_tabs { css }
-import server/scenarios { wait }
+import server/scenarios { becomes_true, wait }
 import ./account { joined }
 import ./main { play }
 import ./people { disable }
 import ./sample_sheet
-import ./scenes { mark, post_climb, post_want, promise, receive, reject }
+import ./scenes { mark, post_climb, post_want, promise, receive, reject, sample_as_shown }
 
 with scenarios
 
@@ -66,5 +66,109 @@ test "a sample that never arrived is no longer asked about, and is a promised ro
 
     expect cy.send(Server.sample_sheet.of_want(leaves)).lines()[1..]
       == ["T-1,Ficus insipida,2027-03-01,ann,promised,,,rejected,Never arrived"]
+  })
+}
+
+test "a researcher receives one sample and rejects another, and only they have the buttons"
+    with test_tabs {
+  set_time_limit(120s)
+  play(() => {
+    (cy, ann) = (joined("cy"), joined("ann"))
+    leaves = post_want(cy, "Leaves", trees: 2)
+    for tag in ["T-1", "T-2"] {
+      mark(ann, promise(ann, post_climb(ann, tag), leaves), :collected)
+    }
+
+    tab = cy.open_tab("/wants/{leaves}")
+    tab.click("Receive T-2")
+    tab.type("Bench note (optional)", "Meant for T-2")
+    tab.click("Cancel")
+    tab.click("Receive T-1")
+    expect tab.value("Bench note (optional)") == ""
+    tab.type("Bench note (optional)", "x".repeat(1_001))
+    tab.click("Mark received")
+    expect tab.texts(css(".field-error")) == ["Keep this to 1,000 characters."]
+    tab.type("Bench note (optional)", "Freezer B2")
+    tab.click("Mark received")
+    expect tab.texts(css(".gauge small")) == ["1 received · 1 collected"]
+
+    tab.click("Reject T-2")
+    tab.type("Bench note", "   ")
+    tab.click("Mark rejected")
+    expect tab.texts(css(".field-error")) == ["Say why this sample is rejected."]
+    tab.type("Bench note", "Mouldy")
+    tab.click("Mark rejected")
+    expect tab.texts(css(".verdict")) == ["Received Freezer B2", "Rejected Mouldy"]
+    expect tab.texts(css(".gauge small")) == ["1 received · 1 to find"]
+
+    other = ann.open_tab("/wants/{leaves}")
+    expect other.texts(css(".verdict")) == ["Received Freezer B2", "Rejected Mouldy"]
+    expect other.count(css("tbody button")) == 0
+  })
+}
+
+test "a researcher is asked before a verdict is undone, and told why if it can't be"
+    with test_tabs {
+  set_time_limit(120s)
+  play(() => {
+    (cy, ann) = (joined("cy"), joined("ann"))
+    leaves = post_want(cy, "Leaves", trees: 2)
+    ids = ["T-1", "T-2"].map(tag => promise(ann, post_climb(ann, tag), leaves))
+    for id in ids { mark(ann, id, :collected) }
+    receive(cy, ids[0])
+    reject(cy, ids[1], "Mouldy")
+    _ = promise(ann, post_climb(ann, "T-3"), leaves)
+
+    tab = cy.open_tab("/wants/{leaves}")
+    tab.click("Undo T-1")
+    tab.click("Keep it")
+    tab.click("Undo T-2")
+    expect tab.is_visible("Your bench note will be erased: “Mouldy”")
+    tab.click("Undo it")
+    expect tab.screen().contains("This want now has all the trees that it needs.")
+    expect tab.texts(css(".verdict")) == ["Received", "Rejected Mouldy"]
+    tab.click("Undo T-1")
+    tab.click("Undo it")
+    expect tab.texts(css(".verdict")) == ["Rejected Mouldy"] and tab.is_visible("Receive T-1")
+  })
+}
+
+test "a verdict is stopped if the sample changes while its note is being written" with test_tabs {
+  set_time_limit(120s)
+  play(() => {
+    (cy, ann) = (joined("cy"), joined("ann"))
+    leaves = post_want(cy, "Leaves")
+    id = promise(ann, post_climb(ann, "T-1"), leaves)
+    wait(24h)
+    tab = cy.open_tab("/wants/{leaves}")
+    tab.click("Reject T-1")
+    tab.type("Bench note", "Never arrived")
+    mark(ann, id, :collected, note: "In the other fridge")
+    expect becomes_true(15s, () => tab.has_text(css("dialog"), "In the other fridge"))
+    tab.click("Mark rejected")
+    expect sample_as_shown(cy, id).verdict is none and tab.value("Bench note") == "Never arrived"
+    tab.click("Mark rejected")
+    expect sample_as_shown(cy, id).verdict == :rejected
+  })
+}
+
+test "on a phone, long notes fit and each button is large enough for a thumb" with test_tabs {
+  set_time_limit(120s)
+  play(() => {
+    (cy, ann, longest) = (joined("cy"), joined("ann"), "W".repeat(1_000))
+    leaves = post_want(cy, "Leaves")
+    ids = ["T-1", "T-2"].map(tag => promise(ann, post_climb(ann, tag), leaves))
+    for id in ids { mark(ann, id, :collected, note: longest) }
+    reject(cy, ids[0], longest)
+    tab = cy.open_tab("/wants/{leaves}")
+    tab.resize(360, 740)
+    buttons = tab.bounding_boxes(css("tbody button"))
+    expect buttons.size == 3 and buttons.all(it => it.height >= 44.0 and it.x + it.width <= 360.0)
+    tab.click("Receive T-2")
+    expect not tab.overflows_horizontally(css("dialog"))
+    tab.click("Mark received")
+    expect tab.count(css(".verdict")) == 2 and not tab.overflows_horizontally(css("html"))
+    tab.visit("/climbs/{sample_as_shown(cy, ids[0]).climb_id}")
+    expect not tab.overflows_horizontally(css("html"))
   })
 }

@@ -26,6 +26,7 @@ pub data Sample {
   warnings: List<Text>,
   verdict: Verdict?,
   bench_note: Text,
+  is_waiting: Bool,
   revision: Int,
 }
 
@@ -48,13 +49,20 @@ export query get(user: User, db: State, now: Now, id: Text) -> WantDetail {
   WantDetail {
     want: summaries.of_want(db, user, id, want, today),
     samples: access.promises_for(db, user, id)
-      .map(((promise_id, promise)) => describe_sample(db, user, want, promise_id, promise)),
+      .map(((promise_id, promise)) => describe_sample(db, user, want, promise_id, promise, today)),
     candidates: summaries.of_climbs(db, user, candidates, today),
     today,
   }
 }
 
-fn describe_sample(db: State, user: User, want: Want, id: Str, promise: Promise) -> Sample {
+fn describe_sample(
+  db: State,
+  user: User,
+  want: Want,
+  id: Str,
+  promise: Promise,
+  today: Date,
+) -> Sample {
   climb = summaries.of_climb(db, user, promise.climb_id, access.climb(db, user, promise.climb_id))
   Sample {
     id,
@@ -68,6 +76,7 @@ fn describe_sample(db: State, user: User, want: Want, id: Str, promise: Promise)
     warnings: summaries.warnings(db, promise, want, climb),
     verdict: promise.verdict,
     bench_note: promise.bench_note,
+    is_waiting: promise.is_waiting(climb.plan.day, today),
     revision: promise.revision,
   }
 }

@@ -110,9 +110,9 @@ test "a want's screen lists its samples, and the planned climbs that could add o
     expect tab.texts(css(".gauge"))
       == ["1 of 6 trees collected 1 collected · 2 promised · 3 to find"]
     expect tab.texts(css("tbody tr")) == [
-      "1 Collected Mar 1, 2027 ann Bag 14",
+      "1 Collected Mar 1, 2027 ann Bag 14 Receive Reject",
       "2 Missed Mar 1, 2027 bo Wasps",
-      "3 Awaiting report Mar 1, 2027 ann",
+      "3 Awaiting report Mar 1, 2027 ann Receive Reject",
       "4 Promised Mar 4, 2027 bo",
     ]
     expect tab.texts(css("#candidates .tag")) == ["2", "5"]

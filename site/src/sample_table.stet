@@ -5,6 +5,7 @@ import locale
 import extra/data_table { column }
 import ../../src/sample_sheet
 import ../../src/wants { WantDetail }
+import ./check_in { VerdictButtons }
 import ./promise_parts { StatusBadge, VerdictGiven }
 
 pub view Samples(detail: WantDetail) {
@@ -50,8 +51,11 @@ pub view Samples(detail: WantDetail) {
             {sample.note}
             for warning in sample.warnings { <div class="warning">{warning}</div> }
           }
-          "verdict" => if sample.verdict is some(verdict) {
-            <VerdictGiven verdict={verdict} bench_note={sample.bench_note}/>
+          "verdict" => {
+            if sample.verdict is some(verdict) {
+              <VerdictGiven verdict={verdict} bench_note={sample.bench_note}/>
+            }
+            if detail.want.is_mine { <VerdictButtons key={sample.id} sample={sample}/> }
           }
           else => "{@table.cell_text(sample, field)}"
         }

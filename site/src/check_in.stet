@@ -1,0 +1,87 @@
+// The buttons that a researcher uses on their want's samples.
+import calls
+import icons { Icon }
+import widgets/dialog
+import ../../src/records { Note, Verdict }
+import ../../src/verdicts { Snapshot }
+import ../../src/wants { Sample }
+import ./want_parts { Instructions }
+
+fn snapshot_of(sample: Sample) -> Snapshot {
+  Sample { id, revision, day, species, warnings, .. } = sample
+  Snapshot { id, revision, day, species, warnings }
+}
+
+pub view VerdictButtons(sample: Sample) {
+  live decision = calls.deciding_on(snapshot_of(sample))
+  var giving: Verdict? = none
+
+  fn give(verdict: Verdict, bench_note: Note) {
+    await Server.verdicts.give(@decision.seen, verdict, bench_note)
+    @giving = none
+  }
+
+  fn undo() {
+    detail: Text = if sample.bench_note.is_blank() {
+      ""
+    } else {
+      "Your bench note will be erased: “{sample.bench_note}”"
+    }
+
+    if await dialog.confirm(
+      "Undo the verdict on {sample.tag}?",
+      detail: detail,
+      accept: "Undo it",
+      decline: "Keep it",
+      is_destructive: true,
+    ) {
+      await Server.verdicts.undo(@decision.seen)
+    }
+  }
+
+  if sample.is_waiting {
+    <div class="row actions check-in">
+      <button aria-label="Receive {sample.tag}" on.click={@giving = :received}>
+        <Icon name={icons.check}/>"Receive"
+      </button>
+      <button aria-label="Reject {sample.tag}" on.click={@giving = :rejected}>
+        <Icon name={icons.x}/>"Reject"
+      </button>
+    </div>
+  } else if sample.verdict is not none {
+    <div class="row actions check-in">
+      <button class="ghost" aria-label="Undo {sample.tag}" on.click={await undo()}>
+        <Icon name={icons.undo_2}/>"Undo"
+      </button>
+    </div>
+  }
+  if @giving is some(verdict) {
+    <dialog.Dialog aria-label="Check in a sample" on.close={@giving = none}>
+      <form class="check-in" key={sample.id} on.submit={await give(verdict, form)}>
+        <VerdictFields sample={sample} verdict={verdict}/>
+        <footer>
+          <button type="button" on.click={@giving = none}>"Cancel"</button>
+          // A receipt needs no note, so a phone shouldn't open its keyboard for one.
+          <button class="primary" autofocus={verdict == :received}>"Mark {verdict.name}"</button>
+        </footer>
+      </form>
+    </dialog.Dialog>
+  }
+}
+
+view VerdictFields(sample: Sample, verdict: Verdict) {
+  <h2><span class="tag">{sample.tag}</span> " from {sample.climber}"</h2>
+  <Instructions text={sample.note}/>
+  for warning in sample.warnings { <p class="alert warning">{warning}</p> }
+  match verdict {
+    :received => <div>
+      <label>"Bench note (optional)" <textarea name="bench_note" placeholder="Freezer B2"></textarea></label>
+    </div>
+    :rejected => {
+      <p>"This sample will no longer count, so its place and its tree will be open again."</p>
+      <div>
+        <label>"Bench note" <textarea name="bench_note" placeholder="Mouldy, or never arrived"></textarea></label>
+      </div>
+    }
+  }
+}
