@@ -104,6 +104,7 @@ fn check_in(user: TestClient, name: Str) {
   mark(user, promise(user, post_climb(user, "{name} 4"), want), :collected)
   user.send(Server.verdicts.give(Seen.of(only_sample(user, want)), :received, "{name}'s freezer"))
   user.send(Server.verdicts.undo(Seen.of(only_sample(user, want))))
+  user.send(Server.verdicts.receive_all(Seen.of(List.filled(1, only_sample(user, want)))))
 }
 
 fn only_sample(user: TestClient, want_id: Str) -> verdicts.Snapshot {

@@ -1,11 +1,15 @@
 // Checking samples in through the page, and what everyone then sees.
+import calls { Edit }
 import test_tabs { css }
 import server/scenarios { becomes_true, wait }
-import ./account { joined }
+import ./account { joined, signed_in }
 import ./main { play }
 import ./people { disable }
 import ./sample_sheet
-import ./scenes { mark, post_climb, post_want, promise, receive, reject, sample_as_shown }
+import ./scenes {
+  fig, kapok, mark, post_climb, post_want, promise, receive, reject, sample_as_shown,
+}
+import ./trees
 
 with scenarios
 
@@ -170,5 +174,63 @@ test "on a phone, long notes fit and each button is large enough for a thumb" wi
     expect tab.count(css(".verdict")) == 2 and not tab.overflows_horizontally(css("html"))
     tab.visit("/climbs/{sample_as_shown(cy, ids[0]).climb_id}")
     expect not tab.overflows_horizontally(css("html"))
+  })
+}
+
+test "Receive all takes the collected samples that have no warning" with test_tabs {
+  set_time_limit(120s)
+  play(() => {
+    (cy, ann) = (joined("cy"), joined("ann"))
+    leaves = post_want(cy, "Leaves", trees: 5)
+    ids = List.filled_by(5, i => promise(ann, post_climb(ann, "T-{i + 1}"), leaves))
+    for id in ids[..3] { mark(ann, id, :collected) }
+    mark(ann, ids[4], :missed)
+    wait(24h)
+    _ = signed_in("admin").send(Server.trees.correct("T-3", Edit.of(fig, kapok)))
+    expect not ann.open_tab("/wants/{leaves}").is_visible("Receive all")
+
+    tab = cy.open_tab("/wants/{leaves}")
+    expect tab.texts(css("#waiting")) == ["4 waiting · 2 collected with no warning"]
+    expect not tab.is_visible("Receive T-5") and not tab.is_visible("Reject T-5")
+    tab.click("Receive all")
+    expect tab.texts(css("tr:has(.verdict) .tag")) == ["T-1", "T-2"]
+    expect not tab.is_visible("Receive all") and tab.count(css("tbody div.warning")) == 1
+    tab.click("Reject T-3")
+    tab.type("Bench note", "Not a fig")
+    tab.click("Mark rejected")
+    expect tab.count(css("tbody div.warning")) == 0
+    expect tab.texts(css(".gauge small")) == ["2 received · 1 promised · 2 to find"]
+    tab.click("Undo T-3")
+    tab.click("Undo it")
+    expect tab.screen().contains("This want is for another species.")
+  })
+}
+
+test "Receive all is stopped by a sample that has just appeared, but not by one's own verdict"
+    with test_tabs {
+  set_time_limit(120s)
+  play(() => {
+    (cy, ann) = (joined("cy"), joined("ann"))
+    leaves = post_want(cy, "Leaves", trees: 4)
+    ids = List.filled_by(4, i => promise(ann, post_climb(ann, "T-{i + 1}"), leaves))
+    for id in ids[..2] { mark(ann, id, :collected) }
+    tab = cy.open_tab("/wants/{leaves}")
+    tab.click("Reject T-1")
+    tab.type("Bench note", "Mouldy")
+    tab.click("Mark rejected")
+    tab.click("Receive all")
+    expect tab.texts(css(".gauge small")) == ["1 received · 2 promised · 1 to find"]
+
+    mark(ann, ids[2], :collected)
+    tab.reload()
+    mark(ann, ids[3], :collected)
+    expect becomes_true(15s, () => tab.is_visible("Receive T-4"))
+    tab.click("Receive all")
+    expect tab.texts(css(".gauge small")) == ["1 received · 2 collected · 1 to find"]
+    tab.click("Receive all")
+    expect tab.texts(css(".gauge small")) == ["3 received · 1 to find"]
+    tab.click("Undo T-4")
+    tab.click("Undo it")
+    expect tab.texts(css(".gauge small")) == ["2 received · 1 collected · 1 to find"]
   })
 }

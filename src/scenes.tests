@@ -104,6 +104,10 @@ pub fn reject(researcher: TestClient, id: Str, note: Str) {
   researcher.send(giving(researcher, id, :rejected, note))
 }
 
+pub fn receiving_all(reader: TestClient, ids: [Text]) -> ExportCall<()> {
+  Server.verdicts.receive_all(Seen.of(ids.map(id => snapshot(sample_as_shown(reader, id)))))
+}
+
 pub fn undoing_verdict(reader: TestClient, id: Str) -> ExportCall<()> {
   Server.verdicts.undo(Seen.of(snapshot(sample_as_shown(reader, id))))
 }

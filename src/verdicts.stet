@@ -33,6 +33,20 @@ export mutation give(
   db.promises.put(id, promise.with_verdict(verdict, bench_note))
 }
 
+// `seen` is the samples that qualified on the researcher's screen. If one is refused, none is
+// saved.
+export mutation receive_all(user: User, edit db: State, edit tx: Tx, seen: Seen<List<Snapshot>>) {
+  for shown in seen.value {
+    (promise, want) = access.own_sample(db, tx.user_id, shown.id)
+    Seen.of(shown).check_unchanged(snapshot_of(db, user, shown.id, promise, want))
+    if promise.standing() != :collected or not shown.warnings.is_empty() {
+      fail calls.invalid("Only collected samples with no verdict or warning are received together.")
+    }
+
+    db.promises.put(shown.id, promise.with_verdict(:received, ""))
+  }
+}
+
 export mutation undo(user: User, edit db: State, edit tx: Tx, seen: Seen<Snapshot>) {
   id = seen.value.id
   (promise, want) = access.own_sample(db, tx.user_id, id)

@@ -2,7 +2,7 @@
 import calls { Edit }
 import tasks
 import test_tabs
-import server/scenarios { anonymous, wait }
+import server/scenarios { anonymous, kill, start, wait }
 import ./account { joined, signed_in }
 import ./board
 import ./climbs { CallingOff }
@@ -12,8 +12,8 @@ import ./promises { Report }
 import ./records { Plan, Terms }
 import ./scenes {
   amend, fig, free_minutes, giving, kapok, march, mark, offers, post_climb, post_want, progress,
-  promise, promising, receive, reject, sample_as_shown, terms, undo, undo_verdict, undoing_verdict,
-  warnings_shown,
+  promise, promising, receive, receiving_all, reject, sample_as_shown, terms, undo, undo_verdict,
+  undoing_verdict, warnings_shown,
 }
 import ./trees
 import ./wants
@@ -295,5 +295,69 @@ test "of an undone rejection and a promise of its tree, sent at once, just one s
       } else {
         "0 collected, 1 promised, 2 to find"
       }
+  })
+}
+
+// ## Receiving all
+
+test "receiving all takes just those that were shown, or none if one has changed" {
+  change = each(0..4)
+  play(() => {
+    (cy, ann) = (joined("cy"), joined("ann"))
+    leaves = post_want(cy, "Leaves")
+    ids = ["T-1", "T-2", "T-3"].map(tag => promise(ann, post_climb(ann, tag), leaves))
+    for id in ids[..2] { mark(ann, id, :collected) }
+    shown = receiving_all(cy, ids[..2])
+    expect signed_in("admin").send(shown) fails e and e.kind is :forbidden
+    match change {
+      0 => mark(ann, ids[2], :collected)
+      1 => undo(ann, ids[1], :collected)
+      2 => reject(cy, ids[1], "Mouldy")
+      else => _ = signed_in("admin").send(Server.trees.correct("T-2", Edit.of(fig, kapok)))
+    }
+
+    if change == 0 {
+      cy.send(shown)
+      expect progress(cy, leaves) == "2 received, 1 collected, 0 promised, 0 to find"
+    } else {
+      expect cy.send(shown) fails e and e.code == "changed_elsewhere"
+      expect ids.all(id => sample_as_shown(cy, id).verdict != :received)
+    }
+  })
+}
+
+test "receiving all refuses a sample that doesn't qualify, or is someone else's" {
+  play(() => {
+    (cy, ann) = (joined("cy"), joined("ann"))
+    leaves = post_want(cy, "Leaves", trees: 5)
+    ids = List.filled_by(5, i => promise(ann, post_climb(ann, "{i}"), leaves))
+    anns = promise(ann, post_climb(ann, "0"), post_want(ann, "Bark"))
+    for id in [ids[0], ids[1], ids[2], anns] { mark(ann, id, :collected) }
+    reject(cy, ids[1], "Mouldy")
+    _ = signed_in("admin").send(Server.trees.correct("2", Edit.of(fig, kapok)))
+    mark(ann, ids[3], :missed)
+    wait(24h)
+    for id in ids[1..] {
+      expect cy.send(receiving_all(cy, [ids[0], id])) fails e and e.kind is :invalid
+    }
+
+    expect cy.send(receiving_all(cy, [ids[0], anns])) fails e and e.kind is :forbidden
+    expect progress(cy, leaves) == "2 collected, 1 promised, 2 to find"
+  })
+}
+
+test "receiving all is saved whole and once, through crashes, a failing disk and a restart" {
+  set_time_limit(120s)
+  play(() => {
+    (cy, ann) = (joined("cy"), joined("ann"))
+    leaves = post_want(cy, "Leaves", trees: 2)
+    ids = ["T-1", "T-2"].map(tag => promise(ann, post_climb(ann, tag), leaves))
+    for id in ids { mark(ann, id, :collected) }
+    (same_call, receiving) = (cy.with_header("idempotency-key", "first"), receiving_all(cy, ids))
+    _ = simulate(() => same_call.post_call(receiving))
+    same_call.send(receiving)
+    kill()
+    start([])
+    expect progress(cy, leaves) == "2 received, 0 collected, 0 promised, 0 to find"
   })
 }

@@ -12,6 +12,25 @@ fn snapshot_of(sample: Sample) -> Snapshot {
   Snapshot { id, revision, day, species, warnings }
 }
 
+pub view ReceiveAll(samples: [Sample]) {
+  live waiting = samples.filter(it => it.is_waiting)
+  live ready = @waiting.filter(it => it.status == :collected and it.warnings.is_empty())
+  live decision = calls.deciding_on(@ready.map(snapshot_of))
+
+  if not @waiting.is_empty() {
+    <div class="row actions check-in">
+      <span id="waiting" class="muted">
+        "{@waiting.size} waiting · {@ready.size} collected with no warning"
+      </span>
+      if not @ready.is_empty() {
+        <button class="primary end" on.click={await Server.verdicts.receive_all(@decision.seen)}>
+          <Icon name={icons.check_check}/>"Receive all"
+        </button>
+      }
+    </div>
+  }
+}
+
 pub view VerdictButtons(sample: Sample) {
   live decision = calls.deciding_on(snapshot_of(sample))
   var giving: Verdict? = none

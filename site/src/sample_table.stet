@@ -5,7 +5,7 @@ import locale
 import extra/data_table { column }
 import ../../src/sample_sheet
 import ../../src/wants { WantDetail }
-import ./check_in { VerdictButtons }
+import ./check_in { ReceiveAll, VerdictButtons }
 import ./promise_parts { StatusBadge, VerdictGiven }
 
 pub view Samples(detail: WantDetail) {
@@ -35,6 +35,7 @@ pub view Samples(detail: WantDetail) {
         </button>
       }
     </header>
+    if detail.want.is_mine { <ReceiveAll samples={detail.samples}/> }
     <data_table.Table table={@table} label="Samples" empty="Nobody has promised a sample yet.">
       view cell(sample, field) {
         match field {
