@@ -44,6 +44,10 @@ pub fn want(db: State, _member: User, id: Str) -> Want {
 
 pub fn is_researcher(user: User, want: Want) -> Bool { want.researcher_id == user.id }
 
+pub fn own_wants(db: State, user: User) -> List<(Text, Want)> {
+  db.wants.all_with_key(it => it.researcher, user.id).to_list()
+}
+
 pub fn own_want(db: State, user_id: Str, id: Str) -> Want {
   saved = db.wants.get(id) else fail calls.not_found(no_such_want)
   if saved.researcher_id != user_id {
@@ -139,6 +143,15 @@ pub fn promises_on(db: State, _member: User, climb_id: Str) -> List<(Text, Promi
 
 pub fn count_for(db: State, _member: User, want_id: Str, standing: Standing) -> Int {
   db.promises.count_by(it => it.want_standing, (want_id, Int(standing)))
+}
+
+// How many of a want's samples are waiting to be checked in.
+pub fn count_waiting(db: State, member: User, want_id: Str, today: Date) -> Int {
+  overdue = db.promises
+    .all_with_key(it => it.want_standing, (want_id, Int(Standing.promised)))
+    .values()
+    .count(it => it.is_waiting(climb(db, member, it.climb_id).plan.day, today))
+  count_for(db, member, want_id, :collected) + overdue
 }
 
 pub fn count_on(db: State, _member: User, climb_id: Str, standing: Standing) -> Int {

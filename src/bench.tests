@@ -10,6 +10,7 @@ import ./scenes {
   fig, kapok, mark, post_climb, post_want, promise, receive, reject, sample_as_shown,
 }
 import ./trees
+import ./wants
 
 with scenarios
 
@@ -232,5 +233,33 @@ test "Receive all is stopped by a sample that has just appeared, but not by one'
     tab.click("Undo T-4")
     tab.click("Undo it")
     expect tab.texts(css(".gauge small")) == ["2 received · 1 collected · 1 to find"]
+  })
+}
+
+test "the board tells a researcher of each want's waiting samples, until they're checked in"
+    with test_tabs {
+  set_time_limit(120s)
+  play(() => {
+    (cy, ann, bo) = (joined("cy"), joined("ann"), joined("bo"))
+    (leaves, bark) = (post_want(cy, "Leaves", trees: 2), post_want(cy, "Bark", trees: 5))
+    mark(ann, promise(ann, post_climb(ann, "T-1"), leaves), :collected)
+    mark(bo, promise(bo, post_climb(bo, "T-2"), leaves), :collected)
+    for day in [1, 2, 3] { _ = promise(bo, post_climb(bo, "B-{day}", day: day), bark) }
+    mark(bo, promise(bo, post_climb(bo, "B-4"), bark), :missed)
+    cy.send(Server.wants.set_closed(bark, true))
+    wait(24h)
+    expect ann.open_tab("/").count(css(".alert")) == 0
+
+    tab = cy.open_tab("/")
+    expect tab.texts(css(".alert")) == [
+      "2 samples are waiting for “Leaves”. Check in",
+      "1 sample is waiting for “Bark”. Check in",
+    ]
+    tab.click("Check in Leaves")
+    expect tab.texts(css("h1")) == ["Leaves To check in"]
+    tab.click("Receive all")
+    expect tab.texts(css("h1")) == ["Leaves Complete"]
+    tab.click("Board")
+    expect tab.texts(css(".alert")) == ["1 sample is waiting for “Bark”. Check in"]
   })
 }

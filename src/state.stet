@@ -14,7 +14,7 @@ import ./rules
 pub type State {
   // By user id. Show these to others, and not email addresses.
   pub names: store.Table<Text, UserName> = store.Table(),
-  pub wants: store.Table<Text, Want> = store.Table(),
+  pub wants: store.Table<Text, Want, store.InMemory, WantIndexes> = store.Table(),
   pub trees: store.Table<Text, Tree, store.InMemory, TreeIndexes> = store.Table(),
   pub climbs: store.Table<Text, Climb, store.InMemory, ClimbIndexes> = store.Table(),
   pub promises: store.Table<Text, Promise, store.InMemory, PromiseIndexes> = store.Table(),
@@ -25,6 +25,12 @@ pub type State {
 }
 
 pub State is store.Tables
+
+pub data WantIndexes { researcher: store.Index<Text> }
+
+pub WantIndexes is store.Indexes<Text, Want> {
+  fn add_keys(edit self, _id: Text, want: Want) { @researcher.add(want.researcher_id) }
+}
 
 // An index is rebuilt at each start, so this one also finds a tree that was saved by a release
 // which read its tag differently.

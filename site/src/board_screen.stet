@@ -40,6 +40,14 @@ view BoardScreen() at "/" in WideLayout {
       </span>
     </p>
   }
+  for want in @overview.to_check_in {
+    <p class="alert">
+      <span>
+        "{want.waiting.with_noun("sample is", "samples are")} waiting for “{want.sample}”. "
+        <a href="/wants/{want.want_id}" aria-label="Check in {want.sample}">"Check in"</a>
+      </span>
+    </p>
+  }
   <Totals overview={@overview}/>
   <div class="columns">
     <section class="wide">

@@ -94,12 +94,17 @@ view VerdictFields(sample: Sample, verdict: Verdict) {
   for warning in sample.warnings { <p class="alert warning">{warning}</p> }
   match verdict {
     :received => <div>
-      <label>"Bench note (optional)" <textarea name="bench_note" placeholder="Freezer B2"></textarea></label>
+      <label>
+        "Bench note (optional)" <textarea name="bench_note" placeholder="Freezer B2"></textarea>
+      </label>
     </div>
     :rejected => {
       <p>"This sample will no longer count, so its place and its tree will be open again."</p>
       <div>
-        <label>"Bench note" <textarea name="bench_note" placeholder="Mouldy, or never arrived"></textarea></label>
+        <label>
+          "Bench note"
+          <textarea name="bench_note" placeholder="Mouldy, or never arrived"></textarea>
+        </label>
       </div>
     }
   }
