@@ -10,9 +10,10 @@ import ./main { play }
 import ./people { id_of }
 import ./plain_board { Entry, Model, PlainClimb, PlainWant, Warning, is_harmless, positions }
 import ./promises { Report }
-import ./records { Plan, Species, Status, Terms }
-import ./scenes { fig, kapok, march, mark }
+import ./records { Plan, Species, Status, Terms, Verdict }
+import ./scenes { fig, kapok, march, mark, snapshot }
 import ./trees
+import ./verdicts { Snapshot }
 import ./wants
 
 // Three trees and two species, each spelled in two ways.
@@ -31,13 +32,18 @@ table Step        | weight: F64 {
   make            | 4.0
   take_offer      | 5.0
   withdraw        | 2.0
-  collect         | 2.0
+  collect         | 3.0
   miss            | 4.0
   undo            | 5.0
+  receive         | 2.0
+  reject          | 3.0
+  receive_all     | 1.5
+  undo_verdict    | 3.0
   post_climb      | 2.0
   move_climb      | 2.0
   change_spare    | 2.0
   call_off        | 1.0
+  post_want       | 1.0
   change_want     | 7.0
   set_closed      | 1.0
   correct_species | 1.0
@@ -124,12 +130,16 @@ fn all_offers(model: Model) -> List<(Int, Int)> {
 
 fn has_a_target(model: Model, step: Step) -> Bool {
   match step {
-    :post_climb | :set_disabled => true
+    :post_climb | :post_want | :set_disabled => true
     :take_offer => not all_offers(model).is_empty()
     :withdraw => not model.entries.is_empty()
     :collect => model.entries.any(entry => entry.status != :collected)
     :miss => model.entries.any(entry => entry.status != :missed)
     :undo => model.entries.any(entry => entry.status != :promised)
+    :receive => model.entries.any(entry => entry.verdict != :received)
+    :reject => model.entries.any(entry => entry.verdict != :rejected)
+    :receive_all => model.entries.any(entry => model.is_ready(entry))
+    :undo_verdict => model.entries.any(entry => entry.verdict is not none)
     else => model.climbs.any(climb => not climb.is_called_off)
   }
 }
@@ -138,7 +148,7 @@ fn has_a_target(model: Model, step: Step) -> Bool {
 // Each is taken in the model, and then sent to the server, which may refuse it.
 
 fn Season.take_step(edit self, step: Step) {
-  want = @rng.below(@model.wants.size)
+  want = @model.wants.size - 1 - @rng.below(4)
   match step {
     :make => @make(@recent_climb(), want)
     :take_offer => {
@@ -149,10 +159,15 @@ fn Season.take_step(edit self, step: Step) {
     :collect => @set_status(:collected)
     :miss => @set_status(:missed)
     :undo => @set_status(:promised)
+    :receive => @set_verdict(:received)
+    :reject => @set_verdict(:rejected)
+    :receive_all => @receive_all()
+    :undo_verdict => @set_verdict(none)
     :post_climb => @post_climb()
     :move_climb => @replan(day: @model.today + @rng.between(-1, 2))
     :change_spare => @replan(spare: @pick([4, 9, 10, 15, 20, 30]))
     :call_off => @call_off(@recent_climb())
+    :post_want => @post_want()
     :change_want => @change_want(want)
     :set_closed => @set_closed(want)
     :correct_species => @correct_species(@recent_climb())
@@ -193,6 +208,36 @@ fn Season.set_status(edit self, status: Status) {
   }
 }
 
+fn Season.as_shown(self, entry: Entry) -> Snapshot {
+  samples = @people[admin].send(Server.wants.get(@model.wants[entry.want].id)).samples
+  snapshot(samples.first_where(it => it.id == entry.id) else panic("not listed"))
+}
+
+fn Season.set_verdict(edit self, verdict: Verdict?) {
+  var targets = positions(@model.entries, entry => entry.verdict != verdict)
+  waiting = targets.filter(it => @model.is_waiting(@model.entries[it]))
+  if not waiting.is_empty() and @rng.chance(0.8) { targets = waiting }
+  at = @pick_recent(targets)
+  @model.entries[at].verdict = verdict
+  seen = Seen.of(@as_shown(@model.entries[at]))
+  sender = @sender(@model.wants[@model.entries[at].want].owner)
+  if verdict is some(given) {
+    sender.send(Server.verdicts.give(seen, given, given.name))
+  } else {
+    sender.send(Server.verdicts.undo(seen))
+  }
+}
+
+fn Season.receive_all(edit self) {
+  ready = positions(@model.entries, entry => @model.is_ready(entry))
+  chosen = @pick_recent(ready)
+  want = @model.entries[chosen].want
+  taken = ready.filter(at => @model.entries[at].want == want)
+  for at in taken { @model.entries[at].verdict = :received }
+  seen = Seen.of(taken.map(at => @as_shown(@model.entries[at])))
+  @sender(@model.wants[want].owner).send(Server.verdicts.receive_all(seen))
+}
+
 fn Season.post_climb(edit self) {
   climb = PlainClimb {
     owner: @rng.below(people_count),
@@ -223,6 +268,13 @@ fn Season.call_off(edit self, at: Int) {
   @model.entries.retain(entry => entry.climb != at)
   seen = Seen.of(CallingOff { id: climb.id, day: date_of(climb.day), promised })
   @sender(climb.owner).send(Server.climbs.call_off(seen))
+}
+
+// Otherwise the wants would fill up with samples that their verdicts keep in place.
+fn Season.post_want(edit self) {
+  want = PlainWant { owner: @rng.below(people_count), species: 0, trees: 2, minutes: 5 }
+  id = @client_of(want.owner).send(Server.wants.post(terms_of(want)))
+  @model.wants.push(PlainWant { ..want, id })
 }
 
 fn Season.change_want(edit self, at: Int) {
@@ -304,6 +356,16 @@ fn expect_agreement(member: TestClient, model: Model) {
       .filter(want => model.to_find(want) > 0)
       .map(want => model.wants[want].id)
 
+  expect overview.to_check_in.map(it => (it.want_id, it.waiting))
+    == positions(model.wants, want => want.owner == admin)
+      .map(
+        at => (
+          model.wants[at].id,
+          model.entries.count(it => it.want == at and model.is_waiting(it)),
+        )
+      )
+      .filter(((_, waiting)) => waiting > 0)
+
   for at, climb in model.climbs {
     if climb.is_called_off {
       expect member.send(Server.climbs.get(climb.id)) fails e and e.kind is :not_found
@@ -317,6 +379,9 @@ fn expect_agreement(member: TestClient, model: Model) {
       == model.entries.filter(it => it.climb == at).map(it => (it.id, it.status, it.agreed.minutes))
     expect shown.promises.map(it => kinds_of(it.warnings))
       == model.entries.filter(it => it.climb == at).map(it => model.warnings(it))
+    expect shown.climb.rejected
+      == model.entries.count(it => it.climb == at and it.verdict == :rejected)
+    expect shown.climb.promised == model.entries.count(it => it.climb == at and it.is_awaited())
     of_its_tree = member.send(Server.trees.get(shown.climb.tree_id)).climbs
     expect of_its_tree.any(it => it.climb.id == climb.id)
       == (model.is_planned(climb) or climb.day < model.today)
@@ -325,10 +390,14 @@ fn expect_agreement(member: TestClient, model: Model) {
   for at, want in model.wants {
     shown = member.send(Server.wants.get(want.id))
     expect shown.want.terms == terms_of(want) and shown.want.to_find == model.to_find(at)
+    entries = model.entries.filter(it => it.want == at)
+    expect shown.want.stage.name == model.stage(at)
+    expect shown.want.received == entries.count(it => it.verdict == :received)
     expect shown.want.collected
-      == model.entries.count(it => it.want == at and it.status == :collected)
-    expect shown.want.promised
-      == model.entries.count(it => it.want == at and it.status == :promised)
+      == entries.count(it => it.status == :collected and it.verdict is none)
+    expect shown.want.promised == entries.count(it => it.is_awaited())
+    expect shown.samples.map(it => (it.verdict, it.is_waiting))
+      == entries.map(it => (it.verdict, model.is_waiting(it)))
     expect shown.samples.map(it => kinds_of(it.warnings))
       == model.entries.filter(it => it.want == at).map(it => model.warnings(it))
     candidates = positions(model.climbs, climb => model.offers(climb).has(at))
@@ -362,9 +431,10 @@ test "a long season has every kind of step accepted, and refused in each way tha
     answers = play_season(1, steps: 1_000)
     for step in Step.all {
       expect answers.has((step, :accepted))
-      expect answers.has((step, :forbidden)) or step is :post_climb | :let_a_day_pass
+      expect answers.has((step, :forbidden)) or step is :post_climb | :post_want | :let_a_day_pass
       expect answers.has((step, :invalid))
-        or step is :set_closed | :correct_species | :set_disabled | :let_a_day_pass
+        or step is :receive_all | :post_want | :set_closed | :correct_species | :set_disabled
+          | :let_a_day_pass
     }
 
     expect answers.has((:make, :signed_out))

@@ -1,6 +1,6 @@
 // A plain model of the board, written from NOTES.md, which shares no logic with the server. People,
 // trees, species and days are numbers, and one row refers to another by its position.
-import ./records { Status }
+import ./records { Status, Verdict }
 
 pub data PlainWant {
   id: Text = "",
@@ -31,7 +31,12 @@ pub data Entry {
   want: Int,
   agreed: PlainWant,
   status: Status = :promised,
+  verdict: Verdict? = none,
 }
+
+pub fn Entry.is_awaited(self) -> Bool { @status == :promised and @verdict is none }
+
+fn Entry.counts(self) -> Bool { @status != :missed and @verdict != :rejected }
 
 pub data Model {
   today: Int = 0,
@@ -45,10 +50,31 @@ pub fn positions<T>(rows: [T], is_chosen: fn(T) -> Bool) -> List<Int> {
   List.filled_by(rows.size, i => i).filter(i => is_chosen(rows[i]))
 }
 
-fn Model.counted(self) -> List<Entry> { @entries.filter(entry => entry.status != :missed) }
+fn Model.counted(self) -> List<Entry> { @entries.filter(entry => entry.counts()) }
 
 pub fn Model.free(self, climb: Int) -> Int {
-  @climbs[climb].spare - @counted().filter(it => it.climb == climb).sum(it => it.agreed.minutes)
+  spent = @entries.filter(it => it.climb == climb and it.status != :missed)
+  @climbs[climb].spare - spent.sum(it => it.agreed.minutes)
+}
+
+pub fn Model.is_waiting(self, entry: Entry) -> Bool {
+  is_overdue = entry.status == :promised and @climbs[entry.climb].day < @today
+  entry.verdict is none and (entry.status == :collected or is_overdue)
+}
+
+// Whether "Receive all" takes it.
+pub fn Model.is_ready(self, entry: Entry) -> Bool {
+  @is_waiting(entry) and entry.status == :collected and @warnings(entry).is_empty()
+}
+
+// The name of the stage that the want's badge shows.
+pub fn Model.stage(self, at: Int) -> Text {
+  (want, entries) = (@wants[at], @entries.filter(it => it.want == at))
+  if @disabled.has(want.owner) { return "researcher_left" }
+  if want.is_closed { return "closed" }
+  if entries.count(it => it.verdict == :received) == want.trees { return "complete" }
+  if @to_find(at) > 0 { return if is_in_time(want, @today) { "open" } else { "expired" } }
+  if entries.any(it => it.is_awaited()) { "covered" } else { "to_check_in" }
 }
 
 fn Model.trees_of(self, want: Int) -> List<Int> {
@@ -85,10 +111,10 @@ pub table Warning    | words: Str {
 
 pub fn Model.warnings(self, entry: Entry) -> List<Warning> {
   (climb, want) = (@climbs[entry.climb], @wants[entry.want])
-  is_awaited = entry.status == :promised
+  is_awaited = entry.is_awaited()
   Warning.all.filter(warning => match warning {
     :other_sample => want.renames != entry.agreed.renames
-    :other_species => entry.status != :missed and (want.species else climb.species) != climb.species
+    :other_species => entry.counts() and (want.species else climb.species) != climb.species
     :climber_left => is_awaited and @disabled.has(climb.owner)
     :researcher_left => is_awaited and @disabled.has(want.owner)
     :closed => is_awaited and want.is_closed
@@ -114,7 +140,7 @@ pub fn Model.wants_that_fit(self, climb: Int) -> Int {
 // The model doesn't say when a step is allowed. A test takes the step, and then looks for harm.
 
 pub fn is_harmless(before: Model, after: Model) -> Bool {
-  for want in 0..after.wants.size {
+  for want in 0..before.wants.size {
     if not want_is_sound(before, after, want) { return false }
   }
 
@@ -123,8 +149,9 @@ pub fn is_harmless(before: Model, after: Model) -> Bool {
   }
 
   after.entries.all(entry => entry_is_sound(before, after, entry))
+    and after.entries.all(entry => verdict_is_sound(before, after, entry))
     and before.entries.all(
-      was => was.status == :promised or after.entries.any(it => it.id == was.id)
+      was => was.is_awaited() or after.entries.any(it => it.id == was.id)
     )
 }
 
@@ -144,7 +171,7 @@ fn climb_is_sound(before: Model, after: Model, at: Int) -> Bool {
   may_take_its_day = after.today <= climb.day
     and after.entries
       .filter(it => it.climb == at)
-      .all(it => it.status == :promised and is_in_time(after.wants[it.want], climb.day))
+      .all(it => it.is_awaited() and is_in_time(after.wants[it.want], climb.day))
   has_one_species
     and after.free(at) >= 0
     and (before.climbs.get(at)?.day == climb.day or may_take_its_day)
@@ -158,6 +185,18 @@ fn entry_is_sound(before: Model, after: Model, entry: Entry) -> Bool {
     (some(:missed), :promised) => after.suits(want, climb) and is_as_agreed
     (some(:promised), :collected | :missed) => climb.day <= after.today
     (some(:collected), :missed) | (some(:missed), :collected) => false
+    else => true
+  }
+}
+
+fn verdict_is_sound(before: Model, after: Model, entry: Entry) -> Bool {
+  was = before.entries.first_where(it => it.id == entry.id) else return true
+  (climb, want) = (after.climbs[entry.climb], after.wants[entry.want])
+  match (was.verdict, entry.verdict) {
+    (none, some(_)) => before.is_waiting(was)
+    (some(_), some(_)) => entry == was
+    (some(:rejected), none) =>
+      want.renames == entry.agreed.renames and (want.species else climb.species) == climb.species
     else => true
   }
 }
