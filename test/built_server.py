@@ -1,8 +1,25 @@
 # What the scripts share: running the built server, and calling its exports.
-import contextlib, http.client, json, os, subprocess, sys, time, uuid
+import contextlib, http.client, json, os, pathlib, subprocess, sys, time, uuid
 
 PASSWORD = "a-password"
 ADMIN = {"ADMIN_EMAIL": "admin@example.com", "ADMIN_PASSWORD": PASSWORD}
+
+
+def expect(found, expected):
+    if found != expected:
+        raise AssertionError(f"found {found}, but expected {expected}")
+
+
+# Unpacks the data that an earlier release saved.
+def restore(archive):
+    pathlib.Path("data").mkdir()
+    saved = pathlib.Path(__file__).with_name(archive)
+    subprocess.run(["tar", "-xzf", saved, "-C", "data", "--no-same-owner"], check=True)
+
+
+# What the page sends of a sample, with a verdict or its undo.
+def snapshot(sample):
+    return {field: sample[field] for field in ["id", "revision", "day", "species", "warnings"]}
 
 
 @contextlib.contextmanager

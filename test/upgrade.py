@@ -5,13 +5,7 @@
 # - Rae wanted Leaves, with the instructions "Two leaves", and Cy wanted Bark, with none.
 # - Ann promised both from T-1, Bo planned T-2, and Di promised the leaves from T-3.
 # - Rae rewrote her instructions as "Three leaves", and the admin disabled Cy and Di.
-import pathlib, subprocess
-from built_server import running, signed_in
-
-
-def expect(found, expected):
-    if found != expected:
-        raise AssertionError(f"found {found}, but expected {expected}")
+from built_server import expect, restore, running, signed_in
 
 
 def check_accounts_still_work():
@@ -61,9 +55,7 @@ def check_instructions():
         expect(warnings(rae), NO_WARNINGS | {("Leaves", "T-1"): due, ("Leaves", "T-3"): due})
 
 
-pathlib.Path("data").mkdir()
-saved = pathlib.Path(__file__).with_name("before_invitations.tar.gz")
-subprocess.run(["tar", "-xzf", saved, "-C", "data", "--no-same-owner"], check=True)
+restore("before_invitations.tar.gz")
 with running():
     check_accounts_still_work()
     check_who_had_left()
