@@ -73,7 +73,10 @@ pub fn Model.stage(self, at: Int) -> Text {
   if @disabled.has(want.owner) { return "researcher_left" }
   if want.is_closed { return "closed" }
   if entries.count(it => it.verdict == :received) == want.trees { return "complete" }
-  if @to_find(at) > 0 { return if is_in_time(want, @today) { "open" } else { "expired" } }
+  if @to_find(at) > 0 {
+    return if is_in_time(want, @today) { "open" } else { "expired" }
+  }
+
   if entries.any(it => it.is_awaited()) { "covered" } else { "to_check_in" }
 }
 
@@ -150,9 +153,7 @@ pub fn is_harmless(before: Model, after: Model) -> Bool {
 
   after.entries.all(entry => entry_is_sound(before, after, entry))
     and after.entries.all(entry => verdict_is_sound(before, after, entry))
-    and before.entries.all(
-      was => was.is_awaited() or after.entries.any(it => it.id == was.id)
-    )
+    and before.entries.all(was => was.is_awaited() or after.entries.any(it => it.id == was.id))
 }
 
 fn want_is_sound(before: Model, after: Model, at: Int) -> Bool {

@@ -76,6 +76,7 @@ pub view VerdictButtons(sample: Sample) {
   }
   if @giving is some(verdict) {
     <dialog.Dialog aria-label="Check in a sample" on.close={@giving = none}>
+      // allow(unchecked-edit): the bench note starts empty, and a verdict never replaces another.
       <form class="check-in" key={sample.id} on.submit={await give(verdict, form)}>
         <VerdictFields sample={sample} verdict={verdict}/>
         <footer>
