@@ -133,7 +133,8 @@ fieldset[name=code] { display: contents }
   .totals dd { font-size: 1.75rem }
   .climb { flex-wrap: wrap; row-gap: .5rem }
   .free-minutes { width: 100%; grid-template-columns: auto 1fr; align-items: center; gap: .75rem }
-  .check-in button { flex: 1; min-height: 44px }
+  .check-in button { min-height: 44px }
+  .check-in button:not(.ghost) { flex: 1 }
 }
 
 /* On paper, a climb is a list of promises to take up the tree. */

@@ -7,7 +7,7 @@ import ./main { play }
 import ./people { disable }
 import ./sample_sheet
 import ./scenes {
-  fig, kapok, mark, post_climb, post_want, promise, receive, reject, sample_as_shown,
+  fig, kapok, mark, post_climb, post_want, promise, receive, reject, sample_as_shown, undo,
 }
 import ./trees
 import ./wants
@@ -154,6 +154,30 @@ test "a verdict is stopped if the sample changes while its note is being written
     expect sample_as_shown(cy, id).verdict is none and tab.value("Bench note") == "Never arrived"
     tab.click("Mark rejected")
     expect sample_as_shown(cy, id).verdict == :rejected
+  })
+}
+
+test "a sample that's collected while the screen is open is received at the first try"
+    with test_tabs {
+  set_time_limit(120s)
+  play(() => {
+    (cy, ann) = (joined("cy"), joined("ann"))
+    leaves = post_want(cy, "Leaves")
+    ids = ["T-1", "T-2"].map(tag => promise(ann, post_climb(ann, tag), leaves))
+    tab = cy.open_tab("/wants/{leaves}")
+    for id in ids { mark(ann, id, :collected) }
+    expect becomes_true(15s, () => tab.is_visible("Receive T-2"))
+    tab.click("Receive T-1")
+    tab.click("Mark received")
+    expect sample_as_shown(cy, ids[0]).verdict == :received
+
+    // If it stops waiting, its dialog stays to say why nothing was saved.
+    tab.click("Receive T-2")
+    undo(ann, ids[1], :collected)
+    expect becomes_true(15s, () => tab.texts(css("tbody .badge")).has("Promised"))
+    tab.click("Mark received")
+    expect tab.has_text(css("dialog"), "That wasn't saved")
+    expect sample_as_shown(cy, ids[1]).verdict is none
   })
 }
 

@@ -2,7 +2,7 @@
 import calls
 import icons { Icon }
 import widgets/dialog
-import ../../src/records { Note, Verdict }
+import ../../src/records { Verdict }
 import ../../src/verdicts { Snapshot }
 import ../../src/wants { Sample }
 import ./want_parts { Instructions }
@@ -31,32 +31,17 @@ pub view ReceiveAll(samples: [Sample]) {
   }
 }
 
+// Each decision is in a view that appears with its buttons, so the change that brought them doesn't
+// stop their first press.
 pub view VerdictButtons(sample: Sample) {
-  live decision = calls.deciding_on(snapshot_of(sample))
   var giving: Verdict? = none
 
-  fn give(verdict: Verdict, bench_note: Note) {
-    await Server.verdicts.give(@decision.seen, verdict, bench_note)
-    @giving = none
-  }
+  if sample.is_waiting or @giving is not none { <GiveVerdict sample={sample} giving={edit @giving}/> }
+  if sample.verdict is not none { <UndoVerdict sample={sample}/> }
+}
 
-  fn undo() {
-    detail: Text = if sample.bench_note.is_blank() {
-      ""
-    } else {
-      "Your bench note will be erased: “{sample.bench_note}”"
-    }
-
-    if await dialog.confirm(
-      "Undo the verdict on {sample.tag}?",
-      detail: detail,
-      accept: "Undo it",
-      decline: "Keep it",
-      is_destructive: true,
-    ) {
-      await Server.verdicts.undo(@decision.seen)
-    }
-  }
+view GiveVerdict(sample: Sample, edit giving: Verdict?) {
+  live decision = calls.deciding_on(snapshot_of(sample))
 
   if sample.is_waiting {
     <div class="row actions check-in">
@@ -67,17 +52,18 @@ pub view VerdictButtons(sample: Sample) {
         <Icon name={icons.x}/>"Reject"
       </button>
     </div>
-  } else if sample.verdict is not none {
-    <div class="row actions check-in">
-      <button class="ghost" aria-label="Undo {sample.tag}" on.click={await undo()}>
-        <Icon name={icons.undo_2}/>"Undo"
-      </button>
-    </div>
   }
   if @giving is some(verdict) {
     <dialog.Dialog aria-label="Check in a sample" on.close={@giving = none}>
       // allow(unchecked-edit): the bench note starts empty, and a verdict never replaces another.
-      <form class="check-in" key={sample.id} on.submit={await give(verdict, form)}>
+      <form
+        class="check-in"
+        key={sample.id}
+        on.submit={
+          await Server.verdicts.give(@decision.seen, verdict, form)
+          @giving = none
+        }
+      >
         <VerdictFields sample={sample} verdict={verdict}/>
         <footer>
           <button type="button" on.click={@giving = none}>"Cancel"</button>
@@ -109,4 +95,32 @@ view VerdictFields(sample: Sample, verdict: Verdict) {
       </div>
     }
   }
+}
+
+view UndoVerdict(sample: Sample) {
+  live decision = calls.deciding_on(snapshot_of(sample))
+
+  fn undo() {
+    detail: Text = if sample.bench_note.is_blank() {
+      ""
+    } else {
+      "Your bench note will be erased: “{sample.bench_note}”"
+    }
+
+    if await dialog.confirm(
+      "Undo the verdict on {sample.tag}?",
+      detail: detail,
+      accept: "Undo it",
+      decline: "Keep it",
+      is_destructive: true,
+    ) {
+      await Server.verdicts.undo(@decision.seen)
+    }
+  }
+
+  <div class="row actions check-in">
+    <button class="ghost" aria-label="Undo {sample.tag}" on.click={await undo()}>
+      <Icon name={icons.undo_2}/>"Undo"
+    </button>
+  </div>
 }
