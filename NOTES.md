@@ -67,7 +67,7 @@ What's always true of the board:
 - The board tells a researcher how many samples are waiting in each of their wants, including those that are closed or expired.
 - Closing a want, or changing its minutes or its last day, leaves its promises standing. The climber sees a warning for each, and can withdraw. Every warning is on the climb's screen, its printed list, the want's screen and its spreadsheet.
 - Someone has left while their account is disabled, even if an earlier release disabled it. Enabling it puts everything back, and a want that they had closed stays closed.
-- Their wants behave as closed ones do, and are listed as finished. Each says that its researcher has left, even if it was closed or complete. Promises to them stand, and can be reported or withdrawn, and the spreadsheet can still be downloaded.
+- Their wants behave as closed ones do, and are listed as finished. Each says that its researcher has left, even if it was closed or complete. Promises to them stand, and those with no verdict can be reported or withdrawn. Nobody can check their samples in or undo their verdicts, but the spreadsheet can still be downloaded.
 - Their climbs from today on aren't on the board, among a want's candidates, or listed or counted under their trees. Their past climbs stay listed, and their trees stay on record. Each climb's screen still opens, says that its climber has left, and offers nothing.
 - Their promises stand and count, so a tree that they promised stays taken. The researcher can reject the sample once it's waiting, or ask for one more tree.
 - A promise that awaits its report has a warning if its climber has left, and one if its researcher has.

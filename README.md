@@ -1,6 +1,6 @@
 # While You're Up That Tree
 
-A canopy station's favor board. Climbers post the trees that they're going up, with the minutes that they can spare. Researchers post wants, such as leaves from five different trees of one species. Each climb shows the wants that its tree would advance, nearest completion first. Its climber promises samples, can print the list to take up, and later marks each one collected or missed. Researchers watch their wants fill, and download their samples as a spreadsheet. That leaves each tag as it is, so Excel may read one such as MAR-12 as a date. To keep it, import the file with its Tree column as text.
+A canopy station's favor board. Climbers post the trees that they're going up, with the minutes that they can spare. Researchers post wants, such as leaves from five different trees of one species. Each climb shows the wants that its tree would advance, nearest completion first. Its climber promises samples, can print the list to take up, and later marks each one collected or missed. Researchers watch their wants fill, check each sample in at the bench as received or rejected, and download their samples as a spreadsheet. That leaves each tag as it is, so Excel may read one such as MAR-12 as a date. To keep it, import the file with its Tree column as text.
 
 NOTES.md has the rules and the limits.
 
@@ -31,17 +31,23 @@ These hold for every mutation, and are also checked before each change is saved:
 - The same tree never counts twice toward one want, and a tag that's on record is never given to a second tree. If an earlier release recorded a tag twice, a want that has one of those trees isn't promised the other. Which spellings are one tag is only tested, and a tree that has two different tags is taken for two trees.
 - Promised work never exceeds a climb's spare minutes.
 - Only the climber can make, withdraw or report on a climb's promises. Only its owner can post or change a climb or a want, only staff can change a tree that has a climb, and only an admin can set the time zone.
-- A want never has more trees promised or collected than it asks for, and while it has any, its sample and species don't change.
+- A want never has more trees that count than it asks for, and while it has any, its sample and species don't change. A received sample counts, and a rejected one doesn't, though it keeps its minutes.
 - A promise that's new, or whose miss is undone, is for an open want whose researcher hasn't left, and that still asks for that sample and those minutes. Its tree is of the right species, and its climb isn't after the want's last day. A new one is also for its climb's tree, on a day that hasn't passed.
 - A collected or missed sample stays on record as that, with its note, unless its own climber turns it back into a promise, as an undo does. Meanwhile its climb isn't moved or called off. Once it's a promise again, it can be withdrawn.
 - A promise is made under its want's instructions, and no later change alters which those were.
 - Nothing is reported before its climb's day.
+- Only a want's researcher gives or undoes its verdicts. Only a waiting sample gets one, and a rejection has a note that isn't blank.
+- A sample with a verdict stays on record just as it is, and its climb isn't moved or called off, until the verdict is undone, which erases its note.
+- A rejection is only undone for the sample that was promised, from a tree of the right species. Like any change, that never counts a tree twice or overfills a want.
+- Each change to a promise raises its revision, which is how an outdated verdict is noticed.
 
 These are proved of the calls that the page makes:
 
-- No member is refused a climb's screen. A climb is offered exactly the wants that its tree would advance, each once, and never one whose researcher has left. A past climb is offered none, and nor is one whose climber has left. Each offer has the number of trees that are neither promised nor collected. Those with the fewest come first, then those that have found the most, and then the oldest.
+- No member is refused a climb's screen. A climb is offered exactly the wants that its tree would advance, each once, and never one whose researcher has left. A past climb is offered none, and nor is one whose climber has left. Each offer has the number of trees that are still to find. Those with the fewest come first, then those that have found the most, and then the oldest.
 - A promise, a withdrawal, a report or an undo is refused only for a reason in NOTES.md, or because the screen that sent it was out of date. One that's accepted is put on the board, and changes no other promise. Editing a climb changes none.
 - A miss or a withdrawal frees the promise's place in its want, its tree and its minutes.
+- A verdict or its undo is accepted just when NOTES.md says, and only if the sample still has the revision, day, species and warnings that were sent with it. It sets or erases that sample's verdict and bench note, and changes no report, no other promise, and no climb or want.
+- "Receive all" is accepted just when each sample that it's sent is the researcher's, unchanged, and collected with no verdict or warning. It receives those and changes nothing else. That the page sends the ones that qualify is only tested.
 - Disabling or enabling an account records whether that person has left, and changes no promise, want, climb or tree.
 - A climb that's accepted is saved with its plan, on the tree that has its tag, which is of the species that its climber gave.
 - The lists of climbs and trees have a faster test of whether a tree would advance an open want, and it gives the same answer as the one behind a climb's offers. Picking the open wants, comparing their minutes and adding them up are only tested.
@@ -75,18 +81,19 @@ Where the proofs stop:
 - That a visitor sees nothing, and that only staff see email addresses. No table is private, since members share the whole board.
 - That spellings of one tag or species agree, and different ones stay apart, on generated species and on tags in several scripts.
 - That valid changes to climbs, wants and trees are accepted.
-- The server's other lists and counts, such as the board, a tree's wants, a want's candidate climbs, and how many of its trees are collected rather than promised.
+- The server's other lists and counts, such as the board, a tree's wants, a want's candidate climbs, its stage, how many of its trees are received, collected or promised, and how many samples are waiting.
+- Which samples have the warnings about their species, their sample's name, a closed want, its last day or its minutes.
 - The other rules in NOTES.md, and the words of each refusal.
-- That every screen's query answers within two seconds on a crowded board, of 600 climbs, 1,200 wants and 2,000 misses, and that none allocates for each pair of rows. A list still makes a quick comparison for each pair of a tree and an open want.
-- That data from the release before invitations still opens, with its accounts, its disabled people and its promises' instructions. test/upgrade.py starts the built server on some.
-- Climbers who act at once, screens that are out of date, lost replies, crashes and restarts.
+- That every screen's query answers within two seconds on a crowded board, of 600 climbs, 1,200 wants and 2,000 misses, and that none allocates for each pair of rows. So does "Receive all" on 500 samples. A list still makes a quick comparison for each pair of a tree and an open want.
+- That data from the release before invitations still opens, with its accounts, its disabled people and its promises' instructions. test/upgrade.py starts the built server on some, and test/upgrade_to_verdicts.py on a want that was complete before verdicts.
+- Climbers and researchers who act at once, screens that are out of date, lost replies, crashes and restarts.
 
-src/model.tests also compares the server with a plain model, on generated steps. Those change wants, climbs, promises and species over several days, and disable and enable people. Some come from the wrong person.
+src/model.tests also compares the server with a plain model, on generated steps. Those change wants, climbs, promises, verdicts and species over several days, and disable and enable people. Some come from the wrong person.
 
 ## Reading the code
 
 - src/records.stet has the saved rows, and src/state.stet lists their rules, which src/rules.stet spells out. src/access.stet says who may see and do what.
-- src/matching.stet decides what a tree would advance, src/demand.stet counts that for long lists, and src/promises.stet makes promises.
+- src/matching.stet decides what a tree would advance, src/demand.stet counts that for long lists, src/promises.stet makes promises, and src/verdicts.stet checks samples in.
 - site/src/ has a file for each screen. It uses Stet's look, data tables, dialogs, comboboxes, tabs, toasts, avatars and icons. Climbs and wants are cards in place of data tables, since their order is fixed and each has a drawing. Old and new instructions are shown whole, and not in a diff view, since a climber works from them on paper. There are no menus, since no screen has more than three actions together.
 - src/busy_station.tests fills a station with realistic data, for taking screenshots.
 
@@ -98,5 +105,5 @@ For a hosting service, run `stet release --verify --target x86_64-linux-gnu` and
 - STET_BEHIND_PROXY=https says that a proxy in front of it handles TLS. With no proxy, as on a local network, set it to `none`. Passwords and cookies then travel unencrypted.
 - DATA is the folder that it saves in, which has to be on a disk that lasts. After the first start, set DATA_THERE=1, so that it won't start empty if that disk is missing. Back it up with `out/backup --from FOLDER --to NEW_FOLDER`, and never with cp.
 - ADMIN_EMAIL and ADMIN_PASSWORD add an admin, without whom nobody can be invited to a new station. Use an address that's yours, since its mail can reset the password. If no admin can sign in, a new address adds another.
-- Take a backup before upgrading from a release without invitations. That release won't start on this one's data once an account is disabled, a promise is made or a want is edited.
+- Take a backup before upgrading. A release without verdicts may refuse this one's data. After the upgrade, each want that was complete is "To check in" until its researcher receives its samples.
 - SMTP is the mail relay's HOST:PORT, and SMTP_LOGIN is user:password@HOST if it needs a login. MAIL_FROM is the sender's address, and SITE_URL is where a mail's links lead.
