@@ -36,7 +36,9 @@ pub view ReceiveAll(samples: [Sample]) {
 pub view VerdictButtons(sample: Sample) {
   var giving: Verdict? = none
 
-  if sample.is_waiting or @giving is not none { <GiveVerdict sample={sample} giving={edit @giving}/> }
+  if sample.is_waiting or @giving is not none {
+    <GiveVerdict sample={sample} giving={edit @giving}/>
+  }
   if sample.verdict is not none { <UndoVerdict sample={sample}/> }
 }
 
@@ -61,7 +63,7 @@ view GiveVerdict(sample: Sample, edit giving: Verdict?) {
         key={sample.id}
         on.submit={
           await Server.verdicts.give(@decision.seen, verdict, form)
-          @giving = none
+          if @giving == verdict { @giving = none }
         }
       >
         <VerdictFields sample={sample} verdict={verdict}/>
