@@ -7,7 +7,9 @@ import ./climbs { CallingOff }
 import ./main { play }
 import ./people { invited }
 import ./promises { Report }
-import ./scenes { march, mark, post_climb, post_want, promise, promising, snapshot, terms }
+import ./scenes {
+  correct_tree, march, mark, post_climb, post_want, promise, promising, snapshot, terms,
+}
 import ./verdicts
 import ./wants
 
@@ -26,6 +28,7 @@ test "each route keeps users apart" with scenarios {
     :shared("/_calls/wants/list"),
     // Anyone may climb a tree that's on record, and is told its species if they give another.
     :shared_reply("/_calls/climbs/post"),
+    :shared_reply("/_calls/climbs/correct_tree"),
     // A climber's own list counts everyone's wants that fit.
     :shared_reply("/_calls/climbs/mine"),
     // A climber may promise anyone's want.
@@ -94,6 +97,7 @@ fn use_the_board(user: TestClient, name: Str) {
   mark(user, id, :missed)
   user.send(Server.promises.undo_report(Seen.of(Report { id, status: :missed, note: "" })))
   user.send(Server.promises.withdraw(promise(user, post_climb(user, "{name} 2"), want)))
+  correct_tree(user, climb, "{name} 5")
   check_in(user, name)
   calling_off = CallingOff { id: post_climb(user, "{name} 3"), day: march(1), promised: 0 }
   user.send(Server.climbs.call_off(Seen.of(calling_off)))

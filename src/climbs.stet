@@ -146,6 +146,48 @@ export mutation change(
   plan
 }
 
+// Moves a climb, with its promises, to the tree that it really goes up.
+// allow(mass-assignment): a climber gives all of a new tree, as they do when they post a climb.
+export mutation correct_tree(
+  user: User,
+  edit db: State,
+  edit tx: Tx,
+  id: Text,
+  edited: Edit<Tree>,
+) -> Tree {
+  climb = access.own_climb(db, tx.user_id, id)
+  was = access.tree(db, user, climb.tree_id)
+  given = edited.over(was)
+  if has_a_verdict(db, id) {
+    fail calls.invalid(
+      "A sample from this climb has a verdict. Its researcher has to undo that before the tree can be corrected."
+    )
+  }
+
+  tree_id = record_tree(edit db, edit tx, given)
+
+  // This goes by the tag, since the id that was found may be a twin's.
+  if naming.tree_id(given.tag) == naming.tree_id(was.tag) { return was }
+  move_promises(edit db, id, tree_id)
+  db.climbs.put(id, Climb { ..climb, tree_id })
+  forget_if_unclimbed(edit db, climb.tree_id)
+  access.tree(db, user, tree_id)
+}
+
+fn move_promises(edit db: State, climb_id: Str, tree_id: Str) {
+  for (id, promise) in db.promises.all_with_key(it => it.climb, climb_id).to_list() {
+    if promise.counts() and db.has_tree(promise.want_id, tree_id) {
+      want = db.wants.get(promise.want_id) else panic("a want is never removed")
+      fail calls.invalid(
+        "That tree already counts toward “{want.terms.sample}”, and it only counts once. Withdraw your sample or mark it missed first.",
+        field: "tag",
+      )
+    }
+
+    db.promises.put(id, promise.with_tree(tree_id))
+  }
+}
+
 // A climb as its climber saw it when they chose to call it off.
 pub data CallingOff { id: Text, day: Date, promised: Int }
 
@@ -182,15 +224,22 @@ fn remove_climb(edit db: State, user_id: Str, id: Str) {
   }
 
   db.climbs.remove(id)
+  forget_if_unclimbed(edit db, climb.tree_id)
+}
 
-  // This is how a mistyped tag or species leaves the record.
-  if db.climbs.count_by(it => it.tree, climb.tree_id) == 0 { db.trees.remove(climb.tree_id) }
+// This is how a mistyped tag or species leaves the record.
+fn forget_if_unclimbed(edit db: State, tree_id: Str) {
+  if db.climbs.count_by(it => it.tree, tree_id) == 0 { db.trees.remove(tree_id) }
+}
+
+fn has_a_verdict(db: State, id: Str) -> Bool {
+  db.promises.all_with_key(it => it.climb, id).values().any(it => it.verdict is not none)
 }
 
 // Says why a climb can't be moved or called off, unless all of its promises await their reports.
 fn why_settled(db: State, id: Str) -> Text? {
+  if has_a_verdict(db, id) { return "A sample from this climb has a verdict" }
   promises = db.promises.all_with_key(it => it.climb, id).values()
-  if promises.any(it => it.verdict is not none) { return "A sample from this climb has a verdict" }
   if promises.any(it => it.status != :promised) { return "You've reported on this climb" }
   none
 }

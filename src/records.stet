@@ -66,7 +66,7 @@ pub data Tree { tag: Tag, species: Species }
 // The page is sent the whole of a Tree, unlike the other rows.
 pub Tree is Json
 
-// The part of a climb that its climber can change.
+// The part of a climb that its climber can edit. Its tree is corrected separately.
 pub data Plan { day: Date, spare_minutes: Minutes, note: Note = "" }
 
 pub data Climb { climber_id: Text, tree_id: Text, plan: Plan, promised_minutes: Size = 0 }
@@ -102,6 +102,10 @@ pub fn Promise.with_report(self, status: Status, note: Note) -> Promise {
 
 pub fn Promise.with_verdict(self, verdict: Verdict?, bench_note: Note) -> Promise {
   Promise { ..self, verdict, bench_note, revision: @revision + 1 }
+}
+
+pub fn Promise.with_tree(self, tree_id: Str) -> Promise {
+  Promise { ..self, tree_id, revision: @revision + 1 }
 }
 
 pub fn Promise.standing(self) -> Standing { standing_of(@verdict, @status) }

@@ -1,7 +1,7 @@
 // What each rule in state.stet means. Each compares the State before a change with the one after.
 import time { Date }
 import unicode
-import ./records { Promise }
+import ./records { Climb, Promise }
 import ./state { State }
 import ../share/naming
 
@@ -55,18 +55,12 @@ pub fn edits_no_tree(before: State, after: State) -> Bool {
 
 // ## What can't change
 
-pub fn climbs_keep_their_trees(before: State, after: State) -> Bool {
-  after.climbs.all_changes(before.climbs, (_, old_climb, new_climb) => {
-    (some(was), some(climb)) = (old_climb, new_climb) else return true
-    climb.tree_id == was.tree_id
-  })
-}
-
 pub fn promises_keep_their_terms(before: State, after: State) -> Bool {
   after.promises.all_changes(before.promises, (_, old_promise, new_promise) => {
     (some(was), some(promise)) = (old_promise, new_promise) else return true
     Promise { status, note, verdict, bench_note, revision, .. } = promise
     promise == Promise { ..was, status, note, verdict, bench_note, revision }
+      or follows_its_climb(before, after, old_promise, new_promise)
   })
 }
 
@@ -108,13 +102,61 @@ pub fn promises_keep_their_instructions(before: State, after: State) -> Bool {
     })
 }
 
+// ## Correcting a climb's tree
+
+// No promise is left behind, and none is made, withdrawn or changed in any other way.
+pub fn corrections_change_just_the_tree(before: State, after: State) -> Bool {
+  after.climbs.all_changes(before.climbs, (id, old_climb, new_climb) => {
+    (some(was), some(climb)) = (old_climb, new_climb) else return true
+    tree_id = climb.tree_id
+    tree_id == was.tree_id
+      or (climb == Climb { ..was, tree_id }
+        and after.promises
+          .all_with_key(it => it.climb, id)
+          .values()
+          .all(it => it.tree_id == tree_id))
+  })
+    and after.promises.all_changes(before.promises, (_, old_promise, new_promise) => {
+      climb_id = new_promise?.climb_id else (old_promise?.climb_id else return true)
+      not is_corrected(before, after, climb_id)
+        or follows_its_climb(before, after, old_promise, new_promise)
+    })
+}
+
+// The screens show a sample under its climb's tree.
+pub fn verdicts_keep_their_trees(before: State, after: State) -> Bool {
+  after.climbs.all_changes(before.climbs, (id, _, _) => {
+    not is_corrected(before, after, id)
+      or before.promises.all_with_key(it => it.climb, id).values().all(it => it.verdict is none)
+  })
+}
+
+fn is_corrected(before: State, after: State, climb_id: Str) -> Bool {
+  before.climbs.get(climb_id) is some(was)
+    and after.climbs.get(climb_id) is some(climb)
+    and climb.tree_id != was.tree_id
+}
+
+fn follows_its_climb(
+  before: State,
+  after: State,
+  old_promise: Promise?,
+  new_promise: Promise?,
+) -> Bool {
+  (some(was), some(promise)) = (old_promise, new_promise) else return false
+  Promise { tree_id, revision, .. } = promise
+  promise == Promise { ..was, tree_id, revision } and is_corrected(before, after, was.climb_id)
+}
+
 // ## Reports
 
 pub fn reports_stand_until_undone(before: State, after: State) -> Bool {
   after.promises.all_changes(before.promises, (_, old_promise, new_promise) => {
     match (old_promise?.status, new_promise?.status) {
       (none | some(:promised), _) | (_, some(:promised)) => true
-      else => new_promise == old_promise or changes_just_the_verdict(old_promise, new_promise)
+      else => new_promise == old_promise
+        or changes_just_the_verdict(old_promise, new_promise)
+        or follows_its_climb(before, after, old_promise, new_promise)
     }
   })
 }

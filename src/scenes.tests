@@ -5,7 +5,7 @@ import time { Date }
 import server/scenarios { TestClient }
 import ./climbs { NewClimb }
 import ./promises { Outcome, Report }
-import ./records { Plan, Status, Terms, Verdict }
+import ./records { Plan, Status, Terms, Tree, Verdict }
 import ./sample_sheet
 import ./summaries { WantSummary }
 import ./verdicts { Snapshot }
@@ -34,6 +34,19 @@ pub fn post_climb(
 ) -> Text {
   plan = Plan { day: march(day), spare_minutes: minutes }
   climber.send(Server.climbs.post(NewClimb { tag, species, plan }))
+}
+
+pub fn tree_as_shown(member: TestClient, climb_id: Str) -> Tree {
+  member.send(Server.climbs.get(climb_id)).climb.tree
+}
+
+// The call that corrects a climb's tree, as `reader` now sees it.
+pub fn correcting(reader: TestClient, id: Str, tag: Str, species: Str = fig) -> ExportCall<Tree> {
+  Server.climbs.correct_tree(id, Edit.of(tree_as_shown(reader, id), Tree { tag, species }))
+}
+
+pub fn correct_tree(climber: TestClient, id: Str, tag: Str, species: Str = fig) {
+  _ = climber.send(correcting(climber, id, tag, species))
 }
 
 pub fn want_as_shown(member: TestClient, id: Str) -> WantSummary {

@@ -239,6 +239,12 @@ pub State is saved_state.Stored {
     )
     proved require kept_own_verdicts
 
+    kept_checked_trees = tx.keeps_rule(
+      "a sample keeps its tree for as long as it has a verdict",
+      rules.verdicts_keep_their_trees(before, after),
+    )
+    proved require kept_checked_trees
+
     kept_verdicts = tx.keeps_rule(
       "a sample with a verdict stays as it is until that's undone",
       rules.verdicts_stand_until_undone(before, after),
@@ -272,11 +278,11 @@ pub State is saved_state.Stored {
     )
     proved require kept_instructions
 
-    kept_climbs_in_place = tx.keeps_rule(
-      "a climb never moves to another tree",
-      rules.climbs_keep_their_trees(before, after),
+    kept_to_the_tree = tx.keeps_rule(
+      "a correction changes just the tree, of a climb and all of its promises",
+      rules.corrections_change_just_the_tree(before, after),
     )
-    proved require kept_climbs_in_place
+    proved require kept_to_the_tree
 
     kept_reports = tx.keeps_rule(
       "a collected or missed sample stays on record until its report is undone",

@@ -88,11 +88,6 @@ test "only its climber can post, change or call off a climb" {
   expect broken_rule("cy", :admin, db => db.climbs.put("more", climb_by("bo", "1"))) == rule
 }
 
-test "a climb never moves to another tree" {
-  expect broken_rule("bo", db => db.climbs.put("bo's", climb_by("bo", "2")))
-    == "a climb never moves to another tree"
-}
-
 test "only staff can correct a tree" {
   (rule, ceiba) = ("only staff can correct a tree", Tree { tag: "1", species: "Ceiba" })
   expect broken_rule("cy", :staff, db => db.trees.put("1", ceiba)) is none
@@ -437,3 +432,83 @@ test "a rejection is only undone for the right sample and species, with its tree
 }
 
 fn force_no_verdict(edit db: State) { force_verdict(edit db, none, "") }
+
+// ## Corrections
+
+fn force_tree(edit db: State) {
+  _ = db.climbs.update("ann's", climb => { climb.tree_id = "2" })
+}
+
+fn force_correction(edit db: State) {
+  force_tree(edit db)
+  db.promises.put("first", anns_promise(db).with_tree("2"))
+}
+
+test "only its climber can correct a climb's tree" {
+  before = state_with(each(:promised, :collected, :missed))
+  expect broken_rule_from(before, "ann", force_correction) is none
+  expect broken_rule_from(before, each("bo", "rae"), :admin, force_correction)
+    == "only its climber can post, change or call off a climb"
+}
+
+type Slip = left_behind | sent_elsewhere | made | withdrawn | reported | noted | replanned
+
+test "a correction changes just the tree, of a climb and all of its promises" (slip: Slip) {
+  // A miss takes no minutes, so making or removing one leaves its climb as it was.
+  var before = sample_state()
+  miss = Promise { ..leaves_from("ann's", "1"), status: :missed }
+  before.promises.insert("second", miss)
+  broken = broken_rule_from(before, "ann", db => {
+    force_correction(edit db)
+    db.promises.put("second", miss.with_tree("2"))
+    match slip {
+      :left_behind => db.promises.put("second", miss)
+      :sent_elsewhere => db.promises.put("second", miss.with_tree("3"))
+      :made => db.promises.put("third", miss.with_tree("2"))
+      :withdrawn => db.promises.remove("second")
+      :reported => db.promises.put("first", anns_promise(before).with_report(:collected, ""))
+      :noted => db.promises.put("first", anns_promise(before).with_report(:promised, "Bag 14"))
+      :replanned => spare(edit db, 60)
+    }
+  })
+
+  expect broken == "a correction changes just the tree, of a climb and all of its promises"
+}
+
+test "a promise that goes with its climb keeps its minutes, instructions, report and note" {
+  var moved = anns_promise(sample_state()).with_tree("2")
+  match each(0..4) {
+    0 => moved.minutes = 9
+    1 => moved.instructions = "Thirty leaves"
+    2 => moved.status = :collected
+    else => moved.note = "Bag 14"
+  }
+
+  broken = broken_rule("ann", db => {
+    force_tree(edit db)
+    db.promises.put("first", moved)
+  })
+
+  expect broken == "what was promised doesn't change"
+}
+
+test "a sample keeps its tree for as long as it has a verdict" {
+  (rule, before) = (
+    "a sample keeps its tree for as long as it has a verdict",
+    checked_in(each(:received, :rejected)),
+  )
+  expect broken_rule_from(before, "ann", force_correction) == rule
+  expect broken_rule_from(before, "ann", force_tree) == rule
+  expect broken_rule_from(
+    before,
+    "ann",
+    db => db.promises.put("first", anns_promise(db).with_tree("2")),
+  ) == "a sample with a verdict stays as it is until that's undone"
+}
+
+test "a correction doesn't make a tree count twice" {
+  var before = sample_state()
+  promise_on_new_climb(edit before, climb_by("bo", "2"))
+  expect broken_rule_from(before, "ann", force_correction)
+    == "the same tree never counts twice toward one want"
+}
