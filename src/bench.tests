@@ -66,7 +66,7 @@ test "a sample that never arrived is no longer asked about, and is a promised ro
       tab.visit("/climbs")
       expect tab.texts(css(".climb small, .climb .badge")) == ["You · 1 rejected"]
       tab.visit("/climbs/{climb}")
-      expect tab.texts(css("main button")) == ["Edit"]
+      expect tab.texts(css("main button")) == ["Correct tree", "Edit"]
     }
 
     expect cy.send(Server.sample_sheet.of_want(leaves)).lines()[1..]

@@ -1,6 +1,7 @@
-// Correcting the tree on a climb. These call the server directly, whatever the page offers.
+// Correcting the tree on a climb.
 import calls { Edit }
-import server/scenarios { TestClient, anonymous, kill, start, wait }
+import test_tabs { css }
+import server/scenarios { TestClient, anonymous, becomes_true, kill, start, wait }
 import ./account { joined, signed_in }
 import ./climbs
 import ./main { play }
@@ -10,7 +11,7 @@ import ./sample_sheet
 import ./scenes {
   amend, correct_tree, correcting, fig, free_minutes, giving, kapok, march, mark, offers,
   post_climb, post_want, progress, promise, receive, receiving_all, sample_as_shown, terms,
-  tree_as_shown, undo, undo_verdict,
+  tree_as_shown, undo, undo_verdict, warnings_shown,
 }
 import ./trees
 import ./wants
@@ -18,9 +19,9 @@ import ./wants
 with scenarios
 
 // Cy wants leaves from two figs, and Ann has promised them on today's climb of T-41.
-pub data Mistake { cy: TestClient, ann: TestClient, leaves: Text, climb: Text, sample: Text }
+data Mistake { cy: TestClient, ann: TestClient, leaves: Text, climb: Text, sample: Text }
 
-pub fn set_up() -> Mistake {
+fn set_up() -> Mistake {
   (cy, ann) = (joined("cy"), joined("ann"))
   (leaves, climb) = (post_want(cy, "Leaves", trees: 2), post_climb(ann, "T-41"))
   sample = promise(ann, climb, leaves)
@@ -183,5 +184,137 @@ test "a late correction doesn't undo a newer one" {
     correct_tree(ann, climb, "T-15")
     expect ann.send(late) fails e and e.code == "changed_elsewhere"
     expect tags_on_record(ann) == ["T-15"]
+  })
+}
+
+// ## Through the page
+
+test "every screen and the printed list show the corrected tree, and a miss stays as it was"
+    with test_tabs {
+  set_time_limit(120s)
+  play(() => {
+    Mistake { cy, ann, leaves, climb, .. } = set_up()
+    moss = post_want(cy, "Moss", trees: 1)
+    mark(ann, promise(ann, climb, moss), :missed, note: "Wasps")
+    tab = ann.open_tab("/climbs/{climb}")
+    tab.click("Correct tree")
+    expect (tab.value("Tree tag"), tab.value("Species")) == ("T-41", fig)
+    tab.type("Tree tag", "T-14")
+    expect tab.value("Species") == ""
+    tab.type("Species", fig)
+    tab.press("tab")
+    tab.click("Save")
+    expect tab.count(css("dialog")) == 0
+    for is_printing in [true, false] {
+      tab.set_printing(is_printing)
+      expect tab.texts(css("h1")) == ["T-14 Ficus insipida"]
+      expect tab.texts(css(".gauge p")) == ["20 of 30 spare minutes free"]
+      expect tab.texts(css("#promises .badge, #promises .instructions"))
+        == ["Promised", "Missed", "Wasps"]
+      expect tab.is_visible("Correct tree") != is_printing
+    }
+
+    tab.click("About this tree")
+    for address in ["/trees/T-14", "/", "/climbs", "/trees", "/wants/{leaves}", "/wants/{moss}"] {
+      if tab.address() != address { tab.visit(address) }
+      expect tab.screen().contains("T-14") and not tab.screen().contains("T-41")
+    }
+
+    expect tab.texts(css("tbody tr")) == ["T-14 Missed Mar 1, 2027 ann Wasps"]
+  })
+}
+
+test "the form suggests known trees and fills in their species, and a wrong species gets a warning"
+    with test_tabs {
+  set_time_limit(120s)
+  play(() => {
+    (Mistake { ann, climb, .. }, bo) = (set_up(), joined("bo"))
+    _ = post_climb(bo, "C-7", species: kapok)
+    tab = ann.open_tab("/climbs/{climb}")
+    tab.click("Correct tree")
+    tab.type("Tree tag", "c07")
+    expect tab.value("Species") == kapok
+    tab.type("Species", fig)
+    tab.press("tab")
+    tab.click("Save")
+    expect tab.has_text(css(".field-error"), "Tree C-7 is on record as Ceiba pentandra.")
+    tab.type("Tree tag", "c")
+    tab.click(css("[role=option]", text: "C-7 {kapok}"))
+    tab.click("Save")
+    expect tab.texts(css("h1")) == ["C-7 Ceiba pentandra"]
+    expect warnings_shown(bo, climb) == ["This tree is now on record as Ceiba pentandra."]
+  })
+}
+
+test "only the climber has the button, and is told why a correction is refused" with test_tabs {
+  set_time_limit(120s)
+  play(() => {
+    (Mistake { cy, ann, leaves, climb, sample }, bo) = (set_up(), joined("bo"))
+    for other in [copy bo, copy cy, invited("di", :staff).0, signed_in("admin")] {
+      expect not other.open_tab("/climbs/{climb}").is_visible("Correct tree")
+    }
+
+    _ = promise(bo, post_climb(bo, "T-14"), leaves)
+    mark(ann, sample, :collected)
+    wait(24h)
+    tab = ann.open_tab("/climbs/{climb}")
+    tab.click("Correct tree")
+    for (tag, refusal) in [("--", "Enter the letters and digits"), ("T-14", "toward “Leaves”")] {
+      tab.type("Tree tag", tag)
+      tab.type("Species", fig)
+      tab.press("tab")
+      tab.click("Save")
+      expect tab.has_text(css(".field-error"), refusal)
+    }
+
+    tab.type("Tree tag", "t041")
+    tab.press("tab")
+    tab.click("Save")
+    expect tab.count(css("dialog")) == 0 and tab.texts(css("h1")) == ["T-41 Ficus insipida"]
+
+    receive(cy, sample)
+    tab.click("Correct tree")
+    tab.type("Tree tag", "T-15")
+    tab.type("Species", fig)
+    tab.press("tab")
+    tab.click("Save")
+    expect tab.has_text(css("dialog .form-error"), "A sample from this climb has a verdict.")
+    expect tab.texts(css("h1")) == ["T-41 Ficus insipida"]
+  })
+}
+
+test "a researcher whose screen showed the old tree is stopped, and can then look again"
+    with test_tabs {
+  set_time_limit(120s)
+  button = each("Mark received", "Receive all")
+  play(() => {
+    Mistake { cy, ann, leaves, climb, sample } = set_up()
+    mark(ann, sample, :collected)
+    tab = cy.open_tab("/wants/{leaves}")
+    if button == "Mark received" { tab.click("Receive T-41") }
+    correct_tree(ann, climb, "T-14")
+    expect becomes_true(15s, () => tab.texts(css("tbody .tag")).has("T-14"))
+    tab.click(button)
+    expect sample_as_shown(cy, sample).verdict is none
+    tab.click(button)
+    expect sample_as_shown(cy, sample).verdict == :received
+  })
+}
+
+test "all four buttons fit a phone, and a suggestion that hangs out of the dialog can be picked"
+    with test_tabs {
+  set_time_limit(120s)
+  play(() => {
+    Mistake { ann, climb, .. } = set_up()
+    for number in 1..=7 { _ = post_climb(ann, "K-{number}", species: kapok) }
+    tab = ann.open_tab("/climbs/{climb}")
+    tab.resize(360, 740)
+    buttons = tab.bounding_boxes(css("main > header button"))
+    expect buttons.size == 4 and buttons.all(it => it.x + it.width <= 360.0)
+    tab.click("Correct tree")
+    tab.type("Tree tag", "K")
+    tab.click(css("[role=option]", text: "K-7 {kapok}"))
+    tab.click("Save")
+    expect tab.texts(css("h1")) == ["K-7 Ceiba pentandra"]
   })
 }

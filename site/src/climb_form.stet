@@ -1,9 +1,9 @@
-// Posting a climb, and changing one.
+// Posting a climb, changing one, and correcting its tree.
 import editing { Draft }
 import router
 import widgets/dialog
 import ../../src/climbs { NewClimb }
-import ../../src/records { Plan }
+import ../../src/records { Plan, Species, Tag }
 import ../../src/station
 import ../../src/summaries { ClimbSummary }
 import ./layout { Field, NarrowLayout }
@@ -17,10 +17,6 @@ view PostClimb(tag: Text = "", species: Text = "") at "/climbs/new" in NarrowLay
     editing.enter(edit new.species, species)
     new.plan.day.set(@today)
   })
-
-  // A species follows the tag unless it was typed. The server then tells the climber if the two
-  // disagree, which is how a mistyped tag is noticed.
-  var is_species_typed = false
 
   <title>"Post a climb"</title>
   <hgroup>
@@ -37,28 +33,7 @@ view PostClimb(tag: Text = "", species: Text = "") at "/climbs/new" in NarrowLay
       router.replace("/climbs/{id}")
     }
   >
-    <div class="field-row">
-      <TagField
-        tag={edit @draft.tag}
-        on.recognize={
-          if not @is_species_typed { editing.enter(edit @draft.species, value?.species else "") }
-        }
-        on.pick={
-          @draft.species.set(value.species)
-          @is_species_typed = false
-        }
-      />
-      <SpeciesField
-        typed={@draft.species.text()}
-        form-part={edit @draft.species}
-        on.enter={
-          editing.enter(edit @draft.species, value)
-          @is_species_typed = not value.is_blank()
-        }
-        placeholder="Ficus insipida"
-        required
-      />
-    </div>
+    <TreeFields tag={edit @draft.tag} species={edit @draft.species}/>
     <PlanFields plan={edit @draft.plan}/>
     <footer><button class="primary">"Post climb"</button></footer>
   </form>
@@ -78,7 +53,7 @@ pub view ClimbEditor(climb: ClimbSummary, on.close) {
     >
       <hgroup>
         <h2>"Edit this climb"</h2>
-        <p>"For another tree, call this climb off and post a new one."</p>
+        <p>"For another tree, use “Correct tree”."</p>
       </hgroup>
       <PlanFields plan={edit @draft}/>
       <footer>
@@ -87,6 +62,60 @@ pub view ClimbEditor(climb: ClimbSummary, on.close) {
       </footer>
     </form>
   </dialog.Dialog>
+}
+
+pub view TreeCorrector(climb: ClimbSummary, on.close) {
+  var draft = Draft.of(climb.tree)
+
+  <dialog.Dialog aria-label="Correct this climb's tree" on.close={on.close()}>
+    <form
+      edits={edit @draft}
+      key={climb.id}
+      on.submit={
+        await Server.climbs.correct_tree(climb.id, form)
+        on.close()
+      }
+    >
+      <hgroup>
+        <h2>"Correct this climb's tree"</h2>
+        <p>"Your promises and reports go with it."</p>
+      </hgroup>
+      <TreeFields tag={edit @draft.tag} species={edit @draft.species}/>
+      <footer>
+        <button type="button" on.click={on.close()}>"Cancel"</button>
+        <button class="primary">"Save"</button>
+      </footer>
+    </form>
+  </dialog.Dialog>
+}
+
+view TreeFields(edit tag: Draft<Tag>, edit species: Draft<Species>) {
+  // A species follows the tag unless it was typed. The server then tells the climber if the two
+  // disagree, which is how a mistyped tag is noticed.
+  var is_species_typed = false
+
+  <div class="field-row">
+    <TagField
+      tag={edit @tag}
+      on.recognize={
+        if not @is_species_typed { editing.enter(edit @species, value?.species else "") }
+      }
+      on.pick={
+        @species.set(value.species)
+        @is_species_typed = false
+      }
+    />
+    <SpeciesField
+      typed={@species.text()}
+      form-part={edit @species}
+      on.enter={
+        editing.enter(edit @species, value)
+        @is_species_typed = not value.is_blank()
+      }
+      placeholder="Ficus insipida"
+      required
+    />
+  </div>
 }
 
 view PlanFields(edit plan: Draft<Plan>) {

@@ -6,7 +6,7 @@ import widgets/dialog
 import ../../src/climbs { CallingOff, ClimbDetail }
 import ../../src/promises
 import ../../src/summaries { ClimbSummary, WantSummary }
-import ./climb_form { ClimbEditor }
+import ./climb_form { ClimbEditor, TreeCorrector }
 import ./climb_parts { TreeName }
 import ./layout { WideLayout }
 import ./promise_parts { Promises }
@@ -45,6 +45,7 @@ view ClimberButtons(climb: ClimbSummary) {
   live decision =
     calls.deciding_on(CallingOff { id: climb.id, day: climb.plan.day, promised: climb.promised })
   var is_editing = false
+  var is_correcting = false
 
   action call_off() {
     skip if running
@@ -76,10 +77,16 @@ view ClimberButtons(climb: ClimbSummary) {
     if climb.collected + climb.missed + climb.received + climb.rejected == 0 {
       <button class="ghost" on.click={call_off()}><Icon name={icons.calendar_x}/>"Call off"</button>
     }
+    <button class="ghost" on.click={@is_correcting = true}>
+      <Icon name={icons.tag}/>"Correct tree"
+    </button>
     <button on.click={@is_editing = true}><Icon name={icons.pencil}/>"Edit"</button>
   </div>
   if @is_editing {
     <ClimbEditor climb={climb} on.close={@is_editing = false}/>
+  }
+  if @is_correcting {
+    <TreeCorrector climb={climb} on.close={@is_correcting = false}/>
   }
 }
 
