@@ -1,5 +1,6 @@
 // Correcting the tree on a climb.
-import calls { Edit }
+import calls { Edit, ExportCall }
+import tasks
 import test_tabs { css }
 import server/scenarios { TestClient, anonymous, becomes_true, kill, start, wait }
 import ./account { joined, signed_in }
@@ -10,8 +11,8 @@ import ./records { Plan, Terms, Tree, Verdict }
 import ./sample_sheet
 import ./scenes {
   amend, correct_tree, correcting, fig, free_minutes, giving, kapok, march, mark, offers,
-  post_climb, post_want, progress, promise, receive, receiving_all, sample_as_shown, terms,
-  tree_as_shown, undo, undo_verdict, warnings_shown,
+  post_climb, post_want, progress, promise, promising, receive, receiving_all, sample_as_shown,
+  terms, tree_as_shown, undo, undo_verdict, warnings_shown,
 }
 import ./trees
 import ./wants
@@ -184,6 +185,65 @@ test "a late correction doesn't undo a newer one" {
     correct_tree(ann, climb, "T-15")
     expect ann.send(late) fails e and e.code == "changed_elsewhere"
     expect tags_on_record(ann) == ["T-15"]
+  })
+}
+
+// ## At the same time
+
+// Sends the correction and another's call at once. Returns whether the correction was accepted,
+// and checks that just one of them was.
+fn wins_race<T: Owned>(
+  climber: TestClient,
+  correction: ExportCall<Tree>,
+  rival: TestClient,
+  call: ExportCall<T>,
+  place: Int,
+) -> Bool {
+  replies = simulate(only: [], () => tasks.map_index(2, i => {
+    if i == place { climber.post_call(correction) } else { rival.post_call(call) }
+  }))
+
+  expect replies.count(reply => reply.status() < 300) == 1
+  expect replies.all(reply => reply.status() < 500)
+  replies[place].status() < 300
+}
+
+test "of a correction and a verdict, sent at once, just one succeeds" {
+  set_time_limit(120s)
+  play(() => {
+    Mistake { cy, ann, climb, sample, .. } = set_up()
+    mark(ann, sample, :collected)
+    is_corrected =
+      wins_race(ann, correcting(ann, climb, "T-14"), cy, giving(cy, sample, :received), each(0, 1))
+    shown = sample_as_shown(cy, sample)
+    expect shown.tag == if is_corrected { "T-14" } else { "T-41" }
+    expect (shown.verdict is none) == is_corrected
+  })
+}
+
+test "of a correction to a tree and a promise of it, sent at once, just one succeeds" {
+  set_time_limit(120s)
+  play(() => {
+    (Mistake { cy, ann, leaves, climb, .. }, bo) = (set_up(), joined("bo"))
+    rival = promising(bo, post_climb(bo, "T-14"), leaves)
+    is_corrected = wins_race(ann, correcting(ann, climb, "T-14"), bo, rival, each(0, 1))
+    expect cy.send(Server.wants.get(leaves)).samples.map(it => "{it.climber} {it.tag}").join(", ")
+      == if is_corrected { "ann T-14" } else { "ann T-41, bo T-14" }
+  })
+}
+
+test "a correction is saved whole and once, through crashes, a failing disk and a restart" {
+  set_time_limit(120s)
+  play(() => {
+    Mistake { cy, ann, climb, sample, .. } = set_up()
+    (same_call, correction) =
+      (ann.with_header("idempotency-key", "first"), correcting(ann, climb, "T-14"))
+    _ = simulate(() => same_call.post_call(correction))
+    _ = same_call.send(correction)
+    kill()
+    start([])
+    shown = sample_as_shown(cy, sample)
+    expect (shown.tag, shown.revision) == ("T-14", 1) and tags_on_record(ann) == ["T-14"]
   })
 }
 

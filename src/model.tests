@@ -11,13 +11,13 @@ import ./people { id_of }
 import ./plain_board { Entry, Model, PlainClimb, PlainWant, Warning, is_harmless, positions }
 import ./promises { Report }
 import ./records { Plan, Species, Status, Terms, Verdict }
-import ./scenes { fig, kapok, march, mark, snapshot }
+import ./scenes { correcting, fig, kapok, march, mark, snapshot }
 import ./trees
 import ./verdicts { Snapshot }
 import ./wants
 
-// Three trees and two species, each spelled in two ways.
-const tags: [[Str; 2]] = [["T-1", "t01"], ["T-2", "t 2"], ["T-12", "#T.012"]]
+// Four trees and two species, each spelled in two ways.
+const tags: [[Str; 2]] = [["T-1", "t01"], ["T-2", "t 2"], ["T-12", "#T.012"], ["T-21", "t21"]]
 const species_names: [[Str; 2]] = [[fig, "ficus  INSIPIDA"], [kapok, "ceiba pentandra"]]
 
 const instructions: [Str] = ["", "Three leaves", "three leaves", "Thirty sun leaves"]
@@ -37,16 +37,17 @@ table Step        | weight: F64 {
   undo            | 5.0
   receive         | 2.0
   reject          | 3.0
-  receive_all     | 1.5
+  receive_all     | 4.0
   undo_verdict    | 3.0
   post_climb      | 2.0
   move_climb      | 2.0
   change_spare    | 2.0
   call_off        | 1.0
+  correct_tree    | 3.0
   post_want       | 1.0
   change_want     | 7.0
   set_closed      | 1.0
-  correct_species | 1.0
+  correct_species | 1.5
   set_disabled    | 1.5
   let_a_day_pass  | 0.5
 }
@@ -101,7 +102,8 @@ fn Season.new(seed: Int) -> Season {
 
 // Who sends a step that's only for `owner`. Now and then it's someone else.
 fn Season.sender(edit self, owner: Int) -> TestClient {
-  person = if @rng.chance(0.2) { @rng.below(people_count) } else { owner }
+  other = (owner + 1 + @rng.below(people_count - 1)) % people_count
+  person = if @rng.chance(0.2) { other } else { owner }
   if person != owner { @turned_away = :forbidden }
   @client_of(person)
 }
@@ -167,6 +169,7 @@ fn Season.take_step(edit self, step: Step) {
     :move_climb => @replan(day: @model.today + @rng.between(-1, 2))
     :change_spare => @replan(spare: @pick([4, 9, 10, 15, 20, 30]))
     :call_off => @call_off(@recent_climb())
+    :correct_tree => @correct_tree(@recent_climb())
     :post_want => @post_want()
     :change_want => @change_want(want)
     :set_closed => @set_closed(want)
@@ -241,7 +244,7 @@ fn Season.receive_all(edit self) {
 fn Season.post_climb(edit self) {
   climb = PlainClimb {
     owner: @rng.below(people_count),
-    tree: @rng.below(tags.size),
+    tree: @rng.below(tags.size - 1),  // Only a correction reaches the last, so it comes and goes.
     species: if @rng.chance(0.3) { 1 } else { 0 },
     day: @model.today + @pick([-1, 0, 0, 0, 1, 2]),
     spare: 20,
@@ -268,6 +271,21 @@ fn Season.call_off(edit self, at: Int) {
   @model.entries.retain(entry => entry.climb != at)
   seen = Seen.of(CallingOff { id: climb.id, day: date_of(climb.day), promised })
   @sender(climb.owner).send(Server.climbs.call_off(seen))
+}
+
+fn Season.correct_tree(edit self, at: Int) {
+  (tree, species) = (@rng.below(tags.size), if @rng.chance(0.3) { 1 } else { 0 })
+  climb = PlainClimb {
+    ..@model.climbs[at],
+    tree,
+    species,
+    corrections: @model.climbs[at].corrections + 1,
+  }
+
+  (tag, name) = (tags[tree][@rng.below(2)], species_names[species][@rng.below(2)])
+  correction = correcting(@people[admin], climb.id, tag, name)
+  @model.climbs[at] = climb
+  _ = @sender(climb.owner).send(correction)
 }
 
 // Otherwise the wants would fill up with samples that their verdicts keep in place.
@@ -347,6 +365,10 @@ fn kinds_of(warnings: [Text]) -> List<Warning> {
   )
 }
 
+fn tree_with(tag: Str) -> Int {
+  tags.find_where(spellings => spellings.has(tag)) else panic("the model has no such tag")
+}
+
 fn expect_agreement(member: TestClient, model: Model) {
   overview = member.send(Server.board.get())
   expect overview.planned.map(it => it.climb.id)
@@ -366,6 +388,9 @@ fn expect_agreement(member: TestClient, model: Model) {
       )
       .filter(((_, waiting)) => waiting > 0)
 
+  expect member.send(Server.trees.known()).trees.map(it => tree_with(it.tag)).sorted()
+    == positions(tags, _ => true).filter(tree => model.is_on_record(tree))
+
   for at, climb in model.climbs {
     if climb.is_called_off {
       expect member.send(Server.climbs.get(climb.id)) fails e and e.kind is :not_found
@@ -374,6 +399,8 @@ fn expect_agreement(member: TestClient, model: Model) {
 
     shown = member.send(Server.climbs.get(climb.id))
     expect shown.climb.plan == plan_of(climb) and shown.climb.free_minutes == model.free(at)
+    expect tree_with(shown.climb.tree.tag) == climb.tree
+    expect species_names[climb.species].has(shown.climb.tree.species)
     expect shown.offers.map(it => it.id) == model.offers(climb).map(want => model.wants[want].id)
     expect shown.promises.map(it => (it.id, it.status, it.minutes))
       == model.entries.filter(it => it.climb == at).map(it => (it.id, it.status, it.agreed.minutes))
@@ -396,6 +423,8 @@ fn expect_agreement(member: TestClient, model: Model) {
     expect shown.want.collected
       == entries.count(it => it.status == :collected and it.verdict is none)
     expect shown.want.promised == entries.count(it => it.is_awaited())
+    expect shown.samples.map(it => tree_with(it.tag))
+      == entries.map(it => model.climbs[it.climb].tree)
     expect shown.samples.map(it => (it.verdict, it.is_waiting))
       == entries.map(it => (it.verdict, model.is_waiting(it)))
     expect shown.samples.map(it => kinds_of(it.warnings))
@@ -428,7 +457,7 @@ test "a long season has every kind of step accepted, and refused in each way tha
     with scenarios {
   set_time_limit(5m)
   play(() => {
-    answers = play_season(1, steps: 1_000)
+    answers = play_season(1, steps: 2_000)
     for step in Step.all {
       expect answers.has((step, :accepted))
       expect answers.has((step, :forbidden)) or step is :post_climb | :post_want | :let_a_day_pass

@@ -22,6 +22,7 @@ pub data PlainClimb {
   day: Int,
   spare: Int,
   is_called_off: Bool = false,
+  corrections: Int = 0,  // This counts those that gave its own tree too.
 }
 
 // `agreed` is the want as it was when it was promised.
@@ -100,6 +101,10 @@ pub fn Model.is_planned(self, climb: PlainClimb) -> Bool {
   @today <= climb.day and not climb.is_called_off and not @disabled.has(climb.owner)
 }
 
+pub fn Model.is_on_record(self, tree: Int) -> Bool {
+  @climbs.any(it => it.tree == tree and not it.is_called_off)
+}
+
 // `words` are in that warning, and in no other.
 pub table Warning    | words: Str {
   other_sample       | "a different sample"
@@ -174,8 +179,16 @@ fn climb_is_sound(before: Model, after: Model, at: Int) -> Bool {
       .filter(it => it.climb == at)
       .all(it => it.is_awaited() and is_in_time(after.wants[it.want], climb.day))
   has_one_species
+    and correction_is_sound(before, after, at)
     and after.free(at) >= 0
     and (before.climbs.get(at)?.day == climb.day or may_take_its_day)
+}
+
+fn correction_is_sound(before: Model, after: Model, at: Int) -> Bool {
+  (was, climb) = (before.climbs.get(at) else return true, after.climbs[at])
+  climb.corrections == was.corrections
+    or ((climb.tree != was.tree or climb.species == was.species)
+      and after.entries.all(it => it.climb != at or it.verdict is none))
 }
 
 fn entry_is_sound(before: Model, after: Model, entry: Entry) -> Bool {
