@@ -67,7 +67,31 @@ def check_the_largest_want_in():
     timed("sample_sheet/of_want", id=want)
 
 
+# Posts a climb with a collected sample for each minute of a day.
+def fill_a_climb():
+    plan = {"day": TODAY, "spare_minutes": 1440}
+    full_climb = call("climbs/post", climb={"tag": "F-1", "species": SLOW_TO_COMPARE, "plan": plan})
+    terms = {"sample": "Moss", "trees": 1, "minutes_each": 1, "instructions": LONGEST_NOTE}
+    for _ in range(1440):
+        want = call("wants/post", terms=terms)
+        promise = call("promises/make", climb_id=full_climb, want_id=want, seen=terms)
+        call("promises/report", id=promise, outcome="collected", note=LONGEST_NOTE)
+    return full_climb
+
+
+def correct(climb, number):
+    before = call("climbs/get", id=climb)
+    tree = {"tag": f"{SLOW_TO_COMPARE[:29]}{number}", "species": SLOW_TO_COMPARE}
+    timed("climbs/correct_tree", id=climb, edited={"was": before["climb"]["tree"], "now": tree})
+    after = call("climbs/get", id=climb)
+    expect(after["climb"]["tree"], tree)
+    expect(after["promises"] == before["promises"], True)
+
+
 with running():
     call = signed_in("admin")
-    check_each_screen(*crowd_the_board())
+    climb, want = crowd_the_board()
+    check_each_screen(climb, want)
+    correct(climb, 1)
     check_the_largest_want_in()
+    correct(fill_a_climb(), 2)
