@@ -4,9 +4,11 @@ import time { Date }
 import server/backend { Now, Tx, User }
 import ../share/naming
 import ./access
+import ./corrections
 import ./matching
 import ./promises { take_back }
 import ./records { Climb, Plan, Species, Standing, Status, Tag, Tree, Verdict }
+import ./rules
 import ./state { State }
 import ./summaries { ClimbSummary, ListedClimb, WantSummary }
 
@@ -155,6 +157,16 @@ export mutation correct_tree(
   id: Text,
   edited: Edit<Tree>,
 ) -> Tree {
+  claim if corrections.is_allowed(old db, tx.user_id, id, edited) { succeeds }
+  claim if succeeds { corrections.gives_the_tree(old db, db, id, edited) }
+  claim if succeeds { corrections.keeps_the_rest(old db, db, id) }
+
+  // The proof of the store's rules needs these.
+  claim if succeeds { not has_a_verdict(old db, id) }
+  claim if succeeds {
+    rules.minutes_add_up(old db, db) and corrections.meets_no_twin(old db, db)
+  }
+
   climb = access.own_climb(db, tx.user_id, id)
   was = access.tree(db, user, climb.tree_id)
   given = edited.over(was)
@@ -168,24 +180,16 @@ export mutation correct_tree(
 
   // This goes by the tag, since the id that was found may be a twin's.
   if naming.tree_id(given.tag) == naming.tree_id(was.tag) { return was }
-  move_promises(edit db, id, tree_id)
+  prove tree_id != climb.tree_id
+  prove if corrections.is_allowed(old db, tx.user_id, id, edited) {
+    corrections.is_free_for_all(db, id, tree_id)
+  }
+
+  corrections.move_promises(edit db, id, tree_id)
   db.climbs.put(id, Climb { ..climb, tree_id })
   forget_if_unclimbed(edit db, climb.tree_id)
+  proof corrections.minutes_still_add_up(old db, db)
   access.tree(db, user, tree_id)
-}
-
-fn move_promises(edit db: State, climb_id: Str, tree_id: Str) {
-  for (id, promise) in db.promises.all_with_key(it => it.climb, climb_id).to_list() {
-    if promise.counts() and db.has_tree(promise.want_id, tree_id) {
-      want = db.wants.get(promise.want_id) else panic("a want is never removed")
-      fail calls.invalid(
-        "That tree already counts toward “{want.terms.sample}”, and it only counts once. Withdraw your sample or mark it missed first.",
-        field: "tag",
-      )
-    }
-
-    db.promises.put(id, promise.with_tree(tree_id))
-  }
 }
 
 // A climb as its climber saw it when they chose to call it off.
@@ -229,10 +233,23 @@ fn remove_climb(edit db: State, user_id: Str, id: Str) {
 
 // This is how a mistyped tag or species leaves the record.
 fn forget_if_unclimbed(edit db: State, tree_id: Str) {
+  claim db.trees.differs_only_at((old db).trees, tree_id)
+  claim if any id: Text { db.climbs.row(id)?.tree_id == tree_id } {
+    identical(db, old db)
+  } else {
+    db.trees.row(tree_id) is none
+  }
+
   if db.climbs.count_by(it => it.tree, tree_id) == 0 { db.trees.remove(tree_id) }
 }
 
 fn has_a_verdict(db: State, id: Str) -> Bool {
+  claim result == any other: Text {
+    db.promises.row(other) is some(promise)
+      and promise.climb_id == id
+      and promise.verdict is not none
+  }
+
   db.promises.all_with_key(it => it.climb, id).values().any(it => it.verdict is not none)
 }
 
@@ -270,12 +287,25 @@ fn check_day(day: Date, today: Date, field: Str) {
   }
 }
 
+pub spec fn agrees_with_the_record(db: State, given: Tree) -> Bool {
+  every _, tree in db.trees.contents() {
+    naming.tree_id(tree.tag) != naming.tree_id(given.tag)
+      or naming.is_same_species(tree.species, given.species)
+  }
+}
+
 // Adds the tree unless it's on record, and returns its id.
 fn record_tree(edit db: State, edit tx: Tx, tree: Tree) -> Text {
   claim if succeeds {
     db.trees.row(result) is some(saved)
       and naming.tree_id(saved.tag) == naming.tree_id(tree.tag)
       and (saved.species == tree.species or naming.is_same_species(saved.species, tree.species))
+  }
+
+  claim if agrees_with_the_record(old db, tree) { succeeds }
+  claim every id, known in (old db).trees.contents() {
+    db.trees.row(id) == known
+      and if naming.tree_id(known.tag) == naming.tree_id(tree.tag) { identical(db, old db) }
   }
 
   reading = naming.tree_id(tree.tag)

@@ -134,7 +134,7 @@ pub fn State.counted_trees(self, want_id: Str) -> Set<Text> {
 }
 
 // A release that read tags differently may have put one tree on record under several ids.
-spec fn State.are_twins(self, one_id: Str, other_id: Str) -> Bool {
+pub spec fn State.are_twins(self, one_id: Str, other_id: Str) -> Bool {
   one_id != other_id
     and @trees.row(one_id) is some(one)
     and @trees.row(other_id) is some(other)
