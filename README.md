@@ -1,6 +1,6 @@
 # While You're Up That Tree
 
-A canopy station's favor board. Climbers post the trees that they're going up, with the minutes that they can spare. Researchers post wants, such as leaves from five different trees of one species. Each climb shows the wants that its tree would advance, nearest completion first. Its climber promises samples, can print the list to take up, and later marks each one collected or missed. Researchers watch their wants fill, check each sample in at the bench as received or rejected, and download their samples as a spreadsheet. That leaves each tag as it is, so Excel may read one such as MAR-12 as a date. To keep it, import the file with its Tree column as text.
+A canopy station's favor board. Climbers post the trees that they're going up, with the minutes that they can spare. Researchers post wants, such as leaves from five different trees of one species. Each climb shows the wants that its tree would advance, nearest completion first. Its climber promises samples, can print the list to take up, and later marks each one collected or missed. If they posted the wrong tree, they correct it, and the samples go with the climb. Researchers watch their wants fill, check each sample in at the bench as received or rejected, and download their samples as a spreadsheet. That leaves each tag as it is, so Excel may read one such as MAR-12 as a date. To keep it, import the file with its Tree column as text.
 
 NOTES.md has the rules and the limits.
 
@@ -30,15 +30,16 @@ These hold for every mutation, and are also checked before each change is saved:
 
 - The same tree never counts twice toward one want, and a tag that's on record is never given to a second tree. If an earlier release recorded a tag twice, a want that has one of those trees isn't promised the other. Which spellings are one tag is only tested, and a tree that has two different tags is taken for two trees.
 - Promised work never exceeds a climb's spare minutes.
-- Only the climber can make, withdraw or report on a climb's promises. Only its owner can post or change a climb or a want, only staff can change a tree that has a climb, and only an admin can set the time zone.
+- Only the climber can make, withdraw or report on a climb's promises. Only its owner can post or change a climb or a want, or correct a climb's tree. Only staff can change a tree that has a climb, and only an admin can set the time zone.
 - A want never has more trees that count than it asks for, and while it has any, its sample and species don't change. A received sample counts, and a rejected one doesn't, though it keeps its minutes.
 - A promise that's new, or whose miss is undone, is for an open want whose researcher hasn't left, and that still asks for that sample and those minutes. Its tree is of the right species, and its climb isn't after the want's last day. A new one is also for its climb's tree, on a day that hasn't passed.
-- A collected or missed sample stays on record as that, with its note, unless its own climber turns it back into a promise, as an undo does. Meanwhile its climb isn't moved or called off. Once it's a promise again, it can be withdrawn.
+- A collected or missed sample stays on record as that, with its note, unless its own climber turns it back into a promise, as an undo does. Meanwhile its climb isn't moved to another day or called off. Once it's a promise again, it can be withdrawn.
 - A promise is made under its want's instructions, and no later change alters which those were.
 - Nothing is reported before its climb's day.
 - Only a want's researcher gives or undoes its verdicts. Only a waiting sample gets one, and a rejection has a note that isn't blank.
-- A sample with a verdict stays on record just as it is, and its climb isn't moved or called off, until the verdict is undone, which erases its note.
+- A sample with a verdict stays on record just as it is, and its climb keeps its tree and its day and isn't called off, until the verdict is undone, which erases its note.
 - A rejection is only undone for the sample that was promised, from a tree of the right species. Like any change, that never counts a tree twice or overfills a want.
+- When a climb's tree is corrected, all of its promises go to that tree, and nothing else in the climb or in them changes, apart from their revisions. None is made or withdrawn. A promise's tree changes in no other way.
 - Each change to a promise raises its revision, which is how an outdated verdict is noticed.
 
 These are proved of the calls that the page makes:
@@ -50,6 +51,8 @@ These are proved of the calls that the page makes:
 - "Receive all" is accepted just when each sample that it's sent is the researcher's, unchanged, and collected with no verdict or warning. It receives those and changes nothing else. That the page sends the ones that qualify is only tested.
 - Disabling or enabling an account records whether that person has left, and changes no promise, want, climb or tree.
 - A climb that's accepted is saved with its plan, on the tree that has its tag, which is of the species that its climber gave.
+- A correction is accepted if it's the climber's, from a form that showed the climb's present tree, while none of its samples has a verdict, the tag is on record as no other species, and no want would get two samples from the new tree.
+- An accepted correction puts the climb on the tree that has the given tag and species, and changes no other climb, no other climb's promise and no want. The old tree stays on record just if it still has a climb. Giving the climb's own tag changes nothing.
 - The lists of climbs and trees have a faster test of whether a tree would advance an open want, and it gives the same answer as the one behind a climb's offers. Picking the open wants, comparing their minutes and adding them up are only tested.
 
 These are proved of the functions behind the lists. That each screen and the spreadsheet use them is only tested:
@@ -80,21 +83,21 @@ Where the proofs stop:
 - Everything on the page, including its totals, lists and drawings, and the spreadsheet. The printed list is read back under its print styles, but no test sees the browser's print dialog, or where the sheets break.
 - That a visitor sees nothing, and that only staff see email addresses. No table is private, since members share the whole board.
 - That spellings of one tag or species agree, and different ones stay apart, on generated species and on tags in several scripts.
-- That valid changes to climbs, wants and trees are accepted.
+- That the other valid changes to climbs, wants and trees are accepted.
 - The server's other lists and counts, such as the board, a tree's wants, a want's candidate climbs, its stage, how many of its trees are received, collected or promised, and how many samples are waiting.
 - Which samples have the warnings about their species, their sample's name, a closed want, its last day or its minutes.
 - The other rules in NOTES.md, and the words of each refusal.
-- That every screen's query answers within two seconds on a crowded board, of 600 climbs, 1,200 wants and 2,000 misses, and that none allocates for each pair of rows. So does "Receive all" on 500 samples. A list still makes a quick comparison for each pair of a tree and an open want.
+- That every screen's query answers within two seconds on a crowded board, of 600 climbs, 1,200 wants and 2,000 misses, and that none allocates for each pair of rows. So do "Receive all" on 500 samples, and correcting a climb that has 1,440 samples or 2,000 misses. A list still makes a quick comparison for each pair of a tree and an open want.
 - That data from the release before invitations still opens, with its accounts, its disabled people and its promises' instructions. test/upgrade.py starts the built server on some, and test/upgrade_to_verdicts.py on a want that was complete before verdicts.
 - Climbers and researchers who act at once, screens that are out of date, lost replies, crashes and restarts.
 
-src/model.tests also compares the server with a plain model, on generated steps. Those change wants, climbs, promises, verdicts and species over several days, and disable and enable people. Some come from the wrong person.
+src/model.tests also compares the server with a plain model, on generated steps. Those change wants, climbs, their trees, promises, verdicts and species over several days, and disable and enable people. Some come from the wrong person.
 
 ## Reading the code
 
 - src/records.stet has the saved rows, and src/state.stet lists their rules, which src/rules.stet spells out. src/access.stet says who may see and do what.
-- src/matching.stet decides what a tree would advance, src/demand.stet counts that for long lists, src/promises.stet makes promises, and src/verdicts.stet checks samples in.
-- site/src/ has a file for each screen. It uses Stet's look, data tables, dialogs, comboboxes, tabs, toasts, avatars and icons. Climbs and wants are cards in place of data tables, since their order is fixed and each has a drawing. Old and new instructions are shown whole, and not in a diff view, since a climber works from them on paper. There are no menus, since no screen has more than three actions together.
+- src/matching.stet decides what a tree would advance, src/demand.stet counts that for long lists, src/promises.stet makes promises, src/verdicts.stet checks samples in, and src/corrections.stet takes them to a corrected tree.
+- site/src/ has a file for each screen. It uses Stet's look, data tables, dialogs, comboboxes, tabs, toasts, avatars and icons. Climbs and wants are cards in place of data tables, since their order is fixed and each has a drawing. Old and new instructions are shown whole, and not in a diff view, since a climber works from them on paper. There are no menus, since the most actions together are a climb's four, which fit on a phone and are easier to find as buttons.
 - src/busy_station.tests fills a station with realistic data, for taking screenshots.
 
 ## Putting it online

@@ -10,8 +10,8 @@ import ./records { Note, Promise, Verdict, Want }
 import ./state { State }
 import ./summaries
 
-// A sample as its researcher saw it. The revision stands for its report, its verdict and their
-// notes, so it also shows a change that was changed back.
+// A sample as its researcher saw it. The revision stands for its tree, its report, its verdict and
+// their notes, so it also shows a change that was changed back.
 pub data Snapshot { id: Text, revision: Int, day: Date, species: Text, warnings: List<Text> }
 
 export mutation give(
