@@ -26,51 +26,55 @@ On their account screen, an admin sets the station's time zone and gives out rol
 
 ## What's proved
 
-These hold for every mutation, and are also checked before each change is saved:
+These hold for every change, and are also checked before it's saved:
 
-- The same tree never counts twice toward one want, and a tag that's on record is never given to a second tree. If an earlier release recorded a tag twice, a want that has one of those trees isn't promised the other. Which spellings are one tag is only tested, and a tree that has two different tags is taken for two trees.
-- Promised work never exceeds a climb's spare minutes.
-- Only the climber can make, withdraw or report on a climb's promises. Only its owner can post or change a climb or a want, or correct a climb's tree. Only staff can change a tree that has a climb, and only an admin can set the time zone.
-- A want never has more trees that count than it asks for, and while it has any, its sample and species don't change. A received sample counts, and a rejected one doesn't, though it keeps its minutes.
-- A promise that's new, or whose miss is undone, is for an open want whose researcher hasn't left, and that still asks for that sample and those minutes. Its tree is of the right species, and its climb isn't after the want's last day. A new one is also for its climb's tree, on a day that hasn't passed.
-- A collected or missed sample stays on record as that, with its note, unless its own climber turns it back into a promise, as an undo does. Meanwhile its climb isn't moved to another day or called off. Once it's a promise again, it can be withdrawn.
-- A promise is made under its want's instructions, and no later change alters which those were.
+- The same tree never counts twice toward one want, and a tag that's on record is never given to a second tree. If an earlier release recorded a tag twice, a want that has one of those trees isn't promised the other.
+- Promised work never exceeds a climb's spare minutes. That goes by the minutes that were agreed, even if the researcher has since raised them.
+- Only the climber can make, withdraw or report on a climb's promises, or correct its tree. Only its owner can post or change a climb or a want. Only an admin can set the time zone.
+- Only staff can change a tree's species while it has a climb. But a tree with no climb is forgotten, so its only climber can give it another species by correcting their climb to another tag and back.
+- A want never has more trees that count than it asks for, and while it has any, its sample and species don't change. A received sample counts. A rejected one doesn't, though its minutes stay spent.
+- When a promise is made, or its miss is undone, its want isn't closed, its researcher hasn't left, and the want asks for that sample and those minutes. Its tree is of the right species, and its climb isn't after the want's last day. That's only so at that moment: if the tree or its species is corrected later, a sample of the wrong species still counts.
+- A new promise is for its climb's tree, on a day that hasn't passed. It keeps the instructions that it was made under.
 - Nothing is reported before its climb's day.
-- Only a want's researcher gives or undoes its verdicts. Only a waiting sample gets one, and a rejection has a note that isn't blank.
-- A sample with a verdict stays on record just as it is, and its climb keeps its tree and its day and isn't called off, until the verdict is undone, which erases its note.
-- A rejection is only undone for the sample that was promised, from a tree of the right species. Like any change, that never counts a tree twice or overfills a want.
-- When a climb's tree is corrected, all of its promises go to that tree, and nothing else in the climb or in them changes, apart from their revisions. None is made or withdrawn. A promise's tree changes in no other way.
-- Each change to a promise raises its revision, which is how an outdated verdict is noticed.
+- A collected or missed sample stays on record as that, with its note, until its own climber undoes the report. Meanwhile its climb isn't moved to another day or called off.
+- Only a want's researcher gives or undoes its verdicts. A sample only gets one if it's collected, or unreported after its climb's day. A rejection has a note that isn't blank.
+- A sample with a verdict keeps its report, its notes, its tree and its day until the verdict is undone, which erases the bench note. Staff can still correct that tree's species.
+- A rejection is only undone if the want still asks for the sample that was promised, and takes its tree's species.
+- When a climb's tree is corrected, all of its promises go to that tree. None is made or withdrawn, and the rest of the climb and its promises stays as it was. A promise's tree changes in no other way.
+- Each change to a promise raises its revision number, which is how a verdict from an outdated screen is noticed.
 
-These are proved of the calls that the page makes:
+These are proved of the server's answers to the page:
 
-- No member is refused a climb's screen. A climb is offered exactly the wants that its tree would advance, each once, and never one whose researcher has left. A past climb is offered none, and nor is one whose climber has left. Each offer has the number of trees that are still to find. Those with the fewest come first, then those that have found the most, and then the oldest.
-- A promise, a withdrawal, a report or an undo is refused only for a reason in NOTES.md, or because the screen that sent it was out of date. One that's accepted is put on the board, and changes no other promise. Editing a climb changes none.
+- Any member can open any climb. It's offered exactly the wants that its tree would advance, each once, with the number of trees still to find. Those with the fewest come first, then those that have found the most, and then the oldest.
+- No climb is offered a want whose researcher has left. A past climb is offered nothing, and nor is one whose climber has left.
+- A promise, a withdrawal, a report or its undo is refused only for a reason in NOTES.md, or because the screen that sent it was out of date. One that's accepted is put on the board, and changes no other promise. Editing a climb changes no promise.
 - A miss or a withdrawal frees the promise's place in its want, its tree and its minutes.
-- A verdict or its undo is accepted just when NOTES.md says, and only if the sample still has the revision, day, species and warnings that were sent with it. It sets or erases that sample's verdict and bench note, and changes no report, no other promise, and no climb or want.
-- "Receive all" is accepted just when each sample that it's sent is the researcher's, unchanged, and collected with no verdict or warning. It receives those and changes nothing else. That the page sends the ones that qualify is only tested.
+- A verdict or its undo is accepted just when NOTES.md says, and only if the sample, its day, its species and its warnings are as the screen showed them. It sets or erases that sample's verdict and bench note, and changes nothing else.
+- "Receive all" is accepted just when each sample that the page sends is the researcher's, unchanged, and collected with no verdict or warning. It receives those and changes nothing else. That a sample of the wrong species has a warning, and that the page sends the right samples, are only tested.
 - Disabling or enabling an account records whether that person has left, and changes no promise, want, climb or tree.
-- A climb that's accepted is saved with its plan, on the tree that has its tag, which is of the species that its climber gave.
-- A correction is accepted if it's the climber's, from a form that showed the climb's present tree, while none of its samples has a verdict, the tag is on record as no other species, and no want would get two samples from the new tree.
-- An accepted correction puts the climb on the tree that has the given tag and species, and changes no other climb, no other climb's promise and no want. The old tree stays on record just if it still has a climb. Giving the climb's own tag changes nothing.
-- The lists of climbs and trees have a faster test of whether a tree would advance an open want, and it gives the same answer as the one behind a climb's offers. Picking the open wants, comparing their minutes and adding them up are only tested.
+- A climb that's accepted is saved with its day, minutes and note, on the tree that has the given tag and species.
+- A climber's correction is accepted if their form showed the climb's present tree, none of its samples has a verdict, the tag isn't on record as another species, and no want would count the new tree twice.
+- An accepted correction puts the climb on the tree that has the given tag and species. It changes no other climb, no other climb's promise and no want. The old tree is forgotten unless it has another climb. Giving the climb's own tag changes nothing.
 
-These are proved of the functions behind the lists. That each screen and the spreadsheet use them is only tested:
+These are proved of parts of the lists. That each screen and the spreadsheet use those parts is only tested:
 
+- The lists of climbs and trees decide whether a tree would advance an open want just as a climb's offers do. The counts of wants that they show are only tested.
 - A want whose researcher has left isn't among the open wants, or those that a tree would advance. A climb whose climber has left isn't among the planned climbs, or its tree's climbs from today on.
 - A promise has the warning that its climber has left, that its researcher has, or that its instructions have changed, just when that's so and it awaits its report.
 
 This is proved of the whole server:
 
-- Nobody gets an account without an invitation, apart from the admin in the settings. The claims list Stet's calls that add an account, so a new kind of call would have to be added to them.
+- Nobody gets an account without an invitation, apart from the admin in the settings. The proof lists Stet's calls that add an account, so a new kind of call would have to be added to it.
 
 Where the proofs stop:
 
-- They take the reading of tags, the comparing of species and the station's day as given. Those three are only tested.
+- They know a tree only by the tag that its climber gave. One that's mistyped or retagged is taken for another tree, and can count again.
+- Which spellings are one tag or one species, and what day it is at the station, are only tested. So is who can give someone a role.
 - They go by the board's own record of who has left. That a start brings it up to date with accounts that an earlier release disabled is only tested.
-- They trust Stet's store, and that it gives a later want a larger id. They end at what a query or a mutation returns, and don't cover the page.
-- They say nothing of a call that panics, as one would if a promise's climb were missing. Such a call saves nothing.
-- They're about this release's changes. Of the rows that an earlier one saved, a start checks just the counts, the minutes and the references. So if an earlier release counted one tree by two spellings of its tag, or revived a promise that it shouldn't have, those promises still count.
+- They end at the server's answer, and don't cover the page.
+- They trust Stet's store, and that it gives a later want a larger id. A change that they call accepted is still refused if it can't be saved, as when the disk is full or it's over the size limit in NOTES.md.
+- They say nothing of a call that stops on an internal error. Such a call saves nothing.
+- They're about what this release saves. Of older data, a start checks just the counts, the minutes, and that nothing refers to a missing record. So if an earlier release counted one tree by two spellings of its tag, or revived a promise that it shouldn't have, those promises still count.
 
 ## What's only checked as it runs
 
