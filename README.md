@@ -38,7 +38,7 @@ These hold for every change, and are also checked before it's saved:
 - Nothing is reported before its climb's day.
 - A collected or missed sample stays on record as that, with its note, until its own climber undoes the report. Meanwhile its climb isn't moved to another day or called off.
 - Only a want's researcher gives or undoes its verdicts. A sample only gets one if it's collected, or unreported after its climb's day. A rejection has a note that isn't blank.
-- A sample with a verdict keeps its report, its notes, its tree and its day until the verdict is undone, which erases the bench note. Staff can still correct that tree's species.
+- A sample with a verdict stays on record, with its report, its notes, its tree and its day, until the verdict is undone, which erases the bench note. Staff can still correct that tree's species.
 - A rejection is only undone if the want still asks for the sample that was promised, and takes its tree's species.
 - When a climb's tree is corrected, all of its promises go to that tree. None is made or withdrawn, and the rest of the climb and its promises stays as it was. A promise's tree changes in no other way.
 - Each change to a promise raises its revision number, which is how a verdict from an outdated screen is noticed.
