@@ -37,3 +37,41 @@ I saw each of these. None breaks a rule as it's written, but each could hurt som
 6. **Should a slip on "Missed" always be undoable?** Once the want is closed or its minutes have changed, the undo is refused, even if the sample was really collected.
 7. **Should someone who has left hold a tree for up to a year?** A disabled climber's promise, 300 days ahead, can't be rejected before that day, and nobody else can promise that tree.
 8. **Should a researcher be able to raise a promised sample's minutes?** A climb with 10 spare minutes kept its promise when the want went from 10 to 60. There's a warning, but the climb is no longer within its minutes in fact.
+
+## January 8, 2027, a second review of the same code
+
+I looked where the review above didn't, with the built server and Chromium. I tried:
+
+- Mail through a small SMTP relay on the same machine: wrong settings, odd addresses, a refused address among good ones, and a relay that was down across a restart. Links for people who had been withdrawn or disabled weren't sent, or didn't work.
+- README.md's steps for a new station, and ADMIN_EMAIL for an account that's taken, invited or disabled.
+- An upgrade from the first release's data, with trees that it had recorded twice, and one from the release before verdicts, with pages left open. Nothing was lost. Both older releases refused to start on the new data, and a second server refused a folder that was in use.
+- Six screens left open over the station's midnight, and devices in other time zones.
+- Reports and promises with the network or the server down, a session that ended in the middle of a form, and a second account on one device.
+- The tables' sorting, paging, search and filter, markup in names and notes, and typing a tag among 5,000 trees.
+
+I didn't try a relay with TLS, or backups: `stet deploy docker` needs a tool that this copy of Stet doesn't have, so there was no out/backup.
+
+### Bugs
+
+Both are small, and on the Trees screen. Neither affects what's offered, counted or saved.
+
+1. **The Species filter splits one species by its spellings, and so hides trees.**
+   - Input: post climbs of T-041 as `Ficus insipida`, T-042 as `ficus insipida`, T-043 as `Ficus insipida` with a space after it, and T-044 as `Ficus Insipida`. On Trees, press Species, and tick "Ficus insipida".
+   - Right answer: one choice, which shows all four trees. NOTES.md says that "species are compared without case, extra spaces or invisible characters".
+   - What it did: there were four choices, two of which looked the same. Each showed one tree.
+
+2. **The search doesn't find a tree by other spellings of its tag.**
+   - Input: with T-042 on record, search Trees for `t42`, `T-42` or `T042`.
+   - Right answer: T-042. NOTES.md says that "T-042", "t42" and "T 42" are one tree, and the climb form finds a tree by such spellings.
+   - What it did: "No results", as if the tree had never been posted. `T 42` and `42` did find it.
+
+### For the owner to decide
+
+I saw each of these. None breaks a rule as it's written.
+
+1. **Should a collected sample keep the warning that its instructions have changed?** Ann promises under "Dry in silica", and Cy rewrites that as "Keep in ethanol". Once Ann marks it collected, the warning goes, as you asked. But that was before samples were checked in. Cy's screen now shows only the new text and "1 collected with no warning", "Receive all" takes the sample, and the spreadsheet doesn't say which instructions it was promised under.
+2. **Should a climber be able to put right a climb's day?** Ann went up yesterday, for a climb that's posted for later this week. Her report is refused with "If you went up early, change its day first", and yesterday is refused with "That day has already passed". So she can only report under a wrong day, which is the one in the spreadsheet.
+3. **Should disabling someone end the invitations that they sent?** An admin invited a second address as an admin, and was then disabled. The link still worked, and the new account disabled the admin who had removed them.
+4. **Should staff be told that an invitation wasn't delivered?** When the relay refused the address, or lacked the TLS that its login needs, Invite still succeeded. People lists a refused address as "invited", like any other.
+5. **Should a name be correctable?** Once someone has accepted their invitation, nobody can change the name that staff typed, which is on every climb and in the spreadsheets. The admin from the settings is always "Admin".
+6. **Should the spreadsheet put an apostrophe before a note such as `-80 freezer`?** The cell is `'-80 freezer`. That stops a note from running as a formula, but README.md doesn't mention it.
