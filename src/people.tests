@@ -1,6 +1,7 @@
+import tasks
 import test_tabs { css, open_tab }
 import server/scenarios {
-  TestClient, anonymous, checkpoint, kill, set_disk_fault, start, stored_rows,
+  TestClient, anonymous, checkpoint, kill, set_disk_fault, start, stored_rows, wait,
 }
 import ./account { mailed_code, sign_in_by_form, signed_in }
 import ./main { play }
@@ -113,5 +114,116 @@ test "the server still starts on a full disk" with scenarios {
     set_disk_fault(:full, optional: true)
     start([])
     expect admin.send(Server.people.list()).size == 2
+  })
+}
+
+// ## Invitations whose sender is disabled or demoted
+
+// Returns the code in the link that's mailed to them.
+fn invite_by(sender: TestClient, name: Str, role: Role = :member) -> Text {
+  since = checkpoint()
+  sender.send(Server.people.invite(name, "{name}@example.com", role))
+  mailed_code(name, since)
+}
+
+// Follows a link, and returns whether it worked.
+fn accept(code: Str) -> Bool {
+  anonymous().send(Server.reset.set_password(code, "a-password")) catch e {
+    expect e.code == "bad-link"
+    return false
+  }
+
+  true
+}
+
+fn set_role_by_admin(name: Str, role: Role) {
+  admin = signed_in("admin")
+  admin.send(Server.people.set_role(id_of(admin, name), role))
+}
+
+fn listed_names() -> List<Text> {
+  signed_in("admin").send(Server.people.list()).map(it => it.name)
+}
+
+test "disabling an admin withdraws her unaccepted invitations for good" with scenarios {
+  play(() => {
+    (dee, _) = invited("dee", :admin)
+    (eves, flos) = (invite_by(dee, "eve", :admin), invite_by(dee, "flo"))
+    expect accept(invite_by(dee, "gus"))
+    kill()
+    start([])
+    disable("dee")
+    expect not accept(eves) and not accept(flos)
+    expect listed_names() == ["Admin", "dee", "gus"] and stored_rows("names").size == 3
+    expect signed_in("gus").send(Server.account.my_name()) == "gus"
+
+    wait(11m)
+    since = checkpoint()
+    for name in ["eve", "flo"] {
+      anonymous().send(Server.reset.send_link("{name}@example.com"))
+    }
+
+    wait(1m)
+    expect since.outgoing_calls("MAIL").is_empty()
+
+    enable("dee")
+    expect not accept(eves) and not accept(flos)
+    expect accept(invite_by(signed_in("admin"), "flo"))
+    expect signed_in("flo").send(Server.account.my_name()) == "flo"
+  })
+}
+
+test "a demotion withdraws just the invitations that they sent last, and a promotion none"
+    with scenarios {
+  play(() => {
+    ((sam, _), (tia, _)) = (invited("sam", :staff), invited("tia", :staff))
+    (eves, _, guses) = (invite_by(sam, "eve"), invite_by(sam, "flo"), invite_by(tia, "gus"))
+    flos = invite_by(signed_in("admin"), "flo")
+    set_role_by_admin("sam", :member)
+    set_role_by_admin("tia", :admin)
+    expect not accept(eves) and accept(flos) and accept(guses)
+    expect listed_names() == ["Admin", "sam", "tia", "flo", "gus"]
+  })
+}
+
+test "an invitation that's accepted as its sender is disabled either stands or goes, whole"
+    with scenarios {
+  set_time_limit(120s)
+  play(() => {
+    ((dee, dee_id), admin, place) = (invited("dee", :admin), signed_in("admin"), each(0, 1))
+    accepting = Server.reset.set_password(invite_by(dee, "eve", :admin), "a-password")
+    replies = simulate(only: [], () => tasks.map_index(2, i => {
+      if i == place {
+        anonymous().post_call(accepting)
+      } else {
+        admin.post_call(Server.people.set_disabled(dee_id, true))
+      }
+    }))
+
+    expect replies[1 - place].status() < 300 and replies[place].status() < 500
+    expect dee.send(Server.people.list()) fails e and e.kind is :signed_out
+    if replies[place].status() < 300 {
+      expect signed_in("eve").send(Server.account.is_admin())
+    } else {
+      expect listed_names() == ["Admin", "dee"]
+    }
+  })
+}
+
+test "an invitation that's sent as its sender is disabled or demoted doesn't stay" with scenarios {
+  set_time_limit(120s)
+  play(() => {
+    ((dee, dee_id), admin, place) = (invited("dee", :admin), signed_in("admin"), each(0, 1))
+    removal = each(Server.people.set_disabled(dee_id, true), Server.people.set_role(dee_id, :staff))
+    replies = simulate(only: [], () => tasks.map_index(2, i => {
+      if i == place {
+        dee.post_call(Server.people.invite("eve", "eve@example.com", :admin))
+      } else {
+        admin.post_call(removal)
+      }
+    }))
+
+    expect replies[1 - place].status() < 300 and replies[place].status() < 500
+    expect listed_names() == ["Admin", "dee"]
   })
 }
