@@ -120,14 +120,14 @@ test "the server still starts on a full disk" with scenarios {
 // ## Invitations whose sender is disabled or demoted
 
 // Returns the code in the link that's mailed to them.
-fn invite_by(sender: TestClient, name: Str, role: Role = :member) -> Text {
+pub fn invite_by(sender: TestClient, name: Str, role: Role = :member) -> Text {
   since = checkpoint()
   sender.send(Server.people.invite(name, "{name}@example.com", role))
   mailed_code(name, since)
 }
 
 // Follows a link, and returns whether it worked.
-fn accept(code: Str) -> Bool {
+pub fn accept(code: Str) -> Bool {
   anonymous().send(Server.reset.set_password(code, "a-password")) catch e {
     expect e.code == "bad-link"
     return false
@@ -136,7 +136,7 @@ fn accept(code: Str) -> Bool {
   true
 }
 
-fn set_role_by_admin(name: Str, role: Role) {
+pub fn set_role_by_admin(name: Str, role: Role) {
   admin = signed_in("admin")
   admin.send(Server.people.set_role(id_of(admin, name), role))
 }
