@@ -9,6 +9,7 @@
 Who may see and do what:
 
 - Nobody gets an account without an invitation from staff or an admin, apart from an admin named in the server's settings. Those who joined by themselves under an earlier release keep their accounts.
+- An invitation can't be accepted once its last sender has been disabled or demoted, unless it was sent by a release that didn't keep senders.
 - A visitor sees nothing of the board, and changes nothing.
 - Every member sees every climb, want, promise and tree. The same person can be a climber and a researcher.
 - Only staff and admins see email addresses.
@@ -73,7 +74,8 @@ What's always true of the board:
 - A want's progress and a climb's card count each sample once: by its verdict if it has one, and otherwise by its report. A want's large figure adds up its collected and received trees.
 - The board tells a researcher how many samples are waiting in each of their wants, including those that are closed or expired.
 - Closing a want, or changing its minutes or its last day, leaves its promises standing. The climber sees a warning for each, and can withdraw. Every warning is on the climb's screen, its printed list, the want's screen and its spreadsheet.
-- Someone has left while their account is disabled, even if an earlier release disabled it. Enabling it puts everything back, and a want that they had closed stays closed.
+- Disabling an account, or lowering its role at all, withdraws each unaccepted invitation that it was the last to send, even an expired one. The link fails, and the address leaves People and can be invited afresh. Enabling or promoting the sender doesn't bring it back. Changing an invitee's role, or their asking for a new link, doesn't change who sent it.
+- Someone has left while their account is disabled, even if an earlier release disabled it. Enabling it puts everything back on the board, and a want that they had closed stays closed.
 - Their wants behave as closed ones do, and are listed as finished. Each says that its researcher has left, even if it was closed or complete. Promises to them stand, and those with no verdict can be reported or withdrawn. Nobody can check their samples in or undo their verdicts, but the spreadsheet can still be downloaded.
 - Their climbs from today on aren't on the board, among a want's candidates, or listed or counted under their trees. Their past climbs stay listed, and their trees stay on record. Each climb's screen still opens, says that its climber has left, and offers nothing.
 - Their promises stand and count, so a tree that they promised stays taken. The researcher can reject the sample once it's waiting, or ask for one more tree.

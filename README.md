@@ -24,6 +24,11 @@ Accounts from before invitations keep working. If none of them is staff or an ad
 
 On their account screen, an admin sets the station's time zone and gives out roles. Admins can demote or disable each other. Staff can invite and disable members, and correct a tree's species.
 
+Disabling someone, or lowering their role, withdraws each unaccepted invitation that they were the last to send. That has two limits, so look through People when you remove someone:
+
+- An invitation that has been accepted stays, as an account of its own.
+- So does one from a release that didn't keep who sent it. Delete it, or send it again, which makes you its sender.
+
 ## What's proved
 
 These hold for every change, and are also checked before it's saved:
@@ -52,6 +57,7 @@ These are proved of the server's answers to the page:
 - A verdict or its undo is accepted just when NOTES.md says, and only if the sample, its day, its species and its warnings are as the screen showed them. It sets or erases that sample's verdict and bench note, and changes nothing else.
 - "Receive all" is accepted just when each sample that the page sends is the researcher's, unchanged, and collected with no verdict or warning. It receives those and changes nothing else. That a sample of the wrong species has a warning, and that the page sends the right samples, are only tested.
 - Disabling or enabling an account records whether that person has left, and changes no promise, want, climb or tree.
+- Once someone is disabled or demoted, no invitation is on record as last sent by them, and those of other senders are still on record. A promotion withdraws none. That each invitation is put on record when it's sent, and that a withdrawn one's link fails, are only tested.
 - A climb that's accepted is saved with its day, minutes and note, on the tree that has the given tag and species.
 - A climber's correction is accepted if their form showed the climb's present tree, none of its samples has a verdict, the tag isn't on record as another species, and no want would count the new tree twice.
 - An accepted correction puts the climb on the tree that has the given tag and species. It changes no other climb, no other climb's promise and no want. The old tree is forgotten unless it has another climb. Giving the climb's own tag changes nothing.
@@ -81,6 +87,7 @@ Where the proofs stop:
 - That calling off a climb leaves no promise or minutes behind.
 - That only staff set someone else's name.
 - That each change to the record of who has left agrees with their account.
+- That an invitation is put on record under whoever is sending it, and only leaves the record once it's accepted or withdrawn.
 
 ## What's only tested
 
@@ -95,7 +102,7 @@ Where the proofs stop:
 - That data from the release before invitations still opens, with its accounts, its disabled people and its promises' instructions. test/upgrade.py starts the built server on some, and test/upgrade_to_verdicts.py on a want that was complete before verdicts.
 - Climbers and researchers who act at once, screens that are out of date, lost replies, crashes and restarts.
 
-src/model.tests also compares the server with a plain model, on generated steps. Those change wants, climbs, their trees, promises, verdicts and species over several days, and disable and enable people. Some come from the wrong person.
+src/model.tests also compares the server with a plain model, on generated steps. Those change wants, climbs, their trees, promises, verdicts and species over several days, and disable and enable people. Some come from the wrong person. src/invitations.tests does the same for invitations, roles and disabled accounts.
 
 ## Reading the code
 
@@ -112,5 +119,5 @@ For a hosting service, run `stet release --verify --target x86_64-linux-gnu` and
 - STET_BEHIND_PROXY=https says that a proxy in front of it handles TLS. With no proxy, as on a local network, set it to `none`. Passwords and cookies then travel unencrypted.
 - DATA is the folder that it saves in, which has to be on a disk that lasts. After the first start, set DATA_THERE=1, so that it won't start empty if that disk is missing. Back it up with `out/backup --from FOLDER --to NEW_FOLDER`, and never with cp.
 - ADMIN_EMAIL and ADMIN_PASSWORD add an admin, without whom nobody can be invited to a new station. Use an address that's yours, since its mail can reset the password. If no admin can sign in, a new address adds another.
-- Take a backup before upgrading. A release without verdicts may refuse this one's data. After the upgrade, each want that was complete is "To check in" until its researcher receives its samples.
+- Take a backup before upgrading, since an earlier release refuses this one's data. After an upgrade from a release without verdicts, each want that was complete is "To check in" until its researcher receives its samples.
 - SMTP is the mail relay's HOST:PORT, and SMTP_LOGIN is user:password@HOST if it needs a login. MAIL_FROM is the sender's address, and SITE_URL is where a mail's links lead.

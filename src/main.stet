@@ -35,6 +35,9 @@ claim never uses password_reset.invite except [people.Invitation.save]
 claim never uses members.disable except [people.set_disabled]
 claim never uses members.enable except [people.set_disabled]
 
+// Otherwise someone could be demoted and keep their invitations. An invitee hasn't sent any.
+claim never uses members.set_role except [people.set_role, people.Invitation.save]
+
 fn main() {
   system.private_file_modes()  // so that this machine's other users can't read what it saves
   host = settings.host("HOST") else "127.0.0.1"

@@ -53,6 +53,12 @@ pub fn edits_no_tree(before: State, after: State) -> Bool {
   })
 }
 
+pub fn leavers_leave_no_invitations(before: State, after: State) -> Bool {
+  after.leavers.all_changes(before.leavers, (id, _, _) => {
+    not after.has_left(id) or after.inviters.count_by(it => it.sender, id) == 0
+  })
+}
+
 // ## What can't change
 
 pub fn promises_keep_their_terms(before: State, after: State) -> Bool {

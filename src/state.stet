@@ -22,9 +22,18 @@ pub type State {
   // The ids of the accounts that are disabled. A query's `db` doesn't include the accounts, so
   // src/people.stet keeps this copy.
   pub leavers: store.Table<Text, ()> = store.Table(),
+  // For each invitation that hasn't been accepted, the id of whoever last sent it, by the invitee's
+  // id. Earlier releases didn't save these.
+  pub inviters: store.Table<Text, Text, store.InMemory, InviterIndexes> = store.Table(),
 }
 
 pub State is store.Tables
+
+pub data InviterIndexes { sender: store.Index<Text> }
+
+pub InviterIndexes is store.Indexes<Text, Text> {
+  fn add_keys(edit self, _invitee_id: Text, sender_id: Text) { @sender.add(sender_id) }
+}
 
 pub data WantIndexes { researcher: store.Index<Text> }
 
@@ -201,7 +210,8 @@ pub State is saved_state.Stored {
   // nothing is saved. Each `proved require` has the prover show that no mutation breaks its rule.
   fn rules(before: State, after: State, edit tx: saved_state.Tx) {
     // A new table won't compile until it's listed here. Give it a rule below.
-    State { names, wants: _, trees: _, climbs: _, promises: _, time_zone, leavers } = after
+    State { names, wants: _, trees: _, climbs: _, promises: _, time_zone, leavers, inviters } =
+      after
 
     only_own_name = names.all_changes(before.names, (member_id, _, _) => member_id == tx.user_id)
     tx.guard_rule(
@@ -214,6 +224,18 @@ pub State is saved_state.Stored {
     })
 
     tx.guard_rule("someone has left just while their account is disabled", matches_accounts)
+
+    keeps_senders = inviters.all_changes(before.inviters, (id, _, sender_id) => {
+      sender_id == if tx.members.get(id)?.invited == true { some(tx.user_id) } else { none }
+    })
+
+    tx.guard_rule("an invitation's last sender is on record for as long as it lasts", keeps_senders)
+
+    kept_leavers_out = tx.keeps_rule(
+      "someone who is disabled leaves no invitation behind",
+      rules.leavers_leave_no_invitations(before, after),
+    )
+    proved require kept_leavers_out
 
     kept_own_wants = tx.keeps_rule(
       "only its researcher can post, change or close a want",

@@ -74,6 +74,22 @@ test "someone has left just while their account is disabled" {
     == "someone has left just while their account is disabled"
 }
 
+// No account exists here, so nobody is invited. src/invitations.tests has those who are.
+test "a sender is only on record for an invitation that hasn't been accepted" {
+  expect broken_rule("cy", :admin, db => db.inviters.put("eve", "cy"))
+    == "an invitation's last sender is on record for as long as it lasts"
+}
+
+test "someone who is disabled leaves no invitation behind" {
+  var before = sample_state()
+  before.inviters.put("eve", "dee")
+  var after = copy before
+  after.leavers.put("dee", ())
+  expect not rules.leavers_leave_no_invitations(before, after)
+  after.inviters.remove("eve")
+  expect rules.leavers_leave_no_invitations(before, after)
+}
+
 test "only its researcher can post, change or close a want" {
   rule = "only its researcher can post, change or close a want"
   expect broken_rule("bo", db => db.wants.put("more", leaves_for("bo"))) is none
