@@ -1,8 +1,11 @@
 import csv
+import time
+import server/backend
 import server/scenarios
 import ./account { joined }
 import ./main { play }
-import ./scenes { mark, post_climb, post_want, promise }
+import ./records { Climb, Plan, Promise, Tag, Tree, Want }
+import ./scenes { mark, post_climb, post_want, promise, terms }
 
 test "a tag only gets an apostrophe if it's a formula, and a note keeps its own" with scenarios {
   play(() => {
@@ -16,4 +19,57 @@ test "a tag only gets an apostrophe if it's a formula, and a note keeps its own"
     expect rows.map(row => row[0]) == ["0042", "1-23", "3.5", "12/3", "1,234", "MAR-12", "'=1+7"]
     expect rows.all(row => row[5] == "'-80 freezer")
   })
+}
+
+// ## Every short tag
+
+// Returns the row for a sample that has this text as its tag, and in every other field of text.
+fn row_with(text: Tag) -> List<Text> {
+  var db = State {}
+  plan = Plan { day: time.date(Moment.epoch()), spare_minutes: 10 }
+  db.names.put("ann", text)
+  db.wants.put("want", Want { researcher_id: "ann", terms: terms("Leaves") })
+  db.trees.put("tree", Tree { tag: text, species: text })
+  db.climbs.put("climb", Climb { climber_id: "ann", tree_id: "tree", plan })
+  promised = Promise { climb_id: "climb", want_id: "want", tree_id: "tree", minutes: 10 }
+  db.promises.put("sample", promised.with_report(:collected, text).with_verdict(:received, text))
+  copy csv.rows(of_want(backend.fake_user("ann"), db, Moment.epoch(), "want"), ',')[1]
+}
+
+// A spreadsheet that's set to another separator starts a new cell at each of these.
+fn parts_of(cell: Str) -> List<Text> {
+  cell.replace(";", ",").replace("\t", ",").split(',').list().map(it => Text(it))
+}
+
+// A sign that's followed by a number is just that number.
+fn is_formula(part: Str) -> Bool {
+  match part.bytes {
+    ['=' | '@', ..] => true
+    ['+' | '-', ..] => part.bytes[1..].any(byte => byte is 'A' | '=' | '@' | '+' | '-' | '/')
+    else => false
+  }
+}
+
+fn starts_with_a_sign(part: Str) -> Bool {
+  part.bytes.first_where(byte => byte != '\'') is some('=' | '@' | '+' | '-')
+}
+
+const symbols: [Str] = ["", "0", "7", "A", " ", ".", "/", ",", ";", "\t", "'", "=", "@", "+", "-"]
+
+test "each tag is as it's on record unless a sign could start a formula, and no cell is one" {
+  set_time_limit(120s)
+  var texts: List<Text> = [""]
+  for _ in 0..4 {
+    texts = texts.flat_map(text => symbols.map(symbol => "{text}{symbol}"))
+  }
+
+  for text in Set.of(texts) {
+    row = row_with(Tag.of(text) else continue)
+    expect not row.flat_map(parts_of).any(is_formula)
+    if text.contains("\t") or parts_of(text).any(starts_with_a_sign) {
+      expect row[0].replace("'", "") == text.replace("'", "")
+    } else {
+      expect row[0] == text
+    }
+  }
 }
