@@ -24,6 +24,7 @@ What's always true of the board:
 
 - The same tree never counts twice toward one want, even when two climbers promise it at once.
 - A tag that's on record, however it's written, is never given to a second tree. If an earlier release did so, a want that has either of the two refuses the other.
+- The spreadsheet gives each tag as it's on record, unless it could run as a formula, and no cell ever does.
 - Promised work never exceeds a climb's spare minutes.
 - A missed or withdrawn promise counts for nothing, so its need is open again.
 - A received sample stays on record, and counts, until its researcher undoes the verdict, whatever anyone else does.

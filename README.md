@@ -1,6 +1,11 @@
 # While You're Up That Tree
 
-A canopy station's favor board. Climbers post the trees that they're going up, with the minutes that they can spare. Researchers post wants, such as leaves from five different trees of one species. Each climb shows the wants that its tree would advance, nearest completion first. Its climber promises samples, can print the list to take up, and later marks each one collected or missed. If they posted the wrong tree, they correct it, and the samples go with the climb. Researchers watch their wants fill, check each sample in at the bench as received or rejected, and download their samples as a spreadsheet. That leaves each tag as it is, so Excel may read one such as MAR-12 as a date. To keep it, import the file with its Tree column as text.
+A canopy station's favor board. Climbers post the trees that they're going up, with the minutes that they can spare. Researchers post wants, such as leaves from five different trees of one species. Each climb shows the wants that its tree would advance, nearest completion first. Its climber promises samples, can print the list to take up, and later marks each one collected or missed. If they posted the wrong tree, they correct it, and the samples go with the climb. Researchers watch their wants fill, check each sample in at the bench as received or rejected, and download their samples as a spreadsheet.
+
+The spreadsheet gives each tag as it's on record, so Excel may read 0042 as a number, or MAR-12 as a date. To keep them, import the file with its Tree column as text. A cell gets an apostrophe in two cases:
+
+- In any column, if it could run as a formula, as `=1+7` could. That's if it starts with =, @, a tab, a line break or `sep=`, or with a + or - that isn't just the sign of a number or a phone number. Such a sign also gets one after an opening quote, or after a comma, a semicolon, a tab or a line break inside the cell.
+- In the columns other than Tree and Day, also if a spreadsheet would change it, as it would `007`, `3-4`, `-80` or `true`. Those columns may also double an apostrophe that was typed, as in `'007`.
 
 NOTES.md has the rules and the limits.
 
@@ -94,6 +99,7 @@ Where the proofs stop:
 - Everything on the page, including its totals, lists and drawings, and the spreadsheet. The printed list is read back under its print styles, but no test sees the browser's print dialog, or where the sheets break.
 - That a visitor sees nothing, and that only staff see email addresses. No table is private, since members share the whole board.
 - That spellings of one tag or species agree, and different ones stay apart, on generated species and on tags in several scripts.
+- That the spreadsheet keeps each tag and has no formula, on every short text of digits, signs and separators. No test opens it in Excel.
 - That the other valid changes to climbs, wants and trees are accepted.
 - The server's other lists and counts, such as the board, a tree's wants, a want's candidate climbs, its stage, how many of its trees are received, collected or promised, and how many samples are waiting.
 - Which samples have the warnings about their species, their sample's name, a closed want, its last day or its minutes.

@@ -21,6 +21,20 @@ test "a tag only gets an apostrophe if it's a formula, and a note keeps its own"
   })
 }
 
+test "a tag keeps its own apostrophe, in whichever row, and a number keeps its sign"
+    with scenarios {
+  play(() => {
+    ann = joined("ann")
+    (leaves, tags) = (post_want(ann, "Leaves", trees: 4), ["-5", "'042", "T-1", "'=1+7"])
+    for tag in tags {
+      mark(ann, promise(ann, post_climb(ann, tag), leaves), :collected, note: "Bag 1\r\nBag 2")
+    }
+
+    rows = csv.rows(ann.send(Server.sample_sheet.of_want(leaves)), ',')[1..]
+    expect rows.map(row => row[0]).join(" ") == tags.join(" ")
+  })
+}
+
 // ## Every short tag
 
 // Returns the row for a sample that has this text as its tag, and in every other field of text.
@@ -50,9 +64,7 @@ fn is_formula(part: Str) -> Bool {
   }
 }
 
-fn starts_with_a_sign(part: Str) -> Bool {
-  part.bytes.first_where(byte => byte != '\'') is some('=' | '@' | '+' | '-')
-}
+fn starts_with_a_sign(part: Str) -> Bool { part.bytes is ['=' | '@' | '+' | '-', ..] }
 
 const symbols: [Str] = ["", "0", "7", "A", " ", ".", "/", ",", ";", "\t", "'", "=", "@", "+", "-"]
 
