@@ -1,5 +1,5 @@
-import test_tabs { css }
-import server/scenarios
+import test_tabs { BrowserTab, css, role }
+import server/scenarios { wait }
 import ./account { joined }
 import ./main { play }
 import ./people { invited }
@@ -56,5 +56,61 @@ test "the forms suggest known tags, and each known species once" with test_tabs 
     tab.type("Tree tag", each("c4", "c-00"))
     tab.click(css("[role=option]"))
     expect tab.value("Tree tag") == "C-004" and tab.value("Species") == kapok
+  })
+}
+
+// ## Finding trees
+
+fn found_by(tab: BrowserTab, search: Str) -> List<Text> {
+  tab.type("Search", search)
+  wait(1s)
+  tab.texts(css("tbody .tag"))
+}
+
+// Gives each of the Species filter's choices with its count, and leaves the filter open.
+fn species_choices(tab: BrowserTab) -> List<Text> {
+  tab.click("Filter by Species")
+  tab.texts(css("label:has([type=checkbox])"))
+}
+
+fn open_five_trees() -> BrowserTab {
+  ann = joined("ann")
+  for i, species in [fig, "ficus insipida", "Ficus insipida ", "Ficus Insipida"] {
+    _ = post_climb(ann, "T-04{i + 1}", species: species)
+  }
+
+  _ = post_climb(ann, "C-7", species: kapok)
+  ann.open_tab("/trees")
+}
+
+test "the search finds a tree by any spelling of its tag, and by what its row shows"
+    with test_tabs {
+  set_time_limit(120s)
+  play(() => {
+    tab = open_five_trees()
+    for search in ["t42", "T-42", "T042", "T 42", "T-042", "42", "t42 ficus"] {
+      expect found_by(tab, search) == ["T-042"]
+    }
+
+    expect found_by(tab, "ceiba") == ["C-7"]
+    expect found_by(tab, "t99") == [] and found_by(tab, "t42 ceiba") == []
+    expect found_by(tab, "t-04").size == 4 and found_by(tab, "Mar 1").size == 5
+  })
+}
+
+test "the filter has one choice for a species, which counts and shows all of its trees"
+    with test_tabs {
+  set_time_limit(120s)
+  play(() => {
+    tab = open_five_trees()
+    expect species_choices(tab) == ["Ceiba pentandra 1", "Ficus insipida 4"]
+    tab.click(role(:checkbox, fig))
+    tab.press("escape")
+    expect tab.texts(css("tbody .tag")) == ["T-041", "T-042", "T-043", "T-044"]
+    for search in ["t42", "T-42", "T042", "T 42", "T-042"] {
+      expect found_by(tab, search) == ["T-042"]
+    }
+
+    expect found_by(tab, "c7") == []
   })
 }
