@@ -1,3 +1,5 @@
+import random { Rng }
+
 test "every way of writing a tag gives the same tree" {
   expect tree_id(each("T-42", "t42", " T 042 ", "#t.0042", "Ｔ–４２", "T-4\u{200b}2")) == "T-42"
 }
@@ -43,7 +45,7 @@ test "a species is the same whatever its case and spacing" {
 // ## Generated tags
 
 // A tag is a list of parts. Two tags are of the same tree just when they have the same parts.
-type Word = t | tt | ta | e | e_acute | double_s | ko | ki | kii
+pub type Word = t | tt | ta | e | e_acute | double_s | ko | ki | kii
 type Part = word(Word) | number(u8)
 
 // Each word's usual spelling comes first.
@@ -89,6 +91,17 @@ fn write_tag(tag: WrittenTag) -> Text {
   text
 }
 
+// Spells the tag of a word and a number, in a way that's drawn afresh for each call.
+pub fn spell_tag(edit rng: Rng, word: Word, number: u8) -> Text {
+  var tag = List<WrittenPart>()
+  for part in [Part.word(word), :number(number)] {
+    gap = if rng.chance(0.5) { some(u8(rng.below(8))) } else { none }
+    tag.push(WrittenPart { part, style: u8(rng.below(12)), zeros: rng.below(3), gap })
+  }
+
+  write_tag(tag)
+}
+
 // Different parts have different usual spellings, so this also keeps different tags apart.
 test "however a tag is written, its id is the usual spelling of its parts" (tag: WrittenTag) {
   usual = tag.map(written => match written.part {
@@ -112,7 +125,7 @@ test "no two short tags of letters and numbers are taken for one tree" {
 // ## Generated species
 
 // Each name's usual spelling comes first.
-type Name = ficus | flava | inga | inga_acute
+pub type Name = ficus | flava | inga | inga_acute
 
 table name_spellings(name: Name) -> [Str; 3] {
   :ficus      => ["ficus", "FICUS", "ﬁcus"]
@@ -136,6 +149,16 @@ fn write_name(written: WrittenName) -> Text {
   }
 
   text
+}
+
+pub fn spell_species(edit rng: Rng, names: [Name]) -> Text {
+  names
+    .map(name => {
+      [style, space, which, hidden_at] =
+        List.filled_by(4, _ => u8(rng.below(256))) else panic("four")
+      write_name(WrittenName { name, style, space, hidden: which, hidden_at })
+    })
+    .join("")
 }
 
 // Different names have different usual spellings, so this also keeps different species apart.

@@ -1,5 +1,8 @@
+import random
 import test_tabs { BrowserTab, css, role }
 import server/scenarios { wait }
+import ../share/naming
+import ../share/naming { Name, Word, spell_species, spell_tag }
 import ./account { joined }
 import ./main { play }
 import ./people { invited }
@@ -113,4 +116,44 @@ test "the filter has one choice for a species, which counts and shows all of its
 
     expect found_by(tab, "c7") == []
   })
+}
+
+// Each tag and species is spelled afresh for every tree and every search.
+test "spellings that are one tag or one species on the board are one on the Trees screen"
+    with test_tabs {
+  set_time_limit(5m)
+  var rng = random.new(each(1, 2, 3))
+  kinds: [[Name; 2]] = [[:ficus, :flava], [:ficus, :inga], [:ficus, :inga_acute]]
+  play(() => {
+    ann = joined("ann")
+    var tags = List<Text>()
+    for i, word in Word.all {
+      tags.push(spell_tag(edit rng, word, u8(100 + i)))
+      _ = post_climb(ann, tags[i], species: spell_species(edit rng, kinds[i % 3]))
+    }
+
+    tab = ann.open_tab("/trees")
+    for i, word in Word.all {
+      expect numbers_of(found_by(tab, spell_tag(edit rng, word, u8(100 + i)))) == [100 + i]
+
+      // The search ignores accents, so it finds both ingas together.
+      expect numbers_of(found_by(tab, spell_species(edit rng, kinds[i % 3])))
+        == if i % 3 == 0 { [100, 103, 106] } else { [101, 102, 104, 105, 107, 108] }
+    }
+
+    expect found_by(tab, "").size == 9 and species_choices(tab).size == 3
+    var groups = List<List<Int>>()
+    for box in 1..=3 {
+      choice = css("label:nth-of-type({box}) [type=checkbox]")
+      tab.click(choice)
+      groups.push(numbers_of(tab.texts(css("tbody .tag"))))
+      tab.click(choice)
+    }
+
+    expect groups.sorted() == [[100, 103, 106], [101, 104, 107], [102, 105, 108]]
+  })
+}
+
+fn numbers_of(tags: [Text]) -> List<Int> {
+  tags.filter_map(tag => naming.tree_id(tag).cut('-').1?.to_int()).sorted()
 }
