@@ -24,6 +24,7 @@ What's always true of the board:
 
 - The same tree never counts twice toward one want, even when two climbers promise it at once.
 - A tag that's on record, however it's written, is never given to a second tree. If an earlier release did so, a want that has either of the two refuses the other.
+- Spellings that are one tag, or one species, on the board are one on the Trees screen too.
 - The spreadsheet gives each tag as it's on record, unless it could run as a formula, and no cell ever does.
 - Promised work never exceeds a climb's spare minutes.
 - A missed or withdrawn promise counts for nothing, so its need is open again.
@@ -53,6 +54,7 @@ What's always true of the board:
 - A tree is on record from its first climb, and is forgotten if all of its climbs are called off or corrected to other trees. Its tag is then free for any species.
 - "Today" is the day at the station, which is in UTC until an admin sets the time zone.
 - A climb is posted for, or moved to, a day from today to a year ahead. It can't be moved past the last day of a want that it has promised.
+- The Trees screen's search finds a tree by any spelling of its whole tag or of its species, as well as by the text in its row. Its Species filter names each species as the first of its trees spells it.
 - A want that's half written is kept on its researcher's device, for their account, until they post it or discard it.
 - A want can't be given a last day that has passed. If its last day passes while it needs trees, it's listed as finished until it's given a later one.
 - "Nearest completion" means the fewest trees still to find, where promised trees count as found. So a want at 0 of 1 comes before one at 8 of 10. In a tie, the want with more trees found comes first, and then the older one.

@@ -98,7 +98,7 @@ Where the proofs stop:
 
 - Everything on the page, including its totals, lists and drawings, and the spreadsheet. The printed list is read back under its print styles, but no test sees the browser's print dialog, or where the sheets break.
 - That a visitor sees nothing, and that only staff see email addresses. No table is private, since members share the whole board.
-- That spellings of one tag or species agree, and different ones stay apart, on generated species and on tags in several scripts.
+- That spellings of one tag or species agree, and different ones stay apart, on generated species and on tags in several scripts. So is that the Trees screen's search and filter agree with the board about them.
 - That the spreadsheet keeps each tag and has no formula, on every short text of digits, signs and separators. No test opens it in Excel.
 - That the other valid changes to climbs, wants and trees are accepted.
 - The server's other lists and counts, such as the board, a tree's wants, a want's candidate climbs, its stage, how many of its trees are received, collected or promised, and how many samples are waiting.
