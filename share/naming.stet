@@ -1,5 +1,6 @@
 // How tags and species are compared. People write one tag in many ways, and a tree that went by two
 // spellings could count twice.
+import text_search
 import unicode
 
 type CharKind = letter | digit | separator
@@ -58,3 +59,8 @@ pub fn species_key(name: Str) -> Text {
 }
 
 pub fn is_same_species(one: Str, other: Str) -> Bool { species_key(one) == species_key(other) }
+
+// Whether what someone has typed is part of this species' name, however either is spelled.
+pub fn species_contains(name: Str, typed: Str) -> Bool {
+  text_search.contains(species_key(name), species_key(typed))
+}

@@ -6,7 +6,9 @@ import ../share/naming { Name, Word, spell_species, spell_tag }
 import ./account { joined }
 import ./main { play }
 import ./people { invited }
-import ./scenes { fig, kapok, mark, post_climb, post_want, promise }
+import ./records { Terms }
+import ./scenes { fig, kapok, mark, post_climb, post_want, promise, terms }
+import ./wants
 
 with scenarios
 
@@ -156,4 +158,19 @@ test "spellings that are one tag or one species on the board are one on the Tree
 
 fn numbers_of(tags: [Text]) -> List<Int> {
   tags.filter_map(tag => naming.tree_id(tag).cut('-').1?.to_int()).sorted()
+}
+
+test "the search of wants, and the suggestions, find a species that has invisible characters"
+    with test_tabs {
+  play(() => {
+    ann = joined("ann")
+    _ = ann.send(Server.wants.post(Terms { ..terms("Leaves"), species: "Ficus insi\u{200b}pida" }))
+    _ = ann.send(Server.wants.post(Terms { ..terms("Bark"), species: kapok }))
+    tab = ann.open_tab("/wants")
+    tab.type("Search", "insipida")
+    expect tab.texts(css(".want strong")) == ["Leaves"]
+    tab.visit("/wants/new")
+    tab.type("Species", "ficus  insip")
+    expect tab.count(css("[role=option]")) == 1
+  })
 }

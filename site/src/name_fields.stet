@@ -11,7 +11,7 @@ const max_suggestions = 8
 
 pub view SpeciesField(typed: Str, on.enter: Text, ...Combobox) {
   live known = Server.trees.known()
-  live matches = (@known?.species else []).filter(name => text_search.contains(name, typed))
+  live matches = (@known?.species else []).filter(name => naming.species_contains(name, typed))
 
   <div>
     <label>

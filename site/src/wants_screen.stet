@@ -2,6 +2,7 @@
 import icons { Icon }
 import text_search
 import widgets/tabs
+import ../../share/naming
 import ../../src/summaries { WantSummary }
 import ../../src/wants
 import ./layout { WideLayout }
@@ -26,8 +27,11 @@ fn Shelf.holds(self, want: WantSummary) -> Bool {
 }
 
 fn mentions(want: WantSummary, search: Str) -> Bool {
-  words = "{want.terms.sample} {want.terms.species else ""} {want.researcher}"
-  search.words().list().all(word => text_search.contains(words, word))
+  species = want.terms.species else ""
+  words = "{want.terms.sample} {species} {want.researcher}"
+  search.words().list().all(word => {
+    text_search.contains(words, word) or naming.species_contains(species, word)
+  })
 }
 
 view WantsScreen(edit shelf: Shelf = :active, edit search: Text = "") at "/wants" in WideLayout {
