@@ -306,6 +306,39 @@ test "the form suggests known trees and fills in their species, and a wrong spec
   })
 }
 
+const maxima = "Ficus maxima"
+
+fn correct_species_of_t41() {
+  _ = signed_in("admin").send(Server.trees.correct("T-41", Edit.of(fig, maxima)))
+}
+
+test "a typed species stays when staff correct the old tree's, and the first Save is stopped"
+    with test_tabs {
+  set_time_limit(120s)
+  play(() => {
+    Mistake { ann, climb, .. } = set_up()
+    tab = ann.open_tab("/climbs/{climb}")
+    tab.click("Correct tree")
+    tab.type("Tree tag", "T-15")
+    tab.type("Species", fig)
+    tab.press("tab")
+    correct_species_of_t41()
+    if each(true, false) {
+      expect becomes_true(15s, () => tab.texts(css("h1")) == ["T-41 Ficus maxima"])
+    }
+
+    expect (tab.value("Tree tag"), tab.value("Species")) == ("T-15", fig)
+    tab.click("Save")
+    expect tab.has_text(
+      css("dialog .form-error"),
+      "This climb's tree has changed, and is now T-41, Ficus maxima.",
+    )
+    expect tags_on_record(ann) == ["T-41"]
+    tab.click("Save")
+    expect tab.count(css("dialog")) == 0 and tab.texts(css("h1")) == ["T-15 Ficus insipida"]
+  })
+}
+
 test "only the climber has the button, and is told why a correction is refused" with test_tabs {
   set_time_limit(120s)
   play(() => {
