@@ -1,8 +1,9 @@
 // Correcting the tree on a climb.
 import calls { Edit, ExportCall }
 import tasks
-import test_tabs { css }
+import test_tabs { BrowserTab, css }
 import server/scenarios { TestClient, anonymous, becomes_true, kill, start, wait }
+import ../share/naming
 import ./account { joined, signed_in }
 import ./climbs
 import ./main { play }
@@ -336,6 +337,69 @@ test "a typed species stays when staff correct the old tree's, and the first Sav
     expect tags_on_record(ann) == ["T-41"]
     tab.click("Save")
     expect tab.count(css("dialog")) == 0 and tab.texts(css("h1")) == ["T-15 Ficus insipida"]
+  })
+}
+
+// Each of these leaves at least one field as it began.
+type Entry = nothing | own_species | other_species | own_tag | new_tree | known_tree | suggestion
+
+fn enter(tab: BrowserTab, entry: Entry) {
+  match entry {
+    :nothing => return
+    :own_tag => tab.type("Tree tag", "T-41")
+    :own_species => tab.type("Species", fig)
+    :other_species => tab.type("Species", "Inga edulis")
+    :new_tree => {
+      tab.type("Species", fig)
+      tab.type("Tree tag", "T-15")
+    }
+    :known_tree => tab.type("Tree tag", "t16")
+    :suggestion => {
+      tab.press_in("Tree tag", "alt+arrowdown")
+      tab.click(css("[role=option]", text: "T-410 {fig}"))
+    }
+  }
+
+  tab.press("tab")
+}
+
+test "a change to the climb's tree alters nothing that's been entered, and stops one Save"
+    with test_tabs {
+  set_time_limit(5m)
+  (entry, is_by_staff) = (each(Entry.all), each(true, false))
+  play(() => {
+    Mistake { ann, climb, .. } = set_up()
+    for tag in ["T-16", "T-410"] { _ = post_climb(ann, tag) }
+    tab = ann.open_tab("/climbs/{climb}")
+    tab.click("Correct tree")
+    enter(tab, entry)
+    entered = (tab.value("Tree tag"), tab.value("Species"))
+    if is_by_staff {
+      correct_species_of_t41()
+    } else {
+      correct_tree(ann, climb, "C-7", species: kapok)
+    }
+
+    changed = tree_as_shown(ann, climb)
+    expect becomes_true(15s, () => tab.texts(css("h1")) == ["{changed.tag} {changed.species}"])
+
+    // A form that hasn't been touched follows the change, and has nothing to stop.
+    expect (tab.value("Tree tag"), tab.value("Species"))
+      == if entry is :nothing { (changed.tag, changed.species) } else { entered }
+    tab.click("Save")
+    expect tree_as_shown(ann, climb) == changed
+    expect tab.count(css("dialog")) == if entry is :nothing { 0 } else { 1 }
+    if entry is :nothing { return }
+    expect tab.has_text(css("dialog .form-error"), "This climb's tree has changed")
+    expect (tab.value("Tree tag"), tab.value("Species")) == entered
+
+    tab.click("Save")
+    if entered.0 == "T-41" and is_by_staff {
+      expect tab.has_text(css(".field-error"), "Tree T-41 is on record as Ficus maxima.")
+    } else {
+      saved = tree_as_shown(ann, climb)
+      expect naming.tree_id(saved.tag) == naming.tree_id(entered.0) and saved.species == entered.1
+    }
   })
 }
 
