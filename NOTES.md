@@ -63,7 +63,7 @@ What's always true of the board:
 - Giving the climb's own tag again, in any spelling, changes nothing. With another species it's refused, even if the tree has no other climb.
 - A correction is refused while one of the climb's samples has a verdict, even if it names the climb's own tree or the researcher has left. The button stays, and the refusal says why.
 - A correction is refused if the new tree already counts toward a want that one of the climb's samples counts toward. A missed sample doesn't stop it, and nor does a want that's closed, full or expired.
-- A correction is refused if the climb's tree or its species has changed since the form showed them.
+- A correction is refused if the climb's tree or its species has changed since the form showed them. The form follows such a change until the climber has entered anything. After that, both fields stay as they are, and the next Save is stopped once, and says what the tree is now.
 - A miss gives its minutes back, so the climber can take on something else.
 - A reported sample can't be withdrawn, or reported again, but its report can be undone. Undoing "missed" is refused if the tree, the place in the want or the minutes have been taken since, or if the want is closed, has lost its researcher, no longer takes that tree, or asks for other minutes. It's refused for good once the want's sample has been renamed, even if it's renamed back, and the missed promise then carries a warning.
 - An undo erases its report's note. The page asks before it erases one, and before it withdraws a promise whose climb's day has passed.

@@ -355,7 +355,7 @@ fn enter(tab: BrowserTab, entry: Entry) {
     }
     :known_tree => tab.type("Tree tag", "t16")
     :suggestion => {
-      tab.press_in("Tree tag", "alt+arrowdown")
+      tab.press_in("Tree tag", "down")
       tab.click(css("[role=option]", text: "T-410 {fig}"))
     }
   }

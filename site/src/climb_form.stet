@@ -1,9 +1,11 @@
 // Posting a climb, changing one, and correcting its tree.
+import calls
+import calls { Edit }
 import editing { Draft }
 import router
 import widgets/dialog
 import ../../src/climbs { NewClimb }
-import ../../src/records { Plan, Species, Tag }
+import ../../src/records { Plan, Species, Tag, Tree }
 import ../../src/station
 import ../../src/summaries { ClimbSummary }
 import ./layout { Field, NarrowLayout }
@@ -65,14 +67,32 @@ pub view ClimbEditor(climb: ClimbSummary, on.close) {
 }
 
 pub view TreeCorrector(climb: ClimbSummary, on.close) {
-  var draft = Draft.of(climb.tree)
+  // A draft takes in someone else's change field by field, but a species only makes sense with its
+  // tag. So once the climber has entered anything, it stays with the tree that it began from.
+  var begun_from: Tree? = none
+  var draft = Draft.of(@begun_from else climb.tree)
+
+  // The tree that a stopped Save last told them about.
+  var told_of: Tree? = none
+
+  fn save(tree: Tree) {
+    seen = @told_of else (@begun_from else climb.tree)
+    _ = await Server.climbs.correct_tree(climb.id, Edit.of(seen, tree)) catch refusal {
+      if refusal.code != "changed_elsewhere" { fail refusal }
+      current = (await Server.climbs.get(climb.id)).climb.tree
+      @told_of = current
+      fail calls.invalid(
+        "This climb's tree has changed, and is now {current.tag}, {current.species}. Check what you've entered, and save again."
+      )
+    }
+  }
 
   <dialog.Dialog aria-label="Correct this climb's tree" on.close={on.close()}>
     <form
       edits={edit @draft}
       key={climb.id}
       on.submit={
-        await Server.climbs.correct_tree(climb.id, form)
+        await save(form)
         on.close()
       }
     >
@@ -80,7 +100,11 @@ pub view TreeCorrector(climb: ClimbSummary, on.close) {
         <h2>"Correct this climb's tree"</h2>
         <p>"Your promises and reports go with it."</p>
       </hgroup>
-      <TreeFields tag={edit @draft.tag} species={edit @draft.species}/>
+      <TreeFields
+        tag={edit @draft.tag}
+        species={edit @draft.species}
+        on.enter={@begun_from = @begun_from else climb.tree}
+      />
       <footer>
         <button type="button" on.click={on.close()}>"Cancel"</button>
         <button class="primary">"Save"</button>
@@ -89,12 +113,13 @@ pub view TreeCorrector(climb: ClimbSummary, on.close) {
   </dialog.Dialog>
 }
 
-view TreeFields(edit tag: Draft<Tag>, edit species: Draft<Species>) {
+// `on.enter` hears whatever is typed or picked in either field.
+view TreeFields(edit tag: Draft<Tag>, edit species: Draft<Species>, on.enter) {
   // A species follows the tag unless it was typed. The server then tells the climber if the two
   // disagree, which is how a mistyped tag is noticed.
   var is_species_typed = false
 
-  <div class="field-row">
+  <div class="field-row" on.input={on.enter()}>
     <TagField
       tag={edit @tag}
       on.recognize={
@@ -103,6 +128,7 @@ view TreeFields(edit tag: Draft<Tag>, edit species: Draft<Species>) {
       on.pick={
         @species.set(value.species)
         @is_species_typed = false
+        on.enter()
       }
     />
     <SpeciesField
@@ -111,6 +137,7 @@ view TreeFields(edit tag: Draft<Tag>, edit species: Draft<Species>) {
       on.enter={
         editing.enter(edit @species, value)
         @is_species_typed = not value.is_blank()
+        on.enter()
       }
       placeholder="Ficus insipida"
       required
