@@ -1,5 +1,5 @@
-// How tags and species are compared. People write one tag in many ways, and a tree that went by two
-// spellings could count twice.
+// How tags and species are compared, and what text is blank. People write one tag in many ways, and
+// a tree that went by two spellings could count twice.
 import text_search
 import unicode
 
@@ -63,4 +63,9 @@ pub fn is_same_species(one: Str, other: Str) -> Bool { species_key(one) == speci
 // Whether what someone has typed is part of this species' name, however either is spelled.
 pub fn species_contains(name: Str, typed: Str) -> Bool {
   text_search.contains(species_key(name), species_key(typed))
+}
+
+// Whether nobody could see this text. `Str.is_blank` only knows a few of the invisible characters.
+pub fn is_blank(text: Str) -> Bool {
+  text.chars.list().all(char => char.is_space() or unicode.is_default_ignorable(char))
 }

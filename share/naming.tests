@@ -175,3 +175,13 @@ test "no character that's invisible makes another tree or another species" {
     expect tree_id("T{char}A-4{char}2") == "TA-42" and is_same_species("In{char}ga", "Inga")
   }
 }
+
+test "text is blank just when it has only what's ignored in comparing species" {
+  set_time_limit(120s)
+  for code in 0..0xe1000 {
+    char = Char.of(u32(code)) else continue
+    expect is_blank(" {char}\u{200b}") == species_key("{char}").is_empty()
+  }
+
+  expect is_blank("")
+}

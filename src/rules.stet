@@ -1,6 +1,5 @@
 // What each rule in state.stet means. Each compares the State before a change with the one after.
 import time { Date }
-import unicode
 import ./records { Climb, Promise }
 import ./state { State }
 import ../share/naming
@@ -108,6 +107,25 @@ pub fn promises_keep_their_instructions(before: State, after: State) -> Bool {
     })
 }
 
+// ## Names
+
+// This isn't in their types, since an earlier release saved some that are blank.
+pub fn gives_no_blank_name(before: State, after: State) -> Bool {
+  State { names, wants, trees, .. } = after
+  names.all_new_values(before.names, name => name, name => not naming.is_blank(name))
+    and trees.all_new_values(before.trees, tree => tree.species, name => not naming.is_blank(name))
+    and wants.all_new_values(
+      before.wants,
+      want => want.terms.sample,
+      name => not naming.is_blank(name),
+    )
+    and wants.all_new_values(
+      before.wants,
+      want => want.terms.species,
+      species => not (species is some(name) and naming.is_blank(name)),
+    )
+}
+
 // ## Correcting a climb's tree
 
 // No promise is left behind, and none is made, withdrawn or changed in any other way.
@@ -203,7 +221,7 @@ pub fn new_verdicts_suit_their_samples(before: State, after: State, today: Date)
     if promise.verdict is none or promise.verdict == was.verdict { return true }
     after.climbs.get(was.climb_id) is some(climb)
       and (was.status == :collected or (was.status == :promised and climb.plan.day < today))
-      and (promise.verdict == :received or not unicode.trim(promise.bench_note).is_empty())
+      and (promise.verdict == :received or not naming.is_blank(promise.bench_note))
   })
 }
 

@@ -348,6 +348,12 @@ pub State is saved_state.Stored {
     )
     proved require kept_twins
 
+    kept_names = tx.keeps_rule(
+      "no person, sample or species is given a blank name",
+      rules.gives_no_blank_name(before, after),
+    )
+    proved require kept_names
+
     kept_time_zone = tx.keeps_rule(
       "only an admin can set the time zone",
       time_zone == before.time_zone or tx.role >= Role.admin.rank(),

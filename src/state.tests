@@ -120,6 +120,20 @@ test "a tag that's on record isn't given to a second tree" {
   expect broken_rule("bo", db => db.trees.put("new", Tree { ..tree, tag: "#10" })) is none
 }
 
+test "no person, sample or species is given a blank name, but an older one can stay" {
+  (rule, want) = ("no person, sample or species is given a blank name", leaves_for("rae"))
+  expect broken_rule("rae", db => db.names.put("rae", "\u{ad}")) == rule
+  expect broken_rule("rae", db => db.trees.put("3", Tree { tag: "3", species: "\u{ad}" })) == rule
+  terms = each(Terms { ..want.terms, sample: "\u{ad}" }, Terms { ..want.terms, species: "\u{ad}" })
+  blank = Want { ..want, terms }
+  expect broken_rule("rae", db => db.wants.put("more", blank)) == rule
+
+  var before = sample_state()
+  before.wants.put("more", blank)
+  closed = Want { ..blank, is_closed: true }
+  expect broken_rule_from(before, "rae", db => db.wants.put("more", closed)) is none
+}
+
 test "only an admin can set the time zone" {
   expect broken_rule("cy", :admin, db => { db.time_zone = "America/Lima" }) is none
   expect broken_rule("cy", :staff, db => { db.time_zone = "America/Lima" })
@@ -410,7 +424,8 @@ test "only a waiting sample gets a verdict, and a rejection says why" {
   var overdue = sample_state()
   move_climb(edit overdue, -1)
   expect broken_rule_from(overdue, "rae", db => force_verdict(edit db, :received, "")) is none
-  expect broken_rule_from(overdue, "rae", db => force_verdict(edit db, :rejected, " ")) == rule
+  blank = each(" ", "\u{200b}")
+  expect broken_rule_from(overdue, "rae", db => force_verdict(edit db, :rejected, blank)) == rule
   expect broken_rule("rae", db => force_verdict(edit db, :received)) == rule
   force_status(edit overdue, :missed)
   expect broken_rule_from(overdue, "rae", db => force_verdict(edit db, :rejected)) == rule
