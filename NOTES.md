@@ -49,6 +49,7 @@ What's always true of the board:
 
 - A tag is read as its runs of letters and digits, without case or leading zeros. So "T-042", "t42" and "T 42" are one tree, while "1-23" and "12-3" are two. Digits are read by their value in any script, while accents and vowel signs tell tags apart.
 - Species are compared without case, extra spaces or invisible characters, and full-width letters are read as plain ones. A want with no species takes any tree.
+- Text is blank if it has only spaces and those invisible characters. That goes for a rejection's note, a sample's name, a species and an invited person's name. One that an earlier release saved stays until it's changed, so its want can still be edited, and its tree climbed. The Species filter lists such trees under "(Blank)".
 - A tag has one species. A climb that gives a known tree another species is refused. The form fills in a known tree's species, but only replaces one that the climber has typed if they pick that tree from its suggestions.
 - A sample still counts, with a warning, if its tree turns out to be another species, or its climb is corrected to a tree of one. Once it's waiting, the researcher can reject it.
 - A tree is on record from its first climb, and is forgotten if all of its climbs are called off or corrected to other trees. Its tag is then free for any species.

@@ -48,6 +48,7 @@ These hold for every change, and are also checked before it's saved:
 - Nothing is reported before its climb's day.
 - A collected or missed sample stays on record as that, with its note, until its own climber undoes the report. Meanwhile its climb isn't moved to another day or called off.
 - Only a want's researcher gives or undoes its verdicts. A sample only gets one if it's collected, or unreported after its climb's day. A rejection has a note that isn't blank.
+- No person, sample or species is given a blank name.
 - A sample with a verdict stays on record, with its report, its notes, its tree and its day, until the verdict is undone, which erases the bench note. Staff can still correct that tree's species.
 - A rejection is only undone if the want still asks for the sample that was promised, and takes its tree's species.
 - When a climb's tree is corrected, all of its promises go to that tree. None is made or withdrawn, and the rest of the climb and its promises stays as it was. A promise's tree changes in no other way.
@@ -64,7 +65,7 @@ These are proved of the server's answers to the page:
 - Disabling or enabling an account records whether that person has left, and changes no promise, want, climb or tree.
 - Once someone is disabled or demoted, no invitation is on record as last sent by them, and those of other senders are still on record. A promotion withdraws none. That each invitation is put on record when it's sent, and that a withdrawn one's link fails, are only tested.
 - A climb that's accepted is saved with its day, minutes and note, on the tree that has the given tag and species.
-- A climber's correction is accepted if their form showed the climb's present tree, none of its samples has a verdict, the tag isn't on record as another species, and no want would count the new tree twice.
+- A climber's correction is accepted if their form showed the climb's present tree, none of its samples has a verdict, the species isn't blank, the tag isn't on record as another species, and no want would count the new tree twice.
 - An accepted correction puts the climb on the tree that has the given tag and species. It changes no other climb, no other climb's promise and no want. The old tree is forgotten unless it has another climb. Giving the climb's own tag changes nothing.
 
 These are proved of parts of the lists. That each screen and the spreadsheet use those parts is only tested:
@@ -80,7 +81,7 @@ This is proved of the whole server:
 Where the proofs stop:
 
 - They know a tree only by the tag that its climber gave. One that's mistyped or retagged is taken for another tree, and can count again.
-- Which spellings are one tag or one species, and what day it is at the station, are only tested. So is who can give someone a role.
+- Which spellings are one tag or one species, which text is blank, and what day it is at the station, are only tested. So is who can give someone a role.
 - They go by the board's own record of who has left. That a start brings it up to date with accounts that an earlier release disabled is only tested.
 - They end at the server's answer, and don't cover the page.
 - They trust Stet's store, and that it gives a later want a larger id. A change that they call accepted is still refused if it can't be saved, as when the disk is full or it's over the size limit in NOTES.md.

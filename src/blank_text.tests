@@ -53,7 +53,7 @@ test "a sample's name, a species and a person's name are refused if they can't b
   })
 }
 
-test "each form says at its field that the text is missing" with test_tabs {
+test "each form says that the text is missing" with test_tabs {
   set_time_limit(120s)
   no_species = "Enter a species of up to 80 characters."
   play(() => {
@@ -84,6 +84,6 @@ test "each form says at its field that the text is missing" with test_tabs {
     tab.click("Correct species")
     tab.type("Species", "\u{ad}")
     tab.click("Save")
-    expect tab.texts(css(".field-error")) == [no_species]
+    expect tab.texts(css("dialog .form-error")) == ["Species: {no_species}"]
   })
 }

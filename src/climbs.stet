@@ -7,7 +7,7 @@ import ./access
 import ./corrections
 import ./matching
 import ./promises { take_back }
-import ./records { Climb, Plan, Species, Standing, Status, Tag, Tree, Verdict }
+import ./records { Climb, Plan, Species, Standing, Status, Tag, Tree, Verdict, check_species }
 import ./rules
 import ./state { State }
 import ./summaries { ClimbSummary, ListedClimb, WantSummary }
@@ -163,6 +163,7 @@ export mutation correct_tree(
 
   // The proof of the store's rules needs these.
   claim if succeeds { not has_a_verdict(old db, id) }
+  claim if succeeds { rules.gives_no_blank_name(old db, db) }
   claim if succeeds {
     rules.minutes_add_up(old db, db) and corrections.meets_no_twin(old db, db)
   }
@@ -302,7 +303,7 @@ fn record_tree(edit db: State, edit tx: Tx, tree: Tree) -> Text {
       and (saved.species == tree.species or naming.is_same_species(saved.species, tree.species))
   }
 
-  claim if agrees_with_the_record(old db, tree) { succeeds }
+  claim if agrees_with_the_record(old db, tree) and not naming.is_blank(tree.species) { succeeds }
   claim every id, known in (old db).trees.contents() {
     db.trees.row(id) == known
       and if naming.tree_id(known.tag) == naming.tree_id(tree.tag) { identical(db, old db) }
@@ -311,6 +312,7 @@ fn record_tree(edit db: State, edit tx: Tx, tree: Tree) -> Text {
   reading = naming.tree_id(tree.tag)
   if db.trees.all_with_key(it => it.tag, reading).to_list().first() is some((id, known)) {
     if not naming.is_same_species(known.species, tree.species) {
+      check_species(tree.species)
       fail calls.invalid(
         "Tree {known.tag} is on record as {known.species}. Check the tag, or ask staff to correct the record.",
         field: "species",
@@ -319,6 +321,8 @@ fn record_tree(edit db: State, edit tx: Tx, tree: Tree) -> Text {
 
     return id
   }
+
+  check_species(tree.species)
 
   // A release that read tags differently may have saved another tree under this reading.
   id = if db.trees.has(reading) { tx.new_id() } else { reading }

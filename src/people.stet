@@ -11,6 +11,7 @@ import server/rules
 import ./account
 import ./account { UserName }
 import ./account_mail
+import ./records
 import ./roles
 import ./roles { Role }
 import ./state { database, State }
@@ -78,6 +79,7 @@ data Invitation { name: UserName, email: Text, role: Role }
 
 Invitation is backend.Change {
   fn save(self, staff: Staff, edit db: State, edit tx: Tx) {
+    records.check_user_name(@name)
     if @role is not :member { roles.check_at_least(staff.role, :admin) }
     member = password_reset.invite(edit tx, @email, members.as_staff(staff), database)
     members.set_role(edit tx, member.id, @role.rank(), members.as_staff(staff), database)

@@ -1,4 +1,5 @@
 // The rows that the server saves. A form shows the message that follows each `where`.
+import calls
 import json { Json }
 import time { Date }
 import unicode
@@ -18,6 +19,24 @@ pub type Species = Text
 pub type SampleName = Text
   where not unicode.trim(it).is_empty() and it.char_count() <= 80,
     "Name the sample, in up to 80 characters."
+
+// Those types have to take the invisible text that earlier releases saved. So a change calls these
+// for a new value, which refuse it as its type refuses a blank one.
+pub fn check_user_name(name: UserName) {
+  refuse_blank(name, "Enter a name of up to 100 characters.", "name")
+}
+
+pub fn check_species(name: Species) {
+  refuse_blank(name, "Enter a species of up to 80 characters.", "species")
+}
+
+pub fn check_sample_name(name: SampleName) {
+  refuse_blank(name, "Name the sample, in up to 80 characters.", "sample")
+}
+
+fn refuse_blank(text: Str, message: Str, field: Str) {
+  if naming.is_blank(text) { fail calls.invalid(message, field: field) }
+}
 
 pub type Note = Text where it.char_count() <= 1_000, "Keep this to 1,000 characters."
 

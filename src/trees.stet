@@ -7,7 +7,7 @@ import ../share/naming
 import ./access
 import ./demand { Need, Supply }
 import ./matching
-import ./records { Species, Tree }
+import ./records { Species, Tree, check_species }
 import ./state { State }
 import ./summaries { ListedClimb, WantSummary }
 
@@ -77,6 +77,7 @@ export query get(user: User, db: State, now: Now, id: Text) -> TreeDetail {
 export mutation correct(staff: Staff, edit db: State, id: Text, edited: Edit<Species>) -> Species {
   tree = access.tree(db, User.of_staff(staff), id)
   species = edited.over(tree.species)
+  check_species(species)
   db.trees.put(id, Tree { ..tree, species })
   species
 }

@@ -2,8 +2,8 @@
 // each mutation claims just when it's accepted, and what it does.
 import calls { Seen }
 import time { Date }
-import unicode
 import server/backend { Tx, User }
+import ../share/naming
 import ./access
 import ./matching { Obstacle }
 import ./records { Note, Promise, Verdict, Want }
@@ -28,7 +28,7 @@ export mutation give(
       and was.verdict is none
       and (was.status == :collected
         or (was.status == :promised and seen.value.day < (old db).today(tx.now)))
-      and (verdict == :received or not unicode.trim(bench_note).is_empty()))
+      and (verdict == :received or not naming.is_blank(bench_note)))
   claim if succeeds { has_verdict(old db, db, seen.value.id, verdict, bench_note) }
   claim db.promises.differs_only_at((old db).promises, seen.value.id)
   claim identical(db, State { ..old db, promises: db.promises })
@@ -38,7 +38,7 @@ export mutation give(
   current = snapshot_of(db, user, id, promise, want)
   seen.check_unchanged(current)
   check_waiting(promise, current.day, db.today(tx.now))
-  if verdict == :rejected and unicode.trim(bench_note).is_empty() {
+  if verdict == :rejected and naming.is_blank(bench_note) {
     fail calls.invalid("Say why this sample is rejected.", field: "bench_note")
   }
 

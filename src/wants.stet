@@ -5,7 +5,7 @@ import time { Date }
 import server/backend { Now, Tx, User }
 import ./access
 import ./matching
-import ./records { Promise, Status, Terms, Verdict, Want }
+import ./records { Promise, Status, Terms, Verdict, Want, check_sample_name, check_species }
 import ./state { State }
 import ./summaries { ListedClimb, WantSummary }
 
@@ -82,6 +82,8 @@ fn describe_sample(
 }
 
 export mutation post(edit db: State, edit tx: Tx, terms: Terms) -> Text {
+  check_sample_name(terms.sample)
+  if terms.species is some(species) { check_species(species) }
   check_last_day(terms, db.today(tx.now))
   id = tx.new_id()
   db.wants.insert(id, Want { researcher_id: tx.user_id, terms })
@@ -91,6 +93,8 @@ export mutation post(edit db: State, edit tx: Tx, terms: Terms) -> Text {
 export mutation change(edit db: State, edit tx: Tx, id: Text, edited: Edit<Terms>) -> Terms {
   want = access.own_want(db, tx.user_id, id)
   terms = edited.over(want.terms)
+  if terms.sample != want.terms.sample { check_sample_name(terms.sample) }
+  if terms.species != want.terms.species and terms.species is some(name) { check_species(name) }
   if terms.last_day != want.terms.last_day { check_last_day(terms, db.today(tx.now)) }
   check_suits_found_trees(want.terms, terms, db.trees_found(id))
   sample_version = want.sample_version + if terms.sample == want.terms.sample { 0 } else { 1 }

@@ -4,6 +4,7 @@ import calls { Edit }
 import editing { Draft }
 import router
 import widgets/dialog
+import ../../share/naming
 import ../../src/climbs { NewClimb }
 import ../../src/records { Plan, Species, Tag, Tree }
 import ../../src/station
@@ -136,7 +137,7 @@ view TreeFields(edit tag: Draft<Tag>, edit species: Draft<Species>, on.enter) {
       form-part={edit @species}
       on.enter={
         editing.enter(edit @species, value)
-        @is_species_typed = not value.is_blank()
+        @is_species_typed = not naming.is_blank(value)
         on.enter()
       }
       placeholder="Ficus insipida"
