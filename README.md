@@ -93,7 +93,7 @@ Where the proofs stop:
 - That calling off a climb leaves no promise or minutes behind.
 - That only staff set someone else's name.
 - That each change to the record of who has left agrees with their account.
-- That an invitation is put on record under whoever is sending it, and only leaves the record once it's accepted or withdrawn.
+- That an invitation is put on record under whoever is sending it, and only leaves the record once it's accepted or withdrawn. Also that no change of any kind disables someone and leaves an invitation of theirs.
 
 ## What's only tested
 

@@ -8,8 +8,8 @@ import ./rules
 import ./state { State }
 
 // The climb is this climber's, and its tree is as their form showed it. None of its samples has a
-// verdict, the species isn't blank, the tag has no other, and no want would get a second sample from
-// the new tree.
+// verdict, the species isn't blank, the tag has no other, and no want would get a second sample
+// from the new tree.
 pub spec fn is_allowed(db: State, user_id: Str, id: Str, edited: Edit<Tree>) -> Bool {
   climb = db.climbs.row(id) else return false
   was = db.trees.row(climb.tree_id) else return false

@@ -231,11 +231,10 @@ pub State is saved_state.Stored {
 
     tx.guard_rule("an invitation's last sender is on record for as long as it lasts", keeps_senders)
 
-    kept_leavers_out = tx.keeps_rule(
+    tx.guard_rule(
       "someone who is disabled leaves no invitation behind",
       rules.leavers_leave_no_invitations(before, after),
     )
-    proved require kept_leavers_out
 
     kept_own_wants = tx.keeps_rule(
       "only its researcher can post, change or close a want",

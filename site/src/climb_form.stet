@@ -71,6 +71,8 @@ pub view TreeCorrector(climb: ClimbSummary, on.close) {
   // A draft takes in someone else's change field by field, but a species only makes sense with its
   // tag. So once the climber has entered anything, it stays with the tree that it began from.
   var begun_from: Tree? = none
+
+  // allow(unchecked-edit): `save` sends the tree that the climber saw, for the server to check.
   var draft = Draft.of(@begun_from else climb.tree)
 
   // The tree that a stopped Save last told them about.
