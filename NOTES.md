@@ -88,5 +88,5 @@ What's always true of the board:
 - A researcher may rewrite a want's instructions. A promise that awaits its report has a warning whenever they differ from those that it was made under, even by a space, and its climb's screen then shows both texts. New instructions don't stop the undoing of a miss.
 - A promise from a release that didn't keep instructions counts as made under those that its want had at the upgrade.
 - Posts have no cap, and lists aren't paged. With 10,000 long wants and as many climbs, the board is 45 MB and takes 1.6 s.
-- One save holds 64 MiB, so a correction is refused on a climb with over about 8,000 misses that all have the longest notes and instructions.
+- One save holds 64 MiB, so a correction is refused on a climb with over about 8,000 misses that all have the longest notes and instructions. So is disabling or demoting someone with over about 350,000 unaccepted invitations, until some are deleted.
 - A tree's own tag can't be changed, nor trees merged, for now. So a tree that's retagged, or whose tag is mistyped or written in other parts, as 1,234 is for 1234, is taken for another tree, and can be sampled again, until each climber corrects their climb.

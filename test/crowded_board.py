@@ -28,7 +28,7 @@ def crowd_the_board():
     for number in range(600):
         species = f"{SLOW_TO_COMPARE}{number}"
         plan = {"day": TODAY, "spare_minutes": 30}
-        climb = call("climbs/post", climb={"tag": f"T-{number}", "species": species, "plan": plan})
+        climb = call("climbs/post", climb={"tag": f"'T-{number}", "species": species, "plan": plan})
         terms = {"sample": "Leaves", "trees": 5, "minutes_each": 10, "instructions": LONGEST_NOTE}
         call("wants/post", terms=terms | {"species": species})
         want = call("wants/post", terms=terms)
