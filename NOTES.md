@@ -1,9 +1,5 @@
 # Notes
 
-## Open questions
-
-- What should happen when a climb is corrected to a tree that already counts toward one of its wants? The ticket has the promises go with the climb, but a tree never counts twice, so for now that correction is refused. One of the two samples has to be withdrawn or marked missed first, or the other climb's rejected.
-
 ## Rules that always hold
 
 Who may see and do what:
@@ -47,23 +43,24 @@ What's always true of the board:
 
 ## Other rules
 
-- A tag is read as its runs of letters and digits, without case or leading zeros. So "T-042", "t42" and "T 42" are one tree, while "1-23" and "12-3" are two. Digits are read by their value in any script, while accents and vowel signs tell tags apart.
+- A tag is read as its runs of letters and digits, without case or leading zeros. So "T-042", "t42" and "T 42" are one tree, while "1-23" and "12-3" are two. Digits are read by their value in any script, while accents and vowel signs tell tags apart. Tags that look alike in different alphabets, such as with a Latin and a Cyrillic T, are different trees.
 - Species are compared without case, extra spaces or invisible characters, and full-width letters are read as plain ones. A want with no species takes any tree.
 - Text is blank if it has only spaces and those invisible characters. That goes for a rejection's note, a sample's name, a species and an invited person's name. One that an earlier release saved stays until it's changed, so its want can still be edited, and its tree climbed. The Species filter lists such trees under "(Blank)".
 - A tag has one species. A climb that gives a known tree another species is refused. The form fills in a known tree's species, but only replaces one that the climber has typed if they pick that tree from its suggestions.
 - A sample still counts, with a warning, if its tree turns out to be another species, or its climb is corrected to a tree of one. Once it's waiting, the researcher can reject it.
 - A tree is on record from its first climb, and is forgotten if all of its climbs are called off or corrected to other trees. Its tag is then free for any species.
 - "Today" is the day at the station, which is in UTC until an admin sets the time zone.
-- A climb is posted for, or moved to, a day from today to a year ahead. It can't be moved past the last day of a want that it has promised.
+- A climb is posted for, or moved to, a day from today to a year ahead. So one that went up early can't be moved to a day that has passed. Nor can it be moved past the last day of a want that it has promised.
 - The Trees screen's search finds a tree by any spelling of its whole tag or of its species, as well as by the text in its row. Its Species filter names each species as the first of its trees spells it.
 - A want that's half written is kept on its researcher's device, for their account, until they post it or discard it.
+- Closing a dialog discards what's typed in it.
 - A want can't be given a last day that has passed. If its last day passes while it needs trees, it's listed as finished until it's given a later one.
 - "Nearest completion" means the fewest trees still to find, where promised trees count as found. So a want at 0 of 1 comes before one at 8 of 10. In a tie, the want with more trees found comes first, and then the older one.
 - Calling off a climb withdraws its promises.
 - "Correct tree" is on a past or a planned climb's screen. Its tag and species start as the climb's own, and are suggested, filled in and checked as when a climb is posted. It moves only that climb.
 - Giving the climb's own tag again, in any spelling, changes nothing. With another species it's refused, even if the tree has no other climb.
-- A correction is refused while one of the climb's samples has a verdict, even if it names the climb's own tree or the researcher has left. The button stays, and the refusal says why.
-- A correction is refused if the new tree already counts toward a want that one of the climb's samples counts toward. A missed sample doesn't stop it, and nor does a want that's closed, full or expired.
+- A correction is refused while one of the climb's samples has a verdict, even if it names the climb's own tree or the researcher has left. The button stays, and the refusal says why. A verdict that can't be undone blocks it too.
+- A correction is refused if the new tree already counts toward a want that one of the climb's samples counts toward. One of the two has to be withdrawn or marked missed first, or the other climb's rejected. A missed sample doesn't stop it, and nor does a want that's closed, full or expired.
 - A correction is refused if the climb's tree or its species has changed since the form showed them. The form follows such a change until the climber has entered anything. After that, both fields stay as they are, and the next Save is stopped once, and says what the tree is now.
 - A miss gives its minutes back, so the climber can take on something else.
 - A reported sample can't be withdrawn, or reported again, but its report can be undone. Undoing "missed" is refused if the tree, the place in the want or the minutes have been taken since, or if the want is closed, has lost its researcher, no longer takes that tree, or asks for other minutes. It's refused for good once the want's sample has been renamed, even if it's renamed back, and the missed promise then carries a warning.
@@ -78,6 +75,8 @@ What's always true of the board:
 - A want's progress and a climb's card count each sample once: by its verdict if it has one, and otherwise by its report. A want's large figure adds up its collected and received trees.
 - The board tells a researcher how many samples are waiting in each of their wants, including those that are closed or expired.
 - Closing a want, or changing its minutes or its last day, leaves its promises standing. The climber sees a warning for each, and can withdraw. Every warning is on the climb's screen, its printed list, the want's screen and its spreadsheet.
+- Staff aren't told if an invitation's mail isn't delivered.
+- A name can't be changed once its invitation is accepted.
 - Disabling an account, or lowering its role at all, withdraws each unaccepted invitation that it was the last to send, even an expired one. The link fails, and the address leaves People and can be invited afresh. Enabling or promoting the sender doesn't bring it back. Changing an invitee's role, or their asking for a new link, doesn't change who sent it.
 - Someone has left while their account is disabled, even if an earlier release disabled it. Enabling it puts everything back on the board, and a want that they had closed stays closed.
 - Their wants behave as closed ones do, and are listed as finished. Each says that its researcher has left, even if it was closed or complete. Promises to them stand, and those with no verdict can be reported or withdrawn. Nobody can check their samples in or undo their verdicts, but the spreadsheet can still be downloaded.
@@ -85,7 +84,7 @@ What's always true of the board:
 - Their promises stand and count, so a tree that they promised stays taken. The researcher can reject the sample once it's waiting, or ask for one more tree.
 - A promise that awaits its report has a warning if its climber has left, and one if its researcher has.
 - A researcher may change a want's minutes, and a promise keeps those that were agreed. So a climb can be full on paper, and take longer in fact.
-- A researcher may rewrite a want's instructions. A promise that awaits its report has a warning whenever they differ from those that it was made under, even by a space, and its climb's screen then shows both texts. New instructions don't stop the undoing of a miss.
+- A researcher may rewrite a want's instructions. A promise that awaits its report has a warning whenever they differ from those that it was made under, even by a space, and its climb's screen then shows both texts. The sample loses that warning once it's collected, so "Receive all" takes it. New instructions don't stop the undoing of a miss.
 - A promise from a release that didn't keep instructions counts as made under those that its want had at the upgrade.
 - Posts have no cap, and lists aren't paged. With 10,000 long wants and as many climbs, the board is 45 MB and takes 1.6 s.
 - One save holds 64 MiB, so a correction is refused on a climb with over about 8,000 misses that all have the longest notes and instructions. So is disabling or demoting someone with over about 350,000 unaccepted invitations, until some are deleted.
