@@ -93,13 +93,13 @@ Where the proofs stop:
 - That calling off a climb leaves no promise or minutes behind.
 - That only staff set someone else's name.
 - That each change to the record of who has left agrees with their account.
-- That an invitation is put on record under whoever is sending it, and only leaves the record once it's accepted or withdrawn. Also that no change of any kind disables someone and leaves an invitation of theirs.
+- That an invitation is never put on record under anyone but its sender, and only leaves the record once it's accepted or withdrawn. Also that no change of any kind disables someone and leaves an invitation of theirs.
 
 ## What's only tested
 
 - Everything on the page, including its totals, lists and drawings, and the spreadsheet. The printed list is read back under its print styles, but no test sees the browser's print dialog, or where the sheets break.
 - That a visitor sees nothing, and that only staff see email addresses. No table is private, since members share the whole board.
-- That spellings of one tag or species agree, and different ones stay apart, on generated species and on tags in several scripts. So is that the Trees screen's search and filter agree with the board about them.
+- That spellings of one tag or species agree, and different ones stay apart, on generated species and on tags in several scripts. Also that the Trees screen's search and filter agree with the board about them.
 - That the spreadsheet keeps each tag and has no formula, on every short text of digits, signs and separators. No test opens it in Excel.
 - That the other valid changes to climbs, wants and trees are accepted.
 - The server's other lists and counts, such as the board, a tree's wants, a want's candidate climbs, its stage, how many of its trees are received, collected or promised, and how many samples are waiting.
@@ -109,7 +109,7 @@ Where the proofs stop:
 - That data from the release before invitations still opens, with its accounts, its disabled people and its promises' instructions. test/upgrade.py starts the built server on some, test/upgrade_to_verdicts.py on a want that was complete before verdicts, and test/upgrade_to_senders.py on invisible text and an invitation with no sender.
 - Climbers and researchers who act at once, screens that are out of date, lost replies, crashes and restarts.
 
-src/model.tests also compares the server with a plain model, on generated steps. Those change wants, climbs, their trees, promises, verdicts and species over several days, and disable and enable people. Some come from the wrong person. src/invitations.tests does the same for invitations, roles and disabled accounts.
+src/model.tests also compares the server with a plain model, on generated steps. Those change wants, climbs, their trees, promises, verdicts and species over several days, and disable and enable people. Some come from the wrong person. src/invitations.tests has another model, whose steps send, accept and withdraw invitations, change roles, and disable and enable people.
 
 ## Reading the code
 

@@ -160,15 +160,18 @@ fn numbers_of(tags: [Text]) -> List<Int> {
   tags.filter_map(tag => naming.tree_id(tag).cut('-').1?.to_int()).sorted()
 }
 
-test "the search of wants, and the suggestions, find a species that has invisible characters"
+test "both searches, and the suggestions, find a species that has invisible characters"
     with test_tabs {
   play(() => {
-    ann = joined("ann")
-    _ = ann.send(Server.wants.post(Terms { ..terms("Leaves"), species: "Ficus insi\u{200b}pida" }))
+    (ann, pasted) = (joined("ann"), "Ficus insi\u{200b}pida")
+    _ = post_climb(ann, "T-1", species: pasted)
+    _ = ann.send(Server.wants.post(Terms { ..terms("Leaves"), species: Text(pasted) }))
     _ = ann.send(Server.wants.post(Terms { ..terms("Bark"), species: kapok }))
     tab = ann.open_tab("/wants")
     tab.type("Search", "insipida")
     expect tab.texts(css(".want strong")) == ["Leaves"]
+    tab.visit("/trees")
+    expect found_by(tab, "insipida") == ["T-1"]
     tab.visit("/wants/new")
     tab.type("Species", "ficus  insip")
     expect tab.count(css("[role=option]")) == 1
