@@ -231,6 +231,23 @@ test "Receive all takes the collected samples that have no warning" with test_ta
   })
 }
 
+test "Receive all takes the samples on every page of the table" with test_tabs {
+  set_time_limit(120s)
+  play(() => {
+    (cy, ann) = (joined("cy"), joined("ann"))
+    leaves = post_want(cy, "Leaves", trees: 60)
+    for number in 1..=60 {
+      mark(ann, promise(ann, post_climb(ann, "T-{number}"), leaves), :collected)
+    }
+
+    tab = cy.open_tab("/wants/{leaves}")
+    expect tab.count(css("tbody tr")) == 25
+    expect tab.texts(css("#waiting")) == ["60 waiting · 60 collected with no warning"]
+    tab.click("Receive all")
+    expect tab.texts(css("h1, .gauge p")) == ["Leaves Complete", "60 of 60 trees received"]
+  })
+}
+
 test "Receive all is stopped by a sample that has just appeared, but not by one's own verdict"
     with test_tabs {
   set_time_limit(120s)

@@ -87,3 +87,22 @@ test "each form says that the text is missing" with test_tabs {
     expect tab.texts(css("dialog .form-error")) == ["Species: {no_species}"]
   })
 }
+
+test "a want's species of spaces or zero-width spaces means any, and other invisible text is refused"
+    with test_tabs {
+  set_time_limit(120s)
+  (species, is_any) = each(("   ", true), ("\u{200b}", true), ("\u{ad}", false))
+  play(() => {
+    tab = joined("cy").open_tab("/wants/new")
+    tab.type("Sample", "Leaves")
+    tab.type("Species", species)
+    tab.type("Different trees", "2")
+    tab.type("Minutes per tree", "5")
+    tab.click("Post want")
+    if is_any {
+      expect tab.texts(css("hgroup")) == ["Leaves Any species · 5 min · for cy"]
+    } else {
+      expect tab.texts(css(".field-error")) == ["Enter a species of up to 80 characters."]
+    }
+  })
+}

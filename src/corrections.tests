@@ -340,6 +340,28 @@ test "a typed species stays when staff correct the old tree's, and the first Sav
   })
 }
 
+test "each change to the climb's tree stops one Save, which says what the tree is now"
+    with test_tabs {
+  set_time_limit(120s)
+  play(() => {
+    Mistake { ann, climb, .. } = set_up()
+    tab = ann.open_tab("/climbs/{climb}")
+    tab.click("Correct tree")
+    tab.type("Tree tag", "T-15")
+    tab.type("Species", fig)
+    tab.press("tab")
+    for (was, species) in [(fig, maxima), (maxima, kapok)] {
+      _ = signed_in("admin").send(Server.trees.correct("T-41", Edit.of(Text(was), Text(species))))
+      tab.click("Save")
+      expect tab.has_text(css("dialog .form-error"), "is now T-41, {species}")
+      expect (tab.value("Tree tag"), tab.value("Species")) == ("T-15", fig)
+    }
+
+    tab.click("Save")
+    expect tree_as_shown(ann, climb) == Tree { tag: "T-15", species: fig }
+  })
+}
+
 // Each of these leaves at least one field as it began.
 type Entry = nothing | own_species | other_species | own_tag | new_tree | known_tree | suggestion
 

@@ -186,6 +186,27 @@ test "a demotion withdraws just the invitations that they sent last, and a promo
   })
 }
 
+test "an invitation keeps its sender when it expires, or its invitee gets a new role or link"
+    with scenarios {
+  play(() => {
+    (dee, _) = invited("dee", :admin)
+    eves = invite_by(dee, "eve")
+    wait(8 * 24h)
+    expect not accept(eves) and listed_names() == ["Admin", "dee", "eve"]
+
+    for name in ["flo", "gus"] { _ = invite_by(dee, name) }
+    set_role_by_admin("gus", :staff)
+    wait(20m)
+    since = checkpoint()
+    anonymous().send(Server.reset.send_link("flo@example.com"))
+    flos_newer = mailed_code("flo", since)
+    expect listed_names() == ["Admin", "dee", "eve", "flo", "gus"]
+
+    set_role_by_admin("dee", :staff)
+    expect listed_names() == ["Admin", "dee"] and not accept(flos_newer)
+  })
+}
+
 test "an invitation that's accepted as its sender is disabled either stands or goes, whole"
     with scenarios {
   set_time_limit(120s)

@@ -35,6 +35,19 @@ test "a tag keeps its own apostrophe, in whichever row, and a number keeps its s
   })
 }
 
+test "a tag gets an apostrophe before each sign that could start a formula" with scenarios {
+  play(() => {
+    ann = joined("ann")
+    leaves = post_want(ann, "Leaves", trees: 5)
+    for tag in ["O'Neil 4", "-5a", "@9", "+A1", "6;=A2"] {
+      mark(ann, promise(ann, post_climb(ann, tag), leaves), :collected)
+    }
+
+    rows = csv.rows(ann.send(Server.sample_sheet.of_want(leaves)), ',')[1..]
+    expect rows.map(row => row[0]) == ["O'Neil 4", "'-5a", "'@9", "'+A1", "6;'=A2"]
+  })
+}
+
 // ## Every short tag
 
 // Returns the row for a sample that has this text as its tag, and in every other field of text.

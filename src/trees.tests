@@ -103,6 +103,18 @@ test "the search finds a tree by any spelling of its tag, and by what its row sh
   })
 }
 
+test "the search reads a tag in several parts, even beside a species" with test_tabs {
+  set_time_limit(120s)
+  play(() => {
+    ann = joined("ann")
+    _ = post_climb(ann, "T-042")
+    for tag in ["0099", "1-23", "12-3"] { _ = post_climb(ann, tag, species: kapok) }
+    tab = ann.open_tab("/trees")
+    expect found_by(tab, "001.023") == ["1-23"] and found_by(tab, "1 23") == ["1-23"]
+    expect found_by(tab, "T 42 ficus") == ["T-042"] and found_by(tab, "T 42 ceiba") == []
+  })
+}
+
 test "the filter has one choice for a species, which counts and shows all of its trees"
     with test_tabs {
   set_time_limit(120s)

@@ -160,6 +160,16 @@ test "a want's progress counts each tree once, as received, collected or promise
   })
 }
 
+test "a want is drawn as leaves for up to 20 trees, and as a bar for more" with test_tabs {
+  play(() => {
+    rae = joined("rae")
+    for (trees, leaves, bars) in [(20, 20, 0), (21, 0, 1)] {
+      tab = rae.open_tab("/wants/{post_want(rae, "Leaves", trees: trees)}")
+      expect tab.count(css(".leaf")) == leaves and tab.count(css(".rope")) == bars
+    }
+  })
+}
+
 test "a want is complete just while its unreported sample is received" with test_tabs {
   play(() => {
     (cy, ann) = (joined("cy"), joined("ann"))
