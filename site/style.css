@@ -126,7 +126,6 @@ form.check-in p { margin: 0 }
 .sign-in-again[open] { display: grid; gap: 1rem }
 .sign-in-again > .row { order: -1 }
 .sign-in-again::backdrop { background: var(--background) }
-fieldset[name=code] { display: contents }
 
 @media (width < 36rem) {
   .totals { grid-template-columns: 1fr 1fr; gap: .6rem; padding: 1rem; background-size: auto 4rem, auto }

@@ -1,6 +1,6 @@
 import test_tabs { css, open_tab }
 import server/scenarios { wait }
-import ./account { join_by_form, joined }
+import ./account { joined, sign_in_by_form }
 import ./main { play }
 import ./records { Terms }
 import ./scenes { kapok, march, mark, post_climb, post_want, promise, terms }
@@ -10,8 +10,8 @@ with scenarios
 
 test "a newcomer finds an empty board, and a sign-out clears every tab" with test_tabs {
   play(() => {
-    tab = open_tab("/")
-    join_by_form(tab, "ann")
+    (_, tab) = (joined("ann"), open_tab("/"))
+    sign_in_by_form(tab, "ann", "a-password")
     expect tab.texts(css(".totals dd")) == ["0", "0", "0", "0"] and tab.count(css(".empty")) == 2
     open_tab("/").click("Sign out")
     expect tab.is_visible("Sign in") and tab.count(css(".totals")) == 0

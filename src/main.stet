@@ -19,8 +19,8 @@ import ./state { database }
 
 // Nobody gets an account without an invitation, apart from the admin in the settings. These name
 // each of Stet's calls that adds one. `people.Invitation.save` can't be called without a `Staff`.
-claim before backend.sign_up_with_code { false }
 claim never uses backend.sign_up
+claim never uses backend.sign_up_with_code
 claim never uses members.sign_up
 claim never uses members.sign_up_and_log_in
 claim never uses members.sign_up_as_guest

@@ -9,9 +9,8 @@ import server/members
 import server/password_reset
 import server/rules
 import ./account
-import ./account { UserName }
 import ./account_mail
-import ./records
+import ./records { UserName }
 import ./roles
 import ./roles { Role }
 import ./state { database, State }
