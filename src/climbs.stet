@@ -7,10 +7,11 @@ import ./access
 import ./corrections
 import ./matching
 import ./promises { take_back }
-import ./records { Climb, Plan, Species, Standing, Status, Tag, Tree, Verdict, check_species }
+import ./records { Climb, Plan, Species, Standing, Status, Tag, Tree, Verdict }
 import ./rules
 import ./state { State }
 import ./summaries { ClimbSummary, ListedClimb, WantSummary }
+import ./trees
 
 pub data NewClimb { tag: Tag, species: Species, plan: Plan }
 
@@ -115,7 +116,7 @@ export mutation post(edit db: State, edit tx: Tx, climb: NewClimb) -> Text {
   }
 
   check_day(climb.plan.day, db.today(tx.now), field: "plan.day")
-  tree_id = record_tree(edit db, edit tx, Tree { tag: climb.tag, species: climb.species })
+  tree_id = trees.record(edit db, edit tx, Tree { tag: climb.tag, species: climb.species })
   id = tx.new_id()
   db.climbs.insert(id, Climb { climber_id: tx.user_id, tree_id, plan: climb.plan })
   id
@@ -177,7 +178,7 @@ export mutation correct_tree(
     )
   }
 
-  tree_id = record_tree(edit db, edit tx, given)
+  tree_id = trees.record(edit db, edit tx, given)
 
   // This goes by the tag, since the id that was found may be a twin's.
   if naming.tree_id(given.tag) == naming.tree_id(was.tag) { return was }
@@ -188,7 +189,7 @@ export mutation correct_tree(
 
   corrections.move_promises(edit db, id, tree_id)
   db.climbs.put(id, Climb { ..climb, tree_id })
-  forget_if_unclimbed(edit db, climb.tree_id)
+  trees.forget_if_unclimbed(edit db, climb.tree_id)
   proof corrections.minutes_still_add_up(old db, db)
   access.tree(db, user, tree_id)
 }
@@ -229,19 +230,7 @@ fn remove_climb(edit db: State, user_id: Str, id: Str) {
   }
 
   db.climbs.remove(id)
-  forget_if_unclimbed(edit db, climb.tree_id)
-}
-
-// This is how a mistyped tag or species leaves the record.
-fn forget_if_unclimbed(edit db: State, tree_id: Str) {
-  claim db.trees.differs_only_at((old db).trees, tree_id)
-  claim if any id: Text { db.climbs.row(id)?.tree_id == tree_id } {
-    identical(db, old db)
-  } else {
-    db.trees.row(tree_id) is none
-  }
-
-  if db.climbs.count_by(it => it.tree, tree_id) == 0 { db.trees.remove(tree_id) }
+  trees.forget_if_unclimbed(edit db, climb.tree_id)
 }
 
 fn has_a_verdict(db: State, id: Str) -> Bool {
@@ -286,46 +275,4 @@ fn check_day(day: Date, today: Date, field: Str) {
   if day.day_number() - today.day_number() > max_days_ahead {
     fail calls.invalid("Choose a day within the next year.", field: field)
   }
-}
-
-pub spec fn agrees_with_the_record(db: State, given: Tree) -> Bool {
-  every _, tree in db.trees.contents() {
-    naming.tree_id(tree.tag) != naming.tree_id(given.tag)
-      or naming.is_same_species(tree.species, given.species)
-  }
-}
-
-// Adds the tree unless it's on record, and returns its id.
-fn record_tree(edit db: State, edit tx: Tx, tree: Tree) -> Text {
-  claim if succeeds {
-    db.trees.row(result) is some(saved)
-      and naming.tree_id(saved.tag) == naming.tree_id(tree.tag)
-      and (saved.species == tree.species or naming.is_same_species(saved.species, tree.species))
-  }
-
-  claim if agrees_with_the_record(old db, tree) and not naming.is_blank(tree.species) { succeeds }
-  claim every id, known in (old db).trees.contents() {
-    db.trees.row(id) == known
-      and if naming.tree_id(known.tag) == naming.tree_id(tree.tag) { identical(db, old db) }
-  }
-
-  reading = naming.tree_id(tree.tag)
-  if db.trees.all_with_key(it => it.tag, reading).to_list().first() is some((id, known)) {
-    if not naming.is_same_species(known.species, tree.species) {
-      check_species(tree.species)
-      fail calls.invalid(
-        "Tree {known.tag} is on record as {known.species}. Check the tag, or ask staff to correct the record.",
-        field: "species",
-      )
-    }
-
-    return id
-  }
-
-  check_species(tree.species)
-
-  // A release that read tags differently may have saved another tree under this reading.
-  id = if db.trees.has(reading) { tx.new_id() } else { reading }
-  db.trees.insert(id, tree)
-  id
 }

@@ -24,15 +24,6 @@ test "a tag has one species, however either is spelled" {
   })
 }
 
-test "a tree is found by its tag, whatever id an earlier release gave it" {
-  var db = State {}, tx = saved_state.fake_tx("ann", Moment.epoch())
-  db.trees.insert("T-1", Tree { tag: "T-2", species: fig })
-  expect record_tree(edit db, edit tx, Tree { tag: "t02", species: fig }) == "T-1"
-  other = record_tree(edit db, edit tx, Tree { tag: "T-1", species: kapok })
-  expect record_tree(edit db, edit tx, Tree { tag: "t1", species: kapok }) == other
-  expect other != "T-1" and db.trees.size() == 2
-}
-
 test "a climb of a tree that's on record twice isn't corrected to its twin, and nor is a twin counted" {
   var db = State {}, tx = saved_state.fake_tx("ann", Moment.epoch())
   (ann, plan) = (backend.fake_user("ann"), Plan { day: march(1), spare_minutes: 30 })

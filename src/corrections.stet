@@ -2,10 +2,10 @@
 // `climbs.correct_tree`.
 import calls { Edit }
 import ../share/naming
-import ./climbs
 import ./records { Climb, Promise, Tree }
 import ./rules
 import ./state { State }
+import ./trees
 
 // The climb is this climber's, and its tree is as their form showed it. None of its samples has a
 // verdict, the species isn't blank, the tag has no other, and no want would get a second sample
@@ -32,7 +32,7 @@ pub spec fn is_allowed(db: State, user_id: Str, id: Str, edited: Edit<Tree>) -> 
   climb.climber_id == user_id
     and has_no_verdict
     and not naming.is_blank(given.species)
-    and climbs.agrees_with_the_record(db, given)
+    and trees.agrees_with_the_record(db, given)
     and (reading == naming.tree_id(was.tag) or counts_once)
 }
 

@@ -1,5 +1,6 @@
 import random
 import test_tabs { BrowserTab, css, role }
+import server/saved_state
 import server/scenarios { wait }
 import ../share/naming
 import ../share/naming { Name, Word, spell_species, spell_tag }
@@ -11,6 +12,15 @@ import ./scenes { fig, kapok, mark, post_climb, post_want, promise, terms }
 import ./wants
 
 with scenarios
+
+test "a tree is found by its tag, whatever id an earlier release gave it" {
+  var db = State {}, tx = saved_state.fake_tx("ann", Moment.epoch())
+  db.trees.insert("T-1", Tree { tag: "T-2", species: fig })
+  expect record(edit db, edit tx, Tree { tag: "t02", species: fig }) == "T-1"
+  other = record(edit db, edit tx, Tree { tag: "T-1", species: kapok })
+  expect record(edit db, edit tx, Tree { tag: "t1", species: kapok }) == other
+  expect other != "T-1" and db.trees.size() == 2
+}
 
 test "the most wanted trees come first, and one leads to a form that's filled in" with test_tabs {
   play(() => {
