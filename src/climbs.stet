@@ -1,4 +1,4 @@
-// Planned climbs.
+// Listing, posting, changing and calling off climbs. src/corrections.stet corrects their trees.
 import calls { Edit, Seen }
 import time { Date }
 import server/backend { Now, Tx, User }
@@ -8,7 +8,6 @@ import ./corrections
 import ./matching
 import ./promises { take_back }
 import ./records { Climb, Plan, Species, Standing, Status, Tag, Tree, Verdict }
-import ./rules
 import ./state { State }
 import ./summaries { ClimbSummary, ListedClimb, WantSummary }
 import ./trees
@@ -149,7 +148,6 @@ export mutation change(
   plan
 }
 
-// Moves a climb, with its promises, to the tree that it really goes up.
 // allow(mass-assignment): a climber gives all of a new tree, as they do when they post a climb.
 export mutation correct_tree(
   user: User,
@@ -162,36 +160,7 @@ export mutation correct_tree(
   claim if succeeds { corrections.gives_the_tree(old db, db, id, edited) }
   claim if succeeds { corrections.keeps_the_rest(old db, db, id) }
 
-  // The proof of the store's rules needs these.
-  claim if succeeds { not has_a_verdict(old db, id) }
-  claim if succeeds { rules.gives_no_blank_name(old db, db) }
-  claim if succeeds {
-    rules.minutes_add_up(old db, db) and corrections.meets_no_twin(old db, db)
-  }
-
-  climb = access.own_climb(db, tx.user_id, id)
-  was = access.tree(db, user, climb.tree_id)
-  given = edited.over(was)
-  if has_a_verdict(db, id) {
-    fail calls.invalid(
-      "A sample from this climb has a verdict. Its researcher has to undo that before the tree can be corrected."
-    )
-  }
-
-  tree_id = trees.record(edit db, edit tx, given)
-
-  // This goes by the tag, since the id that was found may be a twin's.
-  if naming.tree_id(given.tag) == naming.tree_id(was.tag) { return was }
-  prove tree_id != climb.tree_id
-  prove if corrections.is_allowed(old db, tx.user_id, id, edited) {
-    corrections.is_free_for_all(db, id, tree_id)
-  }
-
-  corrections.move_promises(edit db, id, tree_id)
-  db.climbs.put(id, Climb { ..climb, tree_id })
-  trees.forget_if_unclimbed(edit db, climb.tree_id)
-  proof corrections.minutes_still_add_up(old db, db)
-  access.tree(db, user, tree_id)
+  corrections.apply(user, edit db, edit tx, id, edited)
 }
 
 // A climb as its climber saw it when they chose to call it off.
@@ -233,19 +202,9 @@ fn remove_climb(edit db: State, user_id: Str, id: Str) {
   trees.forget_if_unclimbed(edit db, climb.tree_id)
 }
 
-fn has_a_verdict(db: State, id: Str) -> Bool {
-  claim result == any other: Text {
-    db.promises.row(other) is some(promise)
-      and promise.climb_id == id
-      and promise.verdict is not none
-  }
-
-  db.promises.all_with_key(it => it.climb, id).values().any(it => it.verdict is not none)
-}
-
 // Says why a climb can't be moved or called off, unless all of its promises await their reports.
 fn why_settled(db: State, id: Str) -> Text? {
-  if has_a_verdict(db, id) { return "A sample from this climb has a verdict" }
+  if db.has_verdict_on(id) { return "A sample from this climb has a verdict" }
   promises = db.promises.all_with_key(it => it.climb, id).values()
   if promises.any(it => it.status != :promised) { return "You've reported on this climb" }
   none

@@ -1,11 +1,9 @@
 import random
 import test_tabs { css }
-import server/backend
-import server/saved_state
 import server/scenarios { TestClient, wait }
 import ./account { joined, signed_in }
 import ./main { play }
-import ./records { Promise, Terms, Want }
+import ./records { Terms }
 import ./scenes { fig, kapok, march, mark, post_climb, post_want, progress, promise, terms }
 import ./trees
 import ./wants
@@ -22,29 +20,6 @@ test "a tag has one species, however either is spelled" {
     expect bo.send(Server.climbs.mine()).map(listed => listed.climb.tree)
       == [Tree { tag: "T-042", species: fig }]
   })
-}
-
-test "a climb of a tree that's on record twice isn't corrected to its twin, and nor is a twin counted" {
-  var db = State {}, tx = saved_state.fake_tx("ann", Moment.epoch())
-  (ann, plan) = (backend.fake_user("ann"), Plan { day: march(1), spare_minutes: 30 })
-  db.wants.insert("leaves", Want { researcher_id: "cy", terms: terms("Leaves") })
-  for tag in ["1", "๑", "2"] { db.trees.insert(tag, Tree { tag, species: fig }) }
-  for tree_id in ["๑", "2"] {
-    db.climbs.insert(tree_id, Climb { climber_id: "ann", tree_id, plan, promised_minutes: 10 })
-    db.promises.insert(tree_id, Promise {
-      climb_id: tree_id,
-      want_id: "leaves",
-      tree_id,
-      minutes: 10,
-    })
-  }
-
-  (first, twin, other) =
-    (db.trees.get("1") else never, db.trees.get("๑") else never, db.trees.get("2") else never)
-  expect correct_tree(ann, edit db, edit tx, "๑", Edit.of(twin, first)) == twin
-  expect db.climbs.get("๑")?.tree_id == "๑" and db.promises.get("๑")?.revision == 0
-  expect correct_tree(ann, edit db, edit tx, "2", Edit.of(other, first)) fails calls.CallError(e)
-    and e.message.contains("it only counts once")
 }
 
 test "a climb is posted for a day from today to a year ahead" {

@@ -1,11 +1,108 @@
-// What it means to correct a climb's tree, and how its promises go with it. The mutation is
-// `climbs.correct_tree`.
+// Correcting a climb's tree: the steps, then what they're claimed to do, and last what only the
+// proofs need. A call's address has its file's name, so the export stays `climbs.correct_tree`.
 import calls { Edit }
+import server/backend { Tx, User }
 import ../share/naming
+import ./access
 import ./records { Climb, Promise, Tree }
 import ./rules
 import ./state { State }
 import ./trees
+
+// Moves a climb, with its promises, to the tree that it really goes up, and returns that tree.
+pub fn apply(user: User, edit db: State, edit tx: Tx, id: Text, edited: Edit<Tree>) -> Tree {
+  claim if is_allowed(old db, tx.user_id, id, edited) { succeeds }
+  claim if succeeds { gives_the_tree(old db, db, id, edited) }
+  claim if succeeds { keeps_the_rest(old db, db, id) }
+
+  // The proof of the store's rules needs these.
+  claim if succeeds { not (old db).has_verdict_on(id) }
+  claim if succeeds { moved_trees_count_once(old db, db) }
+  claim if succeeds { rules.gives_no_blank_name(old db, db) }
+  claim if succeeds { rules.minutes_add_up(old db, db) }
+
+  climb = access.own_climb(db, tx.user_id, id)
+  was = access.tree(db, user, climb.tree_id)
+  given = edited.over(was)
+  check_no_verdict(db, id)
+  tree_id = trees.record(edit db, edit tx, given)
+
+  // This goes by the tag, since the id that was found may be a twin's.
+  if naming.tree_id(given.tag) == naming.tree_id(was.tag) { return was }
+  proof allowed_tree_is_free(old db, db, tx.user_id, id, edited, tree_id)
+  move_promises(edit db, id, tree_id)
+  db.climbs.put(id, Climb { ..climb, tree_id })
+  trees.forget_if_unclimbed(edit db, climb.tree_id)
+  proof minutes_still_add_up(old db, db)
+  access.tree(db, user, tree_id)
+}
+
+fn check_no_verdict(db: State, climb_id: Str) {
+  if db.has_verdict_on(climb_id) {
+    fail calls.invalid(
+      "A sample from this climb has a verdict. Its researcher has to undo that before the tree can be corrected."
+    )
+  }
+}
+
+fn move_promises(edit db: State, climb_id: Str, tree_id: Str) {
+  claim if is_free_for_all(old db, climb_id, tree_id) { succeeds }
+  claim if succeeds {
+    are_moved(old db, db, climb_id, tree_id) and keeps_minutes(old db, db)
+  }
+
+  claim if succeeds {
+    every id: Text {
+      if db.promises.row(id) is some(moved) and moved.climb_id == climb_id and moved.counts() {
+        not is_taken(old db, moved.want_id, tree_id)
+          and times_given(db, moved.want_id, tree_id) <= 1
+      }
+    }
+  }
+
+  ids = db.promises.all_with_key(it => it.climb, climb_id).keys()
+  for done, id in ids {
+    invariant every other: Text {
+      identical(
+        db.promises.row(other),
+        if ids[..done].has(other) {
+          (old db).promises.row(other).map(was => was.with_tree(tree_id))
+        } else {
+          (old db).promises.row(other)
+        },
+      )
+    }
+
+    invariant every other in ids[..done] {
+      if db.promises.row(other) is some(moved) and moved.counts() {
+        not is_taken(old db, moved.want_id, tree_id)
+          and times_given(db, moved.want_id, tree_id) <= 1
+      }
+    }
+
+    invariant adds_no_second_count(old db, db, tree_id)
+    invariant keeps_minutes(old db, db)
+
+    move_promise(edit db, id, tree_id)
+  }
+}
+
+fn move_promise(edit db: State, id: Str, tree_id: Str) {
+  claim adds_no_second_count(old db, db, tree_id)
+
+  promise = db.promises.get(id) else panic("it has just been listed")
+  if promise.counts() and db.has_tree(promise.want_id, tree_id) {
+    want = db.wants.get(promise.want_id) else panic("a want is never removed")
+    fail calls.invalid(
+      "That tree already counts toward “{want.terms.sample}”, and it only counts once. Withdraw your sample or mark it missed first.",
+      field: "tag",
+    )
+  }
+
+  db.promises.put(id, promise.with_tree(tree_id))
+}
+
+// ## What a correction does
 
 // The climb is this climber's, and its tree is as their form showed it. None of its samples has a
 // verdict, the species isn't blank, the tag has no other, and no want would get a second sample
@@ -80,74 +177,16 @@ spec fn are_moved(before: State, after: State, climb_id: Str, tree_id: Str) -> B
   }
 }
 
-// ## Moving the promises
-
-pub fn move_promises(edit db: State, climb_id: Str, tree_id: Str) {
-  claim if is_free_for_all(old db, climb_id, tree_id) { succeeds }
-  claim if succeeds {
-    are_moved(old db, db, climb_id, tree_id) and keeps_minutes(old db, db)
-  }
-
-  claim if succeeds {
-    every id: Text {
-      if db.promises.row(id) is some(moved) and moved.climb_id == climb_id and moved.counts() {
-        not is_taken(old db, moved.want_id, tree_id)
-          and times_given(db, moved.want_id, tree_id) <= 1
-      }
-    }
-  }
-
-  ids = db.promises.all_with_key(it => it.climb, climb_id).keys()
-  for done, id in ids {
-    invariant every other: Text {
-      identical(
-        db.promises.row(other),
-        if ids[..done].has(other) {
-          (old db).promises.row(other).map(was => was.with_tree(tree_id))
-        } else {
-          (old db).promises.row(other)
-        },
-      )
-    }
-
-    invariant every other in ids[..done] {
-      if db.promises.row(other) is some(moved) and moved.counts() {
-        not is_taken(old db, moved.want_id, tree_id)
-          and times_given(db, moved.want_id, tree_id) <= 1
-      }
-    }
-
-    invariant adds_no_second_count(old db, db, tree_id)
-    invariant keeps_minutes(old db, db)
-
-    move_promise(edit db, id, tree_id)
-  }
-}
-
-fn move_promise(edit db: State, id: Str, tree_id: Str) {
-  claim adds_no_second_count(old db, db, tree_id)
-
-  promise = db.promises.get(id) else panic("it has just been listed")
-  if promise.counts() and db.has_tree(promise.want_id, tree_id) {
-    want = db.wants.get(promise.want_id) else panic("a want is never removed")
-    fail calls.invalid(
-      "That tree already counts toward “{want.terms.sample}”, and it only counts once. Withdraw your sample or mark it missed first.",
-      field: "tag",
-    )
-  }
-
-  db.promises.put(id, promise.with_tree(tree_id))
-}
-
 // ## For the proofs
 
-// No promise that's gone to another tree counts beside a twin of that tree.
-pub spec fn meets_no_twin(before: State, after: State) -> Bool {
+// No promise that's gone to another tree counts beside another for that tree, or for its twin.
+spec fn moved_trees_count_once(before: State, after: State) -> Bool {
   every id: Text {
     if after.promises.row(id) is some(moved)
         and moved.counts()
         and not identical(before.promises.row(id), some(moved)) {
-      not after.has_twin(moved.want_id, moved.tree_id)
+      times_given(after, moved.want_id, moved.tree_id) <= 1
+        and not after.has_twin(moved.want_id, moved.tree_id)
     }
   }
 }
@@ -168,7 +207,7 @@ spec fn is_taken(db: State, want_id: Str, tree_id: Str) -> Bool {
 }
 
 // Each sample that counts on this climb is for a different want, which doesn't have this tree.
-pub spec fn is_free_for_all(db: State, climb_id: Str, tree_id: Str) -> Bool {
+spec fn is_free_for_all(db: State, climb_id: Str, tree_id: Str) -> Bool {
   every (id, promise) in db.promises.entries() {
     if promise.climb_id == climb_id and promise.counts() {
       not is_taken(db, promise.want_id, tree_id)
@@ -179,6 +218,28 @@ pub spec fn is_free_for_all(db: State, climb_id: Str, tree_id: Str) -> Bool {
             or not other.counts()
         }
     }
+  }
+}
+
+// `recorded` is `before` with the given tree on record, as `tree_id`.
+proof fn allowed_tree_is_free(
+  before: State,
+  recorded: State,
+  user_id: Str,
+  climb_id: Str,
+  edited: Edit<Tree>,
+  tree_id: Str,
+) {
+  require identical(recorded.promises, before.promises)
+  require every id, tree in before.trees.contents() { recorded.trees.row(id) == tree }
+  require before.climbs.row(climb_id) is some(climb)
+    and before.trees.row(climb.tree_id) is some(was)
+    and recorded.trees.row(tree_id) is some(tree)
+    and naming.tree_id(tree.tag) == naming.tree_id((edited.over(was) catch _ { was }).tag)
+    and naming.tree_id(tree.tag) != naming.tree_id(was.tag)
+  claim before.climbs.row(climb_id)?.tree_id != tree_id
+  claim if is_allowed(before, user_id, climb_id, edited) {
+    is_free_for_all(recorded, climb_id, tree_id)
   }
 }
 
@@ -198,7 +259,7 @@ spec fn keeps_minutes(before: State, after: State) -> Bool {
   }
 }
 
-pub proof fn minutes_still_add_up(before: State, after: State) {
+proof fn minutes_still_add_up(before: State, after: State) {
   require keeps_minutes(before, after)
     and after.promises.has_same_origin(before.promises)
     and after.climbs.has_same_origin(before.climbs)

@@ -2,13 +2,15 @@
 import calls { Edit, ExportCall }
 import tasks
 import test_tabs { BrowserTab, css }
+import server/backend
+import server/saved_state
 import server/scenarios { TestClient, anonymous, becomes_true, kill, start, wait }
 import ../share/naming
 import ./account { joined, signed_in }
 import ./climbs
 import ./main { play }
 import ./people { invited }
-import ./records { Plan, Terms, Tree, Verdict }
+import ./records { Plan, Terms, Tree, Verdict, Want }
 import ./sample_sheet
 import ./scenes {
   amend, correct_tree, correcting, fig, free_minutes, giving, kapok, march, mark, offers,
@@ -187,6 +189,34 @@ test "a late correction doesn't undo a newer one" {
     expect ann.send(late) fails e and e.code == "changed_elsewhere"
     expect tags_on_record(ann) == ["T-15"]
   })
+}
+
+test "a climb of a tree that's on record twice isn't corrected to its twin, and nor is a twin counted" {
+  var db = State {}, tx = saved_state.fake_tx("ann", Moment.epoch())
+  (ann, plan) = (backend.fake_user("ann"), Plan { day: march(1), spare_minutes: 30 })
+  db.wants.insert("leaves", Want { researcher_id: "cy", terms: terms("Leaves") })
+  for tag in ["1", "๑", "2"] { db.trees.insert(tag, Tree { tag, species: fig }) }
+  for tree_id in ["๑", "2"] {
+    db.climbs.insert(tree_id, Climb { climber_id: "ann", tree_id, plan, promised_minutes: 10 })
+    db.promises.insert(tree_id, Promise {
+      climb_id: tree_id,
+      want_id: "leaves",
+      tree_id,
+      minutes: 10,
+    })
+  }
+
+  (first, twin, other) =
+    (db.trees.get("1") else never, db.trees.get("๑") else never, db.trees.get("2") else never)
+  expect climbs.correct_tree(ann, edit db, edit tx, "๑", Edit.of(twin, first)) == twin
+  expect db.climbs.get("๑")?.tree_id == "๑" and db.promises.get("๑")?.revision == 0
+  expect climbs.correct_tree(
+    ann,
+    edit db,
+    edit tx,
+    "2",
+    Edit.of(other, first),
+  ) fails calls.CallError(e) and e.message.contains("it only counts once")
 }
 
 // ## At the same time

@@ -182,6 +182,17 @@ pub fn State.has_tree(self, want_id: Str, tree_id: Str) -> Bool {
   @times_counted(want_id, tree_id) > 0 or @has_twin(want_id, tree_id)
 }
 
+// Whether any of a climb's samples has a verdict.
+pub fn State.has_verdict_on(self, climb_id: Str) -> Bool {
+  claim result == any id: Text {
+    @promises.row(id) is some(promise)
+      and promise.climb_id == climb_id
+      and promise.verdict is not none
+  }
+
+  @promises.all_with_key(it => it.climb, climb_id).values().any(it => it.verdict is not none)
+}
+
 // The day at the station, which goes by UTC until an admin sets its time zone.
 pub fn State.today(self, now: Moment) -> Date {
   name = @time_zone else return time.date(now)
