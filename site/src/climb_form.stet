@@ -68,22 +68,24 @@ pub view ClimbEditor(climb: ClimbSummary, on.close) {
 }
 
 pub view TreeCorrector(climb: ClimbSummary, on.close) {
-  // A draft takes in someone else's change field by field, but a species only makes sense with its
-  // tag. So once the climber has entered anything, it stays with the tree that it began from.
-  var begun_from: Tree? = none
+  // The tree that the fields start from. It follows the climb until the climber enters anything.
+  // After that a draft would take in a change field by field, but a species belongs with its tag.
+  var tree_at_first_entry: Tree? = none
+  live starting_tree = @tree_at_first_entry else climb.tree
 
-  // allow(unchecked-edit): `save` sends the tree that the climber saw, for the server to check.
-  var draft = Draft.of(@begun_from else climb.tree)
+  // The tree that Save expects the climb to have. If it has another, Save is stopped and says which,
+  // and the next Save expects that one.
+  var tree_at_last_stop: Tree? = none
+  live expected_tree = @tree_at_last_stop else @starting_tree
 
-  // The tree that a stopped Save last told them about.
-  var told_of: Tree? = none
+  // allow(unchecked-edit): `save` sends the expected tree, for the server to check.
+  var draft = Draft.of(@starting_tree)
 
   fn save(tree: Tree) {
-    seen = @told_of else (@begun_from else climb.tree)
-    _ = await Server.climbs.correct_tree(climb.id, Edit.of(seen, tree)) catch refusal {
+    _ = await Server.climbs.correct_tree(climb.id, Edit.of(@expected_tree, tree)) catch refusal {
       if refusal.code != "changed_elsewhere" { fail refusal }
       current = (await Server.climbs.get(climb.id)).climb.tree
-      @told_of = current
+      @tree_at_last_stop = current
       fail calls.invalid(
         "This climb's tree has changed, and is now {current.tag}, {current.species}. Check what you've entered, and save again."
       )
@@ -106,7 +108,7 @@ pub view TreeCorrector(climb: ClimbSummary, on.close) {
       <TreeFields
         tag={edit @draft.tag}
         species={edit @draft.species}
-        on.enter={@begun_from = @begun_from else climb.tree}
+        on.enter={@tree_at_first_entry = @starting_tree}
       />
       <footer>
         <button type="button" on.click={on.close()}>"Cancel"</button>
