@@ -2,11 +2,11 @@ import calls { Edit, Seen }
 import server/access_test { Customer }
 import server/scenarios { TestClient, anonymous }
 import server/two_worlds
-import ./account { joined, signed_in }
 import ./climbs { CallingOff }
 import ./main { play }
-import ./people { invited }
+import ./people
 import ./promises { Report }
+import ./scene_users { id_of, joined, signed_in }
 import ./scenes {
   correct_tree, march, mark, post_climb, post_want, promise, promising, snapshot, terms,
 }
@@ -41,7 +41,7 @@ test "each route keeps users apart" with scenarios {
 test "only staff can tell what a member's email address is" with scenarios {
   set_time_limit(5m)
   two_worlds.run(play, worlds => {
-    (admin, (bo, _)) = (signed_in("admin"), invited("bo"))
+    (admin, bo) = (signed_in("admin"), joined("bo"))
     _ = worlds.secretly_either(
       owner: admin,
       outsiders: [bo, anonymous()],
@@ -72,8 +72,8 @@ const only_for_admins = """
 fn set_up_users(name: Str) -> Customer {
   (user, signed_out, admin) = (joined(name), joined("old-{name}"), signed_in("admin"))
   expect signed_out.post("/_calls/sign_out", "").status() == 204
-  ((clerk, _), (leaver, leaver_id)) =
-    (invited("clerk-{name}", :staff), invited("left-{name}", :staff))
+  (clerk, leaver) = (joined("clerk-{name}", :staff), joined("left-{name}", :staff))
+  leaver_id = id_of(admin, "left-{name}")
   use_the_board(user, name)
   Customer {
     people: [user],

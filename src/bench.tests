@@ -2,10 +2,9 @@
 import calls { Edit }
 import test_tabs { css }
 import server/scenarios { becomes_true, wait }
-import ./account { joined, signed_in }
 import ./main { play }
-import ./people { disable }
 import ./sample_sheet
+import ./scene_users { disable, joined, signed_in }
 import ./scenes {
   fig, kapok, mark, post_climb, post_want, promise, receive, reject, sample_as_shown, undo,
 }

@@ -2,10 +2,10 @@
 import calls { Edit }
 import test_tabs { css }
 import server/scenarios
-import ./account { joined, signed_in }
 import ./main { play }
 import ./people
 import ./records { Terms }
+import ./scene_users { joined, signed_in }
 import ./scenes {
   amend, correct_tree, fig, mark, post_climb, post_want, promise, reject, sample_as_shown, terms,
 }

@@ -1,8 +1,8 @@
 import test_tabs { css, open_tab }
 import server/scenarios { wait }
-import ./account { joined, sign_in_by_form }
 import ./main { play }
 import ./records { Terms }
+import ./scene_users { joined, sign_in_by_form }
 import ./scenes { kapok, march, mark, post_climb, post_want, promise, terms }
 import ./wants
 

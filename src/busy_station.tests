@@ -1,9 +1,9 @@
 // A station in the middle of its season, for looking at the screens and trying them on a phone.
 import test_tabs { css }
 import server/scenarios { TestClient, wait }
-import ./account { joined }
 import ./main { play }
 import ./records { Terms }
+import ./scene_users { joined }
 import ./scenes { fig, kapok, march, mark, post_climb, promise }
 import ./wants
 

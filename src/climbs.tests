@@ -1,9 +1,9 @@
 import random
 import test_tabs { css }
 import server/scenarios { TestClient, wait }
-import ./account { joined, signed_in }
 import ./main { play }
 import ./records { Terms }
+import ./scene_users { joined, signed_in }
 import ./scenes { fig, kapok, march, mark, post_climb, post_want, progress, promise, terms }
 import ./trees
 import ./wants

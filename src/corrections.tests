@@ -6,12 +6,11 @@ import server/backend
 import server/saved_state
 import server/scenarios { TestClient, anonymous, becomes_true, kill, start, wait }
 import ../share/naming
-import ./account { joined, signed_in }
 import ./climbs
 import ./main { play }
-import ./people { invited }
 import ./records { Plan, Terms, Tree, Verdict, Want }
 import ./sample_sheet
+import ./scene_users { joined, signed_in }
 import ./scenes {
   amend, correct_tree, correcting, fig, free_minutes, giving, kapok, march, mark, offers,
   post_climb, post_want, progress, promise, promising, receive, receiving_all, sample_as_shown,
@@ -112,7 +111,7 @@ test "only its climber corrects a climb's tree" {
   play(() => {
     Mistake { cy, ann, climb, .. } = set_up()
     correction = correcting(ann, climb, "T-14")
-    for other in [joined("bo"), cy, invited("di", :staff).0, signed_in("admin")] {
+    for other in [joined("bo"), cy, joined("di", :staff), signed_in("admin")] {
       expect other.send(correction) fails e and e.kind is :forbidden
     }
 
@@ -459,7 +458,7 @@ test "only the climber has the button, and is told why a correction is refused" 
   set_time_limit(120s)
   play(() => {
     (Mistake { cy, ann, leaves, climb, sample }, bo) = (set_up(), joined("bo"))
-    for other in [copy bo, copy cy, invited("di", :staff).0, signed_in("admin")] {
+    for other in [copy bo, copy cy, joined("di", :staff), signed_in("admin")] {
       expect not other.open_tab("/climbs/{climb}").is_visible("Correct tree")
     }
 

@@ -1,9 +1,9 @@
 // What happens to a promise when its want's instructions are rewritten.
 import test_tabs { css }
 import server/scenarios { TestClient }
-import ./account { joined }
 import ./main { play }
 import ./records { Terms }
+import ./scene_users { joined }
 import ./scenes { amend, free_minutes, mark, post_climb, promise, terms, undo, warnings_shown }
 import ./wants
 

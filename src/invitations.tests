@@ -1,10 +1,10 @@
 // Plays generated steps on the accounts, and compares People and each link with a plain model.
 import random { Rng }
 import server/scenarios { kill, start }
-import ./account { signed_in }
 import ./main { play }
-import ./people { accept, disable, enable, id_of, invite_by, set_role_by_admin }
+import ./people
 import ./roles { Role }
+import ./scene_users { accept, disable, enable, id_of, invite_by, set_role_by_admin, signed_in }
 
 with scenarios
 

@@ -2,12 +2,12 @@
 import tasks
 import test_tabs { css }
 import server/scenarios { wait }
-import ./account { joined, signed_in }
 import ./climbs
 import ./main { play }
-import ./people { disable, enable, invited }
+import ./people
 import ./promises
 import ./sample_sheet
+import ./scene_users { disable, enable, id_of, joined, signed_in }
 import ./scenes {
   mark, offers, post_climb, post_want, progress, promise, promising, undo, warnings_shown,
 }
@@ -95,7 +95,8 @@ test "a miss of their want can only be undone once they're enabled" {
 test "a promise that races with their leaving is refused, or else stands with its warning" {
   set_time_limit(120s)
   play(() => {
-    ((cy, cy_id), ann, admin) = (invited("cy"), joined("ann"), signed_in("admin"))
+    (cy, ann, admin) = (joined("cy"), joined("ann"), signed_in("admin"))
+    cy_id = id_of(admin, "cy")
     climb = post_climb(ann, "T-1")
     making = promising(ann, climb, post_want(cy, "Leaves"))
     promiser = each(0, 1)

@@ -1,6 +1,7 @@
-// Scenes run the real main on a simulated network, disk and clock. scenes.tests has their helpers.
+// Scenes run the real main on a simulated network, disk and clock. Their helpers are in
+// scene_users.tests and scenes.tests.
 import server/scenarios
-import ./account { joined }  // so that stet eval has it
+import ./scene_users { joined }  // so that stet eval has it
 
 // Starts the server and runs a scene. Put any settings that the server needs here, as in "LIMIT=5".
 pub fn play(scene: fn()) {

@@ -1,9 +1,9 @@
 // What a climb's screen offers.
 import test_tabs { css }
 import server/scenarios { becomes_true, wait }
-import ./account { joined }
 import ./main { play }
 import ./records { Terms }
+import ./scene_users { joined }
 import ./scenes { kapok, march, mark, post_climb, post_want, progress, promise, terms }
 import ./wants
 import ./climbs

@@ -3,14 +3,14 @@ import calls { CallError, Edit, Seen }
 import random { Rng }
 import time { Date }
 import server/scenarios { TestClient, wait }
-import ./account { joined, signed_in }
 import ./board
 import ./climbs { CallingOff, NewClimb }
 import ./main { play }
-import ./people { id_of }
+import ./people
 import ./plain_board { Entry, Model, PlainClimb, PlainWant, Warning, is_harmless, positions }
 import ./promises { Report }
 import ./records { Plan, Species, Status, Terms, Verdict }
+import ./scene_users { id_of, joined, signed_in }
 import ./scenes { correcting, fig, kapok, march, mark, snapshot }
 import ./trees
 import ./verdicts { Snapshot }

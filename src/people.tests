@@ -1,33 +1,13 @@
 import tasks
 import test_tabs { css, open_tab }
-import server/scenarios {
-  TestClient, anonymous, checkpoint, kill, set_disk_fault, start, stored_rows, wait,
-}
-import ./account { mailed_code, sign_in_by_form, signed_in }
+import server/scenarios { anonymous, checkpoint, kill, set_disk_fault, start, stored_rows, wait }
+import ./account
 import ./main { play }
 import ./people
 import ./reset
-import ./roles { Role }
-
-// Returns someone whom the admin has invited, and their account's id.
-pub fn invited(name: Str, role: Role = :member) -> (TestClient, Text) {
-  (admin, since) = (signed_in("admin"), checkpoint())
-  admin.send(Server.people.invite(name, "{name}@example.com", role))
-  anonymous().send(Server.reset.set_password(mailed_code(name, since), "a-password"))
-  (signed_in(name), id_of(admin, name))
-}
-
-pub fn disable(name: Str) { set_disabled_by_admin(name, true) }
-pub fn enable(name: Str) { set_disabled_by_admin(name, false) }
-
-fn set_disabled_by_admin(name: Str, is_disabled: Bool) {
-  admin = signed_in("admin")
-  admin.send(Server.people.set_disabled(id_of(admin, name), is_disabled))
-}
-
-pub fn id_of(staff: TestClient, name: Str) -> Text {
-  everyone = staff.send(Server.people.list())
-  copy (everyone.first_where(it => it.email == "{name}@example.com") else panic("not listed")).id
+import ./scene_users {
+  accept, disable, enable, id_of, invite_by, joined, mailed_code, set_role_by_admin,
+  sign_in_by_form, signed_in,
 }
 
 test "an admin invites someone as staff, demotes them, and disables them"
@@ -39,7 +19,7 @@ test "an admin invites someone as staff, demotes them, and disables them"
     office.type("Their email", "ann@example.com")
     office.type("Their role", "staff")
     office.click("Invite")
-    anonymous().send(Server.reset.set_password(mailed_code("ann", since), "a-password"))
+    expect accept(mailed_code("ann", since))
 
     ann = signed_in("ann")
     expect ann.send(Server.people.list()).size == 2
@@ -53,7 +33,7 @@ test "an admin invites someone as staff, demotes them, and disables them"
 test "staff invite Ann, who follows her link, sets a password and posts a climb"
     with scenarios, test_tabs {
   play(() => {
-    (office, since) = (invited("sam", :staff).0.open_tab("/people"), checkpoint())
+    (office, since) = (joined("sam", :staff).open_tab("/people"), checkpoint())
     office.type("Their name", "Ann")
     office.type("Their email", "ann@example.com")
     office.click("Invite")
@@ -75,7 +55,7 @@ test "staff invite Ann, who follows her link, sets a password and posts a climb"
 
 test "staff can't give a role, or change their equals or an admin" with scenarios {
   play(() => {
-    ((ann, _), _) = (invited("ann", :staff), invited("bo", :staff))
+    (ann, _) = (joined("ann", :staff), joined("bo", :staff))
     inviting = Server.people.invite("cy", "cy@example.com", :staff)
     expect ann.send(inviting) fails e and e.kind is :forbidden
     for person in ann.send(Server.people.list()) {
@@ -86,7 +66,8 @@ test "staff can't give a role, or change their equals or an admin" with scenario
 
 test "an admin can disable another, even the first, but not themselves" with scenarios {
   play(() => {
-    ((ann, ann_id), first) = (invited("ann", :admin), signed_in("admin"))
+    (ann, first) = (joined("ann", :admin), signed_in("admin"))
+    ann_id = id_of(ann, "ann")
     ann.send(Server.people.set_disabled(id_of(ann, "admin"), true))
     expect first.send(Server.people.list()) fails e and e.kind is :signed_out
     expect ann.send(Server.people.set_disabled(ann_id, true)) fails e and e.kind is :forbidden
@@ -95,7 +76,7 @@ test "an admin can disable another, even the first, but not themselves" with sce
 
 test "the board's record of who has left follows the accounts, through a restart" with scenarios {
   play(() => {
-    (admin, _) = (signed_in("admin"), invited("ann"))
+    (admin, _) = (signed_in("admin"), joined("ann"))
     admin.send(Server.people.invite("bo", "bo@example.com", :member))
     for name in ["ann", "ann", "bo"] { disable(name) }
     kill()
@@ -109,7 +90,7 @@ test "the board's record of who has left follows the accounts, through a restart
 
 test "the server still starts on a full disk" with scenarios {
   play(() => {
-    (admin, _) = (signed_in("admin"), invited("ann"))
+    (admin, _) = (signed_in("admin"), joined("ann"))
     disable("ann")
     set_disk_fault(:full, optional: true)
     start([])
@@ -119,35 +100,13 @@ test "the server still starts on a full disk" with scenarios {
 
 // ## Invitations whose sender is disabled or demoted
 
-// Returns the code in the link that's mailed to them.
-pub fn invite_by(sender: TestClient, name: Str, role: Role = :member) -> Text {
-  since = checkpoint()
-  sender.send(Server.people.invite(name, "{name}@example.com", role))
-  mailed_code(name, since)
-}
-
-// Follows a link, and returns whether it worked.
-pub fn accept(code: Str) -> Bool {
-  anonymous().send(Server.reset.set_password(code, "a-password")) catch e {
-    expect e.code == "bad-link"
-    return false
-  }
-
-  true
-}
-
-pub fn set_role_by_admin(name: Str, role: Role) {
-  admin = signed_in("admin")
-  admin.send(Server.people.set_role(id_of(admin, name), role))
-}
-
 fn listed_names() -> List<Text> {
   signed_in("admin").send(Server.people.list()).map(it => it.name)
 }
 
 test "disabling an admin withdraws her unaccepted invitations for good" with scenarios {
   play(() => {
-    (dee, _) = invited("dee", :admin)
+    dee = joined("dee", :admin)
     (eves, flos) = (invite_by(dee, "eve", :admin), invite_by(dee, "flo"))
     expect accept(invite_by(dee, "gus"))
     kill()
@@ -176,7 +135,7 @@ test "disabling an admin withdraws her unaccepted invitations for good" with sce
 test "a demotion withdraws just the invitations that they sent last, and a promotion none"
     with scenarios {
   play(() => {
-    ((sam, _), (tia, _)) = (invited("sam", :staff), invited("tia", :staff))
+    (sam, tia) = (joined("sam", :staff), joined("tia", :staff))
     (eves, _, guses) = (invite_by(sam, "eve"), invite_by(sam, "flo"), invite_by(tia, "gus"))
     flos = invite_by(signed_in("admin"), "flo")
     set_role_by_admin("sam", :member)
@@ -189,7 +148,7 @@ test "a demotion withdraws just the invitations that they sent last, and a promo
 test "an invitation keeps its sender when it expires, or its invitee gets a new role or link"
     with scenarios {
   play(() => {
-    (dee, _) = invited("dee", :admin)
+    dee = joined("dee", :admin)
     eves = invite_by(dee, "eve")
     wait(8 * 24h)
     expect not accept(eves) and listed_names() == ["Admin", "dee", "eve"]
@@ -211,7 +170,8 @@ test "an invitation that's accepted as its sender is disabled either stands or g
     with scenarios {
   set_time_limit(120s)
   play(() => {
-    ((dee, dee_id), admin, place) = (invited("dee", :admin), signed_in("admin"), each(0, 1))
+    (dee, admin, place) = (joined("dee", :admin), signed_in("admin"), each(0, 1))
+    dee_id = id_of(admin, "dee")
     accepting = Server.reset.set_password(invite_by(dee, "eve", :admin), "a-password")
     replies = simulate(only: [], () => tasks.map_index(2, i => {
       if i == place {
@@ -234,7 +194,8 @@ test "an invitation that's accepted as its sender is disabled either stands or g
 test "an invitation that's sent as its sender is disabled or demoted doesn't stay" with scenarios {
   set_time_limit(120s)
   play(() => {
-    ((dee, dee_id), admin, place) = (invited("dee", :admin), signed_in("admin"), each(0, 1))
+    (dee, admin, place) = (joined("dee", :admin), signed_in("admin"), each(0, 1))
+    dee_id = id_of(admin, "dee")
     removal = each(Server.people.set_disabled(dee_id, true), Server.people.set_role(dee_id, :staff))
     replies = simulate(only: [], () => tasks.map_index(2, i => {
       if i == place {

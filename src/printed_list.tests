@@ -1,11 +1,11 @@
 // The list that a climber prints and takes up the tree.
 import test_tabs { css }
 import server/scenarios
-import ./account { joined }
 import ./climbs { NewClimb }
 import ./main { play }
 import ./promises
 import ./records { Plan, Terms }
+import ./scene_users { joined }
 import ./scenes { amend, fig, march, mark, post_climb, post_want, promise, terms }
 import ./wants
 

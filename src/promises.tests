@@ -3,9 +3,9 @@ import calls { Edit }
 import tasks
 import test_tabs { css }
 import server/scenarios { anonymous, kill, start, wait }
-import ./account { joined, signed_in }
 import ./main { play }
 import ./records { Plan, Tree, Want }
+import ./scene_users { joined, signed_in }
 import ./scenes {
   amend, fig, free_minutes, kapok, march, mark, post_climb, post_want, progress, promise, promising,
   terms, undo, want_as_shown,

@@ -1,7 +1,8 @@
 import test_tabs { css, open_tab }
 import server/scenarios { anonymous, becomes_true, checkpoint }
-import ./account { joined, mailed_code, sign_in_by_form }
+import ./account
 import ./main { play }
+import ./scene_users { joined, mailed_code, sign_in_by_form }
 
 test "a mailed link replaces a forgotten password, and works once" with scenarios, test_tabs {
   play(() => {

@@ -2,9 +2,9 @@ import csv
 import time
 import server/backend
 import server/scenarios
-import ./account { joined }
 import ./main { play }
 import ./records { Climb, Plan, Promise, Tag, Tree, Want }
+import ./scene_users { joined }
 import ./scenes { mark, post_climb, post_want, promise, terms }
 
 test "a tag only gets an apostrophe if it's a formula, and a note keeps its own" with scenarios {

@@ -1,4 +1,6 @@
 // What the scenes share. Each scene starts on Monday, March 1, 2027, just after 09:00 UTC.
+// `Server.FILE.NAME(…)` makes the call that the page would. A client's `send` sends it and returns
+// the result, or fails as it would on the page. `post_call` returns the whole reply.
 import calls { Edit, ExportCall, Seen }
 import test_tabs { css }
 import time { Date }

@@ -1,15 +1,14 @@
 import test_tabs { css }
 import server/scenarios { wait }
-import ./account { signed_in }
 import ./main { play }
-import ./people { invited }
+import ./scene_users { joined, signed_in }
 import ./scenes { march, post_climb, post_want, promise }
 
 with scenarios
 
 test "a climb's day ends at the station's midnight, which only an admin sets" with test_tabs {
   play(() => {
-    (ann, _) = invited("ann", :staff)
+    ann = joined("ann", :staff)
     expect ann.send(Server.station.set_time_zone(Edit.of(none, "Asia/Brunei"))) fails e
       and e.kind is :forbidden
 

@@ -4,10 +4,9 @@ import server/saved_state
 import server/scenarios { wait }
 import ../share/naming
 import ../share/naming { Name, Word, spell_species, spell_tag }
-import ./account { joined }
 import ./main { play }
-import ./people { invited }
 import ./records { Terms }
+import ./scene_users { joined }
 import ./scenes { fig, kapok, mark, post_climb, post_want, promise, terms }
 import ./wants
 
@@ -46,7 +45,7 @@ test "the most wanted trees come first, and one leads to a form that's filled in
 
 test "only staff correct a tree's species, and its samples then carry a warning" with test_tabs {
   play(() => {
-    (ann, (curator, _)) = (joined("ann"), invited("cy", :staff))
+    (ann, curator) = (joined("ann"), joined("cy", :staff))
     leaves = post_want(ann, "Leaves")
     mark(ann, promise(ann, post_climb(ann, "1"), leaves), :collected)
     expect ann.send(Server.trees.correct("1", Edit.of(fig, kapok))) fails e and e.kind is :forbidden

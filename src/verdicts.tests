@@ -3,13 +3,12 @@ import calls { Edit }
 import tasks
 import test_tabs
 import server/scenarios { anonymous, kill, start, wait }
-import ./account { joined, signed_in }
 import ./board
 import ./climbs { CallingOff }
 import ./main { play }
-import ./people { disable, invited }
 import ./promises { Report }
 import ./records { Plan, Terms }
+import ./scene_users { disable, joined, signed_in }
 import ./scenes {
   amend, fig, free_minutes, giving, kapok, march, mark, offers, post_climb, post_want, progress,
   promise, promising, receive, receiving_all, reject, sample_as_shown, terms, undo, undo_verdict,
@@ -28,7 +27,7 @@ test "only a want's researcher gives a verdict, and the climber can't then undo 
     mark(ann, first, :collected)
     mark(bo, promise(bo, post_climb(bo, "T-2"), leaves), :collected)
     receiving = giving(cy, first, :received, "Freezer B2")
-    for other in [copy ann, invited("di", :staff).0, signed_in("admin")] {
+    for other in [copy ann, joined("di", :staff), signed_in("admin")] {
       expect other.send(receiving) fails e and e.kind is :forbidden
       expect reject(other, first, "Mouldy") fails e and e.kind is :forbidden
     }
@@ -200,7 +199,7 @@ test "a rejection is undone once its tree is free, and the sample is as it was" 
     again = promise(ann, climb, leaves)
     expect undo_verdict(cy, id) fails e and e.message.contains("it only counts once")
     ann.send(Server.promises.withdraw(again))
-    for other in [copy ann, invited("di", :staff).0, signed_in("admin")] {
+    for other in [copy ann, joined("di", :staff), signed_in("admin")] {
       expect undo_verdict(other, id) fails e and e.kind is :forbidden
     }
 

@@ -1,14 +1,14 @@
 import test_tabs { css }
 import server/scenarios { TestClient, becomes_true, wait }
-import ./account { joined, signed_in }
 import ./board
 import ./climbs
 import ./main { play }
+import ./scene_users { joined, signed_in }
+import ./sample_sheet
 import ./scenes {
   amend, fig, kapok, march, mark, post_climb, post_want, promise, promising, receive, reject, terms,
   undo_verdict, want_as_shown,
 }
-import ./sample_sheet
 import ./trees
 
 with scenarios

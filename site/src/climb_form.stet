@@ -73,8 +73,8 @@ pub view TreeCorrector(climb: ClimbSummary, on.close) {
   var tree_at_first_entry: Tree? = none
   live starting_tree = @tree_at_first_entry else climb.tree
 
-  // The tree that Save expects the climb to have. If it has another, Save is stopped and says which,
-  // and the next Save expects that one.
+  // The tree that Save expects the climb to have. If it has another, Save is stopped and says
+  // which, and the next Save expects that one.
   var tree_at_last_stop: Tree? = none
   live expected_tree = @tree_at_last_stop else @starting_tree
 
