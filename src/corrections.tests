@@ -1,6 +1,5 @@
 // Correcting the tree on a climb.
-import calls { Edit, ExportCall }
-import tasks
+import calls { Edit }
 import test_tabs { BrowserTab, css }
 import server/backend
 import server/saved_state
@@ -14,7 +13,7 @@ import ./scene_users { joined, signed_in }
 import ./scenes {
   amend, correct_tree, correcting, fig, free_minutes, giving, kapok, march, mark, offers,
   post_climb, post_want, progress, promise, promising, receive, receiving_all, sample_as_shown,
-  terms, tree_as_shown, undo, undo_verdict, warnings_shown,
+  terms, tree_as_shown, undo, undo_verdict, warnings_shown, wins_race,
 }
 import ./trees
 import ./wants
@@ -220,31 +219,13 @@ test "a climb of a tree that's on record twice isn't corrected to its twin, and 
 
 // ## At the same time
 
-// Sends the correction and another's call at once. Returns whether the correction was accepted,
-// and checks that just one of them was.
-fn wins_race<T: Owned>(
-  climber: TestClient,
-  correction: ExportCall<Tree>,
-  rival: TestClient,
-  call: ExportCall<T>,
-  place: Int,
-) -> Bool {
-  replies = simulate(only: [], () => tasks.map_index(2, i => {
-    if i == place { climber.post_call(correction) } else { rival.post_call(call) }
-  }))
-
-  expect replies.count(reply => reply.status() < 300) == 1
-  expect replies.all(reply => reply.status() < 500)
-  replies[place].status() < 300
-}
-
 test "of a correction and a verdict, sent at once, just one succeeds" {
   set_time_limit(120s)
   play(() => {
     Mistake { cy, ann, climb, sample, .. } = set_up()
     mark(ann, sample, :collected)
-    is_corrected =
-      wins_race(ann, correcting(ann, climb, "T-14"), cy, giving(cy, sample, :received), each(0, 1))
+    (correction, rival) = (correcting(ann, climb, "T-14"), giving(cy, sample, :received))
+    is_corrected = wins_race(ann.new_call(correction), cy.new_call(rival))
     shown = sample_as_shown(cy, sample)
     expect shown.tag == if is_corrected { "T-14" } else { "T-41" }
     expect (shown.verdict is none) == is_corrected
@@ -256,7 +237,7 @@ test "of a correction to a tree and a promise of it, sent at once, just one succ
   play(() => {
     (Mistake { cy, ann, leaves, climb, .. }, bo) = (set_up(), joined("bo"))
     rival = promising(bo, post_climb(bo, "T-14"), leaves)
-    is_corrected = wins_race(ann, correcting(ann, climb, "T-14"), bo, rival, each(0, 1))
+    is_corrected = wins_race(ann.new_call(correcting(ann, climb, "T-14")), bo.new_call(rival))
     expect cy.send(Server.wants.get(leaves)).samples.map(it => "{it.climber} {it.tag}").join(", ")
       == if is_corrected { "ann T-14" } else { "ann T-41, bo T-14" }
   })

@@ -1,5 +1,4 @@
 // What the board does while an account is disabled, and once it's enabled again.
-import tasks
 import test_tabs { css }
 import server/scenarios { wait }
 import ./climbs
@@ -9,7 +8,7 @@ import ./promises
 import ./sample_sheet
 import ./scene_users { disable, enable, id_of, joined, signed_in }
 import ./scenes {
-  mark, offers, post_climb, post_want, progress, promise, promising, undo, warnings_shown,
+  mark, offers, post_climb, post_want, progress, promise, promising, race, undo, warnings_shown,
 }
 import ./wants
 
@@ -96,23 +95,15 @@ test "a promise that races with their leaving is refused, or else stands with it
   set_time_limit(120s)
   play(() => {
     (cy, ann, admin) = (joined("cy"), joined("ann"), signed_in("admin"))
-    cy_id = id_of(admin, "cy")
     climb = post_climb(ann, "T-1")
     making = promising(ann, climb, post_want(cy, "Leaves"))
-    promiser = each(0, 1)
-    replies = simulate(only: [], () => tasks.map_index(2, i => {
-      if i == promiser {
-        ann.post_call(making)
-      } else {
-        admin.post_call(Server.people.set_disabled(cy_id, true))
-      }
-    }))
-
+    disabling = Server.people.set_disabled(id_of(admin, "cy"), true)
+    reply = copy race([ann.new_call(making), admin.new_call(disabling)])[0]
     saved = ann.send(Server.climbs.get(climb)).promises
-    expect if replies[promiser].status() == 200 {
+    expect if reply.status() == 200 {
       saved.map(it => it.warnings) == [[researcher_left]]
     } else {
-      replies[promiser].contains(researcher_left) and saved.is_empty()
+      reply.contains(researcher_left) and saved.is_empty()
     }
   })
 }

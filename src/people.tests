@@ -1,4 +1,3 @@
-import tasks
 import test_tabs { css, open_tab }
 import server/scenarios { anonymous, checkpoint, kill, set_disk_fault, start, stored_rows, wait }
 import ./account
@@ -9,6 +8,7 @@ import ./scene_users {
   accept, disable, enable, id_of, invite_by, joined, mailed_code, set_role_by_admin,
   sign_in_by_form, signed_in,
 }
+import ./scenes { is_accepted, race }
 
 test "an admin invites someone as staff, demotes them, and disables them"
     with scenarios, test_tabs {
@@ -170,20 +170,13 @@ test "an invitation that's accepted as its sender is disabled either stands or g
     with scenarios {
   set_time_limit(120s)
   play(() => {
-    (dee, admin, place) = (joined("dee", :admin), signed_in("admin"), each(0, 1))
-    dee_id = id_of(admin, "dee")
+    (dee, admin) = (joined("dee", :admin), signed_in("admin"))
     accepting = Server.reset.set_password(invite_by(dee, "eve", :admin), "a-password")
-    replies = simulate(only: [], () => tasks.map_index(2, i => {
-      if i == place {
-        anonymous().post_call(accepting)
-      } else {
-        admin.post_call(Server.people.set_disabled(dee_id, true))
-      }
-    }))
-
-    expect replies[1 - place].status() < 300 and replies[place].status() < 500
+    disabling = Server.people.set_disabled(id_of(admin, "dee"), true)
+    replies = race([anonymous().new_call(accepting), admin.new_call(disabling)])
+    expect is_accepted(replies[1])
     expect dee.send(Server.people.list()) fails e and e.kind is :signed_out
-    if replies[place].status() < 300 {
+    if is_accepted(replies[0]) {
       expect signed_in("eve").send(Server.account.is_admin())
     } else {
       expect listed_names() == ["Admin", "dee"]
@@ -194,18 +187,12 @@ test "an invitation that's accepted as its sender is disabled either stands or g
 test "an invitation that's sent as its sender is disabled or demoted doesn't stay" with scenarios {
   set_time_limit(120s)
   play(() => {
-    (dee, admin, place) = (joined("dee", :admin), signed_in("admin"), each(0, 1))
+    (dee, admin) = (joined("dee", :admin), signed_in("admin"))
     dee_id = id_of(admin, "dee")
     removal = each(Server.people.set_disabled(dee_id, true), Server.people.set_role(dee_id, :staff))
-    replies = simulate(only: [], () => tasks.map_index(2, i => {
-      if i == place {
-        dee.post_call(Server.people.invite("eve", "eve@example.com", :admin))
-      } else {
-        admin.post_call(removal)
-      }
-    }))
-
-    expect replies[1 - place].status() < 300 and replies[place].status() < 500
+    inviting = Server.people.invite("eve", "eve@example.com", :admin)
+    replies = race([dee.new_call(inviting), admin.new_call(removal)])
+    expect is_accepted(replies[1])
     expect listed_names() == ["Admin", "dee"]
   })
 }

@@ -1,6 +1,5 @@
 // These call the server directly, as anyone could, whatever their page offers.
 import calls { Edit }
-import tasks
 import test_tabs { css }
 import server/scenarios { anonymous, kill, start, wait }
 import ./main { play }
@@ -8,7 +7,7 @@ import ./records { Plan, Tree, Want }
 import ./scene_users { joined, signed_in }
 import ./scenes {
   amend, fig, free_minutes, kapok, march, mark, post_climb, post_want, progress, promise, promising,
-  terms, undo, want_as_shown,
+  race, terms, undo, want_as_shown,
 }
 import ./wants
 import ./climbs
@@ -37,8 +36,8 @@ test "of four climbers who promise one tree at once, by four spellings, just one
     leaves = post_want(rae, "Leaves")
     climbers = ["ann", "bo", "cy", "di"].map(name => joined(name))
     tags = ["T-42", "t42", "T 042", "#T.42"]
-    requests = List.filled_by(4, i => promising(rae, post_climb(climbers[i], tags[i]), leaves))
-    replies = simulate(only: [], () => tasks.map_index(4, i => climbers[i].post_call(requests[i])))
+    climbs = List.filled_by(4, i => post_climb(climbers[i], tags[i]))
+    replies = race(List.filled_by(4, i => climbers[i].new_call(promising(rae, climbs[i], leaves))))
     expect replies.count(reply => reply.status() == 200) == 1
     expect replies.count(reply => reply.contains("it only counts once")) == 3
     expect progress(rae, leaves) == "0 collected, 1 promised, 2 to find"
@@ -51,8 +50,8 @@ test "of three climbers who race for a want's two places, just two succeed" {
     rae = joined("rae")
     leaves = post_want(rae, "Leaves", trees: 2)
     climbers = ["ann", "bo", "cy"].map(name => joined(name))
-    requests = List.filled_by(3, i => promising(rae, post_climb(climbers[i], "{i}"), leaves))
-    replies = simulate(only: [], () => tasks.map_index(3, i => climbers[i].post_call(requests[i])))
+    climbs = List.filled_by(3, i => post_climb(climbers[i], "{i}"))
+    replies = race(List.filled_by(3, i => climbers[i].new_call(promising(rae, climbs[i], leaves))))
     expect replies.count(reply => reply.contains("all the trees that it needs")) == 1
     expect progress(rae, leaves) == "0 collected, 2 promised, 0 to find"
   })
@@ -64,7 +63,7 @@ test "promises sent at once fill a climb's minutes exactly, and no further" {
     (rae, ann) = (joined("rae"), joined("ann"))
     climb = post_climb(ann, "1", minutes: 30)
     requests = List.filled_by(4, i => promising(rae, climb, post_want(rae, "Sample {i}")))
-    replies = simulate(only: [], () => tasks.map_index(4, i => ann.post_call(requests[i])))
+    replies = race(requests.map(request => ann.new_call(request)))
     expect replies.count(reply => reply.status() == 200) == 3
     expect replies.count(reply => reply.contains("takes 10 min, and the climb has 0 min free")) == 1
   })
@@ -238,15 +237,8 @@ test "of an undo, a rival's promise and a change of sample sent at once, just on
     undoing = Server.promises.undo_report(Seen.of(Report { id, status: :missed, note: "" }))
     rival = promising(bo, post_climb(bo, "t01"), leaves)
     renaming = Server.wants.change(leaves, Edit.of(terms("Leaves"), terms("Bark")))
-    first = each(0..3)
-    replies = simulate(only: [], () => tasks.map_index(3, i => match (first + i) % 3 {
-      0 => ann.post_call(undoing)
-      1 => bo.post_call(rival)
-      else => rae.post_call(renaming)
-    }))
-
+    replies = race([ann.new_call(undoing), bo.new_call(rival), rae.new_call(renaming)])
     expect replies.count(reply => reply.status() == 200) == 1
-    expect replies.all(reply => reply.status() < 500)
     want = want_as_shown(rae, leaves)
     expect want.promised == if want.terms.sample == "Leaves" { 1 } else { 0 }
   })

@@ -2,9 +2,10 @@
 // `Server.FILE.NAME(…)` makes the call that the page would. A client's `send` sends it and returns
 // the result, or fails as it would on the page. `post_call` returns the whole reply.
 import calls { Edit, ExportCall, Seen }
+import tasks
 import test_tabs { css }
 import time { Date }
-import server/scenarios { TestClient }
+import server/scenarios { Call, Reply, TestClient }
 import ./climbs { NewClimb }
 import ./promises { Outcome, Report }
 import ./records { Plan, Status, Terms, Tree, Verdict }
@@ -149,4 +150,25 @@ pub fn warnings_shown(member: TestClient, climb_id: Str) -> List<Text> {
   row = sheet.lines().first_where(it => it.starts_with(detail.climb.tree.tag)) else panic("no row")
   expect row.split(',').list()[6] == warnings.join(" ")
   warnings
+}
+
+// ## Races
+
+// Sends calls from `new_call` at once, and returns their replies in the same order. The test runs
+// again with each call started first, and with the server's tasks in other orders.
+pub fn race(requests: [Call]) -> List<Reply> {
+  (count, first) = (requests.size, each(0..requests.size))
+  replies =
+    simulate(only: [], () => tasks.map_index(count, i => requests[(first + i) % count].send()))
+  expect replies.all(reply => reply.status() < 500)
+  List.filled_by(count, i => replies[(count + i - first) % count])
+}
+
+pub fn is_accepted(reply: Reply) -> Bool { reply.status() < 300 }
+
+// Checks that just one of two racing calls is accepted, and returns whether it's the first.
+pub fn wins_race(request: Call, rival: Call) -> Bool {
+  replies = race([request, rival])
+  expect replies.count(is_accepted) == 1
+  is_accepted(replies[0])
 }

@@ -1,6 +1,5 @@
 // Giving and undoing verdicts. These call the server directly, whatever the page offers.
 import calls { Edit }
-import tasks
 import test_tabs
 import server/scenarios { anonymous, kill, start, wait }
 import ./board
@@ -10,9 +9,9 @@ import ./promises { Report }
 import ./records { Plan, Terms }
 import ./scene_users { disable, joined, signed_in }
 import ./scenes {
-  amend, fig, free_minutes, giving, kapok, march, mark, offers, post_climb, post_want, progress,
-  promise, promising, receive, receiving_all, reject, sample_as_shown, terms, undo, undo_verdict,
-  undoing_verdict, warnings_shown,
+  amend, fig, free_minutes, giving, is_accepted, kapok, march, mark, offers, post_climb, post_want,
+  progress, promise, promising, race, receive, receiving_all, reject, sample_as_shown, terms, undo,
+  undo_verdict, undoing_verdict, warnings_shown, wins_race,
 }
 import ./trees
 import ./wants
@@ -171,15 +170,9 @@ test "of a verdict and the undoing of its report, sent at once, just one succeed
     mark(ann, id, :collected)
     receiving = giving(cy, id, :received)
     undoing = Server.promises.undo_report(Seen.of(Report { id, status: :collected, note: "" }))
-    receiver = each(0, 1)
-    replies = simulate(only: [], () => tasks.map_index(2, i => {
-      if i == receiver { cy.post_call(receiving) } else { ann.post_call(undoing) }
-    }))
-
-    expect replies.count(reply => reply.status() < 300) == 1
-    expect replies.all(reply => reply.status() < 500)
+    is_received = wins_race(cy.new_call(receiving), ann.new_call(undoing))
     expect progress(cy, leaves)
-      == if replies[receiver].status() < 300 {
+      == if is_received {
         "1 received, 0 collected, 0 promised, 2 to find"
       } else {
         "0 collected, 1 promised, 2 to find"
@@ -281,15 +274,11 @@ test "of an undone rejection and a promise of its tree, sent at once, just one s
     mark(bo, id, :collected)
     reject(cy, id, "Mouldy")
     (undoing, rival) = (undoing_verdict(cy, id), promising(ann, post_climb(ann, "T-2"), leaves))
-    undoer = each(0, 1)
-    replies = simulate(only: [], () => tasks.map_index(2, i => {
-      if i == undoer { cy.post_call(undoing) } else { ann.post_call(rival) }
-    }))
-
-    expect replies.count(reply => reply.status() < 300) == 1
+    replies = race([cy.new_call(undoing), ann.new_call(rival)])
+    expect replies.count(is_accepted) == 1
     expect replies.count(reply => reply.contains("it only counts once")) == 1
     expect progress(cy, leaves)
-      == if replies[undoer].status() < 300 {
+      == if is_accepted(replies[0]) {
         "1 collected, 0 promised, 2 to find"
       } else {
         "0 collected, 1 promised, 2 to find"

@@ -3,8 +3,8 @@ import server/scenarios { TestClient, becomes_true, wait }
 import ./board
 import ./climbs
 import ./main { play }
-import ./scene_users { joined, signed_in }
 import ./sample_sheet
+import ./scene_users { joined, signed_in }
 import ./scenes {
   amend, fig, kapok, march, mark, post_climb, post_want, promise, promising, receive, reject, terms,
   undo_verdict, want_as_shown,
