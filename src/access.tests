@@ -5,10 +5,11 @@ import server/two_worlds
 import ./climbs { CallingOff }
 import ./main { play }
 import ./people
-import ./promises { Report }
+import ./promises
 import ./scene_users { id_of, joined, signed_in }
 import ./scenes {
   correct_tree, march, mark, post_climb, post_want, promise, promising, snapshot, terms,
+  undo_report,
 }
 import ./verdicts
 import ./wants
@@ -95,7 +96,7 @@ fn use_the_board(user: TestClient, name: Str) {
   _ = user.send(Server.wants.change(want, edited))
   id = promise(user, climb, want)
   mark(user, id, :missed)
-  user.send(Server.promises.undo_report(Seen.of(Report { id, status: :missed, note: "" })))
+  undo_report(user, id, :missed)
   user.send(Server.promises.withdraw(promise(user, post_climb(user, "{name} 2"), want)))
   correct_tree(user, climb, "{name} 5")
   check_in(user, name)

@@ -1,14 +1,13 @@
 // Checking samples in through the page, and what everyone then sees.
-import calls { Edit }
 import test_tabs { css }
 import server/scenarios { becomes_true, wait }
 import ./main { play }
 import ./sample_sheet
-import ./scene_users { disable, joined, signed_in }
+import ./scene_users { disable, joined }
 import ./scenes {
-  fig, kapok, mark, post_climb, post_want, promise, receive, reject, sample_as_shown, undo,
+  correct_species_by_admin, kapok, mark, post_climb, post_want, promise, receive, reject,
+  sample_as_shown, undo_report,
 }
-import ./trees
 import ./wants
 
 with scenarios
@@ -172,7 +171,7 @@ test "a sample that's collected while the screen is open is received at the firs
 
     // If it stops waiting, its dialog stays to say why nothing was saved.
     tab.click("Receive T-2")
-    undo(ann, ids[1], :collected)
+    undo_report(ann, ids[1], :collected)
     expect becomes_true(15s, () => tab.texts(css("tbody .badge")).has("Promised"))
     tab.click("Mark received")
     expect tab.has_text(css("dialog"), "That wasn't saved")
@@ -210,7 +209,7 @@ test "Receive all takes the collected samples that have no warning" with test_ta
     for id in ids[..3] { mark(ann, id, :collected) }
     mark(ann, ids[4], :missed)
     wait(24h)
-    _ = signed_in("admin").send(Server.trees.correct("T-3", Edit.of(fig, kapok)))
+    correct_species_by_admin("T-3", kapok)
     expect not ann.open_tab("/wants/{leaves}").is_visible("Receive all")
 
     tab = cy.open_tab("/wants/{leaves}")

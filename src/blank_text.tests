@@ -1,5 +1,4 @@
 // Text that nobody can see is refused wherever a blank one is.
-import calls { Edit }
 import test_tabs { css }
 import server/scenarios
 import ./main { play }
@@ -7,9 +6,9 @@ import ./people
 import ./records { Terms }
 import ./scene_users { joined, signed_in }
 import ./scenes {
-  amend, correct_tree, fig, mark, post_climb, post_want, promise, reject, sample_as_shown, terms,
+  amend, correct_species_by_admin, correct_tree, mark, post_climb, post_want, promise, reject,
+  sample_as_shown, terms,
 }
-import ./trees
 import ./wants
 
 with scenarios
@@ -43,8 +42,7 @@ test "a sample's name, a species and a person's name are refused if they can't b
       expect amend(ann, leaves, of_nothing) fails e and e.field == "species"
       expect post_climb(ann, "T-2", species: text) fails e and e.field == "species"
       expect correct_tree(ann, climb, "T-2", species: text) fails e and e.field == "species"
-      expect admin.send(Server.trees.correct("T-1", Edit.of(fig, Text(text)))) fails e
-        and e.kind is :invalid
+      expect correct_species_by_admin("T-1", text) fails e and e.kind is :invalid
     }
 
     // A name's type already refuses the zero-width characters.

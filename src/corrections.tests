@@ -11,9 +11,9 @@ import ./records { Plan, Terms, Tree, Verdict, Want }
 import ./sample_sheet
 import ./scene_users { joined, signed_in }
 import ./scenes {
-  amend, correct_tree, correcting, fig, free_minutes, giving, kapok, march, mark, offers,
-  post_climb, post_want, progress, promise, promising, receive, receiving_all, sample_as_shown,
-  terms, tree_as_shown, undo, undo_verdict, warnings_shown, wins_race,
+  amend, correct_species_by_admin, correct_tree, correcting, fig, free_minutes, giving, kapok,
+  march, mark, offers, post_climb, post_want, progress, promise, promising, receive, receiving_all,
+  sample_as_shown, terms, tree_as_shown, undo_report, undo_verdict, warnings_shown, wins_race,
 }
 import ./trees
 import ./wants
@@ -175,7 +175,7 @@ test "a correction that would count a tree twice is refused whole, until one sam
     mark(ann, anns, :missed)
     correct_tree(ann, climb, "T-14")
     expect progress(cy, leaves) == "0 collected, 1 promised, 1 to find"
-    expect undo(ann, anns, :missed) fails e and e.message.contains("it only counts once")
+    expect undo_report(ann, anns, :missed) fails e and e.message.contains("it only counts once")
   })
 }
 
@@ -319,10 +319,6 @@ test "the form suggests known trees and fills in their species, and a wrong spec
 
 const maxima = "Ficus maxima"
 
-fn correct_species_of_t41() {
-  _ = signed_in("admin").send(Server.trees.correct("T-41", Edit.of(fig, maxima)))
-}
-
 test "a typed species stays when staff correct the old tree's, and the first Save is stopped"
     with test_tabs {
   set_time_limit(120s)
@@ -333,7 +329,7 @@ test "a typed species stays when staff correct the old tree's, and the first Sav
     tab.type("Tree tag", "T-15")
     tab.type("Species", fig)
     tab.press("tab")
-    correct_species_of_t41()
+    correct_species_by_admin("T-41", maxima)
     if each(true, false) {
       expect becomes_true(15s, () => tab.texts(css("h1")) == ["T-41 Ficus maxima"])
     }
@@ -360,8 +356,8 @@ test "each change to the climb's tree stops one Save, which says what the tree i
     tab.type("Tree tag", "T-15")
     tab.type("Species", fig)
     tab.press("tab")
-    for (was, species) in [(fig, maxima), (maxima, kapok)] {
-      _ = signed_in("admin").send(Server.trees.correct("T-41", Edit.of(Text(was), Text(species))))
+    for species in [maxima, kapok] {
+      correct_species_by_admin("T-41", species)
       tab.click("Save")
       expect tab.has_text(css("dialog .form-error"), "is now T-41, {species}")
       expect (tab.value("Tree tag"), tab.value("Species")) == ("T-15", fig)
@@ -407,7 +403,7 @@ test "a change to the climb's tree alters nothing that's been entered, and stops
     enter(tab, entry)
     entered = (tab.value("Tree tag"), tab.value("Species"))
     if is_by_staff {
-      correct_species_of_t41()
+      correct_species_by_admin("T-41", maxima)
     } else {
       correct_tree(ann, climb, "C-7", species: kapok)
     }

@@ -4,7 +4,9 @@ import server/scenarios { TestClient }
 import ./main { play }
 import ./records { Terms }
 import ./scene_users { joined }
-import ./scenes { amend, free_minutes, mark, post_climb, promise, terms, undo, warnings_shown }
+import ./scenes {
+  amend, free_minutes, mark, post_climb, promise, terms, undo_report, warnings_shown,
+}
 import ./wants
 
 with scenarios
@@ -57,7 +59,7 @@ test "a report has no warning, and undoing it brings the warning back" with test
     mark(ann, id, :missed)
     amend(cy, leaves, leaves_with("Thirty sun leaves"))
     expect warnings_shown(ann, climb) == [] and instructions_shown(ann, climb) == []
-    undo(ann, id, :missed)
+    undo_report(ann, id, :missed)
     expect warnings_shown(ann, climb) == [rewritten]
 
     amend(cy, leaves, leaves_with("Thirty sun leaves", minutes: 15))

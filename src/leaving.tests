@@ -8,7 +8,8 @@ import ./promises
 import ./sample_sheet
 import ./scene_users { disable, enable, id_of, joined, signed_in }
 import ./scenes {
-  mark, offers, post_climb, post_want, progress, promise, promising, race, undo, warnings_shown,
+  mark, offers, post_climb, post_want, progress, promise, promising, race, undo_report,
+  warnings_shown,
 }
 import ./wants
 
@@ -84,9 +85,9 @@ test "a miss of their want can only be undone once they're enabled" {
     id = promise(ann, post_climb(ann, "T-1"), leaves)
     mark(ann, id, :missed)
     disable("cy")
-    expect undo(ann, id, :missed) fails e and e.message == researcher_left
+    expect undo_report(ann, id, :missed) fails e and e.message == researcher_left
     enable("cy")
-    undo(ann, id, :missed)
+    undo_report(ann, id, :missed)
     expect progress(ann, leaves) == "0 collected, 1 promised, 2 to find"
   })
 }

@@ -8,10 +8,10 @@ import ./climbs { CallingOff, NewClimb }
 import ./main { play }
 import ./people
 import ./plain_board { Entry, Model, PlainClimb, PlainWant, Warning, is_harmless, positions }
-import ./promises { Report }
-import ./records { Plan, Species, Status, Terms, Verdict }
+import ./promises
+import ./records { Plan, Status, Terms, Verdict }
 import ./scene_users { id_of, joined, signed_in }
-import ./scenes { correcting, fig, kapok, march, mark, snapshot }
+import ./scenes { correcting, correcting_species, fig, kapok, march, mark, snapshot, undo_report }
 import ./trees
 import ./verdicts { Snapshot }
 import ./wants
@@ -204,10 +204,7 @@ fn Season.set_status(edit self, status: Status) {
   match status {
     :collected => mark(sender, was.id, :collected)
     :missed => mark(sender, was.id, :missed)
-    :promised => {
-      seen = Seen.of(Report { id: was.id, status: was.status, note: "" })
-      sender.send(Server.promises.undo_report(seen))
-    }
+    :promised => undo_report(sender, was.id, was.status)
   }
 }
 
@@ -323,8 +320,8 @@ fn Season.correct_species(edit self, at: Int) {
   }
 
   shown = @people[admin].send(Server.climbs.get(@model.climbs[at].id)).climb
-  edited: Edit<Species> = Edit.of(shown.tree.species, species_names[species][0])
-  _ = @sender(admin).send(Server.trees.correct(shown.tree_id, edited))
+  correction = correcting_species(@people[admin], shown.tree_id, species_names[species][0])
+  _ = @sender(admin).send(correction)
 }
 
 fn Season.set_disabled(edit self, person: Int, is_disabled: Bool) {

@@ -7,7 +7,7 @@ import ./records { Plan, Tree, Want }
 import ./scene_users { joined, signed_in }
 import ./scenes {
   amend, fig, free_minutes, kapok, march, mark, post_climb, post_want, progress, promise, promising,
-  race, terms, undo, want_as_shown,
+  race, terms, undo_report, undoing_report, want_as_shown,
 }
 import ./wants
 import ./climbs
@@ -162,9 +162,9 @@ test "a sample is reported by its climber, once, and not before the day" {
     refusal = "This sample has already been marked collected."
     expect mark(ann, id, :missed) fails e and e.message == refusal
     expect ann.send(Server.promises.withdraw(id)) fails e and e.message == refusal
-    expect undo(signed_in("admin"), id, :collected) fails e and e.kind is :forbidden
-    expect undo(ann, id, :missed) fails e and e.code == "changed_elsewhere"
-    undo(ann, id, :collected)
+    expect undo_report(signed_in("admin"), id, :collected) fails e and e.kind is :forbidden
+    expect undo_report(ann, id, :missed) fails e and e.code == "changed_elsewhere"
+    undo_report(ann, id, :collected)
     mark(ann, id, :missed)
   })
 }
@@ -181,11 +181,11 @@ test "a miss can only be undone while its tree, its place and its minutes are fr
       (copy ann, copy climb, post_want(rae, "Bark"), "has 5 min free"),
     ] {
       rival = promise(climber, climb_id, want_id)
-      expect undo(ann, id, :missed) fails e and e.message.contains(refusal)
+      expect undo_report(ann, id, :missed) fails e and e.message.contains(refusal)
       climber.send(Server.promises.withdraw(rival))
     }
 
-    undo(ann, id, :missed)
+    undo_report(ann, id, :missed)
     expect progress(rae, leaves) == "0 collected, 1 promised, 0 to find"
       and free_minutes(ann, climb) == 5
   })
@@ -206,7 +206,9 @@ test "a miss isn't undone once its want asks for something that wasn't promised"
       id = promise(ann, climb, leaves)
       mark(ann, id, :missed)
       amend(rae, leaves, changed)
-      expect undo(ann, id, :missed) fails e and e.kind is :invalid and e.message.contains(refusal)
+      expect undo_report(ann, id, :missed) fails e
+        and e.kind is :invalid
+        and e.message.contains(refusal)
       expect progress(rae, leaves) == "0 collected, 0 promised, 3 to find"
         and free_minutes(ann, climb) == 120
     }
@@ -222,7 +224,7 @@ test "a miss can be undone if its want has only changed in other ways since the 
     mark(ann, id, :missed)
     amend(rae, bark, Terms { ..terms("Bark", trees: 5), species: none, instructions: "Keep dry" })
     wait(48h)
-    undo(ann, id, :missed)
+    undo_report(ann, id, :missed)
     expect progress(rae, bark) == "0 collected, 1 promised, 4 to find"
   })
 }
@@ -234,7 +236,7 @@ test "of an undo, a rival's promise and a change of sample sent at once, just on
     leaves = post_want(rae, "Leaves")
     id = promise(ann, post_climb(ann, "T-1"), leaves)
     mark(ann, id, :missed)
-    undoing = Server.promises.undo_report(Seen.of(Report { id, status: :missed, note: "" }))
+    undoing = undoing_report(id, :missed)
     rival = promising(bo, post_climb(bo, "t01"), leaves)
     renaming = Server.wants.change(leaves, Edit.of(terms("Leaves"), terms("Bark")))
     replies = race([ann.new_call(undoing), bo.new_call(rival), rae.new_call(renaming)])

@@ -8,9 +8,11 @@ import time { Date }
 import server/scenarios { Call, Reply, TestClient }
 import ./climbs { NewClimb }
 import ./promises { Outcome, Report }
-import ./records { Plan, Status, Terms, Tree, Verdict }
+import ./records { Plan, Species, Status, Terms, Tree, Verdict }
 import ./sample_sheet
+import ./scene_users { signed_in }
 import ./summaries { WantSummary }
+import ./trees
 import ./verdicts { Snapshot }
 import ./wants { Sample }
 
@@ -18,6 +20,8 @@ pub const fig = "Ficus insipida"
 pub const kapok = "Ceiba pentandra"
 
 pub fn march(day: Int) -> Date { Date.of(2027, 3, day) else panic("that isn't in March") }
+
+// ## Wants
 
 pub fn terms(sample: Str, trees: Int = 3, minutes: Int = 10) -> Terms {
   Terms { sample, species: fig, trees, minutes_each: minutes }
@@ -28,6 +32,25 @@ pub fn post_want(researcher: TestClient, sample: Str, trees: Int = 3, minutes: I
   researcher.send(Server.wants.post(terms(sample, trees, minutes)))
 }
 
+pub fn want_as_shown(member: TestClient, id: Str) -> WantSummary {
+  member.send(Server.wants.list()).first_where(want => want.id == id) else panic("not listed")
+}
+
+pub fn amend(researcher: TestClient, id: Str, new_terms: Terms) {
+  _ = researcher.send(
+    Server.wants.change(id, Edit.of(want_as_shown(researcher, id).terms, new_terms))
+  )
+}
+
+// This leaves out the received trees while there are none.
+pub fn progress(member: TestClient, want_id: Str) -> Text {
+  want = want_as_shown(member, want_id)
+  received: Text = if want.received > 0 { "{want.received} received, " } else { "" }
+  "{received}{want.collected} collected, {want.promised} promised, {want.to_find} to find"
+}
+
+// ## Climbs and trees
+
 pub fn post_climb(
   climber: TestClient,
   tag: Str,
@@ -37,6 +60,15 @@ pub fn post_climb(
 ) -> Text {
   plan = Plan { day: march(day), spare_minutes: minutes }
   climber.send(Server.climbs.post(NewClimb { tag, species, plan }))
+}
+
+pub fn free_minutes(climber: TestClient, climb_id: Str) -> Int {
+  climber.send(Server.climbs.get(climb_id)).climb.free_minutes
+}
+
+// Gives each offer's sample, with the number of trees that it has to find.
+pub fn offers(member: TestClient, climb_id: Str) -> List<Text> {
+  member.send(Server.climbs.get(climb_id)).offers.map(it => "{it.terms.sample}: {it.to_find}")
 }
 
 pub fn tree_as_shown(member: TestClient, climb_id: Str) -> Tree {
@@ -52,15 +84,22 @@ pub fn correct_tree(climber: TestClient, id: Str, tag: Str, species: Str = fig) 
   _ = climber.send(correcting(climber, id, tag, species))
 }
 
-pub fn want_as_shown(member: TestClient, id: Str) -> WantSummary {
-  member.send(Server.wants.list()).first_where(want => want.id == id) else panic("not listed")
+// The call that corrects a tree's species, as `reader` now sees it.
+pub fn correcting_species(
+  reader: TestClient,
+  tree_id: Str,
+  species: Species,
+) -> ExportCall<Species> {
+  shown = reader.send(Server.trees.get(tree_id)).tree
+  Server.trees.correct(tree_id, Edit.of(shown.species, species))
 }
 
-pub fn amend(researcher: TestClient, id: Str, new_terms: Terms) {
-  _ = researcher.send(
-    Server.wants.change(id, Edit.of(want_as_shown(researcher, id).terms, new_terms))
-  )
+pub fn correct_species_by_admin(tree_id: Str, species: Species) {
+  admin = signed_in("admin")
+  _ = admin.send(correcting_species(admin, tree_id, species))
 }
+
+// ## Promises and reports
 
 // The call that promises a want, as `reader` now sees it.
 pub fn promising(reader: TestClient, climb_id: Str, want_id: Str) -> ExportCall<Text> {
@@ -75,25 +114,36 @@ pub fn mark(climber: TestClient, promise_id: Str, outcome: Outcome, note: Str = 
   climber.send(Server.promises.report(promise_id, outcome, note))
 }
 
-// This leaves out the received trees while there are none.
-pub fn progress(member: TestClient, want_id: Str) -> Text {
-  want = want_as_shown(member, want_id)
-  received: Text = if want.received > 0 { "{want.received} received, " } else { "" }
-  "{received}{want.collected} collected, {want.promised} promised, {want.to_find} to find"
+// The call that undoes a report, from a screen that showed this status and note.
+pub fn undoing_report(id: Str, status: Status, note: Str = "") -> ExportCall<()> {
+  Server.promises.undo_report(Seen.of(Report { id, status, note }))
 }
 
-pub fn free_minutes(climber: TestClient, climb_id: Str) -> Int {
-  climber.send(Server.climbs.get(climb_id)).climb.free_minutes
+pub fn undo_report(climber: TestClient, id: Str, status: Status, note: Str = "") {
+  climber.send(undoing_report(id, status, note))
 }
 
-// Gives each offer's sample, with the number of trees that it has to find.
-pub fn offers(member: TestClient, climb_id: Str) -> List<Text> {
-  member.send(Server.climbs.get(climb_id)).offers.map(it => "{it.terms.sample}: {it.to_find}")
+// Returns the warnings about a climb's only promise. Its screen, its printed list, its want's
+// screen and the spreadsheet all have to have the same ones.
+pub fn warnings_shown(member: TestClient, climb_id: Str) -> List<Text> {
+  detail = member.send(Server.climbs.get(climb_id))
+  [promised] = detail.promises else panic("expected one promise")
+  tab = member.open_tab("/climbs/{climb_id}")
+  warnings = tab.texts(css("#promises .warning.alert"))
+  tab.set_printing(true)
+  expect tab.texts(css("#promises .warning.alert")) == warnings
+  tab.set_printing(false)
+  tab.visit("/wants/{promised.want.id}")
+  expect tab.texts(css(`tr:has([href="/climbs/` + climb_id + `"]) div.warning`)) == warnings
+  tab.close()
+
+  sheet = member.send(Server.sample_sheet.of_want(promised.want.id))
+  row = sheet.lines().first_where(it => it.starts_with(detail.climb.tree.tag)) else panic("no row")
+  expect row.split(',').list()[6] == warnings.join(" ")
+  warnings
 }
 
-pub fn undo(climber: TestClient, id: Str, status: Status) {
-  climber.send(Server.promises.undo_report(Seen.of(Report { id, status, note: "" })))
-}
+// ## Verdicts
 
 pub fn sample_as_shown(member: TestClient, promise_id: Str) -> Sample {
   member.send(Server.wants.list())
@@ -130,26 +180,6 @@ pub fn undoing_verdict(reader: TestClient, id: Str) -> ExportCall<()> {
 
 pub fn undo_verdict(researcher: TestClient, id: Str) {
   researcher.send(undoing_verdict(researcher, id))
-}
-
-// Returns the warnings about a climb's only promise. Its screen, its printed list, its want's
-// screen and the spreadsheet all have to have the same ones.
-pub fn warnings_shown(member: TestClient, climb_id: Str) -> List<Text> {
-  detail = member.send(Server.climbs.get(climb_id))
-  [promised] = detail.promises else panic("expected one promise")
-  tab = member.open_tab("/climbs/{climb_id}")
-  warnings = tab.texts(css("#promises .warning.alert"))
-  tab.set_printing(true)
-  expect tab.texts(css("#promises .warning.alert")) == warnings
-  tab.set_printing(false)
-  tab.visit("/wants/{promised.want.id}")
-  expect tab.texts(css(`tr:has([href="/climbs/` + climb_id + `"]) div.warning`)) == warnings
-  tab.close()
-
-  sheet = member.send(Server.sample_sheet.of_want(promised.want.id))
-  row = sheet.lines().first_where(it => it.starts_with(detail.climb.tree.tag)) else panic("no row")
-  expect row.split(',').list()[6] == warnings.join(" ")
-  warnings
 }
 
 // ## Races

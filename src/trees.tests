@@ -7,7 +7,7 @@ import ../share/naming { Name, Word, spell_species, spell_tag }
 import ./main { play }
 import ./records { Terms }
 import ./scene_users { joined }
-import ./scenes { fig, kapok, mark, post_climb, post_want, promise, terms }
+import ./scenes { correcting_species, fig, kapok, mark, post_climb, post_want, promise, terms }
 import ./wants
 
 with scenarios
@@ -48,7 +48,7 @@ test "only staff correct a tree's species, and its samples then carry a warning"
     (ann, curator) = (joined("ann"), joined("cy", :staff))
     leaves = post_want(ann, "Leaves")
     mark(ann, promise(ann, post_climb(ann, "1"), leaves), :collected)
-    expect ann.send(Server.trees.correct("1", Edit.of(fig, kapok))) fails e and e.kind is :forbidden
+    expect ann.send(correcting_species(ann, "1", kapok)) fails e and e.kind is :forbidden
 
     tab = curator.open_tab("/trees/1")
     tab.click("Correct species")

@@ -5,15 +5,15 @@ import server/scenarios { anonymous, kill, start, wait }
 import ./board
 import ./climbs { CallingOff }
 import ./main { play }
-import ./promises { Report }
+import ./promises
 import ./records { Plan, Terms }
 import ./scene_users { disable, joined, signed_in }
 import ./scenes {
-  amend, fig, free_minutes, giving, is_accepted, kapok, march, mark, offers, post_climb, post_want,
-  progress, promise, promising, race, receive, receiving_all, reject, sample_as_shown, terms, undo,
-  undo_verdict, undoing_verdict, warnings_shown, wins_race,
+  amend, correct_species_by_admin, free_minutes, giving, is_accepted, kapok, march, mark, offers,
+  post_climb, post_want, progress, promise, promising, race, receive, receiving_all, reject,
+  sample_as_shown, terms, undo_report, undo_verdict, undoing_report, undoing_verdict,
+  warnings_shown, wins_race,
 }
-import ./trees
 import ./wants
 
 with scenarios
@@ -34,7 +34,7 @@ test "only a want's researcher gives a verdict, and the climber can't then undo 
     expect anonymous().send(receiving) fails e and e.kind is :signed_out
     cy.send(receiving)
     expect progress(cy, leaves) == "1 received, 1 collected, 0 promised, 0 to find"
-    expect undo(ann, first, :collected) fails e
+    expect undo_report(ann, first, :collected) fails e
       and e.message == "The researcher has received this sample, so you can't change it."
     expect sample_as_shown(bo, first).bench_note == "Freezer B2"
   })
@@ -79,7 +79,7 @@ test "an unreported sample waits from the day after its climb, and a verdict end
     refusal = "The researcher has {verdict.name} this sample, so you can't change it."
     expect mark(ann, id, :collected) fails e and e.message == refusal
     expect mark(ann, id, :missed) fails e and e.message == refusal
-    expect undo(ann, id, :promised) fails e and e.message == refusal
+    expect undo_report(ann, id, :promised) fails e and e.message == refusal
     expect ann.send(Server.promises.withdraw(id)) fails e and e.message == refusal
 
     plan = Plan { day: march(1), spare_minutes: 30 }
@@ -129,12 +129,12 @@ test "a verdict is refused if the sample has changed since it was shown, even if
     expect cy.send(stale) fails e and e.code == "changed_elsewhere"
 
     stale = giving(cy, id, :received)
-    undo(ann, id, :collected)
+    undo_report(ann, id, :collected)
     mark(ann, id, :collected)
     expect cy.send(stale) fails e and e.code == "changed_elsewhere"
 
     stale = giving(cy, id, :received)
-    _ = signed_in("admin").send(Server.trees.correct("T-1", Edit.of(fig, kapok)))
+    correct_species_by_admin("T-1", kapok)
     expect cy.send(stale) fails e and e.code == "changed_elsewhere"
     receive(cy, id)
   })
@@ -152,7 +152,7 @@ test "on a closed or expired want, a verdict leaves the warnings of a collected 
     wait(24h)
     amend(cy, leaves, Terms { ..by_monday, minutes_each: 15, instructions: "Keep dry" })
     cy.send(Server.wants.set_closed(leaves, true))
-    _ = signed_in("admin").send(Server.trees.correct("T-1", Edit.of(fig, kapok)))
+    correct_species_by_admin("T-1", kapok)
     disable("ann")
     expect warnings_shown(cy, climb).size == 5
     cy.send(giving(cy, id, verdict, "Noted"))
@@ -169,7 +169,7 @@ test "of a verdict and the undoing of its report, sent at once, just one succeed
     id = promise(ann, post_climb(ann, "T-1"), leaves)
     mark(ann, id, :collected)
     receiving = giving(cy, id, :received)
-    undoing = Server.promises.undo_report(Seen.of(Report { id, status: :collected, note: "" }))
+    undoing = undoing_report(id, :collected)
     is_received = wins_race(cy.new_call(receiving), ann.new_call(undoing))
     expect progress(cy, leaves)
       == if is_received {
@@ -243,7 +243,7 @@ test "if a tree turns out to be another species, its receipt can be undone but n
     id = promise(ann, post_climb(ann, "T-1"), post_want(cy, "Leaves"))
     mark(ann, id, :collected)
     receive(cy, id)
-    _ = signed_in("admin").send(Server.trees.correct("T-1", Edit.of(fig, kapok)))
+    correct_species_by_admin("T-1", kapok)
     undo_verdict(cy, id)
     reject(cy, id, "Not a fig")
     expect undo_verdict(cy, id) fails e and e.message == "This want is for another species."
@@ -299,9 +299,9 @@ test "receiving all takes just those that were shown, or none if one has changed
     expect signed_in("admin").send(shown) fails e and e.kind is :forbidden
     match change {
       0 => mark(ann, ids[2], :collected)
-      1 => undo(ann, ids[1], :collected)
+      1 => undo_report(ann, ids[1], :collected)
       2 => reject(cy, ids[1], "Mouldy")
-      else => _ = signed_in("admin").send(Server.trees.correct("T-2", Edit.of(fig, kapok)))
+      else => correct_species_by_admin("T-2", kapok)
     }
 
     if change == 0 {
@@ -322,7 +322,7 @@ test "receiving all refuses a sample that doesn't qualify, or is someone else's"
     anns = promise(ann, post_climb(ann, "0"), post_want(ann, "Bark"))
     for id in [ids[0], ids[1], ids[2], anns] { mark(ann, id, :collected) }
     reject(cy, ids[1], "Mouldy")
-    _ = signed_in("admin").send(Server.trees.correct("2", Edit.of(fig, kapok)))
+    correct_species_by_admin("2", kapok)
     mark(ann, ids[3], :missed)
     wait(24h)
     for id in ids[1..] {

@@ -6,10 +6,9 @@ import ./main { play }
 import ./sample_sheet
 import ./scene_users { joined, signed_in }
 import ./scenes {
-  amend, fig, kapok, march, mark, post_climb, post_want, promise, promising, receive, reject, terms,
-  undo_verdict, want_as_shown,
+  amend, correct_species_by_admin, fig, kapok, march, mark, post_climb, post_want, promise,
+  promising, receive, reject, terms, undo_verdict, want_as_shown,
 }
-import ./trees
 
 with scenarios
 
@@ -223,7 +222,7 @@ test "a warning about a tree's species doesn't hide that its sample now takes lo
     (rae, ann) = (joined("rae"), joined("ann"))
     (leaves, climb) = (post_want(rae, "Leaves"), post_climb(ann, "1"))
     _ = promise(ann, climb, leaves)
-    _ = signed_in("admin").send(Server.trees.correct("1", Edit.of(fig, kapok)))
+    correct_species_by_admin("1", kapok)
     amend(rae, leaves, terms("Leaves", minutes: 90))
     expect ann.open_tab("/climbs/{climb}").texts(css("#promises .alert")) == [
       "This tree is now on record as Ceiba pentandra.",
@@ -286,7 +285,7 @@ test "the sheet warns of a sample whose tree has turned out to be another specie
     (rae, ann) = (joined("rae"), joined("ann"))
     leaves = post_want(rae, "Leaves")
     mark(ann, promise(ann, post_climb(ann, "1"), leaves), :collected)
-    _ = signed_in("admin").send(Server.trees.correct("1", Edit.of(fig, kapok)))
+    correct_species_by_admin("1", kapok)
     expect rae.send(Server.sample_sheet.of_want(leaves)).lines()[1]
       == "1,Ceiba pentandra,2027-03-01,ann,collected,,This tree is now on record as Ceiba pentandra.,,"
   })
@@ -300,9 +299,7 @@ test "each change since a promise gets its warning, for the climb, the want and 
     (rae, ann) = (joined("rae"), joined("ann"))
     (leaves, climb) = (post_want(rae, "Leaves"), post_climb(ann, "1", day: 2))
     _ = promise(ann, climb, leaves)
-    if is_corrected {
-      _ = signed_in("admin").send(Server.trees.correct("1", Edit.of(fig, kapok)))
-    }
+    if is_corrected { correct_species_by_admin("1", kapok) }
 
     rae.send(Server.wants.set_closed(leaves, is_closed))
     amend(rae, leaves, Terms {
