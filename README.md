@@ -106,7 +106,7 @@ Where the proofs stop:
 - Which samples have the warnings about their species, their sample's name, a closed want, its last day or its minutes.
 - The other rules in NOTES.md, and the words of each refusal.
 - That every screen's query answers within two seconds on a crowded board, of 600 climbs, 1,200 wants and 2,000 misses, and that none allocates for each pair of rows. So do "Receive all" on 500 samples, and correcting a climb that has 1,440 samples or 2,000 misses. A list still makes a quick comparison for each pair of a tree and an open want.
-- That data from the release before invitations still opens, with its accounts, its disabled people and its promises' instructions. test/upgrade.py starts the built server on some, test/upgrade_to_verdicts.py on a want that was complete before verdicts, and test/upgrade_to_senders.py on invisible text and an invitation with no sender.
+- That data from the release before invitations still opens, with its accounts, its disabled people and its promises' instructions. test/upgrade_to_invitations.py starts the built server on some, test/upgrade_to_verdicts.py on a want that was complete before verdicts, and test/upgrade_to_senders.py on invisible text and an invitation with no sender.
 - Climbers and researchers who act at once, screens that are out of date, lost replies, crashes and restarts.
 
 src/model.tests also compares the server with a plain model, on generated steps. Those change wants, climbs, their trees, promises, verdicts and species over several days, and disable and enable people. Some come from the wrong person. src/invitations.tests has another model, whose steps send, accept and withdraw invitations, change roles, and disable and enable people.

@@ -1,11 +1,48 @@
 import csv
+import test_tabs
 import time
 import server/backend
 import server/scenarios
 import ./main { play }
 import ./records { Climb, Plan, Promise, Tag, Tree, Want }
 import ./scene_users { joined }
-import ./scenes { mark, post_climb, post_want, promise, terms }
+import ./scenes {
+  correct_species_by_admin, kapok, mark, post_climb, post_want, promise, receive, terms,
+}
+
+test "a want's samples download as a sheet, in which no note can run as a formula"
+    with scenarios, test_tabs {
+  play(() => {
+    (rae, ann) = (joined("rae"), joined("ann"))
+    leaves = post_want(rae, "Leaves")
+    _ = promise(ann, post_climb(ann, "T-9", day: 4), leaves)
+    mark(ann, promise(ann, post_climb(ann, "T-1"), leaves), :collected, note: "=1+1")
+    received = promise(ann, post_climb(ann, "T-2"), leaves)
+    mark(ann, received, :collected)
+    receive(rae, received, "=2+2")
+    tab = rae.open_tab("/wants/{leaves}")
+    tab.click("Download CSV")
+    [file] = tab.downloads() else panic("expected one file")
+    expect file.name == "Leaves.csv" and file.body.starts_with("\u{feff}")
+    expect file.text().lines() == [
+      "Tree,Species,Day,Climber,Status,Note,Warnings,Verdict,Bench note",
+      `"T-1","Ficus insipida","2027-03-01","ann","collected","'=1+1","","",""`,
+      `"T-2","Ficus insipida","2027-03-01","ann","collected","","","received","'=2+2"`,
+      "T-9,Ficus insipida,2027-03-04,ann,promised,,,,",
+    ]
+  })
+}
+
+test "the sheet warns of a sample whose tree has turned out to be another species" with scenarios {
+  play(() => {
+    (rae, ann) = (joined("rae"), joined("ann"))
+    leaves = post_want(rae, "Leaves")
+    mark(ann, promise(ann, post_climb(ann, "1"), leaves), :collected)
+    correct_species_by_admin("1", kapok)
+    expect rae.send(Server.sample_sheet.of_want(leaves)).lines()[1]
+      == "1,Ceiba pentandra,2027-03-01,ann,collected,,This tree is now on record as Ceiba pentandra.,,"
+  })
+}
 
 test "a tag only gets an apostrophe if it's a formula, and a note keeps its own" with scenarios {
   play(() => {
