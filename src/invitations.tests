@@ -1,12 +1,114 @@
-// Plays generated steps on the accounts, and compares People and each link with a plain model.
 import random { Rng }
-import server/scenarios { kill, start }
+import server/scenarios { anonymous, checkpoint, kill, start, stored_rows, wait }
+import ./account
 import ./main { play }
 import ./people
-import ./roles { Role }
-import ./scene_users { accept, disable, enable, id_of, invite_by, set_role_by_admin, signed_in }
+import ./reset
+import ./scene_users {
+  accept, disable, enable, id_of, invite_by, joined, mailed_code, set_role_by_admin, signed_in,
+}
+import ./scenes { is_accepted, race }
 
 with scenarios
+
+// ## Invitations whose sender is disabled or demoted
+
+fn listed_names() -> List<Text> {
+  signed_in("admin").send(Server.people.list()).map(it => it.name)
+}
+
+test "disabling an admin withdraws her unaccepted invitations for good" {
+  play(() => {
+    dee = joined("dee", :admin)
+    (eves, flos) = (invite_by(dee, "eve", :admin), invite_by(dee, "flo"))
+    expect accept(invite_by(dee, "gus"))
+    kill()
+    start([])
+    disable("dee")
+    expect not accept(eves) and not accept(flos)
+    expect listed_names() == ["Admin", "dee", "gus"] and stored_rows("names").size == 3
+    expect signed_in("gus").send(Server.account.my_name()) == "gus"
+
+    wait(11m)
+    since = checkpoint()
+    for name in ["eve", "flo"] {
+      anonymous().send(Server.reset.send_link("{name}@example.com"))
+    }
+
+    wait(1m)
+    expect since.outgoing_calls("MAIL").is_empty()
+
+    enable("dee")
+    expect not accept(eves) and not accept(flos)
+    expect accept(invite_by(signed_in("admin"), "flo"))
+    expect signed_in("flo").send(Server.account.my_name()) == "flo"
+  })
+}
+
+test "a demotion withdraws just the invitations that they sent last, and a promotion none" {
+  play(() => {
+    (sam, tia) = (joined("sam", :staff), joined("tia", :staff))
+    (eves, _, guses) = (invite_by(sam, "eve"), invite_by(sam, "flo"), invite_by(tia, "gus"))
+    flos = invite_by(signed_in("admin"), "flo")
+    set_role_by_admin("sam", :member)
+    set_role_by_admin("tia", :admin)
+    expect not accept(eves) and accept(flos) and accept(guses)
+    expect listed_names() == ["Admin", "sam", "tia", "flo", "gus"]
+  })
+}
+
+test "an invitation keeps its sender when it expires, or its invitee gets a new role or link" {
+  play(() => {
+    dee = joined("dee", :admin)
+    eves = invite_by(dee, "eve")
+    wait(8 * 24h)
+    expect not accept(eves) and listed_names() == ["Admin", "dee", "eve"]
+
+    for name in ["flo", "gus"] { _ = invite_by(dee, name) }
+    set_role_by_admin("gus", :staff)
+    wait(20m)
+    since = checkpoint()
+    anonymous().send(Server.reset.send_link("flo@example.com"))
+    flos_newer = mailed_code("flo", since)
+    expect listed_names() == ["Admin", "dee", "eve", "flo", "gus"]
+
+    set_role_by_admin("dee", :staff)
+    expect listed_names() == ["Admin", "dee"] and not accept(flos_newer)
+  })
+}
+
+test "an invitation that's accepted as its sender is disabled either stands or goes, whole" {
+  set_time_limit(120s)
+  play(() => {
+    (dee, admin) = (joined("dee", :admin), signed_in("admin"))
+    accepting = Server.reset.set_password(invite_by(dee, "eve", :admin), "a-password")
+    disabling = Server.people.set_disabled(id_of(admin, "dee"), true)
+    replies = race([anonymous().new_call(accepting), admin.new_call(disabling)])
+    expect is_accepted(replies[1])
+    expect dee.send(Server.people.list()) fails e and e.kind is :signed_out
+    if is_accepted(replies[0]) {
+      expect signed_in("eve").send(Server.account.is_admin())
+    } else {
+      expect listed_names() == ["Admin", "dee"]
+    }
+  })
+}
+
+test "an invitation that's sent as its sender is disabled or demoted doesn't stay" {
+  set_time_limit(120s)
+  play(() => {
+    (dee, admin) = (joined("dee", :admin), signed_in("admin"))
+    dee_id = id_of(admin, "dee")
+    removal = each(Server.people.set_disabled(dee_id, true), Server.people.set_role(dee_id, :staff))
+    inviting = Server.people.invite("eve", "eve@example.com", :admin)
+    replies = race([dee.new_call(inviting), admin.new_call(removal)])
+    expect is_accepted(replies[1])
+    expect listed_names() == ["Admin", "dee"]
+  })
+}
+
+// ## Against a plain model
+// Plays generated steps on the accounts, and compares People and each link with the model.
 
 // `sender` is whoever last invited them, until they accept.
 data Account { name: Text, role: Role, sender: Text?, code: Text, is_disabled: Bool = false }

@@ -13,12 +13,14 @@ import server/http
 import server/members
 import server/password_reset
 import server/saved_state
+import ./invitations
 import ./people
 import ./routes
 import ./state { database }
 
 // Nobody gets an account without an invitation, apart from the admin in the settings. These name
-// each of Stet's calls that adds one. `people.Invitation.save` can't be called without a `Staff`.
+// each of Stet's calls that adds one. `invitations.Invitation.save` can't be called without a
+// `Staff`.
 claim never uses backend.sign_up
 claim never uses backend.sign_up_with_code
 claim never uses members.sign_up
@@ -29,14 +31,14 @@ claim never uses members.add_account
 claim never uses members.add_admin_from_env
 claim never uses members.add_admin_from_env_with except [people.add_first_admin]
 claim never uses password_reset.invite_by_hand
-claim never uses password_reset.invite except [people.Invitation.save]
+claim never uses password_reset.invite except [invitations.Invitation.save]
 
 // Otherwise `State.leavers` could fall behind the accounts.
 claim never uses members.disable except [people.set_disabled]
 claim never uses members.enable except [people.set_disabled]
 
 // Otherwise someone could be demoted and keep their invitations. An invitee hasn't sent any.
-claim never uses members.set_role except [people.set_role, people.Invitation.save]
+claim never uses members.set_role except [people.set_role, invitations.Invitation.save]
 
 fn main() {
   system.private_file_modes()  // so that this machine's other users can't read what it saves

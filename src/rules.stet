@@ -54,7 +54,7 @@ pub fn edits_no_tree(before: State, after: State) -> Bool {
 
 pub fn leavers_leave_no_invitations(before: State, after: State) -> Bool {
   after.leavers.all_changes(before.leavers, (id, _, _) => {
-    not after.has_left(id) or after.inviters.count_by(it => it.sender, id) == 0
+    not after.has_left(id) or after.senders.count_by(it => it.sender, id) == 0
   })
 }
 

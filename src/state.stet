@@ -23,15 +23,15 @@ pub type State {
   // src/people.stet keeps this copy.
   pub leavers: store.Table<Text, ()> = store.Table(),
   // For each invitation that hasn't been accepted, the id of whoever last sent it, by the invitee's
-  // id. Earlier releases didn't save these.
-  pub inviters: store.Table<Text, Text, store.InMemory, InviterIndexes> = store.Table(),
+  // id. src/invitations.stet keeps this. Earlier releases didn't save these.
+  pub senders: store.Table<Text, Text, store.InMemory, SenderIndexes> = store.Table(),
 }
 
-pub State is store.Tables
+pub State is store.Tables { senders as "inviters" }  // Saved data has the table under that name.
 
-pub data InviterIndexes { sender: store.Index<Text> }
+pub data SenderIndexes { sender: store.Index<Text> }
 
-pub InviterIndexes is store.Indexes<Text, Text> {
+pub SenderIndexes is store.Indexes<Text, Text> {
   fn add_keys(edit self, _invitee_id: Text, sender_id: Text) { @sender.add(sender_id) }
 }
 
@@ -221,8 +221,7 @@ pub State is saved_state.Stored {
   // nothing is saved. Each `proved require` has the prover show that no mutation breaks its rule.
   fn rules(before: State, after: State, edit tx: saved_state.Tx) {
     // A new table won't compile until it's listed here. Give it a rule below.
-    State { names, wants: _, trees: _, climbs: _, promises: _, time_zone, leavers, inviters } =
-      after
+    State { names, wants: _, trees: _, climbs: _, promises: _, time_zone, leavers, senders } = after
 
     only_own_name = names.all_changes(before.names, (member_id, _, _) => member_id == tx.user_id)
     tx.guard_rule(
@@ -236,7 +235,7 @@ pub State is saved_state.Stored {
 
     tx.guard_rule("someone has left just while their account is disabled", matches_accounts)
 
-    keeps_senders = inviters.all_changes(before.inviters, (id, _, sender_id) => {
+    keeps_senders = senders.all_changes(before.senders, (id, _, sender_id) => {
       sender_id == if tx.members.get(id)?.invited == true { some(tx.user_id) } else { none }
     })
 

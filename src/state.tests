@@ -76,17 +76,17 @@ test "someone has left just while their account is disabled" {
 
 // No account exists here, so nobody is invited. src/invitations.tests has those who are.
 test "a sender is only on record for an invitation that hasn't been accepted" {
-  expect broken_rule("cy", :admin, db => db.inviters.put("eve", "cy"))
+  expect broken_rule("cy", :admin, db => db.senders.put("eve", "cy"))
     == "an invitation's last sender is on record for as long as it lasts"
 }
 
 test "someone who is disabled leaves no invitation behind" {
   var before = sample_state()
-  before.inviters.put("eve", "dee")
+  before.senders.put("eve", "dee")
   var after = copy before
   after.leavers.put("dee", ())
   expect not rules.leavers_leave_no_invitations(before, after)
-  after.inviters.remove("eve")
+  after.senders.remove("eve")
   expect rules.leavers_leave_no_invitations(before, after)
 }
 
