@@ -2,14 +2,14 @@ import calls { Edit, Seen }
 import server/access_test { Customer }
 import server/scenarios { TestClient, anonymous }
 import server/two_worlds
+import ../share/samples { Snapshot }
 import ./climbs { CallingOff }
 import ./main { play }
 import ./people
 import ./promises
 import ./scene_users { id_of, joined, signed_in }
 import ./scenes {
-  correct_tree, march, mark, post_climb, post_want, promise, promising, snapshot, terms,
-  undo_report,
+  correct_tree, march, mark, post_climb, post_want, promise, promising, terms, undo_report,
 }
 import ./verdicts
 import ./wants
@@ -112,6 +112,6 @@ fn check_in(user: TestClient, name: Str) {
   user.send(Server.verdicts.receive_all(Seen.of(List.filled(1, only_sample(user, want)))))
 }
 
-fn only_sample(user: TestClient, want_id: Str) -> verdicts.Snapshot {
-  snapshot(user.send(Server.wants.get(want_id)).samples[0])
+fn only_sample(user: TestClient, want_id: Str) -> Snapshot {
+  user.send(Server.wants.get(want_id)).samples[0].snapshot()
 }

@@ -3,11 +3,12 @@ import calls { Edit, Seen }
 import time { Date }
 import server/backend { Now, Tx, User }
 import ../share/naming
+import ../share/samples { Status, Verdict }
 import ./access
 import ./corrections
 import ./matching
 import ./promises { take_back }
-import ./records { Climb, Plan, Species, Standing, Status, Tag, Tree, Verdict }
+import ./records { Climb, Plan, Species, Standing, Tag, Tree }
 import ./state { State }
 import ./summaries { ClimbSummary, ListedClimb, WantSummary }
 import ./trees

@@ -5,9 +5,10 @@ import server/backend
 import server/saved_state
 import server/scenarios { TestClient, anonymous, becomes_true, kill, start, wait }
 import ../share/naming
+import ../share/samples { Verdict }
 import ./climbs
 import ./main { play }
-import ./records { Plan, Terms, Tree, Verdict, Want }
+import ./records { Plan, Terms, Tree, Want }
 import ./sample_sheet
 import ./scene_users { joined, signed_in }
 import ./scenes {

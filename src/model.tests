@@ -3,17 +3,18 @@ import calls { CallError, Edit, Seen }
 import random { Rng }
 import time { Date }
 import server/scenarios { TestClient, wait }
+import ../share/samples { Snapshot, Status, Verdict }
 import ./board
 import ./climbs { CallingOff, NewClimb }
 import ./main { play }
 import ./people
 import ./plain_board { Entry, Model, PlainClimb, PlainWant, Warning, is_harmless, positions }
 import ./promises
-import ./records { Plan, Status, Terms, Verdict }
+import ./records { Plan, Terms }
 import ./scene_users { id_of, joined, signed_in }
-import ./scenes { correcting, correcting_species, fig, kapok, march, mark, snapshot, undo_report }
+import ./scenes { correcting, correcting_species, fig, kapok, march, mark, undo_report }
 import ./trees
-import ./verdicts { Snapshot }
+import ./verdicts
 import ./wants
 
 // Four trees and two species, each spelled in two ways.
@@ -210,7 +211,7 @@ fn Season.set_status(edit self, status: Status) {
 
 fn Season.as_shown(self, entry: Entry) -> Snapshot {
   samples = @people[admin].send(Server.wants.get(@model.wants[entry.want].id)).samples
-  snapshot(samples.first_where(it => it.id == entry.id) else panic("not listed"))
+  (samples.first_where(it => it.id == entry.id) else panic("not listed")).snapshot()
 }
 
 fn Season.set_verdict(edit self, verdict: Verdict?) {

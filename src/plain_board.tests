@@ -1,6 +1,6 @@
 // A plain model of the board, written from NOTES.md, which shares no logic with the server. People,
 // trees, species and days are numbers, and one row refers to another by its position.
-import ./records { Status, Verdict }
+import ../share/samples { Status, Verdict }
 
 pub data PlainWant {
   id: Text = "",

@@ -3,9 +3,10 @@
 import calls { Seen }
 import time { Date }
 import server/backend { Tx }
+import ../share/samples { Status }
 import ./access
 import ./matching
-import ./records { Climb, Note, Promise, Status, Terms }
+import ./records { Climb, Note, Promise, Terms }
 import ./state { State }
 import ./summaries
 

@@ -4,6 +4,7 @@ import json { Json }
 import time { Date }
 import unicode
 import ../share/naming
+import ../share/samples { Status, Verdict }
 
 pub type UserName = Text
   where not it.is_blank() and it.char_count() <= 100, "Enter a name of up to 100 characters."
@@ -91,10 +92,6 @@ pub data Plan { day: Date, spare_minutes: Minutes, note: Note = "" }
 pub data Climb { climber_id: Text, tree_id: Text, plan: Plan, promised_minutes: Size = 0 }
 
 pub fn Climb.free_minutes(self) -> Int { @plan.spare_minutes - @promised_minutes }
-
-// What the climber reports, and what the researcher finds at the bench.
-pub type Status = promised | collected | missed
-pub type Verdict = received | rejected
 
 // Where a sample stands: at its verdict if it has one, and otherwise at its report.
 pub type Standing = promised | collected | missed | received | rejected

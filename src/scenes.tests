@@ -6,15 +6,16 @@ import tasks
 import test_tabs { css }
 import time { Date }
 import server/scenarios { Call, Reply, TestClient }
+import ../share/samples { Sample, Status, Verdict }
 import ./climbs { NewClimb }
 import ./promises { Outcome, Report }
-import ./records { Plan, Species, Status, Terms, Tree, Verdict }
+import ./records { Plan, Species, Terms, Tree }
 import ./sample_sheet
 import ./scene_users { signed_in }
 import ./summaries { WantSummary }
 import ./trees
-import ./verdicts { Snapshot }
-import ./wants { Sample }
+import ./verdicts
+import ./wants
 
 pub const fig = "Ficus insipida"
 pub const kapok = "Ceiba pentandra"
@@ -152,14 +153,9 @@ pub fn sample_as_shown(member: TestClient, promise_id: Str) -> Sample {
     else panic("not listed")
 }
 
-pub fn snapshot(sample: Sample) -> Snapshot {
-  Sample { id, revision, day, species, warnings, .. } = sample
-  Snapshot { id, revision, day, species, warnings }
-}
-
 // The call that gives a verdict on a sample, as `reader` now sees it.
 pub fn giving(reader: TestClient, id: Str, verdict: Verdict, note: Str = "") -> ExportCall<()> {
-  Server.verdicts.give(Seen.of(snapshot(sample_as_shown(reader, id))), verdict, note)
+  Server.verdicts.give(Seen.of(sample_as_shown(reader, id).snapshot()), verdict, note)
 }
 
 pub fn receive(researcher: TestClient, id: Str, note: Str = "") {
@@ -171,11 +167,11 @@ pub fn reject(researcher: TestClient, id: Str, note: Str) {
 }
 
 pub fn receiving_all(reader: TestClient, ids: [Text]) -> ExportCall<()> {
-  Server.verdicts.receive_all(Seen.of(ids.map(id => snapshot(sample_as_shown(reader, id)))))
+  Server.verdicts.receive_all(Seen.of(ids.map(id => sample_as_shown(reader, id).snapshot())))
 }
 
 pub fn undoing_verdict(reader: TestClient, id: Str) -> ExportCall<()> {
-  Server.verdicts.undo(Seen.of(snapshot(sample_as_shown(reader, id))))
+  Server.verdicts.undo(Seen.of(sample_as_shown(reader, id).snapshot()))
 }
 
 pub fn undo_verdict(researcher: TestClient, id: Str) {

@@ -1,6 +1,7 @@
 // These tests break each rule on purpose. The mutations never do, so nothing else would notice if
 // a rule were weakened or removed.
-import ./records { Plan, Status, Terms, Verdict }
+import ../share/samples { Status, Verdict }
+import ./records { Plan, Terms }
 
 // Rae wants leaves from two figs, at ten minutes each. Ann and Bo each have 15 minutes in tree 1,
 // and Ann has promised its leaves.

@@ -1,6 +1,7 @@
-// How a want and a climb are described to the page, wherever they're listed.
+// How a want, a climb and a sample are described to the page, wherever they're listed.
 import time { Date }
 import server/backend { User }
+import ../share/samples { Sample }
 import ./access
 import ./account
 import ./demand { Need, Supply }
@@ -138,6 +139,32 @@ fn count_that_fit(db: State, needs: [Need], climb: ClimbSummary, today: Date) ->
   if climb.plan.day < today { return 0 }
   supply = Supply(db, climb.tree_id, climb.tree, climb.plan.day)
   needs.count(need => need.takes_at_most(climb.free_minutes) and supply.meets(need))
+}
+
+pub fn of_sample(
+  db: State,
+  user: User,
+  id: Str,
+  promise: Promise,
+  want: Want,
+  today: Date,
+) -> Sample {
+  climb = of_climb(db, user, promise.climb_id, access.climb(db, user, promise.climb_id))
+  Sample {
+    id,
+    climb_id: climb.id,
+    tag: climb.tree.tag,
+    species: climb.tree.species,
+    day: climb.plan.day,
+    climber: climb.climber,
+    status: promise.status,
+    note: promise.note,
+    warnings: warnings(db, promise, want, climb),
+    verdict: promise.verdict,
+    bench_note: promise.bench_note,
+    is_waiting: promise.is_waiting(climb.plan.day, today),
+    revision: promise.revision,
+  }
 }
 
 pub const sample_changed = "This want was for a different sample when the promise was made."

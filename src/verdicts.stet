@@ -4,15 +4,12 @@ import calls { Seen }
 import time { Date }
 import server/backend { Tx, User }
 import ../share/naming
+import ../share/samples { Snapshot, Verdict }
 import ./access
 import ./matching { Obstacle }
-import ./records { Note, Promise, Verdict, Want }
+import ./records { Note, Promise, Want }
 import ./state { State }
 import ./summaries
-
-// A sample as its researcher saw it. The revision stands for its tree, its report, its verdict and
-// their notes, so it also shows a change that was changed back.
-pub data Snapshot { id: Text, revision: Int, day: Date, species: Text, warnings: List<Text> }
 
 export mutation give(
   user: User,
@@ -33,16 +30,14 @@ export mutation give(
   claim db.promises.differs_only_at((old db).promises, seen.value.id)
   claim identical(db, State { ..old db, promises: db.promises })
 
-  id = seen.value.id
-  (promise, want) = access.own_sample(db, tx.user_id, id)
-  current = snapshot_of(db, user, id, promise, want)
-  seen.check_unchanged(current)
-  check_waiting(promise, current.day, db.today(tx.now))
+  today = db.today(tx.now)
+  (promise, _) = own_as_shown(db, user, tx.user_id, seen, today)
+  check_waiting(promise, seen.value.day, today)
   if verdict == :rejected and naming.is_blank(bench_note) {
     fail calls.invalid("Say why this sample is rejected.", field: "bench_note")
   }
 
-  db.promises.put(id, promise.with_verdict(verdict, bench_note))
+  db.promises.put(seen.value.id, promise.with_verdict(verdict, bench_note))
 }
 
 // `seen` is the samples that qualified on the researcher's screen. If one is refused, none is
@@ -59,18 +54,23 @@ export mutation receive_all(user: User, edit db: State, edit tx: Tx, seen: Seen<
 
   claim identical(db, State { ..old db, promises: db.promises })
 
-  for shown in seen.value { check_ready(db, user, tx.user_id, shown) }
+  check_all_ready(db, user, tx.user_id, seen.value, db.today(tx.now))
   for shown in seen.value {
     promise = db.promises.get(shown.id) else panic("it has just been checked")
     db.promises.put(shown.id, promise.with_verdict(:received, ""))
   }
 }
 
-fn check_ready(db: State, user: User, user_id: Str, shown: Snapshot) {
+fn check_all_ready(db: State, user: User, user_id: Str, chosen: [Snapshot], today: Date) {
+  claim succeeds == every shown in chosen { is_ready(db, user, user_id, shown) }
+
+  for shown in chosen { check_ready(db, user, user_id, shown, today) }
+}
+
+fn check_ready(db: State, user: User, user_id: Str, shown: Snapshot, today: Date) {
   claim succeeds == is_ready(db, user, user_id, shown)
 
-  (promise, want) = access.own_sample(db, user_id, shown.id)
-  Seen.of(shown).check_unchanged(snapshot_of(db, user, shown.id, promise, want))
+  (promise, _) = own_as_shown(db, user, user_id, Seen.of(shown), today)
   if promise.standing() != :collected or not shown.warnings.is_empty() {
     fail calls.invalid("Only collected samples with no verdict or warning are received together.")
   }
@@ -85,12 +85,10 @@ export mutation undo(user: User, edit db: State, edit tx: Tx, seen: Seen<Snapsho
   claim db.promises.differs_only_at((old db).promises, seen.value.id)
   claim identical(db, State { ..old db, promises: db.promises })
 
-  id = seen.value.id
-  (promise, want) = access.own_sample(db, tx.user_id, id)
-  seen.check_unchanged(snapshot_of(db, user, id, promise, want))
+  (promise, want) = own_as_shown(db, user, tx.user_id, seen, db.today(tx.now))
   verdict = promise.verdict else fail calls.invalid("This sample has no verdict.")
   if verdict == :rejected { check_can_count_again(db, user, promise, want) }
-  db.promises.put(id, promise.with_verdict(none, ""))
+  db.promises.put(seen.value.id, promise.with_verdict(none, ""))
 }
 
 // The sample is for this researcher's want, and hasn't changed since their screen showed it.
@@ -129,15 +127,19 @@ spec fn can_count_again(db: State, promise: Promise) -> Bool {
     and want.terms.takes_species(tree.species)
 }
 
-fn snapshot_of(db: State, user: User, id: Str, promise: Promise, want: Want) -> Snapshot {
-  climb = summaries.of_climb(db, user, promise.climb_id, access.climb(db, user, promise.climb_id))
-  Snapshot {
-    id,
-    revision: promise.revision,
-    day: climb.plan.day,
-    species: climb.tree.species,
-    warnings: summaries.warnings(db, promise, want, climb),
-  }
+// Gives one of this researcher's samples, with its want, unless it has changed since it was shown.
+fn own_as_shown(
+  db: State,
+  user: User,
+  user_id: Str,
+  seen: Seen<Snapshot>,
+  today: Date,
+) -> (Promise, Want) {
+  (promise, want) = access.own_sample(db, user_id, seen.value.id)
+  seen.check_unchanged(
+    summaries.of_sample(db, user, seen.value.id, promise, want, today).snapshot()
+  )
+  (promise, want)
 }
 
 fn check_waiting(promise: Promise, day: Date, today: Date) {

@@ -1,36 +1,17 @@
 // What researchers ask for.
 import calls { Edit }
-import fields
 import time { Date }
 import server/backend { Now, Tx, User }
+import ../share/samples { Sample }
 import ./access
 import ./matching
-import ./records { Promise, Status, Terms, Verdict, Want, check_sample_name, check_species }
+import ./records { Terms, Want, check_sample_name, check_species }
 import ./state { State }
 import ./summaries { ListedClimb, WantSummary }
 
 export query list(user: User, db: State, now: Now) -> List<WantSummary> {
   summaries.of_wants(db, user, access.wants(db, user), db.today(now))
 }
-
-// A promise, as its researcher thinks of it.
-pub data Sample {
-  id: Text,
-  climb_id: Text,
-  tag: Text,
-  species: Text,
-  day: Date,
-  climber: Text,
-  status: Status,
-  note: Text,
-  warnings: List<Text>,
-  verdict: Verdict?,
-  bench_note: Text,
-  is_waiting: Bool,
-  revision: Int,
-}
-
-pub Sample is fields.Fields
 
 // `candidates` are the planned climbs whose trees would advance the want.
 pub data WantDetail {
@@ -48,36 +29,11 @@ export query get(user: User, db: State, now: Now, id: Text) -> WantDetail {
 
   WantDetail {
     want: summaries.of_want(db, user, id, want, today),
-    samples: access.promises_for(db, user, id)
-      .map(((promise_id, promise)) => describe_sample(db, user, want, promise_id, promise, today)),
+    samples: access.promises_for(db, user, id).map(
+      ((promise_id, promise)) => summaries.of_sample(db, user, promise_id, promise, want, today)
+    ),
     candidates: summaries.of_climbs(db, user, candidates, today),
     today,
-  }
-}
-
-fn describe_sample(
-  db: State,
-  user: User,
-  want: Want,
-  id: Str,
-  promise: Promise,
-  today: Date,
-) -> Sample {
-  climb = summaries.of_climb(db, user, promise.climb_id, access.climb(db, user, promise.climb_id))
-  Sample {
-    id,
-    climb_id: climb.id,
-    tag: climb.tree.tag,
-    species: climb.tree.species,
-    day: climb.plan.day,
-    climber: climb.climber,
-    status: promise.status,
-    note: promise.note,
-    warnings: summaries.warnings(db, promise, want, climb),
-    verdict: promise.verdict,
-    bench_note: promise.bench_note,
-    is_waiting: promise.is_waiting(climb.plan.day, today),
-    revision: promise.revision,
   }
 }
 

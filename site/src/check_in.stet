@@ -2,20 +2,14 @@
 import calls
 import icons { Icon }
 import widgets/dialog
-import ../../src/records { Verdict }
-import ../../src/verdicts { Snapshot }
-import ../../src/wants { Sample }
+import ../../share/samples { Sample, Verdict }
+import ../../src/verdicts
 import ./want_parts { Instructions }
-
-fn snapshot_of(sample: Sample) -> Snapshot {
-  Sample { id, revision, day, species, warnings, .. } = sample
-  Snapshot { id, revision, day, species, warnings }
-}
 
 pub view ReceiveAll(samples: [Sample]) {
   live waiting = samples.filter(it => it.is_waiting)
   live ready = @waiting.filter(it => it.status == :collected and it.warnings.is_empty())
-  live decision = calls.deciding_on(@ready.map(snapshot_of))
+  live decision = calls.deciding_on(@ready.map(it => it.snapshot()))
 
   if not @waiting.is_empty() {
     <div class="row actions check-in">
@@ -43,7 +37,7 @@ pub view VerdictButtons(sample: Sample) {
 }
 
 view GiveVerdict(sample: Sample, edit giving: Verdict?) {
-  live decision = calls.deciding_on(snapshot_of(sample))
+  live decision = calls.deciding_on(sample.snapshot())
 
   if sample.is_waiting {
     <div class="row actions check-in">
@@ -100,7 +94,7 @@ view VerdictFields(sample: Sample, verdict: Verdict) {
 }
 
 view UndoVerdict(sample: Sample) {
-  live decision = calls.deciding_on(snapshot_of(sample))
+  live decision = calls.deciding_on(sample.snapshot())
 
   fn undo() {
     detail: Text = if sample.bench_note.is_blank() {

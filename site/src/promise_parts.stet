@@ -4,9 +4,9 @@ import icons { Icon }
 import time { Date }
 import widgets/dialog
 import widgets/toasts
+import ../../share/samples { Status, Verdict }
 import ../../src/climbs { ClimbDetail, PromiseOnClimb }
 import ../../src/promises { Outcome, Report }
-import ../../src/records { Status, Verdict }
 import ./layout { Field }
 import ./want_parts { Instructions, WantHeading }
 
