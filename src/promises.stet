@@ -119,7 +119,7 @@ export mutation undo_report(edit db: State, edit tx: Tx, seen: Seen<Report>) {
       and climb.climber_id == tx.user_id
       and was.verdict is none
       and (was.status, was.note) == (seen.value.status, seen.value.note)
-      and (was.status != :missed or can_count_again(old db, was, climb)))
+      and (was.status != :missed or can_undo_miss(old db, was, climb)))
   claim if succeeds { db.promises.row(seen.value.id)?.status == :promised }
   claim if succeeds {
     db.promises.differs_only_at((old db).promises, seen.value.id)
@@ -133,7 +133,7 @@ export mutation undo_report(edit db: State, edit tx: Tx, seen: Seen<Report>) {
   db.promises.put(id, promise.with_report(:promised, ""))
 }
 
-spec fn can_count_again(db: State, promise: Promise, climb: Climb) -> Bool {
+spec fn can_undo_miss(db: State, promise: Promise, climb: Climb) -> Bool {
   db.wants.row(promise.want_id) is some(want)
     and matching.would_advance(db, promise.want_id, want, promise.tree_id, climb.plan.day)
     and promise.sample_version == want.sample_version

@@ -6,12 +6,18 @@ import unicode
 import ../share/naming
 import ../share/samples { Status, Verdict }
 
+pub type Note = Text where it.char_count() <= 1_000, "Keep this to 1,000 characters."
+
+// Nobody spends more than a day's minutes on one day's climb.
+pub type Minutes = Int where 1 <= it <= 1_440, "Enter from 1 to 1,440 minutes."
+
+// ## Names
+// A name is blank if `naming.is_blank` says so, and a change calls a check below on each new one.
+// The types only say what can be read, from a call or from the disk. Each keeps the looser test
+// that it was first saved under, since earlier releases took some invisible text.
+
 pub type UserName = Text
   where not it.is_blank() and it.char_count() <= 100, "Enter a name of up to 100 characters."
-
-pub type Tag = Text
-  where it.char_count() <= 30 and not naming.tree_id(it).is_empty(),
-    "Enter the letters and digits on the tag, up to 30."
 
 pub type Species = Text
   where not unicode.trim(it).is_empty() and it.char_count() <= 80,
@@ -21,28 +27,23 @@ pub type SampleName = Text
   where not unicode.trim(it).is_empty() and it.char_count() <= 80,
     "Name the sample, in up to 80 characters."
 
-// Those types have to take the invisible text that earlier releases saved. So a change calls these
-// for a new value, which refuse it as its type refuses a blank one.
-pub fn check_user_name(name: UserName) {
-  refuse_blank(name, "Enter a name of up to 100 characters.", "name")
+pub fn check_user_name(name: UserName) { refuse_blank<UserName>(name, field: "name") }
+pub fn check_species(name: Species) { refuse_blank<Species>(name, field: "species") }
+pub fn check_sample_name(name: SampleName) { refuse_blank<SampleName>(name, field: "sample") }
+
+// Refuses a blank name with its type's own message.
+fn refuse_blank<Name: Json + Owned>(name: Str, field: Str) {
+  if naming.is_blank(name) { fail calls.invalid(message_of<Name>(), field: field) }
 }
 
-pub fn check_species(name: Species) {
-  refuse_blank(name, "Enter a species of up to 80 characters.", "species")
+// A `where`'s message can't be a constant, so this gets it by reading an empty name.
+fn message_of<Name: Json + Owned>() -> Text {
+  _ = json.decode<Name>(json.quote("")) catch refusal { return "{refusal.reason}" }
+  panic("no name may be empty")
 }
 
-pub fn check_sample_name(name: SampleName) {
-  refuse_blank(name, "Name the sample, in up to 80 characters.", "sample")
-}
+// ## Wants
 
-fn refuse_blank(text: Str, message: Str, field: Str) {
-  if naming.is_blank(text) { fail calls.invalid(message, field: field) }
-}
-
-pub type Note = Text where it.char_count() <= 1_000, "Keep this to 1,000 characters."
-
-// Nobody spends more than a day's minutes on one day's climb.
-pub type Minutes = Int where 1 <= it <= 1_440, "Enter from 1 to 1,440 minutes."
 pub type TreeCount = Int where 1 <= it <= 500, "Ask for 1 to 500 trees."
 
 // What a researcher asks for: one sample from each of several different trees.
@@ -80,6 +81,12 @@ pub data Want {
 // The instructions as they were posted, or for an older want, as they were at the upgrade.
 pub fn Want.first_instructions(self) -> Note { @unedited_instructions else @terms.instructions }
 
+// ## Trees and climbs
+
+pub type Tag = Text
+  where it.char_count() <= 30 and not naming.tree_id(it).is_empty(),
+    "Enter the letters and digits on the tag, up to 30."
+
 // `tag` is as its first climber wrote it.
 pub data Tree { tag: Tag, species: Species }
 
@@ -92,6 +99,8 @@ pub data Plan { day: Date, spare_minutes: Minutes, note: Note = "" }
 pub data Climb { climber_id: Text, tree_id: Text, plan: Plan, promised_minutes: Size = 0 }
 
 pub fn Climb.free_minutes(self) -> Int { @plan.spare_minutes - @promised_minutes }
+
+// ## Promises
 
 // Where a sample stands: at its verdict if it has one, and otherwise at its report.
 pub type Standing = promised | collected | missed | received | rejected

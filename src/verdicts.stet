@@ -80,14 +80,14 @@ export mutation undo(user: User, edit db: State, edit tx: Tx, seen: Seen<Snapsho
   claim succeeds
     == (is_theirs_as_shown(old db, user, tx.user_id, seen.value)
       and (old db).promises.row(seen.value.id) is some(was)
-      and (was.verdict == :received or (was.verdict == :rejected and can_count_again(old db, was))))
+      and (was.verdict == :received or (was.verdict == :rejected and can_undo_rejection(old db, was))))
   claim if succeeds { has_verdict(old db, db, seen.value.id, none, "") }
   claim db.promises.differs_only_at((old db).promises, seen.value.id)
   claim identical(db, State { ..old db, promises: db.promises })
 
   (promise, want) = own_as_shown(db, user, tx.user_id, seen, db.today(tx.now))
   verdict = promise.verdict else fail calls.invalid("This sample has no verdict.")
-  if verdict == :rejected { check_can_count_again(db, user, promise, want) }
+  if verdict == :rejected { check_can_undo_rejection(db, user, promise, want) }
   db.promises.put(seen.value.id, promise.with_verdict(none, ""))
 }
 
@@ -118,7 +118,7 @@ spec fn has_verdict(before: State, after: State, id: Str, verdict: Verdict?, not
     and saved == Promise { ..was, verdict, bench_note: note, revision: saved.revision }
 }
 
-spec fn can_count_again(db: State, promise: Promise) -> Bool {
+spec fn can_undo_rejection(db: State, promise: Promise) -> Bool {
   db.wants.row(promise.want_id) is some(want)
     and db.trees.row(promise.tree_id) is some(tree)
     and not db.has_tree(promise.want_id, promise.tree_id)
@@ -153,7 +153,7 @@ fn check_waiting(promise: Promise, day: Date, today: Date) {
 
 // A rejection gave up its tree and its place, and may have left the researcher free to ask for
 // something else. Unlike a miss it kept its minutes, and undoing it takes on no new work.
-fn check_can_count_again(db: State, user: User, promise: Promise, want: Want) {
+fn check_can_undo_rejection(db: State, user: User, promise: Promise, want: Want) {
   species = access.tree(db, user, promise.tree_id).species
   if promise.sample_version != want.sample_version { fail calls.invalid(summaries.sample_changed) }
   if not want.terms.takes_species(species) { fail calls.invalid(Obstacle.other_species.message) }

@@ -25,7 +25,7 @@ view WantScreen(id: Text) at "/wants/{id}" in WideLayout {
     if @want.is_mine { <ResearcherButtons want={@want}/> }
   </header>
   <Instructions text={@want.terms.instructions}/>
-  <Standing want={@want}/>
+  <ProgressGauge want={@want}/>
   <Samples detail={@detail}/>
   if @want.stage == :open {
     <section id="candidates">
@@ -58,7 +58,7 @@ view ResearcherButtons(want: WantSummary) {
   }
 }
 
-view Standing(want: WantSummary) {
+view ProgressGauge(want: WantSummary) {
   live state: Text = match (want.collected, want.received) {
     (_, 0) => "collected"
     (0, _) => "received"
