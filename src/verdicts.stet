@@ -80,7 +80,8 @@ export mutation undo(user: User, edit db: State, edit tx: Tx, seen: Seen<Snapsho
   claim succeeds
     == (is_theirs_as_shown(old db, user, tx.user_id, seen.value)
       and (old db).promises.row(seen.value.id) is some(was)
-      and (was.verdict == :received or (was.verdict == :rejected and can_undo_rejection(old db, was))))
+      and (was.verdict == :received
+        or (was.verdict == :rejected and can_undo_rejection(old db, was))))
   claim if succeeds { has_verdict(old db, db, seen.value.id, none, "") }
   claim db.promises.differs_only_at((old db).promises, seen.value.id)
   claim identical(db, State { ..old db, promises: db.promises })
