@@ -1,5 +1,5 @@
 // Plays generated steps against the server and against a plain model, and compares the two.
-import calls { CallError, Edit, Seen }
+import calls { Edit, Seen }
 import random { Rng }
 import time { Date }
 import server/scenarios { TestClient, wait }

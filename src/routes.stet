@@ -15,7 +15,7 @@ import ./trees
 import ./verdicts
 import ./wants
 
-// To keep one user from filling the server, add `calls_per_tenant` (`stet doc OVERLOAD`).
+// One user's calls have no limit. `calls_per_tenant` would set one (`stet doc OVERLOAD`).
 pub fn config() -> http.Config {
   http.Config {
     logged_params: ["id"],  // The log shows each mutation's id, so it mustn't be a secret.

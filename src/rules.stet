@@ -1,4 +1,5 @@
-// What each rule in state.stet means. Each compares the State before a change with the one after.
+// What the rules and invariants in state.stet mean. Each compares the State before a change with
+// the one after.
 import time { Date }
 import ./records { Climb, Promise }
 import ./state { State }
@@ -51,6 +52,8 @@ pub fn edits_no_tree(before: State, after: State) -> Bool {
     old_tree is none or (new_tree is none and after.climbs.count_by(it => it.tree, id) == 0)
   })
 }
+
+// ## Invitations
 
 pub fn leavers_leave_no_invitations(before: State, after: State) -> Bool {
   after.leavers.all_changes(before.leavers, (id, _, _) => {
@@ -255,15 +258,9 @@ pub fn promises_taken_on_suit_their_wants(before: State, after: State) -> Bool {
   })
 }
 
-pub fn counts_no_tree_twice(before: State, after: State) -> Bool {
-  after.promises.all_new_values(
-    before.promises,
-    promise => (promise.counts(), promise.want_id, promise.tree_id),
-    ((counts, want_id, tree_id)) => not counts or after.times_counted(want_id, tree_id) <= 1,
-  )
-}
+// ## Trees that could be on record twice
+// `counts_no_tree_twice` goes by a tree's id, so such a tree would get past it.
 
-// The rule above goes by a tree's id, so a tree that was on record twice would get past it.
 pub fn records_no_tag_twice(before: State, after: State) -> Bool {
   after.trees.all_new_values(
     before.trees,
@@ -279,6 +276,17 @@ pub fn counts_no_twin(before: State, after: State) -> Bool {
     before.promises,
     promise => (promise.counts(), promise.want_id, promise.tree_id),
     ((counts, want_id, tree_id)) => not counts or not after.has_twin(want_id, tree_id),
+  )
+}
+
+// ## Invariants
+// A start also tests these on the saved rows, by comparing them with an empty State.
+
+pub fn counts_no_tree_twice(before: State, after: State) -> Bool {
+  after.promises.all_new_values(
+    before.promises,
+    promise => (promise.counts(), promise.want_id, promise.tree_id),
+    ((counts, want_id, tree_id)) => not counts or after.times_counted(want_id, tree_id) <= 1,
   )
 }
 
